@@ -1,0 +1,20 @@
+// Places in the telescope's stream of data.
+
+pub type Natural = Int where it >= 0
+
+// The place just before byte `offset` of a segment.
+pub data Position { segment: Natural, offset: Natural }
+
+pub Position is Ordered
+
+pub Position is Shown {
+  fn text(self) -> Text { "{@segment}:{@offset}" }
+}
+
+pub fn start_of(segment: Natural) -> Position { Position { segment, offset: 0 } }
+
+// The data from `from` up to `to`, which isn't included.
+pub data Span { from: Position, to: Position }
+
+// Accepts only digits, so no sign or space.
+pub fn parse_natural(digits: [u8]) -> Natural? { Natural.of(try digits.parse_digits(10)) }
