@@ -1,0 +1,97 @@
+import system
+
+fn file(name: Str, size: Int, modified: Int = 0) -> io.Entry {
+  time = system.FileTime.from_seconds(modified)
+  io.Entry { name, stat: io.Stat { kind: :file, size, modified: time, device: 1, inode: 1 } }
+}
+
+fn new_tracker() -> Tracker { Tracker.new(Naming { prefix: "", suffix: ".seg" }, 5s) }
+
+fn Tracker.look(edit self, listing: [io.Entry], time: Duration, open: Str = "") -> Survey {
+  @survey(listing, MonotonicTime.distant_past() + time, name => name == open)
+}
+
+fn Survey.finished(self) -> List<Int> {
+  @segments.filter(segment => segment.is_finished).map(segment => Int(segment.number))
+}
+
+// Surveys a folder that has been the same for a long time.
+fn settled(listing: [io.Entry], open: Str = "") -> Survey {
+  var tracker = new_tracker()
+  _ = tracker.look(listing, 0s, open)
+  tracker.look(listing, 1h, open)
+}
+
+test "only a name that fits the pattern is a segment's" {
+  naming = Naming { prefix: "obs_", suffix: ".dat" }
+  expect naming.number_in("obs_00017.dat") == 17
+  name = each("obs_.dat", "17.dat", "obs_17", "obs_-1.dat", "obs_17.dat.part", "obs_1x.dat")
+  expect naming.number_in(name) is none
+}
+
+test "the newest segment is never finished, and segments go by number, not by name" {
+  expect settled([file("10.seg", 5), file("8.seg", 5), file("9.seg", 5)]).finished() == [8, 9]
+  expect settled([]).finished() == []
+}
+
+test "a next segment that's created ahead of time doesn't finish the one before" {
+  expect settled([file("1.seg", 0), file("2.seg", 5), file("3.seg", 0)]).finished() == [1]
+}
+
+test "a segment isn't finished while it's open for writing" {
+  listing = [file("1.seg", 5), file("2.seg", 5), file("3.seg", 5)]
+  var tracker = new_tracker()
+  _ = tracker.look(listing, 0s)
+  expect tracker.look(listing, 1h, open: "1.seg").finished() == [2]
+  expect tracker.look(listing, 2h).finished() == [1, 2]
+}
+
+test "a segment has to settle again after each change" {
+  var tracker = new_tracker()
+  before = [file("1.seg", 5), file("2.seg", 5)]
+  after = [each(file("1.seg", 6), file("1.seg", 5, modified: 1)), file("2.seg", 5)]
+  expect tracker.look(before, 0s).finished() == []
+  expect tracker.look(before, 4s).finished() == []
+  expect tracker.look(before, 5s).finished() == [1]
+  expect tracker.is_unchanged("1.seg", before[0].stat)
+  expect not tracker.is_unchanged("1.seg", after[0].stat)
+  expect tracker.look(after, 6s).finished() == []
+  expect tracker.look(after, 11s, open: "1.seg").finished() == []
+  expect tracker.look(after, 12s).finished() == [1]
+}
+
+test "two files with one number are both kept" {
+  listing = [file("007.seg", 5), file("6.seg", 5), file("7.seg", 9), file("8.seg", 5)]
+  expect settled(listing).finished() == [6]
+}
+
+test "other files take up space, but aren't segments" {
+  survey = settled([file("1.seg", 5), file("notes.txt", 100)])
+  expect survey.used == 105 and survey.segments.size == 1
+}
+
+test "growth counts only what was added since the last survey" {
+  var tracker = new_tracker()
+  expect tracker.look([file("1.seg", 100), file("2.seg", 30)], 0s).growth == 0
+  expect tracker.look([file("2.seg", 100), file("3.seg", 15)], 1s).growth == 85
+}
+
+test "sizes that overflow are refused" {
+  expect settled([file("1.seg", Int.max_value()), file("2.seg", 1)]) fails TooLarge {}
+}
+
+test "positions are measured against what's on the disk" {
+  survey = settled([file("2.seg", 100), file("3.seg", 100), file("5.seg", 40)])
+  for (segment, offset) in [(1, 999), (2, 100), (4, 7), (5, 40)] {
+    expect survey.reaches(Position { segment, offset })
+  }
+
+  for (segment, offset) in [(2, 101), (5, 41), (6, 0)] {
+    expect not survey.reaches(Position { segment, offset })
+  }
+
+  from = Position { segment: 2, offset: 90 }
+  expect survey.bytes_in(Span { from, to: Position { segment: 5, offset: 3 } }) == 113
+  expect survey.bytes_in(Span { from, to: Position { segment: 2, offset: 95 } }) == 5
+  expect survey.bytes_in(Span { from, to: start_of(1) }) == 0
+}
