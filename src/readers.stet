@@ -1,0 +1,59 @@
+// Where each reader is, and the rule for when a segment may be deleted.
+import ./positions { Position, start_of }
+import ./progress { Report }
+import ./segments { Segment, Survey }
+
+pub data Reader {
+  name: Text,
+  is_required: Bool,
+  position: Position? = none,  // the last one that it reported, if that's known
+}
+
+// Where the data that it still needs begins.
+pub fn Reader.needs_from(self) -> Position { @position else start_of(0) }
+
+pub fn Reader.needs(self, segment: Segment) -> Bool { @needs_from() < segment.end() }
+
+// Whether the reader has reported a position past every byte of the segment.
+pub spec fn has_read(reader: Reader, segment: Segment) -> Bool {
+  match reader.position {
+    some(at) =>
+      at.segment > segment.number or (at.segment == segment.number and at.offset >= segment.size)
+    none => segment.size == 0
+  }
+}
+
+pub fn may_delete(segment: Segment, readers: [Reader]) -> Bool {
+  // Nothing is deleted that's still being written, or that a reader has yet to read.
+  claim if result {
+    segment.is_finished and every reader in readers { has_read(reader, segment) }
+  }
+
+  // Data that everyone has read isn't kept.
+  claim if segment.is_finished and segment.size > 0 {
+    result or any reader in readers { not has_read(reader, segment) }
+  }
+
+  segment.is_finished and not readers.any(reader => reader.needs(segment))
+}
+
+// Takes in what its progress file says, which is none if that's missing or torn. Returns whether
+// the report is believed. An earlier position is, since the reader may have been restarted.
+pub fn Reader.follow(edit self, report: Report?, survey: Survey) -> Bool {
+  claim result == (report is some(given) and survey.reaches(given.position))
+  claim if result { @position == report?.position }
+  claim if not result { @position == old @position or @position is none }
+  claim self == Reader { ..old self, position: @position }
+
+  if report is some(given) and survey.reaches(given.position) {
+    @position = given.position
+    return true
+  }
+
+  // If the stream has been cut back, what's written there next is new to this reader.
+  if @position is some(last) and not survey.segments.is_empty() and not survey.reaches(last) {
+    @position = none
+  }
+
+  false
+}
