@@ -1,0 +1,67 @@
+// The operator's settings, from ahead.json.
+import json { Json }
+import settings
+import time
+
+// A number of bytes, written as "40TB" or "512GiB".
+pub data ByteCount { bytes: Int }
+
+pub ByteCount is Shown {
+  fn text(self) -> Text { "{@bytes}" }
+}
+
+pub ByteCount is FromText {
+  misfit = "must be a size above 0, such as 40TB or 512GiB"
+
+  fn read(text: Str) -> ByteCount? {
+    bytes = try settings.SizeBase.decimal.parse_size(text)
+    if bytes > 0 { ByteCount { bytes } } else { none }
+  }
+}
+
+// It's also the name of the reader's files.
+pub type ReaderName = Text where is_reader_name(it), "must be up to 100 letters, digits, - or _"
+
+fn is_reader_name(name: Str) -> Bool {
+  1 <= name.size <= 100 and name.bytes.all(b => b.is_letter() or b.is_digit() or b is '-' | '_')
+}
+
+pub data Config {
+  allowance: ByteCount,
+  required: List<ReaderName> = [],
+  optional: List<ReaderName> = [],  // the most important first
+  prefix: Text = "",
+  suffix: Text = ".seg",
+  interval: time.Seconds = 1s,  // the pause between rounds
+  settle: time.Seconds = 5s,    // how long a finished segment has to have stayed the same
+}
+
+pub Config is Json
+
+fn Config.mistake(self) -> LogLine? {
+  names = @required + @optional
+  if names.is_empty() {
+    return "it lists no readers, so all data would be deleted unread"
+  }
+
+  if names.first_where(name => names.count(other => other == name) > 1) is some(name) {
+    return "the reader {name} is listed twice"
+  }
+
+  if @interval <= 0s { return "interval must be above 0" }
+  if @settle < 0s { return "settle can't be negative" }
+  none
+}
+
+pub data Mistake { message: LogLine }
+
+pub Mistake is Shown {
+  fn text(self) -> LogLine { "ahead.json: {@message}" }
+}
+
+// A misspelled key is refused, since a lost "required" would have that reader's data deleted.
+pub fn parse(contents: [u8]) -> Config {
+  config = json.decode_strict<Config>(contents) catch e { fail Mistake { message: "{e}" } }
+  if config.mistake() is some(message) { fail Mistake { message } }
+  config
+}

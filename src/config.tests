@@ -1,0 +1,26 @@
+fn mistake_in(members: Str) -> Text {
+  _ = parse("\{{members}}") catch e { return "{e}" }
+  "accepted"
+}
+
+test "sizes and times are read" {
+  config = parse(`{"allowance": "1.5TB", "optional": ["b", "a"], "interval": 0.25}`)
+  expect config.allowance.bytes == 1_500_000_000_000 and config.interval == 250ms
+  expect config.optional == ["b", "a"] and config.settle == 5s
+  expect parse(`{"allowance": "2KiB", "required": ["a"]}`).allowance.bytes == 2048
+}
+
+test "each mistake is named" {
+  (members, expected) = each(
+    (`"required": ["a"]`, "allowance"),
+    (`"allowance": "0", "required": ["a"]`, "must be a size"),
+    (`"allowance": "1GB"`, "no readers"),
+    (`"allowance": "1GB", "requried": ["a"], "optional": ["b"]`, "requried"),
+    (`"allowance": "1GB", "required": ["a"], "required": ["b"]`, "required"),
+    (`"allowance": "1GB", "required": ["a"], "optional": ["a"]`, "listed twice"),
+    (`"allowance": "1GB", "required": ["../a"]`, "letters, digits"),
+    (`"allowance": "1GB", "required": ["a"], "interval": 0`, "interval"),
+    (`"allowance": "1GB", "required": ["a"], "settle": -1`, "settle"),
+  )
+  expect mistake_in(members).contains(expected)
+}
