@@ -1,0 +1,45 @@
+// The files that the watcher shares with the telescope, the readers and the operator.
+import file_details
+import io
+import ./config { Config }
+import ./readers { Reader }
+import ./segments { Segment }
+
+// A progress file is read in every round, so a runaway one mustn't be read whole.
+const max_progress_bytes = 65_536
+
+pub type Site { top: Path }
+
+pub fn Site.new(top: Path) -> Site { Site { top } }
+
+fn Site.segment_file(self, name: Str) -> Path { "{@top}/segments/{name}" }
+
+pub fn Site.read_config(self) -> Config { config.parse(io.read("{@top}/ahead.json")) }
+
+// Keeps other watchers out. The system releases the lock however this process ends.
+pub fn Site.lock(self) -> io.Lock {
+  io.make_folders("{@top}/state")
+  io.lock("{@top}/state/", 0s)
+}
+
+pub fn Site.list_segments(self) -> List<io.Entry> { io.list("{@top}/segments") }
+
+pub fn Site.stat_segment(self, name: Str) -> io.Stat? { io.stat_no_follow(@segment_file(name)) }
+
+// Linux can't tell for another user's file or on a network disk. There the settling time and the
+// next segment's data have to do. A check that fails counts as a writer.
+pub fn Site.has_writer(self, name: Str) -> Bool {
+  (io.is_open_for_writing(@segment_file(name)) catch _ { return true }) == true
+}
+
+// It isn't synced. A segment that comes back after a power cut is just removed again.
+pub fn Site.remove_segment(self, segment: Segment, _readers: [Reader]) {
+  proved require readers.may_delete(segment, _readers)
+
+  io.remove(@segment_file(segment.name), durable: false)
+}
+
+// It doesn't hang if someone has put a named pipe there.
+pub fn Site.read_progress(self, reader: Str) -> List<u8> {
+  file_details.open_regular_file("{@top}/progress/{reader}").read_all(max_progress_bytes)
+}
