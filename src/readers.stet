@@ -7,12 +7,19 @@ pub data Reader {
   name: Text,
   is_required: Bool,
   position: Position? = none,  // the last one that it reported, if that's known
+  speed: F64 = 0.0,            // in bytes a second
 }
 
 // Where the data that it still needs begins.
 pub fn Reader.needs_from(self) -> Position { @position else start_of(0) }
 
 pub fn Reader.needs(self, segment: Segment) -> Bool { @needs_from() < segment.end() }
+
+pub fn Reader.unread_in(self, segment: Segment) -> Int {
+  if not @needs(segment) { return 0 }
+  from = @needs_from()
+  if from.segment == segment.number { segment.size - from.offset } else { segment.size }
+}
 
 // Whether the reader has reported a position past every byte of the segment.
 pub spec fn has_read(reader: Reader, segment: Segment) -> Bool {
@@ -43,7 +50,7 @@ pub fn Reader.follow(edit self, report: Report?, survey: Survey) -> Bool {
   claim result == (report is some(given) and survey.reaches(given.position))
   claim if result { @position == report?.position }
   claim if not result { @position == old @position or @position is none }
-  claim self == Reader { ..old self, position: @position }
+  claim identical(self, Reader { ..old self, position: @position })
 
   if report is some(given) and survey.reaches(given.position) {
     @position = given.position

@@ -1,0 +1,52 @@
+// Predicts when the space will run out, if everyone keeps their present speed.
+import ./positions { Natural }
+import ./readers { Reader }
+import ./segments { Survey }
+
+pub data Conditions {
+  limit: Natural,    // how many bytes the segment folder may hold
+  write_speed: F64,  // in bytes a second
+  // The seconds between a reader finishing a segment and the watcher deleting it. It's also the
+  // margin for a reader that stalls just before it was due to finish one.
+  delay: F64,
+}
+
+pub type Outlook = over(bytes: Int) | full_in(seconds: F64) | lasts
+
+pub fn predict(survey: Survey, readers: [Reader], conditions: Conditions) -> Outlook {
+  if survey.used > conditions.limit { return :over(survey.used - conditions.limit) }
+  write_speed = conditions.write_speed
+  if write_speed <= 0.0 { return :lasts }
+
+  // Space comes back a whole segment at a time, so the folder is fullest just before each goes.
+  // `room` is how much can be written in all, given the segments that have gone so far.
+  var room = conditions.limit - survey.used
+  var backlogs = List.filled(readers.size, 0)
+  for segment in survey.segments {
+    var freed_at = 0.0
+    for index, reader in readers {
+      if not reader.needs(segment) { continue }
+      backlogs[index] += reader.unread_in(segment)
+      freed_at = max(freed_at, seconds_to_read(backlogs[index], reader.speed) + conditions.delay)
+    }
+
+    if not segment.is_finished { continue }
+    if write_speed * freed_at > F64(room) { return :full_in(F64(room) / write_speed) }
+    room += segment.size
+  }
+
+  // Later segments' sizes aren't known yet. A reader that's slower than the telescope falls
+  // steadily behind, until what it holds fills the room.
+  var seconds = F64.infinity()
+  for reader in readers {
+    if reader.speed >= write_speed { continue }
+    held = survey.segments.sum(each => if each.is_finished { reader.unread_in(each) } else { 0 })
+    seconds = min(seconds, F64(room - held) / (write_speed - reader.speed))
+  }
+
+  if seconds < F64.infinity() { :full_in(seconds) } else { :lasts }
+}
+
+fn seconds_to_read(bytes: Int, speed: F64) -> F64 {
+  if speed > 0.0 { F64(bytes) / speed } else { F64.infinity() }
+}
