@@ -34,9 +34,13 @@ pub data Config {
   suffix: Text = ".seg",
   interval: time.Seconds = 1s,  // the pause between rounds
   settle: time.Seconds = 5s,    // how long a finished segment has to have stayed the same
+  window: time.Seconds = 60s,   // the time that speeds are averaged over
 }
 
 pub Config is Json
+
+// The time to allow for noticing that a reader has moved or stalled, and acting on it.
+pub fn Config.delay(self) -> Duration { @interval * 3 }
 
 fn Config.mistake(self) -> LogLine? {
   names = @required + @optional
@@ -49,6 +53,7 @@ fn Config.mistake(self) -> LogLine? {
   }
 
   if @interval <= 0s { return "interval must be above 0" }
+  if @window <= 0s { return "window must be above 0" }
   if @settle < 0s { return "settle can't be negative" }
   none
 }

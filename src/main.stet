@@ -1,4 +1,5 @@
 // ahead watch SITE
+// ahead status SITE
 //
 // Frees a telescope's data segments before their storage allowance runs out.
 import cli
@@ -11,7 +12,8 @@ import ./watcher { Watcher }
 data Ahead { command: Command }
 
 type Command =
-  | watch(site: cli.File)  // follow the telescope and its readers until stopped
+  | watch(site: cli.File)   // follow the telescope and its readers until stopped
+  | status(site: cli.File)  // print the latest speeds and prediction
 
 Ahead is cli.Cli { command as "COMMAND" }
 
@@ -29,9 +31,16 @@ fn watch(place: Site) -> u8 {
   0
 }
 
+fn print_status(place: Site) -> u8 {
+  latest = place.read_status() else return io.report(1, "ahead: no watcher has run on this site")
+  io.write_stdout(latest.describe())
+  0
+}
+
 fn run(command: Command) -> u8 {
   match command {
     :watch(folder) => watch(Site(folder.path()))
+    :status(folder) => print_status(Site(folder.path()))
   }
 }
 

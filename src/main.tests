@@ -1,9 +1,12 @@
 // These tests run the real main on a simulated machine, and play the telescope and the readers.
 import io
+import json
+import sim
 import server/scenarios {
   CommandResult, HostProcess, main_host, read_file, remove_file, run_command, start_command, wait,
   write_file,
 }
+import ./status { Status }
 
 // Runs a scene at a site that has these settings, and segments 1 to 5 of 100 bytes each.
 fn at_site(settings: Str, scene: fn()) {
@@ -123,5 +126,58 @@ test "bad settings stop it from starting" with scenarios {
     message = "ahead: ahead.json: it lists no readers, so all data would be deleted unread\n"
     expect run_command("watch site") == CommandResult { exit_code: 2, stderr: message }
     expect run_command("watch elsewhere").exit_code == 2
+  })
+}
+
+fn status_lines() -> List<Text> {
+  run_command("status site").stdout.lines().map(line => copy line)
+}
+
+test "the status has both sides' speeds, and the time that's left" with scenarios {
+  sim.set_max_delay(0ms)  // Rounds are then exactly a second apart.
+  at_site(`"allowance": "5kB", "required": ["vital"], "optional": ["extra"], "window": 4`, () => {
+    expect run_command("status site").exit_code == 1
+    process = start_command("watch site")
+    wait(500ms)
+    for second in 1..=10 {
+      write_segment(5 + second)
+      report("vital", "{1 + second / 2}:{second % 2 * 50}")
+      wait(1s)
+    }
+
+    stop(process)
+    lines = status_lines()
+    expect lines[0].ends_with(", 1.5 kB of 5.0 kB is used.")
+    expect lines[1..] == [
+      "The telescope writes 100 B/s. The space runs out in 35s at these speeds.",
+      "",
+      "reader  kind      position  unread   speed",
+      "vital   required  6:0       1.0 kB  50 B/s",
+      "extra   optional  unknown   1.5 kB   0 B/s",
+    ]
+  })
+}
+
+test "a disk with less room than the allowance sets the limit" with scenarios {
+  at_site(roomy, () => {
+    main_host().edit_disk(disk => disk.free_bytes = 100_000)
+    stop(start_watcher())
+    limit = latest_status().limit_bytes
+    expect 90_000 < limit <= 100_500
+  })
+}
+
+fn latest_status() -> Status {
+  json.decode<Status>(read_file("site/state/status.json") else "")
+}
+
+test "a reader's last position is remembered by the next run" with scenarios {
+  at_site(roomy, () => {
+    report("vital", "3:0")
+    stop(start_watcher())
+    write_file("site/progress/vital", "4:")
+    report("extra", "5:0")
+    stop(start_watcher())
+    expect on_disk() == [3, 4, 5]
   })
 }

@@ -11,6 +11,13 @@ pub Position is Shown {
   fn text(self) -> Text { "{@segment}:{@offset}" }
 }
 
+pub Position is FromText {
+  fn read(text: Str) -> Position? {
+    (segment, offset) = text.cut(':')
+    Position { segment: try parse_natural(segment), offset: try parse_natural(try offset) }
+  }
+}
+
 pub fn start_of(segment: Natural) -> Position { Position { segment, offset: 0 } }
 
 // The data from `from` up to `to`, which isn't included.

@@ -1,9 +1,12 @@
 // The files that the watcher shares with the telescope, the readers and the operator.
 import file_details
 import io
+import json
+import unix { FileInfo }
 import ./config { Config }
 import ./readers { Reader }
 import ./segments { Segment }
+import ./status { Status }
 
 // A progress file is read in every round, so a runaway one mustn't be read whole.
 const max_progress_bytes = 65_536
@@ -24,6 +27,12 @@ pub fn Site.lock(self) -> io.Lock {
 
 pub fn Site.list_segments(self) -> List<io.Entry> { io.list("{@top}/segments") }
 
+// The free space on the segments' disk, or none if it doesn't say.
+pub fn Site.free_bytes(self) -> Int? {
+  :ok(space) = FileInfo.disk_space("{@top}/segments") else return none
+  if space.total > 0 { space.available } else { none }
+}
+
 pub fn Site.stat_segment(self, name: Str) -> io.Stat? { io.stat_no_follow(@segment_file(name)) }
 
 // Linux can't tell for another user's file or on a network disk. There the settling time and the
@@ -42,4 +51,18 @@ pub fn Site.remove_segment(self, segment: Segment, _readers: [Reader]) {
 // It doesn't hang if someone has put a named pipe there.
 pub fn Site.read_progress(self, reader: Str) -> List<u8> {
   file_details.open_regular_file("{@top}/progress/{reader}").read_all(max_progress_bytes)
+}
+
+// It's written in every round, so it isn't synced. Losing it only makes the next run more careful.
+pub fn Site.save_status(self, latest: Status) {
+  io.save("{@top}/state/status.json", "{json.encode(latest)}\n", durable: false)
+}
+
+// Returns none if no watcher has finished a round here.
+pub fn Site.read_status(self) -> Status? {
+  contents = io.read("{@top}/state/status.json") catch io.Error { reason: :missing, .. } {
+    return none
+  }
+
+  json.decode_saved<Status>(contents)
 }

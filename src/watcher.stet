@@ -5,10 +5,14 @@
 import printf
 import tasks
 import ./config { Config }
+import ./forecast { Conditions, Outlook }
+import ./positions { Natural, Span }
 import ./progress { Report }
 import ./readers { Reader, may_delete }
 import ./segments { Naming, Segment, Survey, Tracker }
 import ./site { Site }
+import ./speed { Meter }
+import ./status { ReaderStatus, Status }
 import ./warnings { Warnings }
 
 pub type Watcher {
@@ -16,6 +20,8 @@ pub type Watcher {
   config: Config,
   tracker: Tracker,
   readers: List<Reader>,  // the required ones, and then the others from the most important down
+  write_meter: Meter,
+  read_meters: List<Meter>,  // one for each reader
   warnings: Warnings,
 }
 
@@ -28,12 +34,15 @@ pub fn Watcher.new(place: Site, settings: Config) -> Watcher {
     config: settings,
     tracker: Tracker.new(naming, settings.settle),
     readers: required + optional,
+    write_meter: Meter(settings.window),
+    read_meters: List.filled(required.size + optional.size, Meter(settings.window)),
     warnings: Warnings.new(),
   }
 }
 
 // Runs until the task is canceled. The telescope doesn't stop for a failed round, so nor does this.
 pub fn Watcher.run(edit self) {
+  @recall_positions()
   loop {
     @warnings.begin_round()
     @round() catch e {
@@ -44,9 +53,22 @@ pub fn Watcher.run(edit self) {
   }
 }
 
+// A reader whose progress file is missing or torn is still where the last run saw it.
+fn Watcher.recall_positions(edit self) {
+  saved = @site.read_status() catch e {
+    return @warnings.add("can't recall the readers' last positions: {e}")
+  }
+
+  some(last) = saved else return
+  for edit reader in @readers {
+    reader.position = last.readers.first_where(each => each.name == reader.name)?.position
+  }
+}
+
 fn Watcher.round(edit self) {
   var survey = @observe()
   @sweep(edit survey)
+  @publish(survey, @conditions(survey))
 }
 
 fn Watcher.observe(edit self) -> Survey {
@@ -54,13 +76,21 @@ fn Watcher.observe(edit self) -> Survey {
   var reports = List<Report?>()
   for index in 0..@readers.size { reports.push(@read_report(@readers[index].name)) }
   listing = @site.list_segments()
-  survey = @tracker.survey(listing, Clock.monotonic(), name => @site.has_writer(name))
+  now = Clock.monotonic()
+  survey = @tracker.survey(listing, now, name => @site.has_writer(name))
+  @write_meter.add(now, survey.growth)
 
   for index, report in reports {
     edit reader = @readers[index]
+    was_known = reader.position is not none
+    from = reader.needs_from()
     if not reader.follow(report, survey) and report is not none {
       @warnings.add("{reader.name} hasn't advanced: its position is past the data")
     }
+
+    advance = if was_known { survey.bytes_in(Span { from, to: reader.needs_from() }) } else { 0 }
+    @read_meters[index].add(now, advance)
+    reader.speed = @read_meters[index].speed()
   }
 
   survey
@@ -118,4 +148,33 @@ fn Watcher.delete(edit self, segment: Segment) -> Bool {
     @warnings.add("can't delete {e}")
     false
   }
+}
+
+fn Watcher.conditions(self, survey: Survey) -> Conditions {
+  var limit = @config.allowance.bytes
+  if @site.free_bytes() is some(free) and free < limit - survey.used { limit = survey.used + free }
+  Conditions { limit, write_speed: @write_meter.speed(), delay: @config.delay().float_seconds() }
+}
+
+fn Watcher.publish(self, survey: Survey, conditions: Conditions) {
+  full_in_seconds: F64? = match forecast.predict(survey, @readers, conditions) {
+    :over(_) => 0.0
+    :full_in(seconds) => seconds
+    :lasts => none
+  }
+
+  @site.save_status(Status {
+    at: Clock.now(),
+    used_bytes: survey.used,
+    limit_bytes: conditions.limit,
+    bytes_per_second: conditions.write_speed,
+    full_in_seconds,
+    readers: @readers.map(reader => ReaderStatus {
+      name: reader.name,
+      is_required: reader.is_required,
+      position: reader.position,
+      unread_bytes: survey.segments.sum(segment => reader.unread_in(segment)),
+      bytes_per_second: reader.speed,
+    }),
+  })
 }
