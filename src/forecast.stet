@@ -1,6 +1,6 @@
 // Predicts when the space will run out, if everyone keeps their present speed.
 import ./positions { Natural }
-import ./readers { Reader }
+import ./readers { Reader, may_delete }
 import ./segments { Survey }
 
 pub data Conditions {
@@ -14,15 +14,18 @@ pub data Conditions {
 pub type Outlook = over(bytes: Int) | full_in(seconds: F64) | lasts
 
 pub fn predict(survey: Survey, readers: [Reader], conditions: Conditions) -> Outlook {
-  if survey.used > conditions.limit { return :over(survey.used - conditions.limit) }
+  unneeded = survey.segments.sum(each => if may_delete(each, readers) { each.size } else { 0 })
+  used = survey.used - unneeded
+  if used > conditions.limit { return :over(used - conditions.limit) }
   write_speed = conditions.write_speed
   if write_speed <= 0.0 { return :lasts }
 
   // Space comes back a whole segment at a time, so the folder is fullest just before each goes.
   // `room` is how much can be written in all, given the segments that have gone so far.
-  var room = conditions.limit - survey.used
+  var room = conditions.limit - used
   var backlogs = List.filled(readers.size, 0)
   for segment in survey.segments {
+    if may_delete(segment, readers) { continue }
     var freed_at = 0.0
     for index, reader in readers {
       if not reader.needs(segment) { continue }

@@ -20,8 +20,9 @@ fn outlook(limit: Int, readers: [Reader], delay: F64 = 0.0) -> Outlook {
   predict(five_segments(), readers, Conditions { limit, write_speed: 10.0, delay })
 }
 
-test "a folder that's over its limit says by how much" {
-  expect outlook(480, [reader_at(5, 99.0)]) == :over(20)
+test "a folder that's over its limit says by how much, after what can be deleted" {
+  expect outlook(480, [reader_at(1, 99.0)]) == :over(20)
+  expect outlook(80, [reader_at(5, 99.0)]) == :over(20)
 }
 
 test "space lasts if nothing is written, or if the readers keep up" {

@@ -1,5 +1,5 @@
 // Where each reader is, and the rule for when a segment may be deleted.
-import ./positions { Position, start_of }
+import ./positions { Natural, Position, start_of }
 import ./progress { Report }
 import ./segments { Segment, Survey }
 
@@ -8,10 +8,15 @@ pub data Reader {
   is_required: Bool,
   position: Position? = none,  // the last one that it reported, if that's known
   speed: F64 = 0.0,            // in bytes a second
+  skip_to: Natural = 0,        // the segment that it has been told to skip to
 }
 
-// Where the data that it still needs begins.
-pub fn Reader.needs_from(self) -> Position { @position else start_of(0) }
+// Where the data that it still needs begins. A reader that has since been made required isn't
+// held to an old order.
+pub fn Reader.needs_from(self) -> Position {
+  position = @position else start_of(0)
+  if @is_required { position } else { max(position, start_of(@skip_to)) }
+}
 
 pub fn Reader.needs(self, segment: Segment) -> Bool { @needs_from() < segment.end() }
 
@@ -24,21 +29,29 @@ pub fn Reader.unread_in(self, segment: Segment) -> Int {
 // Whether the reader has reported a position past every byte of the segment.
 pub spec fn has_read(reader: Reader, segment: Segment) -> Bool {
   match reader.position {
-    some(at) =>
-      at.segment > segment.number or (at.segment == segment.number and at.offset >= segment.size)
-    none => segment.size == 0
+    some(at) if at.segment == segment.number => at.offset >= segment.size
+    some(at) if at.segment > segment.number => true
+    else => segment.size == 0
   }
 }
 
+pub spec fn is_excused(reader: Reader, segment: Segment) -> Bool {
+  not reader.is_required and reader.skip_to > segment.number
+}
+
 pub fn may_delete(segment: Segment, readers: [Reader]) -> Bool {
-  // Nothing is deleted that's still being written, or that a reader has yet to read.
+  // Nothing is deleted that's still being written, or that a reader has yet to read, unless that
+  // reader is optional and has been told to skip it.
+  claim if result { segment.is_finished }
   claim if result {
-    segment.is_finished and every reader in readers { has_read(reader, segment) }
+    every reader in readers { has_read(reader, segment) or is_excused(reader, segment) }
   }
 
-  // Data that everyone has read isn't kept.
-  claim if segment.is_finished and segment.size > 0 {
-    result or any reader in readers { not has_read(reader, segment) }
+  // Data that everyone has read or skipped isn't kept.
+  claim if segment.is_finished and segment.size > 0 and not result {
+    any reader in readers {
+      not has_read(reader, segment) and not is_excused(reader, segment)
+    }
   }
 
   segment.is_finished and not readers.any(reader => reader.needs(segment))

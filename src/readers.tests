@@ -39,3 +39,10 @@ test "a position is forgotten if the stream no longer reaches it" {
   expect not reader.follow(none, Survey { segments: [], used: 0 }) and reader == reader_at(500, 0)
   expect not reader.follow(report_of(500, 0), survey_up_to(9)) and reader.position is none
 }
+
+test "an order to skip releases an optional reader's segments, but never a required one's" {
+  told = Reader { ..reader_at(2, 0), skip_to: 5 }
+  expect not may_delete(segment(4), [told])
+  expect may_delete(segment(4), [Reader { ..told, is_required: false }])
+  expect not may_delete(segment(5), [Reader { ..told, is_required: false }])
+}
