@@ -1,10 +1,12 @@
 // ahead watch SITE
 // ahead status SITE
+// ahead missed SITE
 //
 // Frees a telescope's data segments before their storage allowance runs out.
 import cli
 import io
 import sockets
+import ./journal { Journal }
 import ./site { Site }
 import ./watcher { Watcher }
 
@@ -14,6 +16,7 @@ data Ahead { command: Command }
 type Command =
   | watch(site: cli.File)   // follow the telescope and its readers until stopped
   | status(site: cli.File)  // print the latest speeds and prediction
+  | missed(site: cli.File)  // list the data that each reader has missed
 
 Ahead is cli.Cli { command as "COMMAND" }
 
@@ -37,10 +40,27 @@ fn print_status(place: Site) -> u8 {
   0
 }
 
+fn print_missed(place: Site) -> u8 {
+  // A mistyped path mustn't look like a site where nothing was missed.
+  _ = place.read_config() catch e { return io.report(2, "ahead: {e}") }
+  io.write_stdout(read_journal(place).describe())
+  0
+}
+
+fn read_journal(place: Site) -> Journal {
+  record = place.read_journal()
+  for number in record.damaged_lines {
+    Log.line("warning: line {number} of missed.jsonl is damaged, as after a crash, and is ignored")
+  }
+
+  record
+}
+
 fn run(command: Command) -> u8 {
   match command {
     :watch(folder) => watch(Site(folder.path()))
     :status(folder) => print_status(Site(folder.path()))
+    :missed(folder) => print_missed(Site(folder.path()))
   }
 }
 

@@ -181,3 +181,15 @@ test "a reader's last position is remembered by the next run" with scenarios {
     expect on_disk() == [3, 4, 5]
   })
 }
+
+test "missed lists the gaps, and warns of a damaged line" with scenarios {
+  at_site(roomy, () => {
+    expect run_command("missed site") == CommandResult {}
+    expect run_command("missed elsewhere").exit_code == 2
+
+    line = `{"at":"2027-01-08T00:00:00Z","reader":"extra","event":"skip","from":"3:40","to":"5:0"}`
+    write_file("site/state/missed.jsonl", "{line}\n{line[..50]}")
+    result = run_command("missed site")
+    expect result.stdout == "extra 3:40 5:0\n" and result.stderr.contains("line 2 of missed.jsonl")
+  })
+}

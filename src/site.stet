@@ -4,6 +4,7 @@ import io
 import json
 import unix { FileInfo }
 import ./config { Config }
+import ./journal { Entry, Journal }
 import ./readers { Reader }
 import ./segments { Segment }
 import ./status { Status }
@@ -16,6 +17,8 @@ pub type Site { top: Path }
 pub fn Site.new(top: Path) -> Site { Site { top } }
 
 fn Site.segment_file(self, name: Str) -> Path { "{@top}/segments/{name}" }
+
+fn Site.journal_file(self) -> Path { "{@top}/state/missed.jsonl" }
 
 pub fn Site.read_config(self) -> Config { config.parse(io.read("{@top}/ahead.json")) }
 
@@ -65,4 +68,8 @@ pub fn Site.read_status(self) -> Status? {
   }
 
   json.decode_saved<Status>(contents)
+}
+
+pub fn Site.read_journal(self) -> Journal {
+  Journal.parse(io.read(@journal_file()) catch io.Error { reason: :missing, .. } { [] })
 }

@@ -1,0 +1,61 @@
+// The lasting record of what readers have missed, with a line of JSON for each event.
+import json { Json }
+import ./missed { Missed }
+import ./positions { Position, Span }
+
+pub type Event =
+  | skip      // The reader is to skip the span, which ends at the start of a segment.
+  | consumed  // The reader reported reading the span, though it had been told to skip some of it.
+
+pub data Entry { at: Moment, reader: Text, event: Event, from: Position, to: Position }
+
+pub Entry is Json { is_saved = true }
+
+pub fn encode(entries: [Entry]) -> Text { entries.map(entry => "{json.encode(entry)}\n").join("") }
+
+pub type Journal {
+  by_reader: Map<Text, Missed> = Map(),
+  pub readonly damaged_lines: List<Int> = [],
+}
+
+// A crash can leave part of a line. Nothing was done on the strength of it, so it's passed over.
+pub fn Journal.parse(contents: [u8]) -> Journal {
+  var journal = Journal {}, line_number = 0
+  for line in contents.split('\n') {
+    line_number += 1
+    if line.is_empty() { continue }
+    match json.try_decode<Entry>(line.utf8_lossy()) {
+      some(entry) => journal.apply(entry)
+      none => journal.damaged_lines.push(line_number)
+    }
+  }
+
+  journal
+}
+
+pub fn Journal.apply(edit self, entry: Entry) {
+  edit record = @by_reader.get_or_insert(entry.reader, Missed())
+  match entry.event {
+    :skip => record.skip(entry.from, entry.to.segment)
+    :consumed => record.mark_read(Span { from: entry.from, to: entry.to })
+  }
+}
+
+// The segment that the reader is to skip to, or 0 if it has never had to.
+pub fn Journal.skip_to(self, reader: Str) -> Int { @by_reader.get(reader)?.skip_to else 0 }
+
+// Whether the record says that the reader missed any of `span`.
+pub fn Journal.has_missed(self, reader: Str, span: Span) -> Bool {
+  @by_reader.get(reader) is some(record) and record.overlaps(span)
+}
+
+// A line for each gap, with the reader, the first byte that it missed and the place where it
+// resumed.
+pub fn Journal.describe(self) -> Text {
+  var lines = ""
+  for reader in @by_reader.keys().sorted() {
+    for gap in @by_reader[reader].gaps { lines.add("{reader} {gap.from} {gap.to}\n") }
+  }
+
+  lines
+}

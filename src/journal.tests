@@ -1,0 +1,32 @@
+fn entry(reader: Str, event: Event, from: Str, to: Str) -> Entry {
+  Entry {
+    at: Moment.epoch(),
+    reader,
+    event,
+    from: Position.read(from) else panic("a position"),
+    to: Position.read(to) else panic("a position"),
+  }
+}
+
+test "an entry is one line of JSON" {
+  line = `{"at":"1970-01-01T00:00:00.000Z","reader":"a","event":"skip","from":"3:40","to":"5:0"}`
+  expect encode([entry("a", :skip, "3:40", "5:0")]) == "{line}\n"
+}
+
+test "replaying the entries gives each reader's gaps" {
+  journal = Journal.parse(encode([
+    entry("b", :skip, "1:0", "5:0"),
+    entry("a", :skip, "3:40", "5:0"),
+    entry("a", :consumed, "3:0", "3:70"),
+    entry("b", :skip, "5:0", "6:0"),
+  ]))
+  expect journal.describe() == "a 3:70 5:0\nb 1:0 6:0\n" and journal.damaged_lines == []
+  expect journal.skip_to("b") == 6 and journal.skip_to("c") == 0
+}
+
+test "a line that a crash cut short is passed over" {
+  torn = encode([entry("a", :skip, "1:0", "50:0")])
+  cut = each(1..torn.size - 1)
+  journal = Journal.parse("{torn[..cut]}\n{encode([entry("a", :skip, "1:0", "2:0")])}")
+  expect journal.describe() == "a 1:0 2:0\n" and journal.damaged_lines == [1]
+}
