@@ -35,6 +35,7 @@ pub data Config {
   interval: time.Seconds = 1s,  // the pause between rounds
   settle: time.Seconds = 5s,    // how long a finished segment has to have stayed the same
   window: time.Seconds = 60s,   // the time that speeds are averaged over
+  lead: time.Seconds = 60s,     // readers skip if the space would last for less than this
 }
 
 pub Config is Json
@@ -54,6 +55,7 @@ fn Config.mistake(self) -> LogLine? {
 
   if @interval <= 0s { return "interval must be above 0" }
   if @window <= 0s { return "window must be above 0" }
+  if @lead <= @delay() { return "lead must be more than three times interval" }
   if @settle < 0s { return "settle can't be negative" }
   none
 }

@@ -21,6 +21,7 @@ test "each mistake is named" {
     (`"allowance": "1GB", "required": ["../a"]`, "letters, digits"),
     (`"allowance": "1GB", "required": ["a"], "interval": 0`, "interval"),
     (`"allowance": "1GB", "required": ["a"], "window": 0`, "window"),
+    (`"allowance": "1GB", "required": ["a"], "lead": 3`, "lead"),
     (`"allowance": "1GB", "required": ["a"], "settle": -1`, "settle"),
   )
   expect mistake_in(members).contains(expected)

@@ -29,8 +29,10 @@ fn watch(place: Site) -> u8 {
     return io.report(1, "ahead: another watcher is running on this site")
   }
 
-  var running = Watcher(place, settings)
-  _ = sockets.until_signal([:int, :term, :hup], grace, () => running.run())
+  place.sync_journal()
+  var running = Watcher(place, settings, read_journal(place))
+  (_, signal) = sockets.until_signal([:int, :term, :hup], grace, () => running.run())
+  if signal is some(:pipe) { Signals.exit_with_signal(:pipe) }
   0
 }
 

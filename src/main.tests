@@ -135,7 +135,9 @@ fn status_lines() -> List<Text> {
 
 test "the status has both sides' speeds, and the time that's left" with scenarios {
   sim.set_max_delay(0ms)  // Rounds are then exactly a second apart.
-  at_site(`"allowance": "5kB", "required": ["vital"], "optional": ["extra"], "window": 4`, () => {
+  settings =
+    `"allowance": "5kB", "required": ["vital"], "optional": ["extra"], "window": 4, "lead": 9`
+  at_site(settings, () => {
     expect run_command("status site").exit_code == 1
     process = start_command("watch site")
     wait(500ms)
@@ -191,5 +193,96 @@ test "missed lists the gaps, and warns of a damaged line" with scenarios {
     write_file("site/state/missed.jsonl", "{line}\n{line[..50]}")
     result = run_command("missed site")
     expect result.stdout == "extra 3:40 5:0\n" and result.stderr.contains("line 2 of missed.jsonl")
+  })
+}
+
+// Two of the five segments have to go.
+const tight = `"allowance": "300", "required": ["vital"], "optional": ["useful", "extra"]`
+
+fn order_for(reader: Str) -> Text? { read_file("site/state/orders/{reader}") }
+
+fn missed_data() -> Text { run_command("missed site").stdout }
+
+fn place_readers(vital: Str, useful: Str, extra: Str) {
+  for (reader, line) in [("vital", vital), ("useful", useful), ("extra", extra)] {
+    report(reader, line)
+  }
+}
+
+test "optional readers are told to skip, the least important first" with scenarios {
+  at_site(tight, () => {
+    place_readers("4:0", "2:30", "1:70")
+    process = start_watcher()
+    stop(process)
+    expect on_disk() == [3, 4, 5]
+    expect order_for("useful") == "3\n" and order_for("extra") == "3\n"
+    expect order_for("vital") is none
+    expect missed_data() == "extra 1:70 3:0\nuseful 2:30 3:0\n"
+    expect process.stdout().lines() == [
+      "told extra to skip to segment 3",
+      "told useful to skip to segment 3",
+      "deleted 2 segments, 200 B",
+    ]
+  })
+}
+
+test "when a required reader holds the space, it warns and nobody skips" with scenarios {
+  at_site(tight, () => {
+    place_readers("1:99", "1:0", "1:0")
+    process = start_watcher()
+    stop(process)
+    expect on_disk() == [1, 2, 3, 4, 5] and missed_data() == "" and process.stdout() == ""
+    expect process.stderr() == "warning: the space is running out, and skipping can't prevent it\n"
+  })
+}
+
+test "what a reader reads before it sees its order isn't counted as missed" with scenarios {
+  at_site(tight, () => {
+    place_readers("5:0", "1:20", "1:70")
+    process = start_watcher()
+    report("extra", "1:90 3:10")
+    report("useful", "1-3:0")
+    wait(5s)
+    stop(process)
+    expect missed_data() == "extra 1:90 3:0\n"
+    expect read_file("site/state/missed.jsonl")?.lines().size == 4
+  })
+}
+
+test "a reader that never reports has one gap, across skips and restarts" with scenarios {
+  at_site(tight, () => {
+    for newest in 5..=7 {
+      write_segment(newest)
+      for reader in ["vital", "useful"] { report(reader, "{newest}:0") }
+      stop(start_watcher())
+    }
+
+    expect on_disk() == [5, 6, 7] and missed_data() == "extra 1:0 5:0\n"
+  })
+}
+
+test "a reader whose order can't be saved keeps its data until it can" with scenarios {
+  at_site(tight, () => {
+    place_readers("5:0", "5:0", "1:0")
+    write_file("site/state/orders/extra/in-the-way", "")
+    process = start_watcher()
+    expect on_disk() == [1, 2, 3, 4, 5] and process.stderr().contains("can't tell extra to skip")
+
+    main_host()
+      .run_function(() => io.remove_tree("site/state/orders/extra") catch e { panic("{e}") })
+    wait(2s)
+    stop(process)
+    expect on_disk() == [3, 4, 5] and missed_data() == "extra 1:0 3:0\n"
+  })
+}
+
+test "an order from before the numbering started again releases nothing" with scenarios {
+  at_site(tight, () => {
+    place_readers("5:0", "5:0", "1:0")
+    line = `{"at":"2027-01-08T00:00:00Z","reader":"extra","event":"skip","from":"70:0","to":"90:0"}`
+    write_file("site/state/missed.jsonl", "{line}\n")
+    process = start_watcher()
+    stop(process)
+    expect on_disk() == [1, 2, 3, 4, 5] and process.stderr().contains("90 is past the data")
   })
 }

@@ -24,7 +24,7 @@ pub fn Site.read_config(self) -> Config { config.parse(io.read("{@top}/ahead.jso
 
 // Keeps other watchers out. The system releases the lock however this process ends.
 pub fn Site.lock(self) -> io.Lock {
-  io.make_folders("{@top}/state")
+  io.make_folders("{@top}/state/orders")
   io.lock("{@top}/state/", 0s)
 }
 
@@ -72,4 +72,20 @@ pub fn Site.read_status(self) -> Status? {
 
 pub fn Site.read_journal(self) -> Journal {
   Journal.parse(io.read(@journal_file()) catch io.Error { reason: :missing, .. } { [] })
+}
+
+// A run that was killed may have added lines without syncing them.
+pub fn Site.sync_journal(self) {
+  io.sync(@journal_file())
+  io.sync("{@top}/state")
+}
+
+// The entries are durable when this returns.
+pub fn Site.append_to_journal(self, entries: [Entry]) {
+  io.append_lines(@journal_file(), journal.encode(entries), wait: 1s)
+}
+
+// The reader sees the old order or the new one, and never a part.
+pub fn Site.save_order(self, reader: Str, skip_to: Int) {
+  io.save("{@top}/state/orders/{reader}", "{skip_to}\n")
 }

@@ -40,6 +40,11 @@ fn skipped(all: [Reader], first: Int, through: Segment) -> List<Reader> {
   moved
 }
 
+// Whether the space would run out within `lead` seconds even with no optional readers.
+pub fn is_too_late(survey: Survey, all: [Reader], conditions: Conditions, lead: F64) -> Bool {
+  safety(survey, without(all, 0), conditions, lead) < lead
+}
+
 // `all` has the most important readers first. Returns none if the space lasts for `lead` seconds,
 // or if no skip would make it last longer just now.
 pub fn plan(survey: Survey, all: [Reader], conditions: Conditions, lead: F64) -> Skip? {

@@ -2,15 +2,19 @@
 //
 // It polls. Speeds need samples at a steady pace anyway, inotify would report each of the
 // telescope's writes, and it wouldn't see a reader on another machine.
+part orders
+
 import printf
 import tasks
 import ./config { Config }
 import ./forecast { Conditions, Outlook }
-import ./positions { Natural, Span }
+import ./journal { Entry, Journal }
+import ./positions { Natural, Span, start_of }
 import ./progress { Report }
 import ./readers { Reader, may_delete }
 import ./segments { Naming, Segment, Survey, Tracker }
 import ./site { Site }
+import ./skips
 import ./speed { Meter }
 import ./status { ReaderStatus, Status }
 import ./warnings { Warnings }
@@ -19,13 +23,14 @@ pub type Watcher {
   site: Site,
   config: Config,
   tracker: Tracker,
+  journal: Journal,
   readers: List<Reader>,  // the required ones, and then the others from the most important down
   write_meter: Meter,
   read_meters: List<Meter>,  // one for each reader
   warnings: Warnings,
 }
 
-pub fn Watcher.new(place: Site, settings: Config) -> Watcher {
+pub fn Watcher.new(place: Site, settings: Config, take record: Journal) -> Watcher {
   required = settings.required.map(name => Reader { name, is_required: true })
   optional = settings.optional.map(name => Reader { name, is_required: false })
   naming = Naming { prefix: settings.prefix, suffix: settings.suffix }
@@ -33,6 +38,7 @@ pub fn Watcher.new(place: Site, settings: Config) -> Watcher {
     site: place,
     config: settings,
     tracker: Tracker.new(naming, settings.settle),
+    journal: record,
     readers: required + optional,
     write_meter: Meter(settings.window),
     read_meters: List.filled(required.size + optional.size, Meter(settings.window)),
@@ -67,8 +73,17 @@ fn Watcher.recall_positions(edit self) {
 
 fn Watcher.round(edit self) {
   var survey = @observe()
+  @send_orders(survey)
+
+  // This comes before any skip, since on a full disk it makes room to record one.
   @sweep(edit survey)
-  @publish(survey, @conditions(survey))
+  conditions = @conditions(survey)
+  if @record_skips(survey, conditions) {
+    @send_orders(survey)
+    @sweep(edit survey)
+  }
+
+  @publish(survey, conditions)
 }
 
 fn Watcher.observe(edit self) -> Survey {
@@ -80,20 +95,33 @@ fn Watcher.observe(edit self) -> Survey {
   survey = @tracker.survey(listing, now, name => @site.has_writer(name))
   @write_meter.add(now, survey.growth)
 
-  for index, report in reports {
-    edit reader = @readers[index]
-    was_known = reader.position is not none
-    from = reader.needs_from()
-    if not reader.follow(report, survey) and report is not none {
-      @warnings.add("{reader.name} hasn't advanced: its position is past the data")
-    }
-
-    advance = if was_known { survey.bytes_in(Span { from, to: reader.needs_from() }) } else { 0 }
-    @read_meters[index].add(now, advance)
-    reader.speed = @read_meters[index].speed()
-  }
-
+  for index, report in reports { @follow_reader(index, report, survey, now) }
   survey
+}
+
+fn Watcher.follow_reader(
+  edit self,
+  index: Int,
+  report: Report?,
+  survey: Survey,
+  now: MonotonicTime,
+) {
+  edit reader = @readers[index]
+  was_known = reader.position is not none
+  from = reader.needs_from()
+  is_believed = reader.follow(report, survey)
+
+  // A skip has already moved `from`, so the jump doesn't count as speed.
+  advance = if was_known { survey.bytes_in(Span { from, to: reader.needs_from() }) } else { 0 }
+  @read_meters[index].add(now, advance)
+  reader.speed = @read_meters[index].speed()
+
+  some(given) = report else return
+  if is_believed {
+    @record_reading(reader.name, given.runs)
+  } else {
+    @warnings.add("{reader.name} hasn't advanced: its position is past the data")
+  }
 }
 
 fn Watcher.read_report(edit self, name: Str) -> Report? {

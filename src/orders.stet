@@ -1,0 +1,86 @@
+// The watcher's part in a skip. It's recorded, then sent to the reader, and only then are the
+// segments released, so a crash at any point loses nothing that isn't on record.
+part of watcher
+
+// Returns whether the entries were saved. Until they are, nothing is done on the strength of them.
+fn Watcher.record(edit self, entries: [Entry]) -> Bool {
+  claim before Journal.apply(_, _) { Site.append_to_journal returned _ }
+
+  @site.append_to_journal(entries) catch e {
+    @warnings.add("can't add to the record, so nobody is told to skip: {e}")
+    return false
+  }
+
+  for entry in entries { @journal.apply(entry) }
+  true
+}
+
+// Decides who has to skip, and records it. Returns whether anyone does.
+fn Watcher.record_skips(edit self, survey: Survey, conditions: Conditions) -> Bool {
+  // A reader whose last order couldn't be sent can't be moved, any more than a required one.
+  as_planned = @readers.map(reader => Reader {
+    ..reader,
+    is_required: reader.is_required or @has_unsent_order(reader),
+  })
+
+  lead = @config.lead.float_seconds()
+  if skips.is_too_late(survey, as_planned, conditions, lead) {
+    @warnings.add("the space is running out, and skipping can't prevent it")
+  }
+
+  skip = skips.plan(survey, as_planned, conditions, lead) else return false
+  to = start_of(skip.through.number + 1)
+
+  // A reader that has never reported would have begun with the oldest segment.
+  oldest = start_of(survey.segments[0].number)
+  entries = skip.readers.map(index => {
+    reader = @readers[index]
+    is_placed = reader.position is not none or reader.skip_to > 0
+    from = if is_placed { reader.needs_from() } else { oldest }
+    Entry { at: Clock.now(), reader: reader.name, event: :skip, from, to }
+  })
+
+  @record(entries)
+}
+
+// Records the runs in which a reader has read something that it was told to skip.
+fn Watcher.record_reading(edit self, reader: Str, runs: [Span]) {
+  entries = runs.filter(run => @journal.has_missed(reader, run)).map(run => {
+    Entry { at: Clock.now(), reader, event: :consumed, from: run.from, to: run.to }
+  })
+
+  if not entries.is_empty() { _ = @record(entries) }
+}
+
+fn Watcher.has_unsent_order(self, reader: Reader) -> Bool {
+  not reader.is_required and @journal.skip_to(reader.name) > reader.skip_to
+}
+
+// Sends the orders that are in the journal, to the least important reader first. A new run sends
+// each reader's latest one again, in case the last run stopped between recording and sending it.
+fn Watcher.send_orders(edit self, survey: Survey) {
+  claim before tell(_, reader, _) { not reader.is_required }
+
+  for index in reverse 0..@readers.size {
+    if not @has_unsent_order(@readers[index]) { continue }
+    edit reader = @readers[index]
+    to = @journal.skip_to(reader.name)
+    if not survey.reaches(start_of(to)) {
+      @warnings.add("{reader.name}'s order to skip to {to} is past the data, and is ignored")
+      continue
+    }
+
+    tell(@site, edit reader, to) catch e { @warnings.add("can't tell {reader.name} to skip: {e}") }
+  }
+}
+
+fn tell(place: Site, edit reader: Reader, to: Natural) {
+  // A reader's segments are only released once its order has been saved.
+  claim if reader.skip_to != old reader.skip_to {
+    Site.save_order(reader: reader.name, skip_to: reader.skip_to) returned _
+  }
+
+  place.save_order(reader.name, to)
+  reader.skip_to = to
+  Console.print("told {reader.name} to skip to segment {to}")
+}
