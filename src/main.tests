@@ -1,4 +1,5 @@
 // These tests run the real main on a simulated machine, and play the telescope and the readers.
+import file_details
 import io
 import json
 import sim
@@ -284,5 +285,29 @@ test "an order from before the numbering started again releases nothing" with sc
     process = start_watcher()
     stop(process)
     expect on_disk() == [1, 2, 3, 4, 5] and process.stderr().contains("90 is past the data")
+  })
+}
+
+test "a disk that's too full for the telescope or the journal is freed all the same"
+    with scenarios {
+  at_site(`"allowance": "1GB", "optional": ["extra"]`, () => {
+    report("extra", "1:0")
+    stop(start_watcher())
+    main_host().edit_disk(disk => disk.free_bytes = 0)
+    stop(start_watcher())
+    expect on_disk() == [2, 3, 4, 5] and missed_data() == "extra 1:0 2:0\n"
+  })
+}
+
+test "nobody skips if the watcher may not delete segments" with scenarios {
+  at_site(tight, () => {
+    place_readers("5:0", "5:0", "2:0")
+    main_host()
+      .run_function(() => file_details.chmod("site/segments", 0o555) catch e { panic("{e}") })
+    process = start_watcher()
+    stop(process)
+    expect on_disk() == [1, 2, 3, 4, 5] and missed_data() == ""
+    expect process.stderr().count("can't delete") == 1
+    expect process.stderr().contains("may not delete segments")
   })
 }

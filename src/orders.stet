@@ -29,6 +29,11 @@ fn Watcher.record_skips(edit self, survey: Survey, conditions: Conditions) -> Bo
   }
 
   skip = skips.plan(survey, as_planned, conditions, lead) else return false
+  if not @site.can_remove_segments() {
+    @warnings.add("nobody is told to skip, since the watcher may not delete segments")
+    return false
+  }
+
   to = start_of(skip.through.number + 1)
 
   // A reader that has never reported would have begun with the oldest segment.

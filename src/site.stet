@@ -2,6 +2,7 @@
 import file_details
 import io
 import json
+import random
 import unix { FileInfo }
 import ./config { Config }
 import ./journal { Entry, Journal }
@@ -12,6 +13,9 @@ import ./status { Status }
 // A progress file is read in every round, so a runaway one mustn't be read whole.
 const max_progress_bytes = 65_536
 
+// Enough for a journal entry and an order for each of dozens of readers.
+const reserve_bytes = 262_144
+
 pub type Site { top: Path }
 
 pub fn Site.new(top: Path) -> Site { Site { top } }
@@ -19,6 +23,8 @@ pub fn Site.new(top: Path) -> Site { Site { top } }
 fn Site.segment_file(self, name: Str) -> Path { "{@top}/segments/{name}" }
 
 fn Site.journal_file(self) -> Path { "{@top}/state/missed.jsonl" }
+
+fn Site.reserve_file(self) -> Path { "{@top}/state/reserve" }
 
 pub fn Site.read_config(self) -> Config { config.parse(io.read("{@top}/ahead.json")) }
 
@@ -31,9 +37,15 @@ pub fn Site.lock(self) -> io.Lock {
 pub fn Site.list_segments(self) -> List<io.Entry> { io.list("{@top}/segments") }
 
 // The free space on the segments' disk, or none if it doesn't say.
-pub fn Site.free_bytes(self) -> Int? {
-  :ok(space) = FileInfo.disk_space("{@top}/segments") else return none
+pub fn Site.free_bytes(self) -> Int? { free_bytes_at("{@top}/segments") }
+
+fn free_bytes_at(folder: Path) -> Int? {
+  :ok(space) = FileInfo.disk_space(folder) else return none
   if space.total > 0 { space.available } else { none }
+}
+
+pub fn Site.can_remove_segments(self) -> Bool {
+  FileInfo.check_access("{@top}/segments", :write) is not :failed(_)
 }
 
 pub fn Site.stat_segment(self, name: Str) -> io.Stat? { io.stat_no_follow(@segment_file(name)) }
@@ -82,10 +94,28 @@ pub fn Site.sync_journal(self) {
 
 // The entries are durable when this returns.
 pub fn Site.append_to_journal(self, entries: [Entry]) {
-  io.append_lines(@journal_file(), journal.encode(entries), wait: 1s)
+  @with_room(() => io.append_lines(@journal_file(), journal.encode(entries), wait: 1s))
 }
 
 // The reader sees the old order or the new one, and never a part.
 pub fn Site.save_order(self, reader: Str, skip_to: Int) {
-  io.save("{@top}/state/orders/{reader}", "{skip_to}\n")
+  @with_room(() => io.save("{@top}/state/orders/{reader}", "{skip_to}\n"))
+}
+
+// A skip has to be written down before it frees anything, which a full disk would prevent for good.
+// So some space is held back. Its bytes are random, so that a compressing disk holds it too.
+pub fn Site.keep_reserve(self) {
+  if io.stat(@reserve_file())?.size == reserve_bytes { return }
+
+  // Taking back space that has only just been freed would make readers skip again.
+  if free_bytes_at("{@top}/state") is some(free) and free < 4 * reserve_bytes { return }
+  var rng = random.new(0)
+  io.save(@reserve_file(), List.filled_by(reserve_bytes, _ => u8(rng.below(256))), durable: false)
+}
+
+fn Site.with_room(self, write: fn() fails io.Error) {
+  write() catch io.Error { reason: :full, .. } {
+    io.remove(@reserve_file())
+    write()
+  }
 }

@@ -84,6 +84,7 @@ fn Watcher.round(edit self) {
   }
 
   @publish(survey, conditions)
+  @site.keep_reserve()
 }
 
 fn Watcher.observe(edit self) -> Survey {
@@ -180,7 +181,14 @@ fn Watcher.delete(edit self, segment: Segment) -> Bool {
 
 fn Watcher.conditions(self, survey: Survey) -> Conditions {
   var limit = @config.allowance.bytes
-  if @site.free_bytes() is some(free) and free < limit - survey.used { limit = survey.used + free }
+  if @site.free_bytes() is some(free) {
+    // A full disk stops the telescope, and with nothing being written the space would seem to last.
+    // So the disk counts as full a segment early.
+    largest = survey.segments.max_by(segment => segment.size)?.size else 0
+    spare = free - largest
+    if spare < limit - survey.used { limit = survey.used + spare }
+  }
+
   Conditions { limit, write_speed: @write_meter.speed(), delay: @config.delay().float_seconds() }
 }
 
