@@ -4,8 +4,8 @@ import io
 import json
 import sim
 import server/scenarios {
-  CommandResult, HostProcess, main_host, read_file, remove_file, run_command, start_command, wait,
-  write_file,
+  CommandResult, HostProcess, main_host, power_loss, read_file, remove_file, run_command,
+  start_command, wait, write_file,
 }
 import ./status { Status }
 
@@ -218,7 +218,7 @@ test "optional readers are told to skip, the least important first" with scenari
     expect on_disk() == [3, 4, 5]
     expect order_for("useful") == "3\n" and order_for("extra") == "3\n"
     expect order_for("vital") is none
-    expect missed_data() == "extra 1:70 3:0\nuseful 2:30 3:0\n"
+    expect missed_data() == "extra 1:70 3:0\nuseful 2:30 3:0\n" and process.stderr() == ""
     expect process.stdout().lines() == [
       "told extra to skip to segment 3",
       "told useful to skip to segment 3",
@@ -305,9 +305,140 @@ test "nobody skips if the watcher may not delete segments" with scenarios {
     main_host()
       .run_function(() => file_details.chmod("site/segments", 0o555) catch e { panic("{e}") })
     process = start_watcher()
+    wait(5s)  // Long enough for it to stop hoping that the error will pass.
     stop(process)
     expect on_disk() == [1, 2, 3, 4, 5] and missed_data() == ""
     expect process.stderr().count("can't delete") == 1
     expect process.stderr().contains("may not delete segments")
   })
+}
+
+test "whatever fails, a deleted segment's readers were told, and it's on record" with scenarios {
+  at_site("{tight}, \"settle\": 0", () => {
+    place_readers("4:0", "2:30", "1:70")
+    simulate(() => {
+      process = start_command("watch site")
+      wait(1500ms)
+      process.signal(:kill)
+    })
+
+    kept = on_disk()
+    expect kept.last_items(3) == [3, 4, 5]
+    if kept.size < 5 { expect order_for("extra") == "3\n" }
+    if not kept.has(2) { expect order_for("useful") == "3\n" }
+    if order_for("extra") is not none { expect missed_data().contains("extra 1:70 3:0\n") }
+    if order_for("useful") is not none { expect missed_data().contains("useful 2:30 3:0\n") }
+
+    // The next run finishes the work, and records nothing twice.
+    stop(start_watcher())
+    power_loss()
+    expect order_for("useful") == "3\n" and order_for("extra") == "3\n"
+    expect missed_data() == "extra 1:70 3:0\nuseful 2:30 3:0\n"
+    stop(start_watcher())
+    expect on_disk() == [3, 4, 5]
+  })
+}
+
+// A reader that follows README.md. It counts its place in bytes, and every segment has 100.
+type Actor {
+  name: Text,
+  pace: Int,
+  place: Int = 100,
+  run_began: Int = 1,
+  earlier_run: Text = "",
+  gaps: List<(Int, Int)> = [],
+}
+
+fn position_text(place: Int) -> Text { "{place / 100}:{place % 100}" }
+
+// Reads for a second, and then obeys its order, as late as a reader could.
+fn Actor.act(edit self, written: Int) {
+  // It can't open a segment that has been deleted, but can finish the one that it has open.
+  for _ in 0..min(@pace, written - @place) {
+    if @place % 100 == 0 and read_file(segment_path(@place / 100)) is none {
+      expect @order() * 100 > @place
+      break
+    }
+
+    @place += 1
+  }
+
+  target = @order() * 100
+  if target > @place {
+    @gaps.push((@place, target))
+    @earlier_run = "{@run_began}-{position_text(@place)} "
+    (@place, @run_began) = (target, target / 100)
+  }
+
+  report(@name, "{@earlier_run}{@run_began}-{position_text(@place)}")
+}
+
+fn Actor.order(self) -> Int {
+  (order_for(@name) else "0").trim().to_int() else panic("a bad order")
+}
+
+fn Actor.missed_lines(self) -> Text {
+  var merged = List<(Int, Int)>()
+  for (from, to) in @gaps {
+    if edit merged.last() is some(last) and last.1 == from {
+      last.1 = to
+    } else {
+      merged.push((from, to))
+    }
+  }
+
+  merged.map(((from, to)) => "{@name} {position_text(from)} {position_text(to)}\n").join("")
+}
+
+// The telescope writes 50 bytes a second for a minute, while all of these read and the watcher
+// runs.
+fn observe_for_a_minute(edit actors: List<Actor>, useful_stalls_at: Int = 99) {
+  settings = `"allowance": "1500", "required": ["vital"], "optional": ["useful", "extra"]`
+  at_site("{settings}, \"lead\": 8, \"window\": 5, \"settle\": 1", () => {
+    process = start_command("watch site")
+    wait(500ms)
+    for second in 1..=60 {
+      written = 600 + 50 * second
+      if second % 2 == 0 { write_segment(written / 100 - 1) }
+      write_segment(written / 100, written % 100)
+      if second == useful_stalls_at { actors[1].pace = 0 }
+      for edit actor in actors { actor.act(written) }
+      expect on_disk(40).sum(number => read_file(segment_path(number))?.size else 0) <= 1500
+      wait(1s)
+    }
+
+    // A last turn lets the readers obey the last orders, and the watcher see that.
+    process.signal(:kill)
+    for edit actor in actors { actor.act(3600) }
+    write_file("site/ahead.json", "\{{settings.replace("1500", "1MB")}}")
+    stop(start_watcher())
+
+    expect actors[0].gaps == [] and order_for("vital") is none
+    expect missed_data() == actors[2].missed_lines() + actors[1].missed_lines()
+  })
+}
+
+fn actors_with(useful: Int, extra: Int) -> List<Actor> {
+  [
+    Actor { name: "vital", pace: 70 },
+    Actor { name: "useful", pace: useful },
+    Actor { name: "extra", pace: extra },
+  ]
+}
+
+test "with everyone at work, the allowance is kept and the record is exact" with scenarios {
+  set_time_limit(120s)
+  (useful, extra) = (each(0, 25, 55), each(0, 30, 80))
+  var actors = actors_with(useful, extra)
+  observe_for_a_minute(edit actors)
+
+  // Only a reader that's slower than the telescope loses anything.
+  for actor in actors { expect actor.gaps.is_empty() == (actor.pace > 50) }
+}
+
+test "the allowance is kept when a reader that was keeping up stalls" with scenarios {
+  set_time_limit(120s)
+  var actors = actors_with(55, 10)
+  observe_for_a_minute(edit actors, useful_stalls_at: each(10, 21, 30))
+  expect not actors[1].gaps.is_empty()
 }

@@ -17,6 +17,12 @@ fn Watcher.record(edit self, entries: [Entry]) -> Bool {
 
 // Decides who has to skip, and records it. Returns whether anyone does.
 fn Watcher.record_skips(edit self, survey: Survey, conditions: Conditions) -> Bool {
+  // Until the first segments have settled, none seems to be finished, and all would look lost.
+  if Clock.monotonic() - @started < @config.settle { return false }
+
+  // A skip can't be taken back, so an error gets a few rounds to pass before it causes one.
+  if @warnings.has_new_fault() { return false }
+
   // A reader whose last order couldn't be sent can't be moved, any more than a required one.
   as_planned = @readers.map(reader => Reader {
     ..reader,

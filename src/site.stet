@@ -51,9 +51,9 @@ pub fn Site.can_remove_segments(self) -> Bool {
 pub fn Site.stat_segment(self, name: Str) -> io.Stat? { io.stat_no_follow(@segment_file(name)) }
 
 // Linux can't tell for another user's file or on a network disk. There the settling time and the
-// next segment's data have to do. A check that fails counts as a writer.
+// next segment's data have to do.
 pub fn Site.has_writer(self, name: Str) -> Bool {
-  (io.is_open_for_writing(@segment_file(name)) catch _ { return true }) == true
+  io.is_open_for_writing(@segment_file(name)) == true
 }
 
 // It isn't synced. A segment that comes back after a power cut is just removed again.

@@ -28,6 +28,7 @@ pub type Watcher {
   write_meter: Meter,
   read_meters: List<Meter>,  // one for each reader
   warnings: Warnings,
+  started: MonotonicTime,
 }
 
 pub fn Watcher.new(place: Site, settings: Config, take record: Journal) -> Watcher {
@@ -43,6 +44,7 @@ pub fn Watcher.new(place: Site, settings: Config, take record: Journal) -> Watch
     write_meter: Meter(settings.window),
     read_meters: List.filled(required.size + optional.size, Meter(settings.window)),
     warnings: Warnings.new(),
+    started: Clock.monotonic(),
   }
 }
 
@@ -93,7 +95,13 @@ fn Watcher.observe(edit self) -> Survey {
   for index in 0..@readers.size { reports.push(@read_report(@readers[index].name)) }
   listing = @site.list_segments()
   now = Clock.monotonic()
-  survey = @tracker.survey(listing, now, name => @site.has_writer(name))
+  survey = @tracker.survey(listing, now, name => {
+    @site.has_writer(name) catch e {
+      @warnings.add_fault("can't tell whether a segment is still being written: {e}")
+      true
+    }
+  })
+
   @write_meter.add(now, survey.growth)
 
   for index, report in reports { @follow_reader(index, report, survey, now) }
@@ -127,7 +135,8 @@ fn Watcher.follow_reader(
 
 fn Watcher.read_report(edit self, name: Str) -> Report? {
   contents = @site.read_progress(name) catch e {
-    @warnings.add("{name} hasn't advanced: {e}")
+    message = "{name} hasn't advanced: {e}"
+    if e.reason is :missing { @warnings.add(message) } else { @warnings.add_fault(message) }
     return none
   }
 
@@ -174,7 +183,7 @@ fn Watcher.delete(edit self, segment: Segment) -> Bool {
     @site.remove_segment(segment, @readers)
     true
   } catch e {
-    @warnings.add("can't delete {e}")
+    @warnings.add_fault("can't delete {e}")
     false
   }
 }
