@@ -29,8 +29,9 @@ fn watch(place: Site) -> u8 {
     return io.report(1, "ahead: another watcher is running on this site")
   }
 
-  place.sync_journal()
-  var running = Watcher(place, settings, read_journal(place))
+  record = place.recover_journal()
+  warn_of_damage(record)
+  var running = Watcher(place, settings, record)
   (_, signal) = sockets.until_signal([:int, :term, :hup], grace, () => running.run())
   if signal is some(:pipe) { Signals.exit_with_signal(:pipe) }
   0
@@ -45,17 +46,16 @@ fn print_status(place: Site) -> u8 {
 fn print_missed(place: Site) -> u8 {
   // A mistyped path mustn't look like a site where nothing was missed.
   _ = place.read_config() catch e { return io.report(2, "ahead: {e}") }
-  io.write_stdout(read_journal(place).describe())
+  record = place.read_journal()
+  warn_of_damage(record)
+  io.write_stdout(record.describe())
   0
 }
 
-fn read_journal(place: Site) -> Journal {
-  record = place.read_journal()
+fn warn_of_damage(record: Journal) {
   for number in record.damaged_lines {
     Log.line("warning: line {number} of missed.jsonl is damaged, as after a crash, and is ignored")
   }
-
-  record
 }
 
 fn run(command: Command) -> u8 {

@@ -313,10 +313,11 @@ test "nobody skips if the watcher may not delete segments" with scenarios {
   })
 }
 
-test "whatever fails, a deleted segment's readers were told, and it's on record" with scenarios {
+// Plays a skip with faults, which are those in `replay` unless it's empty.
+fn check_skip_with_faults(replay: Str) {
   at_site("{tight}, \"settle\": 0", () => {
     place_readers("4:0", "2:30", "1:70")
-    simulate(() => {
+    simulate(replay: replay, () => {
       process = start_command("watch site")
       wait(1500ms)
       process.signal(:kill)
@@ -337,6 +338,16 @@ test "whatever fails, a deleted segment's readers were told, and it's on record"
     stop(start_watcher())
     expect on_disk() == [3, 4, 5]
   })
+}
+
+test "whatever fails, a deleted segment's readers were told, and it's on record" with scenarios {
+  check_skip_with_faults("")
+}
+
+test "the record survives a failed sync that couldn't be undone" with scenarios {
+  check_skip_with_faults(
+    "error(Disk.sync_yielding, 5, failed(other)), error(Disk.size, 4, failed(other))"
+  )
 }
 
 // A reader that follows README.md. It counts its place in bytes, and every segment has 100.

@@ -6,13 +6,23 @@ part of watcher
 fn Watcher.record(edit self, entries: [Entry]) -> Bool {
   claim before Journal.apply(_, _) { Site.append_to_journal returned _ }
 
+  if @is_journal_in_doubt { return false }
   @site.append_to_journal(entries) catch e {
+    @is_journal_in_doubt = true
     @warnings.add("can't add to the record, so nobody is told to skip: {e}")
     return false
   }
 
   for entry in entries { @journal.apply(entry) }
   true
+}
+
+fn Watcher.recover_journal(edit self) {
+  @journal = @site.recover_journal() catch e {
+    return @warnings.add("can't recover the record, so nobody is told to skip: {e}")
+  }
+
+  @is_journal_in_doubt = false
 }
 
 // Decides who has to skip, and records it. Returns whether anyone does.

@@ -86,10 +86,19 @@ pub fn Site.read_journal(self) -> Journal {
   Journal.parse(io.read(@journal_file()) catch io.Error { reason: :missing, .. } { [] })
 }
 
-// A run that was killed may have added lines without syncing them.
-pub fn Site.sync_journal(self) {
-  io.sync(@journal_file())
-  io.sync("{@top}/state")
+// Returns the journal once all of it is durable. A kill or a failed append may have left bytes that
+// read back but aren't on the disk, and after a failed sync only a new copy saves those.
+pub fn Site.recover_journal(self) -> Journal {
+  contents = io.read(@journal_file()) catch io.Error { reason: :missing, .. } {
+    return Journal.parse([])
+  }
+
+  io.save(@journal_file(), contents) catch io.Error { reason: :full, .. } {
+    // Waiting for room would be waiting for ever, since only the watcher makes any.
+    io.sync_all([@journal_file(), "{@top}/state"])
+  }
+
+  Journal.parse(contents)
 }
 
 // The entries are durable when this returns.

@@ -24,6 +24,7 @@ pub type Watcher {
   config: Config,
   tracker: Tracker,
   journal: Journal,
+  is_journal_in_doubt: Bool = false,  // after a failed append, which may have left part of itself
   readers: List<Reader>,  // the required ones, and then the others from the most important down
   write_meter: Meter,
   read_meters: List<Meter>,  // one for each reader
@@ -74,6 +75,7 @@ fn Watcher.recall_positions(edit self) {
 }
 
 fn Watcher.round(edit self) {
+  if @is_journal_in_doubt { @recover_journal() }
   var survey = @observe()
   @send_orders(survey)
 
