@@ -10,6 +10,10 @@ import ./journal { Journal }
 import ./site { Site }
 import ./watcher { Watcher }
 
+// A segment only goes by `remove_segment`, whose callers have to prove the rule for deleting one.
+// `with_room` only removes the watcher's own reserve.
+claim never uses io.remove except [Site.remove_segment, Site.with_room]
+
 // Frees a telescope's data segments before their storage allowance runs out.
 data Ahead { command: Command }
 

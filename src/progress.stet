@@ -9,6 +9,8 @@ pub data Report { position: Position, runs: List<Span> }
 
 // Returns none if the file is torn or malformed.
 pub fn parse(contents: [u8]) -> Report? {
+  claim if result is not none { is_one_line_twice(contents) }
+
   line = try repeated_line(contents)
   var runs = List<Span>()
   for word in line.words() { runs.push(try parse_run(word)) }
