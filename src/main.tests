@@ -299,6 +299,21 @@ test "a disk that's too full for the telescope or the journal is freed all the s
   })
 }
 
+test "nobody skips to free a segment that has been opened again" with scenarios {
+  at_site(tight, () => {
+    place_readers("1:0", "5:0", "1:0")
+    process = start_watcher()
+    main_host().run_function(() => {
+      _file = io.open_to_write("site/segments/2.seg") catch e { panic("{e}") }
+      report("vital", "3:0")
+      wait(5s)
+      stop(process)
+    })
+
+    expect on_disk() == [2, 3, 4, 5] and missed_data() == "extra 1:0 2:0\n"
+  })
+}
+
 test "nobody skips if the watcher may not delete segments" with scenarios {
   at_site(tight, () => {
     place_readers("5:0", "5:0", "2:0")

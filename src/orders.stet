@@ -50,6 +50,12 @@ fn Watcher.record_skips(edit self, survey: Survey, conditions: Conditions) -> Bo
     return false
   }
 
+  // A segment that has been opened again, but not yet changed, still looks finished in the survey.
+  if @site.has_writer(skip.through.name) {
+    @tracker.mark_reopened(skip.through.name)
+    return false
+  }
+
   to = start_of(skip.through.number + 1)
 
   // A reader that has never reported would have begun with the oldest segment.

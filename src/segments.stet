@@ -104,6 +104,13 @@ pub fn Tracker.is_unchanged(self, name: Str, stat: io.Stat) -> Bool {
   @sightings is some(sightings) and sightings.get(name)?.stat == stat
 }
 
+// Makes the next survey ask again whether the segment has a writer.
+pub fn Tracker.mark_reopened(edit self, name: Str) {
+  if edit @sightings is some(sightings) {
+    if edit sightings.get(name) is some(sighting) { sighting.is_closed = false }
+  }
+}
+
 // The number of segments that come before the newest one with data. An empty one doesn't count as
 // newer, since a writer may create its next file ahead of time.
 fn count_superseded(segments: [Segment]) -> Int {
