@@ -12,3 +12,19 @@
 4. An optional reader never loses data without being told, and the record of what it missed is exact and survives a crash.
 5. A reader is only told to skip if space is about to run out and its skip frees some, and not if dropping less important readers is enough.
 6. Segments that everyone has finished are deleted, and the allowance is kept whenever dropping optional readers can keep it.
+
+## Other rules
+- A position past what the telescope has written is ignored, like a torn file. An earlier position than the last one is believed.
+- A reader with no readable progress file stays at its last known position, even across a restart. One that has never reported needs every segment, and if it's skipped, its gap begins at the oldest one on the disk.
+- A progress file over 64 KiB counts as unreadable. Progress files of readers that aren't in the settings are ignored.
+- Settings with no readers, an unknown key or a reader that's listed twice are refused. A reader's name has up to 100 letters, digits, - or _. `lead` has to be more than three times `interval`.
+- Other regular files directly in `segments/` count toward the allowance, and are never deleted. Links and subfolders there are ignored. Sizes are apparent sizes.
+- Two segments with the same number, such as 7.seg and 007.seg, are both kept.
+- Segment numbers are expected only to rise. A remembered position or an order that's past the newest segment releases nothing. To start the numbering again, stop the watcher and clear `progress/` and `state/`.
+- The disk counts as full when it has no room for another segment as large as the largest one there. Space that a reader holds by keeping a deleted segment open counts as used on the disk, but not toward the allowance.
+- Nobody skips during the first `settle` seconds of a run, during the first three rounds of a file error, while the skip can't be recorded, or if the watcher may not write to `segments/`. A segment that still can't be deleted after that is worked around.
+- An optional reader that's made required is no longer held to its old orders.
+- `state/reserve` holds 256 KiB, which is given up so that a skip can be recorded on a full disk.
+- A damaged line in `state/missed.jsonl` is ignored with a warning. The file is never trimmed.
+- A failed round is logged and tried again. A warning is logged when it begins, and not while it lasts. Deletions and orders go to standard output.
+- Only one watcher runs on a site at a time. Stopping it by a signal exits with 0.
