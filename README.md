@@ -62,15 +62,15 @@ test/live.py has a reader that does all three.
 
 ## What's proved
 
-- A segment is only deleted if it was found to be finished, and each reader's last known position is past all of it, or that reader is optional and has been told to skip it. Every other finished segment that has data is kept for a reader that needs it. Finding out which segments are finished is only tested.
-- A progress file is only accepted if it's one line twice. A write that stops at any byte leaves the old contents, the new, or something that isn't accepted. Without an accepted report, a reader's position never moves forward.
+- A segment is only deleted if it was found to be finished, and each reader's last known position is past all of it, or that reader is optional and has been told to skip it. The rule allows every such segment that has data to go. Finding out which segments are finished, and that each one that may go does, is only tested.
+- A progress file is only accepted if it's one line twice. A write over such a file, or an empty one, that stops at any byte leaves the old contents, the new, or something that isn't accepted. Without an accepted report, a reader's position never moves forward.
 - A skip is only planned if the forecast is shorter than `lead`. It moves only optional readers, each of which was holding a finished segment with data in it that nobody else needs. It moves no reader if, by the forecast, dropping less important ones would do as well as dropping them all. The forecast itself is only tested.
 - A reader's gaps are in order and never overlap. A skip adds just the bytes that it passes over and no earlier skip did, and a reported run takes out just the bytes in it.
 
 ## What's only tested
 
 - The speeds and the forecast, against a simulation of the future, and that readers skip no further than they have to.
-- That a skip is on record before it's sent, and sent before anything is deleted, through kills, power cuts and disk errors. Only the single steps of that are proved.
+- That a skip is on record before it's sent, and sent before anything is deleted, through kills, power cuts and disk errors.
 - That the allowance is kept and the record matches what readers really missed, with simulated readers. The record is also checked with live ones.
 - Open files, locks and signals on the real system, a full disk on a simulated one, and 50,000 segments with 20 readers.
 

@@ -25,6 +25,10 @@ fn without(all: [Reader], first: Int) -> List<Reader> {
     }
   }
 
+  claim every kept in result {
+    kept.is_required or any index in 0..all.size { index < first and identical(kept, all[index]) }
+  }
+
   var left = List<Reader>()
   for index, reader in all {
     if reader.is_required or index < first { left.push(reader) }
