@@ -27,4 +27,5 @@
 - `state/reserve` holds 256 KiB, which is given up so that a skip can be recorded on a full disk.
 - A damaged line in `state/missed.jsonl` is ignored with a warning. The file is never trimmed.
 - A failed round is logged and tried again. A warning is logged when it begins, and not while it lasts. Deletions and orders go to standard output.
+- The watcher goes on if its standard output or error is closed or isn't being read. A line that isn't taken within 50 ms is dropped, and the journal is unaffected.
 - Only one watcher runs on a site at a time. Stopping it by a signal exits with 0.

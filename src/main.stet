@@ -36,8 +36,7 @@ fn watch(place: Site) -> u8 {
   record = place.recover_journal()
   warn_of_damage(record)
   var running = Watcher(place, settings, record)
-  (_, signal) = sockets.until_signal([:int, :term, :hup], grace, () => running.run())
-  if signal is some(:pipe) { Signals.exit_with_signal(:pipe) }
+  _ = sockets.until_signal([:int, :term, :hup], grace, () => running.run())
   0
 }
 

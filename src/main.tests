@@ -113,6 +113,23 @@ test "a finished segment that's opened again stays until it's closed" with scena
   })
 }
 
+test "it goes on freeing space when its output is closed" with scenarios {
+  at_site(roomy, () => {
+    for reader in ["vital", "extra"] { report(reader, "2:0") }
+    process = start_watcher()
+    process.close_output()
+    for number in 3..=5 {
+      for reader in ["vital", "extra"] { report(reader, "{number}:0") }
+      wait(1s)
+    }
+
+    wait(1s)
+    stop(process)
+    expect on_disk() == [5]
+    expect process.stderr() == "warning: standard output isn't taking lines, so some are lost\n"
+  })
+}
+
 test "a second watcher refuses to start" with scenarios {
   at_site(roomy, () => {
     process = start_watcher()

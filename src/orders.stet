@@ -97,7 +97,12 @@ fn Watcher.send_orders(edit self, survey: Survey) {
       continue
     }
 
-    tell(@site, edit reader, to) catch e { @warnings.add("can't tell {reader.name} to skip: {e}") }
+    tell(@site, edit reader, to) catch e {
+      @warnings.add("can't tell {reader.name} to skip: {e}")
+      continue
+    }
+
+    @announce("told {reader.name} to skip to segment {to}")
   }
 }
 
@@ -109,5 +114,4 @@ fn tell(place: Site, edit reader: Reader, to: Natural) {
 
   place.save_order(reader.name, to)
   reader.skip_to = to
-  Console.print("told {reader.name} to skip to segment {to}")
 }

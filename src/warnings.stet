@@ -1,20 +1,18 @@
 // Most trouble lasts for many rounds, so it's logged when it begins and not in each of them.
-import system
+import ./output { ErrorLog }
 
 pub type Warnings {
+  log: ErrorLog,
   last_round: Set<Text> = Set(),
   this_round: Set<Text> = Set(),
   has_fault: Bool = false,  // in this round
   faulty_rounds: Int = 0,   // in a row, before this one
 }
 
-pub fn Warnings.new() -> Warnings { Warnings {} }
+pub fn Warnings.new(take log: ErrorLog) -> Warnings { Warnings { log } }
 
 pub fn Warnings.add(edit self, message: Str) {
-  if not @last_round.has(message) and not @this_round.has(message) {
-    Log.line("warning: {system.unquoted_line(message)}")
-  }
-
+  if not @last_round.has(message) and not @this_round.has(message) { @log.warn(message) }
   @this_round.add(message)
 }
 

@@ -1,7 +1,7 @@
 import system { FakeLog }
 
 test "a fault is logged once, and is new for three rounds" with Log = FakeLog.new() {
-  var warnings = Warnings()
+  var warnings = Warnings(ErrorLog.ordinary())
   for _ in 0..2 {
     for round in 1..=5 {
       warnings.begin_round()

@@ -9,6 +9,7 @@ import tasks
 import ./config { Config }
 import ./forecast { Conditions, Outlook }
 import ./journal { Entry, Journal }
+import ./output { ErrorLog }
 import ./positions { Natural, Span, start_of }
 import ./progress { Report }
 import ./readers { Reader, may_delete }
@@ -44,7 +45,7 @@ pub fn Watcher.new(place: Site, settings: Config, take record: Journal) -> Watch
     readers: required + optional,
     write_meter: Meter(settings.window),
     read_meters: List.filled(required.size + optional.size, Meter(settings.window)),
-    warnings: Warnings.new(),
+    warnings: Warnings(ErrorLog.open()),
     started: Clock.monotonic(),
   }
 }
@@ -169,7 +170,7 @@ fn Watcher.sweep(edit self, edit survey: Survey) {
   survey.used -= freed
   if count > 0 {
     size = printf.format_size(freed, :decimal)
-    Console.print("deleted {count.with_noun("segment", "segments")}, {size}")
+    @announce("deleted {count.with_noun("segment", "segments")}, {size}")
   }
 }
 
@@ -187,6 +188,12 @@ fn Watcher.delete(edit self, segment: Segment) -> Bool {
   } catch e {
     @warnings.add_fault("can't delete {e}")
     false
+  }
+}
+
+fn Watcher.announce(edit self, line: Str) {
+  output.print(line) catch _ {
+    @warnings.add("standard output isn't taking lines, so some are lost")
   }
 }
 
