@@ -4,6 +4,7 @@
 - **What does importance decide?** Readers go through the segments in order, so a segment can only be freed by moving every optional reader that still needs it. Importance therefore decides who is spared: a reader is left alone if dropping the less important ones is predicted to be enough. If the most important optional reader is alone at the back, it's the one that skips, since moving the others would free nothing.
 - **How exact can "missed" be?** The watcher only knows what a reader writes down. So data counts as missed if the reader was told to skip it and has never reported reading it. A reader that reads on before it sees its order can report that, and the record shrinks to match.
 - **Should anything give way to keep the telescope writing?** The spec says that a required reader's data is never deleted. So when one stalls, the watcher warns, and lets the allowance run out.
+- **May a new run trust the last run's positions?** A reader can step back unseen, and its file can then be torn. So a new run deletes nothing on a remembered position. The price is that a required reader whose file is unreadable after a restart holds all that's on the disk until it reports.
 
 ## Rules that must always hold
 1. A segment that's still being written is never deleted.
@@ -15,12 +16,12 @@
 
 ## Other rules
 - A position past what the telescope has written is ignored, like a torn file. An earlier position than the last one is believed.
-- A reader with no readable progress file stays at its last known position, even across a restart. One that has never reported needs every segment, and if it's skipped, its gap begins at the oldest one on the disk.
+- A reader with no readable progress file stays at its last known position. After a restart that position is still shown, and begins its gap if it's skipped, but the reader holds every segment until it reports again. One that has never reported needs every segment, and if it's skipped, its gap begins at the oldest one on the disk.
 - A progress file over 64 KiB counts as unreadable. Progress files of readers that aren't in the settings are ignored.
 - Settings with no readers, an unknown key or a reader that's listed twice are refused. A reader's name has up to 100 letters, digits, - or _. `lead` has to be more than three times `interval`.
 - Other regular files directly in `segments/` count toward the allowance, and are never deleted. Links and subfolders there are ignored. Sizes are apparent sizes.
 - Two segments with the same number, such as 7.seg and 007.seg, are both kept.
-- Segment numbers are expected only to rise. A remembered position or an order that's past the newest segment releases nothing. To start the numbering again, stop the watcher and clear `progress/` and `state/`.
+- Segment numbers are expected only to rise. A position that's past the newest segment is forgotten, and such an order releases nothing. To start the numbering again, stop the watcher and clear `progress/` and `state/`.
 - The disk counts as full when it has no room for another segment as large as the largest one there. Space that a reader holds by keeping a deleted segment open counts as used on the disk, but not toward the allowance.
 - Nobody skips during the first `settle` seconds of a run, during the first three rounds of a file error, while the skip can't be recorded, or if the watcher may not write to `segments/`. A segment that still can't be deleted after that is worked around.
 - An optional reader that's made required is no longer held to its old orders.

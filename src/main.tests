@@ -7,6 +7,7 @@ import server/scenarios {
   CommandResult, HostProcess, main_host, power_loss, read_file, remove_file, run_command,
   start_command, wait, write_file,
 }
+import ./positions { start_of }
 import ./status { Status }
 
 // Runs a scene at a site that has these settings, and segments 1 to 5 of 100 bytes each.
@@ -191,14 +192,42 @@ fn latest_status() -> Status {
   json.decode<Status>(read_file("site/state/status.json") else "")
 }
 
-test "a reader's last position is remembered by the next run" with scenarios {
+test "a reader's last position is remembered by the next run, but releases nothing" with scenarios {
   at_site(roomy, () => {
     report("vital", "3:0")
     stop(start_watcher())
     write_file("site/progress/vital", "4:")
     report("extra", "5:0")
-    stop(start_watcher())
+    process = start_watcher()
+    expect on_disk() == [1, 2, 3, 4, 5]
+    expect latest_status().readers[0].position == start_of(3)
+
+    report("vital", "3:0")
+    wait(2s)
+    stop(process)
     expect on_disk() == [3, 4, 5]
+  })
+}
+
+test "a step back that the saved status lacks loses nothing, though the file is then torn"
+    with scenarios {
+  at_site(roomy, () => {
+    (stepper, other) = each(("vital", "extra"), ("extra", "vital"))
+    report(stepper, "5:0")
+    stop(start_watcher())
+    earlier_status = read_file("site/state/status.json") else panic("a round has been saved")
+
+    // Either no watcher sees the step, or a power cut undoes the saves that had it.
+    report(stepper, "2:0")
+    if each(false, true) {
+      stop(start_watcher())
+      write_file("site/state/status.json", earlier_status)
+    }
+
+    write_file("site/progress/{stepper}", each("", "2:0\n2:"))
+    report(other, "5:0")
+    stop(start_watcher())
+    expect on_disk() == [1, 2, 3, 4, 5]
   })
 }
 
@@ -276,6 +305,33 @@ test "a reader that never reports has one gap, across skips and restarts" with s
     }
 
     expect on_disk() == [5, 6, 7] and missed_data() == "extra 1:0 5:0\n"
+  })
+}
+
+test "a reader that's skipped from a remembered position isn't said to miss what it had read"
+    with scenarios {
+  (position, missed) = each(("2:30", "extra 2:30 3:0\n"), ("4:0", ""))
+  at_site(tight, () => {
+    place_readers("1:0", "5:0", position)
+    stop(start_watcher())
+    write_file("site/progress/extra", "")
+    stop(start_watcher())
+
+    report("vital", "5:0")
+    stop(start_watcher())
+    expect on_disk() == [3, 4, 5] and order_for("extra") == "3\n" and missed_data() == missed
+  })
+}
+
+test "a remembered position from before the numbering started again is forgotten" with scenarios {
+  at_site(tight, () => {
+    place_readers("1:0", "1:0", "5:0")
+    stop(start_watcher())
+    remove_file("site/progress/extra")
+    remove_file(segment_path(5))
+    for reader in ["vital", "useful"] { report(reader, "4:0") }
+    stop(start_watcher())
+    expect on_disk() == [2, 3, 4] and missed_data() == "extra 1:0 2:0\n"
   })
 }
 

@@ -57,17 +57,21 @@ fn Watcher.record_skips(edit self, survey: Survey, conditions: Conditions) -> Bo
   }
 
   to = start_of(skip.through.number + 1)
-
-  // A reader that has never reported would have begun with the oldest segment.
-  oldest = start_of(survey.segments[0].number)
   entries = skip.readers.map(index => {
     reader = @readers[index]
-    is_placed = reader.position is not none or reader.skip_to > 0
-    from = if is_placed { reader.needs_from() } else { oldest }
+    from = min(@unread_from(reader, survey), to)
     Entry { at: Clock.now(), reader: reader.name, event: :skip, from, to }
   })
 
   @record(entries)
+}
+
+// Where the reader's gap would begin. One that hasn't reported in this run holds every segment, but
+// hasn't missed what an earlier run saw it read, or what's no longer there.
+fn Watcher.unread_from(self, reader: Reader, survey: Survey) -> Position {
+  if reader.position is not none { return reader.needs_from() }
+  from = max(reader.needs_from(), start_of(survey.segments[0].number))
+  max(from, @last_known_position(reader) else from)
 }
 
 // Records the runs in which a reader has read something that it was told to skip.

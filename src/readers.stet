@@ -6,7 +6,7 @@ import ./segments { Segment, Survey }
 pub data Reader {
   name: Text,
   is_required: Bool,
-  position: Position? = none,  // the last one that it reported, if that's known
+  position: Position? = none,  // the last one that it has reported in this run
   speed: F64 = 0.0,            // in bytes a second
   skip_to: Natural = 0,        // the segment that it has been told to skip to
 }

@@ -68,7 +68,7 @@ pub fn Site.read_progress(self, reader: Str) -> List<u8> {
   file_details.open_regular_file("{@top}/progress/{reader}").read_all(max_progress_bytes)
 }
 
-// It's written in every round, so it isn't synced. Losing it only makes the next run more careful.
+// It's written in every round, so it isn't synced. No deletion depends on it.
 pub fn Site.save_status(self, latest: Status) {
   io.save("{@top}/state/status.json", "{json.encode(latest)}\n", durable: false)
 }

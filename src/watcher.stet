@@ -10,7 +10,7 @@ import ./config { Config }
 import ./forecast { Conditions, Outlook }
 import ./journal { Entry, Journal }
 import ./output { ErrorLog }
-import ./positions { Natural, Span, start_of }
+import ./positions { Natural, Position, Span, start_of }
 import ./progress { Report }
 import ./readers { Reader, may_delete }
 import ./segments { Naming, Segment, Survey, Tracker }
@@ -27,6 +27,7 @@ pub type Watcher {
   journal: Journal,
   is_journal_in_doubt: Bool = false,  // after a failed append, which may have left part of itself
   readers: List<Reader>,  // the required ones, and then the others from the most important down
+  recalled: Map<Text, Position> = Map(),  // from the last run, for those yet to report in this one
   write_meter: Meter,
   read_meters: List<Meter>,  // one for each reader
   warnings: Warnings,
@@ -63,16 +64,21 @@ pub fn Watcher.run(edit self) {
   }
 }
 
-// A reader whose progress file is missing or torn is still where the last run saw it.
+// The saved positions may be out of date, since they aren't synced, and a reader can step back
+// while no watcher runs. So they're for the status and the record, and never release a segment.
 fn Watcher.recall_positions(edit self) {
   saved = @site.read_status() catch e {
     return @warnings.add("can't recall the readers' last positions: {e}")
   }
 
   some(last) = saved else return
-  for edit reader in @readers {
-    reader.position = last.readers.first_where(each => each.name == reader.name)?.position
+  for reader in last.readers {
+    if reader.position is some(position) { @recalled[reader.name] = position }
   }
+}
+
+fn Watcher.last_known_position(self, reader: Reader) -> Position? {
+  reader.position else @recalled.get(reader.name)
 }
 
 fn Watcher.round(edit self) {
@@ -107,6 +113,8 @@ fn Watcher.observe(edit self) -> Survey {
 
   @write_meter.add(now, survey.growth)
 
+  // The stream may have been cut back.
+  if not survey.segments.is_empty() { @recalled.retain((_, position) => survey.reaches(position)) }
   for index, report in reports { @follow_reader(index, report, survey, now) }
   survey
 }
@@ -130,6 +138,7 @@ fn Watcher.follow_reader(
 
   some(given) = report else return
   if is_believed {
+    _ = @recalled.swap_remove(reader.name)
     @record_reading(reader.name, given.runs)
   } else {
     @warnings.add("{reader.name} hasn't advanced: its position is past the data")
@@ -226,7 +235,7 @@ fn Watcher.publish(self, survey: Survey, conditions: Conditions) {
     readers: @readers.map(reader => ReaderStatus {
       name: reader.name,
       is_required: reader.is_required,
-      position: reader.position,
+      position: @last_known_position(reader),
       unread_bytes: survey.segments.sum(segment => reader.unread_in(segment)),
       bytes_per_second: reader.speed,
     }),
