@@ -32,7 +32,7 @@ The watcher deletes segment 1, which both readers have finished. That isn't enou
 | `segments/` | the telescope | `1.seg`, `2.seg` and so on. Leading zeros are fine |
 | `progress/NAME` | each reader | Its position |
 | `state/orders/NAME` | the watcher | The number of the segment that this reader is to skip to |
-| `state/missed.jsonl` | the watcher | Every skip with its time, and any later corrections |
+| `state/missed.jsonl` | the watcher | Every skip with its time and the skipped segments' ends, and any later corrections |
 | `state/status.json` | the watcher | The latest round, for monitoring |
 
 Each of the three folders may be a link. It's best to have `state` on another disk than `segments`.

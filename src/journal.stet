@@ -7,7 +7,16 @@ pub type Event =
   | skip      // The reader is to skip the span, which ends at the start of a segment.
   | consumed  // The reader reported reading the span, though it had been told to skip some of it.
 
-pub data Entry { at: Moment, reader: Text, event: Event, from: Position, to: Position }
+pub data Entry {
+  at: Moment,
+  reader: Text,
+  event: Event,
+  from: Position,
+  to: Position,
+  // Where the segments that a skip releases end, for checking reports once they're gone. If several
+  // readers skip together, the first entry has them all.
+  ends: List<Position>? = none,
+}
 
 pub Entry is Json { is_saved = true }
 
@@ -15,6 +24,7 @@ pub fn encode(entries: [Entry]) -> Text { entries.map(entry => "{json.encode(ent
 
 pub type Journal {
   by_reader: Map<Text, Missed> = Map(),
+  sizes: Map<Int, Int> = Map(),  // of skipped segments, by number
   pub readonly damaged_lines: List<Int> = [],
 }
 
@@ -34,6 +44,7 @@ pub fn Journal.parse(contents: [u8]) -> Journal {
 }
 
 pub fn Journal.apply(edit self, entry: Entry) {
+  for end in entry.ends else [] { @sizes[end.segment] = end.offset }
   edit record = @by_reader.get_or_insert(entry.reader, Missed())
   match entry.event {
     :skip => record.skip(entry.from, entry.to.segment)
@@ -43,6 +54,11 @@ pub fn Journal.apply(edit self, entry: Entry) {
 
 // The segment that the reader is to skip to, or 0 if it has never had to.
 pub fn Journal.skip_to(self, reader: Str) -> Int { @by_reader.get(reader)?.skip_to else 0 }
+
+// Whether the position is past the end that its segment had when it was skipped.
+pub fn Journal.is_past_the_end(self, position: Position) -> Bool {
+  @sizes.get(position.segment) is some(size) and position.offset > size
+}
 
 // Whether the record says that the reader missed any of `span`.
 pub fn Journal.has_missed(self, reader: Str, span: Span) -> Bool {

@@ -30,3 +30,12 @@ test "a line that a crash cut short is passed over" {
   journal = Journal.parse("{torn[..cut]}\n{encode([entry("a", :skip, "1:0", "2:0")])}")
   expect journal.describe() == "a 1:0 2:0\n" and journal.damaged_lines == [1]
 }
+
+test "the ends of skipped segments are read back" {
+  skip = Entry { ..entry("a", :skip, "3:40", "5:0"), ends: [Position { segment: 3, offset: 93 }] }
+  expect encode([skip]).ends_with(`"to":"5:0","ends":["3:93"]}` + "\n")
+  journal = Journal.parse(encode([skip]))
+  for (segment, offset, is_past) in [(3, 93, false), (3, 94, true), (2, 94, false)] {
+    expect journal.is_past_the_end(Position { segment, offset }) == is_past
+  }
+}

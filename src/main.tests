@@ -296,6 +296,35 @@ test "what a reader reads before it sees its order isn't counted as missed" with
   })
 }
 
+test "an offset past the end of a skipped segment is never believed, even once that's deleted"
+    with scenarios {
+  at_site(tight, () => {
+    write_segment(2, 93)
+    place_readers("5:0", "5:0", "1:0")
+    is_early = each(true, false)
+    line = each("2:1001", "2:94", "1-2:94", "1-2:94 3:0")
+    if is_early and not line.ends_with("3:0") { report("extra", line) }
+    var process = start_watcher()
+    expect on_disk() == [3, 4, 5]
+    if each(false, true) {
+      process.signal(:kill)
+      power_loss()
+      for number in 1..=2 { remove_file(segment_path(number)) }
+      process = start_watcher()
+    }
+
+    report("extra", line)
+    wait(2s)
+    expect missed_data() == "extra 1:0 3:0\n" and process.stderr().contains("past the data")
+
+    // Its last byte may really have been read, from a file that was still open.
+    report("extra", "2:93")
+    wait(2s)
+    stop(process)
+    expect missed_data() == "extra 1:0 2:0\nextra 2:93 3:0\n"
+  })
+}
+
 test "a reader that never reports has one gap, across skips and restarts" with scenarios {
   at_site(tight, () => {
     for newest in 5..=7 {

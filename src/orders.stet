@@ -2,6 +2,9 @@
 // segments released, so a crash at any point loses nothing that isn't on record.
 part of watcher
 
+// A skip has to fit in the reserve, so a very long one only records its first segments' ends.
+const max_recorded_ends = 4096
+
 // Returns whether the entries were saved. Until they are, nothing is done on the strength of them.
 fn Watcher.record(edit self, entries: [Entry]) -> Bool {
   claim before Journal.apply(_, _) { Site.append_to_journal returned _ }
@@ -57,12 +60,16 @@ fn Watcher.record_skips(edit self, survey: Survey, conditions: Conditions) -> Bo
   }
 
   to = start_of(skip.through.number + 1)
-  entries = skip.readers.map(index => {
+  var entries = skip.readers.map(index => {
     reader = @readers[index]
     from = min(@unread_from(reader, survey), to)
     Entry { at: Clock.now(), reader: reader.name, event: :skip, from, to }
   })
 
+  ends = survey.segments
+    .filter(each => each.number < to.segment and skip.readers.any(i => @readers[i].needs(each)))
+    .map(segment => segment.end())
+  if edit entries.first() is some(first) { first.ends = copy ends.first_items(max_recorded_ends) }
   @record(entries)
 }
 
@@ -75,10 +82,16 @@ fn Watcher.unread_from(self, reader: Reader, survey: Survey) -> Position {
 }
 
 // Records the runs in which a reader has read something that it was told to skip.
-fn Watcher.record_reading(edit self, reader: Str, runs: [Span]) {
-  entries = runs.filter(run => @journal.has_missed(reader, run)).map(run => {
-    Entry { at: Clock.now(), reader, event: :consumed, from: run.from, to: run.to }
-  })
+fn Watcher.record_reading(edit self, reader: Str, runs: [Span], survey: Survey) {
+  var entries = List<Entry>()
+  for run in runs {
+    if not @journal.has_missed(reader, run) { continue }
+    if @was_written(run.to, survey) {
+      entries.push(Entry { at: Clock.now(), reader, event: :consumed, from: run.from, to: run.to })
+    } else {
+      @warnings.add("{reader}'s run to {run.to} ends past the data, and is ignored")
+    }
+  }
 
   if not entries.is_empty() { _ = @record(entries) }
 }

@@ -25,7 +25,12 @@ fn Survey.index_from(self, number: Natural) -> Int {
   @segments.partition_point(segment => segment.number < number)
 }
 
-// Whether the telescope has written as far as `position`. No reader can be any further.
+pub fn Survey.has_segment(self, number: Natural) -> Bool {
+  @segments.get(@index_from(number))?.number == number
+}
+
+// Whether the telescope has written as far as `position`. No reader can be any further. Any offset
+// passes in a segment that's gone.
 pub fn Survey.reaches(self, position: Position) -> Bool {
   segment = @segments.get(@index_from(position.segment)) else return false
   position <= segment.end()

@@ -126,10 +126,11 @@ fn Watcher.follow_reader(
   survey: Survey,
   now: MonotonicTime,
 ) {
+  is_possible = report is some(given) and @was_written(given.position, survey)
   edit reader = @readers[index]
   was_known = reader.position is not none
   from = reader.needs_from()
-  is_believed = reader.follow(report, survey)
+  is_believed = reader.follow(if is_possible { report } else { none }, survey)
 
   // A skip has already moved `from`, so the jump doesn't count as speed.
   advance = if was_known { survey.bytes_in(Span { from, to: reader.needs_from() }) } else { 0 }
@@ -139,10 +140,16 @@ fn Watcher.follow_reader(
   some(given) = report else return
   if is_believed {
     _ = @recalled.swap_remove(reader.name)
-    @record_reading(reader.name, given.runs)
+    @record_reading(reader.name, given.runs, survey)
   } else {
     @warnings.add("{reader.name} hasn't advanced: its position is past the data")
   }
+}
+
+// The disk has the last word on a segment that's still there, since it may have grown.
+fn Watcher.was_written(self, position: Position, survey: Survey) -> Bool {
+  survey.reaches(position)
+    and (survey.has_segment(position.segment) or not @journal.is_past_the_end(position))
 }
 
 fn Watcher.read_report(edit self, name: Str) -> Report? {

@@ -21,16 +21,19 @@ cat > site/ahead.json <<END
 {"allowance": "190TB", "required": ["vital"], "optional": [$optional], "settle": 0}
 END
 
-"$PROGRAM" watch site > log 2>&1 &
-watcher=$!
-trap 'kill $watcher 2> /dev/null || true' EXIT
-for _ in $(seq 500); do
-  if [ -e site/state/status.json ]; then break; fi
-  sleep 0.1
-done
-kill -TERM $watcher
-wait $watcher
+run_one_round() {
+  "$PROGRAM" watch site > log 2>&1 &
+  watcher=$!
+  trap 'kill $watcher 2> /dev/null || true' EXIT
+  for _ in $(seq 500); do
+    if [ -e site/state/status.json ]; then break; fi
+    sleep 0.1
+  done
+  kill -TERM $watcher
+  wait $watcher
+}
 
+run_one_round
 cat > expected <<'END'
 deleted 999 segments, 4.0 TB
 told r1 to skip to segment 2501
@@ -43,3 +46,10 @@ END
 diff expected log
 test "$(ls site/segments | wc -l)" = 47500
 "$PROGRAM" status site | grep -q '190.0 TB of 190.0 TB'
+
+# However long a skip is, its record has to fit in the reserve.
+sed -i s/190TB/50TB/ site/ahead.json
+rm site/state/status.json
+run_one_round
+test "$(ls site/segments | wc -l)" = 12500
+test "$(wc -c < site/state/missed.jsonl)" -lt $(($(wc -c < site/state/reserve) / 2))
