@@ -471,6 +471,8 @@ test "the record survives a failed sync that couldn't be undone" with scenarios 
 type Actor {
   name: Text,
   pace: Int,
+  report_period: Int = 1,  // in seconds
+  seconds_since_report: Int = 0,
   place: Int = 100,
   run_began: Int = 1,
   earlier_run: Text = "",
@@ -498,6 +500,12 @@ fn Actor.act(edit self, written: Int) {
     (@place, @run_began) = (target, target / 100)
   }
 
+  @seconds_since_report += 1
+  if @seconds_since_report >= @report_period { @report() }
+}
+
+fn Actor.report(edit self) {
+  @seconds_since_report = 0
   report(@name, "{@earlier_run}{@run_began}-{position_text(@place)}")
 }
 
@@ -569,4 +577,48 @@ test "the allowance is kept when a reader that was keeping up stalls" with scena
   var actors = actors_with(55, 10)
   observe_for_a_minute(edit actors, useful_stalls_at: each(10, 21, 30))
   expect not actors[1].gaps.is_empty()
+}
+
+// Starts a watcher with the default times when 1,600 bytes are used, and the telescope writes 10 a
+// second, `burst` at a time. It plays for two windows, and expects the allowance to be kept.
+fn start_far_behind(
+  edit actor: Actor,
+  has_reported: Bool = true,
+  burst: Int = 10,
+  allowance: Int = 2000,
+) {
+  at_site(`"optional": ["extra"], ` + "\"allowance\": \"{allowance}\"", () => {
+    for number in 6..=16 { write_segment(number) }
+    if has_reported { report(actor.name, position_text(actor.place)) }
+    process = start_command("watch site")
+    wait(500ms)
+    for second in 1..=120 {
+      written = 1700 + 10 * second / burst * burst
+      write_segment((written - 1) / 100, (written - 1) % 100 + 1)
+      actor.act(written)
+      expect on_disk(30).sum(number => read_file(segment_path(number))?.size else 0) <= allowance
+      wait(1s)
+    }
+
+    stop(process)
+    if actor.gaps.is_empty() { expect order_for(actor.name) is none and missed_data() == "" }
+  })
+}
+
+test "a reader that's catching up from far behind loses nothing, though it reports seldom"
+    with scenarios {
+  set_time_limit(120s)
+  (report_period, seconds_since_report, has_reported) =
+    each((1, 0, true), (20, 0, true), (20, 0, false), (20, 15, true), (25, 0, true))
+  var actor = Actor { name: "extra", pace: 11, report_period, seconds_since_report }
+  start_far_behind(edit actor, has_reported)
+  expect actor.gaps == []
+}
+
+test "the allowance is kept while it waits to learn the speed of a reader that's stalled"
+    with scenarios {
+  set_time_limit(120s)
+  var actor = Actor { name: "extra", pace: 0, place: each(100, 199) }
+  start_far_behind(edit actor, burst: each(10, 100), allowance: each(2000, 2050))
+  expect actor.gaps != []
 }

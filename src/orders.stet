@@ -37,7 +37,7 @@ fn Watcher.record_skips(edit self, survey: Survey, conditions: Conditions) -> Bo
   if @warnings.has_new_fault() { return false }
 
   // A reader whose last order couldn't be sent can't be moved, any more than a required one.
-  as_planned = @readers.map(reader => Reader {
+  var as_planned = @readers.map(reader => Reader {
     ..reader,
     is_required: reader.is_required or @has_unsent_order(reader),
   })
@@ -45,6 +45,14 @@ fn Watcher.record_skips(edit self, survey: Survey, conditions: Conditions) -> Bo
   lead = @config.lead.float_seconds()
   if skips.is_too_late(survey, as_planned, conditions, lead) {
     @warnings.add("the space is running out, and skipping can't prevent it")
+  }
+
+  // A skip frees space at once, so it can wait for a reader's speed to be known. Until then the
+  // reader is taken to keep pace, which still has it skip when the room is down to its next
+  // segment.
+  for index, meter in @read_meters {
+    edit reader = as_planned[index]
+    if meter.is_warming_up() { reader.speed = max(reader.speed, conditions.write_speed) }
   }
 
   skip = skips.plan(survey, as_planned, conditions, lead) else return false

@@ -134,8 +134,10 @@ fn Watcher.follow_reader(
 
   // A skip has already moved `from`, so the jump doesn't count as speed.
   advance = if was_known { survey.bytes_in(Span { from, to: reader.needs_from() }) } else { 0 }
-  @read_meters[index].add(now, advance)
-  reader.speed = @read_meters[index].speed()
+  edit meter = @read_meters[index]
+  if is_believed and not was_known { meter = Meter(@config.window) }
+  meter.add(now, advance)
+  reader.speed = meter.reported_speed()
 
   some(given) = report else return
   if is_believed {
@@ -223,7 +225,9 @@ fn Watcher.conditions(self, survey: Survey) -> Conditions {
     if spare < limit - survey.used { limit = survey.used + spare }
   }
 
-  Conditions { limit, write_speed: @write_meter.speed(), delay: @config.delay().float_seconds() }
+  // A telescope that writes in bursts needs room for the next one, however soon the watcher acts.
+  delay = max(@config.delay().float_seconds(), @write_meter.burst_seconds())
+  Conditions { limit, write_speed: @write_meter.speed(), delay }
 }
 
 fn Watcher.publish(self, survey: Survey, conditions: Conditions) {
