@@ -11,12 +11,47 @@ pub data Report { position: Position, runs: List<Span> }
 pub fn parse(contents: [u8]) -> Report? {
   claim if result is not none { is_one_line_twice(contents) }
 
+  // The position is the one that ends the line, and each run is one of the line's words, in order.
+  claim if result is some(report) {
+    words = words_of(contents)
+    report.runs.size == words.size
+      and (every i in 0..words.size { spells(words[i], report.runs[i]) })
+      and words.size > 0
+      and ends_at(words[words.size - 1], report.position)
+  }
+
+  // A whole file with one position in it is always accepted.
+  claim if is_one_line_twice(contents) and words_of(contents).size == 1 {
+    every run: Span {
+      if spells(words_of(contents)[0], run) and run.from <= run.to { result is not none }
+    }
+  }
+
   line = try repeated_line(contents)
   var runs = List<Span>()
   for word in line.words() { runs.push(try parse_run(word)) }
   position = (try runs.last()).to
   if runs.any(run => run.to > position) { return none }
   Report { position, runs }
+}
+
+// The words of the first of the file's two lines.
+spec fn words_of(contents: [u8]) -> [[u8]] { contents[..max(contents.size / 2 - 1, 0)].word_list() }
+
+// Whether the word is SEGMENT:OFFSET or FIRST-SEGMENT:OFFSET, with this position's numbers.
+spec fn ends_at(word: [u8], position: Position) -> Bool {
+  colon = word.find_where(b => b == ':') else return false
+  start = if word[..colon].find_where(b => b == '-') is some(dash) { dash + 1 } else { 0 }
+  word[start..colon].parse_digits(10) == position.segment
+    and word[colon + 1..].parse_digits(10) == position.offset
+}
+
+// Whether the run goes from the start of the word's first segment to the position that ends it.
+spec fn spells(word: [u8], run: Span) -> Bool {
+  end = word.find_where(b => b == '-' or b == ':') else return false
+  word[..end].parse_digits(10) == run.from.segment
+    and run.from.offset == 0
+    and ends_at(word, run.to)
 }
 
 spec fn is_one_line_twice(contents: [u8]) -> Bool {
@@ -28,6 +63,7 @@ spec fn is_one_line_twice(contents: [u8]) -> Bool {
 
 // Returns the line, without its newline, if `contents` is exactly two copies of it.
 fn repeated_line(contents: [u8]) -> [u8]? {
+  claim if is_one_line_twice(contents) { result is not none }
   claim if result is some(line) {
     is_one_line_twice(contents) and line == contents[..contents.size / 2 - 1]
   }
@@ -52,6 +88,11 @@ pub proof fn a_torn_write_invents_nothing(before: [u8], after: [u8], torn: [u8],
 // Reads "12-17:4096", which runs from the start of segment 12 up to byte 4096 of segment 17, or
 // "17:4096", which is short for "17-17:4096".
 fn parse_run(word: [u8]) -> Span? {
+  claim if result is some(run) { spells(word, run) }
+  claim every run: Span {
+    if spells(word, run) and run.from <= run.to { result == run }
+  }
+
   (segments, offset) = word.cut(':')
   (first, last) = segments.cut('-')
   from = start_of(try parse_natural(first))
