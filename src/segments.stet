@@ -32,6 +32,10 @@ pub fn Survey.has_segment(self, number: Natural) -> Bool {
 // Whether the telescope has written as far as `position`. No reader can be any further. Any offset
 // passes in a segment that's gone.
 pub fn Survey.reaches(self, position: Position) -> Bool {
+  claim if result {
+    any segment in @segments { position <= segment.end() }
+  }
+
   segment = @segments.get(@index_from(position.segment)) else return false
   position <= segment.end()
 }
@@ -72,6 +76,99 @@ pub fn Tracker.survey(
   now: MonotonicTime,
   has_writer: fn(Str) -> Bool,
 ) -> Survey {
+  // The segments are just the listing's files that have a segment's name.
+  claim if succeeds {
+    every segment in result.segments { is_listed(segment, listing, @naming) }
+  }
+
+  claim if succeeds {
+    every entry in listing { is_surveyed(entry, result.segments, @naming) }
+  }
+
+  // The telescope has moved on from a finished segment, and no other file has its number.
+  claim if succeeds {
+    every index, segment in result.segments {
+      if segment.is_finished { is_superseded(result.segments, index) }
+    }
+  }
+
+  // It has also been the same for the settling time, and was found to have no writer.
+  claim if succeeds {
+    every segment in result.segments {
+      if segment.is_finished {
+        @sighting(segment.name) is some(seen) and is_quiet(seen, now, @settle)
+      }
+    }
+  }
+
+  // A file's time and its lack of a writer only carry over from the last survey if it's unchanged.
+  claim if succeeds {
+    every name: Text {
+      if @sighting(name) is some(seen) {
+        earlier = (old self).sighting(name)
+        is_same = earlier?.stat == seen.stat
+        (any entry in listing { entry.name == name and entry.stat == seen.stat })
+          and (seen.since == now or (is_same and earlier?.since == seen.since))
+          and (if seen.is_closed {
+            (is_same and earlier?.is_closed == true) or ask(name: name) returned false
+          })
+      }
+    }
+  }
+
+  // Nothing else keeps a segment from being finished.
+  claim if succeeds {
+    every index, segment in result.segments {
+      if is_superseded(result.segments, index) and not segment.is_finished {
+        @sighting(segment.name) is some(seen)
+          and (now - seen.since < @settle or ask(name: segment.name) returned true)
+      }
+    }
+  }
+
+  claim @naming == old @naming and @settle == old @settle
+
+  var (survey, sightings) = @take_stock(listing, now)
+  survey.segments.sort_by_int(segment => segment.number)
+  for index in 0..count_superseded(survey.segments) {
+    if shares_its_number(survey.segments, index) { continue }
+    edit segment = survey.segments[index]
+    edit sighting = sightings.get(segment.name) else panic("every segment was just sighted")
+    if now - sighting.since < @settle { continue }
+    if not sighting.is_closed { sighting.is_closed = not ask(segment.name, has_writer) }
+    segment.is_finished = sighting.is_closed
+  }
+
+  @sightings = sightings
+  survey
+}
+
+// A claim can name this function's calls, and not a callback's.
+fn ask(name: Str, has_writer: fn(Str) -> Bool) -> Bool { has_writer(name) }
+
+// The listing's segments, with none of them finished yet, and their sightings.
+fn Tracker.take_stock(
+  self,
+  listing: [io.Entry],
+  now: MonotonicTime,
+) -> (Survey, Map<Text, Sighting>) {
+  claim if succeeds {
+    every segment in result.0.segments {
+      is_listed(segment, listing, @naming) and not segment.is_finished
+    }
+  }
+
+  claim if succeeds {
+    every entry in listing { is_surveyed(entry, result.0.segments, @naming) }
+  }
+
+  claim if succeeds {
+    every name, seen in result.1 {
+      (any entry in listing { entry.name == name and entry.stat == seen.stat })
+        and (@sighting(name) == seen or (seen.since == now and not seen.is_closed))
+    }
+  }
+
   var survey = Survey { segments: [], used: 0 }, sightings = Map<Text, Sighting>()
   for entry in listing {
     if entry.stat.kind is not :file { continue }
@@ -90,22 +187,46 @@ pub fn Tracker.survey(
     sightings[entry.name] = sighting
   }
 
-  survey.segments.sort_by_int(segment => segment.number)
-  for index in 0..count_superseded(survey.segments) {
-    if shares_its_number(survey.segments, index) { continue }
-    edit segment = survey.segments[index]
-    edit sighting = sightings.get(segment.name) else panic("every segment was just sighted")
-    if now - sighting.since < @settle { continue }
-    if not sighting.is_closed { sighting.is_closed = not has_writer(segment.name) }
-    segment.is_finished = sighting.is_closed
-  }
+  (survey, sightings)
+}
 
-  @sightings = sightings
-  survey
+spec fn Tracker.sighting(self, name: Str) -> Sighting? {
+  if @sightings is some(sightings) { sightings.get(name) } else { none }
+}
+
+spec fn is_file_of(entry: io.Entry, segment: Segment, naming: Naming) -> Bool {
+  entry.stat.kind is :file
+    and entry.name == segment.name
+    and entry.stat.size == segment.size
+    and naming.number_in(entry.name) == segment.number
+}
+
+spec fn is_listed(segment: Segment, listing: [io.Entry], naming: Naming) -> Bool {
+  any entry in listing { is_file_of(entry, segment, naming) }
+}
+
+spec fn is_surveyed(entry: io.Entry, segments: [Segment], naming: Naming) -> Bool {
+  entry.stat.kind is not :file
+    or naming.number_in(entry.name) is none
+    or any segment in segments { is_file_of(entry, segment, naming) }
+}
+
+// Whether a segment with a higher number has data, and no other has the same number.
+spec fn is_superseded(segments: [Segment], index: Int) -> Bool {
+  segment = segments.get(index) else return false
+  number = segment.number
+  (any later in segments { later.number > number and later.size > 0 })
+    and every other in 0..segments.size { other == index or segments[other].number != number }
+}
+
+spec fn is_quiet(seen: Sighting, now: MonotonicTime, settle: Duration) -> Bool {
+  seen.is_closed and now - seen.since >= settle
 }
 
 // Whether the file is still as it was in the last survey.
 pub fn Tracker.is_unchanged(self, name: Str, stat: io.Stat) -> Bool {
+  claim result == (@sighting(name)?.stat == stat)
+
   @sightings is some(sightings) and sightings.get(name)?.stat == stat
 }
 
