@@ -7,12 +7,27 @@ import cli
 import io
 import sockets
 import ./journal { Journal }
+import ./segments { Tracker }
 import ./site { Site }
 import ./watcher { Watcher }
 
 // A segment only goes by `remove_segment`, whose callers have to prove the rule for deleting one.
 // `with_room` only removes the watcher's own reserve.
 claim never uses io.remove except [Site.remove_segment, Site.with_room]
+
+// It's one that the latest survey found to be finished, in the latest listing.
+claim before Site.remove_segment(_, segment, _) {
+  segment.is_finished and last Tracker.survey returned survey and survey.segments.has(segment)
+}
+
+claim before Tracker.survey(_, listing, _, _) { last Site.list_segments returned listing }
+
+// A last look showed that it had no writer, and hadn't changed since that survey.
+claim before Site.remove_segment(_, segment, _) {
+  last Site.has_writer(_, segment.name) returned false
+    and last Site.stat_segment(_, segment.name) returned some(stat)
+    and last Tracker.is_unchanged(_, segment.name, stat) returned true
+}
 
 // Frees a telescope's data segments before their storage allowance runs out.
 data Ahead { command: Command }

@@ -53,12 +53,17 @@ pub fn Site.stat_segment(self, name: Str) -> io.Stat? { io.stat_no_follow(@segme
 // Linux can't tell for another user's file or on a network disk. There the settling time and the
 // next segment's data have to do.
 pub fn Site.has_writer(self, name: Str) -> Bool {
+  claim if succeeds and not result {
+    last io.is_open_for_writing(@segment_file(name)) returned answer and answer != true
+  }
+
   io.is_open_for_writing(@segment_file(name)) == true
 }
 
 // It isn't synced. A segment that comes back after a power cut is just removed again.
 pub fn Site.remove_segment(self, segment: Segment, _readers: [Reader]) {
   proved require readers.may_delete(segment, _readers)
+  claim before io.remove(path, _) { identical(path, @segment_file(segment.name)) }
 
   io.remove(@segment_file(segment.name), durable: false)
 }
@@ -123,6 +128,8 @@ pub fn Site.keep_reserve(self) {
 }
 
 fn Site.with_room(self, write: fn() fails io.Error) {
+  claim before io.remove(path, _) { identical(path, @reserve_file()) }
+
   write() catch io.Error { reason: :full, .. } {
     io.remove(@reserve_file())
     write()

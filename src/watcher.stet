@@ -171,8 +171,16 @@ fn Watcher.read_report(edit self, name: Str) -> Report? {
 
 // Deletes the segments that nobody needs, and takes them out of the survey.
 fn Watcher.sweep(edit self, edit survey: Survey) {
+  claim every segment in survey.segments {
+    if segment.is_finished { (old survey).segments.has(segment) }
+  }
+
   var kept = List<Segment>(), freed = 0, count = 0
   for segment in survey.segments {
+    invariant every each in kept {
+      if each.is_finished { survey.segments.has(each) }
+    }
+
     if not may_delete(segment, @readers) {
       kept.push(segment)
     } else if @delete(segment) {
