@@ -68,6 +68,11 @@ pub Mistake is Shown {
 
 // A misspelled key is refused, since a lost "required" would have that reader's data deleted.
 pub fn parse(contents: [u8]) -> Config {
+  claim if succeeds { result.required.size + result.optional.size > 0 }
+  claim if succeeds {
+    every name in result.required { not result.optional.has(name) }
+  }
+
   config = json.decode_strict<Config>(contents) catch e { fail Mistake { message: "{e}" } }
   if config.mistake() is some(message) { fail Mistake { message } }
   config

@@ -29,6 +29,21 @@ claim before Site.remove_segment(_, segment, _) {
     and last Tracker.is_unchanged(_, segment.name, stat) returned true
 }
 
+// The names and the settling time that decide this are the operator's.
+claim before Tracker.survey(tracker, _, _, _) {
+  last Site.read_config returned settings and watcher.is_set_up(tracker, settings)
+}
+
+// The readers that a deletion is checked against are all those in the settings.
+claim before Site.remove_segment(_, _, all) {
+  last Site.read_config returned settings and watcher.are_as_listed(all, settings) and all.size > 0
+}
+
+// No order is ever written for a reader that the settings require.
+claim before Site.save_order(_, name, _) {
+  last Site.read_config returned settings and not settings.required.has(name)
+}
+
 // Frees a telescope's data segments before their storage allowance runs out.
 data Ahead { command: Command }
 

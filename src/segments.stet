@@ -56,7 +56,11 @@ pub fn Survey.bytes_in(self, span: Span) -> Int {
 // A file as it has been in every listing since `since`.
 type Sighting { stat: io.Stat, since: MonotonicTime, is_closed: Bool = false }
 
-pub type Tracker { naming: Naming, settle: Duration, sightings: Map<Text, Sighting>? = none }
+pub type Tracker {
+  pub readonly naming: Naming,
+  pub readonly settle: Duration,
+  sightings: Map<Text, Sighting>? = none,
+}
 
 pub fn Tracker.new(naming: Naming, settle: Duration) -> Tracker { Tracker { naming, settle } }
 

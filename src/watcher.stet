@@ -33,6 +33,23 @@ pub type Watcher {
   warnings: Warnings,
   started: MonotonicTime,
 }
+  claim are_as_listed(@readers, @config) and is_set_up(@tracker, @config)
+
+// Whether these are the required readers of the settings, and then the optional ones, in order.
+pub spec fn are_as_listed(all: [Reader], settings: Config) -> Bool {
+  count = settings.required.size
+  all.size == count + settings.optional.size and every index, reader in all {
+    reader.is_required == (index < count)
+      and reader.name
+        == if index < count { settings.required[index] } else { settings.optional[index - count] }
+  }
+}
+
+pub spec fn is_set_up(tracker: Tracker, settings: Config) -> Bool {
+  tracker.settle == settings.settle
+    and tracker.naming.prefix == settings.prefix
+    and tracker.naming.suffix == settings.suffix
+}
 
 pub fn Watcher.new(place: Site, settings: Config, take record: Journal) -> Watcher {
   required = settings.required.map(name => Reader { name, is_required: true })
