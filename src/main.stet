@@ -39,6 +39,14 @@ claim before Site.remove_segment(_, _, all) {
   last Site.read_config returned settings and watcher.are_as_listed(all, settings) and all.size > 0
 }
 
+// Each of them is where its own progress file has put it in this run, or at the very start, and
+// any order that excuses it has been saved.
+claim before Site.remove_segment(_, _, all) {
+  every reader in all {
+    watcher.is_report_of(reader.name, reader.position) and watcher.is_told(reader)
+  }
+}
+
 // No order is ever written for a reader that the settings require.
 claim before Site.save_order(_, name, _) {
   last Site.read_config returned settings and not settings.required.has(name)

@@ -111,7 +111,9 @@ fn Watcher.has_unsent_order(self, reader: Reader) -> Bool {
 // Sends the orders that are in the journal, to the least important reader first. A new run sends
 // each reader's latest one again, in case the last run stopped between recording and sending it.
 fn Watcher.send_orders(edit self, survey: Survey) {
+  claim have_moved_fairly(old @readers, @readers)
   claim before tell(_, reader, _) { not reader.is_required }
+  claim before Site.save_order(_, name, _) { (old @config).optional.has(name) }
 
   for index in reverse 0..@readers.size {
     if not @has_unsent_order(@readers[index]) { continue }

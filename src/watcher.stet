@@ -51,6 +51,27 @@ pub spec fn is_set_up(tracker: Tracker, settings: Config) -> Bool {
     and tracker.naming.suffix == settings.suffix
 }
 
+// Whether the position, if there is one, has been read from this reader's progress file.
+pub spec fn is_report_of(reader: Str, position: Position?) -> Bool {
+  position is none
+    or any Site.read_progress(_, name) returned contents {
+      name == reader and progress.parse(contents)?.position == position
+    }
+}
+
+pub spec fn is_told(reader: Reader) -> Bool {
+  reader.skip_to == 0 or Site.save_order(_, reader.name, reader.skip_to) returned _
+}
+
+// Whether the readers have only been moved by their own reports and by saved orders.
+spec fn have_moved_fairly(before: [Reader], after: [Reader]) -> Bool {
+  before.size == after.size and every index, reader in after {
+    reader.name == before[index].name
+      and (reader.position == before[index].position or is_report_of(reader.name, reader.position))
+      and (reader.skip_to == before[index].skip_to or is_told(reader))
+  }
+}
+
 pub fn Watcher.new(place: Site, settings: Config, take record: Journal) -> Watcher {
   required = settings.required.map(name => Reader { name, is_required: true })
   optional = settings.optional.map(name => Reader { name, is_required: false })
@@ -70,8 +91,12 @@ pub fn Watcher.new(place: Site, settings: Config, take record: Journal) -> Watch
 
 // Runs until the task is canceled. The telescope doesn't stop for a failed round, so nor does this.
 pub fn Watcher.run(edit self) {
+  claim before Site.save_order(_, name, _) { (old @config).optional.has(name) }
+
   @recall_positions()
   loop {
+    invariant have_moved_fairly(old @readers, @readers)
+
     @warnings.begin_round()
     @round() catch e {
       if not tasks.is_canceled() { @warnings.add("{e}") }
@@ -99,6 +124,8 @@ fn Watcher.last_known_position(self, reader: Reader) -> Position? {
 }
 
 fn Watcher.round(edit self) {
+  claim have_moved_fairly(old @readers, @readers)
+
   if @is_journal_in_doubt { @recover_journal() }
   var survey = @observe()
   @send_orders(survey)
@@ -116,9 +143,17 @@ fn Watcher.round(edit self) {
 }
 
 fn Watcher.observe(edit self) -> Survey {
+  claim have_moved_fairly(old @readers, @readers)
+
   // Progress is read before the listing, so that an honest reader is never ahead of that.
   var reports = List<Report?>()
-  for index in 0..@readers.size { reports.push(@read_report(@readers[index].name)) }
+  for index in 0..@readers.size {
+    invariant reports.size == index
+    invariant every done, report in reports { is_report_of(@readers[done].name, report?.position) }
+
+    reports.push(@read_report(@readers[index].name))
+  }
+
   listing = @site.list_segments()
   now = Clock.monotonic()
   survey = @tracker.survey(listing, now, name => {
@@ -132,7 +167,12 @@ fn Watcher.observe(edit self) -> Survey {
 
   // The stream may have been cut back.
   if not survey.segments.is_empty() { @recalled.retain((_, position) => survey.reaches(position)) }
-  for index, report in reports { @follow_reader(index, report, survey, now) }
+  for index, report in reports {
+    invariant have_moved_fairly(old @readers, @readers)
+
+    @follow_reader(index, report, survey, now)
+  }
+
   survey
 }
 
@@ -143,6 +183,15 @@ fn Watcher.follow_reader(
   survey: Survey,
   now: MonotonicTime,
 ) {
+  claim @readers.size == old @readers.size and every each, reader in @readers {
+    before = (old @readers)[each]
+    reader.name == before.name
+      and reader.skip_to == before.skip_to
+      and (reader.position == before.position
+        or reader.position is none
+        or (each == index and reader.position == report?.position))
+  }
+
   is_possible = report is some(given) and @was_written(given.position, survey)
   edit reader = @readers[index]
   was_known = reader.position is not none
@@ -172,6 +221,8 @@ fn Watcher.was_written(self, position: Position, survey: Survey) -> Bool {
 }
 
 fn Watcher.read_report(edit self, name: Str) -> Report? {
+  claim is_report_of(name, result?.position)
+
   contents = @site.read_progress(name) catch e {
     message = "{name} hasn't advanced: {e}"
     if e.reason is :missing { @warnings.add(message) } else { @warnings.add_fault(message) }
