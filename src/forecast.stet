@@ -1,7 +1,7 @@
 // Predicts when the space will run out, if everyone keeps their present speed.
 import ./positions { Natural }
-import ./readers { Reader, may_delete }
-import ./segments { Survey }
+import ./readers { Reader, has_read, is_excused, may_delete }
+import ./segments { Segment, Survey }
 
 pub data Conditions {
   limit: Natural,    // how many bytes the segment folder may hold
@@ -14,6 +14,10 @@ pub data Conditions {
 pub type Outlook = over(bytes: Int) | full_in(seconds: F64) | lasts
 
 pub fn predict(survey: Survey, readers: [Reader], conditions: Conditions) -> Outlook {
+  // It's over just when what can't be deleted is more than the limit.
+  claim (result is :over(_)) == (kept_bytes(survey, readers) > conditions.limit)
+  claim if result is :over(bytes) { bytes == kept_bytes(survey, readers) - conditions.limit }
+
   unneeded = survey.segments.sum(each => if may_delete(each, readers) { each.size } else { 0 })
   used = survey.used - unneeded
   if used > conditions.limit { return :over(used - conditions.limit) }
@@ -48,6 +52,15 @@ pub fn predict(survey: Survey, readers: [Reader], conditions: Conditions) -> Out
   }
 
   if seconds < F64.infinity() { :full_in(seconds) } else { :lasts }
+}
+
+pub spec fn kept_bytes(survey: Survey, readers: [Reader]) -> Int {
+  survey.used - survey.segments.sum(each => if is_free(each, readers) { each.size } else { 0 })
+}
+
+spec fn is_free(segment: Segment, readers: [Reader]) -> Bool {
+  segment.is_finished
+    and every reader in readers { has_read(reader, segment) or is_excused(reader, segment) }
 }
 
 fn seconds_to_read(bytes: Int, speed: F64) -> F64 {

@@ -1,5 +1,5 @@
 // Decides which optional readers have to skip, and how far.
-import ./forecast { Conditions }
+import ./forecast { Conditions, kept_bytes }
 import ./readers { Reader, may_delete }
 import ./segments { Segment, Survey }
 
@@ -10,9 +10,13 @@ pub data Skip { through: Segment, readers: List<Int> }
 // How safe the space is, where more is better. It's the seconds that are left, up to `lead`, or
 // minus the bytes by which it's over.
 fn safety(survey: Survey, all: [Reader], conditions: Conditions, lead: F64) -> F64 {
+  spec excess = kept_bytes(survey, all) - conditions.limit
+  claim if lead > 0.0 and excess <= 0 { 0.0 <= result <= lead }
+  claim if excess > 0 { result == -F64(excess) }
+
   match forecast.predict(survey, all, conditions) {
     :over(bytes) => -F64(bytes)
-    :full_in(seconds) => min(seconds, lead)
+    :full_in(seconds) => if seconds > 0.0 { min(seconds, lead) } else { 0.0 }
     :lasts => lead
   }
 }
@@ -39,6 +43,17 @@ fn without(all: [Reader], first: Int) -> List<Reader> {
 
 // The readers as they'd be if those same ones skipped `through` and all before it.
 fn skipped(all: [Reader], first: Int, through: Segment) -> List<Reader> {
+  claim result.size == all.size and every index, reader in result {
+    skip_to = if index < first {
+      all[index].skip_to
+    } else {
+      max(all[index].skip_to, through.number + 1)
+    }
+
+    reader.skip_to == skip_to
+      and identical(reader, Reader { ..all[index], skip_to: reader.skip_to })
+  }
+
   var moved = copy all
   for edit reader in moved[first..] { reader.skip_to = max(reader.skip_to, through.number + 1) }
   moved
@@ -52,6 +67,8 @@ pub fn is_too_late(survey: Survey, all: [Reader], conditions: Conditions, lead: 
 // `all` has the most important readers first. Returns none if the space lasts for `lead` seconds,
 // or if no skip would make it last longer just now.
 pub fn plan(survey: Survey, all: [Reader], conditions: Conditions, lead: F64) -> Skip? {
+  require lead > 0.0
+
   // Nobody skips unless the space is about to run out.
   claim if result is not none { safety(survey, all, conditions, lead) < lead }
 
@@ -77,6 +94,33 @@ pub fn plan(survey: Survey, all: [Reader], conditions: Conditions, lead: F64) ->
     every index in skip.readers { falls_short(survey, all, index + 1, conditions, lead) }
   }
 
+  spec dropped = first_to_drop(survey, all, conditions, lead)
+  spec places = stopping_places(survey, all, dropped)
+  spec at_best = safety(survey, without(all, 0), conditions, lead)
+
+  // There's a skip if the space is short, and both dropping readers and their furthest skip help.
+  claim if places.last() is some(end) {
+    now = safety(survey, all, conditions, lead)
+    at_end = safety(survey, skipped(all, dropped, end), conditions, lead)
+    if now < lead and now < at_best and now < at_end { result is not none }
+  }
+
+  // It goes far enough to do as well as one of those two...
+  claim if result is some(skip) and places.last() is some(end) {
+    gained = safety(survey, skipped(all, dropped, skip.through), conditions, lead)
+    at_end = safety(survey, skipped(all, dropped, end), conditions, lead)
+    not (gained < at_best and gained < at_end)
+  }
+
+  // ...and stopping one place sooner would leave the space short, and less safe.
+  claim if result is some(skip) {
+    gained = safety(survey, skipped(all, dropped, skip.through), conditions, lead)
+    any at in 0..places.size {
+      sooner = safety(survey, skipped(all, dropped, places[max(at - 1, 0)]), conditions, lead)
+      places[at] == skip.through and (at == 0 or (sooner < lead and sooner < gained))
+    }
+  }
+
   present = safety(survey, all, conditions, lead)
   if not (present < lead) { return none }
   first = first_to_drop(survey, all, conditions, lead)
@@ -94,6 +138,10 @@ pub fn plan(survey: Survey, all: [Reader], conditions: Conditions, lead: F64) ->
   })
 
   through = stops[too_near]
+  prove identical(places, stops) and goal <= lead
+  prove goal <= safety(survey, skipped(all, first, through), conditions, lead)
+  prove too_near == 0
+    or safety(survey, skipped(all, first, stops[too_near - 1]), conditions, lead) < goal
   Skip { through, readers: holders(all, first, through) }
 }
 
@@ -101,6 +149,7 @@ pub fn plan(survey: Survey, all: [Reader], conditions: Conditions, lead: F64) ->
 fn first_to_drop(survey: Survey, all: [Reader], conditions: Conditions, lead: F64) -> Int {
   claim 0 <= result <= all.size
   claim every index in result..all.size { falls_short(survey, all, index + 1, conditions, lead) }
+  claim result == 0 or not falls_short(survey, all, result, conditions, lead)
 
   var first = all.size
   while first > 0 and falls_short(survey, all, first, conditions, lead) { first -= 1 }
@@ -129,6 +178,14 @@ fn stopping_places(survey: Survey, all: [Reader], first: Int) -> List<Segment> {
       and every index in 0..all.size {
         if all[index].needs(stop) { index >= first and not all[index].is_required }
       }
+  }
+
+  claim every segment in survey.segments {
+    if segment.size > 0 and segment.is_finished {
+      result.has(segment) or any index in 0..all.size {
+        all[index].needs(segment) and (index < first or all[index].is_required)
+      }
+    }
   }
 
   spared = without(all, first)
