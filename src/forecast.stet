@@ -54,13 +54,17 @@ pub fn predict(survey: Survey, readers: [Reader], conditions: Conditions) -> Out
   if seconds < F64.infinity() { :full_in(seconds) } else { :lasts }
 }
 
+// What's left in the folder once everything that may be deleted has been.
 pub spec fn kept_bytes(survey: Survey, readers: [Reader]) -> Int {
-  survey.used - survey.segments.sum(each => if is_free(each, readers) { each.size } else { 0 })
+  survey.used - survey.segments.sum(each => free_bytes(each, readers))
 }
 
-spec fn is_free(segment: Segment, readers: [Reader]) -> Bool {
-  segment.is_finished
-    and every reader in readers { has_read(reader, segment) or is_excused(reader, segment) }
+pub spec fn free_bytes(segment: Segment, readers: [Reader]) -> Int {
+  is_done_with = every reader in readers {
+    has_read(reader, segment) or is_excused(reader, segment)
+  }
+
+  if segment.is_finished and is_done_with { segment.size } else { 0 }
 }
 
 fn seconds_to_read(bytes: Int, speed: F64) -> F64 {

@@ -20,6 +20,12 @@ pub data Survey {
   growth: Natural = 0,      // the bytes that were added to segments since the last survey
 }
 
+pub spec fn is_in_order(segments: [Segment]) -> Bool {
+  every i in 0..segments.size {
+    every j in i..segments.size { segments[i].number <= segments[j].number }
+  }
+}
+
 // The index of the first segment whose number is at least `number`.
 fn Survey.index_from(self, number: Natural) -> Int {
   @segments.partition_point(segment => segment.number < number)
@@ -88,6 +94,8 @@ pub fn Tracker.survey(
   claim if succeeds {
     every entry in listing { is_surveyed(entry, result.segments, @naming) }
   }
+
+  claim if succeeds { is_in_order(result.segments) }
 
   // The telescope has moved on from a finished segment, and no other file has its number.
   claim if succeeds {

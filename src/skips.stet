@@ -1,7 +1,9 @@
 // Decides which optional readers have to skip, and how far.
-import ./forecast { Conditions, kept_bytes }
+part proofs/skips
+
+import ./forecast { Conditions, free_bytes, kept_bytes }
 import ./readers { Reader, may_delete }
-import ./segments { Segment, Survey }
+import ./segments { Segment, Survey, is_in_order }
 
 // These readers are to skip to the segment after `through`. They're indexes into the list of
 // readers, with the least important first.
@@ -30,7 +32,9 @@ fn without(all: [Reader], first: Int) -> List<Reader> {
   }
 
   claim every kept in result {
-    kept.is_required or any index in 0..all.size { index < first and identical(kept, all[index]) }
+    any index in 0..all.size {
+      identical(kept, all[index]) and (kept.is_required or index < first)
+    }
   }
 
   var left = List<Reader>()
@@ -187,6 +191,8 @@ fn stopping_places(survey: Survey, all: [Reader], first: Int) -> List<Segment> {
       }
     }
   }
+
+  claim if is_in_order(survey.segments) { is_in_order(result) }
 
   spared = without(all, first)
   survey.segments.filter(segment => segment.size > 0 and may_delete(segment, spared))
