@@ -467,6 +467,52 @@ test "the record survives a failed sync that couldn't be undone" with scenarios 
   )
 }
 
+type Who = vital | extra
+type Place = Int where 1 <= it <= 8
+type Mishap = moves(Who, Place) | tears(Who) | telescope_writes | killed | power_fails | starts
+type Mishaps = List<Mishap> where it.size <= 12
+
+test "through steps back, torn files and restarts, nobody loses a segment unawares" (
+  mishaps: Mishaps,
+) with scenarios {
+  set_time_limit(120s)
+  at_site(`"allowance": "300", "required": ["vital"], "optional": ["extra"], "settle": 0`, () => {
+    var places = [1, 1], newest = 5, watcher: HostProcess? = start_command("watch site")
+    for mishap in mishaps + [Mishap.starts] {
+      match mishap {
+        :moves(who, place) => {
+          places[Int(who)] = min(place, newest)
+          report(who.name, "{places[Int(who)]}:0")
+        }
+        :tears(who) => write_file("site/progress/{who.name}", "{newest}:0\n")
+        :telescope_writes => {
+          newest += 1
+          write_segment(newest)
+        }
+        :killed => if watcher.take() is some(process) { process.signal(:kill) }
+        :power_fails => {
+          power_loss()
+          watcher = none
+        }
+        :starts => if watcher is none { watcher = start_command("watch site") }
+      }
+
+      before = on_disk()
+      wait(1500ms)
+      after = on_disk()
+      expect after.has(newest) and order_for("vital") is none
+      for gone in before.filter(number => not after.has(number)) {
+        expect gone < places[0]
+        expect gone < places[1] or gone < order_number("extra")
+      }
+    }
+  })
+}
+
+fn order_number(reader: Str) -> Int {
+  (order_for(reader) else "0").trim().to_int() else panic("a bad order")
+}
+
 // A reader that follows README.md. It counts its place in bytes, and every segment has 100.
 type Actor {
   name: Text,
@@ -509,9 +555,7 @@ fn Actor.report(edit self) {
   report(@name, "{@earlier_run}{@run_began}-{position_text(@place)}")
 }
 
-fn Actor.order(self) -> Int {
-  (order_for(@name) else "0").trim().to_int() else panic("a bad order")
-}
+fn Actor.order(self) -> Int { order_number(@name) }
 
 fn Actor.missed_lines(self) -> Text {
   var merged = List<(Int, Int)>()

@@ -102,3 +102,40 @@ test "with nothing moving, it frees the fewest segments that bring the folder un
   skip = plan(survey, all, Conditions { limit, write_speed: 0.0, delay: 0.0 }, 30.0)
   expect skip?.through.number == expected
 }
+
+// The claims on `plan` only compare a skip with the stopping place just before it.
+test "with readers moving, a skip makes the space last longer, and no shorter one does as well" (
+  sizes: [Small],
+  places: [(Small, Small, Bool)],
+  room: Small,
+  write_speed: Small,
+) {
+  survey = survey_of(sizes.map(size => Int(size)))
+  all = places.map(((segment, speed, is_required)) => {
+    reader(if is_required { "vital" } else { "a" }, segment, F64(speed))
+  })
+
+  conditions = Conditions { limit: survey.used + room, write_speed: F64(write_speed), delay: 1.0 }
+  skip = plan(survey, all, conditions, 5.0) else return
+  gained = seconds_after(survey, all, skip.readers, skip.through.number + 1, conditions)
+  for to in 0..=skip.through.number {
+    expect seconds_after(survey, all, skip.readers, to, conditions) < min(gained, 5.0)
+  }
+}
+
+// How long the space lasts if just these readers skip to segment `to`.
+fn seconds_after(
+  survey: Survey,
+  all: [Reader],
+  movers: [Int],
+  to: Int,
+  conditions: Conditions,
+) -> F64 {
+  var moved = copy all
+  for index in movers { moved[index].skip_to = to }
+  match forecast.predict(survey, moved, conditions) {
+    :over(_) => panic("the limit is above what's used")
+    :full_in(seconds) => seconds
+    :lasts => F64.infinity()
+  }
+}
