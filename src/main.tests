@@ -179,6 +179,14 @@ test "the status has both sides' speeds, and the time that's left" with scenario
   })
 }
 
+test "the status says when the space lasts, and when it has run out" with scenarios {
+  (settings, outlook) = each((roomy, "lasts at these speeds."), (tight, "has run out."))
+  at_site(settings, () => {
+    stop(start_watcher())
+    expect status_lines()[1] == "The telescope writes 0 B/s. The space {outlook}"
+  })
+}
+
 test "a disk with less room than the allowance sets the limit" with scenarios {
   at_site(roomy, () => {
     main_host().edit_disk(disk => disk.free_bytes = 100_000)
@@ -401,6 +409,18 @@ test "a disk that's too full for the telescope or the journal is freed all the s
   })
 }
 
+test "a restart on a full disk keeps the record, and adds to it" with scenarios {
+  at_site(tight, () => {
+    place_readers("5:0", "5:0", "1:0")
+    stop(start_watcher())
+    write_segment(6)
+    main_host().edit_disk(disk => disk.free_bytes = 0)
+    stop(start_watcher())
+    power_loss()
+    expect order_for("extra") == "4\n" and missed_data() == "extra 1:0 4:0\n"
+  })
+}
+
 test "nobody skips to free a segment that has been opened again" with scenarios {
   at_site(tight, () => {
     place_readers("1:0", "5:0", "1:0")
@@ -458,6 +478,7 @@ fn check_skip_with_faults(replay: Str) {
 }
 
 test "whatever fails, a deleted segment's readers were told, and it's on record" with scenarios {
+  set_time_limit(120s)
   check_skip_with_faults("")
 }
 

@@ -70,6 +70,16 @@ test "other files take up space, but aren't segments" {
   expect survey.used == 105 and survey.segments.size == 1
 }
 
+test "a link or a folder isn't a segment, takes no space and finishes nothing" {
+  other = io.Entry {
+    name: "2.seg",
+    stat: io.Stat { ..file("", 100).stat, kind: each(:link, :folder) },
+  }
+
+  survey = settled([file("1.seg", 5), other])
+  expect survey.used == 5 and survey.segments.size == 1 and survey.finished() == []
+}
+
 test "growth counts only what was added since the last survey" {
   var tracker = new_tracker()
   expect tracker.look([file("1.seg", 100), file("2.seg", 30)], 0s).growth == 0
