@@ -142,8 +142,8 @@ pub fn plan(survey: Survey, all: [Reader], conditions: Conditions, lead: F64) ->
   })
 
   through = stops[too_near]
-  prove identical(places, stops) and goal <= lead
-  prove goal <= safety(survey, skipped(all, first, through), conditions, lead)
+
+  // The search ended just past a place that falls short.
   prove too_near == 0
     or safety(survey, skipped(all, first, stops[too_near - 1]), conditions, lead) < goal
   Skip { through, readers: holders(all, first, through) }

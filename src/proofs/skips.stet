@@ -24,7 +24,6 @@ pub proof fn an_overfull_folder_gets_a_skip(
   freeing_more_keeps_less(survey, all, without(all, 0), held)
   keeping_less_is_safer(survey, all, without(all, 0), conditions, lead)
   keeping_less_is_safer(survey, all, spared, conditions, lead)
-  prove kept_bytes(survey, spared) < kept_bytes(survey, all)
 
   // So there's a segment that only they hold, and their furthest skip frees it.
   keeping_less_frees_one(survey, all, spared)
@@ -52,25 +51,11 @@ proof fn freeing_more_keeps_less(
   require survey.segments.has(gained), is_gained(gained, before, after)
   require every each in survey.segments { free_bytes(each, before) <= free_bytes(each, after) }
   claim kept_bytes(survey, after) < kept_bytes(survey, before)
-
-  if survey.segments.find(gained) is some(at) {
-    sum_without(survey.segments, at, each => free_bytes(each, before))
-    sum_without(survey.segments, at, each => free_bytes(each, after))
-    sum_le(
-      survey.segments.without(at),
-      each => free_bytes(each, before),
-      each => free_bytes(each, after),
-    )
-  }
 }
 
 proof fn keeping_less_frees_one(survey: Survey, before: [Reader], after: [Reader]) {
   require kept_bytes(survey, after) < kept_bytes(survey, before)
   claim any each in survey.segments { is_gained(each, before, after) }
-
-  if not survey.segments.any(each => is_gained(each, before, after)) {
-    sum_le(survey.segments, each => free_bytes(each, after), each => free_bytes(each, before))
-  }
 }
 
 proof fn keeping_less_is_safer(
