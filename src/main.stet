@@ -15,7 +15,19 @@ import ./watcher { Watcher }
 // `with_room` only removes the watcher's own reserve.
 claim never uses io.remove except [Site.remove_segment, Site.with_room]
 
-// It's one that the latest survey found to be finished, in the latest listing.
+// Nor can one be renamed or overwritten by new code. The others that are listed write in state/.
+claim never uses files except [
+  files.read,
+  Site.remove_segment,
+  Site.lock,
+  Site.save_status,
+  Site.recover_journal,
+  Site.append_to_journal,
+  Site.save_order,
+  Site.keep_reserve,
+]
+
+// A segment that's deleted was found to be finished by the latest survey, of the latest listing.
 claim before Site.remove_segment(_, segment, _) {
   segment.is_finished and last Tracker.survey returned survey and survey.segments.has(segment)
 }
@@ -36,8 +48,10 @@ claim before Tracker.survey(tracker, _, _, _) {
 
 // The readers that a deletion is checked against are all those in the settings.
 claim before Site.remove_segment(_, _, all) {
-  last Site.read_config returned settings and watcher.are_as_listed(all, settings) and all.size > 0
+  last Site.read_config returned settings and watcher.are_as_listed(all, settings)
 }
+
+claim before Site.remove_segment(_, _, all) { all.size > 0 }
 
 // Each of them is where its own progress file has put it in this run, or at the very start, and
 // any order that excuses it has been saved.

@@ -26,7 +26,11 @@ fn Site.journal_file(self) -> Path { "{@top}/state/missed.jsonl" }
 
 fn Site.reserve_file(self) -> Path { "{@top}/state/reserve" }
 
-pub fn Site.read_config(self) -> Config { config.parse(io.read("{@top}/ahead.json")) }
+pub fn Site.read_config(self) -> Config {
+  claim if succeeds { result.required.size + result.optional.size > 0 }
+
+  config.parse(io.read("{@top}/ahead.json"))
+}
 
 // Keeps other watchers out. The system releases the lock however this process ends.
 pub fn Site.lock(self) -> io.Lock {

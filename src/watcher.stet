@@ -92,6 +92,7 @@ pub fn Watcher.new(place: Site, settings: Config, take record: Journal) -> Watch
 // Runs until the task is canceled. The telescope doesn't stop for a failed round, so nor does this.
 pub fn Watcher.run(edit self) {
   claim before Site.save_order(_, name, _) { (old @config).optional.has(name) }
+  claim before Site.remove_segment(_, _, all) { all.size == old @readers.size }
 
   @recall_positions()
   loop {
