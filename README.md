@@ -45,14 +45,14 @@ Each of the three folders may be a link. It's best to have `state` on another di
 | `prefix`, `suffix` | `""`, `".seg"` | What's around the number in a segment's name |
 | `interval` | 1 | Seconds between rounds |
 | `lead` | 60 | Readers skip if the space would last for fewer seconds than this |
-| `window` | 60 | Seconds that speeds are averaged over. It should cover several of a reader's reports |
+| `window` | 60 | Seconds that speeds are averaged over. It should cover several of a reader's reports. A new run takes up to this long to notice a stalled reader |
 | `settle` | 5 | Seconds that a segment has to stay the same to be finished |
 
 A segment is finished when a later one has data, it has settled, and no process has it open for writing. Linux only tells that last part on a local disk, to the file's owner or root. Elsewhere, set `settle` above the longest time that the telescope might keep an old segment open.
 
 ## Writing a reader
 
-**Report** by writing `SEGMENT:OFFSET` and a newline, twice, to `progress/NAME`. It means that you no longer need anything before that byte. The second copy is how a torn write is noticed, so you needn't write the file atomically.
+**Report** by writing `SEGMENT:OFFSET` and a newline, twice, to `progress/NAME`. It means that you no longer need anything before that byte. The second copy is how a torn write is noticed, so you needn't write the file atomically. Report again after a power cut, since a new watcher deletes nothing that you might need until it has read your file whole.
 
 **Check `state/orders/NAME`** as you go, and whenever a segment is missing. If it has a number above the segment that you're on, close that one and go to the start of the one it names. The watcher doesn't wait for you. If a segment is missing and there's no such order, you had finished it, so go on to the next.
 
@@ -62,16 +62,32 @@ test/live.py has a reader that does all three.
 
 ## What's proved
 
-- A segment is only deleted if it was found to be finished, and each reader's last known position is past all of it, or that reader is optional and has been told to skip it. The rule allows every such segment that has data to go. Finding out which segments are finished, and that each one that may go does, is only tested.
-- A progress file is only accepted if it's one line twice. A write over such a file, or an empty one, that stops at any byte leaves the old contents, the new, or something that isn't accepted. Without an accepted report, a reader's position never moves forward.
-- A skip is only planned if the forecast is shorter than `lead`. It moves only optional readers, each of which was holding a finished segment with data in it that nobody else needs. It moves no reader if, by the forecast, dropping less important ones would do as well as dropping them all. The forecast itself is only tested.
-- A reader's gaps are in order and never overlap. A skip adds just the bytes that it passes over and no earlier skip did, and a reported run takes out just the bytes in it.
+**Deleting.** These hold for every deletion that the program makes.
+
+- The segment was finished in the latest listing: a segment with a higher number had data, no other file had its number, and its size, time and identity had been the same in every listing for `settle`. Just before it goes, it's still unchanged, and Linux doesn't report a writer. Every listed segment that meets those conditions counts as finished. Reading a number from a file's name is only tested.
+- Every reader in the settings was checked, there's at least one, and just those listed as `required` count as required. Each is past all of the segment, by a position that was read from its own progress file in this run, or is optional and has had an order to skip it saved. That the position is the reader's latest is only tested.
+- The rule allows every such segment that has data to go. That each one does go is only tested.
+
+**Progress files.**
+
+- A file is only accepted if it's one line twice, and the position and runs are then the ones written in that line. A whole file with a single position is always accepted by the parser.
+- A write over such a file, or an empty one, that stops at any byte leaves the old contents, the new, or something that isn't accepted. Without an accepted report, a reader's position never moves forward.
+
+**Skips.** No order is ever written for a reader that the settings require. The rest is about the planner, for whatever segments, speeds and limit it's given. How the watcher gathers those and carries out the plan is only tested, and so is the time that the forecast gives.
+
+- A skip is only planned if the forecast is shorter than `lead`. It moves only optional readers, each of which was holding a finished segment with data in it that nobody else needs. It moves no reader if, by the forecast, dropping less important ones would do as well as dropping them all.
+- If what can't be deleted is over the limit, and only optional readers hold some finished segment with data, a skip is planned. This is proved for folders of up to 9 PB.
+- If the forecast is shorter than `lead`, a skip is planned whenever dropping all the optional readers and the furthest skip open to the chosen ones would each lengthen it. The skip does as well as one of those two. Stopping at the previous segment that could be freed would leave a forecast that's worse, and shorter than `lead`.
+
+**The record.** A reader's gaps are in order and never overlap. A skip adds just the bytes that it passes over and no earlier skip did, and a reported run takes out just the bytes in it. Where a skip begins, and which runs are believed, is only tested.
+
+The proofs take the system's answers as true, and can't stop a writer from opening a segment in the instant between the last look and the deletion.
 
 ## What's only tested
 
-- The speeds and the forecast, against a simulation of the future, and that readers skip no further than they have to.
-- That a skip is on record before it's sent, and sent before anything is deleted, through kills, power cuts and disk errors.
-- That the allowance is kept and the record matches what readers really missed, with simulated readers. The record is also checked with live ones.
-- Open files, locks and signals on the real system, a full disk on a simulated one, and 50,000 segments with 20 readers.
+- The speeds and the forecast, against a simulation of the future, and that no shorter skip at all would do as well.
+- That a skip is on record before it's sent, through kills, power cuts and disk errors, and that nobody loses a segment unawares through generated steps back, torn files and restarts.
+- That the allowance is kept and the record matches what readers really missed, with simulated readers. They include ones that stall, that report seldom while catching up, and that report an offset past a segment's end. The record is also checked with live ones.
+- Open files, locks, signals, and closed or unread output pipes on the real system, a full disk on a simulated one, and 50,000 segments with 20 readers.
 
-Arithmetic and indexes that the compiler couldn't prove safe are checked at run time.
+Arithmetic and indexes that the compiler couldn't prove safe are checked at run time, and so is that the planner's `lead` is above 0.
