@@ -32,7 +32,9 @@ claim before Site.remove_segment(_, segment, _) {
   segment.is_finished and last Tracker.survey returned survey and survey.segments.has(segment)
 }
 
-claim before Tracker.survey(_, listing, _, _) { last Site.list_segments returned listing }
+claim before Tracker.survey(_, listing, now, _) {
+  last Site.list_segments returned listing and last Clock.monotonic returned now
+}
 
 // A last look showed that it had no writer, and hadn't changed since that survey.
 claim before Site.remove_segment(_, segment, _) {

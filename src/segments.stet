@@ -113,14 +113,15 @@ pub fn Tracker.survey(
     }
   }
 
-  // A file's time and its lack of a writer only carry over from the last survey if it's unchanged.
+  // A file's time carries over from the last survey just if it's unchanged, and only then may its
+  // lack of a writer.
   claim if succeeds {
     every name: Text {
       if @sighting(name) is some(seen) {
         earlier = (old self).sighting(name)
         is_same = earlier?.stat == seen.stat
         (any entry in listing { entry.name == name and entry.stat == seen.stat })
-          and (seen.since == now or (is_same and earlier?.since == seen.since))
+          and (if is_same { earlier?.since == seen.since } else { seen.since == now })
           and (if seen.is_closed {
             (is_same and earlier?.is_closed == true) or ask(name: name) returned false
           })
@@ -177,7 +178,11 @@ fn Tracker.take_stock(
   claim if succeeds {
     every name, seen in result.1 {
       (any entry in listing { entry.name == name and entry.stat == seen.stat })
-        and (@sighting(name) == seen or (seen.since == now and not seen.is_closed))
+        and (if @sighting(name)?.stat == seen.stat {
+          @sighting(name) == seen
+        } else {
+          seen.since == now and not seen.is_closed
+        })
     }
   }
 
