@@ -114,6 +114,34 @@ test "a finished segment that's opened again stays until it's closed" with scena
   })
 }
 
+test "if the numbering starts again beside an old segment, the new ones aren't deleted unread"
+    with scenarios {
+  at_site(roomy, () => {
+    for reader in ["vital", "extra"] { report(reader, "5:100") }
+    var process = start_watcher()
+    expect on_disk() == [5]
+
+    for number in 1..=3 { write_segment(number) }
+    if each(false, true) {
+      stop(process)
+      process = start_watcher()
+    }
+
+    wait(10s)
+    expect on_disk() == [1, 2, 3, 5]
+    expect process.stderr().count("written after 5.seg") == 1
+
+    // With the old one out of the way, the readers can begin again.
+    remove_file(segment_path(5))
+    wait(2s)
+    expect on_disk() == [1, 2, 3]
+    for reader in ["vital", "extra"] { report(reader, "3:0") }
+    wait(2s)
+    stop(process)
+    expect on_disk() == [3]
+  })
+}
+
 test "it goes on freeing space when its output is closed" with scenarios {
   at_site(roomy, () => {
     for reader in ["vital", "extra"] { report(reader, "2:0") }
