@@ -104,6 +104,14 @@ pub fn Tracker.survey(
     }
   }
 
+  // That's so in time too. What's written behind the newest segment may be new to every reader,
+  // whatever its number.
+  claim if succeeds {
+    every segment in result.segments {
+      if segment.is_finished { not @is_written_behind(segment, result.segments) }
+    }
+  }
+
   // It has also been the same for the settling time, and was found to have no writer.
   claim if succeeds {
     every segment in result.segments {
@@ -234,6 +242,14 @@ spec fn is_superseded(segments: [Segment], index: Int) -> Bool {
   number = segment.number
   (any later in segments { later.number > number and later.size > 0 })
     and every other in 0..segments.size { other == index or segments[other].number != number }
+}
+
+// Whether it was written after the highest-numbered segment that has data.
+spec fn Tracker.is_written_behind(self, segment: Segment, segments: [Segment]) -> Bool {
+  newest = segments.find_last_where(each => each.size > 0) else return false
+  @sighting(segment.name) is some(seen)
+    and @sighting(segments[newest].name) is some(front)
+    and seen.stat.modified > front.stat.modified
 }
 
 spec fn is_quiet(seen: Sighting, now: MonotonicTime, settle: Duration) -> Bool {
