@@ -48,7 +48,7 @@ Each of the three folders may be a link. It's best to have `state` on another di
 | `window` | 60 | Seconds that speeds are averaged over. It should cover several of a reader's reports. A new run takes up to this long to notice a stalled reader |
 | `settle` | 5 | Seconds that a segment has to stay the same to be finished |
 
-A segment is finished when a later one has data, it has settled, and no process has it open for writing. Linux only tells that last part on a local disk, to the file's owner or root. Elsewhere, set `settle` above the longest time that the telescope might keep an old segment open.
+A segment is finished when a later one has data, it wasn't modified after the newest of those, it has settled, and no process has it open for writing. Linux only tells that last part on a local disk, to the file's owner or root. Elsewhere, set `settle` above the longest time that the telescope might keep an old segment open.
 
 ## Writing a reader
 
@@ -64,7 +64,7 @@ test/live.py has a reader that does all three.
 
 **Deleting.** These hold for every deletion that the program makes.
 
-- The segment was finished in the latest listing: a segment with a higher number had data, no other file had its number, and its size, time and identity had been the same in every listing for `settle`. Just before it goes, it's still unchanged, and Linux doesn't report a writer. Every listed segment that meets those conditions counts as finished. Reading a number from a file's name is only tested.
+- The segment was finished in the latest listing: a segment with a higher number had data, the highest of those wasn't modified before it, no other file had its number, and its size, time and identity had been the same in every listing for `settle`. Just before it goes, it's still unchanged, and Linux doesn't report a writer. Every listed segment that meets those conditions counts as finished. Reading a number from a file's name is only tested.
 - Every reader in the settings was checked, there's at least one, and just those listed as `required` count as required. Each is past all of the segment, by a position that was read from its own progress file in this run, or is optional and has had an order to skip it saved. That the position is the reader's latest is only tested.
 - The rule allows every such segment that has data to go. That each one does go is only tested.
 

@@ -336,6 +336,7 @@ test "an offset past the end of a skipped segment is never believed, even once t
     with scenarios {
   at_site(tight, () => {
     write_segment(2, 93)
+    write_segment(5)
     place_readers("5:0", "5:0", "1:0")
     is_early = each(true, false)
     line = each("2:1001", "2:94", "1-2:94", "1-2:94 3:0")

@@ -18,6 +18,7 @@ pub data Survey {
   segments: List<Segment>,  // oldest first
   used: Natural,            // the size of all its files, whether or not they're segments
   growth: Natural = 0,      // the bytes that were added to segments since the last survey
+  overtaken: Text? = none,  // the newest segment's name, if a lower one is kept for being later
 }
 
 pub spec fn is_in_order(segments: [Segment]) -> Bool {
@@ -77,9 +78,10 @@ pub TooLarge is Shown {
   fn text(self) -> LogLine { "the files in the segment folder add up to more than 8 EiB" }
 }
 
-// Takes in a new listing. A segment is finished once a later one has data, it has stayed the same
-// for the settling time, and nobody has it open for writing. `has_writer` costs several system
-// calls, so it isn't asked again about a closed segment unless that changes.
+// Takes in a new listing. A segment is finished once a later one has data, it's no younger than the
+// newest of those, it has stayed the same for the settling time, and nobody has it open for
+// writing. `has_writer` costs several system calls, so it isn't asked again about a closed segment
+// unless that changes.
 pub fn Tracker.survey(
   edit self,
   listing: [io.Entry],
@@ -142,7 +144,9 @@ pub fn Tracker.survey(
     every index, segment in result.segments {
       if is_superseded(result.segments, index) and not segment.is_finished {
         @sighting(segment.name) is some(seen)
-          and (now - seen.since < @settle or ask(name: segment.name) returned true)
+          and (now - seen.since < @settle
+            or ask(name: segment.name) returned true
+            or @is_written_behind(segment, result.segments))
       }
     }
   }
@@ -151,13 +155,21 @@ pub fn Tracker.survey(
 
   var (survey, sightings) = @take_stock(listing, now)
   survey.segments.sort_by_int(segment => segment.number)
-  for index in 0..count_superseded(survey.segments) {
+  newest = count_superseded(survey.segments)
+  for index in 0..newest {
     if shares_its_number(survey.segments, index) { continue }
+    front = survey.segments[newest].name
+    moved_on_at = (sightings.get(front) else panic("every segment was just sighted")).stat.modified
     edit segment = survey.segments[index]
     edit sighting = sightings.get(segment.name) else panic("every segment was just sighted")
     if now - sighting.since < @settle { continue }
     if not sighting.is_closed { sighting.is_closed = not ask(segment.name, has_writer) }
-    segment.is_finished = sighting.is_closed
+    if not sighting.is_closed { continue }
+    if sighting.stat.modified > moved_on_at {
+      survey.overtaken = front
+    } else {
+      segment.is_finished = true
+    }
   }
 
   @sightings = sightings

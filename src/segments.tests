@@ -48,8 +48,9 @@ test "a segment isn't finished while it's open for writing" {
 
 test "a segment has to settle again after each change" {
   var tracker = new_tracker()
-  before = [file("1.seg", 5), file("2.seg", 5)]
-  after = [each(file("1.seg", 6), file("1.seg", 5, modified: 1)), file("2.seg", 5)]
+  newest = file("2.seg", 5, modified: 1)
+  before = [file("1.seg", 5), newest]
+  after = [each(file("1.seg", 6), file("1.seg", 5, modified: 1)), newest]
   expect tracker.look(before, 0s).finished() == []
   expect tracker.look(before, 4s).finished() == []
   expect tracker.look(before, 5s).finished() == [1]
@@ -58,6 +59,15 @@ test "a segment has to settle again after each change" {
   expect tracker.look(after, 6s).finished() == []
   expect tracker.look(after, 11s, open: "1.seg").finished() == []
   expect tracker.look(after, 12s).finished() == [1]
+}
+
+test "a segment that was written after the newest one waits until that's written again" {
+  older = [file("1.seg", 5), file("2.seg", 5, modified: 2)]
+  waiting = settled(older + [file("3.seg", 5, modified: 1), file("4.seg", 0, modified: 9)])
+  expect waiting.finished() == [1] and waiting.overtaken == "3.seg"
+
+  released = settled(older + [file("3.seg", 6, modified: 2)])
+  expect released.finished() == [1, 2] and released.overtaken is none
 }
 
 test "two files with one number are both kept" {

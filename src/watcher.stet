@@ -164,6 +164,10 @@ fn Watcher.observe(edit self) -> Survey {
     }
   })
 
+  if survey.overtaken is some(name) {
+    @warnings.add("lower-numbered segments were written after {name}, and are kept for now")
+  }
+
   @write_meter.add(now, survey.growth)
 
   // The stream may have been cut back.
