@@ -89,6 +89,22 @@ test "a missing, torn or impossible progress file holds its reader in place" wit
   })
 }
 
+test "a reader that waits at the start of the next segment is believed" with scenarios {
+  at_site(roomy, () => {
+    for reader in ["vital", "extra"] { report(reader, "6:0") }
+    process = start_watcher()
+    for number in 6..=9 {
+      write_segment(number)
+      for reader in ["vital", "extra"] { report(reader, "{number + 1}:0") }
+      wait(10s)
+      expect on_disk() == [number]
+    }
+
+    stop(process)
+    expect process.stderr() == ""
+  })
+}
+
 test "a reader that has never reported holds everything" with scenarios {
   at_site(roomy, () => {
     report(each("vital", "extra"), "5:0")
