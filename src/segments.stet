@@ -43,6 +43,15 @@ pub fn Survey.reaches(self, position: Position) -> Bool {
     any segment in @segments { position <= segment.end() }
   }
 
+  // A reader may be anywhere in a listed segment, or have just finished one.
+  claim if is_in_order(@segments) {
+    every segment in @segments {
+      is_inside = position.segment == segment.number and position.offset <= segment.size
+      is_just_after = position.segment == segment.number + 1 and position.offset == 0
+      if is_inside or is_just_after { result }
+    }
+  }
+
   segment = @segments.get(@index_from(position.segment)) else return false
   position <= segment.end()
 }
