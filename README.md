@@ -54,7 +54,7 @@ A segment is finished when a later one has data, it wasn't modified after the ne
 
 **Report** by writing `SEGMENT:OFFSET` and a newline, twice, to `progress/NAME`. It means that you no longer need anything before that byte. The second copy is how a torn write is noticed, so you needn't write the file atomically. Report again after a power cut, since a new watcher deletes nothing that you might need until it has read your file whole.
 
-**Check `state/orders/NAME`** as you go, and whenever a segment is missing. If it has a number above the segment that you're on, close that one and go to the start of the one it names. The watcher doesn't wait for you. If a segment is missing and there's no such order, you had finished it, so go on to the next.
+**Check `state/orders/NAME`** as you go, and whenever a segment is missing. If it has a number above the segment that you're on, close that one and go to the start of the one it names. The watcher doesn't wait for you. If a segment is missing and there's no such order, wait for it, unless a later one exists. Then you had finished it, so go on to the next.
 
 **For an exact record, report runs.** You may read on for a while before you see an order. The line `3-10:900 12-17:4096` says that you read from the start of segment 3 to `10:900`, and then from the start of 12 to `17:4096`, where you are now. The watcher takes what you did read out of the record. Keep at least the last few runs in the line. Without runs, the record may include data that you read but never reported.
 
@@ -72,6 +72,7 @@ test/live.py has a reader that does all three.
 
 - A file is only accepted if it's one line twice, and the position and runs are then the ones written in that line. A whole file with a single position is always accepted by the parser.
 - A write over such a file, or an empty one, that stops at any byte leaves the old contents, the new, or something that isn't accepted. Without an accepted report, a reader's position never moves forward.
+- A position inside a listed segment, or at the start of the one after it, is never refused for being past the listing's data.
 
 **Skips.** No order is ever written for a reader that the settings require. The rest is about the planner, for whatever segments, speeds and limit it's given. How the watcher gathers those and carries out the plan is only tested, and so is the time that the forecast gives.
 

@@ -407,7 +407,7 @@ test "a reader that's skipped from a remembered position isn't said to miss what
 
 test "a remembered position from before the numbering started again is forgotten" with scenarios {
   at_site(tight, () => {
-    place_readers("1:0", "1:0", "5:0")
+    place_readers("1:0", "1:0", "5:1")
     stop(start_watcher())
     remove_file("site/progress/extra")
     remove_file(segment_path(5))

@@ -119,7 +119,7 @@ fn Watcher.send_orders(edit self, survey: Survey) {
     if not @has_unsent_order(@readers[index]) { continue }
     edit reader = @readers[index]
     to = @journal.skip_to(reader.name)
-    if not survey.reaches(start_of(to)) {
+    if not survey.goes_up_to(to) {
       @warnings.add("{reader.name}'s order to skip to {to} is past the data, and is ignored")
       continue
     }

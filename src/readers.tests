@@ -24,7 +24,8 @@ test "a reader that has never reported needs everything" {
 
 test "a reader stays where it was if its report is missing or ahead of the telescope" {
   var reader = reader_at(5, 10)
-  expect not reader.follow(each(none, report_of(9, 101), report_of(10, 0)), survey_up_to(9))
+  report = each(none, report_of(9, 101), report_of(10, 1), report_of(11, 0))
+  expect not reader.follow(report, survey_up_to(9))
   expect reader == reader_at(5, 10)
 }
 

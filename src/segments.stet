@@ -36,11 +36,18 @@ pub fn Survey.has_segment(self, number: Natural) -> Bool {
   @segments.get(@index_from(number))?.number == number
 }
 
-// Whether the telescope has written as far as `position`. No reader can be any further. Any offset
-// passes in a segment that's gone.
+// Whether the folder has this segment or a later one.
+pub fn Survey.goes_up_to(self, number: Natural) -> Bool {
+  @segments.last() is some(newest) and newest.number >= number
+}
+
+// Whether a reader can have got to `position`, which at the furthest is the start of the segment
+// after the newest. Any offset passes in a segment that's gone.
 pub fn Survey.reaches(self, position: Position) -> Bool {
   claim if result {
-    any segment in @segments { position <= segment.end() }
+    any segment in @segments {
+      position <= segment.end() or (position.segment == segment.number + 1 and position.offset == 0)
+    }
   }
 
   // A reader may be anywhere in a listed segment, or have just finished one.
@@ -52,8 +59,18 @@ pub fn Survey.reaches(self, position: Position) -> Bool {
     }
   }
 
-  segment = @segments.get(@index_from(position.segment)) else return false
-  position <= segment.end()
+  if not @has_segment(position.segment) {
+    return @goes_up_to(position.segment)
+      or (position.offset == 0 and @segments.last()?.number == position.segment - 1)
+  }
+
+  // Two files may have its number.
+  for segment in @segments[@index_from(position.segment)..] {
+    if segment.number != position.segment { break }
+    if position.offset <= segment.size { return true }
+  }
+
+  false
 }
 
 // The number of bytes in `span` that are on the disk.

@@ -102,11 +102,11 @@ test "sizes that overflow are refused" {
 
 test "positions are measured against what's on the disk" {
   survey = settled([file("2.seg", 100), file("3.seg", 100), file("5.seg", 40)])
-  for (segment, offset) in [(1, 999), (2, 100), (4, 7), (5, 40)] {
+  for (segment, offset) in [(1, 999), (2, 100), (4, 7), (5, 40), (6, 0)] {
     expect survey.reaches(Position { segment, offset })
   }
 
-  for (segment, offset) in [(2, 101), (5, 41), (6, 0)] {
+  for (segment, offset) in [(2, 101), (5, 41), (6, 1), (7, 0)] {
     expect not survey.reaches(Position { segment, offset })
   }
 
