@@ -495,6 +495,34 @@ test "nobody skips if the watcher may not delete segments" with scenarios {
   })
 }
 
+// Plays a scene in which the first `count` deletions are refused, though the folder is writable.
+// That's how it is with another user's files in a sticky folder.
+fn with_refused_deletions(count: Size, scene: fn()) {
+  faults = List.filled_by(count, index => "error(Fs.remove, {index + 1}, failed(denied))")
+  simulate(replay: faults.join(", "), scene)
+}
+
+test "readers aren't skipped on and on while nothing can be deleted" with scenarios {
+  at_site(`"allowance": "1900", "optional": ["extra"]`, () => {
+    for number in 6..=20 { write_segment(number) }
+    report("extra", "1:0")
+    with_refused_deletions(60, () => {
+      process = start_watcher()
+      wait(10s)
+      expect on_disk().size == 20
+      expect order_for("extra") == "3\n"
+      expect process.stderr().count("the last skips freed nothing") == 1
+
+      // Once deleting works again, so does skipping.
+      wait(30s)
+      for number in 21..=22 { write_segment(number) }
+      wait(2s)
+      stop(process)
+      expect on_disk(22).size <= 19
+    })
+  })
+}
+
 // Plays a skip with faults, which are those in `replay` unless it's empty.
 fn check_skip_with_faults(replay: Str) {
   at_site("{tight}, \"settle\": 0", () => {
