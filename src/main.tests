@@ -523,6 +523,32 @@ test "readers aren't skipped on and on while nothing can be deleted" with scenar
   })
 }
 
+type Refusals = Int where 1 <= it <= 60
+type Few = Int where 1 <= it <= 4
+
+test "however long deleting fails, at most two skips in a row free nothing" (
+  refusals: Refusals,
+  excess: Few,
+  write_period: Few,
+) with scenarios {
+  set_time_limit(120s)
+  at_site("\"allowance\": \"{2000 - 100 * excess}\", \"optional\": [\"extra\"]", () => {
+    for number in 6..=20 { write_segment(number) }
+    report("extra", "1:0")
+    with_refused_deletions(refusals, () => {
+      process = start_watcher()
+      for number in 21..=20 + 60 / write_period {
+        write_segment(number)
+        wait(1s * write_period)
+      }
+
+      stop(process)
+      for stretch in process.stdout().split_text("deleted") { expect stretch.count("told") <= 2 }
+      expect on_disk(80).size <= 20 - excess
+    })
+  })
+}
+
 // Plays a skip with faults, which are those in `replay` unless it's empty.
 fn check_skip_with_faults(replay: Str) {
   at_site("{tight}, \"settle\": 0", () => {
