@@ -5,6 +5,9 @@ part of watcher
 // A skip has to fit in the reserve, so a very long one only records its first segments' ends.
 const max_recorded_ends = 4096
 
+// One skip that frees nothing may have met a stuck segment. After a second, they may all be stuck.
+const max_fruitless_skips = 2
+
 // Returns whether the entries were saved. Until they are, nothing is done on the strength of them.
 fn Watcher.record(edit self, entries: [Entry]) -> Bool {
   claim before Journal.apply(_, _) { Site.append_to_journal returned _ }
@@ -58,6 +61,11 @@ fn Watcher.record_skips(edit self, survey: Survey, conditions: Conditions) -> Bo
   skip = skips.plan(survey, as_planned, conditions, lead) else return false
   if not @site.can_remove_segments() {
     @warnings.add("nobody is told to skip, since the watcher may not delete segments")
+    return false
+  }
+
+  if @skips_since_deletion >= max_fruitless_skips {
+    @warnings.add("nobody is told to skip, since the last skips freed nothing")
     return false
   }
 

@@ -30,6 +30,7 @@ pub type Watcher {
   recalled: Map<Text, Position> = Map(),  // from the last run, for those yet to report in this one
   write_meter: Meter,
   read_meters: List<Meter>,  // one for each reader
+  skips_since_deletion: Int = 0,
   warnings: Warnings,
   started: MonotonicTime,
 }
@@ -135,6 +136,7 @@ fn Watcher.round(edit self) {
   @sweep(edit survey)
   conditions = @conditions(survey)
   if @record_skips(survey, conditions) {
+    @skips_since_deletion += 1
     @send_orders(survey)
     @sweep(edit survey)
   }
@@ -268,6 +270,7 @@ fn Watcher.sweep(edit self, edit survey: Survey) {
   survey.segments = kept
   survey.used -= freed
   if count > 0 {
+    @skips_since_deletion = 0
     size = printf.format_size(freed, :decimal)
     @announce("deleted {count.with_noun("segment", "segments")}, {size}")
   }
