@@ -466,6 +466,42 @@ test "a restart on a full disk keeps the record, and adds to it" with scenarios 
   })
 }
 
+fn move(from: Path, to: Path) {
+  main_host().run_function(() => io.rename(from, to) catch e { panic("{e}") })
+}
+
+test "segments that come back with their disk aren't taken for new data" with scenarios {
+  at_site(`"allowance": "700", "optional": ["extra"], "window": 10`, () => {
+    report("extra", "1:0")
+    process = start_command("watch site")
+    wait(each(0s, 15s))
+    move("site/segments", "site/away")
+    main_host().run_function(() => io.make_folders("site/segments") catch e { panic("{e}") })
+    wait(15s)
+    move("site/away", "site/segments")
+    wait(20s)
+    stop(process)
+    expect on_disk() == [1, 2, 3, 4, 5] and missed_data() == ""
+  })
+}
+
+test "a segment that's written under another name counts as it grows" with scenarios {
+  at_site(`"allowance": "590", "optional": ["extra"], "window": 10, "lead": 10`, () => {
+    report("extra", "1:0")
+    process = start_watcher()
+    for size in 1..=100 {
+      write_file("site/segments/6.seg.part", List.filled(size, u8('x')))
+      expect 100 * on_disk().size + size <= 590
+      wait(1s)
+    }
+
+    move("site/segments/6.seg.part", "site/segments/6.seg")
+    wait(2s)
+    stop(process)
+    expect latest_status().bytes_per_second <= 1.1
+  })
+}
+
 test "nobody skips to free a segment that has been opened again" with scenarios {
   at_site(tight, () => {
     place_readers("1:0", "5:0", "1:0")
