@@ -96,6 +96,48 @@ test "growth counts only what was added since the last survey" {
   expect tracker.look([file("2.seg", 100), file("3.seg", 15)], 1s).growth == 85
 }
 
+type Happening =
+  | writes(u8)        // to its open file
+  | starts(Bool, u8)  // its next segment, under a temporary name if true
+  | oldest_goes
+  | oldest_comes_back
+  | old_file_arrives(u8)
+  | index_is_rewritten
+  | disk_blinks
+
+test "whatever else happens in the folder, growth is what the telescope wrote" (
+  happenings: [Happening],
+) {
+  var tracker = new_tracker(), gone = List<io.Entry>()
+  var others: List<io.Entry> = [file("index", 50)]
+  var closed: List<io.Entry> = [file("1.seg", 7, modified: 1), file("2.seg", 7, modified: 2)]
+  var number = 3, open = file("3.seg", 7, modified: 3)
+  _ = tracker.look(closed + others + [open], 0s)
+  for index, happening in happenings {
+    now = 4 + index
+    var written = 0
+    match happening {
+      :writes(bytes) => {
+        open = file(open.name, open.stat.size + bytes, now)
+        written = bytes
+      }
+      :starts(is_temporary, bytes) => {
+        closed.push(io.Entry { ..open, name: "{number}.seg" })
+        number += 1
+        open = file(if is_temporary { "{number}.part" } else { "{number}.seg" }, bytes, now)
+        written = bytes
+      }
+      :oldest_goes => if closed.size > 1 { gone.push(closed.remove(0)) }
+      :oldest_comes_back => if gone.pop() is some(entry) { closed.insert(0, entry) }
+      :old_file_arrives(bytes) => others.push(file("archive-{now}", bytes))
+      :index_is_rewritten => others[0] = file("index", 50, now)
+      :disk_blinks => expect tracker.look([], 1s * now).growth == 0
+    }
+
+    expect tracker.look(closed + others + [open], 1s * now).growth == written
+  }
+}
+
 test "sizes that overflow are refused" {
   expect settled([file("1.seg", Int.max_value()), file("2.seg", 1)]) fails TooLarge {}
 }
