@@ -21,6 +21,7 @@
 - A progress file over 64 KiB counts as unreadable. Progress files of readers that aren't in the settings are ignored.
 - Settings with no readers, an unknown key or a reader that's listed twice are refused. A reader's name has up to 100 letters, digits, - or _. `lead` has to be more than three times `interval`.
 - Other regular files directly in `segments/` count toward the allowance, and are never deleted. Links and subfolders there are ignored. Sizes are apparent sizes.
+- The telescope's speed includes what's written to those other files, such as 7.seg.part. It leaves out old files that are moved in, and whatever turns up in a folder that had no segments.
 - Two segments with the same number, such as 7.seg and 007.seg, are both kept.
 - Segment numbers are expected only to rise. A position that's past the newest segment is forgotten, and such an order releases nothing. To start the numbering again, stop the watcher, move the old segments away, and clear `progress/` and `state/`.
 - A segment that was modified after the highest-numbered one with data is kept, with a warning, until the telescope writes there again. So a reset counter, or a stray file with a high number, stops new segments from being freed until that file is moved away.

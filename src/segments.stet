@@ -17,7 +17,7 @@ pub fn Segment.end(self) -> Position { Position { segment: @number, offset: @siz
 pub data Survey {
   segments: List<Segment>,  // oldest first
   used: Natural,            // the size of all its files, whether or not they're segments
-  growth: Natural = 0,      // the bytes that were added to segments since the last survey
+  growth: Natural = 0,      // the bytes that were written since the last survey
   overtaken: Text? = none,  // the newest segment's name, if a lower one is kept for being later
 }
 
@@ -92,7 +92,9 @@ type Sighting { stat: io.Stat, since: MonotonicTime, is_closed: Bool = false }
 pub type Tracker {
   pub readonly naming: Naming,
   pub readonly settle: Duration,
-  sightings: Map<Text, Sighting>? = none,
+  sightings: Map<Text, Sighting> = Map(),
+  newest: Segment? = none,  // in the last survey
+  other_bytes: Int = 0,     // in its files that weren't segments
 }
 
 pub fn Tracker.new(naming: Naming, settle: Duration) -> Tracker { Tracker { naming, settle } }
@@ -180,6 +182,7 @@ pub fn Tracker.survey(
   claim @naming == old @naming and @settle == old @settle
 
   var (survey, sightings) = @take_stock(listing, now)
+  survey.growth = @growth_in(listing)
   survey.segments.sort_by_int(segment => segment.number)
   newest = count_superseded(survey.segments)
   for index in 0..newest {
@@ -199,13 +202,35 @@ pub fn Tracker.survey(
   }
 
   @sightings = sightings
+  @newest = survey.segments.last()
+  @other_bytes = survey.used - survey.segments.sum(segment => segment.size)
   survey
+}
+
+// The bytes that have been written since the last survey. Other files count too, since a segment
+// may have another name until it's complete. Old data that only turns up now doesn't, and nor does
+// anything in a folder that had no segments, whose disk may just have been mounted.
+fn Tracker.growth_in(self, listing: [io.Entry]) -> Natural {
+  newest = @newest else return 0
+  front = @sightings.get(newest.name) else panic("every segment was sighted")
+  var growth = -@other_bytes
+  for entry in listing {
+    if entry.stat.kind is not :file { continue }
+    number = @naming.number_in(entry.name)
+    last = @sightings.get(entry.name)
+    is_next = number is some(own) and own > newest.number
+    if last is none and not is_next and entry.stat.modified < front.stat.modified { continue }
+    size = entry.stat.size
+    growth += if number is none { size } else { max(size - (last?.stat.size else 0), 0) }
+  }
+
+  max(growth, 0)
 }
 
 // A claim can name this function's calls, and not a callback's.
 fn ask(name: Str, has_writer: fn(Str) -> Bool) -> Bool { has_writer(name) }
 
-// The listing's segments, with none of them finished yet, and their sightings.
+// The listing's segments, with none of them finished yet, and the sightings of all its files.
 fn Tracker.take_stock(
   self,
   listing: [io.Entry],
@@ -237,25 +262,18 @@ fn Tracker.take_stock(
     if entry.stat.kind is not :file { continue }
     size = Natural.of(entry.stat.size) else panic("a file's size isn't negative")
     survey.used = survey.used.checked_add(size) else fail TooLarge {}
+    var sighting = Sighting { stat: entry.stat, since: now }
+    if @sightings.get(entry.name) is some(known) and known.stat == entry.stat { sighting = known }
+    sightings[entry.name] = sighting
+
     number = @naming.number_in(entry.name) else continue
     survey.segments.push(Segment { number, size, is_finished: false, name: entry.name })
-
-    var sighting = Sighting { stat: entry.stat, since: now }
-    if @sightings is some(earlier) {
-      last = earlier.get(entry.name)
-      survey.growth += max(size - (last?.stat.size else 0), 0)
-      if last is some(known) and known.stat == entry.stat { sighting = known }
-    }
-
-    sightings[entry.name] = sighting
   }
 
   (survey, sightings)
 }
 
-spec fn Tracker.sighting(self, name: Str) -> Sighting? {
-  if @sightings is some(sightings) { sightings.get(name) } else { none }
-}
+spec fn Tracker.sighting(self, name: Str) -> Sighting? { @sightings.get(name) }
 
 spec fn is_file_of(entry: io.Entry, segment: Segment, naming: Naming) -> Bool {
   entry.stat.kind is :file
@@ -298,14 +316,12 @@ spec fn is_quiet(seen: Sighting, now: MonotonicTime, settle: Duration) -> Bool {
 pub fn Tracker.is_unchanged(self, name: Str, stat: io.Stat) -> Bool {
   claim result == (@sighting(name)?.stat == stat)
 
-  @sightings is some(sightings) and sightings.get(name)?.stat == stat
+  @sightings.get(name)?.stat == stat
 }
 
 // Makes the next survey ask again whether the segment has a writer.
 pub fn Tracker.mark_reopened(edit self, name: Str) {
-  if edit @sightings is some(sightings) {
-    if edit sightings.get(name) is some(sighting) { sighting.is_closed = false }
-  }
+  if edit @sightings.get(name) is some(sighting) { sighting.is_closed = false }
 }
 
 // The number of segments that come before the newest one with data. An empty one doesn't count as
