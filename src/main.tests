@@ -822,3 +822,34 @@ test "the allowance is kept while it waits to learn the speed of a reader that's
   start_far_behind(edit actor, burst: each(10, 100), allowance: each(2000, 2050))
   expect actor.gaps != []
 }
+
+// Starts a watcher when ten segments are there. The telescope adds a whole one every `period`
+// seconds from `first` on. It plays for two minutes, and expects the allowance to be kept.
+fn play_bursts(edit actor: Actor, period: Int, first: Int, allowance: Int, lead: Int = 60) {
+  at_site(`"optional": ["extra"], ` + "\"allowance\": \"{allowance}\", \"lead\": {lead}", () => {
+    for number in 6..=10 { write_segment(number) }
+    actor.report()
+    process = start_command("watch site")
+    wait(500ms)
+    var newest = 10
+    for second in 1..=120 {
+      if second >= first and (second - first) % period == 0 {
+        newest += 1
+        write_segment(newest)
+        expect 100 * on_disk(newest).size <= allowance
+      }
+
+      actor.act(100 * newest + 100)
+      wait(1s)
+    }
+
+    stop(process)
+  })
+}
+
+test "a reader that keeps pace isn't skipped because a run begins just before a burst"
+    with scenarios {
+  var actor = Actor { name: "extra", pace: 4 }
+  play_bursts(edit actor, period: 25, first: 2, allowance: 1600)
+  expect actor.gaps == []
+}
