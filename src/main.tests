@@ -853,3 +853,18 @@ test "a reader that keeps pace isn't skipped because a run begins just before a 
   play_bursts(edit actor, period: 25, first: 2, allowance: 1600)
   expect actor.gaps == []
 }
+
+type Period = Int where 4 <= it <= 50
+type Phase = Int where 0 <= it <= 49
+type Room = Int where 0 <= it <= 500
+
+test "with four segments of room, a reader that keeps pace with any bursts loses nothing" (
+  period: Period,
+  phase: Phase,
+  room: Room,
+) with scenarios {
+  set_time_limit(120s)
+  var actor = Actor { name: "extra", pace: 100.ceil_div(period) }
+  play_bursts(edit actor, period, first: 1 + phase % period, allowance: 1400 + room)
+  expect actor.gaps == []
+}
