@@ -50,12 +50,14 @@ fn Watcher.record_skips(edit self, survey: Survey, conditions: Conditions) -> Bo
     @warnings.add("the space is running out, and skipping can't prevent it")
   }
 
-  // A skip frees space at once, so it can wait for a reader's speed to be known. Until then the
+  // A skip frees space at once, so it can wait for both sides' speeds to be known. Until then a
   // reader is taken to keep pace, which still has it skip when the room is down to its next
   // segment.
   for index, meter in @read_meters {
     edit reader = as_planned[index]
-    if meter.is_warming_up() { reader.speed = max(reader.speed, conditions.write_speed) }
+    if meter.is_warming_up() or not @write_meter.covers_window() {
+      reader.speed = max(reader.speed, conditions.write_speed)
+    }
   }
 
   skip = skips.plan(survey, as_planned, conditions, lead) else return false

@@ -53,11 +53,14 @@ pub fn Meter.reported_speed(self) -> F64 {
   if elapsed > 0s { bytes / elapsed.float_seconds() } else { @speed() }
 }
 
-// Whether it's too soon to tell a reader that reports seldom from one that's slow or has stalled.
-pub fn Meter.is_warming_up(self) -> Bool {
-  first = @samples.first() else return true
-  @samples[@samples.size - 1].time - first.time < @window and @steps().size < 2
+// Until it does, one burst can make the average many times too high.
+pub fn Meter.covers_window(self) -> Bool {
+  first = @samples.first() else return false
+  @samples[@samples.size - 1].time - first.time >= @window
 }
+
+// Whether it's too soon to tell a reader that reports seldom from one that's slow or has stalled.
+pub fn Meter.is_warming_up(self) -> Bool { not @covers_window() and @steps().size < 2 }
 
 // The samples in the window in which something moved.
 fn Meter.steps(self) -> List<Sample> {
