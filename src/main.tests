@@ -868,3 +868,9 @@ test "with four segments of room, a reader that keeps pace with any bursts loses
   play_bursts(edit actor, period, first: 1 + phase % period, allowance: 1400 + room)
   expect actor.gaps == []
 }
+
+test "there's room for the next burst, though that's further off than the lead" with scenarios {
+  var actor = Actor { name: "extra", pace: 0 }
+  play_bursts(edit actor, period: 25, first: 10, allowance: 1350, lead: 10)
+  expect actor.gaps != []
+}
