@@ -874,3 +874,17 @@ test "there's room for the next burst, though that's further off than the lead" 
   play_bursts(edit actor, period: 25, first: 10, allowance: 1350, lead: 10)
   expect actor.gaps != []
 }
+
+type Lead = Int where 4 <= it <= 60
+type Pace = Int where 0 <= it <= 4
+
+// Nothing can be known of the first burst, so there's room for that.
+test "the allowance is kept, whatever the bursts, the lead and the reader's pace" (
+  period: Period,
+  lead: Lead,
+  pace: Pace,
+) with scenarios {
+  set_time_limit(120s)
+  var actor = Actor { name: "extra", pace }
+  play_bursts(edit actor, period, first: period, allowance: each(1100, 1190, 1290), lead)
+}
