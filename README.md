@@ -44,8 +44,8 @@ Each of the three folders may be a link. It's best to have `state` on another di
 | `optional` | `[]` | The others, with the most important first |
 | `prefix`, `suffix` | `""`, `".seg"` | What's around the number in a segment's name |
 | `interval` | 1 | Seconds between rounds |
-| `lead` | 60 | Readers skip if the space would last for fewer seconds than this |
-| `window` | 60 | Seconds that speeds are averaged over. It should cover several of a reader's reports. A new run takes up to this long to notice a slow or stalled reader |
+| `lead` | 60 | Readers skip if the space would last for fewer seconds than this, or if there's no room for the telescope's next burst |
+| `window` | 60 | Seconds that speeds are averaged over. It should cover several of a reader's reports, and of the telescope's bursts. A new run takes up to this long to notice a slow or stalled reader |
 | `settle` | 5 | Seconds that a segment has to stay the same to be finished |
 
 A segment is finished when a later one has data, it wasn't modified after the newest of those, it has settled, and no process has it open for writing. Linux only tells that last part on a local disk, to the file's owner or root. Elsewhere, set `settle` above the longest time that the telescope might keep an old segment open.

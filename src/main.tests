@@ -485,6 +485,24 @@ test "segments that come back with their disk aren't taken for new data" with sc
   })
 }
 
+test "what was written while the folder couldn't be listed isn't taken for one burst"
+    with scenarios {
+  at_site(`"allowance": "3000", "optional": ["extra"], "window": 10, "lead": 10`, () => {
+    report("extra", "1:0")
+    process = start_watcher()
+    move("site/segments", "site/away")
+    wait(200s)
+    for number in 6..=25 {
+      write_file("site/away/{number}.seg", List.filled(100, u8('x')))
+    }
+
+    move("site/away", "site/segments")
+    wait(20s)
+    stop(process)
+    expect latest_status().used_bytes == 2500 and missed_data() == ""
+  })
+}
+
 test "a segment that's written under another name counts as it grows" with scenarios {
   at_site(`"allowance": "590", "optional": ["extra"], "window": 10, "lead": 10`, () => {
     report("extra", "1:0")

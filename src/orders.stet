@@ -45,7 +45,7 @@ fn Watcher.record_skips(edit self, survey: Survey, conditions: Conditions) -> Bo
     is_required: reader.is_required or @has_unsent_order(reader),
   })
 
-  lead = @config.lead.float_seconds()
+  lead = @lead(conditions)
   if skips.is_too_late(survey, as_planned, conditions, lead) {
     @warnings.add("the space is running out, and skipping can't prevent it")
   }
@@ -89,6 +89,13 @@ fn Watcher.record_skips(edit self, survey: Survey, conditions: Conditions) -> Bo
     .map(segment => segment.end())
   if edit entries.first() is some(first) { first.ends = copy ends.first_items(max_recorded_ends) }
   @record(entries)
+}
+
+// The seconds that the space has to last, at the average speed. That's longer than the setting if a
+// burst takes more. What piled up in a break that was longer than the window wasn't a burst.
+fn Watcher.lead(self, conditions: Conditions) -> F64 {
+  longest_burst = (@config.window + @config.delay()).float_seconds()
+  max(@config.lead.float_seconds(), min(conditions.delay, longest_burst))
 }
 
 // Where the reader's gap would begin. One that hasn't reported in this run holds every segment, but
