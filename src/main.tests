@@ -443,6 +443,20 @@ test "an order from before the numbering started again releases nothing" with sc
   })
 }
 
+test "an order that this run sent releases nothing once the numbering starts again" with scenarios {
+  at_site(tight, () => {
+    place_readers("5:0", "5:0", "1:0")
+    process = start_watcher()
+    for number in 3..=5 { remove_file(segment_path(number)) }
+    for number in 1..=2 { write_segment(number, 1) }
+    place_readers("2:0", "2:0", "1:0")
+    wait(10s)
+    stop(process)
+    expect on_disk() == [1, 2]
+    expect process.stderr().contains("3 is past the data")
+  })
+}
+
 test "a disk that's too full for the telescope or the journal is freed all the same"
     with scenarios {
   at_site(`"allowance": "1GB", "optional": ["extra"]`, () => {
