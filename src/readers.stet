@@ -65,6 +65,11 @@ pub fn Reader.follow(edit self, report: Report?, survey: Survey) -> Bool {
   claim if not result { @position == old @position or @position is none }
   claim identical(self, Reader { ..old self, position: @position })
 
+  // Neither its position nor its order releases what the telescope has yet to write.
+  claim if not survey.segments.is_empty() {
+    survey.goes_up_to(@skip_to) and (if @position is some(at) { survey.reaches(at) })
+  }
+
   if report is some(given) and survey.reaches(given.position) {
     @position = given.position
     return true
