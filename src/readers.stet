@@ -63,21 +63,23 @@ pub fn Reader.follow(edit self, report: Report?, survey: Survey) -> Bool {
   claim result == (report is some(given) and survey.reaches(given.position))
   claim if result { @position == report?.position }
   claim if not result { @position == old @position or @position is none }
-  claim identical(self, Reader { ..old self, position: @position })
+  claim @skip_to == old @skip_to or @skip_to == 0
+  claim identical(self, Reader { ..old self, position: @position, skip_to: @skip_to })
 
   // Neither its position nor its order releases what the telescope has yet to write.
   claim if not survey.segments.is_empty() {
     survey.goes_up_to(@skip_to) and (if @position is some(at) { survey.reaches(at) })
   }
 
+  // If the stream has been cut back, what's written there next is new to this reader.
+  if not survey.segments.is_empty() {
+    if @position is some(last) and not survey.reaches(last) { @position = none }
+    if not survey.goes_up_to(@skip_to) { @skip_to = 0 }
+  }
+
   if report is some(given) and survey.reaches(given.position) {
     @position = given.position
     return true
-  }
-
-  // If the stream has been cut back, what's written there next is new to this reader.
-  if @position is some(last) and not survey.segments.is_empty() and not survey.reaches(last) {
-    @position = none
   }
 
   false

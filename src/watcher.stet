@@ -193,7 +193,7 @@ fn Watcher.follow_reader(
   claim @readers.size == old @readers.size and every each, reader in @readers {
     before = (old @readers)[each]
     reader.name == before.name
-      and reader.skip_to == before.skip_to
+      and (reader.skip_to == before.skip_to or reader.skip_to == 0)
       and (reader.position == before.position
         or reader.position is none
         or (each == index and reader.position == report?.position))
