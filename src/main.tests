@@ -223,6 +223,27 @@ test "the status has both sides' speeds, and the time that's left" with scenario
   })
 }
 
+// The status after a minute in which the telescope writes 10 bytes a second, and the required
+// reader reports these offsets in segment 1 over and over.
+fn status_after_circling(offsets: [Int]) -> Status {
+  process = start_command("watch site")
+  wait(500ms)
+  for second in 0..60 {
+    write_segment(6 + second, 10)
+    report("vital", "1:{offsets[second % offsets.size]}")
+    wait(1s)
+  }
+
+  stop(process)
+  latest_status()
+}
+
+test "a reader that keeps crashing and starting over isn't taken to be keeping up" with scenarios {
+  at_site(`"allowance": "1MB", "required": ["vital"], "window": 30`, () => {
+    expect status_after_circling([0, 30, 60, 90]).full_in_seconds is not none
+  })
+}
+
 test "the status says when the space lasts, and when it has run out" with scenarios {
   (settings, outlook) = each((roomy, "lasts at these speeds."), (tight, "has run out."))
   at_site(settings, () => {
