@@ -244,6 +244,22 @@ test "a reader that keeps crashing and starting over isn't taken to be keeping u
   })
 }
 
+type Offset = Int where 0 <= it <= 99
+type Circuit = List<Offset> where 1 <= it.size <= 6
+
+test "however a reader goes round in circles, its speed is only the ground that it gains" (
+  circuit: Circuit,
+) with scenarios {
+  set_time_limit(120s)
+  at_site(`"allowance": "1MB", "required": ["vital"], "window": 30`, () => {
+    latest = status_after_circling(circuit.map(offset => Int(offset)))
+
+    // It can't have gained 100 bytes, and its reports cover over 20 s of the window.
+    expect 0.0 <= latest.readers[0].bytes_per_second < 5.0
+    expect latest.full_in_seconds is not none
+  })
+}
+
 test "the status says when the space lasts, and when it has run out" with scenarios {
   (settings, outlook) = each((roomy, "lasts at these speeds."), (tight, "has run out."))
   at_site(settings, () => {
