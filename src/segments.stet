@@ -73,8 +73,13 @@ pub fn Survey.reaches(self, position: Position) -> Bool {
   false
 }
 
+// How many of the bytes on the disk `to` is ahead of `from`. It's negative if it's behind.
+pub fn Survey.distance(self, from: Position, to: Position) -> Int {
+  if from <= to { @bytes_in(Span { from, to }) } else { -@bytes_in(Span { from: to, to: from }) }
+}
+
 // The number of bytes in `span` that are on the disk.
-pub fn Survey.bytes_in(self, span: Span) -> Int {
+fn Survey.bytes_in(self, span: Span) -> Int {
   var total = 0
   for segment in @segments[@index_from(span.from.segment)..] {
     from = max(span.from, start_of(segment.number))

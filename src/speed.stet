@@ -1,6 +1,6 @@
 // Estimates a speed as the average over a recent window of time.
 
-// `bytes` were moved between the sample before and `time`.
+// `bytes` were moved between the sample before and `time`. They're negative for a step back.
 type Sample { time: MonotonicTime, bytes: Int }
 
 pub type Meter { window: Duration, samples: Deque<Sample> = Deque() }
@@ -15,7 +15,7 @@ pub fn Meter.add(edit self, time: MonotonicTime, bytes: Int) {
   while @samples.size > 2 and time - @samples[1].time >= @window { @samples.pop_front() }
 }
 
-// In bytes a second. It's 0 until some time has passed.
+// In bytes a second. It's 0 until some time has passed, and if more ground was lost than gained.
 pub fn Meter.speed(self) -> F64 {
   first = @samples.first() else return 0.0
   elapsed = @samples[@samples.size - 1].time - first.time
@@ -23,7 +23,7 @@ pub fn Meter.speed(self) -> F64 {
 
   var bytes = 0.0
   for index in 1..@samples.size { bytes += F64(@samples[index].bytes) }
-  bytes / elapsed.float_seconds()
+  max(bytes, 0.0) / elapsed.float_seconds()
 }
 
 // The seconds' worth, at the average speed, of the most that moved in one round.
@@ -50,7 +50,7 @@ pub fn Meter.reported_speed(self) -> F64 {
 
   end = max(steps[steps.size - 1].time, @samples[@samples.size - 1].time - longest_pause)
   elapsed = end - steps[0].time
-  if elapsed > 0s { bytes / elapsed.float_seconds() } else { @speed() }
+  if elapsed > 0s { max(bytes, 0.0) / elapsed.float_seconds() } else { @speed() }
 }
 
 // Until it does, one burst can make the average many times too high.
@@ -66,7 +66,7 @@ pub fn Meter.is_warming_up(self) -> Bool { not @covers_window() and @steps().siz
 fn Meter.steps(self) -> List<Sample> {
   var steps = List<Sample>()
   for index, sample in @samples {
-    if index > 0 and sample.bytes > 0 { steps.push(sample) }
+    if index > 0 and sample.bytes != 0 { steps.push(sample) }
   }
 
   steps

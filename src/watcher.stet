@@ -206,7 +206,7 @@ fn Watcher.follow_reader(
   is_believed = reader.follow(if is_possible { report } else { none }, survey)
 
   // A skip has already moved `from`, so the jump doesn't count as speed.
-  advance = if was_known { survey.bytes_in(Span { from, to: reader.needs_from() }) } else { 0 }
+  advance = if was_known { survey.distance(from, reader.needs_from()) } else { 0 }
   edit meter = @read_meters[index]
   if is_believed and not was_known { meter = Meter(@config.window) }
   meter.add(now, advance)
