@@ -415,6 +415,53 @@ test "an offset past the end of a skipped segment is never believed, even once t
   })
 }
 
+test "a reader that reads to the end of a skipped segment has missed nothing" with scenarios {
+  at_site(tight, () => {
+    place_readers("5:0", "5:0", each("2:30", "1:100"))
+    process = start_watcher()
+    report("extra", "2:100 3:10")
+    wait(2s)
+    stop(process)
+    expect order_for("extra") == "3\n" and missed_data() == ""
+  })
+}
+
+test "a skipped reader's gap doesn't take in segments that went when it had read them"
+    with scenarios {
+  at_site(tight, () => {
+    place_readers("5:0", "5:0", "4:0")
+    process = start_watcher()
+    wait(60s)
+    report("extra", "1:0")
+    for number in 6..=7 { write_segment(number) }
+    wait(2s)
+    stop(process)
+    expect missed_data() == "extra 4:0 5:0\n"
+  })
+}
+
+test "what a reader reads of a segment that grows after it's skipped isn't counted as missed"
+    with scenarios {
+  at_site(tight, () => {
+    place_readers("5:0", "5:0", "1:30")
+    process = start_command("watch site")
+    wait(3s)
+    write_segment(1)
+    write_segment(5)
+    wait(4s)
+    expect order_for("extra") == "4\n" and on_disk() == [1, 4, 5]
+
+    write_segment(1, 120)
+    write_segment(5)
+    wait(10s)
+    expect not on_disk().has(1)
+    report("extra", "1:110 4:0")
+    wait(2s)
+    stop(process)
+    expect missed_data() == "extra 1:110 5:0\n"
+  })
+}
+
 test "a reader that never reports has one gap, across skips and restarts" with scenarios {
   at_site(tight, () => {
     for newest in 5..=7 {
