@@ -7,7 +7,7 @@ import server/scenarios {
   CommandResult, HostProcess, main_host, power_loss, read_file, remove_file, run_command,
   start_command, wait, write_file,
 }
-import ./positions { start_of }
+import ./positions { Position, start_of }
 import ./status { Status }
 
 // Runs a scene at a site that has these settings, and segments 1 to 5 of 100 bytes each.
@@ -459,6 +459,49 @@ test "what a reader reads of a segment that grows after it's skipped isn't count
     wait(2s)
     stop(process)
     expect missed_data() == "extra 1:110 5:0\n"
+  })
+}
+
+// Every position in segments of these sizes, in order, and whether a byte follows it.
+fn positions_in(sizes: [Int]) -> List<(Position, Bool)> {
+  var all = List<(Position, Bool)>()
+  for index, size in sizes {
+    for offset in 0..=size {
+      all.push((Position { segment: index + 1, offset }, offset < size))
+    }
+  }
+
+  all
+}
+
+test "each line of the record has data in it, and they add up to just what was missed"
+    with scenarios {
+  set_time_limit(120s)
+  at_site(`"allowance": "1", "optional": ["extra"]`, () => {
+    sizes = [2, 0, 1, 2, 1]
+    for index, size in sizes { write_segment(index + 1, size) }
+    all = positions_in(sizes)
+    reported = each(0..all.size)
+    (from, to) = (all[reported].0, all[each(reported..all.size)].0)
+
+    // It reads on from `from` to `to` before it sees its order.
+    report("extra", "{from}")
+    process = start_watcher()
+    target = start_of(order_number("extra"))
+    report("extra", "{from.segment}-{to}" + if to < target { " {target}" } else { "" })
+    wait(2s)
+    stop(process)
+
+    bytes = all.filter(place => place.1).map(place => place.0)
+    var listed = List<Position>()
+    for line in missed_data().lines() {
+      [first, end] = line.words().filter_map(word => Position.read(word)) else panic("a gap")
+      in_gap = bytes.filter(byte => first <= byte < end)
+      expect not in_gap.is_empty()
+      listed += in_gap
+    }
+
+    expect listed == bytes.filter(byte => to <= byte < target)
   })
 }
 
