@@ -15,8 +15,9 @@
 6. Segments that everyone has finished are deleted, and the allowance is kept whenever dropping optional readers can keep it.
 
 ## Other rules
-- A position past what the telescope has written is ignored, like a torn file, except for the start of the next segment. So is one past the end of a segment that was skipped and deleted, and an earlier run that ends there isn't taken out of the record. One skip keeps the ends of up to 4,096 segments, so that it fits in the reserve. In any other segment that's gone, any offset is believed.
+- A position past what the telescope has written is ignored, like a torn file, except for the start of the next segment. So is one past the end of a segment that was skipped and deleted, and an earlier run that ends there isn't taken out of the record. One skip keeps the ends of up to 4,096 finished segments, so that it fits in the reserve. In any other segment that's gone, any offset is believed.
 - An earlier position than the last one is believed. If the reader is then skipped, its gap begins there, even if it had read that data once.
+- A gap never begins in a segment that had gone before the skip. `missed` leaves out a gap that's known to have no data in it.
 - A reader with no readable progress file stays at its last known position. After a restart that position is still shown, and begins its gap if it's skipped, but the reader holds every segment until it reports again. One that has never reported needs every segment, and if it's skipped, its gap begins at the oldest one on the disk.
 - A progress file over 64 KiB counts as unreadable. Progress files of readers that aren't in the settings are ignored.
 - Settings with no readers, an unknown key or a reader that's listed twice are refused. A reader's name has up to 100 letters, digits, - or _. `lead` has to be more than three times `interval`.

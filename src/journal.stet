@@ -1,7 +1,7 @@
 // The lasting record of what readers have missed, with a line of JSON for each event.
 import json { Json }
 import ./missed { Missed }
-import ./positions { Position, Span }
+import ./positions { Position, Span, start_of }
 
 pub type Event =
   | skip      // The reader is to skip the span, which ends at the start of a segment.
@@ -65,12 +65,27 @@ pub fn Journal.has_missed(self, reader: Str, span: Span) -> Bool {
   @by_reader.get(reader) is some(record) and record.overlaps(span)
 }
 
+// Whether it's known that there was no data in the gap, as from a segment's end to the next's
+// start.
+fn Journal.holds_nothing(self, gap: Span) -> Bool {
+  var at = gap.from
+  while at < gap.to {
+    if not (@sizes.get(at.segment) is some(size) and size <= at.offset) { return false }
+    if at.segment == gap.to.segment { break }
+    at = start_of(at.segment + 1)
+  }
+
+  true
+}
+
 // A line for each gap, with the reader, the first byte that it missed and the place where it
 // resumed.
 pub fn Journal.describe(self) -> Text {
   var lines = ""
   for reader in @by_reader.keys().sorted() {
-    for gap in @by_reader[reader].gaps { lines.add("{reader} {gap.from} {gap.to}\n") }
+    for gap in @by_reader[reader].gaps {
+      if not @holds_nothing(gap) { lines.add("{reader} {gap.from} {gap.to}\n") }
+    }
   }
 
   lines

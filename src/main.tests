@@ -411,7 +411,7 @@ test "an offset past the end of a skipped segment is never believed, even once t
     report("extra", "2:93")
     wait(2s)
     stop(process)
-    expect missed_data() == "extra 1:0 2:0\nextra 2:93 3:0\n"
+    expect missed_data() == "extra 1:0 2:0\n"
   })
 }
 

@@ -84,8 +84,10 @@ fn Watcher.record_skips(edit self, survey: Survey, conditions: Conditions) -> Bo
     Entry { at: Clock.now(), reader: reader.name, event: :skip, from, to }
   })
 
+  // An unfinished segment's end isn't known yet.
   ends = survey.segments
-    .filter(each => each.number < to.segment and skip.readers.any(i => @readers[i].needs(each)))
+    .filter(each => each.is_finished and each.number < to.segment)
+    .filter(each => skip.readers.any(index => @readers[index].needs(each)))
     .map(segment => segment.end())
   if edit entries.first() is some(first) { first.ends = copy ends.first_items(max_recorded_ends) }
   @record(entries)
@@ -98,12 +100,16 @@ fn Watcher.lead(self, conditions: Conditions) -> F64 {
   max(@config.lead.float_seconds(), min(conditions.delay, longest_burst))
 }
 
-// Where the reader's gap would begin. One that hasn't reported in this run holds every segment, but
-// hasn't missed what an earlier run saw it read, or what's no longer there.
+// Where the reader's gap would begin. A skip doesn't make it miss what's no longer there. One that
+// hasn't reported in this run holds every segment, but hasn't missed what an earlier run saw it
+// read.
 fn Watcher.unread_from(self, reader: Reader, survey: Survey) -> Position {
-  if reader.position is not none { return reader.needs_from() }
-  from = max(reader.needs_from(), start_of(survey.segments[0].number))
-  max(from, @last_known_position(reader) else from)
+  from = max(reader.needs_from(), @last_known_position(reader) else start_of(0))
+  next = survey.segments.first_where(segment => {
+    if segment.is_finished { from < segment.end() } else { from.segment <= segment.number }
+  })
+
+  max(from, start_of(next?.number else 0))
 }
 
 // Records the runs in which a reader has read something that it was told to skip.
