@@ -332,6 +332,21 @@ test "missed lists the gaps, and warns of a damaged line" with scenarios {
   })
 }
 
+// Makes state/ a link to a folder that's missing, as when its disk isn't mounted.
+fn link_state_to_nothing() {
+  main_host().run_function(() => {
+    file_details.make_symlink("/other/ahead", "site/state") catch e { panic("{e}") }
+  })
+}
+
+test "missed fails if the record's disk is away" with scenarios {
+  at_site(roomy, () => {
+    link_state_to_nothing()
+    result = run_command("missed site")
+    expect result.exit_code == 1 and result.stderr.contains("site/state")
+  })
+}
+
 // Two of the five segments have to go.
 const tight = `"allowance": "300", "required": ["vital"], "optional": ["useful", "extra"]`
 
