@@ -574,6 +574,31 @@ test "a reader whose order can't be saved keeps its data until it can" with scen
   })
 }
 
+test "a record that's out of reach is never taken for an empty one" with scenarios {
+  at_site(tight, () => {
+    place_readers("5:0", "5:0", "1:0")
+    process = start_watcher()
+    move("site/state", "site/away")
+    match each("link", "file", "nothing") {
+      "link" => link_state_to_nothing()
+      "file" => write_file("site/state", "")
+      else => {}
+    }
+
+    // For a while the watcher tries to record a skip. It has to find its record again afterward.
+    write_segment(6)
+    wait(5s)
+    remove_file(segment_path(6))
+    wait(70s)
+    main_host().run_function(() => io.remove("site/state") catch e { panic("{e}") })
+    move("site/away", "site/state")
+    report("extra", "1:50 3:0")
+    wait(5s)
+    stop(process)
+    expect missed_data() == "extra 1:50 3:0\n"
+  })
+}
+
 test "an order from before the numbering started again releases nothing" with scenarios {
   at_site(tight, () => {
     place_readers("5:0", "5:0", "1:0")
