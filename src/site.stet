@@ -91,17 +91,24 @@ pub fn Site.read_status(self) -> Status? {
   json.decode_saved<Status>(contents)
 }
 
+// Returns none if nothing has been recorded. It fails if the whole folder is missing, since its
+// disk may only be away.
+fn Site.journal_contents(self) -> List<u8>? {
+  io.read(@journal_file()) catch io.Error { reason: :missing, .. } {
+    if io.stat("{@top}/state") is none { fail io.error("{@top}/state", :missing) }
+    return none
+  }
+}
+
 pub fn Site.read_journal(self) -> Journal {
-  Journal.parse(io.read(@journal_file()) catch io.Error { reason: :missing, .. } { [] })
+  has_never_run = io.stat_no_follow("{@top}/state") is none
+  Journal.parse(if has_never_run { [] } else { @journal_contents() else [] })
 }
 
 // Returns the journal once all of it is durable. A kill or a failed append may have left bytes that
 // read back but aren't on the disk, and after a failed sync only a new copy saves those.
 pub fn Site.recover_journal(self) -> Journal {
-  contents = io.read(@journal_file()) catch io.Error { reason: :missing, .. } {
-    return Journal.parse([])
-  }
-
+  contents = @journal_contents() else return Journal.parse([])
   io.save(@journal_file(), contents) catch io.Error { reason: :full, .. } {
     // Waiting for room would be waiting for ever, since only the watcher makes any.
     io.sync_all([@journal_file(), "{@top}/state"])
