@@ -19,7 +19,7 @@
 - An earlier position than the last one is believed. If the reader is then skipped, its gap begins there, even if it had read that data once.
 - A gap never begins in a segment that had gone before the skip. `missed` leaves out a gap that's known to have no data in it.
 - A reader with no readable progress file stays at its last known position. After a restart that position is still shown, and begins its gap if it's skipped, but the reader holds every segment until it reports again. One that has never reported needs every segment, and if it's skipped, its gap begins at the oldest one on the disk.
-- A progress file over 64 KiB counts as unreadable. Progress files of readers that aren't in the settings are ignored.
+- Progress files of readers that aren't in the settings are ignored.
 - Settings with no readers, an unknown key or a reader that's listed twice are refused. A reader's name has up to 100 letters, digits, - or _. `lead` has to be more than three times `interval`.
 - Other regular files directly in `segments/` count toward the allowance, and are never deleted. Links and subfolders there are ignored. Sizes are apparent sizes.
 - The telescope's speed includes what's written to those other files, such as 7.seg.part. It leaves out old files that are moved in, and whatever turns up in a folder that had no segments.

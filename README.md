@@ -56,7 +56,7 @@ A segment is finished when a later one has data, it wasn't modified after the ne
 
 **Check `state/orders/NAME`** as you go, and whenever a segment is missing. If it has a number above the segment that you're on, close that one and go to the start of the one it names. The watcher doesn't wait for you. If a segment is missing and there's no such order, wait for it, unless a later one exists. Then you had finished it, so go on to the next.
 
-**For an exact record, report runs.** You may read on for a while before you see an order. The line `3-10:900 12-17:4096` says that you read from the start of segment 3 to `10:900`, and then from the start of 12 to `17:4096`, where you are now. The watcher takes what you did read out of the record. Keep at least the last few runs in the line. Without runs, the record may include data that you read but never reported.
+**For an exact record, report runs.** You may read on for a while before you see an order. The line `3-10:900 12-17:4096` says that you read from the start of segment 3 to `10:900`, and then from the start of 12 to `17:4096`, where you are now. The watcher takes what you did read out of the record. Keep the last few runs in the line, and drop older ones, since a file over 64 KiB isn't read. Without runs, the record may include data that you read but never reported.
 
 test/live.py has a reader that does all three.
 

@@ -29,7 +29,7 @@ def order_for(name):
 def reader(name, pause, gaps, start):
     """Follows README.md, and overwrites its progress file in place, so that it's sometimes torn."""
     start.wait()
-    earlier_runs, first, number, offset, segment = "", 1, 1, 0, None
+    earlier_runs, first, number, offset, segment = [], 1, 1, 0, None
     while (number, offset) != (SEGMENTS, BLOCK * BLOCKS):
         if segment is None:
             try:
@@ -48,11 +48,11 @@ def reader(name, pause, gaps, start):
             here = f"{number}:{offset}"
             gap_start = gaps.pop()[0] if gaps and gaps[-1][1] == here else here
             gaps.append((gap_start, f"{target}:0"))
-            earlier_runs += f"{first}-{here} "
+            earlier_runs = earlier_runs[-99:] + [f"{first}-{here} "]  # The file mustn't pass 64 KiB.
             first, number, offset, segment = target, target, 0, None
 
         with open(f"site/progress/{name}", "w") as progress:
-            progress.write(2 * f"{earlier_runs}{first}-{number}:{offset}\n")
+            progress.write(2 * f"{''.join(earlier_runs)}{first}-{number}:{offset}\n")
         time.sleep(pause)
 
 
