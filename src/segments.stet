@@ -18,7 +18,7 @@ pub data Survey {
   segments: List<Segment>,  // oldest first
   used: Natural,            // the size of all its files, whether or not they're segments
   growth: Natural = 0,      // the bytes that were written since the last survey
-  overtaken: Text? = none,  // the newest segment's name, if a lower one is kept for being later
+  overtaken: Text? = none,  // the newest segment's name, if a lower one was written after it
 }
 
 pub spec fn is_in_order(segments: [Segment]) -> Bool {
@@ -111,8 +111,8 @@ pub TooLarge is Shown {
   fn text(self) -> LogLine { "the files in the segment folder add up to more than 8 EiB" }
 }
 
-// Takes in a new listing. A segment is finished once a later one has data, it's no younger than the
-// newest of those, it has stayed the same for the settling time, and nobody has it open for
+// Takes in a new listing. A segment is finished once a later one has data, it wasn't written after
+// the newest of those, it has stayed the same for the settling time, and nobody has it open for
 // writing. `has_writer` costs several system calls, so it isn't asked again about a closed segment
 // unless that changes.
 pub fn Tracker.survey(
