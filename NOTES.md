@@ -5,6 +5,11 @@
 - **How exact can "missed" be?** The watcher only knows what a reader writes down. So data counts as missed if the reader was told to skip it and has never reported reading it. A reader that reads on before it sees its order can report that, and the record shrinks to match.
 - **Should anything give way to keep the telescope writing?** The spec says that a required reader's data is never deleted. So when one stalls, the watcher warns, and lets the allowance run out.
 - **May a new run trust the last run's positions?** A reader can step back unseen, and its file can then be torn. So a new run deletes nothing on a remembered position. The price is that a required reader whose file is unreadable after a restart holds all that's on the disk until it reports.
+- **Should the watcher delete where Linux can't say whether a segment is open?** That's on a network disk, or for another user's files unless it runs as root. It does, with no warning, so a segment that's open but quiet for `settle` seconds can go. The alternative is to refuse to run there unless `settle` is set.
+- **Does the telescope fill segments with zeros ahead of time?** One such segment is safe. With several, all but the last look finished, and can be skipped and deleted before they're written. The alternative is for the telescope to mark each segment as done.
+- **Should an impossible position or order stay refused?** A wrong `9:0` is ignored with a warning while the data ends at segment 3, but is believed once segment 9 exists, and then releases a required reader's data. An order from an earlier numbering comes back in the same way, and what it releases isn't on record. Refusing them for good would stop a reader that was only ahead of a slow network disk's listing.
+- **Should skipping go on when it seems to free nothing?** After two skips whose segments can't be deleted, it stops, so a run of protected segments can cost the allowance. But if the disk is the limit, and deleting works without giving it room, as with sparse segments, optional readers go on skipping until they hold nothing.
+- **May two sites share a segment folder?** The lock is on `state/`, so nothing stops it, and each watcher deletes what the other's readers need. The alternative is to lock `segments/` too, which the telescope may be doing itself.
 
 ## Rules that must always hold
 1. A segment that's still being written is never deleted.
@@ -12,13 +17,13 @@
 3. A missing or torn progress file never moves a reader forward.
 4. An optional reader never loses data without being told, and the record of what it missed is exact and survives a crash.
 5. A reader is only told to skip if space is about to run out and its skip frees some, and not if dropping less important readers is enough.
-6. Segments that everyone has finished are deleted, and the allowance is kept whenever dropping optional readers can keep it.
+6. Segments that everyone has finished are deleted, and the allowance is kept whenever dropping optional readers can keep it, unless deleting keeps failing.
 
 ## Other rules
 - A position past what the telescope has written is ignored, like a torn file, except for the start of the next segment. So is one past the end of a segment that was skipped and deleted, and an earlier run that ends there isn't taken out of the record. One skip keeps the ends of up to 4,096 finished segments, so that it fits in the reserve. In any other segment that's gone, any offset is believed.
 - An earlier position than the last one is believed. If the reader is then skipped, its gap begins there, even if it had read that data once.
-- A gap never begins in a segment that had gone before the skip. `missed` leaves out a gap that's known to have no data in it.
-- A reader with no readable progress file stays at its last known position. After a restart that position is still shown, and begins its gap if it's skipped, but the reader holds every segment until it reports again. One that has never reported needs every segment, and if it's skipped, its gap begins at the oldest one on the disk.
+- A gap begins no earlier than the oldest data that was on the disk at the skip. `missed` leaves out a gap that's known to have no data in it.
+- A reader with no readable progress file stays at its last known position. After a restart that position is still shown, and begins its gap if it's skipped, but the reader holds every segment until it reports again. One that has never reported needs every segment.
 - Progress files of readers that aren't in the settings are ignored.
 - Settings with no readers, an unknown key or a reader that's listed twice are refused. A reader's name has up to 100 letters, digits, - or _. `lead` has to be more than three times `interval`.
 - Other regular files directly in `segments/` count toward the allowance, and are never deleted. Links and subfolders there are ignored. Sizes are apparent sizes.
@@ -27,12 +32,12 @@
 - Segment numbers are expected only to rise. A position that's past the newest segment is forgotten, and such an order releases nothing. To start the numbering again, stop the watcher, move the old segments away, and clear `progress/` and `state/`.
 - A segment that was modified after the highest-numbered one with data is kept, with a warning, until the telescope writes there again. So a reset counter, or a stray file with a high number, stops new segments from being freed until that file is moved away.
 - The disk counts as full when it has no room for another segment as large as the largest one there. Space that a reader holds by keeping a deleted segment open counts as used on the disk, but not toward the allowance.
-- Nobody skips during the first `settle` seconds of a run, during the first three rounds of a file error, while the skip can't be recorded, or if the watcher may not write to `segments/`. A segment that still can't be deleted after that is worked around. But after two skips in a row that free nothing, nobody skips until a deletion works or the watcher is restarted.
+- Nobody skips during the first `settle` seconds of a run, during the first three rounds in a row that have a file error, while the skip can't be recorded, or if the watcher may not write to `segments/`. A segment that still can't be deleted after that is worked around. But after two skips in a row that free nothing, nobody skips until a deletion works or the watcher is restarted.
 - A reader's speed is measured between its reports, and a step back counts against it. It's unknown until the reader has advanced twice or a `window` has passed, counting from the start of the run and again from its first report. Until then, and for all of a run's first `window`, the planner takes it to keep pace with the telescope, so a slow or stalled reader may skip later than `lead`, though still before the space runs out. The status and the warnings use the speed measured so far.
 - The forecast leaves room for three rounds of writing, or for the most that was written in one round of the window, if that's more. If such a burst is more than `lead` seconds' worth, the planner uses it as its lead, up to about a `window`.
 - An optional reader that's made required is no longer held to its old orders.
 - `state/reserve` holds 256 KiB, which is given up so that a skip can be recorded on a full disk.
-- A damaged line in `state/missed.jsonl` is ignored with a warning. The file is never trimmed.
+- A damaged line in `state/missed.jsonl` is ignored with a warning. The file is never trimmed. If `state` is a link to a folder that's missing, `missed` fails.
 - A failed round is logged and tried again. A warning is logged when it begins, and not while it lasts. Deletions and orders go to standard output.
 - The watcher goes on if its standard output or error is closed or isn't being read. A line that isn't taken within 50 ms is dropped, and the journal is unaffected.
 - Only one watcher runs on a site at a time. Stopping it by a signal exits with 0.

@@ -72,15 +72,15 @@ test/live.py has a reader that does all three.
 
 - A file is only accepted if it's one line twice, and the position and runs are then the ones written in that line. A whole file with a single position is always accepted by the parser.
 - A write over such a file, or an empty one, that stops at any byte leaves the old contents, the new, or something that isn't accepted. Without an accepted report, a reader's position never moves forward.
-- A position inside a listed segment, or at the start of the one after it, is never refused for being past the listing's data.
+- A position inside a segment on the disk, or at the start of the one after it, is never taken to be past the data.
 
-**Skips.** No order is ever written for a reader that the settings require. The rest is about the planner, for whatever segments, speeds and limit it's given. How the watcher gathers those and carries out the plan is only tested, and so is the time that the forecast gives.
+**Skips.** No order is ever written for a reader that the settings require. The rest is about the planner, for whatever segments, speeds, limit and `lead` it's given. How the watcher gathers those and carries out the plan is only tested, and so is the time that the forecast gives. The planner takes it that a finished segment can be deleted, and that this frees its size.
 
 - A skip is only planned if the forecast is shorter than `lead`. It moves only optional readers, each of which was holding a finished segment with data in it that nobody else needs. It moves no reader if, by the forecast, dropping less important ones would do as well as dropping them all.
 - If what can't be deleted is over the limit, and only optional readers hold some finished segment with data, a skip is planned. This is proved for folders of up to 9 PB.
 - If the forecast is shorter than `lead`, a skip is planned whenever dropping all the optional readers and the furthest skip open to the chosen ones would each lengthen it. The skip does as well as one of those two. Stopping at the previous segment that could be freed would leave a forecast that's worse, and shorter than `lead`.
 
-**The record.** A reader's gaps are in order and never overlap. A skip adds just the bytes that it passes over and no earlier skip did, and a reported run takes out just the bytes in it. Where a skip begins, and which runs are believed, is only tested.
+**The record.** A reader's gaps are in order and never overlap. A skip adds just the bytes that it passes over and no earlier skip did, and a reported run takes out just the bytes in it. Where a skip begins, which runs are believed, and that `missed` leaves out only the empty gaps, is only tested.
 
 The proofs take the system's answers as true, and can't stop a writer from opening a segment in the instant between the last look and the deletion.
 
@@ -88,7 +88,8 @@ The proofs take the system's answers as true, and can't stop a writer from openi
 
 - The speeds and the forecast, against a simulation of the future, and that no shorter skip at all would do as well.
 - That a skip is on record before it's sent, through kills, power cuts and disk errors, and that nobody loses a segment unawares through generated steps back, torn files and restarts.
-- That the allowance is kept and the record matches what readers really missed, with simulated readers. They include ones that stall, that report seldom while catching up, and that report an offset past a segment's end. The record is also checked with live ones.
+- That the allowance is kept and the record matches what readers really missed, with simulated readers. They include ones that stall, that keep starting over, that report seldom while catching up, and that report an offset past a segment's end. The record is also checked with live ones.
+- A telescope that writes in bursts or under a temporary name, disks that go away and come back, and that skipping stops when deleting keeps failing.
 - Open files, locks, signals, and closed or unread output pipes on the real system, a full disk on a simulated one, and 50,000 segments with 20 readers.
 
 Arithmetic and indexes that the compiler couldn't prove safe are checked at run time, and so is that the planner's `lead` is above 0.
