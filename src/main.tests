@@ -130,6 +130,35 @@ test "a finished segment that's opened again stays until it's closed" with scena
   })
 }
 
+const watcher_user = 5
+const other_user = 7
+
+// Only root may give a file away, or learn whether another user's file has a writer.
+fn set_owner(number: Int, user: u8) {
+  main_host().edit_disk(disk => disk.user = 0)
+  main_host().run_function(() => {
+    file_details.chown("site/segments/{number}.seg", Int(user), none) catch e { panic("{e}") }
+  })
+
+  main_host().edit_disk(disk => disk.user = watcher_user)
+}
+
+test "another user's segments stay, since one of them may be open" with scenarios {
+  at_site(`"allowance": "1MB", "required": ["vital"]`, () => {
+    for number in 4..=5 { remove_file(segment_path(number)) }
+    for number in 1..=3 { set_owner(number, other_user) }
+    report("vital", "3:0")
+    main_host().run_function(() => {
+      _file = io.open_to_write("site/segments/1.seg") catch e { panic("{e}") }
+      process = start_watcher()
+      wait(10s)
+      stop(process)
+      expect on_disk() == [1, 2, 3]
+      expect process.stderr().lines().size == 1 and process.stderr().count("trust_settle") == 1
+    })
+  })
+}
+
 test "if the numbering starts again beside an old segment, the new ones aren't deleted unread"
     with scenarios {
   at_site(roomy, () => {
