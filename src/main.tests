@@ -745,6 +745,44 @@ test "nobody skips to free a segment that has been opened again" with scenarios 
   })
 }
 
+// There are nine segments, of which `excess` have to go, and an optional reader that's dead. `keep`
+// puts those in `kept` beyond the watcher, either before it starts or once it has found them to be
+// finished. The reader has to skip just far enough to free others, at once. Returns the warnings.
+fn check_working_around(kept: [Int], excess: Int, keep: fn(Int)) -> Text {
+  var warnings = ""
+  at_site(roomy.replace("1MB", "{900 - 100 * excess}"), () => {
+    for number in 6..=9 { write_segment(number) }
+    for reader in ["vital", "extra"] { report(reader, "1:0") }
+    process = start_command("watch site")
+    wait(each(0s, 7s))
+    for number in kept { keep(number) }
+    wait(7s)
+    report("vital", "9:0")
+    wait(1500ms)
+    stop(process)
+
+    all = List.filled_by(9, index => index + 1)
+    others = all[..8].filter(number => not kept.has(number))
+    freed = others.first_items(excess)
+    expect on_disk() == all.filter(number => not freed.has(number))
+    expect missed_data() == if freed.last() is some(last) { "extra 1:0 {last + 1}:0\n" } else { "" }
+    warnings = process.stderr()
+  })
+
+  warnings
+}
+
+test "whichever segments Linux can't tell about, they stay, and nobody skips to free them" (
+  places: [Place],
+  excess: Place,
+) with scenarios {
+  set_time_limit(120s)
+  kept = places.map(place => Int(place))
+  warnings = check_working_around(kept, excess, number => set_owner(number, other_user))
+  expect warnings.count("trust_settle") <= 1
+  if kept.any(number => number <= excess) { expect warnings.contains("trust_settle") }
+}
+
 test "nobody skips if the watcher may not delete segments" with scenarios {
   at_site(tight, () => {
     place_readers("5:0", "5:0", "2:0")

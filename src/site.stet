@@ -58,7 +58,7 @@ pub fn Site.stat_segment(self, name: Str) -> io.Stat? { io.stat_no_follow(@segme
 // next segment's data have to do.
 pub fn Site.has_writer(self, name: Str) -> Bool {
   claim if succeeds and not result {
-    last io.is_open_for_writing(@segment_file(name)) returned answer and answer != true
+    last io.is_open_for_writing(@segment_file(name)) returned false
   }
 
   io.is_open_for_writing(@segment_file(name)) == true
