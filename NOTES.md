@@ -5,14 +5,13 @@
 - **How exact can "missed" be?** The watcher only knows what a reader writes down. So data counts as missed if the reader was told to skip it and has never reported reading it. A reader that reads on before it sees its order can report that, and the record shrinks to match.
 - **Should anything give way to keep the telescope writing?** The spec says that a required reader's data is never deleted. So when one stalls, the watcher warns, and lets the allowance run out.
 - **May a new run trust the last run's positions?** A reader can step back unseen, and its file can then be torn. So a new run deletes nothing on a remembered position. The price is that a required reader whose file is unreadable after a restart holds all that's on the disk until it reports.
-- **Should the watcher delete where Linux can't say whether a segment is open?** That's on a network disk, or for another user's files unless it runs as root. It does, with no warning, so a segment that's open but quiet for `settle` seconds can go. The alternative is to refuse to run there unless `settle` is set.
 - **Does the telescope fill segments with zeros ahead of time?** One such segment is safe. With several, all but the last look finished, and can be skipped and deleted before they're written. The alternative is for the telescope to mark each segment as done.
 - **Should an impossible position or order stay refused?** A wrong `9:0` is ignored with a warning while the data ends at segment 3, but is believed once segment 9 exists, and then releases a required reader's data. An order from an earlier numbering comes back in the same way, and what it releases isn't on record. Refusing them for good would stop a reader that was only ahead of a slow network disk's listing.
 - **Should skipping go on when it seems to free nothing?** After two skips whose segments can't be deleted, it stops, so a run of protected segments can cost the allowance. But if the disk is the limit, and deleting works without giving it room, as with sparse segments, optional readers go on skipping until they hold nothing.
 - **May two sites share a segment folder?** The lock is on `state/`, so nothing stops it, and each watcher deletes what the other's readers need. The alternative is to lock `segments/` too, which the telescope may be doing itself.
 
 ## Rules that must always hold
-1. A segment that's still being written is never deleted.
+1. A segment that's still being written is never deleted. Unless `trust_settle` is set, a segment is deleted only after Linux has said that it has no writer.
 2. A segment that a required reader needs is never deleted, and a required reader is never told to skip.
 3. A missing or torn progress file never moves a reader forward.
 4. An optional reader never loses data without being told, and the record of what it missed is exact and survives a crash.

@@ -47,8 +47,9 @@ Each of the three folders may be a link. It's best to have `state` on another di
 | `lead` | 60 | Readers skip if the space would last for fewer seconds than this, or if there's no room for the telescope's next burst |
 | `window` | 60 | Seconds that speeds are averaged over. It should cover several of a reader's reports, and of the telescope's bursts. A new run takes up to this long to notice a slow or stalled reader |
 | `settle` | 5 | Seconds that a segment has to stay the same to be finished |
+| `trust_settle` | `false` | Whether a segment can be finished when Linux can't say if it has a writer |
 
-A segment is finished when a later one has data, it wasn't modified after the newest of those, it has settled, and no process has it open for writing. Linux only tells that last part on a local disk, to the file's owner or root. Elsewhere, set `settle` above the longest time that the telescope might keep an old segment open.
+A segment is finished when a later one has data, it wasn't modified after the newest of those, it has settled, and no process has it open for writing. Linux only tells that last part on a local disk, to the file's owner or root. Where it can't tell, the segment is kept, nobody skips to free it, and one warning says so. To have such segments freed, set `trust_settle`, with `settle` above the longest time that the telescope might keep an old segment open. A segment that's known to have a writer is kept either way.
 
 ## Writing a reader
 
@@ -64,7 +65,7 @@ test/live.py has a reader that does all three.
 
 **Deleting.** These hold for every deletion that the program makes.
 
-- The segment was finished in the latest listing: a segment with a higher number had data, the highest of those wasn't modified before it, no other file had its number, and its size, time and identity had been the same in every listing for `settle`. Just before it goes, it's still unchanged, and Linux doesn't report a writer. Every listed segment that meets those conditions counts as finished. Reading a number from a file's name is only tested.
+- The segment was finished in the latest listing: a segment with a higher number had data, the highest of those wasn't modified before it, no other file had its number, and its size, time and identity had been the same in every listing for `settle`. Just before it goes, it's still unchanged, and Linux says that it has no writer, or else can't tell and `trust_settle` is set. Every listed segment that meets those conditions counts as finished. Reading a number from a file's name is only tested.
 - Every reader in the settings was checked, there's at least one, and just those listed as `required` count as required. Each is past all of the segment, by a position that was read from its own progress file in this run, or is optional and has had an order to skip it saved. That the position is the reader's latest is only tested.
 - The rule allows every such segment that has data to go. That each one does go is only tested.
 

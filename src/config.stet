@@ -36,6 +36,7 @@ pub data Config {
   settle: time.Seconds = 5s,    // how long a finished segment has to have stayed the same
   window: time.Seconds = 60s,   // the time that speeds are averaged over
   lead: time.Seconds = 60s,     // readers skip if the space would last for less than this
+  trust_settle: Bool = false,   // whether `settle` will do if Linux can't tell about writers
 }
 
 pub Config is Json

@@ -36,10 +36,16 @@ claim before Tracker.survey(_, listing, now, _) {
   last Site.list_segments returned listing and last Clock.monotonic returned now
 }
 
-// A last look showed that it had no writer, and hadn't changed since that survey.
+// At a last look, Linux said that it had no writer. Only the operator can accept "can't tell".
 claim before Site.remove_segment(_, segment, _) {
-  last Site.has_writer(_, segment.name) returned false
-    and last Site.stat_segment(_, segment.name) returned some(stat)
+  last Site.has_writer(_, segment.name) returned answer
+    and last Site.read_config returned settings
+    and (answer == false or (answer is none and settings.trust_settle))
+}
+
+// Nor had it changed since that survey.
+claim before Site.remove_segment(_, segment, _) {
+  last Site.stat_segment(_, segment.name) returned some(stat)
     and last Tracker.is_unchanged(_, segment.name, stat) returned true
 }
 

@@ -114,7 +114,7 @@ test "a reader that has never reported holds everything" with scenarios {
 }
 
 test "a finished segment that's opened again stays until it's closed" with scenarios {
-  at_site(roomy, () => {
+  at_site("{roomy}, \"trust_settle\": {each(false, true)}", () => {
     process = start_watcher()
     main_host().run_function(() => {
       file = io.open_to_write("site/segments/2.seg") catch e { panic("{e}") }
@@ -156,6 +156,41 @@ test "another user's segments stay, since one of them may be open" with scenario
       expect on_disk() == [1, 2, 3]
       expect process.stderr().lines().size == 1 and process.stderr().count("trust_settle") == 1
     })
+
+    write_file(
+      "site/ahead.json",
+      `{"allowance": "1MB", "required": ["vital"], "trust_settle": true}`,
+    )
+    trusting = start_watcher()
+    stop(trusting)
+    expect on_disk() == [3] and trusting.stderr() == ""
+  })
+}
+
+test "with trust_settle, a reader skips to free another user's segments" with scenarios {
+  at_site("{tight}, \"trust_settle\": true", () => {
+    for number in 1..=5 { set_owner(number, other_user) }
+    place_readers("5:0", "5:0", "1:0")
+    process = start_watcher()
+    stop(process)
+    expect on_disk() == [3, 4, 5] and missed_data() == "extra 1:0 3:0\n" and process.stderr() == ""
+  })
+}
+
+test "trust_settle has to be true or false, and spelled right" with scenarios {
+  readers = `"allowance": "1MB", "required": ["imager"], "optional": ["quicklook"]`
+  at_site("{readers}, \"trust_settle\": {each(true, false)}", () => {
+    expect run_command("missed site") == CommandResult {}
+    line = `{"at":"2027-01-08T01:00:00Z","reader":"quicklook","event":"skip","from":"2:40",`
+      + `"to":"4:0","ends":["2:100","3:100"]}`
+    write_file("site/state/missed.jsonl", "{line}\n")
+    expect run_command("missed site") == CommandResult { stdout: "quicklook 2:40 4:0\n" }
+
+    (mistake, named) =
+      each((`"trust_settle": "yes"`, "trust_settle"), (`"trust_setle": true`, "ahead.json"))
+    write_file("site/ahead.json", "\{{readers}, {mistake}}")
+    result = run_command("watch site")
+    expect result.exit_code == 2 and result.stdout == "" and result.stderr.contains(named)
   })
 }
 
@@ -752,6 +787,7 @@ fn check_working_around(kept: [Int], excess: Int, keep: fn(Int)) -> Text {
   var warnings = ""
   at_site(roomy.replace("1MB", "{900 - 100 * excess}"), () => {
     for number in 6..=9 { write_segment(number) }
+    for number in 1..=9 { set_owner(number, watcher_user) }
     for reader in ["vital", "extra"] { report(reader, "1:0") }
     process = start_command("watch site")
     wait(each(0s, 7s))

@@ -32,12 +32,36 @@ fn Watcher.recover_journal(edit self) {
 }
 
 // Decides who has to skip, and records it. Returns whether anyone does.
-fn Watcher.record_skips(edit self, survey: Survey, conditions: Conditions) -> Bool {
+fn Watcher.record_skips(edit self, edit survey: Survey, conditions: Conditions) -> Bool {
+  var skip = @plan_skip(survey, conditions) else return false
+  if not @confirm_segments(edit survey, skip.through.number) {
+    // Where one has changed, many may have, and a plan for each of them would take too long.
+    _ = @confirm_segments(edit survey, Int.max_value())
+    skip = @plan_skip(survey, conditions) else return false
+  }
+
+  to = start_of(skip.through.number + 1)
+  var entries = skip.readers.map(index => {
+    reader = @readers[index]
+    from = min(@unread_from(reader, survey), to)
+    Entry { at: Clock.now(), reader: reader.name, event: :skip, from, to }
+  })
+
+  // An unfinished segment's end isn't known yet.
+  ends = survey.segments
+    .filter(each => each.is_finished and each.number < to.segment)
+    .filter(each => skip.readers.any(index => @readers[index].needs(each)))
+    .map(segment => segment.end())
+  if edit entries.first() is some(first) { first.ends = copy ends.first_items(max_recorded_ends) }
+  @record(entries)
+}
+
+fn Watcher.plan_skip(edit self, survey: Survey, conditions: Conditions) -> Skip? {
   // Until the first segments have settled, none seems to be finished, and all would look lost.
-  if Clock.monotonic() - @started < @config.settle { return false }
+  if Clock.monotonic() - @started < @config.settle { return none }
 
   // A skip can't be taken back, so an error gets a few rounds to pass before it causes one.
-  if @warnings.has_new_fault() { return false }
+  if @warnings.has_new_fault() { return none }
 
   // A reader whose last order couldn't be sent can't be moved, any more than a required one.
   var as_planned = @readers.map(reader => Reader {
@@ -60,37 +84,37 @@ fn Watcher.record_skips(edit self, survey: Survey, conditions: Conditions) -> Bo
     }
   }
 
-  skip = skips.plan(survey, as_planned, conditions, lead) else return false
+  skip = try skips.plan(survey, as_planned, conditions, lead)
   if not @site.can_remove_segments() {
     @warnings.add("nobody is told to skip, since the watcher may not delete segments")
-    return false
+    return none
   }
 
   if @skips_since_deletion >= max_fruitless_skips {
     @warnings.add("nobody is told to skip, since the last skips freed nothing")
-    return false
+    return none
   }
 
-  // A segment that has been opened again, but not yet changed, still looks finished in the survey.
-  if @site.has_writer(skip.through.name) {
-    @tracker.mark_reopened(skip.through.name)
-    return false
+  skip
+}
+
+// A listing doesn't show that a finished segment has been opened again, or has a new owner. So this
+// looks at those up to `last`, and corrects the survey. Returns whether it was right about them.
+fn Watcher.confirm_segments(edit self, edit survey: Survey, last: Natural) -> Bool {
+  claim frees_no_more(survey.segments, (old survey).segments)
+
+  var was_right = true
+  for edit segment in survey.segments {
+    if segment.number > last { break }
+    if not segment.is_finished { continue }
+    if may_have_writer(@site, segment.name, @config, edit @warnings) {
+      @tracker.mark_reopened(segment.name)
+      segment.is_finished = false
+      was_right = false
+    }
   }
 
-  to = start_of(skip.through.number + 1)
-  var entries = skip.readers.map(index => {
-    reader = @readers[index]
-    from = min(@unread_from(reader, survey), to)
-    Entry { at: Clock.now(), reader: reader.name, event: :skip, from, to }
-  })
-
-  // An unfinished segment's end isn't known yet.
-  ends = survey.segments
-    .filter(each => each.is_finished and each.number < to.segment)
-    .filter(each => skip.readers.any(index => @readers[index].needs(each)))
-    .map(segment => segment.end())
-  if edit entries.first() is some(first) { first.ends = copy ends.first_items(max_recorded_ends) }
-  @record(entries)
+  was_right
 }
 
 // The seconds that the space has to last, at the average speed. That's longer than the setting if a

@@ -54,14 +54,13 @@ pub fn Site.can_remove_segments(self) -> Bool {
 
 pub fn Site.stat_segment(self, name: Str) -> io.Stat? { io.stat_no_follow(@segment_file(name)) }
 
-// Linux can't tell for another user's file or on a network disk. There the settling time and the
-// next segment's data have to do.
-pub fn Site.has_writer(self, name: Str) -> Bool {
-  claim if succeeds and not result {
-    last io.is_open_for_writing(@segment_file(name)) returned false
+// Returns none if Linux can't tell, as for another user's file or on a network disk.
+pub fn Site.has_writer(self, name: Str) -> Bool? {
+  claim if succeeds {
+    last io.is_open_for_writing(@segment_file(name)) returned answer and answer == result
   }
 
-  io.is_open_for_writing(@segment_file(name)) == true
+  io.is_open_for_writing(@segment_file(name))
 }
 
 // It isn't synced. A segment that comes back after a power cut is just removed again.

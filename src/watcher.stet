@@ -15,7 +15,7 @@ import ./progress { Report }
 import ./readers { Reader, may_delete }
 import ./segments { Naming, Segment, Survey, Tracker }
 import ./site { Site }
-import ./skips
+import ./skips { Skip }
 import ./speed { Meter }
 import ./status { ReaderStatus, Status }
 import ./warnings { Warnings }
@@ -71,6 +71,11 @@ spec fn have_moved_fairly(before: [Reader], after: [Reader]) -> Bool {
       and (reader.position == before[index].position or is_report_of(reader.name, reader.position))
       and (reader.skip_to == before[index].skip_to or is_told(reader))
   }
+}
+
+// Whether each segment that can still be freed is just as it was surveyed.
+spec fn frees_no_more(corrected: [Segment], surveyed: [Segment]) -> Bool {
+  every segment in corrected { not segment.is_finished or surveyed.has(segment) }
 }
 
 pub fn Watcher.new(place: Site, settings: Config, take record: Journal) -> Watcher {
@@ -135,7 +140,7 @@ fn Watcher.round(edit self) {
   // This comes before any skip, since on a full disk it makes room to record one.
   @sweep(edit survey)
   conditions = @conditions(survey)
-  if @record_skips(survey, conditions) {
+  if @record_skips(edit survey, conditions) {
     @skips_since_deletion += 1
     @send_orders(survey)
     @sweep(edit survey)
@@ -159,12 +164,8 @@ fn Watcher.observe(edit self) -> Survey {
 
   listing = @site.list_segments()
   now = Clock.monotonic()
-  survey = @tracker.survey(listing, now, name => {
-    @site.has_writer(name) catch e {
-      @warnings.add_fault("can't tell whether a segment is still being written: {e}")
-      true
-    }
-  })
+  survey =
+    @tracker.survey(listing, now, name => { may_have_writer(@site, name, @config, edit @warnings) })
 
   if survey.overtaken is some(name) {
     @warnings.add("lower-numbered segments were written after {name}, and are kept for now")
@@ -181,6 +182,21 @@ fn Watcher.observe(edit self) -> Survey {
   }
 
   survey
+}
+
+fn may_have_writer(place: Site, name: Str, settings: Config, edit log: Warnings) -> Bool {
+  answer = place.has_writer(name) catch e {
+    log.add_fault("can't tell whether a segment is still being written: {e}")
+    return true
+  }
+
+  if answer is some(has_writer) { return has_writer }
+  if settings.trust_settle { return false }
+  log.add(
+    "some segments are kept, since Linux can't say whether they're still being written, as for "
+      + "another user's files or on a network disk. To go by settle alone, set trust_settle"
+  )
+  true
 }
 
 fn Watcher.follow_reader(
@@ -246,15 +262,11 @@ fn Watcher.read_report(edit self, name: Str) -> Report? {
 
 // Deletes the segments that nobody needs, and takes them out of the survey.
 fn Watcher.sweep(edit self, edit survey: Survey) {
-  claim every segment in survey.segments {
-    if segment.is_finished { (old survey).segments.has(segment) }
-  }
+  claim frees_no_more(survey.segments, (old survey).segments)
 
   var kept = List<Segment>(), freed = 0, count = 0
   for segment in survey.segments {
-    invariant every each in kept {
-      if each.is_finished { survey.segments.has(each) }
-    }
+    invariant frees_no_more(kept, survey.segments)
 
     if not may_delete(segment, @readers) {
       kept.push(segment)
@@ -282,7 +294,7 @@ fn Watcher.delete(edit self, segment: Segment) -> Bool {
 
   if tasks.is_canceled() { return false }
   {
-    has_writer = @site.has_writer(segment.name)
+    has_writer = may_have_writer(@site, segment.name, @config, edit @warnings)
     stat = @site.stat_segment(segment.name) else return true
     if has_writer or not @tracker.is_unchanged(segment.name, stat) { return false }
     @site.remove_segment(segment, @readers)
