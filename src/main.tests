@@ -248,6 +248,40 @@ test "a second watcher refuses to start" with scenarios {
   })
 }
 
+fn link(target: Path, at: Path) {
+  main_host().run_function(() => file_details.make_symlink(target, at) catch e { panic("{e}") })
+}
+
+// Adds a site with no segment folder, whose reader is past all of the first site's data.
+fn add_rival(settle: Int = 5) {
+  write_file(
+    "rival/ahead.json",
+    `{"allowance": "1MB", "required": ["vital"], ` + "\"settle\": {settle}}",
+  )
+  write_file("rival/progress/vital", "6:0\n6:0\n")
+}
+
+const folder_is_taken = "ahead: another watcher is running on this segment folder\n"
+
+test "a second site can't watch the same segment folder" with scenarios {
+  at_site(`"allowance": "1MB", "required": ["vital"]`, () => {
+    write_segment(6)
+    report("vital", "2:0")
+    process = start_watcher()
+    add_rival()
+    link("/here/site/segments", "rival/segments")
+    rival = start_command("watch rival")
+    wait(10s)
+    expect on_disk() == [2, 3, 4, 5, 6]
+    expect rival.exit_code() == 1 and rival.stderr() == folder_is_taken
+
+    process.signal(:kill)
+    report("vital", "3:0")
+    stop(start_watcher())
+    expect on_disk() == [3, 4, 5, 6]
+  })
+}
+
 test "bad settings stop it from starting" with scenarios {
   at_site(`"allowance": "1MB"`, () => {
     message = "ahead: ahead.json: it lists no readers, so all data would be deleted unread\n"
@@ -397,11 +431,7 @@ test "missed lists the gaps, and warns of a damaged line" with scenarios {
 }
 
 // Makes state/ a link to a folder that's missing, as when its disk isn't mounted.
-fn link_state_to_nothing() {
-  main_host().run_function(() => {
-    file_details.make_symlink("/other/ahead", "site/state") catch e { panic("{e}") }
-  })
-}
+fn link_state_to_nothing() { link("/other/ahead", "site/state") }
 
 test "missed fails if the record's disk is away" with scenarios {
   at_site(roomy, () => {
