@@ -8,7 +8,6 @@
 - **Does the telescope fill segments with zeros ahead of time?** One such segment is safe. With several, all but the last look finished, and can be skipped and deleted before they're written. The alternative is for the telescope to mark each segment as done.
 - **Should an impossible position or order stay refused?** A wrong `9:0` is ignored with a warning while the data ends at segment 3, but is believed once segment 9 exists, and then releases a required reader's data. An order from an earlier numbering comes back in the same way, and what it releases isn't on record. Refusing them for good would stop a reader that was only ahead of a slow network disk's listing.
 - **Should skipping go on when it seems to free nothing?** After two skips whose segments can't be deleted, it stops, so a run of protected segments can cost the allowance. But if the disk is the limit, and deleting works without giving it room, as with sparse segments, optional readers go on skipping until they hold nothing.
-- **May two sites share a segment folder?** The lock is on `state/`, so nothing stops it, and each watcher deletes what the other's readers need. The alternative is to lock `segments/` too, which the telescope may be doing itself.
 
 ## Rules that must always hold
 1. A segment that's still being written is never deleted. Unless `trust_settle` is set, a segment is deleted only after Linux has said that it has no writer.
@@ -40,3 +39,4 @@
 - A failed round is logged and tried again. A warning is logged when it begins, and not while it lasts. Deletions and orders go to standard output.
 - The watcher goes on if its standard output or error is closed or isn't being read. A line that isn't taken within 50 ms is dropped, and the journal is unaffected.
 - Only one watcher runs on a site at a time. Stopping it by a signal exits with 0.
+- A watcher keeps its segment folder while `segments` leads nowhere, and gives it up once that leads to another. A round in which the folder can't be locked, for any other reason than a rival, fails before it deletes or orders anything.

@@ -37,6 +37,8 @@ The watcher deletes segment 1, which both readers have finished. That isn't enou
 
 Each of the three folders may be a link. It's best to have `state` on another disk than `segments`.
 
+**A segment folder belongs to one site.** A watcher whose folder is already being watched on this machine, by whatever path, says so and exits with 1 before it deletes or orders anything there. That goes too for a folder that turns up while it runs. The check can't see a watcher on another machine, or a site whose watcher isn't running or has yet to find the folder: whichever comes first has it, and deletes by its own readers alone. The check is an `flock` on the folder, so the telescope and other programs mustn't take one, and the watcher has to be stopped before its disk is unmounted.
+
 | Setting | Default | |
 |-|-|-|
 | `allowance` | | How much `segments/` may hold, such as `"40TB"` or `"512GiB"`. If the disk has less room, that's the limit |

@@ -15,11 +15,13 @@ import ./watcher { Watcher }
 // `with_room` only removes the watcher's own reserve.
 claim never uses io.remove except [Site.remove_segment, Site.with_room]
 
-// Nor can one be renamed or overwritten by new code. The others that are listed write in state/.
+// Nor can one be renamed or overwritten by new code. The others that are listed take a lock, or
+// write in state/.
 claim never uses files except [
   files.read,
   Site.remove_segment,
   Site.lock,
+  Site.lock_segments,
   Site.save_status,
   Site.recover_journal,
   Site.append_to_journal,
@@ -89,13 +91,10 @@ const grace = 10s
 
 fn watch(place: Site) -> u8 {
   settings = place.read_config() catch e { return io.report(2, "ahead: {e}") }
-  _lock = place.lock() catch io.Error { reason: :busy, .. } {
-    return io.report(1, "ahead: another watcher is running on this site")
-  }
-
+  locks = place.lock()
   record = place.recover_journal()
   warn_of_damage(record)
-  var running = Watcher(place, settings, record)
+  var running = Watcher(place, locks, settings, record)
   _ = sockets.until_signal([:int, :term, :hup], grace, () => running.run())
   0
 }

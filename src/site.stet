@@ -3,7 +3,7 @@ import file_details
 import io
 import json
 import random
-import unix { FileInfo }
+import unix { FileInfo, Metadata }
 import ./config { Config }
 import ./journal { Entry, Journal }
 import ./readers { Reader }
@@ -32,13 +32,51 @@ pub fn Site.read_config(self) -> Config {
   config.parse(io.read("{@top}/ahead.json"))
 }
 
-// Keeps other watchers out. The system releases the lock however this process ends.
-pub fn Site.lock(self) -> io.Lock {
-  io.make_folders("{@top}/state/orders")
-  io.lock("{@top}/state/", 0s)
+// These keep other watchers out. The system releases them however this process ends.
+pub type Locks { state: FolderLock, segments: FolderLock? = none }
+
+type FolderLock { lock: io.Lock, folder: Metadata }
+
+fn FolderLock.new(folder: io.Folder, if_busy: Taken) -> FolderLock {
+  lock = folder.lock(0s) catch io.Error { reason: :busy, .. } { fail if_busy }
+  FolderLock { lock, folder: file_details.metadata_of(folder) }
 }
 
-pub fn Site.list_segments(self) -> List<io.Entry> { io.list("{@top}/segments") }
+fn Locks.cover(self, folder: Metadata) -> Bool {
+  @state.folder.is_same_file(folder)
+    or (@segments is some(held) and held.folder.is_same_file(folder))
+}
+
+pub type Taken = site | segment_folder
+
+pub Taken is Shown {
+  fn text(self) -> LogLine {
+    match self {
+      :site => "another watcher is running on this site"
+      :segment_folder => "another watcher is running on this segment folder"
+    }
+  }
+}
+
+pub fn Site.lock(self) -> Locks {
+  io.make_folders("{@top}/state/orders")
+  Locks { state: FolderLock(io.Folder.open_to_edit("{@top}/state"), :site) }
+}
+
+// The path may lead to another folder than it last did, as when a disk has been mounted there.
+fn Site.lock_segments(self, edit locks: Locks) -> io.Folder {
+  folder = io.Folder.open_to_edit("{@top}/segments")
+  if not locks.cover(file_details.metadata_of(folder)) {
+    locks.segments = FolderLock(folder, :segment_folder)
+  }
+
+  folder
+}
+
+// It lists the very folder that's locked, so nothing is ever decided about another watcher's files.
+pub fn Site.list_segments(self, edit locks: Locks) -> List<io.Entry> {
+  @lock_segments(edit locks).list()
+}
 
 // The free space on the segments' disk, or none if it doesn't say.
 pub fn Site.free_bytes(self) -> Int? { free_bytes_at("{@top}/segments") }

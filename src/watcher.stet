@@ -14,7 +14,7 @@ import ./positions { Natural, Position, Span, start_of }
 import ./progress { Report }
 import ./readers { Reader, may_delete }
 import ./segments { Naming, Segment, Survey, Tracker }
-import ./site { Site }
+import ./site { Locks, Site, Taken }
 import ./skips { Skip }
 import ./speed { Meter }
 import ./status { ReaderStatus, Status }
@@ -22,6 +22,7 @@ import ./warnings { Warnings }
 
 pub type Watcher {
   site: Site,
+  locks: Locks,
   config: Config,
   tracker: Tracker,
   journal: Journal,
@@ -78,12 +79,18 @@ spec fn frees_no_more(corrected: [Segment], surveyed: [Segment]) -> Bool {
   every segment in corrected { not segment.is_finished or surveyed.has(segment) }
 }
 
-pub fn Watcher.new(place: Site, settings: Config, take record: Journal) -> Watcher {
+pub fn Watcher.new(
+  place: Site,
+  take locks: Locks,
+  settings: Config,
+  take record: Journal,
+) -> Watcher {
   required = settings.required.map(name => Reader { name, is_required: true })
   optional = settings.optional.map(name => Reader { name, is_required: false })
   naming = Naming { prefix: settings.prefix, suffix: settings.suffix }
   Watcher {
     site: place,
+    locks,
     config: settings,
     tracker: Tracker.new(naming, settings.settle),
     journal: record,
@@ -95,7 +102,8 @@ pub fn Watcher.new(place: Site, settings: Config, take record: Journal) -> Watch
   }
 }
 
-// Runs until the task is canceled. The telescope doesn't stop for a failed round, so nor does this.
+// Runs until the task is canceled, or another watcher turns out to have the segment folder. The
+// telescope doesn't stop for a failed round, so nor does this.
 pub fn Watcher.run(edit self) {
   claim before Site.save_order(_, name, _) { (old @config).optional.has(name) }
   claim before Site.remove_segment(_, _, all) { all.size == old @readers.size }
@@ -106,6 +114,7 @@ pub fn Watcher.run(edit self) {
 
     @warnings.begin_round()
     @round() catch e {
+      if e is Taken(taken) { fail taken }
       if not tasks.is_canceled() { @warnings.add("{e}") }
     }
 
@@ -162,7 +171,7 @@ fn Watcher.observe(edit self) -> Survey {
     reports.push(@read_report(@readers[index].name))
   }
 
-  listing = @site.list_segments()
+  listing = @site.list_segments(edit @locks)
   now = Clock.monotonic()
   survey =
     @tracker.survey(listing, now, name => { may_have_writer(@site, name, @config, edit @warnings) })

@@ -45,5 +45,22 @@ wait_for segments_are '4.seg 5.seg notes.txt'
 
 if "$PROGRAM" watch site 2> /dev/null; then echo "a second watcher started"; exit 1; fi
 
+# Nor can another site watch the same segments, until the first watcher is dead.
+mkdir -p rival/progress
+ln -s ../site/segments rival/segments
+echo '{"allowance": "1MB", "required": ["vital"], "settle": 0}' > rival/ahead.json
+printf '5:0\n5:0\n' > rival/progress/vital
+code=0
+timeout 20 "$PROGRAM" watch rival 2> refusal || code=$?
+test $code = 1
+grep -q 'another watcher is running on this segment folder' refusal
+segments_are '4.seg 5.seg notes.txt'
+
+kill -KILL $watcher
+wait $watcher || true
+"$PROGRAM" watch rival > log 2>&1 &
+watcher=$!
+wait_for segments_are '5.seg notes.txt'
+
 kill -TERM $watcher
 wait $watcher
