@@ -89,6 +89,26 @@ test "a missing, torn or impossible progress file holds its reader in place" wit
   })
 }
 
+const one_reader = `"allowance": "1MB", "required": ["vital"]`
+
+test "a refused position stays refused until it's written again" with scenarios {
+  at_site(one_reader, () => {
+    for number in 4..=5 { remove_file(segment_path(number)) }
+    report("vital", "9:0")
+    process = start_watcher()
+    for number in 4..=10 {
+      write_segment(number)
+      wait(7s)
+    }
+
+    expect on_disk().size == 10 and process.stderr().count("past the data") == 1
+    report("vital", "9:0")
+    wait(2s)
+    stop(process)
+    expect on_disk() == [9, 10]
+  })
+}
+
 test "a reader that waits at the start of the next segment is believed" with scenarios {
   at_site(roomy, () => {
     for reader in ["vital", "extra"] { report(reader, "6:0") }
@@ -144,7 +164,7 @@ fn set_owner(number: Int, user: u8) {
 }
 
 test "another user's segments stay, since one of them may be open" with scenarios {
-  at_site(`"allowance": "1MB", "required": ["vital"]`, () => {
+  at_site(one_reader, () => {
     for number in 4..=5 { remove_file(segment_path(number)) }
     for number in 1..=3 { set_owner(number, other_user) }
     report("vital", "3:0")
@@ -255,7 +275,7 @@ fn link(target: Path, at: Path) {
 const folder_is_taken = "ahead: another watcher is running on this segment folder\n"
 
 test "a second site can't watch the same segment folder" with scenarios {
-  at_site(`"allowance": "1MB", "required": ["vital"]`, () => {
+  at_site(one_reader, () => {
     write_segment(6)
     report("vital", "2:0")
     process = start_watcher()
