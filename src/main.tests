@@ -109,6 +109,98 @@ test "a refused position stays refused until it's written again" with scenarios 
   })
 }
 
+type Turn =
+  | reports(Place, Bool)  // a segment's start, or if true an offset past its end
+  | writes(Few)
+  | oldest_is_removed
+  | report_is_away
+  | report_changes_mode
+
+type Turns = List<Turn> where it.size <= 10
+
+test "whatever happens later, a report only releases data if it was possible when it was written" (
+  turns: Turns,
+) with scenarios {
+  set_time_limit(120s)
+  at_site("{one_reader}, \"settle\": 0", () => {
+    report("vital", "1:0")
+    process = start_watcher()
+    var expected = on_disk(), newest = 5, needed = 1
+
+    // Every run begins with a wrong report, and ends with what could make one look right.
+    first = each(Turn.reports(7, false), Turn.reports(1, true))
+    for turn in [first] + turns + [Turn.writes(4), Turn.oldest_is_removed] {
+      match turn {
+        :reports(place, is_past_end) => {
+          report("vital", "{place}:{if is_past_end { 101 } else { 0 }}")
+          is_possible = if is_past_end { place < expected[0] } else { place <= newest + 1 }
+          if is_possible { needed = place }
+        }
+        :writes(count) => for _ in 0..count {
+          newest += 1
+          write_segment(newest)
+          expected.push(newest)
+        }
+        :oldest_is_removed => if expected.size > 1 { remove_file(segment_path(expected.remove(0))) }
+        :report_is_away => {
+          move("site/progress/vital", "site/progress/away")
+          wait(2s)
+          move("site/progress/away", "site/progress/vital")
+        }
+        :report_changes_mode => set_mode("site/progress/vital", 0o600)
+      }
+
+      wait(2s)
+      expected.retain(number => number >= needed or number == newest)
+      expect on_disk(newest) == expected
+      expect (latest_status().readers[0].position?.segment else 1) == needed
+    }
+
+    stop(process)
+  })
+}
+
+fn set_mode(path: Path, mode: Int) {
+  main_host().run_function(() => file_details.chmod(path, mode) catch e { panic("{e}") })
+}
+
+test "a report that an empty folder refuses releases nothing, even if it was once believed"
+    with scenarios {
+  at_site(one_reader, () => {
+    report("vital", "3:0")
+    process = start_watcher()
+    for number in 3..=5 { remove_file(segment_path(number)) }
+    wait(2s)
+    expect process.stderr().contains("past the data")
+    expect latest_status().readers[0].position == start_of(3)
+
+    for number in 1..=4 { write_segment(number) }
+    wait(10s)
+    stop(process)
+    expect on_disk() == [1, 2, 3, 4]
+
+    // A new run judges it afresh.
+    stop(start_watcher())
+    expect on_disk() == [3, 4]
+  })
+}
+
+test "a refused report that's corrected as it's being read isn't taken to be written again"
+    with scenarios {
+  at_site("{one_reader}, \"settle\": 0", () => {
+    report("vital", "9:0")
+    process = start_watcher()
+    for number in 6..=9 { write_segment(number) }
+    (_, correction) =
+      sim.pause_at_file_operation(each(1..=40), 1m, () => wait(5s), _ => { report("vital", "2:0") })
+
+    expect correction is not none
+    wait(2s)
+    stop(process)
+    expect on_disk() == [2, 3, 4, 5, 6, 7, 8, 9]
+  })
+}
+
 test "a reader that waits at the start of the next segment is believed" with scenarios {
   at_site(roomy, () => {
     for reader in ["vital", "extra"] { report(reader, "6:0") }
@@ -931,8 +1023,7 @@ test "whichever segments Linux can't tell about, they stay, and nobody skips to 
 test "nobody skips if the watcher may not delete segments" with scenarios {
   at_site(tight, () => {
     place_readers("5:0", "5:0", "2:0")
-    main_host()
-      .run_function(() => file_details.chmod("site/segments", 0o555) catch e { panic("{e}") })
+    set_mode("site/segments", 0o555)
     process = start_watcher()
     wait(5s)  // Long enough for it to stop hoping that the error will pass.
     stop(process)
