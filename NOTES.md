@@ -6,19 +6,19 @@
 - **Should anything give way to keep the telescope writing?** The spec says that a required reader's data is never deleted. So when one stalls, the watcher warns, and lets the allowance run out.
 - **May a new run trust the last run's positions?** A reader can step back unseen, and its file can then be torn. So a new run deletes nothing on a remembered position. The price is that a required reader whose file is unreadable after a restart holds all that's on the disk until it reports.
 - **Does the telescope fill segments with zeros ahead of time?** One such segment is safe. With several, all but the last look finished, and can be skipped and deleted before they're written. The alternative is for the telescope to mark each segment as done.
-- **Should an impossible position or order stay refused?** A wrong `9:0` is ignored with a warning while the data ends at segment 3, but is believed once segment 9 exists, and then releases a required reader's data. An order from an earlier numbering comes back in the same way, and what it releases isn't on record. Refusing them for good would stop a reader that was only ahead of a slow network disk's listing.
 - **Should skipping go on when it seems to free nothing?** After two skips whose segments can't be deleted, it stops, so a run of protected segments can cost the allowance. But if the disk is the limit, and deleting works without giving it room, as with sparse segments, optional readers go on skipping until they hold nothing.
 
 ## Rules that must always hold
 1. A segment that's still being written is never deleted. Unless `trust_settle` is set, a segment is deleted only after Linux has said that it has no writer.
 2. A segment that a required reader needs is never deleted, and a required reader is never told to skip.
-3. A missing or torn progress file never moves a reader forward.
+3. A missing or torn progress file never moves a reader forward. Within a run, a report that was refused releases nothing until it's written again.
 4. An optional reader never loses data without being told, and the record of what it missed is exact and survives a crash.
 5. A reader is only told to skip if space is about to run out and its skip frees some, and not if dropping less important readers is enough.
 6. Segments that everyone has finished are deleted, and the allowance is kept whenever dropping optional readers can keep it, unless deleting keeps failing.
 
 ## Other rules
 - A position past what the telescope has written is ignored, like a torn file, except for the start of the next segment. So is one past the end of a segment that was skipped and deleted, and an earlier run that ends there isn't taken out of the record. One skip keeps the ends of up to 4,096 finished segments, so that it fits in the reserve. In any other segment that's gone, any offset is believed.
+- A folder with no segments, as when its disk is away, refuses every report, even one that was believed before. That position is then still shown, and begins the reader's gap if it's skipped, but the reader holds every segment until it reports again.
 - An earlier position than the last one is believed. If the reader is then skipped, its gap begins there, even if it had read that data once.
 - A gap begins no earlier than the oldest data that was on the disk at the skip. `missed` leaves out a gap that's known to have no data in it.
 - A reader with no readable progress file stays at its last known position. After a restart that position is still shown, and begins its gap if it's skipped, but the reader holds every segment until it reports again. One that has never reported needs every segment.

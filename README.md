@@ -57,6 +57,8 @@ A segment is finished when a later one has data, it wasn't modified after the ne
 
 **Report** by writing `SEGMENT:OFFSET` and a newline, twice, to `progress/NAME`. It means that you no longer need anything before that byte. The second copy is how a torn write is noticed, so you needn't write the file atomically. Report again after a power cut, since a new watcher deletes nothing that you might need until it has read your file whole.
 
+**A position past the data is refused,** with a warning. It stays refused, whatever is written or deleted later, until you write your file again, even with the same text. It's then judged afresh. The watcher knows such a write by the file's modification time and inode, so `touch` counts as one, and a rewrite within one tick of the disk's clock may not. A new run also judges afresh, so mend a wrong report before restarting the watcher: if the data has reached it by then, it's believed.
+
 **Check `state/orders/NAME`** as you go, and whenever a segment is missing. If it has a number above the segment that you're on, close that one and go to the start of the one it names. The watcher doesn't wait for you. If a segment is missing and there's no such order, wait for it, unless a later one exists. Then you had finished it, so go on to the next.
 
 **For an exact record, report runs.** You may read on for a while before you see an order. The line `3-10:900 12-17:4096` says that you read from the start of segment 3 to `10:900`, and then from the start of 12 to `17:4096`, where you are now. The watcher takes what you did read out of the record. Keep the last few runs in the line, and drop older ones, since a file over 64 KiB isn't read. Without runs, the record may include data that you read but never reported.

@@ -7,6 +7,7 @@ import unix { FileInfo, Metadata }
 import ./config { Config }
 import ./journal { Entry, Journal }
 import ./readers { Reader }
+import ./refusals { Version, Versions }
 import ./segments { Segment }
 import ./status { Status }
 
@@ -110,8 +111,11 @@ pub fn Site.remove_segment(self, segment: Segment, _readers: [Reader]) {
 }
 
 // It doesn't hang if someone has put a named pipe there.
-pub fn Site.read_progress(self, reader: Str) -> List<u8> {
-  file_details.open_regular_file("{@top}/progress/{reader}").read_all(max_progress_bytes)
+pub fn Site.read_progress(self, reader: Str) -> (List<u8>, Versions) {
+  file = file_details.open_regular_file("{@top}/progress/{reader}")
+  before = Version.of(file.stat())
+  contents = file.read_all(max_progress_bytes)
+  (contents, Versions { before, after: Version.of(file.stat()) })
 }
 
 // It's written in every round, so it isn't synced. No deletion depends on it.

@@ -13,6 +13,7 @@ import ./output { ErrorLog }
 import ./positions { Natural, Position, Span, start_of }
 import ./progress { Report }
 import ./readers { Reader, may_delete }
+import ./refusals { Refusal, Versions }
 import ./segments { Naming, Segment, Survey, Tracker }
 import ./site { Locks, Site, Taken }
 import ./skips { Skip }
@@ -28,7 +29,8 @@ pub type Watcher {
   journal: Journal,
   is_journal_in_doubt: Bool = false,  // after a failed append, which may have left part of itself
   readers: List<Reader>,  // the required ones, and then the others from the most important down
-  recalled: Map<Text, Position> = Map(),  // from the last run, for those yet to report in this one
+  recalled: Map<Text, Position> = Map(),  // from the last run, or refused since it was believed
+  refused: Map<Text, Refusal> = Map(),  // each reader's latest report that was past the data
   write_meter: Meter,
   read_meters: List<Meter>,  // one for each reader
   skips_since_deletion: Int = 0,
@@ -36,6 +38,9 @@ pub type Watcher {
   started: MonotonicTime,
 }
   claim are_as_listed(@readers, @config) and is_set_up(@tracker, @config)
+
+// A report, and the versions of the file that it was read from.
+data Reading { report: Report, versions: Versions }
 
 // Whether these are the required readers of the settings, and then the optional ones, in order.
 pub spec fn are_as_listed(all: [Reader], settings: Config) -> Bool {
@@ -56,8 +61,8 @@ pub spec fn is_set_up(tracker: Tracker, settings: Config) -> Bool {
 // Whether the position, if there is one, has been read from this reader's progress file.
 pub spec fn is_report_of(reader: Str, position: Position?) -> Bool {
   position is none
-    or any Site.read_progress(_, name) returned contents {
-      name == reader and progress.parse(contents)?.position == position
+    or any Site.read_progress(_, name) returned file {
+      name == reader and progress.parse(file.0)?.position == position
     }
 }
 
@@ -163,12 +168,14 @@ fn Watcher.observe(edit self) -> Survey {
   claim have_moved_fairly(old @readers, @readers)
 
   // Progress is read before the listing, so that an honest reader is never ahead of that.
-  var reports = List<Report?>()
+  var readings = List<Reading?>()
   for index in 0..@readers.size {
-    invariant reports.size == index
-    invariant every done, report in reports { is_report_of(@readers[done].name, report?.position) }
+    invariant readings.size == index
+    invariant every done, reading in readings {
+      is_report_of(@readers[done].name, reading?.report.position)
+    }
 
-    reports.push(@read_report(@readers[index].name))
+    readings.push(@read_report(@readers[index].name))
   }
 
   listing = @site.list_segments(edit @locks)
@@ -184,10 +191,10 @@ fn Watcher.observe(edit self) -> Survey {
 
   // The stream may have been cut back.
   if not survey.segments.is_empty() { @recalled.retain((_, position) => survey.reaches(position)) }
-  for index, report in reports {
+  for index, reading in readings {
     invariant have_moved_fairly(old @readers, @readers)
 
-    @follow_reader(index, report, survey, now)
+    @follow_reader(index, reading, survey, now)
   }
 
   survey
@@ -211,7 +218,7 @@ fn may_have_writer(place: Site, name: Str, settings: Config, edit log: Warnings)
 fn Watcher.follow_reader(
   edit self,
   index: Int,
-  report: Report?,
+  reading: Reading?,
   survey: Survey,
   now: MonotonicTime,
 ) {
@@ -221,14 +228,28 @@ fn Watcher.follow_reader(
       and (reader.skip_to == before.skip_to or reader.skip_to == 0)
       and (reader.position == before.position
         or reader.position is none
-        or (each == index and reader.position == report?.position))
+        or (each == index and reader.position == reading?.report.position))
   }
 
-  is_possible = report is some(given) and @was_written(given.position, survey)
+  // A report that isn't believed is remembered, and isn't the reader's position while that lasts.
+  spec name = (old @readers)[index].name
+  claim match reading {
+    some(given) => {
+      is_position = @readers[index].position == given.report.position
+      if (old self).has_refused(name, given) {
+        not is_position and identical(@refused, old @refused)
+      } else {
+        is_position or @refused.get(name) == Refusal(given.report.position, given.versions)
+      }
+    }
+    none => identical(@refused, old @refused)
+  }
+
+  is_possible = reading is some(given) and @judge(@readers[index].name, given, survey)
   edit reader = @readers[index]
   was_known = reader.position is not none
   from = reader.needs_from()
-  is_believed = reader.follow(if is_possible { report } else { none }, survey)
+  is_believed = reader.follow(if is_possible { reading?.report } else { none }, survey)
 
   // A skip has already moved `from`, so the jump doesn't count as speed.
   advance = if was_known { survey.distance(from, reader.needs_from()) } else { 0 }
@@ -237,13 +258,32 @@ fn Watcher.follow_reader(
   meter.add(now, advance)
   reader.speed = meter.reported_speed()
 
-  some(given) = report else return
+  given = reading?.report else return
   if is_believed {
     _ = @recalled.swap_remove(reader.name)
     @record_reading(reader.name, given.runs, survey)
   } else {
     @warnings.add("{reader.name} hasn't advanced: its position is past the data")
+
+    // It may have been believed before its data went away.
+    if reader.position == given.position {
+      @recalled[reader.name] = given.position
+      reader.position = none
+    }
   }
+}
+
+// Returns whether the report is possible. If it isn't, it stays refused until it's written again.
+fn Watcher.judge(edit self, reader: Str, reading: Reading, survey: Survey) -> Bool {
+  if @has_refused(reader, reading) { return false }
+  if @was_written(reading.report.position, survey) { return true }
+  @refused[reader] = Refusal(reading.report.position, reading.versions)
+  false
+}
+
+fn Watcher.has_refused(self, reader: Str, reading: Reading) -> Bool {
+  @refused.get(reader) is some(refusal)
+    and refusal.covers(reading.report.position, reading.versions)
 }
 
 // The disk has the last word on a segment that's still there, since it may have grown.
@@ -252,10 +292,10 @@ fn Watcher.was_written(self, position: Position, survey: Survey) -> Bool {
     and (survey.has_segment(position.segment) or not @journal.is_past_the_end(position))
 }
 
-fn Watcher.read_report(edit self, name: Str) -> Report? {
-  claim is_report_of(name, result?.position)
+fn Watcher.read_report(edit self, name: Str) -> Reading? {
+  claim is_report_of(name, result?.report.position)
 
-  contents = @site.read_progress(name) catch e {
+  (contents, versions) = @site.read_progress(name) catch e {
     message = "{name} hasn't advanced: {e}"
     if e.reason is :missing { @warnings.add(message) } else { @warnings.add_fault(message) }
     return none
@@ -266,7 +306,7 @@ fn Watcher.read_report(edit self, name: Str) -> Report? {
     @warnings.add("{name} hasn't advanced: its progress file is torn")
   }
 
-  report
+  Reading { report: try report, versions }
 }
 
 // Deletes the segments that nobody needs, and takes them out of the survey.
