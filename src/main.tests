@@ -7,15 +7,26 @@ import server/scenarios {
   CommandResult, HostProcess, main_host, power_loss, read_file, remove_file, run_command,
   start_command, wait, write_file,
 }
+import unix { FileInfo }
+import ./chattr { MarkedFs, MarkedInfo, immutable_mode }
 import ./positions { Position, start_of }
 import ./status { Status }
 
 // Runs a scene at a site that has these settings, and segments 1 to 5 of 100 bytes each.
 fn at_site(settings: Str, scene: fn()) {
-  scenarios.run(main, autostart: false, files: [("site/ahead.json", "\{{settings}}")], () => {
-    for number in 1..=5 { write_segment(number) }
-    scene()
-  })
+  scenarios.run(
+    main_with_marks,
+    autostart: false,
+    files: [("site/ahead.json", "\{{settings}}")],
+    () => {
+      for number in 1..=5 { write_segment(number) }
+      scene()
+    },
+  )
+}
+
+fn main_with_marks() -> u8 {
+  with FileInfo = MarkedInfo(), Fs = MarkedFs {} { main() }
 }
 
 const roomy = `"allowance": "1MB", "required": ["vital"], "optional": ["extra"]`
@@ -1020,6 +1031,19 @@ test "whichever segments Linux can't tell about, they stay, and nobody skips to 
   if kept.any(number => number <= excess) { expect warnings.contains("trust_settle") }
 }
 
+fn protect(number: Int) { set_mode("site/segments/{number}.seg", immutable_mode) }
+
+test "whichever segments are immutable, a reader skips just far enough to free others" (
+  places: [Place],
+  in_a_row: Few,
+  excess: Place,
+) with scenarios {
+  set_time_limit(120s)
+  kept = List.filled_by(in_a_row, index => index + 1) + places.map(place => Int(place))
+  warnings = check_working_around(kept, excess, protect)
+  expect warnings.count("immutable") == 1 and not warnings.contains("freed nothing")
+}
+
 test "nobody skips if the watcher may not delete segments" with scenarios {
   at_site(tight, () => {
     place_readers("5:0", "5:0", "2:0")
@@ -1288,6 +1312,7 @@ fn start_far_behind(
   has_reported: Bool = true,
   burst: Int = 10,
   allowance: Int = 2000,
+  protected: [Int] = [],
 ) {
   at_site(`"optional": ["extra"], ` + "\"allowance\": \"{allowance}\"", () => {
     for number in 6..=16 { write_segment(number) }
@@ -1295,6 +1320,10 @@ fn start_far_behind(
     process = start_command("watch site")
     wait(500ms)
     for second in 1..=120 {
+      if second == 10 {
+        for number in protected { protect(number) }
+      }
+
       written = 1700 + 10 * second / burst * burst
       write_segment((written - 1) / 100, (written - 1) % 100 + 1)
       actor.act(written)
@@ -1323,6 +1352,18 @@ test "the allowance is kept while it waits to learn the speed of a reader that's
   var actor = Actor { name: "extra", pace: 0, place: each(100, 199) }
   start_far_behind(edit actor, burst: each(10, 100), allowance: each(2000, 2050))
   expect actor.gaps != []
+}
+
+type AnyPace = Int where 0 <= it <= 11
+
+test "the allowance is kept whatever a reader's pace, though a run of segments is made immutable" (
+  first: Few,
+  count: Place,
+  pace: AnyPace,
+) with scenarios {
+  set_time_limit(120s)
+  var actor = Actor { name: "extra", pace }
+  start_far_behind(edit actor, protected: List.filled_by(count, index => first + index))
 }
 
 // Starts a watcher when ten segments are there. The telescope adds a whole one every `period`

@@ -59,3 +59,16 @@ gone, missed, warnings = play("three", 10, first_segments(3))
 assert (gone, missed) == ([4], "q 1:0 5:0\n"), (gone, missed)
 assert open("three/state/orders/q").read() == "5\n"
 assert len(warnings.splitlines()) == 1 and "immutable" in warnings, warnings
+
+gone, missed, warnings = play("many", 2000, first_segments(1500))
+assert (gone, missed) == ([1501], "q 1:0 1502:0\n"), (gone, missed)
+assert len(warnings.splitlines()) == 1, warnings
+
+gone, missed, warnings = play("read-only", 10, first_segments(1), mode=0o444)
+assert (gone, missed) == ([2], "q 1:0 3:0\n"), (gone, missed)
+
+gone, missed, warnings = play("append-only-folder", 10, ["."], mark="a")
+assert (gone, missed) == ([], "q 1:0 3:0\n") and "freed nothing" in warnings, (gone, missed, warnings)
+
+gone, missed, warnings = play("immutable-folder", 10, ["."])
+assert (gone, missed) == ([], "") and "may not delete" in warnings, (gone, missed, warnings)
