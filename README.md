@@ -53,6 +53,8 @@ Each of the three folders may be a link. It's best to have `state` on another di
 
 A segment is finished when a later one has data, it wasn't modified after the newest of those, it has settled, and no process has it open for writing. Linux only tells that last part on a local disk, to the file's owner or root. Where it can't tell, the segment is kept, nobody skips to free it, and one warning says so. To have such segments freed, set `trust_settle`, with `settle` above the longest time that the telescope might keep an old segment open. A segment that's known to have a writer is kept either way.
 
+**To keep a segment,** mark it with `chattr +i`. It still counts toward the allowance, and the watcher works around it, with a warning, however many there are: optional readers skip further, to free others. It goes as usual once the mark is taken off. A segment that's merely read-only is still deleted.
+
 ## Writing a reader
 
 **Report** by writing `SEGMENT:OFFSET` and a newline, twice, to `progress/NAME`. It means that you no longer need anything before that byte. The second copy is how a torn write is noticed, so you needn't write the file atomically. Report again after a power cut, since a new watcher deletes nothing that you might need until it has read your file whole.
@@ -71,7 +73,7 @@ test/live.py has a reader that does all three.
 
 - The segment was finished in the latest listing: a segment with a higher number had data, the highest of those wasn't modified before it, no other file had its number, and its size, time and identity had been the same in every listing for `settle`. Just before it goes, it's still unchanged, and Linux says that it has no writer, or else can't tell and `trust_settle` is set. Every listed segment that meets those conditions counts as finished. Reading a number from a file's name is only tested.
 - Every reader in the settings was checked, there's at least one, and just those listed as `required` count as required. Each is past all of the segment, by a position that was read from its own progress file in this run, or is optional and has had an order to skip it saved. That the position is the reader's latest is only tested.
-- The rule allows every such segment that has data to go. That each one does go is only tested.
+- The rule allows every such segment that has data to go, unless it has been found to be immutable. That each one does go is only tested.
 
 **Progress files.**
 
@@ -79,10 +81,10 @@ test/live.py has a reader that does all three.
 - A write over such a file, or an empty one, that stops at any byte leaves the old contents, the new, or something that isn't accepted. Without an accepted report, a reader's position never moves forward.
 - A position inside a segment on the disk, or at the start of the one after it, is never taken to be past the data.
 
-**Skips.** No order is ever written for a reader that the settings require. The rest is about the planner, for whatever segments, speeds, limit and `lead` it's given. How the watcher gathers those and carries out the plan is only tested, and so is the time that the forecast gives. The planner takes it that a finished segment can be deleted, and that this frees its size.
+**Skips.** No order is ever written for a reader that the settings require. The rest is about the planner, for whatever segments, speeds, limit and `lead` it's given. How the watcher gathers those and carries out the plan is only tested, and so is the time that the forecast gives. The planner takes it that a finished segment can be deleted unless it's known to be immutable, and that this frees its size. Finding the immutable ones is only tested.
 
-- A skip is only planned if the forecast is shorter than `lead`. It moves only optional readers, each of which was holding a finished segment with data in it that nobody else needs. It moves no reader if, by the forecast, dropping less important ones would do as well as dropping them all.
-- If what can't be deleted is over the limit, and only optional readers hold some finished segment with data, a skip is planned. This is proved for folders of up to 9 PB.
+- A skip is only planned if the forecast is shorter than `lead`. It moves only optional readers, each of which was holding a finished segment with data in it that isn't immutable, and that nobody else needs. It moves no reader if, by the forecast, dropping less important ones would do as well as dropping them all.
+- If what can't be deleted is over the limit, and only optional readers hold some finished segment with data that isn't immutable, a skip is planned, however many others are. This is proved for folders of up to 9 PB.
 - If the forecast is shorter than `lead`, a skip is planned whenever dropping all the optional readers and the furthest skip open to the chosen ones would each lengthen it. The skip does as well as one of those two. Stopping at the previous segment that could be freed would leave a forecast that's worse, and shorter than `lead`.
 
 **The record.** A reader's gaps are in order and never overlap. A skip adds just the bytes that it passes over and no earlier skip did, and a reported run takes out just the bytes in it. Where a skip begins, which runs are believed, and that `missed` leaves out only the empty gaps, is only tested.

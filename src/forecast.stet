@@ -37,7 +37,7 @@ pub fn predict(survey: Survey, readers: [Reader], conditions: Conditions) -> Out
       freed_at = max(freed_at, seconds_to_read(backlogs[index], reader.speed) + conditions.delay)
     }
 
-    if not segment.is_finished { continue }
+    if not segment.can_go() { continue }
     if write_speed * freed_at > F64(room) { return :full_in(F64(room) / write_speed) }
     room += segment.size
   }
@@ -47,7 +47,7 @@ pub fn predict(survey: Survey, readers: [Reader], conditions: Conditions) -> Out
   var seconds = F64.infinity()
   for reader in readers {
     if reader.speed >= write_speed { continue }
-    held = survey.segments.sum(each => if each.is_finished { reader.unread_in(each) } else { 0 })
+    held = survey.segments.sum(each => if each.can_go() { reader.unread_in(each) } else { 0 })
     seconds = min(seconds, F64(room - held) / (write_speed - reader.speed))
   }
 
@@ -64,7 +64,7 @@ pub spec fn free_bytes(segment: Segment, readers: [Reader]) -> Int {
     has_read(reader, segment) or is_excused(reader, segment)
   }
 
-  if segment.is_finished and is_done_with { segment.size } else { 0 }
+  if segment.is_finished and not segment.is_immutable and is_done_with { segment.size } else { 0 }
 }
 
 fn seconds_to_read(bytes: Int, speed: F64) -> F64 {

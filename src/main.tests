@@ -1044,6 +1044,52 @@ test "whichever segments are immutable, a reader skips just far enough to free o
   expect warnings.count("immutable") == 1 and not warnings.contains("freed nothing")
 }
 
+test "an immutable segment goes once it's merely read-only" with scenarios {
+  at_site(tight, () => {
+    place_readers("5:0", "5:0", each("1:100", "2:0"))
+    protect(1)
+    for number in 2..=3 { set_mode("site/segments/{number}.seg", 0o444) }
+    process = start_watcher()
+    expect on_disk() == [1, 4, 5] and missed_data() == "extra 2:0 4:0\n"
+
+    set_mode("site/segments/1.seg", 0o444)
+    wait(2s)
+    stop(process)
+    expect on_disk() == [4, 5]
+    expect process.stderr()
+      == "warning: immutable segments, such as 1.seg, are kept and worked around\n"
+  })
+}
+
+test "skips whose segments are made immutable afterward don't stop the skipping" with scenarios {
+  at_site(`"allowance": "400", "optional": ["extra"]`, () => {
+    remove_file(segment_path(5))
+    report("extra", "1:0")
+    write_file("old.txt", "x")
+    write_segment(4)
+    process = start_watcher()
+    for number in 1..=2 {
+      // An old file overfills the folder. The skip is recorded, but can't be sent just yet.
+      remove_file("site/state/orders/extra")
+      write_file("site/state/orders/extra/in-the-way", "")
+      move("old.txt", "site/segments/old.txt")
+      wait(2s)
+      expect missed_data() == "extra 1:0 {number + 1}:0\n"
+
+      protect(number)
+      move("site/segments/old.txt", "old.txt")
+      main_host()
+        .run_function(() => io.remove_tree("site/state/orders/extra") catch e { panic("{e}") })
+      wait(2s)
+    }
+
+    move("old.txt", "site/segments/old.txt")
+    wait(2s)
+    stop(process)
+    expect on_disk() == [1, 2, 4]
+  })
+}
+
 test "nobody skips if the watcher may not delete segments" with scenarios {
   at_site(tight, () => {
     place_readers("5:0", "5:0", "2:0")

@@ -33,6 +33,8 @@ fn Watcher.recover_journal(edit self) {
 
 // Decides who has to skip, and records it. Returns whether anyone does.
 fn Watcher.record_skips(edit self, edit survey: Survey, conditions: Conditions) -> Bool {
+  claim frees_no_more(survey.segments, (old survey).segments)
+
   var skip = @plan_skip(survey, conditions) else return false
   if not @confirm_segments(edit survey, skip.through.number) {
     // Where one has changed, many may have, and a plan for each of them would take too long.
@@ -53,7 +55,9 @@ fn Watcher.record_skips(edit self, edit survey: Survey, conditions: Conditions) 
     .filter(each => skip.readers.any(index => @readers[index].needs(each)))
     .map(segment => segment.end())
   if edit entries.first() is some(first) { first.ends = copy ends.first_items(max_recorded_ends) }
-  @record(entries)
+  if not @record(entries) { return false }
+  @fruitless_skips.push(skip.through.name)
+  true
 }
 
 fn Watcher.plan_skip(edit self, survey: Survey, conditions: Conditions) -> Skip? {
@@ -90,7 +94,7 @@ fn Watcher.plan_skip(edit self, survey: Survey, conditions: Conditions) -> Skip?
     return none
   }
 
-  if @skips_since_deletion >= max_fruitless_skips {
+  if @fruitless_skips.size >= max_fruitless_skips {
     @warnings.add("nobody is told to skip, since the last skips freed nothing")
     return none
   }
@@ -98,18 +102,22 @@ fn Watcher.plan_skip(edit self, survey: Survey, conditions: Conditions) -> Skip?
   skip
 }
 
-// A listing doesn't show that a finished segment has been opened again, or has a new owner. So this
-// looks at those up to `last`, and corrects the survey. Returns whether it was right about them.
+// A listing doesn't show that a finished segment has been opened again, has a new owner or is
+// immutable. So this looks at those up to `last`, and corrects the survey. Returns whether it was
+// right about them.
 fn Watcher.confirm_segments(edit self, edit survey: Survey, last: Natural) -> Bool {
   claim frees_no_more(survey.segments, (old survey).segments)
 
   var was_right = true
   for edit segment in survey.segments {
     if segment.number > last { break }
-    if not segment.is_finished { continue }
+    if not segment.can_go() { continue }
     if may_have_writer(@site, segment.name, @config, edit @warnings) {
       @tracker.mark_reopened(segment.name)
       segment.is_finished = false
+      was_right = false
+    } else if @check_immutable(segment.name) {
+      segment.is_immutable = true
       was_right = false
     }
   }

@@ -42,19 +42,19 @@ pub spec fn is_excused(reader: Reader, segment: Segment) -> Bool {
 pub fn may_delete(segment: Segment, readers: [Reader]) -> Bool {
   // Nothing is deleted that's still being written, or that a reader has yet to read, unless that
   // reader is optional and has been told to skip it.
-  claim if result { segment.is_finished }
+  claim if result { segment.is_finished and not segment.is_immutable }
   claim if result {
     every reader in readers { has_read(reader, segment) or is_excused(reader, segment) }
   }
 
-  // Data that everyone has read or skipped isn't kept.
-  claim if segment.is_finished and segment.size > 0 and not result {
+  // Data that everyone has read or skipped isn't kept, unless it's immutable.
+  claim if segment.is_finished and not segment.is_immutable and segment.size > 0 and not result {
     any reader in readers {
       not has_read(reader, segment) and not is_excused(reader, segment)
     }
   }
 
-  segment.is_finished and not readers.any(reader => reader.needs(segment))
+  segment.can_go() and not readers.any(reader => reader.needs(segment))
 }
 
 // Takes in what its progress file says, which is none if that's missing or torn. Returns whether

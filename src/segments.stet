@@ -9,7 +9,16 @@ pub fn Naming.number_in(self, name: Str) -> Natural? {
   parse_natural(try (try name.strip_prefix(@prefix)).strip_suffix(@suffix))
 }
 
-pub data Segment { number: Natural, size: Natural, is_finished: Bool, name: Text = "" }
+pub data Segment {
+  number: Natural,
+  size: Natural,
+  is_finished: Bool,
+  is_immutable: Bool = false,  // as far as is known, since a listing doesn't say
+  name: Text = "",
+}
+
+// Whether it could be deleted if no reader needed it.
+pub fn Segment.can_go(self) -> Bool { @is_finished and not @is_immutable }
 
 pub fn Segment.end(self) -> Position { Position { segment: @number, offset: @size } }
 

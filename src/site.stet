@@ -91,6 +91,14 @@ pub fn Site.can_remove_segments(self) -> Bool {
   FileInfo.check_access("{@top}/segments", :write) is not :failed(_)
 }
 
+// Asked whether a file may be written, Linux says EPERM if it's immutable, whoever asks. For one
+// that's merely read-only it says EACCES.
+pub fn Site.is_immutable(self, name: Str) -> Bool {
+  FileInfo.forget_causes()
+  FileInfo.check_access(@segment_file(name), :write) is :failed(reason)
+    and FileInfo.take_cause(reason)?.name() == "EPERM"
+}
+
 pub fn Site.stat_segment(self, name: Str) -> io.Stat? { io.stat_no_follow(@segment_file(name)) }
 
 // Returns none if Linux can't tell, as for another user's file or on a network disk.

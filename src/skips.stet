@@ -79,7 +79,7 @@ pub fn plan(survey: Survey, all: [Reader], conditions: Conditions, lead: F64) ->
   // A required reader never skips. Everyone who does was holding a segment that has data in it...
   claim if result is some(skip) {
     skip.through.size > 0
-      and skip.through.is_finished
+      and skip.through.can_go()
       and survey.segments.has(skip.through)
       and every index in skip.readers {
         0 <= index < all.size and not all[index].is_required and all[index].needs(skip.through)
@@ -176,16 +176,13 @@ fn falls_short(
 // deleted at once. One that a spared reader is still due to read is left for a later round.
 fn stopping_places(survey: Survey, all: [Reader], first: Int) -> List<Segment> {
   claim every stop in result {
-    stop.size > 0
-      and stop.is_finished
-      and survey.segments.has(stop)
-      and every index in 0..all.size {
-        if all[index].needs(stop) { index >= first and not all[index].is_required }
-      }
+    stop.size > 0 and stop.can_go() and survey.segments.has(stop) and every index in 0..all.size {
+      if all[index].needs(stop) { index >= first and not all[index].is_required }
+    }
   }
 
   claim every segment in survey.segments {
-    if segment.size > 0 and segment.is_finished {
+    if segment.size > 0 and segment.can_go() {
       result.has(segment) or any index in 0..all.size {
         all[index].needs(segment) and (index < first or all[index].is_required)
       }

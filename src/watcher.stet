@@ -32,8 +32,9 @@ pub type Watcher {
   recalled: Map<Text, Position> = Map(),  // from the last run, or refused since it was believed
   refused: Map<Text, Refusal> = Map(),  // each reader's latest report that was past the data
   write_meter: Meter,
-  read_meters: List<Meter>,  // one for each reader
-  skips_since_deletion: Int = 0,
+  read_meters: List<Meter>,          // one for each reader
+  immutable: Set<Text> = Set(),      // the segments that have been found to be
+  fruitless_skips: List<Text> = [],  // the last segment of each skip since the latest deletion
   warnings: Warnings,
   started: MonotonicTime,
 }
@@ -81,7 +82,7 @@ spec fn have_moved_fairly(before: [Reader], after: [Reader]) -> Bool {
 
 // Whether each segment that can still be freed is just as it was surveyed.
 spec fn frees_no_more(corrected: [Segment], surveyed: [Segment]) -> Bool {
-  every segment in corrected { not segment.is_finished or surveyed.has(segment) }
+  every segment in corrected { not segment.can_go() or surveyed.has(segment) }
 }
 
 pub fn Watcher.new(
@@ -149,15 +150,19 @@ fn Watcher.round(edit self) {
 
   if @is_journal_in_doubt { @recover_journal() }
   var survey = @observe()
+  @recall_immutable(edit survey)
   @send_orders(survey)
 
   // This comes before any skip, since on a full disk it makes room to record one.
   @sweep(edit survey)
   conditions = @conditions(survey)
   if @record_skips(edit survey, conditions) {
-    @skips_since_deletion += 1
     @send_orders(survey)
     @sweep(edit survey)
+  }
+
+  if survey.segments.first_where(segment => segment.is_immutable) is some(oldest) {
+    @warnings.add("immutable segments, such as {oldest.name}, are kept and worked around")
   }
 
   @publish(survey, conditions)
@@ -309,6 +314,27 @@ fn Watcher.read_report(edit self, name: Str) -> Reading? {
   Reading { report: try report, versions }
 }
 
+// Asking about every segment would make a round several times slower. So a mark is found when the
+// segment is to be freed, and only then is it checked in each round.
+fn Watcher.recall_immutable(edit self, edit survey: Survey) {
+  claim frees_no_more(survey.segments, (old survey).segments)
+
+  if @immutable.is_empty() { return }
+  known = replace(edit @immutable, Set())
+  for edit segment in survey.segments {
+    if known.has(segment.name) and @check_immutable(segment.name) { segment.is_immutable = true }
+  }
+}
+
+// Returns whether the segment is immutable. If so, a skip that it foiled says nothing of the
+// others.
+fn Watcher.check_immutable(edit self, name: Str) -> Bool {
+  if not @site.is_immutable(name) { return false }
+  @immutable.add(name)
+  @fruitless_skips.retain(last => last != name)
+  true
+}
+
 // Deletes the segments that nobody needs, and takes them out of the survey.
 fn Watcher.sweep(edit self, edit survey: Survey) {
   claim frees_no_more(survey.segments, (old survey).segments)
@@ -322,6 +348,8 @@ fn Watcher.sweep(edit self, edit survey: Survey) {
     } else if @delete(segment) {
       freed += segment.size
       count += 1
+    } else if @immutable.has(segment.name) {
+      kept.push(Segment { ..segment, is_immutable: true })
     } else {
       // Nothing that follows may count on freeing it.
       kept.push(Segment { ..segment, is_finished: false })
@@ -331,7 +359,7 @@ fn Watcher.sweep(edit self, edit survey: Survey) {
   survey.segments = kept
   survey.used -= freed
   if count > 0 {
-    @skips_since_deletion = 0
+    @fruitless_skips.clear()
     size = printf.format_size(freed, :decimal)
     @announce("deleted {count.with_noun("segment", "segments")}, {size}")
   }
@@ -349,7 +377,7 @@ fn Watcher.delete(edit self, segment: Segment) -> Bool {
     @site.remove_segment(segment, @readers)
     true
   } catch e {
-    @warnings.add_fault("can't delete {e}")
+    if not @check_immutable(segment.name) { @warnings.add_fault("can't delete {e}") }
     false
   }
 }

@@ -13,7 +13,7 @@ pub proof fn an_overfull_folder_gets_a_skip(
 ) {
   require lead > 0.0, survey.used <= 1 << 53, is_in_order(survey.segments)
   require kept_bytes(survey, all) > conditions.limit
-  require survey.segments.has(held), held.is_finished, held.size > 0
+  require survey.segments.has(held), held.can_go(), held.size > 0
   require any reader in all { reader.needs(held) }
   require every reader in all { not (reader.is_required and reader.needs(held)) }
   claim plan(survey, all, conditions, lead) is not none
