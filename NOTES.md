@@ -1,23 +1,23 @@
 # Notes
 
 ## Open questions
-- **What does importance decide?** Readers go through the segments in order, so a segment can only be freed by moving every optional reader that still needs it. Importance therefore decides who is spared: a reader is left alone if dropping the less important ones is predicted to be enough. If the most important optional reader is alone at the back, it's the one that skips, since moving the others would free nothing.
-- **How exact can "missed" be?** The watcher only knows what a reader writes down. So data counts as missed if the reader was told to skip it and has never reported reading it. A reader that reads on before it sees its order can report that, and the record shrinks to match.
-- **Should anything give way to keep the telescope writing?** The spec says that a required reader's data is never deleted. So when one stalls, the watcher warns, and lets the allowance run out.
-- **May a new run trust the last run's positions?** A reader can step back unseen, and its file can then be torn. So a new run deletes nothing on a remembered position. The price is that a required reader whose file is unreadable after a restart holds all that's on the disk until it reports.
-- **Does the telescope fill segments with zeros ahead of time?** One such segment is safe. With several, all but the last look finished, and can be skipped and deleted before they're written. The alternative is for the telescope to mark each segment as done.
-- **Should skipping go on when it seems to free nothing?** After two skips whose segments can't be deleted, it stops, unless they're immutable. But if the disk is the limit, and deleting works without giving it room, as with sparse segments, optional readers go on skipping until they hold nothing.
+None.
 
 ## Rules that must always hold
 1. A segment that's still being written is never deleted. Unless `trust_settle` is set, a segment is deleted only after Linux has said that it has no writer.
 2. A segment that a required reader needs is never deleted, and a required reader is never told to skip.
 3. A missing or torn progress file never moves a reader forward. Within a run, a report that was refused releases nothing until it's written again.
-4. An optional reader never loses data without being told, and the record of what it missed is exact and survives a crash.
+4. An optional reader never loses data without being told, and the record of what it missed survives a crash, and is exact if it reports runs.
 5. A reader is only told to skip if space is about to run out and its skip frees some, and not if dropping less important readers is enough.
 6. Segments that everyone has finished are deleted, and the allowance is kept whenever dropping optional readers can keep it, unless two skips in a row have freed nothing because segments that aren't immutable couldn't be deleted, or the watcher may not write to the folder. Immutable segments stay, but never cost the allowance when skipping past them would keep it.
 
 ## Other rules
-- A position past what the telescope has written is ignored, like a torn file, except for the start of the next segment. So is one past the end of a segment that was skipped and deleted, and an earlier run that ends there isn't taken out of the record. One skip keeps the ends of up to 4,096 finished segments, so that it fits in the reserve. In any other segment that's gone, any offset is believed.
+- Importance decides who is spared: a reader is left alone if dropping the less important ones is predicted to be enough. If the most important optional reader is alone at the back, it's the one that skips, since moving the others would free nothing.
+- The record is exact only for readers that report runs. Data counts as missed if the reader was told to skip it and has never reported reading it.
+- A stalled required reader lets the allowance run out, with a warning.
+- A new run deletes nothing on a remembered position. So a required reader whose file is unreadable after a restart holds all that's on the disk until it reports.
+- A position past what the telescope has written is ignored, like a torn file, except for the start of the next segment. So is one past the end of a segment that was skipped and deleted, and an earlier run that ends there isn't taken out of the record.
+- A skip keeps the ends of 4,096 finished segments at most, so that it fits in the reserve. In any other segment that's gone, any offset is believed.
 - A folder with no segments, as when its disk is away, refuses every report, even one that was believed before. That position is then still shown, and begins the reader's gap if it's skipped, but the reader holds every segment until it reports again.
 - An earlier position than the last one is believed. If the reader is then skipped, its gap begins there, even if it had read that data once.
 - A gap begins no earlier than the oldest data that was on the disk at the skip. `missed` leaves out a gap that's known to have no data in it.
@@ -30,7 +30,7 @@
 - Segment numbers are expected only to rise. A position that's past the newest segment is forgotten, and such an order releases nothing. To start the numbering again, stop the watcher, move the old segments away, and clear `progress/` and `state/`.
 - A segment that was modified after the highest-numbered one with data is kept, with a warning, until the telescope writes there again. So a reset counter, or a stray file with a high number, stops new segments from being freed until that file is moved away.
 - The disk counts as full when it has no room for another segment as large as the largest one there. Space that a reader holds by keeping a deleted segment open counts as used on the disk, but not toward the allowance.
-- Nobody skips during the first `settle` seconds of a run, during the first three rounds in a row that have a file error, while the skip can't be recorded, or if the watcher may not write to `segments/`. A segment that still can't be deleted after that is worked around. But after two skips in a row that free nothing, nobody skips until a deletion works or the watcher is restarted.
+- Nobody skips during the first `settle` seconds of a run, during the first three rounds in a row that have a file error, while the skip can't be recorded, or if the watcher may not write to `segments/`. A segment that still can't be deleted after that is worked around. But after two skips in a row that free nothing, nobody skips until a deletion works or the watcher is restarted. A skip that an immutable segment foils isn't one of the two.
 - A segment's immutable mark is found when it's due to be deleted, or a skip is about to count on it. Until then the forecast and the status expect it to be freed. An append-only segment is just one that can't be deleted.
 - A reader's speed is measured between its reports, and a step back counts against it. It's unknown until the reader has advanced twice or a `window` has passed, counting from the start of the run and again from its first report. Until then, and for all of a run's first `window`, the planner takes it to keep pace with the telescope, so a slow or stalled reader may skip later than `lead`, though still before the space runs out. The status and the warnings use the speed measured so far.
 - The forecast leaves room for three rounds of writing, or for the most that was written in one round of the window, if that's more. If such a burst is more than `lead` seconds' worth, the planner uses it as its lead, up to about a `window`.

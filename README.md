@@ -67,6 +67,12 @@ A segment is finished when a later one has data, it wasn't modified after the ne
 
 test/live.py has a reader that does all three.
 
+## Limits
+
+- **The telescope mustn't fill more than one segment ahead of time,** as with zeros. With several, all but the last look finished, and can be skipped and deleted before they're written.
+- **An order from an earlier numbering comes back unless `state/` is cleared.** It's ignored until the new numbering reaches it, and what it then releases isn't on record.
+- **Deleting a segment is taken to free its size on the disk.** If the disk is the limit and deleting gives it no room, as with sparse segments, optional readers go on skipping until they hold nothing.
+
 ## What's proved
 
 **Deleting.** These hold for every deletion that the program makes.
@@ -79,7 +85,8 @@ test/live.py has a reader that does all three.
 
 - A file is only accepted if it's one line twice, and the position and runs are then the ones written in that line. A whole file with a single position is always accepted by the parser.
 - A write over such a file, or an empty one, that stops at any byte leaves the old contents, the new, or something that isn't accepted. Without an accepted report, a reader's position never moves forward.
-- A position inside a segment on the disk, or at the start of the one after it, is never taken to be past the data.
+- When a report is judged afresh, the check against the folder never refuses a position inside a segment that's there, or at the start of the one after it.
+- A whole report that isn't believed is remembered as refused. Reading that report again leaves it refused, and doesn't leave the reader at its position. Telling that the file has been written again, and that the refusal is kept from round to round, is only tested.
 
 **Skips.** No order is ever written for a reader that the settings require. The rest is about the planner, for whatever segments, speeds, limit and `lead` it's given. How the watcher gathers those and carries out the plan is only tested, and so is the time that the forecast gives. The planner takes it that a finished segment can be deleted unless it's known to be immutable, and that this frees its size. Finding the immutable ones is only tested.
 
@@ -89,7 +96,7 @@ test/live.py has a reader that does all three.
 
 **The record.** A reader's gaps are in order and never overlap. A skip adds just the bytes that it passes over and no earlier skip did, and a reported run takes out just the bytes in it. Where a skip begins, which runs are believed, and that `missed` leaves out only the empty gaps, is only tested.
 
-The proofs take the system's answers as true, and can't stop a writer from opening a segment in the instant between the last look and the deletion.
+The proofs take the system's answers as true, and can't stop a writer from opening a segment, or the folder from being swapped, in the instant between the last look and the deletion.
 
 ## What's only tested
 
@@ -97,6 +104,7 @@ The proofs take the system's answers as true, and can't stop a writer from openi
 - That a skip is on record before it's sent, through kills, power cuts and disk errors, and that nobody loses a segment unawares through generated steps back, torn files and restarts.
 - That the allowance is kept and the record matches what readers really missed, with simulated readers. They include ones that stall, that keep starting over, that report seldom while catching up, and that report an offset past a segment's end. The record is also checked with live ones.
 - A telescope that writes in bursts or under a temporary name, disks that go away and come back, and that skipping stops when deleting keeps failing.
-- Open files, locks, signals, and closed or unread output pipes on the real system, a full disk on a simulated one, and 50,000 segments with 20 readers.
+- That a second site is kept off a folder, as links come and go, and that skips go past immutable segments and those that Linux can't tell about.
+- Open files, locks, immutable marks, signals, and closed or unread output pipes on the real system, a full disk on a simulated one, and 50,000 segments with 20 readers.
 
 Arithmetic and indexes that the compiler couldn't prove safe are checked at run time, and so is that the planner's `lead` is above 0.
