@@ -33,7 +33,7 @@ pub type Watcher {
   refused: Map<Text, Refusal> = Map(),  // each reader's latest report that was past the data
   write_meter: Meter,
   read_meters: List<Meter>,          // one for each reader
-  immutable: Set<Text> = Set(),      // the segments that have been found to be
+  immutable: Set<Text> = Set(),      // the segments whose mark has been found
   fruitless_skips: List<Text> = [],  // the last segment of each skip since the latest deletion
   warnings: Warnings,
   started: MonotonicTime,
@@ -186,7 +186,7 @@ fn Watcher.observe(edit self) -> Survey {
   listing = @site.list_segments(edit @locks)
   now = Clock.monotonic()
   survey =
-    @tracker.survey(listing, now, name => { may_have_writer(@site, name, @config, edit @warnings) })
+    @tracker.survey(listing, now, name => may_have_writer(@site, name, @config, edit @warnings))
 
   if survey.overtaken is some(name) {
     @warnings.add("lower-numbered segments were written after {name}, and are kept for now")
@@ -206,6 +206,11 @@ fn Watcher.observe(edit self) -> Survey {
 }
 
 fn may_have_writer(place: Site, name: Str, settings: Config, edit log: Warnings) -> Bool {
+  // Doubt keeps a segment only if the operator hasn't set `trust_settle`.
+  claim every Site.has_writer(_, _) returned said {
+    result == (said == true or (said is none and not settings.trust_settle))
+  }
+
   answer = place.has_writer(name) catch e {
     log.add_fault("can't tell whether a segment is still being written: {e}")
     return true
