@@ -1378,7 +1378,13 @@ fn start_far_behind(
     }
 
     stop(process)
-    if actor.gaps.is_empty() { expect order_for(actor.name) is none and missed_data() == "" }
+    if not actor.gaps.is_empty() { return }
+    if protected.is_empty() { expect order_for(actor.name) is none }
+
+    // Its order may have come after its last turn.
+    order = actor.order()
+    pending = "{actor.name} {position_text(actor.place)} {order}:0\n"
+    expect missed_data() == if 100 * order > actor.place { pending } else { "" }
   })
 }
 
