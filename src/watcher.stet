@@ -206,6 +206,11 @@ fn Watcher.observe(edit self) -> Survey {
 }
 
 fn may_have_writer(place: Site, name: Str, settings: Config, edit log: Warnings) -> Bool {
+  claim if not result {
+    last Site.has_writer(_, name) returned said
+      and (said == false or (said is none and settings.trust_settle))
+  }
+
   // Doubt keeps a segment only if the operator hasn't set `trust_settle`.
   claim every Site.has_writer(_, _) returned said {
     result == (said == true or (said is none and not settings.trust_settle))
