@@ -7,9 +7,11 @@ None.
 1. A segment that's still being written is never deleted. Unless `trust_settle` is set, a segment is deleted only after Linux has said that it has no writer.
 2. A segment that a required reader needs is never deleted, and a required reader is never told to skip.
 3. A missing or torn progress file never moves a reader forward. Within a run, a report that was refused releases nothing until it's written again.
-4. An optional reader never loses data without being told, and the record of what it missed survives a crash, and is exact if it reports runs.
+4. An optional reader never loses data without being told, and however far it's sent, the record has all that it missed, survives a crash, and is exact if it reports runs.
 5. A reader is only told to skip if space is about to run out and its skip frees some, and not if dropping less important readers is enough.
 6. Segments that everyone has finished are deleted, and the allowance is kept whenever dropping optional readers can keep it, unless two skips in a row have freed nothing because segments that aren't immutable couldn't be deleted, or the watcher may not write to the folder. Immutable segments stay, but never cost the allowance when skipping past them would keep it.
+7. A reader's way changes only how far it skips: never whether it skips in that round, nor who else does, nor how far they go.
+8. No way sends a reader less far than `"least"` does, and going further never passes a segment that isn't finished.
 
 ## Other rules
 - Importance decides who is spared: a reader is left alone if dropping the less important ones is predicted to be enough. If the most important optional reader is alone at the back, it's the one that skips, since moving the others would free nothing.
@@ -17,10 +19,13 @@ None.
 - A stalled required reader lets the allowance run out, with a warning.
 - A new run deletes nothing on a remembered position. So a required reader whose file is unreadable after a restart holds all that's on the disk until it reports.
 - A position past what the telescope has written is ignored, like a torn file, except for the start of the next segment. So is one past the end of a segment that was skipped and deleted, and an earlier run that ends there isn't taken out of the record.
-- A skip keeps the ends of 4,096 finished segments at most, so that it fits in the reserve. In any other segment that's gone, any offset is believed.
+- A reader whose progress file is missing, torn or refused still goes by its way if it stays at a position that was believed in this run. Otherwise it skips the least, each time.
+- Going further also stops short of a segment that Linux can't tell about, unless `trust_settle` is set, and of one that can't be checked because of a file error. Neither puts the skip off. An unfinished segment that the least skip passes doesn't stop it.
+- A skip keeps the ends of its first 4,096 finished segments at most, so that it fits in the reserve. Readers that skip in the same round share that limit. In any other segment that's gone, any offset is believed.
 - A folder with no segments, as when its disk is away, refuses every report, even one that was believed before. That position is then still shown, and begins the reader's gap if it's skipped, but the reader holds every segment until it reports again.
 - An earlier position than the last one is believed. If the reader is then skipped, its gap begins there, even if it had read that data once.
 - A gap begins no earlier than the oldest data that was on the disk at the skip. `missed` leaves out a gap that's known to have no data in it.
+- A gap that `missed` leaves out doesn't break a stretch. A segment that's on record as empty is whole if the stretch reaches its start.
 - A reader with no readable progress file stays at its last known position. After a restart that position is still shown, and begins its gap if it's skipped, but the reader holds every segment until it reports again. One that has never reported needs every segment.
 - Progress files of readers that aren't in the settings are ignored.
 - Settings with no readers, an unknown key or a reader that's listed twice are refused. A reader's name has up to 100 letters, digits, - or _. `lead` has to be more than three times `interval`.
@@ -36,7 +41,7 @@ None.
 - The forecast leaves room for three rounds of writing, or for the most that was written in one round of the window, if that's more. If such a burst is more than `lead` seconds' worth, the planner uses it as its lead, up to about a `window`.
 - An optional reader that's made required is no longer held to its old orders.
 - `state/reserve` holds 256 KiB, which is given up so that a skip can be recorded on a full disk.
-- A damaged line in `state/missed.jsonl` is ignored with a warning. The file is never trimmed. If `state` is a link to a folder that's missing, `missed` fails.
+- A damaged line in `state/missed.jsonl` is ignored with a warning. The file is never trimmed. If `state` is a link to a folder that's missing, `missed` and `stretches` fail.
 - A failed round is logged and tried again. A warning is logged when it begins, and not while it lasts. Deletions and orders go to standard output.
 - The watcher goes on if its standard output or error is closed or isn't being read. A line that isn't taken within 50 ms is dropped, and the journal is unaffected.
 - Only one watcher runs on a site at a time. Stopping it by a signal exits with 0.
