@@ -19,6 +19,34 @@ pub ByteCount is FromText {
   }
 }
 
+// How much further than it has to an optional reader goes, once it has to skip.
+pub type Way =
+  | least
+  | further(ByteCount)  // until the further segments make this much room
+  | live                // as far as it can
+
+pub Way is Shown {
+  fn text(self) -> Text {
+    match self {
+      :least => "least"
+      :further(size) => "{size}"
+      :live => "live"
+    }
+  }
+}
+
+pub Way is FromText {
+  misfit = "must be least, live or a size above 0, such as 8GB"
+
+  fn read(text: Str) -> Way? {
+    match text {
+      "least" => :least
+      "live" => :live
+      else => :further(try ByteCount.read(text))
+    }
+  }
+}
+
 // It's also the name of the reader's files.
 pub type ReaderName = Text where is_reader_name(it), "must be up to 100 letters, digits, - or _"
 
@@ -30,6 +58,7 @@ pub data Config {
   allowance: ByteCount,
   required: List<ReaderName> = [],
   optional: List<ReaderName> = [],  // the most important first
+  skip: Map<Text, Way> = Map(),     // by the name of an optional reader
   prefix: Text = "",
   suffix: Text = ".seg",
   interval: time.Seconds = 1s,  // the pause between rounds
@@ -52,6 +81,10 @@ fn Config.mistake(self) -> LogLine? {
 
   if names.first_where(name => names.count(other => other == name) > 1) is some(name) {
     return "the reader {name} is listed twice"
+  }
+
+  if @skip.keys().first_where(name => not @optional.any(reader => reader == name)) is some(name) {
+    return "skip names {name}, which isn't an optional reader"
   }
 
   if @interval <= 0s { return "interval must be above 0" }

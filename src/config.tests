@@ -26,3 +26,29 @@ test "each mistake is named" {
   )
   expect mistake_in(members).contains(expected)
 }
+
+const two_readers = `"allowance": "1GB", "required": ["imager"], "optional": ["pulsar"]`
+
+test "a way to skip is least, live or a size" {
+  (text, way) = each(
+    ("least", Way.least),
+    ("live", Way.live),
+    ("8GB", Way.further(ByteCount { bytes: 8_000_000_000 })),
+    ("1.5KiB", Way.further(ByteCount { bytes: 1536 })),
+    ("1", Way.further(ByteCount { bytes: 1 })),
+  )
+  expect parse("\{{two_readers}, \"skip\": \{\"pulsar\": \"{text}\"}}").skip.get("pulsar") == way
+  expect Way.read("{way}") == way
+}
+
+test "any other value is refused, with a message that names skip" {
+  value = each(`"0B"`, `"-1GB"`, `"Live"`, `""`, `"99999999TB"`, "200", "true", "null", `["live"]`)
+  skip = each(value, "\{\"pulsar\": {value}}")
+  expect mistake_in("{two_readers}, \"skip\": {skip}").contains("skip")
+}
+
+test "a way for anyone but an optional reader is refused, with a message that names the reader" {
+  name = each("imager", "pulsr", "Pulsar", "no such/reader")
+  way = each("least", "live", "8GB")
+  expect mistake_in("{two_readers}, \"skip\": \{\"{name}\": \"{way}\"}").contains(name)
+}

@@ -472,6 +472,17 @@ test "bad settings stop it from starting" with scenarios {
   })
 }
 
+const two_optional =
+  `"allowance": "1MB", "required": ["imager"], "optional": ["quicklook", "pulsar"]`
+
+test "a bad way to skip, or a way for a required reader, stops it from starting" with scenarios {
+  (skip, named) = each((`{"imager": "live"}`, "imager"), (`{"pulsar": "0B"}`, "skip"))
+  at_site("{two_optional}, \"skip\": {skip}", () => {
+    result = run_command("watch site")
+    expect result.exit_code == 2 and result.stdout == "" and result.stderr.contains(named)
+  })
+}
+
 fn status_lines() -> List<Text> {
   run_command("status site").stdout.lines().map(line => copy line)
 }
