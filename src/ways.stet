@@ -1,0 +1,81 @@
+// How far a reader's way takes it, once the planner has decided that it has to skip.
+import ./config { Way }
+import ./positions { Natural }
+import ./readers { Reader }
+import ./segments { Segment }
+
+// A reader with no believed report only seems to be at the back, and may really be well ahead.
+pub fn way_of(reader: Reader, chosen: Map<Text, Way>) -> Way {
+  claim if reader.position is none or not chosen.has(reader.name) {
+    result is :least
+  } else {
+    chosen.get(reader.name) == result
+  }
+
+  if reader.position is none { return :least }
+  chosen.get(reader.name) else :least
+}
+
+// Whether a reader stops once its further segments make this much room.
+pub table is_far_enough(way: Way, room: Int) -> Bool {
+  :least         | _ => true
+  :further(size) | _ => room >= size.bytes
+  :live          | _ => false
+}
+
+// The order for a reader that has to skip to segment `least` at least.
+pub fn order(way: Way, least: Natural, folder: [Segment]) -> Natural {
+  // No way sends a reader less far, or past a segment that isn't finished.
+  claim result >= least and (if way is :least { result == least })
+  claim if is_as_surveyed(folder) {
+    every segment in folder {
+      if least <= segment.number < result { segment.is_finished }
+    }
+  }
+
+  spec further = folder.filter(segment => segment.number >= least)
+  spec passed = count_passed(way, further)
+  claim result == if passed == 0 { least } else { further[passed - 1].number + 1 }
+
+  ahead = folder.filter(segment => segment.number >= least)
+  last = ahead[..count_passed(way, ahead)].last() else return least
+  last.number + 1
+}
+
+// How many of the segments after the least skip the reader passes too.
+fn count_passed(way: Way, ahead: [Segment]) -> Int {
+  claim 0 <= result <= ahead.size
+
+  // It passes a segment only if that's finished, and those before it weren't enough...
+  claim every index in 0..result { ahead[index].is_finished and wants_more(way, ahead[..index]) }
+
+  // ...and nothing else stops it.
+  claim if ahead.get(result) is some(next) {
+    not (next.is_finished and wants_more(way, ahead[..result]))
+  }
+
+  var room = 0
+  for index, segment in ahead {
+    if not segment.is_finished or is_far_enough(way, room) { return index }
+    room += segment.room()
+  }
+
+  ahead.size
+}
+
+spec fn wants_more(way: Way, passed: [Segment]) -> Bool {
+  match way {
+    :least => false
+    :further(size) => passed.sum(each => if each.is_immutable { 0 } else { each.size }) < size.bytes
+    :live => true
+  }
+}
+
+// Whether the segments are in order, and no finished one shares its number.
+spec fn is_as_surveyed(folder: [Segment]) -> Bool {
+  segments.is_in_order(folder) and every one in folder {
+    every other in folder {
+      if one.number == other.number { one.is_finished == other.is_finished }
+    }
+  }
+}
