@@ -1494,3 +1494,119 @@ test "the allowance is kept, whatever the bursts, the lead and the reader's pace
   var actor = Actor { name: "extra", pace }
   play_bursts(edit actor, period, first: period, allowance: each(1100, 1190, 1290), lead)
 }
+
+// The optional readers have these ways, and the most important is first.
+fn settings_with(ways: [(Str, Str)], allowance: Int = 900) -> Text {
+  names = ways.map(((name, _)) => "\"{name}\"").join(", ")
+  skip = ways.map(((name, way)) => "\"{name}\": \"{way}\"").join(", ")
+  "\"allowance\": \"{allowance}B\", \"required\": [\"vital\"], \"optional\": [{names}], "
+    + "\"skip\": \{{skip}}"
+}
+
+// There are ten segments. The required reader is at the last, and p and q are at 1:40.
+fn with_ten_segments(settings: Str, scene: fn()) {
+  at_site(settings, () => {
+    for number in 6..=10 { write_segment(number) }
+    report("vital", "10:0")
+    for reader in ["p", "q"] { report(reader, "1:40") }
+    scene()
+  })
+}
+
+fn numbers(first: Int, last: Int) -> List<Int> {
+  List.filled_by(last - first + 1, index => first + index)
+}
+
+fn journal_entries() -> List<journal.Entry> {
+  (read_file("site/state/missed.jsonl") else "").lines()
+    .map(line => json.decode<journal.Entry>(line))
+}
+
+test "a way sends a reader further, in one order that keeps the segments' ends" with scenarios {
+  (way, to) = each(("least", 2), ("250B", 5), ("200B", 4), ("1TB", 10), ("live", 10))
+  with_ten_segments(settings_with([("q", way)]), () => {
+    process = start_watcher()
+    stop(process)
+    expect order_number("q") == to and on_disk() == numbers(to, 10)
+    expect missed_data() == "q 1:40 {to}:0\n"
+    expect process.stdout().count("told") == 1 and process.stderr() == ""
+    [entry] = journal_entries() else panic("it should be one entry")
+    expect entry.ends == numbers(1, to - 1).map(segment => Position { segment, offset: 100 })
+  })
+}
+
+test "a way doesn't make a reader skip while there's room" with scenarios {
+  with_ten_segments(settings_with([("q", "live")], 1000), () => {
+    stop(start_watcher())
+    expect order_for("q") is none and on_disk() == numbers(1, 10)
+  })
+}
+
+test "readers that skip together get their own orders, and what others need stays" with scenarios {
+  (place, to, oldest, gap) = each(("1:40", 4, 4, "p 1:40 4:0\n"), ("3:0", 0, 3, ""))
+  with_ten_segments(settings_with([("p", "200B"), ("q", "live")]), () => {
+    report("vital", "6:0")
+    report("p", place)
+    stop(start_watcher())
+    expect order_number("p") == to and order_number("q") == 10
+    expect on_disk() == numbers(oldest, 10) and missed_data() == "{gap}q 1:40 10:0\n"
+  })
+}
+
+test "going further stops short of a segment that's open, even one that's immutable"
+    with scenarios {
+  with_ten_segments(settings_with([("q", each("live", "1TB"))]), () => {
+    report("vital", "1:0")
+    process = start_command("watch site")
+
+    // It's opened before the watcher has found it to be finished, or afterward.
+    wait(each(0s, 7s))
+    main_host().run_function(() => {
+      _file = io.open_to_write("site/segments/6.seg") catch e { panic("{e}") }
+      if each(false, true) { protect(6) }
+      report("vital", "10:0")
+      wait(7s)
+      stop(process)
+    })
+
+    expect order_number("q") == 6 and on_disk() == numbers(6, 10)
+  })
+}
+
+test "an immutable segment doesn't count toward a size" with scenarios {
+  with_ten_segments(settings_with([("q", "200B")]), () => {
+    protect(3)
+    stop(start_watcher())
+    expect order_number("q") == 5 and on_disk() == [3] + numbers(5, 10)
+  })
+}
+
+test "a reader with no believed report skips the least, whatever its way" with scenarios {
+  with_ten_segments(settings_with([("q", "live")]), () => {
+    // A position that's only remembered from the last run won't do.
+    if each(false, true) {
+      report("vital", "1:0")
+      stop(start_watcher())
+      report("vital", "10:0")
+    }
+
+    match each("missing", "1:40\n1:", "99:0\n99:0\n") {
+      "missing" => remove_file("site/progress/q")
+      contents => write_file("site/progress/q", contents)
+    }
+
+    stop(start_watcher())
+    expect order_number("q") == 2
+  })
+}
+
+test "changing a way doesn't change an order, and runs correct a longer skip" with scenarios {
+  with_ten_segments(settings_with([("q", "250B")]), () => {
+    stop(start_watcher())
+    write_file("site/ahead.json", "\{{settings_with([("q", each("least", "live"))])}}")
+    if each(false, true) { remove_file("site/state/orders/q") }  // It had only been recorded.
+    report("q", "1-3:20")
+    stop(start_watcher())
+    expect order_number("q") == 5 and missed_data() == "q 3:20 5:0\n"
+  })
+}

@@ -42,17 +42,20 @@ fn Watcher.record_skips(edit self, edit survey: Survey, conditions: Conditions) 
     skip = @plan_skip(survey, conditions) else return false
   }
 
-  to = start_of(skip.through.number + 1)
-  var entries = skip.readers.map(index => {
-    reader = @readers[index]
+  // The plan is settled before any way is looked at, so nothing that's found further on changes it.
+  least = skip.through.number + 1
+  skippers = skip.readers.map(index => @readers[index])
+  @confirm_further(edit survey, least, skippers.map(reader => ways.way_of(reader, @config.skip)))
+  var entries = skippers.map(reader => {
+    to = start_of(ways.order(ways.way_of(reader, @config.skip), least, survey.segments))
     from = min(@unread_from(reader, survey), to)
     Entry { at: Clock.now(), reader: reader.name, event: :skip, from, to }
   })
 
   // An unfinished segment's end isn't known yet.
   ends = survey.segments
-    .filter(each => each.is_finished and each.number < to.segment)
-    .filter(each => skip.readers.any(index => @readers[index].needs(each)))
+    .filter(each => each.is_finished and entries.any(entry => each.number < entry.to.segment))
+    .filter(each => skippers.any(reader => reader.needs(each)))
     .map(segment => segment.end())
   if edit entries.first() is some(first) { first.ends = copy ends.first_items(max_recorded_ends) }
   if not @record(entries) { return false }
@@ -102,27 +105,44 @@ fn Watcher.plan_skip(edit self, survey: Survey, conditions: Conditions) -> Skip?
   skip
 }
 
-// A listing doesn't show that a finished segment has been opened again, has a new owner or is
-// immutable. So this looks at those up to `last`, and corrects the survey. Returns whether it was
-// right about them.
+// Confirms the segments up to `last` that could be freed. Returns whether the survey was right.
 fn Watcher.confirm_segments(edit self, edit survey: Survey, last: Natural) -> Bool {
   claim frees_no_more(survey.segments, (old survey).segments)
 
   var was_right = true
   for edit segment in survey.segments {
     if segment.number > last { break }
-    if not segment.can_go() { continue }
-    if may_have_writer(@site, segment.name, @config, edit @warnings) {
-      @tracker.mark_reopened(segment.name)
-      segment.is_finished = false
-      was_right = false
-    } else if @check_immutable(segment.name) {
-      segment.is_immutable = true
-      was_right = false
-    }
+    if segment.can_go() and not @confirm(edit segment) { was_right = false }
   }
 
   was_right
+}
+
+// Confirms the segments from `least` on, as far as any of these ways goes.
+fn Watcher.confirm_further(edit self, edit survey: Survey, least: Natural, chosen: [Way]) {
+  claim frees_no_more(survey.segments, (old survey).segments)
+
+  var room = 0
+  for edit segment in survey.segments {
+    if chosen.all(way => ways.is_far_enough(way, room)) { break }
+    if segment.number < least { continue }
+    if segment.is_finished { _ = @confirm(edit segment) }
+    if not segment.is_finished { break }
+    room += segment.room()
+  }
+}
+
+// A listing doesn't show that a finished segment has been opened again, has a new owner or is
+// immutable. So this looks at it, and corrects it. Returns whether it's none of those.
+fn Watcher.confirm(edit self, edit segment: Segment) -> Bool {
+  if may_have_writer(@site, segment.name, @config, edit @warnings) {
+    @tracker.mark_reopened(segment.name)
+    segment.is_finished = false
+  } else if @check_immutable(segment.name) {
+    segment.is_immutable = true
+  }
+
+  segment.can_go()
 }
 
 // The seconds that the space has to last, at the average speed. That's longer than the setting if a

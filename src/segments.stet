@@ -21,7 +21,9 @@ pub data Segment {
 pub fn Segment.can_go(self) -> Bool { @is_finished and not @is_immutable }
 
 // The bytes that it gives back once it's finished and every reader is past it.
-pub fn Segment.room(self) -> Natural { if @is_immutable { 0 } else { @size } }
+pub fn Segment.room(self) -> Natural {
+  if @is_immutable { 0 } else { @size }
+}
 
 pub fn Segment.end(self) -> Position { Position { segment: @number, offset: @size } }
 

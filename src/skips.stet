@@ -1,12 +1,12 @@
-// Decides which optional readers have to skip, and how far.
+// Decides which optional readers have to skip, and how far at least.
 part proofs/skips
 
 import ./forecast { Conditions, free_bytes, kept_bytes }
 import ./readers { Reader, may_delete }
 import ./segments { Segment, Survey, is_in_order }
 
-// These readers are to skip to the segment after `through`. They're indexes into the list of
-// readers, with the least important first.
+// These readers have to skip `through`, and their ways may take them further. They're indexes into
+// the list of readers, with the least important first.
 pub data Skip { through: Segment, readers: List<Int> }
 
 // How safe the space is, where more is better. It's the seconds that are left, up to `lead`, or

@@ -6,7 +6,7 @@ part orders
 
 import printf
 import tasks
-import ./config { Config }
+import ./config { Config, Way }
 import ./forecast { Conditions, Outlook }
 import ./journal { Entry, Journal }
 import ./output { ErrorLog }
@@ -20,6 +20,7 @@ import ./skips { Skip }
 import ./speed { Meter }
 import ./status { ReaderStatus, Status }
 import ./warnings { Warnings }
+import ./ways
 
 pub type Watcher {
   site: Site,
