@@ -1610,3 +1610,104 @@ test "changing a way doesn't change an order, and runs correct a longer skip" wi
     expect order_number("q") == 5 and missed_data() == "q 3:20 5:0\n"
   })
 }
+
+type State = closed | empty | absent | immutable | reopened
+type Bytes = Int where 1 <= it <= 900
+type DrawnWay = least | further(Bytes) | live
+
+fn DrawnWay.setting(self) -> Text {
+  match self {
+    :least => "least"
+    :further(bytes) => "{bytes}B"
+    :live => "live"
+  }
+}
+
+// Plays one round in which the folder is `excess` segments too full, and returns p's and q's
+// orders. Segments 1 to 9 are in these states, which the watcher has yet to find out.
+fn orders_in_one_round(ways: [Text], places: [Few], states: [State], excess: Int) -> List<Int> {
+  used = 100 + 100 * states.count(state => state is not :empty | :absent)
+  settings = settings_with([("p", ways[0]), ("q", ways[1])], max(used - 100 * excess, 1))
+  var orders = List<Int>()
+  with_ten_segments(settings, () => {
+    for index, state in states {
+      if state is :empty { write_segment(index + 1, 0) }
+      if state is :absent { remove_file(segment_path(index + 1)) }
+    }
+
+    write_segment(10)
+    report("vital", "1:0")
+    for index, reader in ["p", "q"] { report(reader, "{places[index]}:0") }
+    process = start_watcher()
+    main_host().run_function(() => {
+      var open = List<io.File>()
+      for index, state in states {
+        if state is :immutable { protect(index + 1) }
+        if state is :reopened {
+          open.push(io.open_to_write("site/segments/{index + 1}.seg") catch e { panic("{e}") })
+        }
+      }
+
+      report("vital", "10:0")
+      wait(2s)
+      stop(process)
+    })
+
+    orders = [order_number("p"), order_number("q")]
+    expect journal_entries().size == orders.count(order => order > 0)
+  })
+
+  orders
+}
+
+// Tries each order in turn, and takes the first that the way is content with.
+fn plain_order(way: DrawnWay, least: Int, states: [State]) -> Int {
+  var order = least
+  for next in least..=9 {
+    room = 100 * states[least - 1..order - 1].count(state => state is :closed)
+    if way is :least or (way is :further(bytes) and room >= bytes) { break }
+    if states[next - 1] is :reopened { break }
+    if states[next - 1] is not :absent { order = next + 1 }
+  }
+
+  order
+}
+
+test "whatever the ways, the same readers skip, and each goes on by its own way alone" (
+  ways: [DrawnWay; 2],
+  places: [Few; 2],
+  odd_segments: [(Place, State); 4],
+  excess: Few,
+) with scenarios {
+  set_time_limit(120s)
+  var states = [State.closed; 9]
+  for (place, state) in odd_segments { states[place] = state }
+  least = orders_in_one_round(["least", "least"], places, states, excess)
+  orders = orders_in_one_round(ways.map(way => way.setting()), places, states, excess)
+  for index, way in ways {
+    expect orders[index]
+      == if least[index] == 0 { 0 } else { plain_order(way, least[index], states) }
+  }
+}
+
+test "whatever fails, all of a longer skip is on record before it's sent" with scenarios {
+  set_time_limit(120s)
+  with_ten_segments("{settings_with([("p", "live"), ("q", "200B")])}, \"settle\": 0", () => {
+    simulate(() => {
+      process = start_command("watch site")
+      wait(1500ms)
+      process.signal(:kill)
+    })
+
+    for reader in ["p", "q"] {
+      to = max(order_number(reader), 1)
+      expect on_disk().last_items(11 - to) == numbers(to, 10)
+      if to > 1 { expect missed_data().contains("{reader} 1:40 {to}:0\n") }
+    }
+
+    // The next run finishes the work. A segment that couldn't be checked may have cut a skip short.
+    stop(start_watcher())
+    power_loss()
+    expect missed_data() == "p 1:40 {order_number("p")}:0\nq 1:40 {order_number("q")}:0\n"
+  })
+}
