@@ -22,6 +22,7 @@ None.
 - A reader whose progress file is missing, torn or refused still goes by its way if it stays at a position that was believed in this run. Otherwise it skips the least, each time.
 - Going further also stops short of a segment that Linux can't tell about, unless `trust_settle` is set, and of one that can't be checked because of a file error. Neither puts the skip off. An unfinished segment that the least skip passes doesn't stop it.
 - A skip keeps the ends of its first 4,096 finished segments at most, so that it fits in the reserve. Readers that skip in the same round share that limit. In any other segment that's gone, any offset is believed.
+- If a segment grows after a skip has recorded its end, the new end is recorded when it's finished again, as a `grew` event with an empty `reader`. Until then `missed` and `stretches` go by the old end.
 - A folder with no segments, as when its disk is away, refuses every report, even one that was believed before. That position is then still shown, and begins the reader's gap if it's skipped, but the reader holds every segment until it reports again.
 - An earlier position than the last one is believed. If the reader is then skipped, its gap begins there, even if it had read that data once.
 - A gap begins no earlier than the oldest data that was on the disk at the skip. `missed` leaves out a gap that's known to have no data in it.

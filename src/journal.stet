@@ -1,11 +1,12 @@
 // The lasting record of what readers have missed, with a line of JSON for each event.
 import json { Json }
 import ./missed { Missed }
-import ./positions { Position, Span, start_of }
+import ./positions { Natural, Position, Span, start_of }
 
 pub type Event =
   | skip      // The reader is to skip the span, which ends at the start of a segment.
   | consumed  // The reader reported reading the span, though it had been told to skip some of it.
+  | grew      // A segment grew by the span after a skip had recorded its end. It has no reader.
 
 pub data Entry {
   at: Moment,
@@ -24,7 +25,7 @@ pub fn encode(entries: [Entry]) -> Text { entries.map(entry => "{json.encode(ent
 
 pub type Journal {
   by_reader: Map<Text, Missed> = Map(),
-  sizes: Map<Int, Int> = Map(),  // of skipped segments, by number
+  sizes: Map<Int, Natural> = Map(),  // of skipped segments, by number
   pub readonly damaged_lines: List<Int> = [],
 }
 
@@ -45,17 +46,24 @@ pub fn Journal.parse(contents: [u8]) -> Journal {
 
 pub fn Journal.apply(edit self, entry: Entry) {
   for end in entry.ends else [] { @sizes[end.segment] = end.offset }
-  edit record = @by_reader.get_or_insert(entry.reader, Missed())
   match entry.event {
-    :skip => record.skip(entry.from, entry.to.segment)
-    :consumed => record.mark_read(Span { from: entry.from, to: entry.to })
+    :skip => @by_reader.get_or_insert(entry.reader, Missed()).skip(entry.from, entry.to.segment)
+    :consumed => if edit @by_reader.get(entry.reader) is some(record) {
+      record.mark_read(Span { from: entry.from, to: entry.to })
+    }
+    :grew => @sizes[entry.to.segment] = entry.to.offset
   }
 }
 
 // The segment that the reader is to skip to, or 0 if it has never had to.
 pub fn Journal.skip_to(self, reader: Str) -> Int { @by_reader.get(reader)?.skip_to else 0 }
 
-// Whether the position is past the end that its segment had when it was skipped.
+// Where a skipped segment ends, if that's on record.
+pub fn Journal.end_of(self, segment: Natural) -> Position? {
+  Position { segment, offset: try @sizes.get(segment) }
+}
+
+// Whether the position is past its segment's recorded end.
 pub fn Journal.is_past_the_end(self, position: Position) -> Bool {
   @sizes.get(position.segment) is some(size) and position.offset > size
 }

@@ -1711,3 +1711,27 @@ test "whatever fails, all of a longer skip is on record before it's sent" with s
     expect missed_data() == "p 1:40 {order_number("p")}:0\nq 1:40 {order_number("q")}:0\n"
   })
 }
+
+test "a skipped segment that grows while others hold it gets a new end on record" with scenarios {
+  with_ten_segments(settings_with([("q", "500B")]), () => {
+    report("vital", "6:0")
+    var process = start_watcher()
+    expect order_number("q") == 7 and on_disk() == numbers(6, 10)
+
+    write_segment(6, 120)
+    write_segment(10)
+    report("vital", "6:120")
+    report("q", "1-6:110 7:0")
+    wait(7s)
+    if each(false, true) {
+      stop(process)
+      process = start_watcher()
+    }
+
+    wait(2s)
+    stop(process)
+    expect on_disk() == numbers(7, 10)
+    expect (missed_data(), process.stderr()) == ("q 6:110 7:0\n", "")
+    expect journal_entries().count(entry => entry.event is :grew) == 1
+  })
+}

@@ -179,6 +179,20 @@ fn Watcher.record_reading(edit self, reader: Str, runs: [Span], survey: Survey) 
   if not entries.is_empty() { _ = @record(entries) }
 }
 
+// A longer skip passes segments that stay for other readers, and one may be written to again. Once
+// that's deleted, its old end would hide a gap and have true reports refused.
+fn Watcher.record_growth(edit self, survey: Survey) {
+  var entries = List<Entry>()
+  for segment in survey.segments {
+    from = @journal.end_of(segment.number) else continue
+    if segment.is_finished and from < segment.end() {
+      entries.push(Entry { at: Clock.now(), reader: "", event: :grew, from, to: segment.end() })
+    }
+  }
+
+  if not entries.is_empty() { _ = @record(entries) }
+}
+
 fn Watcher.has_unsent_order(self, reader: Reader) -> Bool {
   not reader.is_required and @journal.skip_to(reader.name) > reader.skip_to
 }

@@ -152,6 +152,7 @@ fn Watcher.round(edit self) {
   if @is_journal_in_doubt { @recover_journal() }
   var survey = @observe()
   @recall_immutable(edit survey)
+  @record_growth(survey)
   @send_orders(survey)
 
   // This comes before any skip, since on a full disk it makes room to record one.
