@@ -86,15 +86,39 @@ fn Journal.holds_nothing(self, gap: Span) -> Bool {
   true
 }
 
+fn Journal.gaps_of(self, reader: Str) -> List<Span> {
+  @by_reader[reader].gaps.filter(gap => not @holds_nothing(gap))
+}
+
 // A line for each gap, with the reader, the first byte that it missed and the place where it
 // resumed.
 pub fn Journal.describe(self) -> Text {
   var lines = ""
   for reader in @by_reader.keys().sorted() {
-    for gap in @by_reader[reader].gaps {
-      if not @holds_nothing(gap) { lines.add("{reader} {gap.from} {gap.to}\n") }
+    for gap in @gaps_of(reader) { lines.add("{reader} {gap.from} {gap.to}\n") }
+  }
+
+  lines
+}
+
+// A line for each stretch between two gaps, with the reader, its ends and its whole segments.
+pub fn Journal.describe_stretches(self) -> Text {
+  var lines = ""
+  for reader in @by_reader.keys().sorted() {
+    gaps = @gaps_of(reader)
+    for index in 1..gaps.size {
+      stretch = Span { from: gaps[index - 1].to, to: gaps[index].from }
+      lines.add("{reader} {stretch.from} {stretch.to} {@count_whole(stretch)}\n")
     }
   }
 
   lines
+}
+
+// It counts by number, since the record doesn't say which segments there were.
+fn Journal.count_whole(self, stretch: Span) -> Int {
+  first = stretch.from.segment + if stretch.from.offset == 0 { 0 } else { 1 }
+  reaches_end = @end_of(stretch.to.segment) is some(end) and end <= stretch.to
+  last = stretch.to.segment - if reaches_end { 0 } else { 1 }
+  if first <= last { last - first + 1 } else { 0 }
 }

@@ -39,3 +39,21 @@ test "the ends of skipped segments are read back" {
     expect journal.is_past_the_end(Position { segment, offset }) == is_past
   }
 }
+
+test "a segment is whole if the stretch has its start, and reaches a later one or its end" {
+  // Segment 3 is empty, and 4 has no end on record.
+  ends = ["2:2", "3:0", "5:1"].filter_map(text => Position.read(text))
+  from = Position { segment: each(2..=5), offset: each(0..=2) }
+  to = Position { segment: each(2..=5), offset: each(0..=2) }
+  if from >= to { return }
+  journal = Journal.parse(encode([
+    Entry { ..entry("a", :skip, "1:0", "9:0"), ends },
+    entry("a", :consumed, "{from}", "{to}"),
+  ]))
+  whole = [2, 3, 4, 5].count(number => {
+    from <= start_of(number)
+      and (number < to.segment or ends.any(end => end.segment == number and end <= to))
+  })
+
+  expect journal.describe_stretches() == "a {from} {to} {whole}\n"
+}

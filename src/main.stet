@@ -1,6 +1,7 @@
 // ahead watch SITE
 // ahead status SITE
 // ahead missed SITE
+// ahead stretches SITE
 //
 // Frees a telescope's data segments before their storage allowance runs out.
 import cli
@@ -80,9 +81,10 @@ claim before Site.save_order(_, name, _) {
 data Ahead { command: Command }
 
 type Command =
-  | watch(site: cli.File)   // follow the telescope and its readers until stopped
-  | status(site: cli.File)  // print the latest speeds and prediction
-  | missed(site: cli.File)  // list the data that each reader has missed
+  | watch(site: cli.File)      // follow the telescope and its readers until stopped
+  | status(site: cli.File)     // print the latest speeds and prediction
+  | missed(site: cli.File)     // list the data that each reader has missed
+  | stretches(site: cli.File)  // list the unbroken stretches between each reader's gaps
 
 Ahead is cli.Cli { command as "COMMAND" }
 
@@ -105,12 +107,12 @@ fn print_status(place: Site) -> u8 {
   0
 }
 
-fn print_missed(place: Site) -> u8 {
+fn print_record(place: Site, describe: fn(Journal) -> Text) -> u8 {
   // A mistyped path mustn't look like a site where nothing was missed.
   _ = place.read_config() catch e { return io.report(2, "ahead: {e}") }
   record = place.read_journal()
   warn_of_damage(record)
-  io.write_stdout(record.describe())
+  io.write_stdout(describe(record))
   0
 }
 
@@ -124,7 +126,8 @@ fn run(command: Command) -> u8 {
   match command {
     :watch(folder) => watch(Site(folder.path()))
     :status(folder) => print_status(Site(folder.path()))
-    :missed(folder) => print_missed(Site(folder.path()))
+    :missed(folder) => print_record(Site(folder.path()), record => record.describe())
+    :stretches(folder) => print_record(Site(folder.path()), record => record.describe_stretches())
   }
 }
 

@@ -626,10 +626,10 @@ test "missed lists the gaps, and warns of a damaged line" with scenarios {
 // Makes state/ a link to a folder that's missing, as when its disk isn't mounted.
 fn link_state_to_nothing() { link("/other/ahead", "site/state") }
 
-test "missed fails if the record's disk is away" with scenarios {
+test "missed and stretches fail if the record's disk is away" with scenarios {
   at_site(roomy, () => {
     link_state_to_nothing()
-    result = run_command("missed site")
+    result = run_command(each("missed site", "stretches site"))
     expect result.exit_code == 1 and result.stderr.contains("site/state")
   })
 }
@@ -1734,4 +1734,74 @@ test "a skipped segment that grows while others hold it gets a new end on record
     expect (missed_data(), process.stderr()) == ("q 6:110 7:0\n", "")
     expect journal_entries().count(entry => entry.event is :grew) == 1
   })
+}
+
+fn journal_line(reader: Str, event: Str, from: Str, to: Str, more: Str = "") -> Text {
+  `{"at":"2027-01-08T01:00:00Z",`
+    + "\"reader\":\"{reader}\",\"event\":\"{event}\",\"from\":\"{from}\",\"to\":\"{to}\"{more}}"
+}
+
+// A skip past segments of 100 bytes.
+fn skip_line(reader: Str, from: Str, to: Int) -> Text {
+  first = Position.read(from) else panic("a position")
+  ends = numbers(first.segment, to - 1).map(number => "{number}:100")
+  journal_line(reader, "skip", from, "{to}:0", ",\"ends\":{json.encode(ends)}")
+}
+
+// Runs `stretches` with this `skip` setting and record, which it has to leave as it is.
+fn stretches_of(skip: Str, lines: [Text]) -> CommandResult {
+  var outcome = CommandResult {}
+  at_site("{two_optional}, \"skip\": {skip}", () => {
+    if not lines.is_empty() {
+      write_file("site/state/missed.jsonl", lines.join("\n") + "\n")
+    }
+
+    before = read_file("site/state/missed.jsonl")
+    outcome = run_command("stretches site")
+    expect read_file("site/state/missed.jsonl") == before
+    gaps = run_command("missed site")
+    expect outcome.exit_code == gaps.exit_code and outcome.stderr == gaps.stderr
+  })
+
+  outcome
+}
+
+test "stretches lists what's between each reader's gaps" with scenarios {
+  result = stretches_of(`{"pulsar": "200B", "quicklook": "live"}`, [
+    skip_line("quicklook", "1:10", 6),
+    skip_line("pulsar", "2:40", 5),
+    skip_line("quicklook", "6:70", 13),
+    skip_line("pulsar", "12:30", 15),
+    skip_line("pulsar", "20:0", 23),
+  ])
+  expect result
+    == CommandResult { stdout: "pulsar 5:0 12:30 7\npulsar 15:0 20:0 5\nquicklook 6:0 6:70 0\n" }
+}
+
+test "a gap with no data doesn't break a stretch, and one gap makes none" with scenarios {
+  result = stretches_of(`{"pulsar": "least"}`, [
+    skip_line("pulsar", "1:50", 3),
+    skip_line("pulsar", "5:20", 6),
+    journal_line("pulsar", "consumed", "3:0", "5:100"),
+    skip_line("pulsar", "8:60", 10),
+    journal_line("quicklook", "skip", "9:0", "10:0"),
+    journal_line("pulsar", "consumed", "6:0", "8:100"),
+  ])
+  expect result == CommandResult { stdout: "pulsar 3:0 8:100 6\n" }
+}
+
+test "a run inside a gap is a stretch, and a damaged line gets a warning" with scenarios {
+  result = stretches_of(`{}`, [
+    skip_line("pulsar", "2:40", 9),
+    `{"at":"2027-01-08T01:01:00Z","reader":"pul`,
+    journal_line("pulsar", "consumed", "4:0", "6:99"),
+  ])
+  expect result.exit_code == 0 and result.stdout == "pulsar 4:0 6:99 2\n"
+  expect result.stderr.contains("damaged")
+}
+
+test "stretches needs good settings, but no record" with scenarios {
+  expect stretches_of(`{}`, []) == CommandResult {}
+  result = stretches_of(`{"pulsr": "8GB"}`, [])
+  expect result.exit_code == 2 and result.stdout == "" and result.stderr.contains("pulsr")
 }
