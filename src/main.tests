@@ -1805,3 +1805,27 @@ test "stretches needs good settings, but no record" with scenarios {
   result = stretches_of(`{"pulsr": "8GB"}`, [])
   expect result.exit_code == 2 and result.stdout == "" and result.stderr.contains("pulsr")
 }
+
+// README.md promises about 1,000 × 0.6 / 0.4 bytes, or 15 segments. The least skip adds a little.
+test "a size gives a reader at 0.6 of the telescope's speed long stretches" with scenarios {
+  set_time_limit(120s)
+  times = `"lead": 8, "window": 5, "settle": 1`
+  at_site("{settings_with([("q", "1000B")], 2500)}, {times}", () => {
+    var actors = [Actor { name: "vital", pace: 70 }, Actor { name: "q", pace: 30 }]
+    process = start_command("watch site")
+    wait(500ms)
+    for second in 1..=240 {
+      written = 600 + 50 * second
+      if second % 2 == 0 { write_segment(written / 100 - 1) }
+      write_segment(written / 100, written % 100)
+      for edit actor in actors { actor.act(written) }
+      expect read_file(segment_path(written / 100 - 25)) is none  // The allowance is kept.
+      wait(1s)
+    }
+
+    stop(process)
+    expect missed_data() == actors[1].missed_lines()
+    counts = run_command("stretches site").stdout.words().filter_map(word => word.to_int())
+    expect counts.size >= 2 and counts.all(whole => 14 <= whole <= 17)
+  })
+}

@@ -53,3 +53,14 @@ rm site/state/status.json
 run_one_round
 test "$(ls site/segments | wc -l)" = 12500
 test "$(wc -c < site/state/missed.jsonl)" -lt $(($(wc -c < site/state/reserve) / 2))
+
+# That goes too for many readers that skip at once, and as far as they can.
+live=$(seq -f '"r%g": "live"' -s , 2 19)
+sed -i "s/\"50TB\"/\"49TB\", \"skip\": {\"r1\": \"2TB\", $live}/" site/ahead.json
+rm site/state/status.json
+recorded=$(wc -c < site/state/missed.jsonl)
+run_one_round
+test "$(cat site/state/orders/r1)" = 38251
+test "$(cat site/state/orders/* | grep -cx 50000)" = 18
+test "$(ls site/segments | wc -l)" = 11750
+test $(($(wc -c < site/state/missed.jsonl) - recorded)) -lt $(($(wc -c < site/state/reserve) / 2))
