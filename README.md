@@ -2,9 +2,10 @@
 
 `ahead` watches a telescope's numbered data segments and the progress of the programs that read them. It deletes the segments that everyone has finished, and predicts from both sides' speeds when the storage allowance will run out. If that's soon, it tells optional readers to skip ahead, least important first, and records what each one missed. It runs on Linux.
 
-    ahead watch SITE     follow the telescope and its readers, until SIGTERM, SIGINT or SIGHUP
-    ahead status SITE    print the latest speeds and prediction
-    ahead missed SITE    list the data that each reader has missed
+    ahead watch SITE      follow the telescope and its readers, until SIGTERM, SIGINT or SIGHUP
+    ahead status SITE     print the latest speeds and prediction
+    ahead missed SITE     list the data that each reader has missed
+    ahead stretches SITE  list the unbroken stretches between each reader's gaps
 
 Exit code 2 means a bad command line or bad settings, and 1 any other failure.
 
@@ -44,6 +45,7 @@ Each of the three folders may be a link. It's best to have `state` on another di
 | `allowance` | | How much `segments/` may hold, such as `"40TB"` or `"512GiB"`. If the disk has less room, that's the limit |
 | `required` | `[]` | The readers that never skip |
 | `optional` | `[]` | The others, with the most important first |
+| `skip` | `{}` | How far each optional reader skips, as in `{"pulsar": "8GB", "quicklook": "live"}`. See below |
 | `prefix`, `suffix` | `""`, `".seg"` | What's around the number in a segment's name |
 | `interval` | 1 | Seconds between rounds |
 | `lead` | 60 | Readers skip if the space would last for fewer seconds than this, or if there's no room for the telescope's next burst |
@@ -54,6 +56,22 @@ Each of the three folders may be a link. It's best to have `state` on another di
 A segment is finished when a later one has data, it wasn't modified after the newest of those, it has settled, and no process has it open for writing. Linux only tells that last part on a local disk, to the file's owner or root. Where it can't tell, the segment is kept, nobody skips to free it, and one warning says so. To have such segments freed, set `trust_settle`, with `settle` above the longest time that the telescope might keep an old segment open. A segment that's known to have a writer is kept either way.
 
 **To keep a segment,** mark it with `chattr +i`. It still counts toward the allowance, and the watcher works around it, with a warning, however many there are: optional readers skip further, to free others. It goes as usual once the mark is taken off. A segment that's merely read-only is still deleted.
+
+## Choosing how far a reader skips
+
+A slow reader that skips the least each time lives at the tail, and gets shreds. `skip` gives it a way to go further, which doesn't change how it's decided who skips, or when.
+
+| Way | From the least skip that would do, the reader goes |
+|-|-|
+| `"least"` | No further. This is the default |
+| A size, such as `"8GB"` | On until the further segments hold at least that much, not counting immutable ones. Use it for long stretches |
+| `"live"` | As far as it can. Use it for fresh data |
+
+Going further stops short of the first segment that isn't finished. It may pass segments that other readers need, and those stay until they're done with. A reader that holds every segment for want of a believed report skips the least. Changing a way doesn't change an order that's already given.
+
+**To choose a size,** take the reader's speed as a fraction v of the telescope's, from `status`. It gets stretches of about size × v / (1 − v), if the allowance has room for that size. So at 0.6, `"8GB"` gives about 12 GB, and for stretches of a given length, use length × (1 − v) / v.
+
+**To see what a way achieves,** run `stretches`, which needs no watcher. It prints a line for each stretch between two of a reader's gaps, in the order of `missed`. `pulsar 4:0 12:300 8` says that one gap ends at `4:0`, the next begins at `12:300`, and there are 8 whole segments between. A segment is whole if the stretch includes its start, and reaches a later segment or its recorded end.
 
 ## Writing a reader
 
@@ -72,6 +90,7 @@ test/live.py has a reader that does all three.
 - **The telescope mustn't fill more than one segment ahead of time,** as with zeros. With several, all but the last look finished, and can be skipped and deleted before they're written.
 - **An order from an earlier numbering comes back unless `state/` is cleared.** It's ignored until the new numbering reaches it, and what it then releases isn't on record.
 - **Deleting a segment is taken to free its size on the disk.** If the disk is the limit and deleting gives it no room, as with sparse segments, optional readers go on skipping until they hold nothing.
+- **`stretches` counts segments by number.** Where the numbering has holes, the missing numbers count as whole segments.
 
 ## What's proved
 
@@ -88,11 +107,17 @@ test/live.py has a reader that does all three.
 - When a report is judged afresh, the check against the folder never refuses a position inside a segment that's there, or at the start of the one after it.
 - A whole report that isn't believed is remembered as refused. Reading that report again leaves it refused, and doesn't leave the reader at its position. Telling that the file has been written again, and that the refusal is kept from round to round, is only tested.
 
-**Skips.** No order is ever written for a reader that the settings require. The rest is about the planner, for whatever segments, speeds, limit and `lead` it's given. How the watcher gathers those and carries out the plan is only tested, and so is the time that the forecast gives. The planner takes it that a finished segment can be deleted unless it's known to be immutable, and that this frees its size. Finding the immutable ones is only tested.
+**Skips.** No order is ever written for a reader that the settings require. The rest is about the planner, which finds the least skip, for whatever segments, speeds, limit and `lead` it's given. How the watcher gathers those and carries out the plan is only tested, and so is the time that the forecast gives. The planner takes it that a finished segment can be deleted unless it's known to be immutable, and that this frees its size. Finding the immutable ones is only tested.
 
 - A skip is only planned if the forecast is shorter than `lead`. It moves only optional readers, each of which was holding a finished segment with data in it that isn't immutable, and that nobody else needs. It moves no reader if, by the forecast, dropping less important ones would do as well as dropping them all.
 - If what can't be deleted is over the limit, and only optional readers hold some finished segment with data that isn't immutable, a skip is planned, however many others are. This is proved for folders of up to 9 PB.
 - If the forecast is shorter than `lead`, a skip is planned whenever dropping all the optional readers and the furthest skip open to the chosen ones would each lengthen it. The skip does as well as one of those two. Stopping at the previous segment that could be freed would leave a forecast that's worse, and shorter than `lead`.
+
+**Ways.** These are about working out one reader's order from the least skip, for segments that are in order, where no finished one shares its number. Reading the setting, finding that a further segment is immutable or has been opened again, and giving each reader its own order are only tested.
+
+- No way sends a reader less far than the least skip, and going further passes only finished segments.
+- `"least"` goes no further. A size stops after the first segment that brings the further ones up to it, leaving out those known to be immutable. Otherwise a size or `"live"` is only stopped by an unfinished segment, or by having passed them all. The order is one more than the last segment passed.
+- A reader that isn't named, or has no believed position, has `"least"`. Any other has the way that it's given.
 
 **The record.** A reader's gaps are in order and never overlap. A skip adds just the bytes that it passes over and no earlier skip did, and a reported run takes out just the bytes in it. Where a skip begins, which runs are believed, and that `missed` leaves out only the empty gaps, is only tested.
 
@@ -103,6 +128,7 @@ The proofs take the system's answers as true, and can't stop a writer from openi
 - The speeds and the forecast, against a simulation of the future, and that no shorter skip at all would do as well.
 - That a skip is on record before it's sent, through kills, power cuts and disk errors, and that nobody loses a segment unawares through generated steps back, torn files and restarts.
 - That the allowance is kept and the record matches what readers really missed, with simulated readers. They include ones that stall, that keep starting over, that report seldom while catching up, and that report an offset past a segment's end. The record is also checked with live ones.
+- That ways don't change who skips or how far the others go, the stretches that a size gives, and all that `stretches` prints.
 - A telescope that writes in bursts or under a temporary name, disks that go away and come back, and that skipping stops when deleting keeps failing.
 - That a second site is kept off a folder, as links come and go, and that skips go past immutable segments and those that Linux can't tell about.
 - Open files, locks, immutable marks, signals, and closed or unread output pipes on the real system, a full disk on a simulated one, and 50,000 segments with 20 readers.
