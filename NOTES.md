@@ -1,10 +1,10 @@
 # Notes
 
 ## Open questions
-None.
+- Should `clear_after` delete an old `.part` file that the telescope may still be writing? The ticket goes by its age alone, but that file is a segment under its temporary name, so rule 1 is kept. It stays while it's open for writing, while Linux can't tell (unless `trust_settle` is set), and until it has settled.
 
 ## Rules that must always hold
-1. A segment that's still being written is never deleted. Unless `trust_settle` is set, a segment is deleted only after Linux has said that it has no writer.
+1. A segment that's still being written is never deleted, even under its `.part` name. Unless `trust_settle` is set, a segment or a leftover is deleted only after Linux has said that it has no writer.
 2. A segment that a required reader needs is never deleted, and a required reader is never told to skip.
 3. A missing or torn progress file never moves a reader forward. Within a run, a report that was refused releases nothing until it's written again.
 4. An optional reader never loses data without being told, and however far it's sent, the record has all that it missed, survives a crash, and is exact if it reports runs.
@@ -12,6 +12,7 @@ None.
 6. Segments that everyone has finished are deleted, and the allowance is kept whenever dropping optional readers can keep it, unless two skips in a row have freed nothing because segments that aren't immutable couldn't be deleted, or the watcher may not write to the folder. Immutable segments stay, but never cost the allowance when skipping past them would keep it.
 7. A reader's way changes only how far it skips: never whether it skips in that round, nor who else does, nor how far they go.
 8. No way sends a reader less far than `"least"` does, and going further never passes a segment that isn't finished.
+9. Without `clear_after`, nothing in `segments/` but a segment is ever deleted. With it, nothing else but a leftover is: no younger file, no other name, and no link or folder.
 
 ## Other rules
 - Importance decides who is spared: a reader is left alone if dropping the less important ones is predicted to be enough. If the most important optional reader is alone at the back, it's the one that skips, since moving the others would free nothing.
@@ -30,13 +31,16 @@ None.
 - A reader with no readable progress file stays at its last known position. After a restart that position is still shown, and begins its gap if it's skipped, but the reader holds every segment until it reports again. One that has never reported needs every segment.
 - Progress files of readers that aren't in the settings are ignored.
 - Settings with no readers, an unknown key or a reader that's listed twice are refused. A reader's name has up to 100 letters, digits, - or _. `lead` has to be more than three times `interval`.
-- Other regular files directly in `segments/` count toward the allowance, and are never deleted. Links and subfolders there are ignored. Sizes are apparent sizes.
-- The telescope's speed includes what's written to those other files, such as 7.seg.part. It leaves out old files that are moved in, and whatever turns up in a folder that had no segments.
+- Other regular files directly in `segments/` count toward the allowance. Links and subfolders there are ignored. Sizes are apparent sizes.
+- A leftover has to stay the same for `settle`, as a segment does, even if `clear_after` is shorter. It counts toward the allowance until then. One that's moved in during a run, and is older than the newest segment, needn't wait.
+- A leftover's age goes by this machine's clock. A file that's dated in the future stays.
+- A leftover that can't be checked or deleted is tried again in each round. Its error doesn't put off a skip, as other file errors do.
+- The telescope's speed includes what's written to those other files, such as 7.seg.part. It leaves out old files that are moved in, and whatever turns up in a folder that had no segments. Clearing a leftover doesn't change it.
 - Two segments with the same number, such as 7.seg and 007.seg, are both kept.
 - Segment numbers are expected only to rise. A position that's past the newest segment is forgotten, and such an order releases nothing. To start the numbering again, stop the watcher, move the old segments away, and clear `progress/` and `state/`.
 - A segment that was modified after the highest-numbered one with data is kept, with a warning, until the telescope writes there again. So a reset counter, or a stray file with a high number, stops new segments from being freed until that file is moved away.
 - The disk counts as full when it has no room for another segment as large as the largest one there. Space that a reader holds by keeping a deleted segment open counts as used on the disk, but not toward the allowance.
-- Nobody skips during the first `settle` seconds of a run, during the first three rounds in a row that have a file error, while the skip can't be recorded, or if the watcher may not write to `segments/`. A segment that still can't be deleted after that is worked around. But after two skips in a row that free nothing, nobody skips until a deletion works or the watcher is restarted. A skip that an immutable segment foils isn't one of the two.
+- Nobody skips during the first `settle` seconds of a run, during the first three rounds in a row that have a file error, while the skip can't be recorded, or if the watcher may not write to `segments/`. A segment that still can't be deleted after that is worked around. But after two skips in a row that free nothing, nobody skips until a segment is deleted or the watcher is restarted. A skip that an immutable segment foils isn't one of the two.
 - A segment's immutable mark is found when it's due to be deleted, or a skip is about to count on it. Until then the forecast and the status expect it to be freed. An append-only segment is just one that can't be deleted.
 - A reader's speed is measured between its reports, and a step back counts against it. It's unknown until the reader has advanced twice or a `window` has passed, counting from the start of the run and again from its first report. Until then, and for all of a run's first `window`, the planner takes it to keep pace with the telescope, so a slow or stalled reader may skip later than `lead`, though still before the space runs out. The status and the warnings use the speed measured so far.
 - The forecast leaves room for three rounds of writing, or for the most that was written in one round of the window, if that's more. If such a burst is more than `lead` seconds' worth, the planner uses it as its lead, up to about a `window`.
