@@ -66,9 +66,10 @@ pub data Config {
   window: time.Seconds = 60s,   // the time that speeds are averaged over
   lead: time.Seconds = 60s,     // readers skip if the space would last for less than this
   trust_settle: Bool = false,   // whether `settle` will do if Linux can't tell about writers
+  clear_after: F64? = none,     // the age in seconds at which a .part file is a leftover
 }
 
-pub Config is Json
+pub Config is Json { null_is_none = false }
 
 // The time to allow for noticing that a reader has moved or stalled, and acting on it.
 pub fn Config.delay(self) -> Duration { @interval * 3 }
@@ -91,6 +92,12 @@ fn Config.mistake(self) -> LogLine? {
   if @window <= 0s { return "window must be above 0" }
   if @lead <= @delay() { return "lead must be more than three times interval" }
   if @settle < 0s { return "settle can't be negative" }
+
+  // The strings "NaN" and "Infinity" are read as floats.
+  if @clear_after is some(seconds) and not (0.0 < seconds < F64.infinity()) {
+    return "clear_after must be a number above 0"
+  }
+
   none
 }
 

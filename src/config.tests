@@ -52,3 +52,14 @@ test "a way for anyone but an optional reader is refused, with a message that na
   way = each("least", "live", "8GB")
   expect mistake_in("{two_readers}, \"skip\": \{\"{name}\": \"{way}\"}").contains(name)
 }
+
+test "clear_after is any number of seconds above 0, and is off by default" {
+  (text, seconds) = each(("3600", 3600.0), ("0.5", 0.5), ("1e-9", 1e-9), ("1e300", 1e300))
+  expect parse("\{{two_readers}, \"clear_after\": {text}}").clear_after == seconds
+  expect parse("\{{two_readers}}").clear_after is none
+}
+
+test "any other clear_after is refused, with a message that names it" {
+  value = each("0", "-0.0", "-1", `"soon"`, `"3600"`, `"NaN"`, `"Infinity"`, "true", "null", "[1]")
+  expect mistake_in("{two_readers}, \"clear_after\": {value}").contains("clear_after")
+}

@@ -1829,3 +1829,27 @@ test "a size gives a reader at 0.6 of the telescope's speed long stretches" with
     expect counts.size >= 2 and counts.all(whole => 14 <= whole <= 17)
   })
 }
+
+const one_optional = `"allowance": "1MB", "required": ["imager"], "optional": ["quicklook"]`
+
+test "a bad clear_after stops it from starting" with scenarios {
+  at_site("{one_optional}, \"clear_after\": {each("0", `"soon"`)}", () => {
+    result = run_command("watch site")
+    expect result.exit_code == 2 and result.stdout == "" and result.stderr.contains("clear_after")
+  })
+}
+
+test "the other commands accept clear_after, and clear nothing" with scenarios {
+  at_site("{one_optional}, \"clear_after\": {each("3600", "0.5")}", () => {
+    lines = [skip_line("quicklook", "2:40", 4), skip_line("quicklook", "6:10", 7)]
+    write_file("site/state/missed.jsonl", lines.join("\n") + "\n")
+    write_file("site/segments/1.seg.part", "abc")
+    write_file("site/segments/7.seg", "abcdef")
+    wait(2h)
+    expect run_command("missed site")
+      == CommandResult { stdout: "quicklook 2:40 4:0\nquicklook 6:10 7:0\n" }
+    expect run_command("stretches site") == CommandResult { stdout: "quicklook 4:0 6:10 2\n" }
+    expect run_command("status site").exit_code == 1
+    expect read_file("site/segments/1.seg.part") == "abc"
+  })
+}
