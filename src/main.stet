@@ -13,14 +13,15 @@ import ./site { Site }
 import ./watcher { Watcher }
 
 // A segment only goes by `remove_segment`, whose callers have to prove the rule for deleting one.
-// `with_room` only removes the watcher's own reserve.
-claim never uses io.remove except [Site.remove_segment, Site.with_room]
+// `remove_leftover` is for .part files, and `with_room` only removes the watcher's own reserve.
+claim never uses io.remove except [Site.remove_segment, Site.remove_leftover, Site.with_room]
 
 // Nor can one be renamed or overwritten by new code. The others that are listed take a lock, or
 // write in state/.
 claim never uses files except [
   files.read,
   Site.remove_segment,
+  Site.remove_leftover,
   Site.lock,
   Site.lock_segments,
   Site.save_status,

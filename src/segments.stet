@@ -9,6 +9,11 @@ pub fn Naming.number_in(self, name: Str) -> Natural? {
   parse_natural(try (try name.strip_prefix(@prefix)).strip_suffix(@suffix))
 }
 
+// Whether it's the name that a segment has until it's complete.
+pub fn Naming.is_temporary(self, name: Str) -> Bool {
+  name.strip_suffix(".part") is some(stem) and @number_in(stem) is not none
+}
+
 pub data Segment {
   number: Natural,
   size: Natural,
@@ -336,6 +341,19 @@ pub fn Tracker.is_unchanged(self, name: Str, stat: io.Stat) -> Bool {
   claim result == (@sighting(name)?.stat == stat)
 
   @sightings.get(name)?.stat == stat
+}
+
+// Whether a file in a new listing has stayed the same for the settling time. An old one that has
+// just been moved in counts too, since the telescope isn't writing that.
+pub fn Tracker.has_settled(self, entry: io.Entry, now: MonotonicTime) -> Bool {
+  if @settle <= 0s { return true }
+  if @sightings.get(entry.name) is some(seen) {
+    return seen.stat == entry.stat and now - seen.since >= @settle
+  }
+
+  newest = @newest else return false
+  front = @sightings.get(newest.name) else panic("every segment was sighted")
+  entry.stat.modified < front.stat.modified
 }
 
 // Makes the next survey ask again whether the segment has a writer.

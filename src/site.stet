@@ -118,6 +118,13 @@ pub fn Site.remove_segment(self, segment: Segment, _readers: [Reader]) {
   io.remove(@segment_file(segment.name), durable: false)
 }
 
+// Nor is this, for the same reason.
+pub fn Site.remove_leftover(self, name: Str) {
+  claim before io.remove(path, _) { identical(path, @segment_file(name)) }
+
+  io.remove(@segment_file(name), durable: false)
+}
+
 // It doesn't hang if someone has put a named pipe there.
 pub fn Site.read_progress(self, reader: Str) -> (List<u8>, Versions) {
   file = file_details.open_regular_file("{@top}/progress/{reader}")

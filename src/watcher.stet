@@ -2,8 +2,9 @@
 //
 // It polls. Speeds need samples at a steady pace anyway, inotify would report each of the
 // telescope's writes, and it wouldn't see a reader on another machine.
-part orders
+part leftovers, orders
 
+import io
 import printf
 import tasks
 import ./config { Config, Way }
@@ -187,9 +188,11 @@ fn Watcher.observe(edit self) -> Survey {
 
   listing = @site.list_segments(edit @locks)
   now = Clock.monotonic()
-  survey =
+  leftovers = @find_leftovers(listing, now)
+  var survey =
     @tracker.survey(listing, now, name => may_have_writer(@site, name, @config, edit @warnings))
 
+  @clear(leftovers, edit survey)
   if survey.overtaken is some(name) {
     @warnings.add("lower-numbered segments were written after {name}, and are kept for now")
   }

@@ -1,0 +1,55 @@
+// Clears away the .part files that the telescope leaves behind when it crashes.
+part of watcher
+
+fn is_leftover(file: io.Entry, naming: Naming, clear_after: F64, now: Moment) -> Bool {
+  file.stat.kind is :file
+    and naming.is_temporary(file.name)
+    and (now - file.stat.modified.moment()).float_seconds() >= clear_after
+}
+
+// Call it before the tracker takes in this listing. A file that hasn't settled may be a segment
+// that's still being written, whatever its time says.
+fn Watcher.find_leftovers(self, listing: [io.Entry], now: MonotonicTime) -> List<io.Entry> {
+  clear_after = @config.clear_after else return []
+  time = Clock.now()
+  listing.filter(file => {
+    is_leftover(file, @tracker.naming, clear_after, time) and @tracker.has_settled(file, now)
+  })
+}
+
+// Deletes the leftovers, and takes them out of the survey.
+fn Watcher.clear(edit self, leftovers: [io.Entry], edit survey: Survey) {
+  for file in leftovers {
+    if tasks.is_canceled() { return }
+    if not @delete_leftover(file) { continue }
+    survey.used -= file.stat.size
+    @announce("cleared {file.name}, {printf.format_size(file.stat.size, :decimal)}")
+  }
+}
+
+// Returns whether it deleted the file. An error isn't counted as a fault, since that would put off
+// skips, and then hide the start of a fault that should.
+fn Watcher.delete_leftover(edit self, file: io.Entry) -> Bool {
+  {
+    answer = @site.has_writer(file.name)
+    if @site.stat_segment(file.name) != file.stat { return false }
+    if answer == true {
+      @warnings.add("{file.name} is kept, since it's still open for writing")
+      return false
+    }
+
+    if answer is none and not @config.trust_settle {
+      @warnings.add(
+        "some .part files are kept, since Linux can't say whether they're still being written. "
+          + "To go by settle alone, set trust_settle"
+      )
+      return false
+    }
+
+    @site.remove_leftover(file.name)
+    true
+  } catch e {
+    @warnings.add("can't clear {e}")
+    false
+  }
+}
