@@ -23,6 +23,7 @@ fn Watcher.clear(edit self, leftovers: [io.Entry], edit survey: Survey) {
     if tasks.is_canceled() { return }
     if not @delete_leftover(file) { continue }
     survey.used -= file.stat.size
+    @tracker.forget_other(file)
     @announce("cleared {file.name}, {printf.format_size(file.stat.size, :decimal)}")
   }
 }

@@ -2033,3 +2033,21 @@ test "a leftover that Linux can't tell about only goes with trust_settle" with s
     expect process.stderr().count("trust_settle") == if is_trusted { 0 } else { 1 }
   })
 }
+
+test "clearing a leftover doesn't hide what the telescope writes" with scenarios {
+  sim.set_max_delay(0ms)  // so that the window is exactly 30 rounds
+  at_crashed_site("{clearing}, \"window\": 30", () => {
+    leave("3.seg.part", 1h - 10s)
+    process = start_watcher()
+    for second in 1..=25 {
+      if second == 15 { leave("2.seg.part") }
+      write_file("site/segments/7.seg.part", List.filled(10 * second, u8('x')))
+      wait(1s)
+    }
+
+    wait(1s)
+    stop(process)
+    expect process.stdout().count("cleared") == 2
+    expect (latest_status().bytes_per_second * 30.0).round() == 250.0
+  })
+}

@@ -356,6 +356,10 @@ pub fn Tracker.has_settled(self, entry: io.Entry, now: MonotonicTime) -> Bool {
   entry.stat.modified < front.stat.modified
 }
 
+// Takes a deleted file that wasn't a segment out of the last survey. Otherwise its loss would be
+// set against what the telescope writes next.
+pub fn Tracker.forget_other(edit self, file: io.Entry) { @other_bytes -= file.stat.size }
+
 // Makes the next survey ask again whether the segment has a writer.
 pub fn Tracker.mark_reopened(edit self, name: Str) {
   if edit @sightings.get(name) is some(sighting) { sighting.is_closed = false }
