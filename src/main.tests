@@ -2051,3 +2051,63 @@ test "clearing a leftover doesn't hide what the telescope writes" with scenarios
     expect (latest_status().bytes_per_second * 30.0).round() == 250.0
   })
 }
+
+test "a .part file that's taken up again in the middle of a round isn't cleared" with scenarios {
+  at_crashed_site("{clearing}, \"settle\": 0", () => {
+    for name in ["2.seg.part", "3.seg.part"] { leave(name) }
+    process = start_command("watch site")
+
+    // The watcher has listed both files by the time that it deletes the first.
+    var was_caught = false
+    for _ in 0..1000 {
+      wait(1ms)
+      if read_file("site/segments/2.seg.part") is none {
+        was_caught = read_file("site/segments/3.seg.part") is not none
+        break
+      }
+    }
+
+    expect was_caught
+    write_file("site/segments/3.seg.part", "new data")
+    wait(10s)
+    stop(process)
+    expect read_file("site/segments/3.seg.part") == "new data"
+    expect process.stdout() == "cleared 2.seg.part, 100 B\n"
+  })
+}
+
+test "wherever a signal stops it, nobody skips for a leftover that it didn't get to"
+    with scenarios {
+  at_crashed_site("{clearing_when_full}, \"settle\": 0", () => {
+    names = ["1.seg.part", "2.seg.part", "3.seg.part"]
+    for name in names { leave(name) }
+    process = start_command("watch site")
+    wait(4ms * each(0..40))
+    process.signal(:term)
+    _ = process.wait_for_exit(5s)
+    expect process.stdout()
+      == names.filter(name => not is_there(name)).map(name => "cleared {name}, 100 B\n").join("")
+    expect order_for("q") is none and missed_data() == ""
+  })
+}
+
+test "whatever fails, only leftovers are cleared, and the next run clears the rest" with scenarios {
+  set_time_limit(120s)
+  at_crashed_site("{clearing}, \"settle\": 0", () => {
+    for name in ["1.seg.part", "3.seg.part", "notes.part"] { leave(name) }
+    leave("2.seg.part", 10m)
+
+    // Otherwise a power cut would undo their ages.
+    main_host().run_function(() => io.sync_tree("site/segments") catch e { panic("{e}") })
+    simulate(() => {
+      process = start_command("watch site")
+      wait(1500ms)
+      process.signal(:kill)
+    })
+
+    stop(start_watcher())
+    expect not is_there("1.seg.part") and not is_there("3.seg.part")
+    expect is_there("2.seg.part") and is_there("notes.part") and on_disk() == [4, 5, 6]
+    expect missed_data() == ""
+  })
+}
