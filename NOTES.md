@@ -48,6 +48,6 @@
 - `state/reserve` holds 256 KiB, which is given up so that a skip can be recorded on a full disk.
 - A damaged line in `state/missed.jsonl` is ignored with a warning. The file is never trimmed. If `state` is a link to a folder that's missing, `missed` and `stretches` fail.
 - A failed round is logged and tried again. A warning is logged when it begins, and not while it lasts. Deletions and orders go to standard output.
-- The watcher goes on if its standard output or error is closed or isn't being read. A line that isn't taken within 50 ms is dropped, and the journal is unaffected.
+- The watcher goes on if its standard output or error is closed or isn't being read. A line that isn't taken within 50 ms is dropped, and the journal is unaffected. Once 20 `cleared` lines have been dropped in a round, so are the rest of that round's.
 - Only one watcher runs on a site at a time. Stopping it by a signal exits with 0.
 - A watcher keeps its segment folder while `segments` leads nowhere, and gives it up once that leads to another. A round in which the folder can't be locked, for any other reason than a rival, fails before it deletes or orders anything.

@@ -1,6 +1,9 @@
 // Clears away the .part files that the telescope leaves behind when it crashes.
 part of watcher
 
+// A line is only dropped after a wait, so thousands of them would hold up the round for minutes.
+const max_dropped_lines = 20
+
 fn is_leftover(file: io.Entry, naming: Naming, clear_after: F64, now: Moment) -> Bool {
   file.stat.kind is :file
     and naming.is_temporary(file.name)
@@ -19,12 +22,14 @@ fn Watcher.find_leftovers(self, listing: [io.Entry], now: MonotonicTime) -> List
 
 // Deletes the leftovers, and takes them out of the survey.
 fn Watcher.clear(edit self, leftovers: [io.Entry], edit survey: Survey) {
+  var dropped_lines = 0
   for file in leftovers {
     if tasks.is_canceled() { return }
     if not @delete_leftover(file) { continue }
     survey.used -= file.stat.size
     @tracker.forget_other(file)
-    @announce("cleared {file.name}, {printf.format_size(file.stat.size, :decimal)}")
+    line = "cleared {file.name}, {printf.format_size(file.stat.size, :decimal)}"
+    if dropped_lines < max_dropped_lines and not @announce(line) { dropped_lines += 1 }
   }
 }
 

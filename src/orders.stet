@@ -218,7 +218,7 @@ fn Watcher.send_orders(edit self, survey: Survey) {
       continue
     }
 
-    @announce("told {reader.name} to skip to segment {to}")
+    _ = @announce("told {reader.name} to skip to segment {to}")
   }
 }
 

@@ -376,7 +376,7 @@ fn Watcher.sweep(edit self, edit survey: Survey) {
   if count > 0 {
     @fruitless_skips.clear()
     size = printf.format_size(freed, :decimal)
-    @announce("deleted {count.with_noun("segment", "segments")}, {size}")
+    _ = @announce("deleted {count.with_noun("segment", "segments")}, {size}")
   }
 }
 
@@ -397,10 +397,14 @@ fn Watcher.delete(edit self, segment: Segment) -> Bool {
   }
 }
 
-fn Watcher.announce(edit self, line: Str) {
+// Returns whether the line was taken.
+fn Watcher.announce(edit self, line: Str) -> Bool {
   output.print(line) catch _ {
     @warnings.add("standard output isn't taking lines, so some are lost")
+    return false
   }
+
+  true
 }
 
 fn Watcher.conditions(self, survey: Survey) -> Conditions {
