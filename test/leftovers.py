@@ -11,7 +11,7 @@ def make_site(site, old_files):
     os.makedirs(f"{site}/progress")
     with open(f"{site}/ahead.json", "w") as config:
         json.dump({"allowance": "300B", "required": ["vital"], "optional": ["q"],
-                   "interval": 0.05, "settle": 0.1, "clear_after": 3600}, config)
+                   "interval": 0.05, "settle": 0, "clear_after": 3600}, config)
     for name, position in [("vital", "6:0"), ("q", "4:40")]:
         with open(f"{site}/progress/{name}", "w") as progress:
             progress.write(2 * f"{position}\n")
@@ -67,7 +67,7 @@ make_site("many", many)
 with watching("many"):
     wait_for_files("many", ["4.seg", "5.seg", "6.seg"])
 assert open("many/out").read().splitlines() == [f"cleared {name}, 100 B" for name in sorted(many)]
-assert missed("many") == ""
+assert missed("many") == "" and open("many/err").read() == ""
 
 # Waiting for each line to be taken would hold up the round for minutes.
 make_site("unread", many[:10_000])
