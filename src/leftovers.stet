@@ -10,9 +10,17 @@ fn is_leftover(file: io.Entry, naming: Naming, clear_after: F64, now: Moment) ->
     and (now - file.stat.modified.moment()).float_seconds() >= clear_after
 }
 
+spec fn was_leftover(file: io.Entry, settings: Config) -> Bool {
+  naming = Naming { prefix: settings.prefix, suffix: settings.suffix }
+  settings.clear_after is some(seconds)
+    and any Clock.now returned now { is_leftover(file, naming, seconds, now) }
+}
+
 // Call it before the tracker takes in this listing. A file that hasn't settled may be a segment
 // that's still being written, whatever its time says.
 fn Watcher.find_leftovers(self, listing: [io.Entry], now: MonotonicTime) -> List<io.Entry> {
+  claim every file in result { was_leftover(file, @config) }
+
   clear_after = @config.clear_after else return []
   time = Clock.now()
   listing.filter(file => {

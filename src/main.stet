@@ -8,7 +8,7 @@ import cli
 import io
 import sockets
 import ./journal { Journal }
-import ./segments { Tracker }
+import ./segments { Naming, Tracker }
 import ./site { Site }
 import ./watcher { Watcher }
 
@@ -71,6 +71,29 @@ claim before Site.remove_segment(_, _, all) {
   every reader in all {
     watcher.is_report_of(reader.name, reader.position) and watcher.is_told(reader)
   }
+}
+
+// Clearing never takes a segment from under the telescope.
+claim before Site.remove_leftover(_, name) {
+  last Site.has_writer(_, name) returned answer
+    and last Site.read_config returned settings
+    and (answer == false or (answer is none and settings.trust_settle))
+}
+
+// A file that's cleared has a segment's name, and then ".part".
+claim before Site.remove_leftover(_, name) {
+  last Site.read_config returned settings
+    and name.strip_suffix(".part") is some(stem)
+    and Naming { prefix: settings.prefix, suffix: settings.suffix }.number_in(stem) is not none
+}
+
+// Nothing is cleared without `clear_after`. With it, a last look found a regular file of that age.
+claim before Site.remove_leftover(_, name) {
+  last Site.read_config returned settings
+    and settings.clear_after is some(seconds)
+    and last Site.stat_segment(_, name) returned some(stat)
+    and stat.kind is :file
+    and any Clock.now returned now { (now - stat.modified.moment()).float_seconds() >= seconds }
 }
 
 // No order is ever written for a reader that the settings require.

@@ -192,6 +192,7 @@ fn Watcher.observe(edit self) -> Survey {
   var survey =
     @tracker.survey(listing, now, name => may_have_writer(@site, name, @config, edit @warnings))
 
+  prove every file in leftovers { was_leftover(file, @config) }
   @clear(leftovers, edit survey)
   if survey.overtaken is some(name) {
     @warnings.add("lower-numbered segments were written after {name}, and are kept for now")
