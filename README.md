@@ -52,10 +52,15 @@ Each of the three folders may be a link. It's best to have `state` on another di
 | `window` | 60 | Seconds that speeds are averaged over. It should cover several of a reader's reports, and of the telescope's bursts. A new run takes up to this long to notice a slow or stalled reader |
 | `settle` | 5 | Seconds that a segment has to stay the same to be finished |
 | `trust_settle` | `false` | Whether a segment can be finished when Linux can't say if it has a writer |
+| `clear_after` | | Seconds after which a `.part` file is a leftover, and is deleted. Any number above 0. Without it, they all stay |
 
 A segment is finished when a later one has data, it wasn't modified after the newest of those, it has settled, and no process has it open for writing. Linux only tells that last part on a local disk, to the file's owner or root. Where it can't tell, the segment is kept, nobody skips to free it, and one warning says so. To have such segments freed, set `trust_settle`, with `settle` above the longest time that the telescope might keep an old segment open. A segment that's known to have a writer is kept either way.
 
 **To keep a segment,** mark it with `chattr +i`. It still counts toward the allowance, and the watcher works around it, with a warning, however many there are: optional readers skip further, to free others. It goes as usual once the mark is taken off. A segment that's merely read-only is still deleted.
+
+**To clear away what crashes leave behind,** set `clear_after`, as in `"clear_after": 3600`. A leftover is a regular file directly in `segments/` that has a segment's name followed by `.part`, and was last modified at least that many seconds ago. `watch` deletes each one, whether or not space is short and before it tells anyone to skip, and prints a line such as `cleared 3.seg.part, 100 B`. Nothing is added to the record. One that can't be deleted stays, with a warning.
+
+A `.part` file may be a segment that's still being written. So however old it is, it has to settle first, and it stays, with a warning, while it's open for writing, or while Linux can't tell and `trust_settle` isn't set. If the telescope closes the file between writes, or you trust `settle`, set `clear_after` above its longest pause.
 
 ## Choosing how far a reader skips
 
@@ -94,11 +99,13 @@ test/live.py has a reader that does all three.
 
 ## What's proved
 
-**Deleting.** These hold for every deletion that the program makes.
+**Deleting.** These hold for every deletion of a segment.
 
 - The segment was finished in the latest listing: a segment with a higher number had data, the highest of those wasn't modified before it, no other file had its number, and its size, time and identity had been the same in every listing for `settle`. Just before it goes, it's still unchanged, and Linux says that it has no writer, or else can't tell and `trust_settle` is set. Every listed segment that meets those conditions counts as finished. Reading a number from a file's name is only tested.
 - Every reader in the settings was checked, there's at least one, and just those listed as `required` count as required. Each is past all of the segment, by a position that was read from its own progress file in this run, or is optional and has had an order to skip it saved. That the position is the reader's latest is only tested.
 - The rule allows every such segment that has data to go, unless it has been found to be immutable. That each one does go is only tested.
+
+**Clearing.** The only other files that the program deletes are its own reserve and, if `clear_after` is set, leftovers. At a last look, each of those leftovers was a regular file whose name is a segment's followed by `.part`. It was at least `clear_after` seconds old by a reading of the clock in this run. Linux said that it had no writer, or else couldn't tell and `trust_settle` is set. Reading a number from the name, that the file had settled, and that each leftover does go are only tested.
 
 **Progress files.**
 
@@ -130,7 +137,8 @@ The proofs take the system's answers as true, and can't stop a writer from openi
 - That the allowance is kept and the record matches what readers really missed, with simulated readers. They include ones that stall, that keep starting over, that report seldom while catching up, and that report an offset past a segment's end. The record is also checked with live ones.
 - That ways don't change who skips or how far the others go, the stretches that a size gives, and all that `stretches` prints.
 - A telescope that writes in bursts or under a temporary name, disks that go away and come back, and that skipping stops when deleting keeps failing.
+- That a leftover's space is freed before anyone skips, that one which can't be deleted holds nothing up, and that clearing leaves the telescope's speed and the record alone.
 - That a second site is kept off a folder, as links come and go, and that skips go past immutable segments and those that Linux can't tell about.
-- Open files, locks, immutable marks, signals, and closed or unread output pipes on the real system, a full disk on a simulated one, and 50,000 segments with 20 readers.
+- Open files, locks, immutable marks, signals, and closed or unread output pipes on the real system, a full disk on a simulated one, 50,000 segments with 20 readers, and 50,000 leftovers.
 
 Arithmetic and indexes that the compiler couldn't prove safe are checked at run time, and so is that the planner's `lead` is above 0.
