@@ -99,36 +99,48 @@ test/live.py has a reader that does all three.
 
 ## What's proved
 
-**Deleting.** These hold for every deletion of a segment.
+**Deleting.** A segment is only deleted if all of this holds.
 
-- The segment was finished in the latest listing: a segment with a higher number had data, the highest of those wasn't modified before it, no other file had its number, and its size, time and identity had been the same in every listing for `settle`. Just before it goes, it's still unchanged, and Linux says that it has no writer, or else can't tell and `trust_settle` is set. Every listed segment that meets those conditions counts as finished. Reading a number from a file's name is only tested.
-- Every reader in the settings was checked, there's at least one, and just those listed as `required` count as required. Each is past all of the segment, by a position that was read from its own progress file in this run, or is optional and has had an order to skip it saved. That the position is the reader's latest is only tested.
-- The rule allows every such segment that has data to go, unless it has been found to be immutable. That each one does go is only tested.
+- It was finished in the latest listing. A segment with a higher number had data, and it wasn't modified after the highest of those. No other file had its number. Its size, time and identity had stayed the same for `settle`.
+- At the last look, it was still unchanged, and Linux said that it had no writer, or else couldn't tell and `trust_settle` is set.
+- Every reader in the settings is done with it, and there's at least one. A reader is done if a position that was read from its own progress file in this run is past the whole segment, or if it's optional and an order to skip the segment has been saved. That the position is the reader's latest is only tested.
 
-**Clearing.** The only other files that the program deletes are its own reserve and, if `clear_after` is set, leftovers. At a last look, each of those leftovers was a regular file whose name is a segment's followed by `.part`. It was at least `clear_after` seconds old by a reading of the clock in this run. Linux said that it had no writer, or else couldn't tell and `trust_settle` is set. Reading a number from the name, that the file had settled, and that each leftover does go are only tested.
+Any segment with data that meets these conditions is allowed to go, unless it has been found to be immutable.
+
+**Clearing.** The only other files that the program deletes are its own reserve and, if `clear_after` is set, leftovers. At the last look, each leftover was a regular file with a segment's name followed by `.part`, was at least `clear_after` seconds old, and passed the same check for a writer. Waiting for it to settle is only tested, and an old file that's moved in during a run may not wait at all.
+
+For both segments and leftovers, three things are only tested: reading the number in a name, that the last look comes just before the deletion, and that each file that may go does go.
 
 **Progress files.**
 
-- A file is only accepted if it's one line twice, and the position and runs are then the ones written in that line. A whole file with a single position is always accepted by the parser.
-- A write over such a file, or an empty one, that stops at any byte leaves the old contents, the new, or something that isn't accepted. Without an accepted report, a reader's position never moves forward.
-- When a report is judged afresh, the check against the folder never refuses a position inside a segment that's there, or at the start of the one after it.
-- A whole report that isn't believed is remembered as refused. Reading that report again leaves it refused, and doesn't leave the reader at its position. Telling that the file has been written again, and that the refusal is kept from round to round, is only tested.
+- A file is only accepted if it's one line twice. The position and the runs are then the ones in that line.
+- A whole file with a single position is always accepted. That isn't so with several runs: if an earlier one ends past the last, as after a step back, the file is taken to be torn.
+- If a write over a whole or empty file stops at any byte, it leaves the old report, the new one, or a file that isn't accepted. Without an accepted report, a reader's position never moves forward.
+- A new report is never taken to be past the data in the folder if it's inside a segment that's there, or at the start of the next.
+- A report that's refused as past the data is remembered. Reading it again leaves it refused, and the reader isn't put at its position. Noticing that the file has been written again, and keeping the refusal from round to round, are only tested.
 
-**Skips.** No order is ever written for a reader that the settings require. The rest is about the planner, which finds the least skip, for whatever segments, speeds, limit and `lead` it's given. How the watcher gathers those and carries out the plan is only tested, and so is the time that the forecast gives. The planner takes it that a finished segment can be deleted unless it's known to be immutable, and that this frees its size. Finding the immutable ones is only tested.
+**Skips.** No order is ever written for a required reader.
 
-- A skip is only planned if the forecast is shorter than `lead`. It moves only optional readers, each of which was holding a finished segment with data in it that isn't immutable, and that nobody else needs. It moves no reader if, by the forecast, dropping less important ones would do as well as dropping them all.
-- If what can't be deleted is over the limit, and only optional readers hold some finished segment with data that isn't immutable, a skip is planned, however many others are. This is proved for folders of up to 9 PB.
-- If the forecast is shorter than `lead`, a skip is planned whenever dropping all the optional readers and the furthest skip open to the chosen ones would each lengthen it. The skip does as well as one of those two. Stopping at the previous segment that could be freed would leave a forecast that's worse, and shorter than `lead`.
+The rest is about the planner, which chooses the least skip from the segments, speeds, limit and lead that it's given. Measuring those, the time that the forecast gives, and carrying out the plan are only tested. So a wrong speed can cause a needless skip, and the watcher can hold back a planned one, as after a file error. Here a segment *can be freed* if it's finished, has data and isn't known to be immutable. The planner takes it that deleting one frees its size.
 
-**Ways.** These are about working out one reader's order from the least skip, for segments that are in order, where no finished one shares its number. Reading the setting, finding that a further segment is immutable or has been opened again, and giving each reader its own order are only tested.
+- A skip is only planned if the space is forecast to last for less than the lead.
+- It moves only optional readers. They were all holding a segment that can be freed, and that nobody else needs.
+- A reader is spared if, by the forecast, dropping the less important ones would do as well as dropping them all.
+- A skip is always planned if what has to be kept is over the limit, and only optional readers hold some segment that can be freed. This is proved for folders of up to 9 PB.
+- A skip is also planned if the forecast is shorter than the lead, provided that two things would each lengthen it: dropping all the optional readers, and sending the chosen ones as far as frees space. The skip does as well as one of those two.
+- Stopping one such segment sooner would leave a forecast that's worse, and shorter than the lead.
+
+**Ways.** These are about working out one reader's order from the least skip. Reading the setting, finding that a further segment is immutable or has been opened again, and giving each reader its own order are only tested.
 
 - No way sends a reader less far than the least skip, and going further passes only finished segments.
-- `"least"` goes no further. A size stops after the first segment that brings the further ones up to it, leaving out those known to be immutable. Otherwise a size or `"live"` is only stopped by an unfinished segment, or by having passed them all. The order is one more than the last segment passed.
-- A reader that isn't named, or has no believed position, has `"least"`. Any other has the way that it's given.
+- `"least"` goes no further. `"live"` goes on until a segment isn't finished. So does a size, but it stops once the further segments hold that much, not counting those known to be immutable. The order is one more than the last segment passed.
+- A reader that isn't named in `skip`, or has no believed position, has `"least"`. Any other has the way that it's given.
 
-**The record.** A reader's gaps are in order and never overlap. A skip adds just the bytes that it passes over and no earlier skip did, and a reported run takes out just the bytes in it. Where a skip begins, which runs are believed, and that `missed` leaves out only the empty gaps, is only tested.
+**The record.** A reader's gaps are in order and never overlap. A skip adds just the bytes from where it begins up to its order, leaving out any that are before the reader's previous order. A reported run takes out just the bytes in it.
 
-The proofs take the system's answers as true, and can't stop a writer from opening a segment, or the folder from being swapped, in the instant between the last look and the deletion.
+That doesn't prove that the record has all that a reader missed. These are only tested: where a skip begins, which runs are believed, saving the record and reading it back, and that `missed` leaves out only empty gaps.
+
+The proofs take the system's answers as true. They can't stop a writer from opening a file, or the folder from being swapped, between the last look and the deletion. REVIEWS.md lists bugs that were found in the parts that aren't proved.
 
 ## What's only tested
 
