@@ -18,7 +18,7 @@ I ran the built program on real files, as root. Below, segments have 100 bytes, 
 **2. A rename during a listing inflates the telescope's speed, and a reader that's keeping up is made to skip.**
 - Input: default timing, 20,000 segments of 2 MB, and an allowance of 20,002. The telescope writes 100 kB/s to `N.seg.part`, and renames each at 2 MB. `r` is at the head. `q` starts at `1:0` and reads 105 kB/s. From 80 s on, each rename comes 3, 8 or 16 ms after the watcher begins to read the folder (by inotify's `IN_ACCESS`).
 - Right: about 100 kB/s, and no skip, since the space lasts (NOTES.md, rule 5). That's what happens if the renames come between rounds.
-- Seen: in each of the three runs, some renames added 33 kB/s to the speed, which reached 194 kB/s in one. `q` got 1, 5 and 6 orders in 190 s, and `missed` printed gaps such as `q 10:1922689 15:0`. It needs no timing: in a folder of 20,000 files, 2 of 38 untimed renames raised the speed. For the round before, `used_bytes` leaves that segment out.
+- Seen: in each of the three runs, some renames added 33 kB/s to the speed, which reached 194 kB/s in one. `q` got 1, 5 and 6 orders in 190 s, and `missed` printed gaps such as `q 10:1922689 15:0`. It needs no timing: in a folder of 20,000 files, one of 38 untimed renames raised the speed for a whole `window`. For the round before, `used_bytes` leaves that segment out.
 
 **3. The record leaves out a skipped segment that was still under its `.part` name.**
 - Input: segments 3, 4, 6 and 7, with `5.seg.part` still open. The allowance is 250B, `r` is at `7:0` and `q` at `1-4:100`. `q` is told to skip to 7. Then `5.seg.part` is closed and renamed to `5.seg`, and `q` reports `1-4:100 7-7:10`.
