@@ -45,3 +45,50 @@ README.md or NOTES.md names each of these, and I saw each happen.
 - **Two append-only segments in a row switch skipping off,** though others could be freed. The folder stayed over its allowance, with a warning.
 - **With holes in the numbering, `stretches` reports data that was never read.** A stalled reader among segments 1000, 2000 and so on got `q 1001:0 2000:0 999`.
 - Already accepted by the owner: a restart believes a report that was refused (8 segments were deleted unread), and an order from an earlier numbering comes back.
+
+## 2027-01-08, second review, of commit ad5fae2
+
+The code is the same as above, so those bugs stand and aren't repeated. I ran the built program on real files, as root, with the same names, sizes and short timings.
+
+**Tried, with nothing wrong:** a file name that isn't UTF-8. `segments` relinked during a run, and `progress` made during one. Spellings of sizes, such as `1,5TB` and `500m`. Huge times in `status`. Both outputs in one file, or on a full pipe, socket or terminal, apart from bug 4. 21,000 segments and as many leftovers in 90 s of quick rounds, with no leak of open files, under 4 MB of memory and one exact gap. Live readers at 0.6 to 1.1 times the telescope's speed, which report every 1 to 15 s, in 22 runs of five minutes. Their speeds were about right until they got an order.
+
+**Not tried:** a real mount, and all that the first review didn't try.
+
+### Bugs, worst first
+
+**1. A reader that's been told to skip is measured as far slower than it is, and then loses more data.**
+- Input: default timing, and an allowance of 15MB. The telescope writes 100 kB/s in segments of 500 kB, and `r` is at the head. `q` starts at `1:0`, reads steadily, checks its order as it goes, and reports runs every 10 s. (a) It reads 110 kB/s, and the folder starts with 14.5 MB. (b) It reads 60 kB/s, and the folder starts with 12 MB.
+- Right: `status` shows 110 or 60 kB/s, since the runs say just what was read between the reports. In (a), the skips of the first seconds may be needed, but no later one is. `q` is faster than the telescope, so the space lasts (NOTES.md, rule 5).
+- Seen in (a): `status` showed 24, 33 and 43 kB/s in the first minute. At 60 s, `q` was sent past another 2.3 MB, and `missed` printed `q 15:227958 20:0`. If it reports every second, it's shown at 110 kB/s and gets no such order.
+- Seen in (b): once the skips began, `status` showed 18 to 28 kB/s from 100 s to the end. README.md says to choose a size from that speed, which gives one that's 4 to 7 times too large. Reporting every second isn't always enough: with segments of 100 kB, the speed sank to 30 kB/s in one run and 7 in another.
+
+**2. A skip that's made while the `state` disk is away is carried out, and isn't in the record.**
+- Input: segments 1 to 6, an allowance of 600B, `r` at `6:0` and `q` at `1:40`. While the watcher runs, `state` turns into an empty folder, as a mount point does when its disk is detached (I renamed the folders). Segments 7 and 8 are written, and a second later the real `state` comes back.
+- Right: `q 1:40 6:0`, or no skip until it can be recorded. The record has to have all that a reader missed (rule 4), and README.md advises a separate disk for `state`.
+- Seen: "can't tell q to skip" while it's away. Once it's back, `q` is told to skip to 6, and 1 to 5 are deleted. `missed` prints nothing, and gives no warning. The skip's line is in a new `missed.jsonl` in the empty folder, which the disk would hide.
+
+**3. A reader that's made required is still told to skip, by its old order.**
+- Input: segments 1 to 8, an allowance of 700B, `"skip": {"q": "live"}`, `r` at `3:0` and `q` stopped at `1:40`. `q`'s order is 8, and 3 to 7 stay for `r`. The operator makes `q` required, raises the allowance and restarts the watcher. `r` reaches `8:0`. Then `q` starts, and checks its order as README.md says.
+- Right: `q` gets 3 to 7. NOTES.md says that a required reader is never told to skip (rule 2), and is "no longer held to its old orders".
+- Seen: the watcher keeps 3 to 7 for `q`, but `state/orders/q` still says 8. So `q` goes there, and they're deleted unread. The record does have the gap.
+
+**4. With a damaged line in the record, the watcher never begins if standard error isn't being read.**
+- Input: segments 1 to 6, an allowance of 300B, `r` at `6:0` and `q` at `2:40`. `state/missed.jsonl` has a line that's cut short, as after a crash. Standard error is a full pipe, socket or terminal.
+- Right: `q`'s order is 4, and 1 to 3 are deleted, as happens without that line. NOTES.md says that the watcher goes on if its error isn't being read. The line is never trimmed, so every later start meets it.
+- Seen: no order and no deletion in two minutes, until I read the pipe.
+
+**5. Skipping stays off after the operator deletes the stuck segments.**
+- Input: segments 1 to 6, an allowance of 550B, `r` at the head and `q` stalled at `1:40`. 1 and 2 are append-only, so two skips free nothing. The operator answers the warnings with `chattr -a 1.seg 2.seg; rm 1.seg 2.seg`, and the telescope writes 7 to 14.
+- Right: skipping begins again. NOTES.md stops it only "until a segment is deleted", and nothing stuck is left.
+- Seen: no more orders and no new warning, with 1,200 B in the folder.
+
+### Gaps for the owner to decide
+
+README.md or NOTES.md names the first three. I saw each happen.
+
+- **Segments that are moved to another disk to make room drop out of the record.** With `q` at `1:40`, and 1 to 3 replaced by links that it could still read, `q` was sent to 6 and `missed` printed only `q 4:0 6:0`. If they're moved away and then back after the skip, they're deleted unread, and aren't listed either.
+- **One outsize segment can make optional readers lose all that they hold.** With a (sparse) segment of 100 GB, 85 GB free and an allowance of 1TB, `status` said "The space has run out", and `q` was skipped to free 400 B.
+- **Segments that are filled ahead of time are skipped and deleted,** with no warning, if there's no required reader. Three of six went.
+- **A progress file that's a link out of `progress/` isn't read.** The warning is "access is denied", with advice about package.stet. A `q` that had read everything was told to skip, and went on record as `q 1:0 4:0`. An order file can't be such a link either, nor can `missed.jsonl`. README.md says only that the three folders may be links.
+- **If `state/orders` is removed during a run, it isn't made again.** Nobody can be told to skip, and the folder stays over its allowance, with a warning.
+- **The watcher won't start if `missed.jsonl` is append-only.** It exits with 1 and "access is denied".
