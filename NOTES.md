@@ -1,10 +1,10 @@
 # Notes
 
 ## Open questions
-- Should `clear_after` delete an old `.part` file that the telescope may still be writing? The ticket goes by its age alone, but that file is a segment under its temporary name, so rule 1 is kept. It stays while it's open for writing, while Linux can't tell (unless `trust_settle` is set), and until it has settled.
+None.
 
 ## Rules that must always hold
-1. A segment that's still being written is never deleted, even under its `.part` name. Unless `trust_settle` is set, a segment or a leftover is deleted only after Linux has said that it has no writer.
+1. A segment that's still being written is never deleted, even under its `.part` name, however old that is. Unless `trust_settle` is set, a segment or a leftover is deleted only after Linux has said that it has no writer.
 2. A segment that a required reader needs is never deleted, and a required reader is never told to skip.
 3. A missing or torn progress file never moves a reader forward. Within a run, a report that was refused releases nothing until it's written again.
 4. An optional reader never loses data without being told, and however far it's sent, the record has all that it missed, survives a crash, and is exact if it reports runs.
