@@ -2111,3 +2111,32 @@ test "whatever fails, only leftovers are cleared, and the next run clears the re
     expect missed_data() == ""
   })
 }
+
+test "a required reader that steps back in its runs keeps what it needs again" with scenarios {
+  at_site(`"allowance": "1MB", "required": ["vital", "other"]`, () => {
+    for number in 6..=7 { write_segment(number) }
+    report("vital", "1-6:50")
+    report("other", "2:0")
+    process = start_watcher()
+    report("vital", "1-6:50 3-3:0")
+    report("other", "7:0")
+    wait(2s)
+    stop(process)
+    expect on_disk() == numbers(3, 7) and process.stderr() == ""
+  })
+}
+
+test "the last run says where a reader is, if the line is written twice" with scenarios {
+  at_site(one_reader, () => {
+    for number in 6..=7 { write_segment(number) }
+    (line, copies) = (each("1-6:50 3-3:0", "9-9:0 3-3:0"), each(2, 1))
+    write_file("site/progress/vital", "{line}\n".repeat(copies))
+    process = start_watcher()
+    stop(process)
+    if copies == 2 {
+      expect latest_status().readers[0].position == start_of(3) and on_disk() == numbers(3, 7)
+    } else {
+      expect process.stderr().contains("torn") and on_disk() == numbers(1, 7)
+    }
+  })
+}
