@@ -2140,3 +2140,44 @@ test "the last run says where a reader is, if the line is written twice" with sc
     }
   })
 }
+
+type DrawnRuns = List<(Place, Few)> where it.size <= 4
+
+test "earlier runs in any order count as read, unless they were past the data when written" (
+  drawn: DrawnRuns,
+  place: Few,
+) with scenarios {
+  set_time_limit(120s)
+  at_site("{roomy}, \"settle\": 0", () => {
+    // The last of these is past the data, as any that ends in 6 or later is.
+    runs = drawn.map(((first, count)) => (Int(first), first + count - 1)) + [(2, 6)]
+    line = runs.map(((first, last)) => "{first}-{last}:100 ").join("") + "{place}:0"
+    write_file("site/state/missed.jsonl", skip_line("extra", "1:0", 5) + "\n")
+    for reader in ["vital", "extra"] { report(reader, line) }
+    process = start_watcher()
+    for number in 6..=12 { write_segment(number) }
+    wait(2s)
+    expect on_disk() == numbers(place, 12)
+    expect latest_status().readers.all(reader => reader.position == start_of(place))
+    expect missed_segments("extra") == numbers(1, 4).filter(number => {
+      not runs.any(((first, last)) => first <= number <= last and last <= 5)
+    })
+
+    // A line that's written again is judged afresh.
+    report("extra", line)
+    wait(2s)
+    stop(process)
+    expect missed_segments("extra").all(number => number == 1)
+  })
+}
+
+// The segments, of 100 bytes each, that the record says that the reader missed any of.
+fn missed_segments(reader: Str) -> List<Int> {
+  var found = List<Int>()
+  for line in missed_data().lines().filter(line => line.starts_with("{reader} ")) {
+    [from, to] = line.words().filter_map(word => Position.read(word)) else panic("a gap")
+    found += numbers(from.segment + from.offset / 100, to.segment - 1)
+  }
+
+  found
+}

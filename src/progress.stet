@@ -20,10 +20,11 @@ pub fn parse(contents: [u8]) -> Report? {
       and ends_at(words[words.size - 1], report.position)
   }
 
-  // A whole file with one position in it is always accepted.
-  claim if is_one_line_twice(contents) and words_of(contents).size == 1 {
-    every run: Span {
-      if spells(words_of(contents)[0], run) and run.from <= run.to { result is not none }
+  // A whole file is only refused if it has no words, or one that isn't a run.
+  claim if is_one_line_twice(contents) and result is none {
+    words = words_of(contents)
+    words.size == 0 or any i in 0..words.size {
+      every run: Span { not (spells(words[i], run) and run.from <= run.to) }
     }
   }
 
