@@ -6,7 +6,7 @@ None.
 ## Rules that must always hold
 1. A segment that's still being written is never deleted, even under its `.part` name, however old that is. Unless `trust_settle` is set, a segment or a leftover is deleted only after Linux has said that it has no writer.
 2. A segment that a required reader needs is never deleted, and a required reader is never told to skip.
-3. A missing or torn progress file never moves a reader forward. Within a run, a report that was refused releases nothing until it's written again.
+3. A missing or torn progress file never moves a reader forward. Within a run, a report that was refused releases nothing until it's written again, and nor does a refused run take anything out of the record.
 4. An optional reader never loses data without being told, and however far it's sent, the record has all that it missed, survives a crash, and is exact if it reports runs.
 5. A reader is only told to skip if space is about to run out and its skip frees some, and not if dropping less important readers is enough.
 6. Segments that everyone has finished are deleted, and the allowance is kept whenever dropping optional readers can keep it, unless two skips in a row have freed nothing because segments that aren't immutable couldn't be deleted, or the watcher may not write to the folder. Immutable segments stay, but never cost the allowance when skipping past them would keep it.
@@ -25,7 +25,7 @@ None.
 - A skip keeps the ends of its first 4,096 finished segments at most, so that it fits in the reserve. Readers that skip in the same round share that limit. In any other segment that's gone, any offset is believed.
 - If a segment grows after a skip has recorded its end, the new end is recorded when it's finished again, as a `grew` event with an empty `reader`. Until then `missed` and `stretches` go by the old end.
 - A folder with no segments, as when its disk is away, refuses every report, even one that was believed before. That position is then still shown, and begins the reader's gap if it's skipped, but the reader holds every segment until it reports again.
-- An earlier position than the last one is believed. If the reader is then skipped, its gap begins there, even if it had read that data once.
+- An earlier position than the last one is believed. If the reader is then skipped, its gap begins there, even if it had read that data once, unless a run that's still in its line says so.
 - A gap begins no earlier than the oldest data that was on the disk at the skip. `missed` leaves out a gap that's known to have no data in it.
 - A gap that `missed` leaves out doesn't break a stretch. A segment that's on record as empty is whole if the stretch reaches its start.
 - A reader with no readable progress file stays at its last known position. After a restart that position is still shown, and begins its gap if it's skipped, but the reader holds every segment until it reports again. One that has never reported needs every segment.

@@ -86,7 +86,7 @@ Going further stops short of the first segment that isn't finished. It may pass 
 
 **Check `state/orders/NAME`** as you go, and whenever a segment is missing. If it has a number above the segment that you're on, close that one and go to the start of the one it names. The watcher doesn't wait for you. If a segment is missing and there's no such order, wait for it, unless a later one exists. Then you had finished it, so go on to the next.
 
-**For an exact record, report runs.** You may read on for a while before you see an order. The line `3-10:900 12-17:4096` says that you read from the start of segment 3 to `10:900`, and then from the start of 12 to `17:4096`, where you are now. The watcher takes what you did read out of the record. Keep the last few runs in the line, and drop older ones, since a file over 64 KiB isn't read. Without runs, the record may include data that you read but never reported.
+**For an exact record, report runs.** You may read on for a while before you see an order. The line `3-10:900 12-17:4096` says that you read from the start of segment 3 to `10:900`, and then from the start of 12 to `17:4096`, where you are now. The watcher takes what you did read out of the record. Runs may come in any order, and the last says where you are, so `1-6:50 3-3:0` is a step back to segment 3. An earlier run that ends past the data is ignored until you write your file again. Keep the last few runs in the line, and drop older ones, since a file over 64 KiB isn't read. Without runs, the record may include data that you read but never reported.
 
 test/live.py has a reader that does all three.
 
@@ -114,7 +114,7 @@ For both segments and leftovers, three things are only tested: reading the numbe
 **Progress files.**
 
 - A file is only accepted if it's one line twice. The position and the runs are then the ones in that line.
-- A whole file with a single position is always accepted. That isn't so with several runs: if an earlier one ends past the last, as after a step back, the file is taken to be torn.
+- A whole file is always accepted if its line is one or more runs, in any order.
 - If a write over a whole or empty file stops at any byte, it leaves the old report, the new one, or a file that isn't accepted. Without an accepted report, a reader's position never moves forward.
 - A new report is never taken to be past the data in the folder if it's inside a segment that's there, or at the start of the next.
 - A report that's refused as past the data is remembered. Reading it again leaves it refused, and the reader isn't put at its position. Noticing that the file has been written again, and keeping the refusal from round to round, are only tested.

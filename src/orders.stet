@@ -165,16 +165,10 @@ fn Watcher.unread_from(self, reader: Reader, survey: Survey) -> Position {
 }
 
 // Records the runs in which a reader has read something that it was told to skip.
-fn Watcher.record_reading(edit self, reader: Str, runs: [Span], survey: Survey) {
-  var entries = List<Entry>()
-  for run in runs {
-    if not @journal.has_missed(reader, run) { continue }
-    if @was_written(run.to, survey) {
-      entries.push(Entry { at: Clock.now(), reader, event: :consumed, from: run.from, to: run.to })
-    } else {
-      @warnings.add("{reader}'s run to {run.to} ends past the data, and is ignored")
-    }
-  }
+fn Watcher.record_reading(edit self, reader: Str, runs: [Span]) {
+  entries = runs
+    .filter(run => @journal.has_missed(reader, run))
+    .map(run => Entry { at: Clock.now(), reader, event: :consumed, from: run.from, to: run.to })
 
   if not entries.is_empty() { _ = @record(entries) }
 }

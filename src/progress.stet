@@ -4,7 +4,8 @@
 // halfway, and with a single line, half of "200:0" over "199:0" would read as "299:0".
 import ./positions { Position, Span, parse_natural, start_of }
 
-// `runs` are stretches that the reader has read without a break. The last one ends at `position`.
+// `runs` are stretches that the reader has read without a break, in any order. The last one ends at
+// `position`.
 pub data Report { position: Position, runs: List<Span> }
 
 // Returns none if the file is torn or malformed.
@@ -31,9 +32,7 @@ pub fn parse(contents: [u8]) -> Report? {
   line = try repeated_line(contents)
   var runs = List<Span>()
   for word in line.words() { runs.push(try parse_run(word)) }
-  position = (try runs.last()).to
-  if runs.any(run => run.to > position) { return none }
-  Report { position, runs }
+  Report { position: (try runs.last()).to, runs }
 }
 
 // The words of the first of the file's two lines.

@@ -14,10 +14,11 @@ test "a position means that its segment has been read that far" {
 test "a reader may list the stretches that it has read" {
   expect runs_in("3-10:900 12-17:4096") == "3:0..10:900 12:0..17:4096"
   expect parse(twice("3-10:900 12:0"))?.position == start_of(12)
+  expect parse(twice("9:0 8:0"))?.position == start_of(8)
 }
 
 test "a malformed line is refused" {
-  line = each("", "17", "17:", ":4", "-1:0", "1:-1", "+1:0", "1:2:3", "9-8:0", "1-2-3:0", "9:0 8:0")
+  line = each("", "17", "17:", ":4", "-1:0", "1:-1", "+1:0", "1:2:3", "9-8:0", "1-2-3:0")
   expect runs_in(line) == "refused"
   expect runs_in("9223372036854775808:0") == "refused"
 }

@@ -24,3 +24,8 @@ pub fn Refusal.new(position: Position, versions: Versions) -> Refusal {
 pub fn Refusal.covers(self, position: Position, versions: Versions) -> Bool {
   @position == position and @version == versions.before
 }
+
+// Whether one of these covers the position.
+pub fn any_covers(all: Set<Refusal>, position: Position, versions: Versions) -> Bool {
+  all.has(Refusal { position, version: versions.before })
+}

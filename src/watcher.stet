@@ -33,6 +33,7 @@ pub type Watcher {
   readers: List<Reader>,  // the required ones, and then the others from the most important down
   recalled: Map<Text, Position> = Map(),  // from the last run, or refused since it was believed
   refused: Map<Text, Refusal> = Map(),  // each reader's latest report that was past the data
+  refused_runs: Map<Text, Set<Refusal>> = Map(),  // in each reader's latest believed report
   write_meter: Meter,
   read_meters: List<Meter>,          // one for each reader
   immutable: Set<Text> = Set(),      // the segments whose mark has been found
@@ -279,10 +280,11 @@ fn Watcher.follow_reader(
   meter.add(now, advance)
   reader.speed = meter.reported_speed()
 
-  given = reading?.report else return
+  Reading { report: given, versions } = reading else return
   if is_believed {
     _ = @recalled.swap_remove(reader.name)
-    @record_reading(reader.name, given.runs, survey)
+    runs = @judge_runs(reader.name, given.runs, versions, survey)
+    @record_reading(@readers[index].name, runs)
   } else {
     @warnings.add("{reader.name} hasn't advanced: its position is past the data")
 
@@ -300,6 +302,32 @@ fn Watcher.judge(edit self, reader: Str, reading: Reading, survey: Survey) -> Bo
   if @was_written(reading.report.position, survey) { return true }
   @refused[reader] = Refusal(reading.report.position, reading.versions)
   false
+}
+
+// Returns the runs that are possible. The others stay refused in the same way.
+fn Watcher.judge_runs(
+  edit self,
+  reader: Str,
+  runs: [Span],
+  versions: Versions,
+  survey: Survey,
+) -> List<Span> {
+  earlier = @refused_runs.swap_remove(reader) else Set()
+  var possible = List<Span>(), refused = Set<Refusal>()
+  for run in runs {
+    if @was_written(run.to, survey) and not refusals.any_covers(earlier, run.to, versions) {
+      possible.push(run)
+      continue
+    }
+
+    refused.add(Refusal(run.to, versions))
+    if @journal.has_missed(reader, run) {
+      @warnings.add("{reader}'s run to {run.to} ends past the data, and is ignored")
+    }
+  }
+
+  @refused_runs[reader] = refused
+  possible
 }
 
 fn Watcher.has_refused(self, reader: Str, reading: Reading) -> Bool {
