@@ -1261,7 +1261,8 @@ type Actor {
   seconds_since_report: Int = 0,
   place: Int = 100,
   run_began: Int = 1,
-  earlier_run: Text = "",
+  earlier_runs: List<Text> = [],
+  runs_kept: Int = 1,
   gaps: List<(Int, Int)> = [],
 }
 
@@ -1282,7 +1283,7 @@ fn Actor.act(edit self, written: Int) {
   target = @order() * 100
   if target > @place {
     @gaps.push((@place, target))
-    @earlier_run = "{@run_began}-{position_text(@place)} "
+    @earlier_runs.push("{@run_began}-{position_text(@place)} ")
     (@place, @run_began) = (target, target / 100)
   }
 
@@ -1292,7 +1293,8 @@ fn Actor.act(edit self, written: Int) {
 
 fn Actor.report(edit self) {
   @seconds_since_report = 0
-  report(@name, "{@earlier_run}{@run_began}-{position_text(@place)}")
+  earlier = @earlier_runs.last_items(@runs_kept).join("")
+  report(@name, "{earlier}{@run_began}-{position_text(@place)}")
 }
 
 fn Actor.order(self) -> Int { order_number(@name) }
@@ -2180,4 +2182,50 @@ fn missed_segments(reader: Str) -> List<Int> {
   }
 
   found
+}
+
+// What the status and q's order say in one second.
+data Glimpse { speed: F64, order: Int }
+
+// With the default times, the telescope writes 20 bytes a second to a folder that starts with
+// `count` segments, and may hold 30. The required reader keeps up. At 5 kB to a byte, that's
+// 100 kB/s in segments of 500 kB.
+fn chase(edit q: Actor, count: Int, seconds: Int, way: Str = "least") -> List<Glimpse> {
+  var glimpses = List<Glimpse>()
+  at_site(settings_with([("q", way)], 3000), () => {
+    for number in 6..=count { write_segment(number) }
+    report("vital", "{count}:100")
+    q.report()
+    process = start_command("watch site")
+    wait(500ms)
+    for second in 1..=seconds {
+      written = 100 * count + 100 + 20 * second
+      write_segment((written - 1) / 100, (written - 1) % 100 + 1)
+      report("vital", position_text(written))
+      q.act(written)
+      wait(1s)
+      speed = latest_status().readers[1].bytes_per_second
+      glimpses.push(Glimpse { speed, order: q.order() })
+    }
+
+    stop(process)
+  })
+
+  glimpses
+}
+
+test "a reader that's faster than the telescope seems so after a skip, and loses no more"
+    with scenarios {
+  set_time_limit(120s)
+  var q = Actor { name: "q", pace: 22, report_period: 10, runs_kept: 12 }
+  glimpses = chase(edit q, count: 29, seconds: 120)
+  expect glimpses[20..].all(glimpse => 19.8 <= glimpse.speed <= 24.2)
+  expect glimpses[44].order > 0 and glimpses[44].order == glimpses[119].order
+}
+
+test "a slow reader that's skipped again and again is shown at its own speed" with scenarios {
+  set_time_limit(120s)
+  var q = Actor { name: "q", pace: 12, report_period: 10, runs_kept: 12 }
+  glimpses = chase(edit q, count: 24, seconds: 240)
+  expect q.gaps.size > 5 and glimpses[99..].all(glimpse => 10.8 <= glimpse.speed <= 13.2)
 }
