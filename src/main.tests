@@ -1263,6 +1263,7 @@ type Actor {
   run_began: Int = 1,
   earlier_runs: List<Text> = [],
   runs_kept: Int = 1,
+  bytes_read: Int = 0,
   gaps: List<(Int, Int)> = [],
 }
 
@@ -1278,6 +1279,7 @@ fn Actor.act(edit self, written: Int) {
     }
 
     @place += 1
+    @bytes_read += 1
   }
 
   target = @order() * 100
@@ -2184,8 +2186,8 @@ fn missed_segments(reader: Str) -> List<Int> {
   found
 }
 
-// What the status and q's order say in one second.
-data Glimpse { speed: F64, order: Int }
+// What the status and q's order say in one second, and how much q has really read by then.
+data Glimpse { speed: F64, order: Int, bytes_read: Int }
 
 // With the default times, the telescope writes 20 bytes a second to a folder that starts with
 // `count` segments, and may hold 30. The required reader keeps up. At 5 kB to a byte, that's
@@ -2205,7 +2207,7 @@ fn chase(edit q: Actor, count: Int, seconds: Int, way: Str = "least") -> List<Gl
       q.act(written)
       wait(1s)
       speed = latest_status().readers[1].bytes_per_second
-      glimpses.push(Glimpse { speed, order: q.order() })
+      glimpses.push(Glimpse { speed, order: q.order(), bytes_read: q.bytes_read })
     }
 
     stop(process)
@@ -2229,3 +2231,90 @@ test "a slow reader that's skipped again and again is shown at its own speed" wi
   glimpses = chase(edit q, count: 24, seconds: 240)
   expect q.gaps.size > 5 and glimpses[99..].all(glimpse => 10.8 <= glimpse.speed <= 13.2)
 }
+
+type ChasingPace = Int where 1 <= it <= 30
+type ReportPeriod = Int where 1 <= it <= 15
+
+test "however a reader is skipped, its speed is one that it has really had between two reports" (
+  pace: ChasingPace,
+  period: ReportPeriod,
+  way: DrawnWay,
+) with scenarios {
+  set_time_limit(120s)
+  sim.set_max_delay(0ms)  // Rounds are then exactly a second apart.
+  var q = Actor { name: "q", pace, report_period: period, runs_kept: 15 }
+  glimpses = chase(edit q, count: 29, seconds: 75, way.setting())
+  var speeds = List<F64>(), reported = 0
+  for index, glimpse in glimpses {
+    if (index + 1) % period == 0 {
+      speeds.push(F64(glimpse.bytes_read - reported) / F64(period))
+      reported = glimpse.bytes_read
+    }
+
+    if speeds.size < 2 { continue }
+    expect speeds.any(speed => speed <= glimpse.speed + 0.01)
+    expect speeds.any(speed => speed >= glimpse.speed - 0.01)
+  }
+}
+
+// The speed that q is shown at after it reports these lines, two seconds apart. It's at 1:40 before
+// that, and is sent to 5 while segment 2 is unfinished, so the record doesn't have that one's end.
+fn speed_after_skip(lines: [Str]) -> F64 {
+  var speed = 0.0
+  sim.set_max_delay(0ms)
+  with_ten_segments(settings_with([("q", "least")], 700), () => {
+    process = start_command("watch site")
+    main_host().run_function(() => {
+      _file = io.open_to_write("site/segments/2.seg") catch e { panic("{e}") }
+      wait(7500ms)
+    })
+
+    wait(2s)
+    expect order_number("q") == 5 and on_disk() == numbers(5, 10)
+    for line in lines {
+      report("q", line)
+      wait(2s)
+    }
+
+    stop(process)
+    speed = latest_status().readers[1].bytes_per_second
+  })
+
+  speed
+}
+
+test "after a skip, each byte that's new in the runs counts once, and no other does"
+    with scenarios {
+  (from, to, bytes) = each(
+    ("1:50", "1:60", 10),
+    ("1:50", "1-3:30 5:20", 200),
+    ("1:50", "1-2:0 3-4:10 5:20", 180),
+    ("1:50", "3-4:10 1-2:0 3-4:5 5:20", 180),
+    ("1:50", "1-2:10 1-9:900 5:20", 80),
+    ("1:50", "5:20", 20),
+    ("1-4:50 3:10", "1-4:50 3:30 5:20", 40),
+    ("3:50 3:10", "3:50 3:50 5:20", 60),
+    ("3:50", "3:50 3:10", 0),
+  )
+  expect speed_after_skip([from, to]) == F64(bytes) / 2.0
+}
+
+test "a reader's runs count toward its speed in segments that an earlier run deleted"
+    with scenarios {
+  sim.set_max_delay(0ms)
+  with_ten_segments(settings_with([("q", "least")], 600), () => {
+    stop(start_watcher())
+    if each(false, true) { write_file("site/ahead.json", q_is_required) }
+    process = start_watcher()
+    wait(500ms)
+    for line in ["1:50", "1-3:30 5:20"] {
+      report("q", line)
+      wait(2s)
+    }
+
+    stop(process)
+    expect order_number("q") == 5 and latest_status().readers[1].bytes_per_second == 100.0
+  })
+}
+
+const q_is_required = `{"allowance": "1MB", "required": ["vital", "q"]}`
