@@ -13,6 +13,7 @@ None.
 7. A reader's way changes only how far it skips: never whether it skips in that round, nor who else does, nor how far they go.
 8. No way sends a reader less far than `"least"` does, and going further never passes a segment that isn't finished.
 9. Without `clear_after`, nothing in `segments/` but a segment is ever deleted. With it, nothing else but a leftover is: no younger file, no other name, and no link or folder.
+10. Skipping never makes a reader seem slower than its runs say.
 
 ## Other rules
 - Importance decides who is spared: a reader is left alone if dropping the less important ones is predicted to be enough. If the most important optional reader is alone at the back, it's the one that skips, since moving the others would free nothing.
@@ -42,7 +43,7 @@ None.
 - The disk counts as full when it has no room for another segment as large as the largest one there. Space that a reader holds by keeping a deleted segment open counts as used on the disk, but not toward the allowance.
 - Nobody skips during the first `settle` seconds of a run, during the first three rounds in a row that have a file error, while the skip can't be recorded, or if the watcher may not write to `segments/`. A segment that still can't be deleted after that is worked around. But after two skips in a row that free nothing, nobody skips until a segment is deleted or the watcher is restarted. A skip that an immutable segment foils isn't one of the two.
 - A segment's immutable mark is found when it's due to be deleted, or a skip is about to count on it. Until then the forecast and the status expect it to be freed. An append-only segment is just one that can't be deleted.
-- A reader's speed is measured between its reports, and a step back counts against it. It's unknown until the reader has advanced twice or a `window` has passed, counting from the start of the run and again from its first report. Until then, and for all of a run's first `window`, the planner takes it to keep pace with the telescope, so a slow or stalled reader may skip later than `lead`, though still before the space runs out. The status and the warnings use the speed measured so far.
+- A reader's speed is measured between its reports, and a step back counts against it. In what it was told to skip, just the bytes in its runs count, and a run that was already in its last report doesn't count again. It's unknown until the reader has advanced twice or a `window` has passed, counting from the start of the run and again from its first report. Until then, and for all of a run's first `window`, the planner takes it to keep pace with the telescope, so a slow or stalled reader may skip later than `lead`, though still before the space runs out. The status and the warnings use the speed measured so far.
 - The forecast leaves room for three rounds of writing, or for the most that was written in one round of the window, if that's more. If such a burst is more than `lead` seconds' worth, the planner uses it as its lead, up to about a `window`.
 - An optional reader that's made required is no longer held to its old orders.
 - `state/reserve` holds 256 KiB, which is given up so that a skip can be recorded on a full disk.

@@ -86,7 +86,7 @@ Going further stops short of the first segment that isn't finished. It may pass 
 
 **Check `state/orders/NAME`** as you go, and whenever a segment is missing. If it has a number above the segment that you're on, close that one and go to the start of the one it names. The watcher doesn't wait for you. If a segment is missing and there's no such order, wait for it, unless a later one exists. Then you had finished it, so go on to the next.
 
-**For an exact record, report runs.** You may read on for a while before you see an order. The line `3-10:900 12-17:4096` says that you read from the start of segment 3 to `10:900`, and then from the start of 12 to `17:4096`, where you are now. The watcher takes what you did read out of the record. Runs may come in any order, and the last says where you are, so `1-6:50 3-3:0` is a step back to segment 3. An earlier run that ends past the data is ignored until you write your file again. Keep the last few runs in the line, and drop older ones, since a file over 64 KiB isn't read. Without runs, the record may include data that you read but never reported.
+**For an exact record, report runs.** You may read on for a while before you see an order. The line `3-10:900 12-17:4096` says that you read from the start of segment 3 to `10:900`, and then from the start of 12 to `17:4096`, where you are now. The watcher takes what you did read out of the record. Runs may come in any order, and the last says where you are, so `1-6:50 3-3:0` is a step back to segment 3. An earlier run that ends past the data is ignored until you write your file again. Keep the last few runs in the line, and drop older ones, since a file over 64 KiB isn't read. Without runs, the record may include data that you read but never reported, and your speed leaves it out.
 
 test/live.py has a reader that does all three.
 
@@ -95,6 +95,7 @@ test/live.py has a reader that does all three.
 - **The telescope mustn't fill more than one segment ahead of time,** as with zeros. With several, all but the last look finished, and can be skipped and deleted before they're written.
 - **An order from an earlier numbering comes back unless `state/` is cleared.** It's ignored until the new numbering reaches it, and what it then releases isn't on record.
 - **Deleting a segment is taken to free its size on the disk.** If the disk is the limit and deleting gives it no room, as with sparse segments, optional readers go on skipping until they hold nothing.
+- **A reader without runs seems slower than it is after a skip.** What it read between its last report and seeing its order isn't counted, so it may be skipped again needlessly, and a size that's chosen by that speed is too large. The same goes for a run that's dropped from the line before the watcher has read it. Report runs, or report often.
 - **`stretches` counts segments by number.** Where the numbering has holes, the missing numbers count as whole segments.
 
 ## What's proved

@@ -25,7 +25,7 @@ pub fn encode(entries: [Entry]) -> Text { entries.map(entry => "{json.encode(ent
 
 pub type Journal {
   by_reader: Map<Text, Missed> = Map(),
-  sizes: Map<Int, Natural> = Map(),  // of skipped segments, by number
+  sizes: Map<Natural, Natural> = Map(),  // of skipped segments, by number
   pub readonly damaged_lines: List<Int> = [],
 }
 
@@ -61,6 +61,11 @@ pub fn Journal.skip_to(self, reader: Str) -> Int { @by_reader.get(reader)?.skip_
 // Where a skipped segment ends, if that's on record.
 pub fn Journal.end_of(self, segment: Natural) -> Position? {
   Position { segment, offset: try @sizes.get(segment) }
+}
+
+// All the ends that are on record.
+pub fn Journal.ends(self) -> List<Position> {
+  @sizes.map((segment, offset) => Position { segment, offset })
 }
 
 // Whether the position is past its segment's recorded end.

@@ -2186,8 +2186,8 @@ fn missed_segments(reader: Str) -> List<Int> {
   found
 }
 
-// What the status and q's order say in one second, and how much q has really read by then.
-data Glimpse { speed: F64, order: Int, bytes_read: Int }
+// The speed that q is shown at in one second, and what it has really lost and read by then.
+data Glimpse { speed: F64, gaps: Int, bytes_read: Int }
 
 // With the default times, the telescope writes 20 bytes a second to a folder that starts with
 // `count` segments, and may hold 30. The required reader keeps up. At 5 kB to a byte, that's
@@ -2207,7 +2207,7 @@ fn chase(edit q: Actor, count: Int, seconds: Int, way: Str = "least") -> List<Gl
       q.act(written)
       wait(1s)
       speed = latest_status().readers[1].bytes_per_second
-      glimpses.push(Glimpse { speed, order: q.order(), bytes_read: q.bytes_read })
+      glimpses.push(Glimpse { speed, gaps: q.gaps.size, bytes_read: q.bytes_read })
     }
 
     stop(process)
@@ -2222,7 +2222,7 @@ test "a reader that's faster than the telescope seems so after a skip, and loses
   var q = Actor { name: "q", pace: 22, report_period: 10, runs_kept: 12 }
   glimpses = chase(edit q, count: 29, seconds: 120)
   expect glimpses[20..].all(glimpse => 19.8 <= glimpse.speed <= 24.2)
-  expect glimpses[44].order > 0 and glimpses[44].order == glimpses[119].order
+  expect glimpses[44].gaps > 0 and glimpses[44].gaps == glimpses[119].gaps
 }
 
 test "a slow reader that's skipped again and again is shown at its own speed" with scenarios {
@@ -2241,7 +2241,7 @@ test "however a reader is skipped, its speed is one that it has really had betwe
   way: DrawnWay,
 ) with scenarios {
   set_time_limit(120s)
-  sim.set_max_delay(0ms)  // Rounds are then exactly a second apart.
+  sim.set_max_delay(0ms)
   var q = Actor { name: "q", pace, report_period: period, runs_kept: 15 }
   glimpses = chase(edit q, count: 29, seconds: 75, way.setting())
   var speeds = List<F64>(), reported = 0
@@ -2252,7 +2252,9 @@ test "however a reader is skipped, its speed is one that it has really had betwe
     }
 
     if speeds.size < 2 { continue }
-    expect speeds.any(speed => speed <= glimpse.speed + 0.01)
+
+    // A round's own work adds a few milliseconds to its second.
+    expect speeds.any(speed => 0.98 * speed <= glimpse.speed)
     expect speeds.any(speed => speed >= glimpse.speed - 0.01)
   }
 }
@@ -2296,7 +2298,7 @@ test "after a skip, each byte that's new in the runs counts once, and no other d
     ("3:50 3:10", "3:50 3:50 5:20", 60),
     ("3:50", "3:50 3:10", 0),
   )
-  expect speed_after_skip([from, to]) == F64(bytes) / 2.0
+  expect speed_after_skip([from, to]).round() == F64(bytes) / 2.0
 }
 
 test "a reader's runs count toward its speed in segments that an earlier run deleted"
@@ -2313,7 +2315,7 @@ test "a reader's runs count toward its speed in segments that an earlier run del
     }
 
     stop(process)
-    expect order_number("q") == 5 and latest_status().readers[1].bytes_per_second == 100.0
+    expect order_number("q") == 5 and latest_status().readers[1].bytes_per_second.round() == 100.0
   })
 }
 

@@ -17,6 +17,7 @@ import ./readers { Reader, may_delete }
 import ./refusals { Refusal, Versions }
 import ./segments { Naming, Segment, Survey, Tracker }
 import ./site { Locks, Site, Taken }
+import ./skipped { Skipped }
 import ./skips { Skip }
 import ./speed { Meter }
 import ./status { ReaderStatus, Status }
@@ -33,9 +34,11 @@ pub type Watcher {
   readers: List<Reader>,  // the required ones, and then the others from the most important down
   recalled: Map<Text, Position> = Map(),  // from the last run, or refused since it was believed
   refused: Map<Text, Refusal> = Map(),  // each reader's latest report that was past the data
-  refused_runs: Map<Text, Set<Refusal>> = Map(),  // in each reader's latest believed report
+  believed: Map<Text, Report> = Map(),  // each one's latest other report, less its refused runs
+  refused_runs: Map<Text, Set<Refusal>> = Map(),  // and those runs
   write_meter: Meter,
-  read_meters: List<Meter>,          // one for each reader
+  read_meters: List<Meter>,  // one for each reader
+  skipped: Skipped,
   immutable: Set<Text> = Set(),      // the segments whose mark has been found
   fruitless_skips: List<Text> = [],  // the last segment of each skip since the latest deletion
   warnings: Warnings,
@@ -102,6 +105,7 @@ pub fn Watcher.new(
     locks,
     config: settings,
     tracker: Tracker.new(naming, settings.settle),
+    skipped: Skipped(record.ends()),
     journal: record,
     readers: required + optional,
     write_meter: Meter(settings.window),
@@ -273,27 +277,40 @@ fn Watcher.follow_reader(
   from = reader.needs_from()
   is_believed = reader.follow(if is_possible { reading?.report } else { none }, survey)
 
-  // A skip has already moved `from`, so the jump doesn't count as speed.
-  advance = if was_known { survey.distance(from, reader.needs_from()) } else { 0 }
-  edit meter = @read_meters[index]
-  if is_believed and not was_known { meter = Meter(@config.window) }
-  meter.add(now, advance)
-  reader.speed = meter.reported_speed()
+  // A skip has already moved `from`, so the jump doesn't count as speed. Only the runs say what was
+  // read before it.
+  var advance = survey.distance(from, reader.needs_from())
+  if reading is some(given) {
+    if is_believed {
+      _ = @recalled.swap_remove(reader.name)
+      advance += @follow_runs(@readers[index], given, survey)
+    } else {
+      @warnings.add("{reader.name} hasn't advanced: its position is past the data")
 
-  Reading { report: given, versions } = reading else return
-  if is_believed {
-    _ = @recalled.swap_remove(reader.name)
-    runs = @judge_runs(reader.name, given.runs, versions, survey)
-    @record_reading(@readers[index].name, runs)
-  } else {
-    @warnings.add("{reader.name} hasn't advanced: its position is past the data")
-
-    // It may have been believed before its data went away.
-    if reader.position == given.position {
-      @recalled[reader.name] = given.position
-      reader.position = none
+      // It may have been believed before its data went away.
+      if reader.position == given.report.position {
+        @recalled[reader.name] = given.report.position
+        reader.position = none
+      }
     }
   }
+
+  edit meter = @read_meters[index]
+  if is_believed and not was_known { meter = Meter(@config.window) }
+  meter.add(now, if was_known { advance } else { 0 })
+  @readers[index].speed = meter.reported_speed()
+}
+
+// Takes in the runs of a believed report. Returns how far they advance in what was to be skipped.
+fn Watcher.follow_runs(edit self, reader: Reader, reading: Reading, survey: Survey) -> Int {
+  runs = @judge_runs(reader.name, reading.report.runs, reading.versions, survey)
+  @record_reading(reader.name, runs)
+  after = Report { position: reading.report.position, runs }
+  before = @believed.put(reader.name, after) else return 0
+
+  // An old order that no longer holds the reader still covers the segments that it has freed.
+  freed = min(@journal.skip_to(reader.name), survey.segments.first()?.number else 0)
+  @skipped.advance(before, after, max(reader.skip_to, freed), survey)
 }
 
 // Returns whether the report is possible. If it isn't, it stays refused until it's written again.
@@ -392,6 +409,9 @@ fn Watcher.sweep(edit self, edit survey: Survey) {
     } else if @delete(segment) {
       freed += segment.size
       count += 1
+
+      // The record doesn't have the end of every segment that's skipped.
+      if @readers.any(reader => reader.skip_to > segment.number) { @skipped.add(segment.end()) }
     } else if @immutable.has(segment.name) {
       kept.push(Segment { ..segment, is_immutable: true })
     } else {

@@ -1,0 +1,72 @@
+// Measures what a reader's runs say that it read of the data that it was told to skip. It may read
+// on for a while before it sees its order, and most of that is deleted by the time that it reports.
+import sorted { SortedMap }
+import ./positions { Natural, Position, Span, start_of }
+import ./progress { Report }
+import ./segments { Survey }
+
+// The sizes of skipped segments, by number.
+pub type Skipped { sizes: SortedMap<Natural, Natural> }
+
+pub fn Skipped.new(ends: [Position]) -> Skipped {
+  var skipped = Skipped { sizes: SortedMap() }
+  for end in ends { skipped.add(end) }
+  skipped
+}
+
+pub fn Skipped.add(edit self, end: Position) { _ = @sizes.put(end.segment, end.offset) }
+
+// The bytes that a reader has gained from one report to the next, in the segments before `order`.
+// They're negative for a step back. What it jumped over doesn't count either way.
+pub fn Skipped.advance(self, before: Report, after: Report, order: Natural, survey: Survey) -> Int {
+  (from, to) = (before.position, after.position)
+  if from == to or min(from, to) >= start_of(order) { return 0 }
+  if from < to {
+    return @bytes_read(new_runs(before, after), Span { from, to: min(to, start_of(order)) }, survey)
+  }
+
+  // It can't go back to a segment that's gone, apart from the one that it has open.
+  oldest = start_of(min(survey.segments.first()?.number else 0, from.segment))
+  -@bytes_read(before.runs, Span { from: max(to, oldest), to: min(from, start_of(order)) }, survey)
+}
+
+// After a step back, an earlier run may lie ahead of the reader. That isn't read anew just because
+// it's still in the line.
+fn new_runs(before: Report, after: Report) -> List<Span> {
+  var seen = Map<Span, Int>(), found = List<Span>()
+  for run in before.runs { seen.increment(run) }
+  for index, run in after.runs {
+    edit count = seen.get_or_insert(run, 0)
+    if count > 0 and index < after.runs.size - 1 { count -= 1 } else { found.push(run) }
+  }
+
+  found
+}
+
+// How many of the bytes in `span` are in at least one of the runs.
+fn Skipped.bytes_read(self, runs: [Span], span: Span, survey: Survey) -> Int {
+  var total = 0, done = span.from
+  for run in runs.sorted_by(each => each.from) {
+    part = Span { from: max(run.from, done), to: min(run.to, span.to) }
+    if part.from >= part.to { continue }
+    total += survey.distance(part.from, part.to) + @bytes_gone(part, survey)
+    done = part.to
+  }
+
+  total
+}
+
+// The number of bytes in `span` that were skipped, and are no longer on the disk.
+fn Skipped.bytes_gone(self, span: Span, survey: Survey) -> Int {
+  var total = 0
+  for (segment, size) in @sizes.iter()
+      .at_least(span.from.segment)
+      .at_most(span.to.segment)
+      .pairs() {
+    from = max(span.from, start_of(segment))
+    to = min(span.to, Position { segment, offset: size })
+    if from < to and not survey.has_segment(segment) { total += to.offset - from.offset }
+  }
+
+  total
+}
