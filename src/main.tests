@@ -2320,3 +2320,50 @@ test "a reader's runs count toward its speed in segments that an earlier run del
 }
 
 const q_is_required = `{"allowance": "1MB", "required": ["vital", "q"]}`
+
+test "a reader that's made required isn't sent past what's still there" with scenarios {
+  at_site(settings_with([("q", "live")], 700), () => {
+    for number in 6..=8 { write_segment(number) }
+    report("vital", "3:0")
+    report("q", "1:40")
+    stop(start_watcher())
+    expect order_number("q") == 8 and on_disk() == numbers(3, 8)
+
+    write_file("site/ahead.json", q_is_required)
+    process = start_watcher()
+    report("vital", "8:0")
+    wait(2s)
+    expect order_number("q") == 3 and on_disk() == numbers(3, 8)
+
+    report("q", "1-1:40 3-8:0")
+    wait(2s)
+    stop(process)
+    expect on_disk() == [8] and missed_data() == "q 1:40 3:0\n" and process.stderr() == ""
+  })
+}
+
+test "missed and stretches go by runs in any order, for a required reader too" with scenarios {
+  at_site(settings_with([("q", "live")]), () => {
+    skip = skip_line("q", "1:40", 8)
+    lines = [
+      skip,
+      journal_line("q", "consumed", "6:0", "6:50"),
+      journal_line("q", "consumed", "3:0", "4:100"),
+    ]
+    write_file("site/state/missed.jsonl", lines.join("\n") + "\n")
+    expect run_command("stretches site")
+      == CommandResult { stdout: "q 3:0 4:100 2\nq 6:0 6:50 0\n" }
+
+    write_file("site/ahead.json", q_is_required)
+    write_file("site/state/missed.jsonl", "{skip}\n{journal_line("q", "consumed", "3:0", "8:0")}\n")
+    expect run_command("missed site") == CommandResult { stdout: "q 1:40 3:0\n" }
+  })
+}
+
+test "a reader that's made required can't keep its way" with scenarios {
+  readers = `"required": ["imager", "quicklook"], "skip": {"quicklook": "live"}`
+  at_site(`"allowance": "1MB", ` + readers, () => {
+    result = run_command("watch site")
+    expect result.exit_code == 2 and result.stdout == "" and result.stderr.contains("quicklook")
+  })
+}
