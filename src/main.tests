@@ -945,7 +945,7 @@ test "segments that come back with their disk aren't taken for new data" with sc
     process = start_command("watch site")
     wait(each(0s, 15s))
     move("site/segments", "site/away")
-    main_host().run_function(() => io.make_folders("site/segments") catch e { panic("{e}") })
+    make_folder("site/segments")
     wait(15s)
     move("site/away", "site/segments")
     wait(20s)
@@ -2306,7 +2306,7 @@ test "a reader's runs count toward its speed in segments that an earlier run del
   sim.set_max_delay(0ms)
   with_ten_segments(settings_with([("q", "least")], 600), () => {
     stop(start_watcher())
-    if each(false, true) { write_file("site/ahead.json", q_is_required) }
+    if each(false, true) { write_file("site/ahead.json", "\{{q_is_required}}") }
     process = start_watcher()
     wait(500ms)
     for line in ["1:50", "1-3:30 5:20"] {
@@ -2319,7 +2319,7 @@ test "a reader's runs count toward its speed in segments that an earlier run del
   })
 }
 
-const q_is_required = `{"allowance": "1MB", "required": ["vital", "q"]}`
+const q_is_required = `"allowance": "1MB", "required": ["vital", "q"]`
 
 test "a reader that's made required isn't sent past what's still there" with scenarios {
   at_site(settings_with([("q", "live")], 700), () => {
@@ -2329,7 +2329,7 @@ test "a reader that's made required isn't sent past what's still there" with sce
     stop(start_watcher())
     expect order_number("q") == 8 and on_disk() == numbers(3, 8)
 
-    write_file("site/ahead.json", q_is_required)
+    write_file("site/ahead.json", "\{{q_is_required}}")
     process = start_watcher()
     report("vital", "8:0")
     wait(2s)
@@ -2354,7 +2354,7 @@ test "missed and stretches go by runs in any order, for a required reader too" w
     expect run_command("stretches site")
       == CommandResult { stdout: "q 3:0 4:100 2\nq 6:0 6:50 0\n" }
 
-    write_file("site/ahead.json", q_is_required)
+    write_file("site/ahead.json", "\{{q_is_required}}")
     write_file("site/state/missed.jsonl", "{skip}\n{journal_line("q", "consumed", "3:0", "8:0")}\n")
     expect run_command("missed site") == CommandResult { stdout: "q 1:40 3:0\n" }
   })
@@ -2366,4 +2366,64 @@ test "a reader that's made required can't keep its way" with scenarios {
     result = run_command("watch site")
     expect result.exit_code == 2 and result.stdout == "" and result.stderr.contains("quicklook")
   })
+}
+
+type Trouble = nothing | report_is_torn | record_is_lost | folder_is_empty | folder_is_missing
+
+// q was sent to 9 as an optional reader, and just these of the segments before that are left.
+test "whatever is left of an old skip, a required reader's order passes none of it" (
+  left: [Place],
+  places: [Place; 3],
+) with scenarios {
+  set_time_limit(120s)
+  trouble = each(Trouble.all)
+  with_ten_segments(q_is_required, () => {
+    for number in 1..=8 {
+      if left.any(kept => kept == number) {
+        protect(number)
+      } else {
+        remove_file(segment_path(number))
+      }
+    }
+
+    write_file("site/state/orders/q", "9\n")
+    if trouble is not :record_is_lost {
+      write_file("site/state/missed.jsonl", skip_line("q", "1:0", 9) + "\n")
+    }
+
+    there = on_disk()
+    report("q", "{places[0]}:0")
+    if trouble is :report_is_torn { write_file("site/progress/q", "{places[0]}:0\n") }
+    is_away = trouble is :folder_is_empty | :folder_is_missing
+    if is_away { move("site/segments", "site/away") }
+    if trouble is :folder_is_empty { make_folder("site/segments") }
+    process = start_command("watch site")
+    wait(500ms)
+
+    // It goes just to the next segment that's there, so that it's still told of what it has lost.
+    next = there.first_where(number => number >= places[0]) else panic("9 is there")
+    expect order_number("q") <= next
+    if next > places[0] and trouble is :nothing | :record_is_lost {
+      expect order_number("q") == next
+    }
+
+    if is_away { move("site/away", "site/segments") }
+    for place in places {
+      before = order_number("q")
+      report("q", "{place}:0")
+      wait(2s)
+      expect order_number("q") <= before
+      expect not there.any(number => place <= number < order_number("q"))
+
+      // Once it's back in the data, it's safe to step back without a word.
+      if there.has(place) { expect order_number("q") <= there[0] }
+    }
+
+    stop(process)
+    expect order_for("vital") is none
+  })
+}
+
+fn make_folder(path: Path) {
+  main_host().run_function(() => io.make_folders(path) catch e { panic("{e}") })
 }
