@@ -5,7 +5,7 @@ None.
 
 ## Rules that must always hold
 1. A segment that's still being written is never deleted, even under its `.part` name, however old that is. Unless `trust_settle` is set, a segment or a leftover is deleted only after Linux has said that it has no writer.
-2. A segment that a required reader needs is never deleted, and a required reader is never told to skip.
+2. A segment that a required reader needs is never deleted, and a required reader is never told to skip. Once the watcher has started, no old order takes one past a segment that's still there.
 3. A missing or torn progress file never moves a reader forward. Within a run, a report that was refused releases nothing until it's written again, and nor does a refused run take anything out of the record.
 4. An optional reader never loses data without being told, and however far it's sent, the record has all that it missed, survives a crash, and is exact if it reports runs.
 5. A reader is only told to skip if space is about to run out and its skip frees some, and not if dropping less important readers is enough.
@@ -45,7 +45,7 @@ None.
 - A segment's immutable mark is found when it's due to be deleted, or a skip is about to count on it. Until then the forecast and the status expect it to be freed. An append-only segment is just one that can't be deleted.
 - A reader's speed is measured between its reports, and a step back counts against it. In what it was told to skip, just the bytes in its runs count, and a run that was already in its last report doesn't count again. It's unknown until the reader has advanced twice or a `window` has passed, counting from the start of the run and again from its first report. Until then, and for all of a run's first `window`, the planner takes it to keep pace with the telescope, so a slow or stalled reader may skip later than `lead`, though still before the space runs out. The status and the warnings use the speed measured so far.
 - The forecast leaves room for three rounds of writing, or for the most that was written in one round of the window, if that's more. If such a burst is more than `lead` seconds' worth, the planner uses it as its lead, up to about a `window`.
-- An optional reader that's made required is no longer held to its old orders.
+- A required reader's old order is checked in each round, and never raised again. If the reader's segment is gone, it's cut back to the next one that's there, and otherwise to the oldest. If a run starts with no segments in sight, it's cut back to 0. If it can't be cut back, there's a warning.
 - `state/reserve` holds 256 KiB, which is given up so that a skip can be recorded on a full disk.
 - A damaged line in `state/missed.jsonl` is ignored with a warning. The file is never trimmed. If `state` is a link to a folder that's missing, `missed` and `stretches` fail.
 - A failed round is logged and tried again. A warning is logged when it begins, and not while it lasts. Deletions and orders go to standard output.

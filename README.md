@@ -76,6 +76,8 @@ Going further stops short of the first segment that isn't finished. It may pass 
 
 **To choose a size,** take the reader's speed as a fraction v of the telescope's, from `status`. It gets stretches of about size × v / (1 − v), if the allowance has room for that size. So at 0.6, `"8GB"` gives about 12 GB, and for stretches of a given length, use length × (1 − v) / v.
 
+**To make a reader required,** move its name in the settings, take it out of `skip`, and restart the watcher before the reader. Its old order is cut back, with a line on standard output, so that it passes only segments that are gone. The rest of its gap stays on record until its runs say that it has read it.
+
 **To see what a way achieves,** run `stretches`, which needs no watcher. It prints a line for each stretch between two of a reader's gaps, in the order of `missed`. `pulsar 4:0 12:300 8` says that one gap ends at `4:0`, the next begins at `12:300`, and there are 8 whole segments between. A segment is whole if the stretch includes its start, and reaches a later segment or its recorded end.
 
 ## Writing a reader
@@ -84,7 +86,7 @@ Going further stops short of the first segment that isn't finished. It may pass 
 
 **A position past the data is refused,** with a warning. It stays refused, whatever is written or deleted later, until you write your file again, even with the same text. It's then judged afresh. The watcher knows such a write by the file's modification time and inode, so `touch` counts as one, and a rewrite within one tick of the disk's clock may not. A new run also judges afresh, so mend a wrong report before restarting the watcher: if the data has reached it by then, it's believed.
 
-**Check `state/orders/NAME`** as you go, and whenever a segment is missing. If it has a number above the segment that you're on, close that one and go to the start of the one it names. The watcher doesn't wait for you. If a segment is missing and there's no such order, wait for it, unless a later one exists. Then you had finished it, so go on to the next.
+**Check `state/orders/NAME`** as you go, and whenever a segment is missing. If it has a number above the segment that you're on, close that one and go to the start of the one it names. The watcher doesn't wait for you. If a segment is missing and there's no such order, wait for it, unless a later one exists. Then go on to the next, and begin a new run there. You had finished the missing one, unless you lost it before you were made required.
 
 **For an exact record, report runs.** You may read on for a while before you see an order. The line `3-10:900 12-17:4096` says that you read from the start of segment 3 to `10:900`, and then from the start of 12 to `17:4096`, where you are now. The watcher takes what you did read out of the record. Runs may come in any order, and the last says where you are, so `1-6:50 3-3:0` is a step back to segment 3. An earlier run that ends past the data is ignored until you write your file again. Keep the last few runs in the line, and drop older ones, since a file over 64 KiB isn't read. Without runs, the record may include data that you read but never reported, and your speed leaves it out.
 
@@ -96,6 +98,7 @@ test/live.py has a reader that does all three.
 - **An order from an earlier numbering comes back unless `state/` is cleared.** It's ignored until the new numbering reaches it, and what it then releases isn't on record.
 - **Deleting a segment is taken to free its size on the disk.** If the disk is the limit and deleting gives it no room, as with sparse segments, optional readers go on skipping until they hold nothing.
 - **A reader without runs seems slower than it is after a skip.** What it read between its last report and seeing its order isn't counted, so it may be skipped again needlessly, and a size that's chosen by that speed is too large. The same goes for a run that's dropped from the line before the watcher has read it. Report runs, or report often.
+- **An order can't take a required reader over a hole beyond a segment that it still needs,** such as an immutable one. If it then goes on without beginning a new run, the record takes it to have read what was in the hole.
 - **`stretches` counts segments by number.** Where the numbering has holes, the missing numbers count as whole segments.
 
 ## What's proved
@@ -120,7 +123,7 @@ For both segments and leftovers, three things are only tested: reading the numbe
 - A new report is never taken to be past the data in the folder if it's inside a segment that's there, or at the start of the next.
 - A report that's refused as past the data is remembered. Reading it again leaves it refused, and the reader isn't put at its position. Noticing that the file has been written again, and keeping the refusal from round to round, are only tested.
 
-**Skips.** No order is ever written for a required reader.
+**Skips.** No order is ever given to a required reader, and one that it already has is only ever made shorter. The length that's worked out for it passes no listed segment that the reader has yet to read. That it does get cut back to that length is only tested.
 
 The rest is about the planner, which chooses the least skip from the segments, speeds, limit and lead that it's given. Measuring those, the time that the forecast gives, and carrying out the plan are only tested. So a wrong speed can cause a needless skip, and the watcher can hold back a planned one, as after a file error. Here a segment *can be freed* if it's finished, has data and isn't known to be immutable. The planner takes it that deleting one frees its size.
 

@@ -28,6 +28,7 @@ claim never uses files except [
   Site.recover_journal,
   Site.append_to_journal,
   Site.save_order,
+  Site.cut_order,
   Site.keep_reserve,
 ]
 
@@ -96,9 +97,14 @@ claim before Site.remove_leftover(_, name) {
     and any Clock.now returned now { (now - stat.modified.moment()).float_seconds() >= seconds }
 }
 
-// No order is ever written for a reader that the settings require.
+// No order is ever given to a reader that the settings require...
 claim before Site.save_order(_, name, _) {
   last Site.read_config returned settings and not settings.required.has(name)
+}
+
+// ...and one that it already has is only ever made shorter.
+claim before Site.cut_order(_, name, to) {
+  last Site.read_order(_, name) returned some(order) and to < order
 }
 
 // Frees a telescope's data segments before their storage allowance runs out.

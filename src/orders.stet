@@ -225,3 +225,24 @@ fn tell(place: Site, edit reader: Reader, to: Natural) {
   place.save_order(reader.name, to)
   reader.skip_to = to
 }
+
+// A reader that has been made required may have an order from when it was optional. It goes by the
+// file, which the record may not match.
+fn Watcher.cut_old_orders(edit self, segments: [Segment]) {
+  // With no segments in sight, any of them may be there. But an earlier round may have seen to
+  // that.
+  if segments.is_empty() and @has_seen_segments { return }
+  @has_seen_segments = not segments.is_empty()
+  for index in 0..@config.required.size {
+    reader = @readers[index]
+    {
+      order = @site.read_order(reader.name) else continue
+      to = reader.furthest_order(segments)
+      if order <= to { continue }
+      @site.cut_order(reader.name, to)
+      _ = @announce("cut {reader.name}'s order back to segment {to}, since it's required")
+    } catch e {
+      @warnings.add("can't cut back {reader.name}'s old order: {e}")
+    }
+  }
+}

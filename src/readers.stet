@@ -1,7 +1,7 @@
 // Where each reader is, and the rule for when a segment may be deleted.
 import ./positions { Natural, Position, start_of }
 import ./progress { Report }
-import ./segments { Segment, Survey }
+import ./segments { Segment, Survey, is_in_order }
 
 pub data Reader {
   name: Text,
@@ -24,6 +24,21 @@ pub fn Reader.unread_in(self, segment: Segment) -> Int {
   if not @needs(segment) { return 0 }
   from = @needs_from()
   if from.segment == segment.number { segment.size - from.offset } else { segment.size }
+}
+
+// How far an old order may still take a required reader. If its segment is gone, it's sent to the
+// next, or it would think that it had read what it has lost. Otherwise it's sent past nothing.
+pub fn Reader.furthest_order(self, segments: [Segment]) -> Natural {
+  claim if is_in_order(segments) {
+    every segment in segments { segment.number >= result or has_read(self, segment) }
+  }
+
+  at = @position?.segment else 0
+  if segments.first_where(segment => segment.number >= at) is some(next) and next.number > at {
+    return next.number
+  }
+
+  segments.first()?.number else 0
 }
 
 // Whether the reader has reported a position past every byte of the segment.

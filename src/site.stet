@@ -6,6 +6,7 @@ import random
 import unix { FileInfo, Metadata }
 import ./config { Config }
 import ./journal { Entry, Journal }
+import ./positions { Natural, parse_natural }
 import ./readers { Reader }
 import ./refusals { Version, Versions }
 import ./segments { Segment }
@@ -24,6 +25,8 @@ pub fn Site.new(top: Path) -> Site { Site { top } }
 fn Site.segment_file(self, name: Str) -> Path { "{@top}/segments/{name}" }
 
 fn Site.journal_file(self) -> Path { "{@top}/state/missed.jsonl" }
+
+fn Site.order_file(self, reader: Str) -> Path { "{@top}/state/orders/{reader}" }
 
 fn Site.reserve_file(self) -> Path { "{@top}/state/reserve" }
 
@@ -180,7 +183,23 @@ pub fn Site.append_to_journal(self, entries: [Entry]) {
 
 // The reader sees the old order or the new one, and never a part.
 pub fn Site.save_order(self, reader: Str, skip_to: Int) {
-  @with_room(() => io.save("{@top}/state/orders/{reader}", "{skip_to}\n"))
+  @with_room(() => io.save(@order_file(reader), "{skip_to}\n"))
+}
+
+// Returns none if the reader has no order. Nor does this hang on a named pipe.
+pub fn Site.read_order(self, reader: Str) -> Natural? {
+  file = file_details.open_regular_file(
+    @order_file(reader)
+  ) catch io.Error { reason: :missing, .. } {
+    return none
+  }
+
+  parse_natural(file.read_all(max_progress_bytes).trim())
+}
+
+// Replaces an order with a shorter one, which tells the reader to skip nothing new.
+pub fn Site.cut_order(self, reader: Str, skip_to: Int) {
+  @with_room(() => io.save(@order_file(reader), "{skip_to}\n"))
 }
 
 // A skip has to be written down before it frees anything, which a full disk would prevent for good.

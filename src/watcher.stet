@@ -41,6 +41,7 @@ pub type Watcher {
   skipped: Skipped,
   immutable: Set<Text> = Set(),      // the segments whose mark has been found
   fruitless_skips: List<Text> = [],  // the last segment of each skip since the latest deletion
+  has_seen_segments: Bool = false,
   warnings: Warnings,
   started: MonotonicTime,
 }
@@ -128,7 +129,10 @@ pub fn Watcher.run(edit self) {
     @warnings.begin_round()
     @round() catch e {
       if e is Taken(taken) { fail taken }
-      if not tasks.is_canceled() { @warnings.add("{e}") }
+      if not tasks.is_canceled() {
+        @warnings.add("{e}")
+        @cut_old_orders([])
+      }
     }
 
     if tasks.sleep(@config.interval) is not :woke { return }
@@ -157,6 +161,7 @@ fn Watcher.round(edit self) {
 
   if @is_journal_in_doubt { @recover_journal() }
   var survey = @observe()
+  @cut_old_orders(survey.segments)
   @recall_immutable(edit survey)
   @record_growth(survey)
   @send_orders(survey)
