@@ -2427,3 +2427,40 @@ test "whatever is left of an old skip, a required reader's order passes none of 
 fn make_folder(path: Path) {
   main_host().run_function(() => io.make_folders(path) catch e { panic("{e}") })
 }
+
+// There are six segments, which just fit. The required reader is at the last, and q is at 1:40.
+fn at_brimming_site(more_settings: Str, scene: fn()) {
+  at_site("{settings_with([("q", "least")], 600)}, {more_settings}", () => {
+    write_segment(6)
+    report("vital", "6:0")
+    report("q", "1:40")
+    scene()
+  })
+}
+
+// Puts an empty folder in the place of state/, as when its disk is detached.
+fn detach_state() {
+  move("site/state", "site/disk")
+  make_folder("site/state")
+}
+
+fn attach_state() {
+  move("site/state", "site/hidden")
+  move("site/disk", "site/state")
+}
+
+test "a skip that's due while the state disk is away is on record once it's back" with scenarios {
+  at_brimming_site(`"interval": 0.05, "settle": 0.2`, () => {
+    process = start_command("watch site")
+    wait(1s)
+    detach_state()
+    for number in 7..=8 { write_segment(number) }
+    wait(1s)
+    expect on_disk() == numbers(1, 8)
+
+    attach_state()
+    wait(1s)
+    stop(process)
+    expect order_number("q") >= 3 and missed_data() == "q 1:40 {order_number("q")}:0\n"
+  })
+}
