@@ -2464,3 +2464,90 @@ test "a skip that's due while the state disk is away is on record once it's back
     expect order_number("q") >= 3 and missed_data() == "q 1:40 {order_number("q")}:0\n"
   })
 }
+
+type Outage =
+  | detached
+  | detached_and_rival_tries  // which leaves an orders/ in the empty folder
+  | emptied                   // It's the same folder throughout.
+  | comes_back_as_copy
+  | away_from_the_start
+
+fn move_state_files(from: Path, to: Path) {
+  main_host().run_function(() => {
+    {
+      io.make_folders(to)
+      for name in io.list_names(from) { io.rename("{from}/{name}", "{to}/{name}") }
+    } catch e {
+      panic("{e}")
+    }
+  })
+}
+
+// What's deleted is what q was told to skip, and all of that is on record.
+fn expect_skips_on_record() {
+  order = order_number("q")
+  expect on_disk()[0] <= max(order, 1)
+  if order > 0 {
+    expect numbers(1, order - 1).all(number => missed_segments("q").has(number))
+  }
+}
+
+test "however the state folder goes and comes back, every skip is on record there" with scenarios {
+  set_time_limit(120s)
+  outage = each(Outage.all)
+  at_brimming_site(`"settle": 0, "lead": 3.1`, () => {
+    if each(false, true) {
+      write_segment(7)
+      stop(start_watcher())
+    } else {
+      make_folder("site/state/orders")
+      write_file("site/state/missed.jsonl", "")
+    }
+
+    if outage is :away_from_the_start { detach_state() }
+    process = start_watcher()
+    match outage {
+      :away_from_the_start => {}
+      :emptied => move_state_files("site/state", "site/disk")
+      else => detach_state()
+    }
+
+    if outage is :detached_and_rival_tries { expect run_command("watch site").exit_code == 1 }
+    before = on_disk()[0]
+    for number in 7..=8 { write_segment(number) }
+    wait(3s)
+    if outage is not :away_from_the_start { expect on_disk()[0] == before }
+    if outage is :emptied | :comes_back_as_copy {
+      if outage is :comes_back_as_copy { move("site/state", "site/hidden") }
+      move_state_files("site/disk", "site/state")
+    } else {
+      attach_state()
+    }
+
+    wait(3s)
+    expect_skips_on_record()
+    expect on_disk().size <= 6 and run_command("watch site").stderr.contains("on this site")
+
+    // Corrections reach the record too.
+    report("q", "1-1:70 {order_number("q")}:0")
+    wait(2s)
+    stop(process)
+    expect missed_data() == "q 1:70 {order_number("q")}:0\n"
+  })
+}
+
+test "wherever in a round the state disk goes, every skip is on record" with scenarios {
+  set_time_limit(120s)
+  sim.set_max_delay(0ms)
+  at_brimming_site(`"settle": 0`, () => {
+    process = start_command("watch site")
+    wait(1500ms)
+    write_segment(7)
+    (_, went) = sim.pause_at_file_operation(each(1..=100), 1m, () => wait(3s), _ => detach_state())
+    expect went is not none
+    attach_state()
+    wait(each(0s, 2s))
+    process.signal(:kill)
+    expect_skips_on_record()
+  })
+}
