@@ -47,6 +47,7 @@ None.
 - The forecast leaves room for three rounds of writing, or for the most that was written in one round of the window, if that's more. If such a burst is more than `lead` seconds' worth, the planner uses it as its lead, up to about a `window`.
 - A required reader's old order is checked in each round, and never raised again. If the reader's segment is gone, it's cut back to the next one that's there, and otherwise to the oldest. If a run starts with no segments in sight, it's cut back to 0. If it can't be cut back, there's a warning.
 - `state/reserve` holds 256 KiB, which is given up so that a skip can be recorded on a full disk.
+- While `state` is away, or is a folder with no `orders/`, nothing is recorded and no order is sent, with a warning. Deleting goes on. If it becomes another folder that has `orders/` and a record or a reserve, the watcher locks that one, adds whatever this run has recorded that it lacks, and sends the orders again. `state/missed.jsonl` can't be a link.
 - A damaged line in `state/missed.jsonl` is ignored with a warning. The file is never trimmed. If `state` is a link to a folder that's missing, `missed` and `stretches` fail.
 - A failed round is logged and tried again. A warning is logged when it begins, and not while it lasts. Deletions and orders go to standard output.
 - The watcher goes on if its standard output or error is closed or isn't being read. A line that isn't taken within 50 ms is dropped, and the journal is unaffected. Once 20 `cleared` lines have been dropped in a round, so are the rest of that round's.

@@ -36,7 +36,7 @@ The watcher deletes segment 1, which both readers have finished. That isn't enou
 | `state/missed.jsonl` | the watcher | Every skip with its time and the skipped segments' ends, and any later corrections |
 | `state/status.json` | the watcher | The latest round, for monitoring |
 
-Each of the three folders may be a link. It's best to have `state` on another disk than `segments`.
+Each of the three folders may be a link. It's best to have `state` on another disk than `segments`. If that disk goes away during a run, skips wait until it's back, with a warning.
 
 **A segment folder belongs to one site.** A watcher whose folder is already being watched on this machine, by whatever path, says so and exits with 1 before it deletes or orders anything there. That goes too for a folder that turns up while it runs. The check can't see a watcher on another machine, or a site whose watcher isn't running or has yet to find the folder: whichever comes first has it, and deletes by its own readers alone. The check is an `flock` on the folder, so the telescope and other programs mustn't take one, and the watcher has to be stopped before its disk is unmounted.
 
@@ -99,6 +99,7 @@ test/live.py has a reader that does all three.
 - **Deleting a segment is taken to free its size on the disk.** If the disk is the limit and deleting gives it no room, as with sparse segments, optional readers go on skipping until they hold nothing.
 - **A reader without runs seems slower than it is after a skip.** What it read between its last report and seeing its order isn't counted, so it may be skipped again needlessly, and a size that's chosen by that speed is too large. The same goes for a run that's dropped from the line before the watcher has read it. Report runs, or report often.
 - **An order can't take a required reader over a hole beyond a segment that it still needs,** such as an immutable one. If it then goes on without beginning a new run, the record takes it to have read what was in the hole.
+- **A watcher that starts while the `state` disk is away can't tell,** if `state` is then an empty folder. It keeps its record there, and copies it to the disk only if that comes back during the same run. Make `state` a link to a folder on that disk, and the watcher won't start without it.
 - **`stretches` counts segments by number.** Where the numbering has holes, the missing numbers count as whole segments.
 
 ## What's proved
@@ -149,7 +150,7 @@ The proofs take the system's answers as true. They can't stop a writer from open
 ## What's only tested
 
 - The speeds and the forecast, against a simulation of the future, and that no shorter skip at all would do as well.
-- That a skip is on record before it's sent, through kills, power cuts and disk errors, and that nobody loses a segment unawares through generated steps back, torn files and restarts.
+- That a skip is on record before it's sent, through kills, power cuts, disk errors and a `state` folder that goes away, and that nobody loses a segment unawares through generated steps back, torn files and restarts.
 - That the allowance is kept and the record matches what readers really missed, with simulated readers. They include ones that stall, that keep starting over, that report seldom while catching up, and that report an offset past a segment's end. The record is also checked with live ones.
 - That ways don't change who skips or how far the others go, the stretches that a size gives, and all that `stretches` prints.
 - A telescope that writes in bursts or under a temporary name, disks that go away and come back, and that skipping stops when deleting keeps failing.

@@ -23,6 +23,13 @@ pub Entry is Json { is_saved = true }
 
 pub fn encode(entries: [Entry]) -> Text { entries.map(entry => "{json.encode(entry)}\n").join("") }
 
+// The entries that these contents of the journal's file don't have.
+pub fn lacking(entries: [Entry], contents: [u8]) -> List<Entry> {
+  if entries.is_empty() { return [] }
+  lines = Set.of(contents.split('\n').map(line => line.utf8_lossy()))
+  entries.filter(entry => not lines.has(json.encode(entry)))
+}
+
 pub type Journal {
   by_reader: Map<Text, Missed> = Map(),
   sizes: Map<Natural, Natural> = Map(),  // of skipped segments, by number

@@ -24,6 +24,7 @@ claim never uses files except [
   Site.remove_leftover,
   Site.lock,
   Site.lock_segments,
+  Site.relock_state,
   Site.save_status,
   Site.recover_journal,
   Site.append_to_journal,
@@ -124,7 +125,7 @@ const grace = 10s
 fn watch(place: Site) -> u8 {
   settings = place.read_config() catch e { return io.report(2, "ahead: {e}") }
   locks = place.lock()
-  record = place.recover_journal()
+  record = place.recover_journal(locks, [])
   warn_of_damage(record)
   var running = Watcher(place, locks, settings, record)
   _ = sockets.until_signal([:int, :term, :hup], grace, () => running.run())

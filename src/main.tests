@@ -2551,3 +2551,12 @@ test "wherever in a round the state disk goes, every skip is on record" with sce
     expect_skips_on_record()
   })
 }
+
+test "a skip that follows a line that a crash cut short gets a line of its own" with scenarios {
+  at_brimming_site(`"settle": 0`, () => {
+    write_file("site/state/missed.jsonl", skip_line("q", "1:0", 5)[..50])
+    write_segment(7)
+    stop(start_watcher())
+    expect missed_data() == "q 1:40 2:0\n"
+  })
+}

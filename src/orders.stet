@@ -12,23 +12,36 @@ const max_fruitless_skips = 2
 fn Watcher.record(edit self, entries: [Entry]) -> Bool {
   claim before Journal.apply(_, _) { Site.append_to_journal returned _ }
 
-  if @is_journal_in_doubt { return false }
-  @site.append_to_journal(entries) catch e {
+  // A round that's being stopped has left work undone, which may have made a skip needless.
+  if @is_journal_in_doubt or tasks.is_canceled() { return false }
+  @site.append_to_journal(@locks, entries) catch e {
     @is_journal_in_doubt = true
     @warnings.add("can't add to the record, so nobody is told to skip: {e}")
     return false
   }
 
   for entry in entries { @journal.apply(entry) }
+  @recorded.extend(entries)
   true
 }
 
+// Reads the journal again if it's in doubt, as it is when the state folder has been away or has
+// become another. Another folder gets all that this run has recorded, and the orders again.
 fn Watcher.recover_journal(edit self) {
-  @journal = @site.recover_journal() catch e {
-    return @warnings.add("can't recover the record, so nobody is told to skip: {e}")
-  }
+  claim have_moved_fairly(old @readers, @readers)
 
-  @is_journal_in_doubt = false
+  {
+    if @site.relock_state(edit @locks) {
+      @is_journal_in_doubt = true
+      for edit reader in @readers { reader.skip_to = 0 }
+    }
+
+    if @is_journal_in_doubt { @journal = @site.recover_journal(@locks, @recorded) }
+    @is_journal_in_doubt = false
+  } catch e {
+    @is_journal_in_doubt = true
+    @warnings.add("can't recover the record, so nobody is told to skip: {e}")
+  }
 }
 
 // Decides who has to skip, and records it. Returns whether anyone does.
@@ -198,6 +211,7 @@ fn Watcher.send_orders(edit self, survey: Survey) {
   claim before tell(_, reader, _) { not reader.is_required }
   claim before Site.save_order(_, name, _) { (old @config).optional.has(name) }
 
+  if @is_journal_in_doubt { return }
   for index in reverse 0..@readers.size {
     if not @has_unsent_order(@readers[index]) { continue }
     edit reader = @readers[index]

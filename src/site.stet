@@ -18,13 +18,13 @@ const max_progress_bytes = 65_536
 // Enough for a journal entry and an order for each of dozens of readers.
 const reserve_bytes = 262_144
 
+const journal_name = "missed.jsonl"
+
 pub type Site { top: Path }
 
 pub fn Site.new(top: Path) -> Site { Site { top } }
 
 fn Site.segment_file(self, name: Str) -> Path { "{@top}/segments/{name}" }
-
-fn Site.journal_file(self) -> Path { "{@top}/state/missed.jsonl" }
 
 fn Site.order_file(self, reader: Str) -> Path { "{@top}/state/orders/{reader}" }
 
@@ -65,6 +65,39 @@ pub Taken is Shown {
 pub fn Site.lock(self) -> Locks {
   io.make_folders("{@top}/state/orders")
   Locks { state: FolderLock(io.Folder.open_to_edit("{@top}/state"), :site) }
+}
+
+pub data StateIsAway {}
+
+pub StateIsAway is Shown {
+  fn text(self) -> LogLine {
+    "state isn't the folder that it was, as when its disk is away"
+  }
+}
+
+// While its disk is away, the path leads to an empty folder.
+fn Site.open_state(self) -> io.Folder {
+  folder = io.Folder.open_to_edit("{@top}/state")
+  if not folder.exists("orders") { fail StateIsAway {} }
+  folder
+}
+
+// The journal is written through this, so that it's in the locked folder whatever the path then
+// leads to.
+fn Site.open_locked_state(self, locks: Locks) -> io.Folder {
+  folder = @open_state()
+  if not locks.cover(file_details.metadata_of(folder)) { fail StateIsAway {} }
+  folder
+}
+
+// Returns whether the path has come to lead to another folder that a watcher has worked in, as when
+// its disk has been mounted again. If so, that's locked in place of the last.
+pub fn Site.relock_state(self, edit locks: Locks) -> Bool {
+  folder = @open_state()
+  if locks.cover(file_details.metadata_of(folder)) { return false }
+  if not folder.exists(journal_name) and not folder.exists("reserve") { fail StateIsAway {} }
+  locks.state = FolderLock(folder, :site)
+  true
 }
 
 // The path may lead to another folder than it last did, as when a disk has been mounted there.
@@ -150,35 +183,49 @@ pub fn Site.read_status(self) -> Status? {
   json.decode_saved<Status>(contents)
 }
 
-// Returns none if nothing has been recorded. It fails if the whole folder is missing, since its
-// disk may only be away.
-fn Site.journal_contents(self) -> List<u8>? {
-  io.read(@journal_file()) catch io.Error { reason: :missing, .. } {
-    if io.stat("{@top}/state") is none { fail io.error("{@top}/state", :missing) }
-    return none
-  }
-}
-
+// It fails if the whole folder is missing, since its disk may only be away.
 pub fn Site.read_journal(self) -> Journal {
   has_never_run = io.stat_no_follow("{@top}/state") is none
-  Journal.parse(if has_never_run { [] } else { @journal_contents() else [] })
-}
-
-// Returns the journal once all of it is durable. A kill or a failed append may have left bytes that
-// read back but aren't on the disk, and after a failed sync only a new copy saves those.
-pub fn Site.recover_journal(self) -> Journal {
-  contents = @journal_contents() else return Journal.parse([])
-  io.save(@journal_file(), contents) catch io.Error { reason: :full, .. } {
-    // Waiting for room would be waiting for ever, since only the watcher makes any.
-    io.sync_all([@journal_file(), "{@top}/state"])
+  if has_never_run { return Journal.parse([]) }
+  contents = io.read("{@top}/state/{journal_name}") catch io.Error { reason: :missing, .. } {
+    if io.stat("{@top}/state") is none { fail io.error("{@top}/state", :missing) }
+    return Journal.parse([])
   }
 
   Journal.parse(contents)
 }
 
+// Returns the journal once all of it is durable, and has the entries in `recorded`. A kill or a
+// failed append may have left bytes that read back but aren't on the disk, and after a failed sync
+// only a new copy saves those.
+pub fn Site.recover_journal(self, locks: Locks, recorded: [Entry]) -> Journal {
+  folder = @open_locked_state(locks)
+  contents = folder.read(journal_name) catch io.Error { reason: :missing, .. } { List<u8>() }
+  if not contents.is_empty() {
+    folder.save(journal_name, contents) catch io.Error { reason: :full, .. } {
+      // Waiting for room would be waiting for ever, since only the watcher makes any.
+      folder.sync_all([journal_name, ""])
+    }
+  }
+
+  var record = Journal.parse(contents)
+  lacking = journal.lacking(recorded, contents)
+  if not lacking.is_empty() { @append_to_journal(locks, lacking) }
+  for entry in lacking { record.apply(entry) }
+  record
+}
+
 // The entries are durable when this returns.
-pub fn Site.append_to_journal(self, entries: [Entry]) {
-  @with_room(() => io.append_lines(@journal_file(), journal.encode(entries), wait: 1s))
+pub fn Site.append_to_journal(self, locks: Locks, entries: [Entry]) {
+  folder = @open_locked_state(locks)
+  @with_room(() => {
+    var log = folder.open_appender(journal_name, wait: 1s)
+
+    // A crash may have left part of a line.
+    if log.size > 0 and log.file.read_exact(log.size - 1, 1)?.first() != '\n' { log.add("\n") }
+    log.add(journal.encode(entries))
+    log.sync()
+  })
 }
 
 // The reader sees the old order or the new one, and never a part.

@@ -30,7 +30,8 @@ pub type Watcher {
   config: Config,
   tracker: Tracker,
   journal: Journal,
-  is_journal_in_doubt: Bool = false,  // after a failed append, which may have left part of itself
+  is_journal_in_doubt: Bool = false,  // after a failed append, or a change of state folder
+  recorded: List<Entry> = [],  // in this run
   readers: List<Reader>,  // the required ones, and then the others from the most important down
   recalled: Map<Text, Position> = Map(),  // from the last run, or refused since it was believed
   refused: Map<Text, Refusal> = Map(),  // each reader's latest report that was past the data
@@ -159,9 +160,9 @@ fn Watcher.last_known_position(self, reader: Reader) -> Position? {
 fn Watcher.round(edit self) {
   claim have_moved_fairly(old @readers, @readers)
 
-  if @is_journal_in_doubt { @recover_journal() }
   var survey = @observe()
   @cut_old_orders(survey.segments)
+  @recover_journal()
   @recall_immutable(edit survey)
   @record_growth(survey)
   @send_orders(survey)
@@ -179,7 +180,9 @@ fn Watcher.round(edit self) {
   }
 
   @publish(survey, conditions)
-  @site.keep_reserve()
+
+  // A reserve would make an empty folder look like the one that's away.
+  if not @is_journal_in_doubt { @site.keep_reserve() }
 }
 
 fn Watcher.observe(edit self) -> Survey {
