@@ -2560,3 +2560,61 @@ test "a skip that follows a line that a crash cut short gets a line of its own" 
     expect missed_data() == "q 1:40 2:0\n"
   })
 }
+
+// The telescope writes a segment of 100 bytes every `period` seconds, from 6 on, and `written` is
+// then given its number. The only reader keeps up. Returns the status after each second.
+fn watch_fill(seconds: Int, period: Int = 1, written: fn(Int)) -> List<Status> {
+  sim.set_max_delay(0ms)
+  var seen = List<Status>()
+  report("vital", "5:100")
+  process = start_command("watch site")
+  wait(500ms)
+  for second in 1..=seconds {
+    if second % period == 0 {
+      number = 5 + second / period
+      write_segment(number)
+      written(number)
+      report("vital", "{number}:100")
+    }
+
+    wait(1s)
+    seen.push(latest_status())
+  }
+
+  stop(process)
+  seen
+}
+
+// At 1 kB to a byte, it's an allowance of 4MB.
+const forty_segments = `"allowance": "4000B", "required": ["vital"]`
+
+test "the forecast counts down while new segments are kept" with scenarios {
+  at_site(forty_segments, () => {
+    has_stray = each(true, false)
+    for number in 1..=4 { remove_file(segment_path(number)) }
+    write_segment(5, 1)
+    if has_stray { write_segment(999, 1) }
+    seen = watch_fill(41, written: number => if not has_stray { set_owner(number, other_user) })
+    left = seen[14..].map(latest => latest.full_in_seconds else F64.infinity())
+    expect 20.0 <= left[0] <= 25.0 and left.last() == 0.0
+    for index in 1..25 { expect left[index] < left[index - 1] }
+  })
+}
+
+test "the status gives the time that's left" with scenarios {
+  at_site(`"allowance": "4MB", "required": ["r"]`, () => {
+    write_file(
+      "site/state/status.json",
+      `{"at": "2027-01-08T01:00:15.062251Z", "used_bytes": 1500000, "limit_bytes": 4000000, `
+        + `"bytes_per_second": 100000.0, "full_in_seconds": 22.0, "readers": [{"name": "r", `
+        + `"is_required": true, "position": "16:0", "unread_bytes": 0, "bytes_per_second": 100000.0}]}`,
+    )
+    expect status_lines() == [
+      "As of 2027-01-08T01:00:15.062251Z, 1.5 MB of 4.0 MB is used.",
+      "The telescope writes 100.0 kB/s. The space runs out in 22s at these speeds.",
+      "",
+      "reader  kind      position  unread       speed",
+      "r       required  16:0         0 B  100.0 kB/s",
+    ]
+  })
+}
