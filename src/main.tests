@@ -2618,3 +2618,53 @@ test "the status gives the time that's left" with scenarios {
     ]
   })
 }
+
+type Snag =
+  | stray
+  | strays_and_next_made_early
+  | stray_is_moved_away
+  | new_ones_are_foreign
+  | foreign_but_trusted
+  | old_ones_are_foreign
+  | old_one_is_touched
+
+test "whatever is kept, the forecast says when the space will really run out, or that it won't" (
+  period: Few,
+  spare: Room,
+) with scenarios {
+  set_time_limit(120s)
+  snag = each(Snag.all)
+  allowance = 2000 + 2000 / period + spare
+  settings = "\"allowance\": \"{allowance}\", \"trust_settle\": {snag is :foreign_but_trusted}"
+  at_site(settings + `, "required": ["vital"], "window": 12`, () => {
+    if snag is :stray | :stray_is_moved_away | :strays_and_next_made_early { write_segment(999, 1) }
+    if snag is :strays_and_next_made_early { write_segment(1000, 1) }
+    if snag is :old_ones_are_foreign {
+      for number in 1..=5 { set_owner(number, other_user) }
+    }
+
+    seen = watch_fill(110, period, number => match snag {
+      :stray => {}
+      :strays_and_next_made_early => write_segment(number + 1, 0)
+      :stray_is_moved_away => if number == 7 { remove_file(segment_path(999)) }
+      :new_ones_are_foreign | :foreign_but_trusted => set_owner(number, other_user)
+      :old_ones_are_foreign => set_owner(number, watcher_user)
+      :old_one_is_touched => if number > 6 { write_segment(number - 1) }
+    })
+
+    full_at = seen.find_where(latest => latest.used_bytes > allowance)
+    expect (full_at is not none)
+      == (snag is :stray | :strays_and_next_made_early | :new_ones_are_foreign)
+    for second in 15..(full_at else seen.size) {
+      forecast = seen[second].full_in_seconds
+      some(end) = full_at else {
+        expect forecast is none
+        continue
+      }
+
+      // The window may have one burst more or less than its share.
+      left = F64(end - second)
+      expect forecast is some(seconds) and 0.7 * left - 8.0 <= seconds <= 1.1 * left
+    }
+  })
+}
