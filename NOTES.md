@@ -45,6 +45,7 @@ None.
 - A segment's immutable mark is found when it's due to be deleted, or a skip is about to count on it. Until then the forecast and the status expect it to be freed. An append-only segment is just one that can't be deleted.
 - A reader's speed is measured between its reports, and a step back counts against it. In what it was told to skip, just the bytes in its runs count, and a run that was already in its last report doesn't count again. It's unknown until the reader has advanced twice or a `window` has passed, counting from the start of the run and again from its first report. Until then, and for all of a run's first `window`, the planner takes it to keep pace with the telescope, so a slow or stalled reader may skip later than `lead`, though still before the space runs out. The status and the warnings use the speed measured so far.
 - The forecast leaves room for three rounds of writing, or for the most that was written in one round of the window, if that's more. If such a burst is more than `lead` seconds' worth, the planner uses it as its lead, up to about a `window`.
+- The forecast counts on freeing no later segment while the one that was written last has a hole and then a higher number above it, or while Linux can't tell about the newest and a segment is being kept for a possible writer. The status then takes that same room off the time that's left, up to half of it.
 - A required reader's old order is checked in each round, and never raised again. If the reader's segment is gone, it's cut back to the next one that's there, and otherwise to the oldest. If a run starts with no segments in sight, it's cut back to 0. If it can't be cut back, there's a warning.
 - `state/reserve` holds 256 KiB, which is given up so that a skip can be recorded on a full disk.
 - While `state` is away, or is a folder with no `orders/`, nothing is recorded and no order is sent, with a warning. Deleting goes on. If it becomes another folder that has `orders/` and a record or a reserve, the watcher locks that one, adds whatever this run has recorded that it lacks, and sends the orders again. `state/missed.jsonl` can't be a link.

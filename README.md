@@ -56,6 +56,8 @@ Each of the three folders may be a link. It's best to have `state` on another di
 
 A segment is finished when a later one has data, it wasn't modified after the newest of those, it has settled, and no process has it open for writing. Linux only tells that last part on a local disk, to the file's owner or root. Where it can't tell, the segment is kept, nobody skips to free it, and one warning says so. To have such segments freed, set `trust_settle`, with `settle` above the longest time that the telescope might keep an old segment open. A segment that's known to have a writer is kept either way.
 
+While new segments are kept, because Linux can't tell or because a stray file has a higher number, the forecast doesn't count on freeing later ones. So `status` counts down to when the space runs out, and errs a few seconds early.
+
 **To keep a segment,** mark it with `chattr +i`. It still counts toward the allowance, and the watcher works around it, with a warning, however many there are: optional readers skip further, to free others. It goes as usual once the mark is taken off. A segment that's merely read-only is still deleted.
 
 **To clear away what crashes leave behind,** set `clear_after`, as in `"clear_after": 3600`. A leftover is a regular file directly in `segments/` that has a segment's name followed by `.part`, and was last modified at least that many seconds ago. `watch` deletes each one, whether or not space is short and before it tells anyone to skip, and prints a line such as `cleared 3.seg.part, 100 B`. Nothing is added to the record. One that can't be deleted stays, with a warning.
@@ -100,6 +102,7 @@ test/live.py has a reader that does all three.
 - **A reader without runs seems slower than it is after a skip.** What it read between its last report and seeing its order isn't counted, so it may be skipped again needlessly, and a size that's chosen by that speed is too large. The same goes for a run that's dropped from the line before the watcher has read it. Report runs, or report often.
 - **An order can't take a required reader over a hole beyond a segment that it still needs,** such as an immutable one. If it then goes on without beginning a new run, the record takes it to have read what was in the hole.
 - **A watcher that starts while the `state` disk is away can't tell,** if `state` is then an empty folder. It keeps its record there, and copies it to the disk only if that comes back during the same run. Make `state` a link to a folder on that disk, and the watcher won't start without it.
+- **The forecast gives no notice if the allowance is barely one segment.** It doesn't know how large the next segment will be, or allow for the last one staying until it has settled. So with 3 MB segments in 3.3MB, it says that the space lasts until it has run out. Allow at least two segments, and what's written in `settle` seconds.
 - **`stretches` counts segments by number.** Where the numbering has holes, the missing numbers count as whole segments.
 
 ## What's proved
@@ -134,6 +137,8 @@ The rest is about the planner, which chooses the least skip from the segments, s
 - A skip is always planned if what has to be kept is over the limit, and only optional readers hold some segment that can be freed. This is proved for folders of up to 9 PB.
 - A skip is also planned if the forecast is shorter than the lead, provided that two things would each lengthen it: dropping all the optional readers, and sending the chosen ones as far as frees space. The skip does as well as one of those two.
 - Stopping one such segment sooner would leave a forecast that's worse, and shorter than the lead.
+
+**The forecast** never says that the space lasts if the telescope is writing and new segments are known to be kept. Noticing that they are is only tested.
 
 **Ways.** These are about working out one reader's order from the least skip. Reading the setting, finding that a further segment is immutable or has been opened again, and giving each reader its own order are only tested.
 

@@ -18,6 +18,9 @@ pub fn predict(survey: Survey, readers: [Reader], conditions: Conditions) -> Out
   claim (result is :over(_)) == (kept_bytes(survey, readers) > conditions.limit)
   claim if result is :over(bytes) { bytes == kept_bytes(survey, readers) - conditions.limit }
 
+  // It never says that the space lasts while the telescope adds what can't be freed.
+  claim if survey.keeps_new and conditions.write_speed > 0.0 { result is not :lasts }
+
   unneeded = survey.segments.sum(each => if may_delete(each, readers) { each.size } else { 0 })
   used = survey.used - unneeded
   if used > conditions.limit { return :over(used - conditions.limit) }
@@ -41,6 +44,8 @@ pub fn predict(survey: Survey, readers: [Reader], conditions: Conditions) -> Out
     if write_speed * freed_at > F64(room) { return :full_in(F64(room) / write_speed) }
     room += segment.size
   }
+
+  if survey.keeps_new { return :full_in(F64(room) / write_speed) }
 
   // Later segments' sizes aren't known yet. A reader that's slower than the telescope falls
   // steadily behind, until what it holds fills the room.

@@ -2634,7 +2634,7 @@ test "whatever is kept, the forecast says when the space will really run out, or
 ) with scenarios {
   set_time_limit(120s)
   snag = each(Snag.all)
-  allowance = 2000 + 2000 / period + spare
+  allowance = 1000 + 3000 / period + spare
   settings = "\"allowance\": \"{allowance}\", \"trust_settle\": {snag is :foreign_but_trusted}"
   at_site(settings + `, "required": ["vital"], "window": 12`, () => {
     if snag is :stray | :stray_is_moved_away | :strays_and_next_made_early { write_segment(999, 1) }
@@ -2662,9 +2662,10 @@ test "whatever is kept, the forecast says when the space will really run out, or
         continue
       }
 
-      // The window may have one burst more or less than its share.
+      // The window may have one burst more or less than its share, and the last may come any time.
       left = F64(end - second)
-      expect forecast is some(seconds) and 0.7 * left - 8.0 <= seconds <= 1.1 * left
+      expect forecast is some(seconds)
+        and 0.7 * left - 8.0 <= seconds <= max(1.1 * left, F64(period))
     }
   })
 }

@@ -38,6 +38,7 @@ pub data Survey {
   used: Natural,            // the size of all its files, whether or not they're segments
   growth: Natural = 0,      // the bytes that were written since the last survey
   overtaken: Text? = none,  // the newest segment's name, if a lower one was written after it
+  keeps_new: Bool = false,  // whether the segments that are being written now can't be freed
 }
 
 pub spec fn is_in_order(segments: [Segment]) -> Bool {
@@ -334,6 +335,18 @@ spec fn Tracker.is_written_behind(self, segment: Segment, segments: [Segment]) -
 
 spec fn is_quiet(seen: Sighting, now: MonotonicTime, settle: Duration) -> Bool {
   seen.is_closed and now - seen.since >= settle
+}
+
+// Whether the telescope is adding segments below a higher one, going by the last survey. A late
+// write to an old segment isn't that, since the next one is already there.
+pub fn Tracker.is_writing_behind(self, segments: [Segment]) -> Bool {
+  latest = segments.max_by(segment => {
+    seen = @sightings.get(segment.name) else panic("every segment was sighted")
+    (segment.size > 0, seen.stat.modified, segment.number)
+  }) else return false
+
+  next = segments.first_where(segment => segment.number > latest.number and segment.size > 0)
+  next is some(higher) and higher.number - latest.number > 1
 }
 
 // Whether the file is still as it was in the last survey.

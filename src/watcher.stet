@@ -202,8 +202,15 @@ fn Watcher.observe(edit self) -> Survey {
   listing = @site.list_segments(edit @locks)
   now = Clock.monotonic()
   leftovers = @find_leftovers(listing, now)
-  var survey =
-    @tracker.survey(listing, now, name => may_have_writer(@site, name, @config, edit @warnings))
+  var is_any_kept = false
+  var survey = @tracker.survey(listing, now, name => {
+    is_kept = may_have_writer(@site, name, @config, edit @warnings)
+    if is_kept { is_any_kept = true }
+    is_kept
+  })
+
+  survey.keeps_new =
+    @tracker.is_writing_behind(survey.segments) or (is_any_kept and @doubts_newest(survey))
 
   prove every file in leftovers { was_leftover(file, @config) }
   @clear(leftovers, edit survey)
@@ -247,6 +254,13 @@ fn may_have_writer(place: Site, name: Str, settings: Config, edit log: Warnings)
       + "another user's files or on a network disk. To go by settle alone, set trust_settle"
   )
   true
+}
+
+// Whether the newest segment will be kept because Linux can't say if it has a writer. An error says
+// nothing of that, and is reported once the segment is due to be finished.
+fn Watcher.doubts_newest(self, survey: Survey) -> Bool {
+  newest = survey.segments.last_where(segment => segment.size > 0) else return false
+  not @config.trust_settle and (@site.has_writer(newest.name) catch _ { return false }) is none
 }
 
 fn Watcher.follow_reader(
@@ -482,6 +496,8 @@ fn Watcher.conditions(self, survey: Survey) -> Conditions {
 fn Watcher.publish(self, survey: Survey, conditions: Conditions) {
   full_in_seconds: F64? = match forecast.predict(survey, @readers, conditions) {
     :over(_) => 0.0
+    // Nothing can put this off, so the notice errs on the early side.
+    :full_in(seconds) if survey.keeps_new => seconds - min(conditions.delay, seconds / 2.0)
     :full_in(seconds) => seconds
     :lasts => none
   }
