@@ -2669,3 +2669,13 @@ test "whatever is kept, the forecast says when the space will really run out, or
     }
   })
 }
+
+test "going further stops short of strays that are numbered far higher" with scenarios {
+  (stray, to) = each((998, 11), (110, 111), (111, 11))
+  with_ten_segments(settings_with([("q", each("live", "8GB"))]), () => {
+    wait(1s)
+    for number in stray..=stray + 1 { write_segment(number, 1) }
+    stop(start_watcher())
+    expect order_number("q") == to and missed_data() == "q 1:40 {to}:0\n"
+  })
+}
