@@ -33,6 +33,11 @@ pub fn order(way: Way, least: Natural, folder: [Segment]) -> Natural {
     }
   }
 
+  // Nor does one send it across 100 numbers in a row that have no segment.
+  claim every number in least..result {
+    any segment in folder { number <= segment.number < number + 100 }
+  }
+
   spec further = folder.filter(segment => segment.number >= least)
   spec passed = count_passed(way, further)
   claim result == if passed == 0 { least } else { further[passed - 1].number + 1 }
