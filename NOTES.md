@@ -11,7 +11,7 @@ None.
 5. A reader is only told to skip if space is about to run out and its skip frees some, and not if dropping less important readers is enough.
 6. Segments that everyone has finished are deleted, and the allowance is kept whenever dropping optional readers can keep it, unless two skips in a row have freed nothing because segments that aren't immutable couldn't be deleted, or the watcher may not write to the folder. Immutable segments stay, but never cost the allowance when skipping past them would keep it.
 7. A reader's way changes only how far it skips: never whether it skips in that round, nor who else does, nor how far they go.
-8. No way sends a reader less far than `"least"` does, and going further never passes a segment that isn't finished.
+8. No way sends a reader less far than `"least"` does, and going further never passes a segment that isn't finished, or that's numbered more than 100 above the last one passed.
 9. Without `clear_after`, nothing in `segments/` but a segment is ever deleted. With it, nothing else but a leftover is: no younger file, no other name, and no link or folder.
 10. Skipping never makes a reader seem slower than its runs say.
 

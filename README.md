@@ -74,7 +74,7 @@ A slow reader that skips the least each time lives at the tail, and gets shreds.
 | A size, such as `"8GB"` | On until the further segments hold at least that much, not counting immutable ones. Use it for long stretches |
 | `"live"` | As far as it can. Use it for fresh data |
 
-Going further stops short of the first segment that isn't finished. It may pass segments that other readers need, and those stay until they're done with. A reader that holds every segment for want of a believed report skips the least. Changing a way doesn't change an order that's already given.
+Going further stops short of the first segment that isn't finished, or that's numbered more than 100 above the last one passed. It may pass segments that other readers need, and those stay until they're done with. A reader that holds every segment for want of a believed report skips the least. Changing a way doesn't change an order that's already given.
 
 **To choose a size,** take the reader's speed as a fraction v of the telescope's, from `status`. It gets stretches of about size × v / (1 − v), if the allowance has room for that size. So at 0.6, `"8GB"` gives about 12 GB, and for stretches of a given length, use length × (1 − v) / v.
 
@@ -103,6 +103,7 @@ test/live.py has a reader that does all three.
 - **An order can't take a required reader over a hole beyond a segment that it still needs,** such as an immutable one. If it then goes on without beginning a new run, the record takes it to have read what was in the hole.
 - **A watcher that starts while the `state` disk is away can't tell,** if `state` is then an empty folder. It keeps its record there, and copies it to the disk only if that comes back during the same run. Make `state` a link to a folder on that disk, and the watcher won't start without it.
 - **The forecast gives no notice if the allowance is barely one segment.** It doesn't know how large the next segment will be, or allow for the last one staying until it has settled. So with 3 MB segments in 3.3MB, it says that the space lasts until it has run out. Allow at least two segments, and what's written in `settle` seconds.
+- **Only a jump of more than 100 in the numbering marks a stray.** Going further passes a nearer stray if another is above it, and the reader then gets nothing until the telescope reaches its order. If the telescope's own numbers rise by more than 100 at a time, every way is like `"least"`. The least skip itself goes by no such limit.
 - **`stretches` counts segments by number.** Where the numbering has holes, the missing numbers count as whole segments.
 
 ## What's proved
@@ -142,8 +143,8 @@ The rest is about the planner, which chooses the least skip from the segments, s
 
 **Ways.** These are about working out one reader's order from the least skip. Reading the setting, finding that a further segment is immutable or has been opened again, and giving each reader its own order are only tested.
 
-- No way sends a reader less far than the least skip, and going further passes only finished segments.
-- `"least"` goes no further. `"live"` goes on until a segment isn't finished. So does a size, but it stops once the further segments hold that much, not counting those known to be immutable. The order is one more than the last segment passed.
+- No way sends a reader less far than the least skip, and going further passes only finished segments, and never 100 numbers in a row that have no segment.
+- `"least"` goes no further. `"live"` goes on until a segment isn't finished, or is numbered more than 100 above the last one passed. So does a size, but it stops once the further segments hold that much, not counting those known to be immutable. The order is one more than the last segment passed.
 - A reader that isn't named in `skip`, or has no believed position, has `"least"`. Any other has the way that it's given.
 
 **The record.** A reader's gaps are in order and never overlap. A skip adds just the bytes from where it begins up to its order, leaving out any that are before the reader's previous order. A reported run takes out just the bytes in it.

@@ -135,13 +135,15 @@ fn Watcher.confirm_segments(edit self, edit survey: Survey, last: Natural) -> Bo
 fn Watcher.confirm_further(edit self, edit survey: Survey, least: Natural, chosen: [Way]) {
   claim frees_no_more(survey.segments, (old survey).segments)
 
-  var room = 0
+  var room = 0, last: Int = least - 1
   for edit segment in survey.segments {
     if chosen.all(way => ways.is_far_enough(way, room)) { break }
     if segment.number < least { continue }
+    if ways.is_too_far(last, segment) { break }
     if segment.is_finished { _ = @confirm(edit segment) }
     if not segment.is_finished { break }
     room += segment.room()
+    last = segment.number
   }
 }
 

@@ -23,6 +23,9 @@ pub table is_far_enough(way: Way, room: Int) -> Bool {
   :live          | _ => false
 }
 
+// Whether a segment is numbered so far above the last one passed that it's probably a stray.
+pub fn is_too_far(last: Int, next: Segment) -> Bool { next.number - 100 > last }
+
 // The order for a reader that has to skip to segment `least` at least.
 pub fn order(way: Way, least: Natural, folder: [Segment]) -> Natural {
   // No way sends a reader less far, or past a segment that isn't finished.
@@ -39,33 +42,46 @@ pub fn order(way: Way, least: Natural, folder: [Segment]) -> Natural {
   }
 
   spec further = folder.filter(segment => segment.number >= least)
-  spec passed = count_passed(way, further)
+  spec passed = count_passed(way, least, further)
   claim result == if passed == 0 { least } else { further[passed - 1].number + 1 }
 
   ahead = folder.filter(segment => segment.number >= least)
-  last = ahead[..count_passed(way, ahead)].last() else return least
+  last = ahead[..count_passed(way, least, ahead)].last() else return least
   last.number + 1
 }
 
 // How many of the segments after the least skip the reader passes too.
-fn count_passed(way: Way, ahead: [Segment]) -> Int {
+fn count_passed(way: Way, least: Natural, ahead: [Segment]) -> Int {
   claim 0 <= result <= ahead.size
 
-  // It passes a segment only if that's finished, and those before it weren't enough...
-  claim every index in 0..result { ahead[index].is_finished and wants_more(way, ahead[..index]) }
+  // It passes a segment only if that's finished and near, and those before it weren't enough...
+  claim every index in 0..result {
+    ahead[index].is_finished and is_near(least, ahead, index) and wants_more(way, ahead[..index])
+  }
 
   // ...and nothing else stops it.
   claim if ahead.get(result) is some(next) {
-    not (next.is_finished and wants_more(way, ahead[..result]))
+    not (next.is_finished and is_near(least, ahead, result) and wants_more(way, ahead[..result]))
   }
 
-  var room = 0
+  var room = 0, last: Int = least - 1
   for index, segment in ahead {
-    if not segment.is_finished or is_far_enough(way, room) { return index }
+    if not segment.is_finished or is_far_enough(way, room) or is_too_far(last, segment) {
+      return index
+    }
+
     room += segment.room()
+    last = segment.number
   }
 
   ahead.size
+}
+
+// Whether this one is numbered no more than 100 above the one before, or above the least skip's
+// last.
+spec fn is_near(least: Natural, ahead: [Segment], index: Int) -> Bool {
+  ahead.get(index) is some(segment)
+    and segment.number <= (ahead.get(index - 1)?.number else (least - 1)) + 100
 }
 
 spec fn wants_more(way: Way, passed: [Segment]) -> Bool {

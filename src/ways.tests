@@ -41,6 +41,12 @@ test "with holes in the numbering, the order is one more than the last segment p
   expect [Way.least, size(100), Way.live].map(way => order(way, 2, folder)) == [2, 6, 21]
 }
 
+test "each step may be up to 100 above the last segment passed, even the least skip's" {
+  way = each(Way.live, size(1000))
+  expect order(way, 2, folder_of([1, 101, 201, 302, 303])) == 202
+  expect order(way, 2, folder_of([1, 102, 103])) == 2
+}
+
 test "a reader has its own way once a report of its is believed" {
   chosen = Map<Text, Way>.of_pairs([("q", Way.live)])
   reader = Reader { name: "q", is_required: false, position: start_of(1) }
