@@ -2679,3 +2679,12 @@ test "going further stops short of strays that are numbered far higher" with sce
     expect order_number("q") == to and missed_data() == "q 1:40 {to}:0\n"
   })
 }
+
+test "a new run that's slow to list the folder gives no false alarm" with scenarios {
+  with_ten_segments(settings_with([("q", "least")]), () => {
+    process = start_command("watch site")
+    _ = sim.pause_at_file_operation(each(1..=40), 1m, () => wait(10s), _ => wait(2s))
+    stop(process)
+    expect order_number("q") == 2 and process.stderr() == ""
+  })
+}

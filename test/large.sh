@@ -64,3 +64,23 @@ test "$(cat site/state/orders/r1)" = 38251
 test "$(cat site/state/orders/* | grep -cx 50000)" = 18
 test "$(ls site/segments | wc -l)" = 11750
 test $(($(wc -c < site/state/missed.jsonl) - recorded)) -lt $(($(wc -c < site/state/reserve) / 2))
+
+# However long the first listing takes, a new run doesn't warn of what a skip then prevents.
+rm -r site
+mkdir -p site/segments site/progress
+(cd site/segments && seq -f '%g.seg' 50000 | xargs truncate -s 100)
+report r 50000:0
+report q 1:0
+cat > site/ahead.json <<END
+{"allowance": "4900000B", "required": ["r"], "optional": ["q"],
+ "settle": 0.2, "interval": 0.02, "lead": 1}
+END
+"$PROGRAM" watch site > log 2>&1 &
+watcher=$!
+for _ in $(seq 500); do
+  if grep -q deleted log; then break; fi
+  sleep 0.1
+done
+kill -TERM $watcher
+wait $watcher
+printf 'told q to skip to segment 1001\ndeleted 1,000 segments, 100.0 kB\n' | diff - log
