@@ -2688,3 +2688,28 @@ test "a new run that's slow to list the folder gives no false alarm" with scenar
     expect order_number("q") == 2 and process.stderr() == ""
   })
 }
+
+type StandIn = nothing | empty_folder | other_segments
+type Seconds = Int where 0 <= it <= 12
+
+test "however the segments turn up, it warns that skipping can't help just if that's so" (
+  delay: Seconds,
+  stand_in: StandIn,
+  is_hopeless: Bool,
+) with scenarios {
+  set_time_limit(120s)
+  with_ten_segments(settings_with([("q", "least")]), () => {
+    move("site/segments", "site/away")
+    if stand_in is :empty_folder { make_folder("site/segments") }
+    if stand_in is :other_segments { write_segment(1) }
+    process = start_command("watch site")
+    wait(1s * delay + 500ms)
+    if stand_in is not :nothing { move("site/segments", "site/hidden") }
+    move("site/away", "site/segments")
+    report("vital", if is_hopeless { "1:0" } else { "10:0" })
+    report("q", "1:40")
+    wait(7s)
+    stop(process)
+    expect process.stderr().count("can't prevent") == if is_hopeless { 1 } else { 0 }
+  })
+}
