@@ -36,12 +36,12 @@ None.
 - A leftover has to stay the same for `settle`, as a segment does, even if `clear_after` is shorter. It counts toward the allowance until then. One that's moved in during a run, and is older than the newest segment, needn't wait.
 - A leftover's age goes by this machine's clock. A file that's dated in the future stays.
 - A leftover that can't be checked or deleted is tried again in each round. Its error doesn't put off a skip, as other file errors do.
-- The telescope's speed includes what's written to those other files, such as 7.seg.part. It leaves out old files that are moved in, and whatever turns up in a folder that had no segments. Clearing a leftover doesn't change it.
+- The telescope's speed includes what's written to those other files, such as 7.seg.part. It leaves out old files that are moved in, and whatever turns up in a folder that had no segments or has taken another's place. Clearing a leftover doesn't change it.
 - Two segments with the same number, such as 7.seg and 007.seg, are both kept.
 - Segment numbers are expected only to rise. A position that's past the newest segment is forgotten, and such an order releases nothing. To start the numbering again, stop the watcher, move the old segments away, and clear `progress/` and `state/`.
 - A segment that was modified after the highest-numbered one with data is kept, with a warning, until the telescope writes there again. So a reset counter, or a stray file with a high number, stops new segments from being freed until that file is moved away.
 - The disk counts as full when it has no room for another segment as large as the largest one there. Space that a reader holds by keeping a deleted segment open counts as used on the disk, but not toward the allowance.
-- Nobody skips during the first `settle` seconds of a run, during the first three rounds in a row that have a file error, while the skip can't be recorded, or if the watcher may not write to `segments/`. A segment that still can't be deleted after that is worked around. But after two skips in a row that free nothing, nobody skips until a segment is deleted or the watcher is restarted. A skip that an immutable segment foils isn't one of the two.
+- Nobody skips for `settle` seconds after a run's first listing, or after segments turn up in a folder that had none or has taken another's place, and there's no warning then that skipping can't help. Nor does anyone skip during the first three rounds in a row that have a file error, while the skip can't be recorded, or if the watcher may not write to `segments/`. A segment that still can't be deleted after that is worked around. But after two skips in a row that free nothing, nobody skips until a segment is deleted or the watcher is restarted. A skip that an immutable segment foils isn't one of the two.
 - A segment's immutable mark is found when it's due to be deleted, or a skip is about to count on it. Until then the forecast and the status expect it to be freed. An append-only segment is just one that can't be deleted.
 - A reader's speed is measured between its reports, and a step back counts against it. In what it was told to skip, just the bytes in its runs count, and a run that was already in its last report doesn't count again. It's unknown until the reader has advanced twice or a `window` has passed, counting from the start of the run and again from its first report. Until then, and for all of a run's first `window`, the planner takes it to keep pace with the telescope, so a slow or stalled reader may skip later than `lead`, though still before the space runs out. The status and the warnings use the speed measured so far.
 - The forecast leaves room for three rounds of writing, or for the most that was written in one round of the window, if that's more. If such a burst is more than `lead` seconds' worth, the planner uses it as its lead, up to about a `window`.

@@ -159,6 +159,7 @@ The proofs take the system's answers as true. They can't stop a writer from open
 - That a skip is on record before it's sent, through kills, power cuts, disk errors and a `state` folder that goes away, and that nobody loses a segment unawares through generated steps back, torn files and restarts.
 - That the allowance is kept and the record matches what readers really missed, with simulated readers. They include ones that stall, that keep starting over, that report seldom while catching up, and that report an offset past a segment's end. The record is also checked with live ones.
 - That ways don't change who skips or how far the others go, the stretches that a size gives, and all that `stretches` prints.
+- That a reader's speed after a skip is what its runs say, and that the warning that skipping can't help waits until the segments have had time to settle.
 - A telescope that writes in bursts or under a temporary name, disks that go away and come back, and that skipping stops when deleting keeps failing.
 - That a leftover's space is freed before anyone skips, that one which can't be deleted holds nothing up, and that clearing leaves the telescope's speed and the record alone.
 - That a second site is kept off a folder, as links come and go, and that skips go past immutable segments and those that Linux can't tell about.

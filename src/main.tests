@@ -2701,7 +2701,7 @@ test "however the segments turn up, it warns that skipping can't help just if th
   with_ten_segments(settings_with([("q", "least")]), () => {
     move("site/segments", "site/away")
     if stand_in is :empty_folder { make_folder("site/segments") }
-    if stand_in is :other_segments { write_segment(1) }
+    if stand_in is :other_segments { write_segment(each(1, 10)) }
     process = start_command("watch site")
     wait(1s * delay + 500ms)
     if stand_in is not :nothing { move("site/segments", "site/hidden") }

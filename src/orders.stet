@@ -78,7 +78,7 @@ fn Watcher.record_skips(edit self, edit survey: Survey, conditions: Conditions) 
 
 fn Watcher.plan_skip(edit self, survey: Survey, conditions: Conditions) -> Skip? {
   // Until the first segments have settled, none seems to be finished, and all would look lost.
-  if Clock.monotonic() - @started < @config.settle { return none }
+  if survey.is_early { return none }
 
   // A skip can't be taken back, so an error gets a few rounds to pass before it causes one.
   if @warnings.has_new_fault() { return none }

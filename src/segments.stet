@@ -39,6 +39,7 @@ pub data Survey {
   growth: Natural = 0,      // the bytes that were written since the last survey
   overtaken: Text? = none,  // the newest segment's name, if a lower one was written after it
   keeps_new: Bool = false,  // whether the segments that are being written now can't be freed
+  is_early: Bool = false,   // whether it's too soon for any of the segments to have settled
 }
 
 pub spec fn is_in_order(segments: [Segment]) -> Bool {
@@ -348,6 +349,12 @@ pub fn Tracker.is_writing_behind(self, segments: [Segment]) -> Bool {
   next = segments.first_where(segment => segment.number > latest.number and segment.size > 0)
   next is some(higher) and higher.number - latest.number > 1
 }
+
+// Whether the last survey had any.
+pub fn Tracker.has_segments(self) -> Bool { @newest is not none }
+
+// Call it before a listing of another folder. What that holds is then new, but isn't growth.
+pub fn Tracker.change_folder(edit self) { @newest = none }
 
 // Whether the file is still as it was in the last survey.
 pub fn Tracker.is_unchanged(self, name: Str, stat: io.Stat) -> Bool {

@@ -37,7 +37,7 @@ pub fn Site.read_config(self) -> Config {
 }
 
 // These keep other watchers out. The system releases them however this process ends.
-pub type Locks { state: FolderLock, segments: FolderLock? = none }
+pub type Locks { state: FolderLock, segments: FolderLock? = none, has_moved: Bool = false }
 
 type FolderLock { lock: io.Lock, folder: Metadata }
 
@@ -50,6 +50,9 @@ fn Locks.cover(self, folder: Metadata) -> Bool {
   @state.folder.is_same_file(folder)
     or (@segments is some(held) and held.folder.is_same_file(folder))
 }
+
+// Whether another segment folder has been locked since this was last asked.
+pub fn Locks.take_move(edit self) -> Bool { replace(edit @has_moved, false) }
 
 pub type Taken = site | segment_folder
 
@@ -105,6 +108,7 @@ fn Site.lock_segments(self, edit locks: Locks) -> io.Folder {
   folder = io.Folder.open_to_edit("{@top}/segments")
   if not locks.cover(file_details.metadata_of(folder)) {
     locks.segments = FolderLock(folder, :segment_folder)
+    locks.has_moved = true
   }
 
   folder

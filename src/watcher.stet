@@ -44,7 +44,7 @@ pub type Watcher {
   fruitless_skips: List<Text> = [],  // the last segment of each skip since the latest deletion
   has_seen_segments: Bool = false,
   warnings: Warnings,
-  started: MonotonicTime,
+  first_listed: MonotonicTime? = none,  // when these segments first came into sight
 }
   claim are_as_listed(@readers, @config) and is_set_up(@tracker, @config)
 
@@ -113,7 +113,6 @@ pub fn Watcher.new(
     write_meter: Meter(settings.window),
     read_meters: List.filled(required.size + optional.size, Meter(settings.window)),
     warnings: Warnings(ErrorLog.open()),
-    started: Clock.monotonic(),
   }
 }
 
@@ -201,6 +200,8 @@ fn Watcher.observe(edit self) -> Survey {
 
   listing = @site.list_segments(edit @locks)
   now = Clock.monotonic()
+  if @locks.take_move() { @tracker.change_folder() }
+  had_segments = @tracker.has_segments()
   leftovers = @find_leftovers(listing, now)
   var is_any_kept = false
   var survey = @tracker.survey(listing, now, name => {
@@ -209,6 +210,9 @@ fn Watcher.observe(edit self) -> Survey {
     is_kept
   })
 
+  since = if @tracker.has_segments() and not had_segments { now } else { @first_listed else now }
+  @first_listed = since
+  survey.is_early = now - since < @config.settle
   survey.keeps_new =
     @tracker.is_writing_behind(survey.segments) or (is_any_kept and @doubts_newest(survey))
 
