@@ -5,11 +5,11 @@ None.
 
 ## Rules that must always hold
 1. A segment that's still being written is never deleted, even under its `.part` name, however old that is. Unless `trust_settle` is set, a segment or a leftover is deleted only after Linux has said that it has no writer.
-2. A segment that a required reader needs is never deleted, and a required reader is never told to skip. Once the watcher has started, no old order takes one past a segment that's still there.
+2. A segment that a required reader needs is never deleted, and a required reader is never given an order. Once the watcher has started, no old order takes one past a segment that's still there.
 3. A missing or torn progress file never moves a reader forward. Within a run, a report that was refused releases nothing until it's written again, and nor does a refused run take anything out of the record.
-4. An optional reader never loses data without being told, and however far it's sent, the record has all that it missed, survives a crash, and is exact if it reports runs.
+4. An optional reader never loses data without being told, and every skip that's carried out is on record. However far it's sent, the record has all that it missed, survives a crash, and is exact if it reports runs.
 5. A reader is only told to skip if space is about to run out and its skip frees some, and not if dropping less important readers is enough.
-6. Segments that everyone has finished are deleted, and the allowance is kept whenever dropping optional readers can keep it, unless two skips in a row have freed nothing because segments that aren't immutable couldn't be deleted, or the watcher may not write to the folder. Immutable segments stay, but never cost the allowance when skipping past them would keep it.
+6. Segments that everyone has finished are deleted, and the allowance is kept whenever dropping optional readers can keep it, unless two skips in a row have freed nothing because segments that aren't immutable couldn't be deleted, the watcher may not write to the folder, or the skip can't be recorded. Immutable segments stay, but never cost the allowance when skipping past them would keep it.
 7. A reader's way changes only how far it skips: never whether it skips in that round, nor who else does, nor how far they go.
 8. No way sends a reader less far than `"least"` does, and going further never passes a segment that isn't finished, or that's numbered more than 100 above the last one passed.
 9. Without `clear_after`, nothing in `segments/` but a segment is ever deleted. With it, nothing else but a leftover is: no younger file, no other name, and no link or folder.

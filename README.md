@@ -123,7 +123,7 @@ For both segments and leftovers, three things are only tested: reading the numbe
 **Progress files.**
 
 - A file is only accepted if it's one line twice. The position and the runs are then the ones in that line.
-- A whole file is always accepted if its line is one or more runs, in any order.
+- A whole file that has been read is always accepted if its line is one or more runs, in any order. Which of its earlier runs are believed is only tested.
 - If a write over a whole or empty file stops at any byte, it leaves the old report, the new one, or a file that isn't accepted. Without an accepted report, a reader's position never moves forward.
 - A new report is never taken to be past the data in the folder if it's inside a segment that's there, or at the start of the next.
 - A report that's refused as past the data is remembered. Reading it again leaves it refused, and the reader isn't put at its position. Noticing that the file has been written again, and keeping the refusal from round to round, are only tested.

@@ -92,3 +92,7 @@ README.md or NOTES.md names the first three. I saw each happen.
 - **A progress file that's a link out of `progress/` isn't read.** The warning is "access is denied", with advice about package.stet. A `q` that had read everything was told to skip, and went on record as `q 1:0 4:0`. An order file can't be such a link either, nor can `missed.jsonl`. README.md says only that the three folders may be links.
 - **If `state/orders` is removed during a run, it isn't made again.** Nobody can be told to skip, and the folder stays over its allowance, with a warning.
 - **The watcher won't start if `missed.jsonl` is append-only.** It exits with 1 and "access is denied".
+
+## What has been mended since
+
+Of the first review, bug 1, and bug 4 except for an allowance of barely one segment, which README.md gives as a limit. Of the second, bugs 1, 2 and 3. The others are still open.

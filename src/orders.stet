@@ -245,10 +245,9 @@ fn tell(place: Site, edit reader: Reader, to: Natural) {
 // A reader that has been made required may have an order from when it was optional. It goes by the
 // file, which the record may not match.
 fn Watcher.cut_old_orders(edit self, segments: [Segment]) {
-  // With no segments in sight, any of them may be there. But an earlier round may have seen to
-  // that.
-  if segments.is_empty() and @has_seen_segments { return }
-  @has_seen_segments = not segments.is_empty()
+  // With no segments in sight, any may be there, so an order that's unchecked is cut back to 0.
+  if segments.is_empty() and @has_checked_orders { return }
+  @has_checked_orders = not segments.is_empty()
   for index in 0..@config.required.size {
     reader = @readers[index]
     {
@@ -258,7 +257,7 @@ fn Watcher.cut_old_orders(edit self, segments: [Segment]) {
       @site.cut_order(reader.name, to)
       _ = @announce("cut {reader.name}'s order back to segment {to}, since it's required")
     } catch e {
-      @warnings.add("can't cut back {reader.name}'s old order: {e}")
+      @warnings.add("can't make sure that no old order takes {reader.name} too far: {e}")
     }
   }
 }

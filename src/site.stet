@@ -237,11 +237,10 @@ pub fn Site.save_order(self, reader: Str, skip_to: Int) {
   @with_room(() => io.save(@order_file(reader), "{skip_to}\n"))
 }
 
-// Returns none if the reader has no order. Nor does this hang on a named pipe.
+// Returns none if the reader has no order. It doesn't hang on a named pipe.
 pub fn Site.read_order(self, reader: Str) -> Natural? {
-  file = file_details.open_regular_file(
-    @order_file(reader)
-  ) catch io.Error { reason: :missing, .. } {
+  path = @order_file(reader)
+  file = file_details.open_regular_file(path) catch io.Error { reason: :missing, .. } {
     return none
   }
 

@@ -35,16 +35,16 @@ pub type Watcher {
   readers: List<Reader>,  // the required ones, and then the others from the most important down
   recalled: Map<Text, Position> = Map(),  // from the last run, or refused since it was believed
   refused: Map<Text, Refusal> = Map(),  // each reader's latest report that was past the data
-  believed: Map<Text, Report> = Map(),  // each one's latest other report, less its refused runs
-  refused_runs: Map<Text, Set<Refusal>> = Map(),  // and those runs
+  believed: Map<Text, Report> = Map(),  // its latest believed report, with just the possible runs
+  refused_runs: Map<Text, Set<Refusal>> = Map(),  // the rest of that report's runs
   write_meter: Meter,
   read_meters: List<Meter>,  // one for each reader
   skipped: Skipped,
-  immutable: Set<Text> = Set(),      // the segments whose mark has been found
-  fruitless_skips: List<Text> = [],  // the last segment of each skip since the latest deletion
-  has_seen_segments: Bool = false,
+  immutable: Set<Text> = Set(),         // the segments whose mark has been found
+  fruitless_skips: List<Text> = [],     // the last segment of each skip since the latest deletion
+  first_listed: MonotonicTime? = none,  // when the folder's segments first came into sight
+  has_checked_orders: Bool = false,     // against a listing that had segments
   warnings: Warnings,
-  first_listed: MonotonicTime? = none,  // when these segments first came into sight
 }
   claim are_as_listed(@readers, @config) and is_set_up(@tracker, @config)
 
@@ -500,7 +500,7 @@ fn Watcher.conditions(self, survey: Survey) -> Conditions {
 fn Watcher.publish(self, survey: Survey, conditions: Conditions) {
   full_in_seconds: F64? = match forecast.predict(survey, @readers, conditions) {
     :over(_) => 0.0
-    // Nothing can put this off, so the notice errs on the early side.
+    // Unless the operator acts, it will run out, so the notice errs on the early side.
     :full_in(seconds) if survey.keeps_new => seconds - min(conditions.delay, seconds / 2.0)
     :full_in(seconds) => seconds
     :lasts => none
