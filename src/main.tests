@@ -1,64 +1,30 @@
 // These tests run the real main on a simulated machine, and play the telescope and the readers.
 import file_details
 import io
-import json
 import sim
 import system { FileTime }
 import server/scenarios {
   CommandResult, HostProcess, main_host, power_loss, read_file, remove_file, run_command,
   start_command, wait, write_file,
 }
-import unix { FileInfo }
-import ./chattr { MarkedFs, MarkedInfo, immutable_mode }
 import ./positions { Position, start_of }
+import ./scenes/helpers/chattr { MarkedFs, MarkedInfo, immutable_mode }
+import ./scenes/helpers/drawn { DrawnWay, Few, Place, Room }
+import ./scenes/helpers/machine { link, make_folder, move, remove_tree, set_mode }
+import ./scenes/helpers/record {
+  journal_entries, journal_line, missed_data, missed_segments, skip_line,
+}
+import ./scenes/helpers/segment_files {
+  numbers, on_disk, other_user, protect, segment_path, set_owner, watcher_user, write_segment,
+}
+import ./scenes/helpers/sites {
+  at_site, latest_status, link_state_to_nothing, one_reader, order_for, order_number, place_readers,
+  report, roomy, settings_with, start_watcher, stop, tight, with_ten_segments,
+}
 import ./status { Status }
 
-// Runs a scene at a site that has these settings, and segments 1 to 5 of 100 bytes each.
-fn at_site(settings: Str, scene: fn()) {
-  scenarios.run(
-    main_with_marks,
-    autostart: false,
-    files: [("site/ahead.json", "\{{settings}}")],
-    () => {
-      for number in 1..=5 { write_segment(number) }
-      scene()
-    },
-  )
-}
-
-fn main_with_marks() -> u8 {
+pub fn main_with_marks() -> u8 {
   with FileInfo = MarkedInfo(), Fs = MarkedFs {} { main() }
-}
-
-const roomy = `"allowance": "1MB", "required": ["vital"], "optional": ["extra"]`
-
-fn segment_path(number: Int) -> Text { "site/segments/{number}.seg" }
-
-fn write_segment(number: Int, size: Int = 100) {
-  write_file(segment_path(number), List.filled(size, u8('x')))
-}
-
-fn on_disk(newest: Int = 20) -> List<Int> {
-  var numbers = List<Int>()
-  for number in 0..=newest {
-    if read_file(segment_path(number)) is not none { numbers.push(number) }
-  }
-
-  numbers
-}
-
-fn report(reader: Str, line: Str) { write_file("site/progress/{reader}", "{line}\n{line}\n") }
-
-// Starts a watcher, and gives the segments time to settle.
-fn start_watcher() -> HostProcess {
-  process = start_command("watch site")
-  wait(7s)
-  process
-}
-
-fn stop(process: HostProcess) {
-  process.signal(:term)
-  expect process.wait_for_exit(5s) == 0
 }
 
 test "segments are deleted as the slowest reader finishes them" with scenarios {
@@ -100,8 +66,6 @@ test "a missing, torn or impossible progress file holds its reader in place" wit
     expect process.stderr().count("vital hasn't advanced") == 1
   })
 }
-
-const one_reader = `"allowance": "1MB", "required": ["vital"]`
 
 test "a refused position stays refused until it's written again" with scenarios {
   at_site(one_reader, () => {
@@ -170,10 +134,6 @@ test "whatever happens later, a report only releases data if it was possible whe
 
     stop(process)
   })
-}
-
-fn set_mode(path: Path, mode: Int) {
-  main_host().run_function(() => file_details.chmod(path, mode) catch e { panic("{e}") })
 }
 
 test "a report that an empty folder refuses releases nothing, even if it was once believed"
@@ -252,19 +212,6 @@ test "a finished segment that's opened again stays until it's closed" with scena
     expect on_disk() == [5]
     stop(process)
   })
-}
-
-const watcher_user = 5
-const other_user = 7
-
-// Only root may give a file away, or learn whether another user's file has a writer.
-fn set_owner(number: Int, user: u8) {
-  main_host().edit_disk(disk => disk.user = 0)
-  main_host().run_function(() => {
-    file_details.chown("site/segments/{number}.seg", Int(user), none) catch e { panic("{e}") }
-  })
-
-  main_host().edit_disk(disk => disk.user = watcher_user)
 }
 
 test "another user's segments stay, since one of them may be open" with scenarios {
@@ -370,10 +317,6 @@ test "a second watcher refuses to start" with scenarios {
       == CommandResult { exit_code: 1, stderr: "ahead: another watcher is running on this site\n" }
     stop(process)
   })
-}
-
-fn link(target: Path, at: Path) {
-  main_host().run_function(() => file_details.make_symlink(target, at) catch e { panic("{e}") })
 }
 
 const folder_is_taken = "ahead: another watcher is running on this segment folder\n"
@@ -569,10 +512,6 @@ test "a disk with less room than the allowance sets the limit" with scenarios {
   })
 }
 
-fn latest_status() -> Status {
-  json.decode<Status>(read_file("site/state/status.json") else "")
-}
-
 test "a reader's last position is remembered by the next run, but releases nothing" with scenarios {
   at_site(roomy, () => {
     report("vital", "3:0")
@@ -624,28 +563,12 @@ test "missed lists the gaps, and warns of a damaged line" with scenarios {
   })
 }
 
-// Makes state/ a link to a folder that's missing, as when its disk isn't mounted.
-fn link_state_to_nothing() { link("/other/ahead", "site/state") }
-
 test "missed and stretches fail if the record's disk is away" with scenarios {
   at_site(roomy, () => {
     link_state_to_nothing()
     result = run_command(each("missed site", "stretches site"))
     expect result.exit_code == 1 and result.stderr.contains("site/state")
   })
-}
-
-// Two of the five segments have to go.
-const tight = `"allowance": "300", "required": ["vital"], "optional": ["useful", "extra"]`
-
-fn order_for(reader: Str) -> Text? { read_file("site/state/orders/{reader}") }
-
-fn missed_data() -> Text { run_command("missed site").stdout }
-
-fn place_readers(vital: Str, useful: Str, extra: Str) {
-  for (reader, line) in [("vital", vital), ("useful", useful), ("extra", extra)] {
-    report(reader, line)
-  }
 }
 
 test "optional readers are told to skip, the least important first" with scenarios {
@@ -854,8 +777,7 @@ test "a reader whose order can't be saved keeps its data until it can" with scen
     process = start_watcher()
     expect on_disk() == [1, 2, 3, 4, 5] and process.stderr().contains("can't tell extra to skip")
 
-    main_host()
-      .run_function(() => io.remove_tree("site/state/orders/extra") catch e { panic("{e}") })
+    remove_tree("site/state/orders/extra")
     wait(2s)
     stop(process)
     expect on_disk() == [3, 4, 5] and missed_data() == "extra 1:0 3:0\n"
@@ -933,10 +855,6 @@ test "a restart on a full disk keeps the record, and adds to it" with scenarios 
     power_loss()
     expect order_for("extra") == "4\n" and missed_data() == "extra 1:0 4:0\n"
   })
-}
-
-fn move(from: Path, to: Path) {
-  main_host().run_function(() => io.rename(from, to) catch e { panic("{e}") })
 }
 
 test "segments that come back with their disk aren't taken for new data" with scenarios {
@@ -1043,8 +961,6 @@ test "whichever segments Linux can't tell about, they stay, and nobody skips to 
   if kept.any(number => number <= excess) { expect warnings.contains("trust_settle") }
 }
 
-fn protect(number: Int) { set_mode("site/segments/{number}.seg", immutable_mode) }
-
 test "whichever segments are immutable, a reader skips just far enough to free others" (
   places: [Place],
   in_a_row: Few,
@@ -1090,8 +1006,7 @@ test "skips whose segments are made immutable afterward don't stop the skipping"
 
       protect(number)
       move("site/segments/old.txt", "old.txt")
-      main_host()
-        .run_function(() => io.remove_tree("site/state/orders/extra") catch e { panic("{e}") })
+      remove_tree("site/state/orders/extra")
       wait(2s)
     }
 
@@ -1144,7 +1059,6 @@ test "readers aren't skipped on and on while nothing can be deleted" with scenar
 }
 
 type Refusals = Int where 1 <= it <= 60
-type Few = Int where 1 <= it <= 4
 
 test "however long deleting fails, at most two skips in a row free nothing" (
   refusals: Refusals,
@@ -1208,7 +1122,6 @@ test "the record survives a failed sync that couldn't be undone" with scenarios 
 }
 
 type Who = vital | extra
-type Place = Int where 1 <= it <= 8
 type Mishap = moves(Who, Place) | tears(Who) | telescope_writes | killed | power_fails | starts
 type Mishaps = List<Mishap> where it.size <= 12
 
@@ -1247,10 +1160,6 @@ test "through steps back, torn files and restarts, nobody loses a segment unawar
       }
     }
   })
-}
-
-fn order_number(reader: Str) -> Int {
-  (order_for(reader) else "0").trim().to_int() else panic("a bad order")
 }
 
 // A reader that follows README.md. It counts its place in bytes, and every segment has 100.
@@ -1467,7 +1376,6 @@ test "a reader that keeps pace isn't skipped because a run begins just before a 
 
 type Period = Int where 4 <= it <= 50
 type Phase = Int where 0 <= it <= 49
-type Room = Int where 0 <= it <= 500
 
 test "with four segments of room, a reader that keeps pace with any bursts loses nothing" (
   period: Period,
@@ -1498,33 +1406,6 @@ test "the allowance is kept, whatever the bursts, the lead and the reader's pace
   set_time_limit(120s)
   var actor = Actor { name: "extra", pace }
   play_bursts(edit actor, period, first: period, allowance: each(1100, 1190, 1290), lead)
-}
-
-// The optional readers have these ways, and the most important is first.
-fn settings_with(ways: [(Str, Str)], allowance: Int = 900) -> Text {
-  names = ways.map(((name, _)) => "\"{name}\"").join(", ")
-  skip = ways.map(((name, way)) => "\"{name}\": \"{way}\"").join(", ")
-  "\"allowance\": \"{allowance}B\", \"required\": [\"vital\"], \"optional\": [{names}], "
-    + "\"skip\": \{{skip}}"
-}
-
-// There are ten segments. The required reader is at the last, and p and q are at 1:40.
-fn with_ten_segments(settings: Str, scene: fn()) {
-  at_site(settings, () => {
-    for number in 6..=10 { write_segment(number) }
-    report("vital", "10:0")
-    for reader in ["p", "q"] { report(reader, "1:40") }
-    scene()
-  })
-}
-
-fn numbers(first: Int, last: Int) -> List<Int> {
-  List.filled_by(last - first + 1, index => first + index)
-}
-
-fn journal_entries() -> List<journal.Entry> {
-  (read_file("site/state/missed.jsonl") else "").lines()
-    .map(line => json.decode<journal.Entry>(line))
 }
 
 test "a way sends a reader further, in one order that keeps the segments' ends" with scenarios {
@@ -1617,16 +1498,6 @@ test "changing a way doesn't change an order, and runs correct a longer skip" wi
 }
 
 type State = closed | empty | absent | immutable | reopened
-type Bytes = Int where 1 <= it <= 900
-type DrawnWay = least | further(Bytes) | live
-
-fn DrawnWay.setting(self) -> Text {
-  match self {
-    :least => "least"
-    :further(bytes) => "{bytes}B"
-    :live => "live"
-  }
-}
 
 // Plays one round in which the folder is `excess` segments too full, and returns p's and q's
 // orders. Segments 1 to 9 are in these states, which the watcher has yet to find out.
@@ -1739,18 +1610,6 @@ test "a skipped segment that grows while others hold it gets a new end on record
     expect (missed_data(), process.stderr()) == ("q 6:110 7:0\n", "")
     expect journal_entries().count(entry => entry.event is :grew) == 1
   })
-}
-
-fn journal_line(reader: Str, event: Str, from: Str, to: Str, more: Str = "") -> Text {
-  `{"at":"2027-01-08T01:00:00Z",`
-    + "\"reader\":\"{reader}\",\"event\":\"{event}\",\"from\":\"{from}\",\"to\":\"{to}\"{more}}"
-}
-
-// A skip past segments of 100 bytes.
-fn skip_line(reader: Str, from: Str, to: Int) -> Text {
-  first = Position.read(from) else panic("a position")
-  ends = numbers(first.segment, to - 1).map(number => "{number}:100")
-  journal_line(reader, "skip", from, "{to}:0", ",\"ends\":{json.encode(ends)}")
 }
 
 // Runs `stretches` with this `skip` setting and record, which it has to leave as it is.
@@ -1929,10 +1788,7 @@ test "other names, links and folders aren't cleared" with scenarios {
     files = ["notes.part", "3.part", "3.seg.tmp", ".seg.part", "3.seg.part.part", "3.seg.PART"]
     for name in files { leave(name) }
     link("notes.part", "site/segments/1.seg.part")
-    main_host().run_function(() => {
-      io.make_folders("site/segments/2.seg.part") catch e { panic("{e}") }
-    })
-
+    make_folder("site/segments/2.seg.part")
     for name in ["1.seg.part", "2.seg.part"] { set_age(name, 2h) }
     process = start_watcher()
     stop(process)
@@ -2175,17 +2031,6 @@ test "earlier runs in any order count as read, unless they were past the data wh
   })
 }
 
-// The segments, of 100 bytes each, that the record says that the reader missed any of.
-fn missed_segments(reader: Str) -> List<Int> {
-  var found = List<Int>()
-  for line in missed_data().lines().filter(line => line.starts_with("{reader} ")) {
-    [from, to] = line.words().filter_map(word => Position.read(word)) else panic("a gap")
-    found += numbers(from.segment + from.offset / 100, to.segment - 1)
-  }
-
-  found
-}
-
 // The speed that q is shown at in one second, and what it has really lost and read by then.
 data Glimpse { speed: F64, gaps: Int, bytes_read: Int }
 
@@ -2422,10 +2267,6 @@ test "whatever is left of an old skip, a required reader's order passes none of 
     stop(process)
     expect order_for("vital") is none
   })
-}
-
-fn make_folder(path: Path) {
-  main_host().run_function(() => io.make_folders(path) catch e { panic("{e}") })
 }
 
 // There are six segments, which just fit. The required reader is at the last, and q is at 1:40.

@@ -1,0 +1,78 @@
+// Sets up a site on the simulated machine, and runs the watcher there.
+import json
+import server/scenarios { HostProcess, read_file, start_command, wait, write_file }
+import /src/main { main_with_marks }
+import /src/status { Status }
+import ./machine { link }
+import ./segment_files { write_segment }
+
+// Runs a scene at a site that has these settings, and segments 1 to 5 of 100 bytes each.
+pub fn at_site(settings: Str, scene: fn()) {
+  scenarios.run(
+    main_with_marks,
+    autostart: false,
+    files: [("site/ahead.json", "\{{settings}}")],
+    () => {
+      for number in 1..=5 { write_segment(number) }
+      scene()
+    },
+  )
+}
+
+pub const one_reader = `"allowance": "1MB", "required": ["vital"]`
+
+pub const roomy = `"allowance": "1MB", "required": ["vital"], "optional": ["extra"]`
+
+// Two of the five segments have to go.
+pub const tight = `"allowance": "300", "required": ["vital"], "optional": ["useful", "extra"]`
+
+// The optional readers have these ways, and the most important is first.
+pub fn settings_with(ways: [(Str, Str)], allowance: Int = 900) -> Text {
+  names = ways.map(((name, _)) => "\"{name}\"").join(", ")
+  skip = ways.map(((name, way)) => "\"{name}\": \"{way}\"").join(", ")
+  "\"allowance\": \"{allowance}B\", \"required\": [\"vital\"], \"optional\": [{names}], "
+    + "\"skip\": \{{skip}}"
+}
+
+// There are ten segments. The required reader is at the last, and p and q are at 1:40.
+pub fn with_ten_segments(settings: Str, scene: fn()) {
+  at_site(settings, () => {
+    for number in 6..=10 { write_segment(number) }
+    report("vital", "10:0")
+    for reader in ["p", "q"] { report(reader, "1:40") }
+    scene()
+  })
+}
+
+// Starts a watcher, and gives the segments time to settle.
+pub fn start_watcher() -> HostProcess {
+  process = start_command("watch site")
+  wait(7s)
+  process
+}
+
+pub fn stop(process: HostProcess) {
+  process.signal(:term)
+  expect process.wait_for_exit(5s) == 0
+}
+
+pub fn report(reader: Str, line: Str) { write_file("site/progress/{reader}", "{line}\n{line}\n") }
+
+pub fn place_readers(vital: Str, useful: Str, extra: Str) {
+  for (reader, line) in [("vital", vital), ("useful", useful), ("extra", extra)] {
+    report(reader, line)
+  }
+}
+
+pub fn order_for(reader: Str) -> Text? { read_file("site/state/orders/{reader}") }
+
+pub fn order_number(reader: Str) -> Int {
+  (order_for(reader) else "0").trim().to_int() else panic("a bad order")
+}
+
+pub fn latest_status() -> Status {
+  json.decode<Status>(read_file("site/state/status.json") else "")
+}
+
+// Makes state/ a link to a folder that's missing, as when its disk isn't mounted.
+pub fn link_state_to_nothing() { link("/other/ahead", "site/state") }
