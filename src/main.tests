@@ -29,17 +29,17 @@ pub fn main_with_marks() -> u8 {
 
 test "segments are deleted as the slowest reader finishes them" with scenarios {
   at_site(roomy, () => {
-    report("vital", "3:50")
-    report("extra", "2:0")
+    report("imager", "3:50")
+    report("quicklook", "2:0")
     process = start_watcher()
     expect on_disk() == [2, 3, 4, 5]
 
-    report("extra", "5:100")
+    report("quicklook", "5:100")
     wait(2s)
     expect on_disk() == [3, 4, 5]
 
     // The newest segment stays, since more may be added to it.
-    report("vital", "5:100")
+    report("imager", "5:100")
     wait(2s)
     expect on_disk() == [5]
     stop(process)
@@ -51,26 +51,26 @@ test "segments are deleted as the slowest reader finishes them" with scenarios {
 
 test "a missing, torn or impossible progress file holds its reader in place" with scenarios {
   at_site(roomy, () => {
-    report("vital", "3:0")
-    report("extra", "2:0")
+    report("imager", "3:0")
+    report("quicklook", "2:0")
     process = start_watcher()
     match each("missing", "", "5:0\n", "5:0\n2:0\n", "9:0\n9:0\n") {
-      "missing" => remove_file("site/progress/vital")
-      contents => write_file("site/progress/vital", contents)
+      "missing" => remove_file("site/progress/imager")
+      contents => write_file("site/progress/imager", contents)
     }
 
-    report("extra", "5:0")
+    report("quicklook", "5:0")
     wait(10s)
     expect on_disk() == [3, 4, 5]
     stop(process)
-    expect process.stderr().count("vital hasn't advanced") == 1
+    expect process.stderr().count("imager hasn't advanced") == 1
   })
 }
 
 test "a refused position stays refused until it's written again" with scenarios {
   at_site(one_reader, () => {
     for number in 4..=5 { remove_file(segment_path(number)) }
-    report("vital", "9:0")
+    report("imager", "9:0")
     process = start_watcher()
     for number in 4..=10 {
       write_segment(number)
@@ -78,7 +78,7 @@ test "a refused position stays refused until it's written again" with scenarios 
     }
 
     expect on_disk().size == 10 and process.stderr().count("past the data") == 1
-    report("vital", "9:0")
+    report("imager", "9:0")
     wait(2s)
     stop(process)
     expect on_disk() == [9, 10]
@@ -99,7 +99,7 @@ test "whatever happens later, a report only releases data if it was possible whe
 ) with scenarios {
   set_time_limit(120s)
   at_site("{one_reader}, \"settle\": 0", () => {
-    report("vital", "1:0")
+    report("imager", "1:0")
     process = start_watcher()
     var expected = on_disk(), newest = 5, needed = 1
 
@@ -108,7 +108,7 @@ test "whatever happens later, a report only releases data if it was possible whe
     for turn in [first] + turns + [Turn.writes(4), Turn.oldest_is_removed] {
       match turn {
         :reports(place, is_past_end) => {
-          report("vital", "{place}:{if is_past_end { 101 } else { 0 }}")
+          report("imager", "{place}:{if is_past_end { 101 } else { 0 }}")
           is_possible = if is_past_end { place < expected[0] } else { place <= newest + 1 }
           if is_possible { needed = place }
         }
@@ -119,11 +119,11 @@ test "whatever happens later, a report only releases data if it was possible whe
         }
         :oldest_is_removed => if expected.size > 1 { remove_file(segment_path(expected.remove(0))) }
         :report_is_away => {
-          move("site/progress/vital", "site/progress/away")
+          move("site/progress/imager", "site/progress/away")
           wait(2s)
-          move("site/progress/away", "site/progress/vital")
+          move("site/progress/away", "site/progress/imager")
         }
-        :report_changes_mode => set_mode("site/progress/vital", 0o600)
+        :report_changes_mode => set_mode("site/progress/imager", 0o600)
       }
 
       wait(2s)
@@ -139,7 +139,7 @@ test "whatever happens later, a report only releases data if it was possible whe
 test "a report that an empty folder refuses releases nothing, even if it was once believed"
     with scenarios {
   at_site(one_reader, () => {
-    report("vital", "3:0")
+    report("imager", "3:0")
     process = start_watcher()
     for number in 3..=5 { remove_file(segment_path(number)) }
     wait(2s)
@@ -160,11 +160,15 @@ test "a report that an empty folder refuses releases nothing, even if it was onc
 test "a refused report that's corrected as it's being read isn't taken to be written again"
     with scenarios {
   at_site("{one_reader}, \"settle\": 0", () => {
-    report("vital", "9:0")
+    report("imager", "9:0")
     process = start_watcher()
     for number in 6..=9 { write_segment(number) }
-    (_, correction) =
-      sim.pause_at_file_operation(each(1..=40), 1m, () => wait(5s), _ => { report("vital", "2:0") })
+    (_, correction) = sim.pause_at_file_operation(
+      each(1..=40),
+      1m,
+      () => wait(5s),
+      _ => { report("imager", "2:0") },
+    )
 
     expect correction is not none
     wait(2s)
@@ -175,11 +179,11 @@ test "a refused report that's corrected as it's being read isn't taken to be wri
 
 test "a reader that waits at the start of the next segment is believed" with scenarios {
   at_site(roomy, () => {
-    for reader in ["vital", "extra"] { report(reader, "6:0") }
+    for reader in ["imager", "quicklook"] { report(reader, "6:0") }
     process = start_watcher()
     for number in 6..=9 {
       write_segment(number)
-      for reader in ["vital", "extra"] { report(reader, "{number + 1}:0") }
+      for reader in ["imager", "quicklook"] { report(reader, "{number + 1}:0") }
       wait(10s)
       expect on_disk() == [number]
     }
@@ -191,7 +195,7 @@ test "a reader that waits at the start of the next segment is believed" with sce
 
 test "a reader that has never reported holds everything" with scenarios {
   at_site(roomy, () => {
-    report(each("vital", "extra"), "5:0")
+    report(each("imager", "quicklook"), "5:0")
     stop(start_watcher())
     expect on_disk() == [1, 2, 3, 4, 5]
   })
@@ -202,7 +206,7 @@ test "a finished segment that's opened again stays until it's closed" with scena
     process = start_watcher()
     main_host().run_function(() => {
       file = io.open_to_write("site/segments/2.seg") catch e { panic("{e}") }
-      for reader in ["vital", "extra"] { report(reader, "5:0") }
+      for reader in ["imager", "quicklook"] { report(reader, "5:0") }
       wait(10s)
       expect on_disk() == [2, 5]
       file.close() catch e { panic("{e}") }
@@ -218,7 +222,7 @@ test "another user's segments stay, since one of them may be open" with scenario
   at_site(one_reader, () => {
     for number in 4..=5 { remove_file(segment_path(number)) }
     for number in 1..=3 { set_owner(number, other_user) }
-    report("vital", "3:0")
+    report("imager", "3:0")
     main_host().run_function(() => {
       _file = io.open_to_write("site/segments/1.seg") catch e { panic("{e}") }
       process = start_watcher()
@@ -230,7 +234,7 @@ test "another user's segments stay, since one of them may be open" with scenario
 
     write_file(
       "site/ahead.json",
-      `{"allowance": "1MB", "required": ["vital"], "trust_settle": true}`,
+      `{"allowance": "1MB", "required": ["imager"], "trust_settle": true}`,
     )
     trusting = start_watcher()
     stop(trusting)
@@ -244,13 +248,14 @@ test "with trust_settle, a reader skips to free another user's segments" with sc
     place_readers("5:0", "5:0", "1:0")
     process = start_watcher()
     stop(process)
-    expect on_disk() == [3, 4, 5] and missed_data() == "extra 1:0 3:0\n" and process.stderr() == ""
+    expect on_disk() == [3, 4, 5]
+      and missed_data() == "quicklook 1:0 3:0\n"
+      and process.stderr() == ""
   })
 }
 
 test "trust_settle has to be true or false, and spelled right" with scenarios {
-  readers = `"allowance": "1MB", "required": ["imager"], "optional": ["quicklook"]`
-  at_site("{readers}, \"trust_settle\": {each(true, false)}", () => {
+  at_site("{roomy}, \"trust_settle\": {each(true, false)}", () => {
     expect run_command("missed site") == CommandResult {}
     line = `{"at":"2027-01-08T01:00:00Z","reader":"quicklook","event":"skip","from":"2:40",`
       + `"to":"4:0","ends":["2:100","3:100"]}`
@@ -259,7 +264,7 @@ test "trust_settle has to be true or false, and spelled right" with scenarios {
 
     (mistake, named) =
       each((`"trust_settle": "yes"`, "trust_settle"), (`"trust_setle": true`, "ahead.json"))
-    write_file("site/ahead.json", "\{{readers}, {mistake}}")
+    write_file("site/ahead.json", "\{{roomy}, {mistake}}")
     result = run_command("watch site")
     expect result.exit_code == 2 and result.stdout == "" and result.stderr.contains(named)
   })
@@ -268,7 +273,7 @@ test "trust_settle has to be true or false, and spelled right" with scenarios {
 test "if the numbering starts again beside an old segment, the new ones aren't deleted unread"
     with scenarios {
   at_site(roomy, () => {
-    for reader in ["vital", "extra"] { report(reader, "5:100") }
+    for reader in ["imager", "quicklook"] { report(reader, "5:100") }
     var process = start_watcher()
     expect on_disk() == [5]
 
@@ -286,7 +291,7 @@ test "if the numbering starts again beside an old segment, the new ones aren't d
     remove_file(segment_path(5))
     wait(2s)
     expect on_disk() == [1, 2, 3]
-    for reader in ["vital", "extra"] { report(reader, "3:0") }
+    for reader in ["imager", "quicklook"] { report(reader, "3:0") }
     wait(2s)
     stop(process)
     expect on_disk() == [3]
@@ -295,11 +300,11 @@ test "if the numbering starts again beside an old segment, the new ones aren't d
 
 test "it goes on freeing space when its output is closed" with scenarios {
   at_site(roomy, () => {
-    for reader in ["vital", "extra"] { report(reader, "2:0") }
+    for reader in ["imager", "quicklook"] { report(reader, "2:0") }
     process = start_watcher()
     process.close_output()
     for number in 3..=5 {
-      for reader in ["vital", "extra"] { report(reader, "{number}:0") }
+      for reader in ["imager", "quicklook"] { report(reader, "{number}:0") }
       wait(1s)
     }
 
@@ -324,10 +329,10 @@ const folder_is_taken = "ahead: another watcher is running on this segment folde
 test "a second site can't watch the same segment folder" with scenarios {
   at_site(one_reader, () => {
     write_segment(6)
-    report("vital", "2:0")
+    report("imager", "2:0")
     process = start_watcher()
-    write_file("rival/ahead.json", `{"allowance": "1MB", "required": ["vital"]}`)
-    write_file("rival/progress/vital", "6:0\n6:0\n")
+    write_file("rival/ahead.json", `{"allowance": "1MB", "required": ["imager"]}`)
+    write_file("rival/progress/imager", "6:0\n6:0\n")
     link("/here/site/segments", "rival/segments")
     rival = start_command("watch rival")
     wait(10s)
@@ -335,7 +340,7 @@ test "a second site can't watch the same segment folder" with scenarios {
     expect rival.exit_code() == 1 and rival.stderr() == folder_is_taken
 
     process.signal(:kill)
-    report("vital", "3:0")
+    report("imager", "3:0")
     stop(start_watcher())
     expect on_disk() == [3, 4, 5, 6]
   })
@@ -360,7 +365,7 @@ test "however two sites' folders come and go, a watcher leaves just if its folde
   relinks: Relinks,
 ) with scenarios {
   set_time_limit(120s)
-  settings = `{"allowance": "1", "optional": ["extra"], "settle": 0}`
+  settings = `{"allowance": "1", "optional": ["quicklook"], "settle": 0}`
   files: List<(Str, [u8])> = [("site/ahead.json", settings), ("rival/ahead.json", settings)]
   scenarios.run(main, autostart: false, files: files, () => {
     for folder in ["east", "west"] { write_file("{folder}/1.seg", "data") }
@@ -402,7 +407,7 @@ test "however two sites' folders come and go, a watcher leaves just if its folde
 test "a site whose state is in its segment folder doesn't keep itself out" with scenarios {
   at_site(roomy, () => {
     link("/here/site/segments", "site/state")
-    for reader in ["vital", "extra"] { report(reader, "3:0") }
+    for reader in ["imager", "quicklook"] { report(reader, "3:0") }
     stop(start_watcher())
     expect on_disk() == [3, 4, 5]
   })
@@ -417,7 +422,7 @@ test "bad settings stop it from starting" with scenarios {
 }
 
 const two_optional =
-  `"allowance": "1MB", "required": ["imager"], "optional": ["quicklook", "pulsar"]`
+  `"allowance": "1MB", "required": ["imager"], "optional": ["pulsar", "quicklook"]`
 
 test "a bad way to skip, or a way for a required reader, stops it from starting" with scenarios {
   (skip, named) = each((`{"imager": "live"}`, "imager"), (`{"pulsar": "0B"}`, "skip"))
@@ -434,14 +439,14 @@ fn status_lines() -> List<Text> {
 test "the status has both sides' speeds, and the time that's left" with scenarios {
   sim.set_max_delay(0ms)  // Rounds are then exactly a second apart.
   settings =
-    `"allowance": "5kB", "required": ["vital"], "optional": ["extra"], "window": 4, "lead": 9`
+    `"allowance": "5kB", "required": ["imager"], "optional": ["quicklook"], "window": 4, "lead": 9`
   at_site(settings, () => {
     expect run_command("status site").exit_code == 1
     process = start_command("watch site")
     wait(500ms)
     for second in 1..=10 {
       write_segment(5 + second)
-      report("vital", "{1 + second / 2}:{second % 2 * 50}")
+      report("imager", "{1 + second / 2}:{second % 2 * 50}")
       wait(1s)
     }
 
@@ -451,9 +456,9 @@ test "the status has both sides' speeds, and the time that's left" with scenario
     expect lines[1..] == [
       "The telescope writes 100 B/s. The space runs out in 35s at these speeds.",
       "",
-      "reader  kind      position  unread   speed",
-      "vital   required  6:0       1.0 kB  50 B/s",
-      "extra   optional  unknown   1.5 kB   0 B/s",
+      "reader     kind      position  unread   speed",
+      "imager     required  6:0       1.0 kB  50 B/s",
+      "quicklook  optional  unknown   1.5 kB   0 B/s",
     ]
   })
 }
@@ -465,7 +470,7 @@ fn status_after_circling(offsets: [Int]) -> Status {
   wait(500ms)
   for second in 0..60 {
     write_segment(6 + second, 10)
-    report("vital", "1:{offsets[second % offsets.size]}")
+    report("imager", "1:{offsets[second % offsets.size]}")
     wait(1s)
   }
 
@@ -474,7 +479,7 @@ fn status_after_circling(offsets: [Int]) -> Status {
 }
 
 test "a reader that keeps crashing and starting over isn't taken to be keeping up" with scenarios {
-  at_site(`"allowance": "1MB", "required": ["vital"], "window": 30`, () => {
+  at_site(`"allowance": "1MB", "required": ["imager"], "window": 30`, () => {
     expect status_after_circling([0, 30, 60, 90]).full_in_seconds is not none
   })
 }
@@ -486,7 +491,7 @@ test "however a reader goes round in circles, its speed is only the ground that 
   circuit: Circuit,
 ) with scenarios {
   set_time_limit(120s)
-  at_site(`"allowance": "1MB", "required": ["vital"], "window": 30`, () => {
+  at_site(`"allowance": "1MB", "required": ["imager"], "window": 30`, () => {
     latest = status_after_circling(circuit.map(offset => Int(offset)))
 
     // It can't have gained 100 bytes, and its reports cover over 20 s of the window.
@@ -514,15 +519,15 @@ test "a disk with less room than the allowance sets the limit" with scenarios {
 
 test "a reader's last position is remembered by the next run, but releases nothing" with scenarios {
   at_site(roomy, () => {
-    report("vital", "3:0")
+    report("imager", "3:0")
     stop(start_watcher())
-    write_file("site/progress/vital", "4:")
-    report("extra", "5:0")
+    write_file("site/progress/imager", "4:")
+    report("quicklook", "5:0")
     process = start_watcher()
     expect on_disk() == [1, 2, 3, 4, 5]
     expect latest_status().readers[0].position == start_of(3)
 
-    report("vital", "3:0")
+    report("imager", "3:0")
     wait(2s)
     stop(process)
     expect on_disk() == [3, 4, 5]
@@ -532,7 +537,7 @@ test "a reader's last position is remembered by the next run, but releases nothi
 test "a step back that the saved status lacks loses nothing, though the file is then torn"
     with scenarios {
   at_site(roomy, () => {
-    (stepper, other) = each(("vital", "extra"), ("extra", "vital"))
+    (stepper, other) = each(("imager", "quicklook"), ("quicklook", "imager"))
     report(stepper, "5:0")
     stop(start_watcher())
     earlier_status = read_file("site/state/status.json") else panic("a round has been saved")
@@ -556,10 +561,12 @@ test "missed lists the gaps, and warns of a damaged line" with scenarios {
     expect run_command("missed site") == CommandResult {}
     expect run_command("missed elsewhere").exit_code == 2
 
-    line = `{"at":"2027-01-08T00:00:00Z","reader":"extra","event":"skip","from":"3:40","to":"5:0"}`
+    line =
+      `{"at":"2027-01-08T00:00:00Z","reader":"quicklook","event":"skip","from":"3:40","to":"5:0"}`
     write_file("site/state/missed.jsonl", "{line}\n{line[..50]}")
     result = run_command("missed site")
-    expect result.stdout == "extra 3:40 5:0\n" and result.stderr.contains("line 2 of missed.jsonl")
+    expect result.stdout == "quicklook 3:40 5:0\n"
+      and result.stderr.contains("line 2 of missed.jsonl")
   })
 }
 
@@ -577,12 +584,12 @@ test "optional readers are told to skip, the least important first" with scenari
     process = start_watcher()
     stop(process)
     expect on_disk() == [3, 4, 5]
-    expect order_for("useful") == "3\n" and order_for("extra") == "3\n"
-    expect order_for("vital") is none
-    expect missed_data() == "extra 1:70 3:0\nuseful 2:30 3:0\n" and process.stderr() == ""
+    expect order_for("pulsar") == "3\n" and order_for("quicklook") == "3\n"
+    expect order_for("imager") is none
+    expect missed_data() == "pulsar 2:30 3:0\nquicklook 1:70 3:0\n" and process.stderr() == ""
     expect process.stdout().lines() == [
-      "told extra to skip to segment 3",
-      "told useful to skip to segment 3",
+      "told quicklook to skip to segment 3",
+      "told pulsar to skip to segment 3",
       "deleted 2 segments, 200 B",
     ]
   })
@@ -602,11 +609,11 @@ test "what a reader reads before it sees its order isn't counted as missed" with
   at_site(tight, () => {
     place_readers("5:0", "1:20", "1:70")
     process = start_watcher()
-    report("extra", "1:90 3:10")
-    report("useful", "1-3:0")
+    report("quicklook", "1:90 3:10")
+    report("pulsar", "1-3:0")
     wait(5s)
     stop(process)
-    expect missed_data() == "extra 1:90 3:0\n"
+    expect missed_data() == "quicklook 1:90 3:0\n"
     expect read_file("site/state/missed.jsonl")?.lines().size == 4
   })
 }
@@ -619,7 +626,7 @@ test "an offset past the end of a skipped segment is never believed, even once t
     place_readers("5:0", "5:0", "1:0")
     is_early = each(true, false)
     line = each("2:1001", "2:94", "1-2:94", "1-2:94 3:0")
-    if is_early and not line.ends_with("3:0") { report("extra", line) }
+    if is_early and not line.ends_with("3:0") { report("quicklook", line) }
     var process = start_watcher()
     expect on_disk() == [3, 4, 5]
     if each(false, true) {
@@ -629,15 +636,15 @@ test "an offset past the end of a skipped segment is never believed, even once t
       process = start_watcher()
     }
 
-    report("extra", line)
+    report("quicklook", line)
     wait(2s)
-    expect missed_data() == "extra 1:0 3:0\n" and process.stderr().contains("past the data")
+    expect missed_data() == "quicklook 1:0 3:0\n" and process.stderr().contains("past the data")
 
     // Its last byte may really have been read, from a file that was still open.
-    report("extra", "2:93")
+    report("quicklook", "2:93")
     wait(2s)
     stop(process)
-    expect missed_data() == "extra 1:0 2:0\n"
+    expect missed_data() == "quicklook 1:0 2:0\n"
   })
 }
 
@@ -645,10 +652,10 @@ test "a reader that reads to the end of a skipped segment has missed nothing" wi
   at_site(tight, () => {
     place_readers("5:0", "5:0", each("2:30", "1:100"))
     process = start_watcher()
-    report("extra", "2:100 3:10")
+    report("quicklook", "2:100 3:10")
     wait(2s)
     stop(process)
-    expect order_for("extra") == "3\n" and missed_data() == ""
+    expect order_for("quicklook") == "3\n" and missed_data() == ""
   })
 }
 
@@ -658,11 +665,11 @@ test "a skipped reader's gap doesn't take in segments that went when it had read
     place_readers("5:0", "5:0", "4:0")
     process = start_watcher()
     wait(60s)
-    report("extra", "1:0")
+    report("quicklook", "1:0")
     for number in 6..=7 { write_segment(number) }
     wait(2s)
     stop(process)
-    expect missed_data() == "extra 4:0 5:0\n"
+    expect missed_data() == "quicklook 4:0 5:0\n"
   })
 }
 
@@ -675,16 +682,16 @@ test "what a reader reads of a segment that grows after it's skipped isn't count
     write_segment(1)
     write_segment(5)
     wait(4s)
-    expect order_for("extra") == "4\n" and on_disk() == [1, 4, 5]
+    expect order_for("quicklook") == "4\n" and on_disk() == [1, 4, 5]
 
     write_segment(1, 120)
     write_segment(5)
     wait(10s)
     expect not on_disk().has(1)
-    report("extra", "1:110 4:0")
+    report("quicklook", "1:110 4:0")
     wait(2s)
     stop(process)
-    expect missed_data() == "extra 1:110 5:0\n"
+    expect missed_data() == "quicklook 1:110 5:0\n"
   })
 }
 
@@ -703,7 +710,7 @@ fn positions_in(sizes: [Int]) -> List<(Position, Bool)> {
 test "each line of the record has data in it, and they add up to just what was missed"
     with scenarios {
   set_time_limit(120s)
-  at_site(`"allowance": "1", "optional": ["extra"]`, () => {
+  at_site(`"allowance": "1", "optional": ["quicklook"]`, () => {
     sizes = [2, 0, 1, 2, 1]
     for index, size in sizes { write_segment(index + 1, size) }
     all = positions_in(sizes)
@@ -711,10 +718,10 @@ test "each line of the record has data in it, and they add up to just what was m
     (from, to) = (all[reported].0, all[each(reported..all.size)].0)
 
     // It reads on from `from` to `to` before it sees its order.
-    report("extra", "{from}")
+    report("quicklook", "{from}")
     process = start_watcher()
-    target = start_of(order_number("extra"))
-    report("extra", "{from.segment}-{to}" + if to < target { " {target}" } else { "" })
+    target = start_of(order_number("quicklook"))
+    report("quicklook", "{from.segment}-{to}" + if to < target { " {target}" } else { "" })
     wait(2s)
     stop(process)
 
@@ -735,26 +742,26 @@ test "a reader that never reports has one gap, across skips and restarts" with s
   at_site(tight, () => {
     for newest in 5..=7 {
       write_segment(newest)
-      for reader in ["vital", "useful"] { report(reader, "{newest}:0") }
+      for reader in ["imager", "pulsar"] { report(reader, "{newest}:0") }
       stop(start_watcher())
     }
 
-    expect on_disk() == [5, 6, 7] and missed_data() == "extra 1:0 5:0\n"
+    expect on_disk() == [5, 6, 7] and missed_data() == "quicklook 1:0 5:0\n"
   })
 }
 
 test "a reader that's skipped from a remembered position isn't said to miss what it had read"
     with scenarios {
-  (position, missed) = each(("2:30", "extra 2:30 3:0\n"), ("4:0", ""))
+  (position, missed) = each(("2:30", "quicklook 2:30 3:0\n"), ("4:0", ""))
   at_site(tight, () => {
     place_readers("1:0", "5:0", position)
     stop(start_watcher())
-    write_file("site/progress/extra", "")
+    write_file("site/progress/quicklook", "")
     stop(start_watcher())
 
-    report("vital", "5:0")
+    report("imager", "5:0")
     stop(start_watcher())
-    expect on_disk() == [3, 4, 5] and order_for("extra") == "3\n" and missed_data() == missed
+    expect on_disk() == [3, 4, 5] and order_for("quicklook") == "3\n" and missed_data() == missed
   })
 }
 
@@ -762,25 +769,26 @@ test "a remembered position from before the numbering started again is forgotten
   at_site(tight, () => {
     place_readers("1:0", "1:0", "5:1")
     stop(start_watcher())
-    remove_file("site/progress/extra")
+    remove_file("site/progress/quicklook")
     remove_file(segment_path(5))
-    for reader in ["vital", "useful"] { report(reader, "4:0") }
+    for reader in ["imager", "pulsar"] { report(reader, "4:0") }
     stop(start_watcher())
-    expect on_disk() == [2, 3, 4] and missed_data() == "extra 1:0 2:0\n"
+    expect on_disk() == [2, 3, 4] and missed_data() == "quicklook 1:0 2:0\n"
   })
 }
 
 test "a reader whose order can't be saved keeps its data until it can" with scenarios {
   at_site(tight, () => {
     place_readers("5:0", "5:0", "1:0")
-    write_file("site/state/orders/extra/in-the-way", "")
+    write_file("site/state/orders/quicklook/in-the-way", "")
     process = start_watcher()
-    expect on_disk() == [1, 2, 3, 4, 5] and process.stderr().contains("can't tell extra to skip")
+    expect on_disk() == [1, 2, 3, 4, 5]
+      and process.stderr().contains("can't tell quicklook to skip")
 
-    remove_tree("site/state/orders/extra")
+    remove_tree("site/state/orders/quicklook")
     wait(2s)
     stop(process)
-    expect on_disk() == [3, 4, 5] and missed_data() == "extra 1:0 3:0\n"
+    expect on_disk() == [3, 4, 5] and missed_data() == "quicklook 1:0 3:0\n"
   })
 }
 
@@ -802,17 +810,18 @@ test "a record that's out of reach is never taken for an empty one" with scenari
     wait(70s)
     main_host().run_function(() => io.remove("site/state") catch e { panic("{e}") })
     move("site/away", "site/state")
-    report("extra", "1:50 3:0")
+    report("quicklook", "1:50 3:0")
     wait(5s)
     stop(process)
-    expect missed_data() == "extra 1:50 3:0\n"
+    expect missed_data() == "quicklook 1:50 3:0\n"
   })
 }
 
 test "an order from before the numbering started again releases nothing" with scenarios {
   at_site(tight, () => {
     place_readers("5:0", "5:0", "1:0")
-    line = `{"at":"2027-01-08T00:00:00Z","reader":"extra","event":"skip","from":"70:0","to":"90:0"}`
+    line =
+      `{"at":"2027-01-08T00:00:00Z","reader":"quicklook","event":"skip","from":"70:0","to":"90:0"}`
     write_file("site/state/missed.jsonl", "{line}\n")
     process = start_watcher()
     stop(process)
@@ -836,12 +845,12 @@ test "an order that this run sent releases nothing once the numbering starts aga
 
 test "a disk that's too full for the telescope or the journal is freed all the same"
     with scenarios {
-  at_site(`"allowance": "1GB", "optional": ["extra"]`, () => {
-    report("extra", "1:0")
+  at_site(`"allowance": "1GB", "optional": ["quicklook"]`, () => {
+    report("quicklook", "1:0")
     stop(start_watcher())
     main_host().edit_disk(disk => disk.free_bytes = 0)
     stop(start_watcher())
-    expect on_disk() == [2, 3, 4, 5] and missed_data() == "extra 1:0 2:0\n"
+    expect on_disk() == [2, 3, 4, 5] and missed_data() == "quicklook 1:0 2:0\n"
   })
 }
 
@@ -853,13 +862,13 @@ test "a restart on a full disk keeps the record, and adds to it" with scenarios 
     main_host().edit_disk(disk => disk.free_bytes = 0)
     stop(start_watcher())
     power_loss()
-    expect order_for("extra") == "4\n" and missed_data() == "extra 1:0 4:0\n"
+    expect order_for("quicklook") == "4\n" and missed_data() == "quicklook 1:0 4:0\n"
   })
 }
 
 test "segments that come back with their disk aren't taken for new data" with scenarios {
-  at_site(`"allowance": "700", "optional": ["extra"], "window": 10`, () => {
-    report("extra", "1:0")
+  at_site(`"allowance": "700", "optional": ["quicklook"], "window": 10`, () => {
+    report("quicklook", "1:0")
     process = start_command("watch site")
     wait(each(0s, 15s))
     move("site/segments", "site/away")
@@ -874,8 +883,8 @@ test "segments that come back with their disk aren't taken for new data" with sc
 
 test "what was written while the folder couldn't be listed isn't taken for one burst"
     with scenarios {
-  at_site(`"allowance": "3000", "optional": ["extra"], "window": 10, "lead": 10`, () => {
-    report("extra", "1:0")
+  at_site(`"allowance": "3000", "optional": ["quicklook"], "window": 10, "lead": 10`, () => {
+    report("quicklook", "1:0")
     process = start_watcher()
     move("site/segments", "site/away")
     wait(200s)
@@ -891,8 +900,8 @@ test "what was written while the folder couldn't be listed isn't taken for one b
 }
 
 test "a segment that's written under another name counts as it grows" with scenarios {
-  at_site(`"allowance": "590", "optional": ["extra"], "window": 10, "lead": 10`, () => {
-    report("extra", "1:0")
+  at_site(`"allowance": "590", "optional": ["quicklook"], "window": 10, "lead": 10`, () => {
+    report("quicklook", "1:0")
     process = start_watcher()
     for size in 1..=100 {
       write_file("site/segments/6.seg.part", List.filled(size, u8('x')))
@@ -913,12 +922,12 @@ test "nobody skips to free a segment that has been opened again" with scenarios 
     process = start_watcher()
     main_host().run_function(() => {
       _file = io.open_to_write("site/segments/2.seg") catch e { panic("{e}") }
-      report("vital", "3:0")
+      report("imager", "3:0")
       wait(5s)
       stop(process)
     })
 
-    expect on_disk() == [2, 3, 4, 5] and missed_data() == "extra 1:0 2:0\n"
+    expect on_disk() == [2, 3, 4, 5] and missed_data() == "quicklook 1:0 2:0\n"
   })
 }
 
@@ -930,12 +939,12 @@ fn check_working_around(kept: [Int], excess: Int, keep: fn(Int)) -> Text {
   at_site(roomy.replace("1MB", "{900 - 100 * excess}"), () => {
     for number in 6..=9 { write_segment(number) }
     for number in 1..=9 { set_owner(number, watcher_user) }
-    for reader in ["vital", "extra"] { report(reader, "1:0") }
+    for reader in ["imager", "quicklook"] { report(reader, "1:0") }
     process = start_command("watch site")
     wait(each(0s, 7s))
     for number in kept { keep(number) }
     wait(7s)
-    report("vital", "9:0")
+    report("imager", "9:0")
     wait(1500ms)
     stop(process)
 
@@ -943,7 +952,8 @@ fn check_working_around(kept: [Int], excess: Int, keep: fn(Int)) -> Text {
     others = all[..8].filter(number => not kept.has(number))
     freed = others.first_items(excess)
     expect on_disk() == all.filter(number => not freed.has(number))
-    expect missed_data() == if freed.last() is some(last) { "extra 1:0 {last + 1}:0\n" } else { "" }
+    expect missed_data()
+      == if freed.last() is some(last) { "quicklook 1:0 {last + 1}:0\n" } else { "" }
     warnings = process.stderr()
   })
 
@@ -978,7 +988,7 @@ test "an immutable segment goes once it's merely read-only" with scenarios {
     protect(1)
     for number in 2..=3 { set_mode("site/segments/{number}.seg", 0o444) }
     process = start_watcher()
-    expect on_disk() == [1, 4, 5] and missed_data() == "extra 2:0 4:0\n"
+    expect on_disk() == [1, 4, 5] and missed_data() == "quicklook 2:0 4:0\n"
 
     set_mode("site/segments/1.seg", 0o444)
     wait(2s)
@@ -990,23 +1000,23 @@ test "an immutable segment goes once it's merely read-only" with scenarios {
 }
 
 test "skips whose segments are made immutable afterward don't stop the skipping" with scenarios {
-  at_site(`"allowance": "400", "optional": ["extra"]`, () => {
+  at_site(`"allowance": "400", "optional": ["quicklook"]`, () => {
     remove_file(segment_path(5))
-    report("extra", "1:0")
+    report("quicklook", "1:0")
     write_file("old.txt", "x")
     write_segment(4)
     process = start_watcher()
     for number in 1..=2 {
       // An old file overfills the folder. The skip is recorded, but can't be sent just yet.
-      remove_file("site/state/orders/extra")
-      write_file("site/state/orders/extra/in-the-way", "")
+      remove_file("site/state/orders/quicklook")
+      write_file("site/state/orders/quicklook/in-the-way", "")
       move("old.txt", "site/segments/old.txt")
       wait(2s)
-      expect missed_data() == "extra 1:0 {number + 1}:0\n"
+      expect missed_data() == "quicklook 1:0 {number + 1}:0\n"
 
       protect(number)
       move("site/segments/old.txt", "old.txt")
-      remove_tree("site/state/orders/extra")
+      remove_tree("site/state/orders/quicklook")
       wait(2s)
     }
 
@@ -1038,14 +1048,14 @@ fn with_refused_deletions(count: Size, scene: fn()) {
 }
 
 test "readers aren't skipped on and on while nothing can be deleted" with scenarios {
-  at_site(`"allowance": "1900", "optional": ["extra"]`, () => {
+  at_site(`"allowance": "1900", "optional": ["quicklook"]`, () => {
     for number in 6..=20 { write_segment(number) }
-    report("extra", "1:0")
+    report("quicklook", "1:0")
     with_refused_deletions(60, () => {
       process = start_watcher()
       wait(10s)
       expect on_disk().size == 20
-      expect order_for("extra") == "3\n"
+      expect order_for("quicklook") == "3\n"
       expect process.stderr().count("the last skips freed nothing") == 1
 
       // Once deleting works again, so does skipping.
@@ -1066,9 +1076,9 @@ test "however long deleting fails, at most two skips in a row free nothing" (
   write_period: Few,
 ) with scenarios {
   set_time_limit(120s)
-  at_site("\"allowance\": \"{2000 - 100 * excess}\", \"optional\": [\"extra\"]", () => {
+  at_site("\"allowance\": \"{2000 - 100 * excess}\", \"optional\": [\"quicklook\"]", () => {
     for number in 6..=20 { write_segment(number) }
-    report("extra", "1:0")
+    report("quicklook", "1:0")
     with_refused_deletions(refusals, () => {
       process = start_watcher()
       for number in 21..=20 + 60 / write_period {
@@ -1095,16 +1105,16 @@ fn check_skip_with_faults(replay: Str) {
 
     kept = on_disk()
     expect kept.last_items(3) == [3, 4, 5]
-    if kept.size < 5 { expect order_for("extra") == "3\n" }
-    if not kept.has(2) { expect order_for("useful") == "3\n" }
-    if order_for("extra") is not none { expect missed_data().contains("extra 1:70 3:0\n") }
-    if order_for("useful") is not none { expect missed_data().contains("useful 2:30 3:0\n") }
+    if kept.size < 5 { expect order_for("quicklook") == "3\n" }
+    if not kept.has(2) { expect order_for("pulsar") == "3\n" }
+    if order_for("quicklook") is not none { expect missed_data().contains("quicklook 1:70 3:0\n") }
+    if order_for("pulsar") is not none { expect missed_data().contains("pulsar 2:30 3:0\n") }
 
     // The next run finishes the work, and records nothing twice.
     stop(start_watcher())
     power_loss()
-    expect order_for("useful") == "3\n" and order_for("extra") == "3\n"
-    expect missed_data() == "extra 1:70 3:0\nuseful 2:30 3:0\n"
+    expect order_for("pulsar") == "3\n" and order_for("quicklook") == "3\n"
+    expect missed_data() == "pulsar 2:30 3:0\nquicklook 1:70 3:0\n"
     stop(start_watcher())
     expect on_disk() == [3, 4, 5]
   })
@@ -1121,7 +1131,7 @@ test "the record survives a failed sync that couldn't be undone" with scenarios 
   )
 }
 
-type Who = vital | extra
+type Who = imager | quicklook
 type Mishap = moves(Who, Place) | tears(Who) | telescope_writes | killed | power_fails | starts
 type Mishaps = List<Mishap> where it.size <= 12
 
@@ -1129,37 +1139,40 @@ test "through steps back, torn files and restarts, nobody loses a segment unawar
   mishaps: Mishaps,
 ) with scenarios {
   set_time_limit(120s)
-  at_site(`"allowance": "300", "required": ["vital"], "optional": ["extra"], "settle": 0`, () => {
-    var places = [1, 1], newest = 5, watcher: HostProcess? = start_command("watch site")
-    for mishap in mishaps + [Mishap.starts] {
-      match mishap {
-        :moves(who, place) => {
-          places[Int(who)] = min(place, newest)
-          report(who.name, "{places[Int(who)]}:0")
+  at_site(
+    `"allowance": "300", "required": ["imager"], "optional": ["quicklook"], "settle": 0`,
+    () => {
+      var places = [1, 1], newest = 5, watcher: HostProcess? = start_command("watch site")
+      for mishap in mishaps + [Mishap.starts] {
+        match mishap {
+          :moves(who, place) => {
+            places[Int(who)] = min(place, newest)
+            report(who.name, "{places[Int(who)]}:0")
+          }
+          :tears(who) => write_file("site/progress/{who.name}", "{newest}:0\n")
+          :telescope_writes => {
+            newest += 1
+            write_segment(newest)
+          }
+          :killed => if watcher.take() is some(process) { process.signal(:kill) }
+          :power_fails => {
+            power_loss()
+            watcher = none
+          }
+          :starts => if watcher is none { watcher = start_command("watch site") }
         }
-        :tears(who) => write_file("site/progress/{who.name}", "{newest}:0\n")
-        :telescope_writes => {
-          newest += 1
-          write_segment(newest)
-        }
-        :killed => if watcher.take() is some(process) { process.signal(:kill) }
-        :power_fails => {
-          power_loss()
-          watcher = none
-        }
-        :starts => if watcher is none { watcher = start_command("watch site") }
-      }
 
-      before = on_disk()
-      wait(1500ms)
-      after = on_disk()
-      expect after.has(newest) and order_for("vital") is none
-      for gone in before.filter(number => not after.has(number)) {
-        expect gone < places[0]
-        expect gone < places[1] or gone < order_number("extra")
+        before = on_disk()
+        wait(1500ms)
+        after = on_disk()
+        expect after.has(newest) and order_for("imager") is none
+        for gone in before.filter(number => not after.has(number)) {
+          expect gone < places[0]
+          expect gone < places[1] or gone < order_number("quicklook")
+        }
       }
-    }
-  })
+    },
+  )
 }
 
 // A reader that follows README.md. It counts its place in bytes, and every segment has 100.
@@ -1225,8 +1238,8 @@ fn Actor.missed_lines(self) -> Text {
 
 // The telescope writes 50 bytes a second for a minute, while all of these read and the watcher
 // runs.
-fn observe_for_a_minute(edit actors: List<Actor>, useful_stalls_at: Int = 99) {
-  settings = `"allowance": "1500", "required": ["vital"], "optional": ["useful", "extra"]`
+fn observe_for_a_minute(edit actors: List<Actor>, pulsar_stalls_at: Int = 99) {
+  settings = `"allowance": "1500", "required": ["imager"], "optional": ["pulsar", "quicklook"]`
   at_site("{settings}, \"lead\": 8, \"window\": 5, \"settle\": 1", () => {
     process = start_command("watch site")
     wait(500ms)
@@ -1234,7 +1247,7 @@ fn observe_for_a_minute(edit actors: List<Actor>, useful_stalls_at: Int = 99) {
       written = 600 + 50 * second
       if second % 2 == 0 { write_segment(written / 100 - 1) }
       write_segment(written / 100, written % 100)
-      if second == useful_stalls_at { actors[1].pace = 0 }
+      if second == pulsar_stalls_at { actors[1].pace = 0 }
       for edit actor in actors { actor.act(written) }
       expect on_disk(40).sum(number => read_file(segment_path(number))?.size else 0) <= 1500
       wait(1s)
@@ -1246,23 +1259,23 @@ fn observe_for_a_minute(edit actors: List<Actor>, useful_stalls_at: Int = 99) {
     write_file("site/ahead.json", "\{{settings.replace("1500", "1MB")}}")
     stop(start_watcher())
 
-    expect actors[0].gaps == [] and order_for("vital") is none
-    expect missed_data() == actors[2].missed_lines() + actors[1].missed_lines()
+    expect actors[0].gaps == [] and order_for("imager") is none
+    expect missed_data() == actors[1].missed_lines() + actors[2].missed_lines()
   })
 }
 
-fn actors_with(useful: Int, extra: Int) -> List<Actor> {
+fn actors_with(pulsar: Int, quicklook: Int) -> List<Actor> {
   [
-    Actor { name: "vital", pace: 70 },
-    Actor { name: "useful", pace: useful },
-    Actor { name: "extra", pace: extra },
+    Actor { name: "imager", pace: 70 },
+    Actor { name: "pulsar", pace: pulsar },
+    Actor { name: "quicklook", pace: quicklook },
   ]
 }
 
 test "with everyone at work, the allowance is kept and the record is exact" with scenarios {
   set_time_limit(120s)
-  (useful, extra) = (each(0, 25, 55), each(0, 30, 80))
-  var actors = actors_with(useful, extra)
+  (pulsar, quicklook) = (each(0, 25, 55), each(0, 30, 80))
+  var actors = actors_with(pulsar, quicklook)
   observe_for_a_minute(edit actors)
 
   // Only a reader that's slower than the telescope loses anything.
@@ -1272,7 +1285,7 @@ test "with everyone at work, the allowance is kept and the record is exact" with
 test "the allowance is kept when a reader that was keeping up stalls" with scenarios {
   set_time_limit(120s)
   var actors = actors_with(55, 10)
-  observe_for_a_minute(edit actors, useful_stalls_at: each(10, 21, 30))
+  observe_for_a_minute(edit actors, pulsar_stalls_at: each(10, 21, 30))
   expect not actors[1].gaps.is_empty()
 }
 
@@ -1285,7 +1298,7 @@ fn start_far_behind(
   allowance: Int = 2000,
   protected: [Int] = [],
 ) {
-  at_site(`"optional": ["extra"], ` + "\"allowance\": \"{allowance}\"", () => {
+  at_site(`"optional": ["quicklook"], ` + "\"allowance\": \"{allowance}\"", () => {
     for number in 6..=16 { write_segment(number) }
     if has_reported { report(actor.name, position_text(actor.place)) }
     process = start_command("watch site")
@@ -1318,7 +1331,7 @@ test "a reader that's catching up from far behind loses nothing, though it repor
   set_time_limit(120s)
   (report_period, seconds_since_report, has_reported) =
     each((1, 0, true), (20, 0, true), (20, 0, false), (20, 15, true), (25, 0, true))
-  var actor = Actor { name: "extra", pace: 11, report_period, seconds_since_report }
+  var actor = Actor { name: "quicklook", pace: 11, report_period, seconds_since_report }
   start_far_behind(edit actor, has_reported)
   expect actor.gaps == []
 }
@@ -1326,7 +1339,7 @@ test "a reader that's catching up from far behind loses nothing, though it repor
 test "the allowance is kept while it waits to learn the speed of a reader that's stalled"
     with scenarios {
   set_time_limit(120s)
-  var actor = Actor { name: "extra", pace: 0, place: each(100, 199) }
+  var actor = Actor { name: "quicklook", pace: 0, place: each(100, 199) }
   start_far_behind(edit actor, burst: each(10, 100), allowance: each(2000, 2050))
   expect actor.gaps != []
 }
@@ -1339,37 +1352,40 @@ test "the allowance is kept whatever a reader's pace, though a run of segments i
   pace: AnyPace,
 ) with scenarios {
   set_time_limit(120s)
-  var actor = Actor { name: "extra", pace }
+  var actor = Actor { name: "quicklook", pace }
   start_far_behind(edit actor, protected: List.filled_by(count, index => first + index))
 }
 
 // Starts a watcher when ten segments are there. The telescope adds a whole one every `period`
 // seconds from `first` on. It plays for two minutes, and expects the allowance to be kept.
 fn play_bursts(edit actor: Actor, period: Int, first: Int, allowance: Int, lead: Int = 60) {
-  at_site(`"optional": ["extra"], ` + "\"allowance\": \"{allowance}\", \"lead\": {lead}", () => {
-    for number in 6..=10 { write_segment(number) }
-    actor.report()
-    process = start_command("watch site")
-    wait(500ms)
-    var newest = 10
-    for second in 1..=120 {
-      if second >= first and (second - first) % period == 0 {
-        newest += 1
-        write_segment(newest)
-        expect 100 * on_disk(newest).size <= allowance
+  at_site(
+    `"optional": ["quicklook"], ` + "\"allowance\": \"{allowance}\", \"lead\": {lead}",
+    () => {
+      for number in 6..=10 { write_segment(number) }
+      actor.report()
+      process = start_command("watch site")
+      wait(500ms)
+      var newest = 10
+      for second in 1..=120 {
+        if second >= first and (second - first) % period == 0 {
+          newest += 1
+          write_segment(newest)
+          expect 100 * on_disk(newest).size <= allowance
+        }
+
+        actor.act(100 * newest + 100)
+        wait(1s)
       }
 
-      actor.act(100 * newest + 100)
-      wait(1s)
-    }
-
-    stop(process)
-  })
+      stop(process)
+    },
+  )
 }
 
 test "a reader that keeps pace isn't skipped because a run begins just before a burst"
     with scenarios {
-  var actor = Actor { name: "extra", pace: 4 }
+  var actor = Actor { name: "quicklook", pace: 4 }
   play_bursts(edit actor, period: 25, first: 2, allowance: 1600)
   expect actor.gaps == []
 }
@@ -1383,13 +1399,13 @@ test "with four segments of room, a reader that keeps pace with any bursts loses
   room: Room,
 ) with scenarios {
   set_time_limit(120s)
-  var actor = Actor { name: "extra", pace: 100.ceil_div(period) }
+  var actor = Actor { name: "quicklook", pace: 100.ceil_div(period) }
   play_bursts(edit actor, period, first: 1 + phase % period, allowance: 1400 + room)
   expect actor.gaps == []
 }
 
 test "there's room for the next burst, though that's further off than the lead" with scenarios {
-  var actor = Actor { name: "extra", pace: 0 }
+  var actor = Actor { name: "quicklook", pace: 0 }
   play_bursts(edit actor, period: 25, first: 10, allowance: 1350, lead: 10)
   expect actor.gaps != []
 }
@@ -1404,17 +1420,17 @@ test "the allowance is kept, whatever the bursts, the lead and the reader's pace
   pace: Pace,
 ) with scenarios {
   set_time_limit(120s)
-  var actor = Actor { name: "extra", pace }
+  var actor = Actor { name: "quicklook", pace }
   play_bursts(edit actor, period, first: period, allowance: each(1100, 1190, 1290), lead)
 }
 
 test "a way sends a reader further, in one order that keeps the segments' ends" with scenarios {
   (way, to) = each(("least", 2), ("250B", 5), ("200B", 4), ("1TB", 10), ("live", 10))
-  with_ten_segments(settings_with([("q", way)]), () => {
+  with_ten_segments(settings_with([("quicklook", way)]), () => {
     process = start_watcher()
     stop(process)
-    expect order_number("q") == to and on_disk() == numbers(to, 10)
-    expect missed_data() == "q 1:40 {to}:0\n"
+    expect order_number("quicklook") == to and on_disk() == numbers(to, 10)
+    expect missed_data() == "quicklook 1:40 {to}:0\n"
     expect process.stdout().count("told") == 1 and process.stderr() == ""
     [entry] = journal_entries() else panic("it should be one entry")
     expect entry.ends == numbers(1, to - 1).map(segment => Position { segment, offset: 100 })
@@ -1422,27 +1438,27 @@ test "a way sends a reader further, in one order that keeps the segments' ends" 
 }
 
 test "a way doesn't make a reader skip while there's room" with scenarios {
-  with_ten_segments(settings_with([("q", "live")], 1000), () => {
+  with_ten_segments(settings_with([("quicklook", "live")], 1000), () => {
     stop(start_watcher())
-    expect order_for("q") is none and on_disk() == numbers(1, 10)
+    expect order_for("quicklook") is none and on_disk() == numbers(1, 10)
   })
 }
 
 test "readers that skip together get their own orders, and what others need stays" with scenarios {
-  (place, to, oldest, gap) = each(("1:40", 4, 4, "p 1:40 4:0\n"), ("3:0", 0, 3, ""))
-  with_ten_segments(settings_with([("p", "200B"), ("q", "live")]), () => {
-    report("vital", "6:0")
-    report("p", place)
+  (place, to, oldest, gap) = each(("1:40", 4, 4, "pulsar 1:40 4:0\n"), ("3:0", 0, 3, ""))
+  with_ten_segments(settings_with([("pulsar", "200B"), ("quicklook", "live")]), () => {
+    report("imager", "6:0")
+    report("pulsar", place)
     stop(start_watcher())
-    expect order_number("p") == to and order_number("q") == 10
-    expect on_disk() == numbers(oldest, 10) and missed_data() == "{gap}q 1:40 10:0\n"
+    expect order_number("pulsar") == to and order_number("quicklook") == 10
+    expect on_disk() == numbers(oldest, 10) and missed_data() == "{gap}quicklook 1:40 10:0\n"
   })
 }
 
 test "going further stops short of a segment that's open, even one that's immutable"
     with scenarios {
-  with_ten_segments(settings_with([("q", each("live", "1TB"))]), () => {
-    report("vital", "1:0")
+  with_ten_segments(settings_with([("quicklook", each("live", "1TB"))]), () => {
+    report("imager", "1:0")
     process = start_command("watch site")
 
     // It's opened before the watcher has found it to be finished, or afterward.
@@ -1450,60 +1466,63 @@ test "going further stops short of a segment that's open, even one that's immuta
     main_host().run_function(() => {
       _file = io.open_to_write("site/segments/6.seg") catch e { panic("{e}") }
       if each(false, true) { protect(6) }
-      report("vital", "10:0")
+      report("imager", "10:0")
       wait(7s)
       stop(process)
     })
 
-    expect order_number("q") == 6 and on_disk() == numbers(6, 10)
+    expect order_number("quicklook") == 6 and on_disk() == numbers(6, 10)
   })
 }
 
 test "an immutable segment doesn't count toward a size" with scenarios {
-  with_ten_segments(settings_with([("q", "200B")]), () => {
+  with_ten_segments(settings_with([("quicklook", "200B")]), () => {
     protect(3)
     stop(start_watcher())
-    expect order_number("q") == 5 and on_disk() == [3] + numbers(5, 10)
+    expect order_number("quicklook") == 5 and on_disk() == [3] + numbers(5, 10)
   })
 }
 
 test "a reader with no believed report skips the least, whatever its way" with scenarios {
-  with_ten_segments(settings_with([("q", "live")]), () => {
+  with_ten_segments(settings_with([("quicklook", "live")]), () => {
     // A position that's only remembered from the last run won't do.
     if each(false, true) {
-      report("vital", "1:0")
+      report("imager", "1:0")
       stop(start_watcher())
-      report("vital", "10:0")
+      report("imager", "10:0")
     }
 
     match each("missing", "1:40\n1:", "99:0\n99:0\n") {
-      "missing" => remove_file("site/progress/q")
-      contents => write_file("site/progress/q", contents)
+      "missing" => remove_file("site/progress/quicklook")
+      contents => write_file("site/progress/quicklook", contents)
     }
 
     stop(start_watcher())
-    expect order_number("q") == 2
+    expect order_number("quicklook") == 2
   })
 }
 
 test "changing a way doesn't change an order, and runs correct a longer skip" with scenarios {
-  with_ten_segments(settings_with([("q", "250B")]), () => {
+  with_ten_segments(settings_with([("quicklook", "250B")]), () => {
     stop(start_watcher())
-    write_file("site/ahead.json", "\{{settings_with([("q", each("least", "live"))])}}")
-    if each(false, true) { remove_file("site/state/orders/q") }  // It had only been recorded.
-    report("q", "1-3:20")
+    write_file("site/ahead.json", "\{{settings_with([("quicklook", each("least", "live"))])}}")
+
+    // It had only been recorded.
+    if each(false, true) { remove_file("site/state/orders/quicklook") }
+    report("quicklook", "1-3:20")
     stop(start_watcher())
-    expect order_number("q") == 5 and missed_data() == "q 3:20 5:0\n"
+    expect order_number("quicklook") == 5 and missed_data() == "quicklook 3:20 5:0\n"
   })
 }
 
 type State = closed | empty | absent | immutable | reopened
 
-// Plays one round in which the folder is `excess` segments too full, and returns p's and q's
-// orders. Segments 1 to 9 are in these states, which the watcher has yet to find out.
+// Plays one round in which the folder is `excess` segments too full, and returns pulsar's and
+// quicklook's orders. Segments 1 to 9 are in these states, which the watcher has yet to find out.
 fn orders_in_one_round(ways: [Text], places: [Few], states: [State], excess: Int) -> List<Int> {
   used = 100 + 100 * states.count(state => state is not :empty | :absent)
-  settings = settings_with([("p", ways[0]), ("q", ways[1])], max(used - 100 * excess, 1))
+  settings =
+    settings_with([("pulsar", ways[0]), ("quicklook", ways[1])], max(used - 100 * excess, 1))
   var orders = List<Int>()
   with_ten_segments(settings, () => {
     for index, state in states {
@@ -1512,8 +1531,8 @@ fn orders_in_one_round(ways: [Text], places: [Few], states: [State], excess: Int
     }
 
     write_segment(10)
-    report("vital", "1:0")
-    for index, reader in ["p", "q"] { report(reader, "{places[index]}:0") }
+    report("imager", "1:0")
+    for index, reader in ["pulsar", "quicklook"] { report(reader, "{places[index]}:0") }
     process = start_watcher()
     main_host().run_function(() => {
       var open = List<io.File>()
@@ -1524,12 +1543,12 @@ fn orders_in_one_round(ways: [Text], places: [Few], states: [State], excess: Int
         }
       }
 
-      report("vital", "10:0")
+      report("imager", "10:0")
       wait(2s)
       stop(process)
     })
 
-    orders = [order_number("p"), order_number("q")]
+    orders = [order_number("pulsar"), order_number("quicklook")]
     expect journal_entries().size == orders.count(order => order > 0)
   })
 
@@ -1568,36 +1587,41 @@ test "whatever the ways, the same readers skip, and each goes on by its own way 
 
 test "whatever fails, all of a longer skip is on record before it's sent" with scenarios {
   set_time_limit(120s)
-  with_ten_segments("{settings_with([("p", "live"), ("q", "200B")])}, \"settle\": 0", () => {
-    simulate(() => {
-      process = start_command("watch site")
-      wait(1500ms)
-      process.signal(:kill)
-    })
+  with_ten_segments(
+    "{settings_with([("pulsar", "live"), ("quicklook", "200B")])}, \"settle\": 0",
+    () => {
+      simulate(() => {
+        process = start_command("watch site")
+        wait(1500ms)
+        process.signal(:kill)
+      })
 
-    for reader in ["p", "q"] {
-      to = max(order_number(reader), 1)
-      expect on_disk().last_items(11 - to) == numbers(to, 10)
-      if to > 1 { expect missed_data().contains("{reader} 1:40 {to}:0\n") }
-    }
+      for reader in ["pulsar", "quicklook"] {
+        to = max(order_number(reader), 1)
+        expect on_disk().last_items(11 - to) == numbers(to, 10)
+        if to > 1 { expect missed_data().contains("{reader} 1:40 {to}:0\n") }
+      }
 
-    // The next run finishes the work. A segment that couldn't be checked may have cut a skip short.
-    stop(start_watcher())
-    power_loss()
-    expect missed_data() == "p 1:40 {order_number("p")}:0\nq 1:40 {order_number("q")}:0\n"
-  })
+      // The next run finishes the work. A segment that couldn't be checked may have cut a skip
+      // short.
+      stop(start_watcher())
+      power_loss()
+      expect missed_data()
+        == "pulsar 1:40 {order_number("pulsar")}:0\nquicklook 1:40 {order_number("quicklook")}:0\n"
+    },
+  )
 }
 
 test "a skipped segment that grows while others hold it gets a new end on record" with scenarios {
-  with_ten_segments(settings_with([("q", "500B")]), () => {
-    report("vital", "6:0")
+  with_ten_segments(settings_with([("quicklook", "500B")]), () => {
+    report("imager", "6:0")
     var process = start_watcher()
-    expect order_number("q") == 7 and on_disk() == numbers(6, 10)
+    expect order_number("quicklook") == 7 and on_disk() == numbers(6, 10)
 
     write_segment(6, 120)
     write_segment(10)
-    report("vital", "6:120")
-    report("q", "1-6:110 7:0")
+    report("imager", "6:120")
+    report("quicklook", "1-6:110 7:0")
     wait(7s)
     if each(false, true) {
       stop(process)
@@ -1607,7 +1631,7 @@ test "a skipped segment that grows while others hold it gets a new end on record
     wait(2s)
     stop(process)
     expect on_disk() == numbers(7, 10)
-    expect (missed_data(), process.stderr()) == ("q 6:110 7:0\n", "")
+    expect (missed_data(), process.stderr()) == ("quicklook 6:110 7:0\n", "")
     expect journal_entries().count(entry => entry.event is :grew) == 1
   })
 }
@@ -1674,8 +1698,8 @@ test "stretches needs good settings, but no record" with scenarios {
 test "a size gives a reader at 0.6 of the telescope's speed long stretches" with scenarios {
   set_time_limit(120s)
   times = `"lead": 8, "window": 5, "settle": 1`
-  at_site("{settings_with([("q", "1000B")], 2500)}, {times}", () => {
-    var actors = [Actor { name: "vital", pace: 70 }, Actor { name: "q", pace: 30 }]
+  at_site("{settings_with([("quicklook", "1000B")], 2500)}, {times}", () => {
+    var actors = [Actor { name: "imager", pace: 70 }, Actor { name: "quicklook", pace: 30 }]
     process = start_command("watch site")
     wait(500ms)
     for second in 1..=240 {
@@ -1694,17 +1718,15 @@ test "a size gives a reader at 0.6 of the telescope's speed long stretches" with
   })
 }
 
-const one_optional = `"allowance": "1MB", "required": ["imager"], "optional": ["quicklook"]`
-
 test "a bad clear_after stops it from starting" with scenarios {
-  at_site("{one_optional}, \"clear_after\": {each("0", `"soon"`)}", () => {
+  at_site("{roomy}, \"clear_after\": {each("0", `"soon"`)}", () => {
     result = run_command("watch site")
     expect result.exit_code == 2 and result.stdout == "" and result.stderr.contains("clear_after")
   })
 }
 
 test "the other commands accept clear_after, and clear nothing" with scenarios {
-  at_site("{one_optional}, \"clear_after\": {each("3600", "0.5")}", () => {
+  at_site("{roomy}, \"clear_after\": {each("3600", "0.5")}", () => {
     lines = [skip_line("quicklook", "2:40", 4), skip_line("quicklook", "6:10", 7)]
     write_file("site/state/missed.jsonl", lines.join("\n") + "\n")
     write_file("site/segments/1.seg.part", "abc")
@@ -1721,13 +1743,13 @@ test "the other commands accept clear_after, and clear nothing" with scenarios {
 const clearing = `"allowance": "1MB", "clear_after": 3600`
 const clearing_when_full = `"allowance": "300B", "clear_after": 3600`
 
-// A site with segments 4 to 6, a required reader at 6:0, and the optional reader q at 4:40.
+// A site with segments 4 to 6, a required reader at 6:0, and the optional reader quicklook at 4:40.
 fn at_crashed_site(settings: Str, scene: fn()) {
-  at_site("{settings}, " + `"required": ["vital"], "optional": ["q"]`, () => {
+  at_site("{settings}, " + `"required": ["imager"], "optional": ["quicklook"]`, () => {
     for number in 1..=3 { remove_file(segment_path(number)) }
     write_segment(6)
-    report("vital", "6:0")
-    report("q", "4:40")
+    report("imager", "6:0")
+    report("quicklook", "4:40")
     scene()
   })
 }
@@ -1779,7 +1801,7 @@ test "without clear_after, .part files stay and count toward the allowance" with
     if not is_full { leave("2.seg.part", 10m) }
     stop(start_watcher())
     expect is_there("3.seg.part")
-    expect if is_full { order_for("q") == "5\n" } else { is_there("2.seg.part") }
+    expect if is_full { order_for("quicklook") == "5\n" } else { is_there("2.seg.part") }
   })
 }
 
@@ -1825,7 +1847,7 @@ test "a leftover's space is freed before anyone is told to skip" with scenarios 
     wait(10s)
     stop(process)
     expect process.stdout() == "{cleared_three}cleared 1.seg.part, 100 B\n"
-    expect order_for("q") is none and on_disk() == [4, 5, 6]
+    expect order_for("quicklook") is none and on_disk() == [4, 5, 6]
   })
 }
 
@@ -1835,8 +1857,10 @@ test "a leftover that can't be deleted stays, and doesn't put off a skip" with s
     set_mode("site/segments/2.seg.part", immutable_mode)
     process = start_watcher()
     expect process.stdout()
-      == "{cleared_three}told q to skip to segment 5\ndeleted 1 segment, 100 B\n"
-    expect is_there("2.seg.part") and order_for("q") == "5\n" and missed_data() == "q 4:40 5:0\n"
+      == "{cleared_three}told quicklook to skip to segment 5\ndeleted 1 segment, 100 B\n"
+    expect is_there("2.seg.part")
+      and order_for("quicklook") == "5\n"
+      and missed_data() == "quicklook 4:40 5:0\n"
 
     wait(10s)
     set_mode("site/segments/2.seg.part", 0o444)
@@ -1947,7 +1971,7 @@ test "wherever a signal stops it, nobody skips for a leftover that it didn't get
     _ = process.wait_for_exit(5s)
     expect process.stdout()
       == names.filter(name => not is_there(name)).map(name => "cleared {name}, 100 B\n").join("")
-    expect order_for("q") is none and missed_data() == ""
+    expect order_for("quicklook") is none and missed_data() == ""
   })
 }
 
@@ -1973,13 +1997,13 @@ test "whatever fails, only leftovers are cleared, and the next run clears the re
 }
 
 test "a required reader that steps back in its runs keeps what it needs again" with scenarios {
-  at_site(`"allowance": "1MB", "required": ["vital", "other"]`, () => {
+  at_site(`"allowance": "1MB", "required": ["imager", "pulsar"]`, () => {
     for number in 6..=7 { write_segment(number) }
-    report("vital", "1-6:50")
-    report("other", "2:0")
+    report("imager", "1-6:50")
+    report("pulsar", "2:0")
     process = start_watcher()
-    report("vital", "1-6:50 3-3:0")
-    report("other", "7:0")
+    report("imager", "1-6:50 3-3:0")
+    report("pulsar", "7:0")
     wait(2s)
     stop(process)
     expect on_disk() == numbers(3, 7) and process.stderr() == ""
@@ -1990,7 +2014,7 @@ test "the last run says where a reader is, if the line is written twice" with sc
   at_site(one_reader, () => {
     for number in 6..=7 { write_segment(number) }
     (line, copies) = (each("1-6:50 3-3:0", "9-9:0 3-3:0"), each(2, 1))
-    write_file("site/progress/vital", "{line}\n".repeat(copies))
+    write_file("site/progress/imager", "{line}\n".repeat(copies))
     process = start_watcher()
     stop(process)
     if copies == 2 {
@@ -2012,47 +2036,47 @@ test "earlier runs in any order count as read, unless they were past the data wh
     // The last of these is past the data, as any that ends in 6 or later is.
     runs = drawn.map(((first, count)) => (Int(first), first + count - 1)) + [(2, 6)]
     line = runs.map(((first, last)) => "{first}-{last}:100 ").join("") + "{place}:0"
-    write_file("site/state/missed.jsonl", skip_line("extra", "1:0", 5) + "\n")
-    for reader in ["vital", "extra"] { report(reader, line) }
+    write_file("site/state/missed.jsonl", skip_line("quicklook", "1:0", 5) + "\n")
+    for reader in ["imager", "quicklook"] { report(reader, line) }
     process = start_watcher()
     for number in 6..=12 { write_segment(number) }
     wait(2s)
     expect on_disk() == numbers(place, 12)
     expect latest_status().readers.all(reader => reader.position == start_of(place))
-    expect missed_segments("extra") == numbers(1, 4).filter(number => {
+    expect missed_segments("quicklook") == numbers(1, 4).filter(number => {
       not runs.any(((first, last)) => first <= number <= last and last <= 5)
     })
 
     // A line that's written again is judged afresh.
-    report("extra", line)
+    report("quicklook", line)
     wait(2s)
     stop(process)
-    expect missed_segments("extra").all(number => number == 1)
+    expect missed_segments("quicklook").all(number => number == 1)
   })
 }
 
-// The speed that q is shown at in one second, and what it has really lost and read by then.
+// The speed that quicklook is shown at in one second, and what it has really lost and read by then.
 data Glimpse { speed: F64, gaps: Int, bytes_read: Int }
 
 // With the default times, the telescope writes 20 bytes a second to a folder that starts with
 // `count` segments, and may hold 30. The required reader keeps up. At 5 kB to a byte, that's
 // 100 kB/s in segments of 500 kB.
-fn chase(edit q: Actor, count: Int, seconds: Int, way: Str = "least") -> List<Glimpse> {
+fn chase(edit quicklook: Actor, count: Int, seconds: Int, way: Str = "least") -> List<Glimpse> {
   var glimpses = List<Glimpse>()
-  at_site(settings_with([("q", way)], 3000), () => {
+  at_site(settings_with([("quicklook", way)], 3000), () => {
     for number in 6..=count { write_segment(number) }
-    report("vital", "{count}:100")
-    q.report()
+    report("imager", "{count}:100")
+    quicklook.report()
     process = start_command("watch site")
     wait(500ms)
     for second in 1..=seconds {
       written = 100 * count + 100 + 20 * second
       write_segment((written - 1) / 100, (written - 1) % 100 + 1)
-      report("vital", position_text(written))
-      q.act(written)
+      report("imager", position_text(written))
+      quicklook.act(written)
       wait(1s)
       speed = latest_status().readers[1].bytes_per_second
-      glimpses.push(Glimpse { speed, gaps: q.gaps.size, bytes_read: q.bytes_read })
+      glimpses.push(Glimpse { speed, gaps: quicklook.gaps.size, bytes_read: quicklook.bytes_read })
     }
 
     stop(process)
@@ -2064,17 +2088,17 @@ fn chase(edit q: Actor, count: Int, seconds: Int, way: Str = "least") -> List<Gl
 test "a reader that's faster than the telescope seems so after a skip, and loses no more"
     with scenarios {
   set_time_limit(120s)
-  var q = Actor { name: "q", pace: 22, report_period: 10, runs_kept: 12 }
-  glimpses = chase(edit q, count: 29, seconds: 120)
+  var quicklook = Actor { name: "quicklook", pace: 22, report_period: 10, runs_kept: 12 }
+  glimpses = chase(edit quicklook, count: 29, seconds: 120)
   expect glimpses[20..].all(glimpse => 19.8 <= glimpse.speed <= 24.2)
   expect glimpses[44].gaps > 0 and glimpses[44].gaps == glimpses[119].gaps
 }
 
 test "a slow reader that's skipped again and again is shown at its own speed" with scenarios {
   set_time_limit(120s)
-  var q = Actor { name: "q", pace: 12, report_period: 10, runs_kept: 12 }
-  glimpses = chase(edit q, count: 24, seconds: 240)
-  expect q.gaps.size > 5 and glimpses[99..].all(glimpse => 10.8 <= glimpse.speed <= 13.2)
+  var quicklook = Actor { name: "quicklook", pace: 12, report_period: 10, runs_kept: 12 }
+  glimpses = chase(edit quicklook, count: 24, seconds: 240)
+  expect quicklook.gaps.size > 5 and glimpses[99..].all(glimpse => 10.8 <= glimpse.speed <= 13.2)
 }
 
 type ChasingPace = Int where 1 <= it <= 30
@@ -2087,8 +2111,8 @@ test "however a reader is skipped, its speed is one that it has really had betwe
 ) with scenarios {
   set_time_limit(120s)
   sim.set_max_delay(0ms)
-  var q = Actor { name: "q", pace, report_period: period, runs_kept: 15 }
-  glimpses = chase(edit q, count: 29, seconds: 75, way.setting())
+  var quicklook = Actor { name: "quicklook", pace, report_period: period, runs_kept: 15 }
+  glimpses = chase(edit quicklook, count: 29, seconds: 75, way.setting())
   var speeds = List<F64>(), reported = 0
   for index, glimpse in glimpses {
     if (index + 1) % period == 0 {
@@ -2104,12 +2128,13 @@ test "however a reader is skipped, its speed is one that it has really had betwe
   }
 }
 
-// The speed that q is shown at after it reports these lines, two seconds apart. It's at 1:40 before
-// that, and is sent to 5 while segment 2 is unfinished, so the record doesn't have that one's end.
+// The speed that quicklook is shown at after it reports these lines, two seconds apart. It's at
+// 1:40 before that, and is sent to 5 while segment 2 is unfinished, so the record doesn't have that
+// one's end.
 fn speed_after_skip(lines: [Str]) -> F64 {
   var speed = 0.0
   sim.set_max_delay(0ms)
-  with_ten_segments(settings_with([("q", "least")], 700), () => {
+  with_ten_segments(settings_with([("quicklook", "least")], 700), () => {
     process = start_command("watch site")
     main_host().run_function(() => {
       _file = io.open_to_write("site/segments/2.seg") catch e { panic("{e}") }
@@ -2117,9 +2142,9 @@ fn speed_after_skip(lines: [Str]) -> F64 {
     })
 
     wait(2s)
-    expect order_number("q") == 5 and on_disk() == numbers(5, 10)
+    expect order_number("quicklook") == 5 and on_disk() == numbers(5, 10)
     for line in lines {
-      report("q", line)
+      report("quicklook", line)
       wait(2s)
     }
 
@@ -2149,59 +2174,63 @@ test "after a skip, each byte that's new in the runs counts once, and no other d
 test "a reader's runs count toward its speed in segments that an earlier run deleted"
     with scenarios {
   sim.set_max_delay(0ms)
-  with_ten_segments(settings_with([("q", "least")], 600), () => {
+  with_ten_segments(settings_with([("quicklook", "least")], 600), () => {
     stop(start_watcher())
-    if each(false, true) { write_file("site/ahead.json", "\{{q_is_required}}") }
+    if each(false, true) { write_file("site/ahead.json", "\{{both_required}}") }
     process = start_watcher()
     wait(500ms)
     for line in ["1:50", "1-3:30 5:20"] {
-      report("q", line)
+      report("quicklook", line)
       wait(2s)
     }
 
     stop(process)
-    expect order_number("q") == 5 and latest_status().readers[1].bytes_per_second.round() == 100.0
+    expect order_number("quicklook") == 5
+      and latest_status().readers[1].bytes_per_second.round() == 100.0
   })
 }
 
-const q_is_required = `"allowance": "1MB", "required": ["vital", "q"]`
+const both_required = `"allowance": "1MB", "required": ["imager", "quicklook"]`
 
 test "a reader that's made required isn't sent past what's still there" with scenarios {
-  at_site(settings_with([("q", "live")], 700), () => {
+  at_site(settings_with([("quicklook", "live")], 700), () => {
     for number in 6..=8 { write_segment(number) }
-    report("vital", "3:0")
-    report("q", "1:40")
+    report("imager", "3:0")
+    report("quicklook", "1:40")
     stop(start_watcher())
-    expect order_number("q") == 8 and on_disk() == numbers(3, 8)
+    expect order_number("quicklook") == 8 and on_disk() == numbers(3, 8)
 
-    write_file("site/ahead.json", "\{{q_is_required}}")
+    write_file("site/ahead.json", "\{{both_required}}")
     process = start_watcher()
-    report("vital", "8:0")
+    report("imager", "8:0")
     wait(2s)
-    expect order_number("q") == 3 and on_disk() == numbers(3, 8)
+    expect order_number("quicklook") == 3 and on_disk() == numbers(3, 8)
 
-    report("q", "1-1:40 3-8:0")
+    report("quicklook", "1-1:40 3-8:0")
     wait(2s)
     stop(process)
-    expect on_disk() == [8] and missed_data() == "q 1:40 3:0\n" and process.stderr() == ""
+    expect on_disk() == [8] and missed_data() == "quicklook 1:40 3:0\n" and process.stderr() == ""
   })
 }
 
 test "missed and stretches go by runs in any order, for a required reader too" with scenarios {
-  at_site(settings_with([("q", "live")]), () => {
-    skip = skip_line("q", "1:40", 8)
+  at_site(settings_with([("quicklook", "live")]), () => {
+    skip = skip_line("quicklook", "1:40", 8)
     lines = [
       skip,
-      journal_line("q", "consumed", "6:0", "6:50"),
-      journal_line("q", "consumed", "3:0", "4:100"),
+      journal_line("quicklook", "consumed", "6:0", "6:50"),
+      journal_line("quicklook", "consumed", "3:0", "4:100"),
     ]
     write_file("site/state/missed.jsonl", lines.join("\n") + "\n")
     expect run_command("stretches site")
-      == CommandResult { stdout: "q 3:0 4:100 2\nq 6:0 6:50 0\n" }
+      == CommandResult { stdout: "quicklook 3:0 4:100 2\nquicklook 6:0 6:50 0\n" }
 
-    write_file("site/ahead.json", "\{{q_is_required}}")
-    write_file("site/state/missed.jsonl", "{skip}\n{journal_line("q", "consumed", "3:0", "8:0")}\n")
-    expect run_command("missed site") == CommandResult { stdout: "q 1:40 3:0\n" }
+    write_file("site/ahead.json", "\{{both_required}}")
+    write_file(
+      "site/state/missed.jsonl",
+      "{skip}\n{journal_line("quicklook", "consumed", "3:0", "8:0")}\n",
+    )
+    expect run_command("missed site") == CommandResult { stdout: "quicklook 1:40 3:0\n" }
   })
 }
 
@@ -2215,14 +2244,15 @@ test "a reader that's made required can't keep its way" with scenarios {
 
 type Trouble = nothing | report_is_torn | record_is_lost | folder_is_empty | folder_is_missing
 
-// q was sent to 9 as an optional reader, and just these of the segments before that are left.
+// quicklook was sent to 9 as an optional reader, and just these of the segments before that are
+// left.
 test "whatever is left of an old skip, a required reader's order passes none of it" (
   left: [Place],
   places: [Place; 3],
 ) with scenarios {
   set_time_limit(120s)
   trouble = each(Trouble.all)
-  with_ten_segments(q_is_required, () => {
+  with_ten_segments(both_required, () => {
     for number in 1..=8 {
       if left.any(kept => kept == number) {
         protect(number)
@@ -2231,14 +2261,14 @@ test "whatever is left of an old skip, a required reader's order passes none of 
       }
     }
 
-    write_file("site/state/orders/q", "9\n")
+    write_file("site/state/orders/quicklook", "9\n")
     if trouble is not :record_is_lost {
-      write_file("site/state/missed.jsonl", skip_line("q", "1:0", 9) + "\n")
+      write_file("site/state/missed.jsonl", skip_line("quicklook", "1:0", 9) + "\n")
     }
 
     there = on_disk()
-    report("q", "{places[0]}:0")
-    if trouble is :report_is_torn { write_file("site/progress/q", "{places[0]}:0\n") }
+    report("quicklook", "{places[0]}:0")
+    if trouble is :report_is_torn { write_file("site/progress/quicklook", "{places[0]}:0\n") }
     is_away = trouble is :folder_is_empty | :folder_is_missing
     if is_away { move("site/segments", "site/away") }
     if trouble is :folder_is_empty { make_folder("site/segments") }
@@ -2247,34 +2277,35 @@ test "whatever is left of an old skip, a required reader's order passes none of 
 
     // It goes just to the next segment that's there, so that it's still told of what it has lost.
     next = there.first_where(number => number >= places[0]) else panic("9 is there")
-    expect order_number("q") <= next
+    expect order_number("quicklook") <= next
     if next > places[0] and trouble is :nothing | :record_is_lost {
-      expect order_number("q") == next
+      expect order_number("quicklook") == next
     }
 
     if is_away { move("site/away", "site/segments") }
     for place in places {
-      before = order_number("q")
-      report("q", "{place}:0")
+      before = order_number("quicklook")
+      report("quicklook", "{place}:0")
       wait(2s)
-      expect order_number("q") <= before
-      expect not there.any(number => place <= number < order_number("q"))
+      expect order_number("quicklook") <= before
+      expect not there.any(number => place <= number < order_number("quicklook"))
 
       // Once it's back in the data, it's safe to step back without a word.
-      if there.has(place) { expect order_number("q") <= there[0] }
+      if there.has(place) { expect order_number("quicklook") <= there[0] }
     }
 
     stop(process)
-    expect order_for("vital") is none
+    expect order_for("imager") is none
   })
 }
 
-// There are six segments, which just fit. The required reader is at the last, and q is at 1:40.
+// There are six segments, which just fit. The required reader is at the last, and quicklook is at
+// 1:40.
 fn at_brimming_site(more_settings: Str, scene: fn()) {
-  at_site("{settings_with([("q", "least")], 600)}, {more_settings}", () => {
+  at_site("{settings_with([("quicklook", "least")], 600)}, {more_settings}", () => {
     write_segment(6)
-    report("vital", "6:0")
-    report("q", "1:40")
+    report("imager", "6:0")
+    report("quicklook", "1:40")
     scene()
   })
 }
@@ -2302,7 +2333,8 @@ test "a skip that's due while the state disk is away is on record once it's back
     attach_state()
     wait(1s)
     stop(process)
-    expect order_number("q") >= 3 and missed_data() == "q 1:40 {order_number("q")}:0\n"
+    expect order_number("quicklook") >= 3
+      and missed_data() == "quicklook 1:40 {order_number("quicklook")}:0\n"
   })
 }
 
@@ -2324,12 +2356,12 @@ fn move_state_files(from: Path, to: Path) {
   })
 }
 
-// What's deleted is what q was told to skip, and all of that is on record.
+// What's deleted is what quicklook was told to skip, and all of that is on record.
 fn expect_skips_on_record() {
-  order = order_number("q")
+  order = order_number("quicklook")
   expect on_disk()[0] <= max(order, 1)
   if order > 0 {
-    expect numbers(1, order - 1).all(number => missed_segments("q").has(number))
+    expect numbers(1, order - 1).all(number => missed_segments("quicklook").has(number))
   }
 }
 
@@ -2370,10 +2402,10 @@ test "however the state folder goes and comes back, every skip is on record ther
     expect on_disk().size <= 6 and run_command("watch site").stderr.contains("on this site")
 
     // Corrections reach the record too.
-    report("q", "1-1:70 {order_number("q")}:0")
+    report("quicklook", "1-1:70 {order_number("quicklook")}:0")
     wait(2s)
     stop(process)
-    expect missed_data() == "q 1:70 {order_number("q")}:0\n"
+    expect missed_data() == "quicklook 1:70 {order_number("quicklook")}:0\n"
   })
 }
 
@@ -2395,10 +2427,10 @@ test "wherever in a round the state disk goes, every skip is on record" with sce
 
 test "a skip that follows a line that a crash cut short gets a line of its own" with scenarios {
   at_brimming_site(`"settle": 0`, () => {
-    write_file("site/state/missed.jsonl", skip_line("q", "1:0", 5)[..50])
+    write_file("site/state/missed.jsonl", skip_line("quicklook", "1:0", 5)[..50])
     write_segment(7)
     stop(start_watcher())
-    expect missed_data() == "q 1:40 2:0\n"
+    expect missed_data() == "quicklook 1:40 2:0\n"
   })
 }
 
@@ -2407,7 +2439,7 @@ test "a skip that follows a line that a crash cut short gets a line of its own" 
 fn watch_fill(seconds: Int, period: Int = 1, written: fn(Int)) -> List<Status> {
   sim.set_max_delay(0ms)
   var seen = List<Status>()
-  report("vital", "5:100")
+  report("imager", "5:100")
   process = start_command("watch site")
   wait(500ms)
   for second in 1..=seconds {
@@ -2415,7 +2447,7 @@ fn watch_fill(seconds: Int, period: Int = 1, written: fn(Int)) -> List<Status> {
       number = 5 + second / period
       write_segment(number)
       written(number)
-      report("vital", "{number}:100")
+      report("imager", "{number}:100")
     }
 
     wait(1s)
@@ -2427,7 +2459,7 @@ fn watch_fill(seconds: Int, period: Int = 1, written: fn(Int)) -> List<Status> {
 }
 
 // At 1 kB to a byte, it's an allowance of 4MB.
-const forty_segments = `"allowance": "4000B", "required": ["vital"]`
+const forty_segments = `"allowance": "4000B", "required": ["imager"]`
 
 test "the forecast counts down while new segments are kept" with scenarios {
   at_site(forty_segments, () => {
@@ -2443,11 +2475,11 @@ test "the forecast counts down while new segments are kept" with scenarios {
 }
 
 test "the status gives the time that's left" with scenarios {
-  at_site(`"allowance": "4MB", "required": ["r"]`, () => {
+  at_site(`"allowance": "4MB", "required": ["imager"]`, () => {
     write_file(
       "site/state/status.json",
       `{"at": "2027-01-08T01:00:15.062251Z", "used_bytes": 1500000, "limit_bytes": 4000000, `
-        + `"bytes_per_second": 100000.0, "full_in_seconds": 22.0, "readers": [{"name": "r", `
+        + `"bytes_per_second": 100000.0, "full_in_seconds": 22.0, "readers": [{"name": "imager", `
         + `"is_required": true, "position": "16:0", "unread_bytes": 0, "bytes_per_second": 100000.0}]}`,
     )
     expect status_lines() == [
@@ -2455,7 +2487,7 @@ test "the status gives the time that's left" with scenarios {
       "The telescope writes 100.0 kB/s. The space runs out in 22s at these speeds.",
       "",
       "reader  kind      position  unread       speed",
-      "r       required  16:0         0 B  100.0 kB/s",
+      "imager  required  16:0         0 B  100.0 kB/s",
     ]
   })
 }
@@ -2477,7 +2509,7 @@ test "whatever is kept, the forecast says when the space will really run out, or
   snag = each(Snag.all)
   allowance = 1000 + 3000 / period + spare
   settings = "\"allowance\": \"{allowance}\", \"trust_settle\": {snag is :foreign_but_trusted}"
-  at_site(settings + `, "required": ["vital"], "window": 12`, () => {
+  at_site(settings + `, "required": ["imager"], "window": 12`, () => {
     if snag is :stray | :stray_is_moved_away | :strays_and_next_made_early { write_segment(999, 1) }
     if snag is :strays_and_next_made_early { write_segment(1000, 1) }
     if snag is :old_ones_are_foreign {
@@ -2513,20 +2545,20 @@ test "whatever is kept, the forecast says when the space will really run out, or
 
 test "going further stops short of strays that are numbered far higher" with scenarios {
   (stray, to) = each((998, 11), (110, 111), (111, 11))
-  with_ten_segments(settings_with([("q", each("live", "8GB"))]), () => {
+  with_ten_segments(settings_with([("quicklook", each("live", "8GB"))]), () => {
     wait(1s)
     for number in stray..=stray + 1 { write_segment(number, 1) }
     stop(start_watcher())
-    expect order_number("q") == to and missed_data() == "q 1:40 {to}:0\n"
+    expect order_number("quicklook") == to and missed_data() == "quicklook 1:40 {to}:0\n"
   })
 }
 
 test "a new run that's slow to list the folder gives no false alarm" with scenarios {
-  with_ten_segments(settings_with([("q", "least")]), () => {
+  with_ten_segments(settings_with([("quicklook", "least")]), () => {
     process = start_command("watch site")
     _ = sim.pause_at_file_operation(each(1..=40), 1m, () => wait(10s), _ => wait(2s))
     stop(process)
-    expect order_number("q") == 2 and process.stderr() == ""
+    expect order_number("quicklook") == 2 and process.stderr() == ""
   })
 }
 
@@ -2539,7 +2571,7 @@ test "however the segments turn up, it warns that skipping can't help just if th
   is_hopeless: Bool,
 ) with scenarios {
   set_time_limit(120s)
-  with_ten_segments(settings_with([("q", "least")]), () => {
+  with_ten_segments(settings_with([("quicklook", "least")]), () => {
     move("site/segments", "site/away")
     if stand_in is :empty_folder { make_folder("site/segments") }
     if stand_in is :other_segments { write_segment(each(1, 10)) }
@@ -2547,8 +2579,8 @@ test "however the segments turn up, it warns that skipping can't help just if th
     wait(1s * delay + 500ms)
     if stand_in is not :nothing { move("site/segments", "site/hidden") }
     move("site/away", "site/segments")
-    report("vital", if is_hopeless { "1:0" } else { "10:0" })
-    report("q", "1:40")
+    report("imager", if is_hopeless { "1:0" } else { "10:0" })
+    report("quicklook", "1:40")
     wait(7s)
     stop(process)
     expect process.stderr().count("can't prevent") == if is_hopeless { 1 } else { 0 }

@@ -1,7 +1,6 @@
 // The ranges that tests of several subjects draw their inputs from.
 
 pub type Few = Int where 1 <= it <= 4
-
 pub type Place = Int where 1 <= it <= 8
 pub type Room = Int where 0 <= it <= 500
 

@@ -1,4 +1,7 @@
 // Sets up a site on the simulated machine, and runs the watcher there.
+//
+// The readers have README.md's names: imager is required, and pulsar and then quicklook are
+// optional, unless a test's settings say otherwise.
 import json
 import server/scenarios { HostProcess, read_file, start_command, wait, write_file }
 import /src/main { main_with_marks }
@@ -19,27 +22,27 @@ pub fn at_site(settings: Str, scene: fn()) {
   )
 }
 
-pub const one_reader = `"allowance": "1MB", "required": ["vital"]`
+pub const one_reader = `"allowance": "1MB", "required": ["imager"]`
 
-pub const roomy = `"allowance": "1MB", "required": ["vital"], "optional": ["extra"]`
+pub const roomy = `"allowance": "1MB", "required": ["imager"], "optional": ["quicklook"]`
 
 // Two of the five segments have to go.
-pub const tight = `"allowance": "300", "required": ["vital"], "optional": ["useful", "extra"]`
+pub const tight = `"allowance": "300", "required": ["imager"], "optional": ["pulsar", "quicklook"]`
 
 // The optional readers have these ways, and the most important is first.
 pub fn settings_with(ways: [(Str, Str)], allowance: Int = 900) -> Text {
   names = ways.map(((name, _)) => "\"{name}\"").join(", ")
   skip = ways.map(((name, way)) => "\"{name}\": \"{way}\"").join(", ")
-  "\"allowance\": \"{allowance}B\", \"required\": [\"vital\"], \"optional\": [{names}], "
+  "\"allowance\": \"{allowance}B\", \"required\": [\"imager\"], \"optional\": [{names}], "
     + "\"skip\": \{{skip}}"
 }
 
-// There are ten segments. The required reader is at the last, and p and q are at 1:40.
+// There are ten segments. The required reader is at the last, and pulsar and quicklook are at 1:40.
 pub fn with_ten_segments(settings: Str, scene: fn()) {
   at_site(settings, () => {
     for number in 6..=10 { write_segment(number) }
-    report("vital", "10:0")
-    for reader in ["p", "q"] { report(reader, "1:40") }
+    report("imager", "10:0")
+    for reader in ["pulsar", "quicklook"] { report(reader, "1:40") }
     scene()
   })
 }
@@ -58,8 +61,8 @@ pub fn stop(process: HostProcess) {
 
 pub fn report(reader: Str, line: Str) { write_file("site/progress/{reader}", "{line}\n{line}\n") }
 
-pub fn place_readers(vital: Str, useful: Str, extra: Str) {
-  for (reader, line) in [("vital", vital), ("useful", useful), ("extra", extra)] {
+pub fn place_readers(imager: Str, pulsar: Str, quicklook: Str) {
+  for (reader, line) in [("imager", imager), ("pulsar", pulsar), ("quicklook", quicklook)] {
     report(reader, line)
   }
 }
