@@ -12,7 +12,8 @@ import ./scenes/helpers/chattr { MarkedFs, MarkedInfo, immutable_mode }
 import ./scenes/helpers/drawn { DrawnWay, Few, Place, Room }
 import ./scenes/helpers/machine { link, make_folder, move, remove_tree, set_mode }
 import ./scenes/helpers/record {
-  journal_entries, journal_line, missed_data, missed_segments, skip_line,
+  cut_short, journal_entries, journal_line, missed_data, missed_segments, record_path, skip_line,
+  write_record,
 }
 import ./scenes/helpers/segment_files {
   numbers, on_disk, other_user, protect, segment_path, set_owner, watcher_user, write_segment,
@@ -257,17 +258,12 @@ test "with trust_settle, a reader skips to free another user's segments" with sc
 test "trust_settle has to be true or false, and spelled right" with scenarios {
   at_site("{roomy}, \"trust_settle\": {each(true, false)}", () => {
     expect run_command("missed site") == CommandResult {}
-    line = `{"at":"2027-01-08T01:00:00Z","reader":"quicklook","event":"skip","from":"2:40",`
-      + `"to":"4:0","ends":["2:100","3:100"]}`
-    write_file("site/state/missed.jsonl", "{line}\n")
+    write_record([skip_line("quicklook", "2:40", 4)])
     expect run_command("missed site") == CommandResult { stdout: "quicklook 2:40 4:0\n" }
-
-    (mistake, named) =
-      each((`"trust_settle": "yes"`, "trust_settle"), (`"trust_setle": true`, "ahead.json"))
-    write_file("site/ahead.json", "\{{roomy}, {mistake}}")
-    result = run_command("watch site")
-    expect result.exit_code == 2 and result.stdout == "" and result.stderr.contains(named)
   })
+
+  expect_refused("{roomy}, \"trust_settle\": \"yes\"", naming: "trust_settle")
+  expect_refused("{roomy}, \"trust_setle\": true", naming: "ahead.json")
 }
 
 test "if the numbering starts again beside an old segment, the new ones aren't deleted unread"
@@ -424,12 +420,19 @@ test "bad settings stop it from starting" with scenarios {
 const two_optional =
   `"allowance": "1MB", "required": ["imager"], "optional": ["pulsar", "quicklook"]`
 
-test "a bad way to skip, or a way for a required reader, stops it from starting" with scenarios {
-  (skip, named) = each((`{"imager": "live"}`, "imager"), (`{"pulsar": "0B"}`, "skip"))
-  at_site("{two_optional}, \"skip\": {skip}", () => {
+// Every command that reads these settings refuses them with the same message, and records nothing.
+fn expect_refused(settings: Str, naming: Str) {
+  at_site(settings, () => {
     result = run_command("watch site")
-    expect result.exit_code == 2 and result.stdout == "" and result.stderr.contains(named)
+    expect result.exit_code == 2 and result.stdout == "" and result.stderr.contains(naming)
+    for command in ["missed site", "stretches site"] { expect run_command(command) == result }
+    expect read_file(record_path) is none
   })
+}
+
+test "a bad way to skip, or a way for a required reader, stops it from starting" with scenarios {
+  (skip, naming) = each((`{"imager": "live"}`, "imager"), (`{"pulsar": "0B"}`, "skip"))
+  expect_refused("{two_optional}, \"skip\": {skip}", naming)
 }
 
 fn status_lines() -> List<Text> {
@@ -561,9 +564,8 @@ test "missed lists the gaps, and warns of a damaged line" with scenarios {
     expect run_command("missed site") == CommandResult {}
     expect run_command("missed elsewhere").exit_code == 2
 
-    line =
-      `{"at":"2027-01-08T00:00:00Z","reader":"quicklook","event":"skip","from":"3:40","to":"5:0"}`
-    write_file("site/state/missed.jsonl", "{line}\n{line[..50]}")
+    line = journal_line("quicklook", "skip", "3:40", "5:0")
+    write_file(record_path, "{line}\n{cut_short(line)}")
     result = run_command("missed site")
     expect result.stdout == "quicklook 3:40 5:0\n"
       and result.stderr.contains("line 2 of missed.jsonl")
@@ -614,7 +616,7 @@ test "what a reader reads before it sees its order isn't counted as missed" with
     wait(5s)
     stop(process)
     expect missed_data() == "quicklook 1:90 3:0\n"
-    expect read_file("site/state/missed.jsonl")?.lines().size == 4
+    expect read_file(record_path)?.lines().size == 4
   })
 }
 
@@ -820,9 +822,7 @@ test "a record that's out of reach is never taken for an empty one" with scenari
 test "an order from before the numbering started again releases nothing" with scenarios {
   at_site(tight, () => {
     place_readers("5:0", "5:0", "1:0")
-    line =
-      `{"at":"2027-01-08T00:00:00Z","reader":"quicklook","event":"skip","from":"70:0","to":"90:0"}`
-    write_file("site/state/missed.jsonl", "{line}\n")
+    write_record([journal_line("quicklook", "skip", "70:0", "90:0")])
     process = start_watcher()
     stop(process)
     expect on_disk() == [1, 2, 3, 4, 5] and process.stderr().contains("90 is past the data")
@@ -1640,13 +1640,10 @@ test "a skipped segment that grows while others hold it gets a new end on record
 fn stretches_of(skip: Str, lines: [Text]) -> CommandResult {
   var outcome = CommandResult {}
   at_site("{two_optional}, \"skip\": {skip}", () => {
-    if not lines.is_empty() {
-      write_file("site/state/missed.jsonl", lines.join("\n") + "\n")
-    }
-
-    before = read_file("site/state/missed.jsonl")
+    if not lines.is_empty() { write_record(lines) }
+    before = read_file(record_path)
     outcome = run_command("stretches site")
-    expect read_file("site/state/missed.jsonl") == before
+    expect read_file(record_path) == before
     gaps = run_command("missed site")
     expect outcome.exit_code == gaps.exit_code and outcome.stderr == gaps.stderr
   })
@@ -1681,7 +1678,7 @@ test "a gap with no data doesn't break a stretch, and one gap makes none" with s
 test "a run inside a gap is a stretch, and a damaged line gets a warning" with scenarios {
   result = stretches_of(`{}`, [
     skip_line("pulsar", "2:40", 9),
-    `{"at":"2027-01-08T01:01:00Z","reader":"pul`,
+    cut_short(skip_line("pulsar", "9:0", 10)),
     journal_line("pulsar", "consumed", "4:0", "6:99"),
   ])
   expect result.exit_code == 0 and result.stdout == "pulsar 4:0 6:99 2\n"
@@ -1690,8 +1687,7 @@ test "a run inside a gap is a stretch, and a damaged line gets a warning" with s
 
 test "stretches needs good settings, but no record" with scenarios {
   expect stretches_of(`{}`, []) == CommandResult {}
-  result = stretches_of(`{"pulsr": "8GB"}`, [])
-  expect result.exit_code == 2 and result.stdout == "" and result.stderr.contains("pulsr")
+  expect_refused(two_optional + `, "skip": {"pulsr": "8GB"}`, naming: "pulsr")
 }
 
 // README.md promises about 1,000 × 0.6 / 0.4 bytes, or 15 segments. The least skip adds a little.
@@ -1719,16 +1715,13 @@ test "a size gives a reader at 0.6 of the telescope's speed long stretches" with
 }
 
 test "a bad clear_after stops it from starting" with scenarios {
-  at_site("{roomy}, \"clear_after\": {each("0", `"soon"`)}", () => {
-    result = run_command("watch site")
-    expect result.exit_code == 2 and result.stdout == "" and result.stderr.contains("clear_after")
-  })
+  expect_refused("{roomy}, \"clear_after\": {each("0", `"soon"`)}", naming: "clear_after")
 }
 
 test "the other commands accept clear_after, and clear nothing" with scenarios {
   at_site("{roomy}, \"clear_after\": {each("3600", "0.5")}", () => {
     lines = [skip_line("quicklook", "2:40", 4), skip_line("quicklook", "6:10", 7)]
-    write_file("site/state/missed.jsonl", lines.join("\n") + "\n")
+    write_record(lines)
     write_file("site/segments/1.seg.part", "abc")
     write_file("site/segments/7.seg", "abcdef")
     wait(2h)
@@ -1790,7 +1783,7 @@ test "an old .part file is cleared, and a younger one once it's old enough" with
     expect process.stdout() == "{cleared_three}cleared 5.seg.part, 100 B\n"
     expect is_there("1.seg.part") and is_there("2.seg.part") and on_disk() == [4, 5, 6]
     expect process.stderr() == "" and missed_data() == ""
-    expect read_file("site/state/missed.jsonl") is none
+    expect read_file(record_path) is none
   })
 }
 
@@ -2036,7 +2029,7 @@ test "earlier runs in any order count as read, unless they were past the data wh
     // The last of these is past the data, as any that ends in 6 or later is.
     runs = drawn.map(((first, count)) => (Int(first), first + count - 1)) + [(2, 6)]
     line = runs.map(((first, last)) => "{first}-{last}:100 ").join("") + "{place}:0"
-    write_file("site/state/missed.jsonl", skip_line("quicklook", "1:0", 5) + "\n")
+    write_record([skip_line("quicklook", "1:0", 5)])
     for reader in ["imager", "quicklook"] { report(reader, line) }
     process = start_watcher()
     for number in 6..=12 { write_segment(number) }
@@ -2221,25 +2214,18 @@ test "missed and stretches go by runs in any order, for a required reader too" w
       journal_line("quicklook", "consumed", "6:0", "6:50"),
       journal_line("quicklook", "consumed", "3:0", "4:100"),
     ]
-    write_file("site/state/missed.jsonl", lines.join("\n") + "\n")
+    write_record(lines)
     expect run_command("stretches site")
       == CommandResult { stdout: "quicklook 3:0 4:100 2\nquicklook 6:0 6:50 0\n" }
 
     write_file("site/ahead.json", "\{{both_required}}")
-    write_file(
-      "site/state/missed.jsonl",
-      "{skip}\n{journal_line("quicklook", "consumed", "3:0", "8:0")}\n",
-    )
+    write_record([skip, journal_line("quicklook", "consumed", "3:0", "8:0")])
     expect run_command("missed site") == CommandResult { stdout: "quicklook 1:40 3:0\n" }
   })
 }
 
 test "a reader that's made required can't keep its way" with scenarios {
-  readers = `"required": ["imager", "quicklook"], "skip": {"quicklook": "live"}`
-  at_site(`"allowance": "1MB", ` + readers, () => {
-    result = run_command("watch site")
-    expect result.exit_code == 2 and result.stdout == "" and result.stderr.contains("quicklook")
-  })
+  expect_refused(both_required + `, "skip": {"quicklook": "live"}`, naming: "quicklook")
 }
 
 type Trouble = nothing | report_is_torn | record_is_lost | folder_is_empty | folder_is_missing
@@ -2262,9 +2248,7 @@ test "whatever is left of an old skip, a required reader's order passes none of 
     }
 
     write_file("site/state/orders/quicklook", "9\n")
-    if trouble is not :record_is_lost {
-      write_file("site/state/missed.jsonl", skip_line("quicklook", "1:0", 9) + "\n")
-    }
+    if trouble is not :record_is_lost { write_record([skip_line("quicklook", "1:0", 9)]) }
 
     there = on_disk()
     report("quicklook", "{places[0]}:0")
@@ -2374,7 +2358,7 @@ test "however the state folder goes and comes back, every skip is on record ther
       stop(start_watcher())
     } else {
       make_folder("site/state/orders")
-      write_file("site/state/missed.jsonl", "")
+      write_file(record_path, "")
     }
 
     if outage is :away_from_the_start { detach_state() }
@@ -2427,7 +2411,7 @@ test "wherever in a round the state disk goes, every skip is on record" with sce
 
 test "a skip that follows a line that a crash cut short gets a line of its own" with scenarios {
   at_brimming_site(`"settle": 0`, () => {
-    write_file("site/state/missed.jsonl", skip_line("quicklook", "1:0", 5)[..50])
+    write_file(record_path, cut_short(skip_line("quicklook", "1:0", 5)))
     write_segment(7)
     stop(start_watcher())
     expect missed_data() == "quicklook 1:40 2:0\n"

@@ -1,10 +1,15 @@
 // Writes the site's record, and reads it back.
 import json
-import server/scenarios { read_file, run_command }
+import server/scenarios { read_file, run_command, write_file }
 import /src/journal { Entry }
 import /src/positions { Position }
 import ./segment_files { numbers }
 
+pub const record_path = "site/state/missed.jsonl"
+
+pub fn write_record(lines: [Text]) { write_file(record_path, lines.join("\n") + "\n") }
+
+// Lines are spelled out here, and not by the program's encoder, so that a change of format shows.
 pub fn journal_line(reader: Str, event: Str, from: Str, to: Str, more: Str = "") -> Text {
   `{"at":"2027-01-08T01:00:00Z",`
     + "\"reader\":\"{reader}\",\"event\":\"{event}\",\"from\":\"{from}\",\"to\":\"{to}\"{more}}"
@@ -17,8 +22,11 @@ pub fn skip_line(reader: Str, from: Str, to: Int) -> Text {
   journal_line(reader, "skip", from, "{to}:0", ",\"ends\":{json.encode(ends)}")
 }
 
+// What a crash leaves of a line.
+pub fn cut_short(line: Str) -> Text { line[..50] }
+
 pub fn journal_entries() -> List<Entry> {
-  (read_file("site/state/missed.jsonl") else "").lines().map(line => json.decode<Entry>(line))
+  (read_file(record_path) else "").lines().map(line => json.decode<Entry>(line))
 }
 
 pub fn missed_data() -> Text { run_command("missed site").stdout }
