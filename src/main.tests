@@ -8,6 +8,7 @@ import server/scenarios {
   start_command, wait, write_file,
 }
 import ./positions { Position, start_of }
+import ./scenes/helpers/actors { Actor, position_text }
 import ./scenes/helpers/chattr { MarkedFs, MarkedInfo, immutable_mode }
 import ./scenes/helpers/drawn { DrawnWay, Few, Place, Room }
 import ./scenes/helpers/machine { link, make_folder, move, remove_tree, set_mode }
@@ -16,12 +17,14 @@ import ./scenes/helpers/record {
   write_record,
 }
 import ./scenes/helpers/segment_files {
-  numbers, on_disk, other_user, protect, segment_path, set_owner, watcher_user, write_segment,
+  bytes_on_disk, numbers, on_disk, other_user, protect, segment_path, set_owner, watcher_user,
+  write_segment,
 }
 import ./scenes/helpers/sites {
   at_site, latest_status, link_state_to_nothing, one_reader, order_for, order_number, place_readers,
   report, roomy, settings_with, start_watcher, stop, tight, with_ten_segments,
 }
+import ./scenes/helpers/telescope { Telescope }
 import ./status { Status }
 
 pub fn main_with_marks() -> u8 {
@@ -446,12 +449,9 @@ test "the status has both sides' speeds, and the time that's left" with scenario
   at_site(settings, () => {
     expect run_command("status site").exit_code == 1
     process = start_command("watch site")
-    wait(500ms)
-    for second in 1..=10 {
-      write_segment(5 + second)
+    _ = Telescope { burst: 100 }.play(10, (second, _) => {
       report("imager", "{1 + second / 2}:{second % 2 * 50}")
-      wait(1s)
-    }
+    })
 
     stop(process)
     lines = status_lines()
@@ -1175,83 +1175,17 @@ test "through steps back, torn files and restarts, nobody loses a segment unawar
   )
 }
 
-// A reader that follows README.md. It counts its place in bytes, and every segment has 100.
-type Actor {
-  name: Text,
-  pace: Int,
-  report_period: Int = 1,  // in seconds
-  seconds_since_report: Int = 0,
-  place: Int = 100,
-  run_began: Int = 1,
-  earlier_runs: List<Text> = [],
-  runs_kept: Int = 1,
-  bytes_read: Int = 0,
-  gaps: List<(Int, Int)> = [],
-}
-
-fn position_text(place: Int) -> Text { "{place / 100}:{place % 100}" }
-
-// Reads for a second, and then obeys its order, as late as a reader could.
-fn Actor.act(edit self, written: Int) {
-  // It can't open a segment that has been deleted, but can finish the one that it has open.
-  for _ in 0..min(@pace, written - @place) {
-    if @place % 100 == 0 and read_file(segment_path(@place / 100)) is none {
-      expect @order() * 100 > @place
-      break
-    }
-
-    @place += 1
-    @bytes_read += 1
-  }
-
-  target = @order() * 100
-  if target > @place {
-    @gaps.push((@place, target))
-    @earlier_runs.push("{@run_began}-{position_text(@place)} ")
-    (@place, @run_began) = (target, target / 100)
-  }
-
-  @seconds_since_report += 1
-  if @seconds_since_report >= @report_period { @report() }
-}
-
-fn Actor.report(edit self) {
-  @seconds_since_report = 0
-  earlier = @earlier_runs.last_items(@runs_kept).join("")
-  report(@name, "{earlier}{@run_began}-{position_text(@place)}")
-}
-
-fn Actor.order(self) -> Int { order_number(@name) }
-
-fn Actor.missed_lines(self) -> Text {
-  var merged = List<(Int, Int)>()
-  for (from, to) in @gaps {
-    if edit merged.last() is some(last) and last.1 == from {
-      last.1 = to
-    } else {
-      merged.push((from, to))
-    }
-  }
-
-  merged.map(((from, to)) => "{@name} {position_text(from)} {position_text(to)}\n").join("")
-}
-
 // The telescope writes 50 bytes a second for a minute, while all of these read and the watcher
 // runs.
 fn observe_for_a_minute(edit actors: List<Actor>, pulsar_stalls_at: Int = 99) {
   settings = `"allowance": "1500", "required": ["imager"], "optional": ["pulsar", "quicklook"]`
   at_site("{settings}, \"lead\": 8, \"window\": 5, \"settle\": 1", () => {
     process = start_command("watch site")
-    wait(500ms)
-    for second in 1..=60 {
-      written = 600 + 50 * second
-      if second % 2 == 0 { write_segment(written / 100 - 1) }
-      write_segment(written / 100, written % 100)
+    _ = Telescope { burst: 50, habit: :makes_next_early }.play(60, (second, written) => {
       if second == pulsar_stalls_at { actors[1].pace = 0 }
       for edit actor in actors { actor.act(written) }
-      expect on_disk(40).sum(number => read_file(segment_path(number))?.size else 0) <= 1500
-      wait(1s)
-    }
+      expect bytes_on_disk(40) <= 1500
+    })
 
     // A last turn lets the readers obey the last orders, and the watcher see that.
     process.signal(:kill)
@@ -1302,18 +1236,15 @@ fn start_far_behind(
     for number in 6..=16 { write_segment(number) }
     if has_reported { report(actor.name, position_text(actor.place)) }
     process = start_command("watch site")
-    wait(500ms)
-    for second in 1..=120 {
+    telescope = Telescope { last_full: 16, burst, period: burst / 10, habit: :touches_when_idle }
+    _ = telescope.play(120, (second, written) => {
       if second == 10 {
         for number in protected { protect(number) }
       }
 
-      written = 1700 + 10 * second / burst * burst
-      write_segment((written - 1) / 100, (written - 1) % 100 + 1)
       actor.act(written)
-      expect on_disk(30).sum(number => read_file(segment_path(number))?.size else 0) <= allowance
-      wait(1s)
-    }
+      expect bytes_on_disk(30) <= allowance
+    })
 
     stop(process)
     if not actor.gaps.is_empty() { return }
@@ -1365,18 +1296,10 @@ fn play_bursts(edit actor: Actor, period: Int, first: Int, allowance: Int, lead:
       for number in 6..=10 { write_segment(number) }
       actor.report()
       process = start_command("watch site")
-      wait(500ms)
-      var newest = 10
-      for second in 1..=120 {
-        if second >= first and (second - first) % period == 0 {
-          newest += 1
-          write_segment(newest)
-          expect 100 * on_disk(newest).size <= allowance
-        }
-
-        actor.act(100 * newest + 100)
-        wait(1s)
-      }
+      _ = Telescope { last_full: 10, burst: 100, period, first }.play(120, (_, written) => {
+        expect bytes_on_disk(written / 100) <= allowance
+        actor.act(written)
+      })
 
       stop(process)
     },
@@ -1697,15 +1620,10 @@ test "a size gives a reader at 0.6 of the telescope's speed long stretches" with
   at_site("{settings_with([("quicklook", "1000B")], 2500)}, {times}", () => {
     var actors = [Actor { name: "imager", pace: 70 }, Actor { name: "quicklook", pace: 30 }]
     process = start_command("watch site")
-    wait(500ms)
-    for second in 1..=240 {
-      written = 600 + 50 * second
-      if second % 2 == 0 { write_segment(written / 100 - 1) }
-      write_segment(written / 100, written % 100)
+    _ = Telescope { burst: 50, habit: :makes_next_early }.play(240, (_, written) => {
       for edit actor in actors { actor.act(written) }
       expect read_file(segment_path(written / 100 - 25)) is none  // The allowance is kept.
-      wait(1s)
-    }
+    })
 
     stop(process)
     expect missed_data() == actors[1].missed_lines()
@@ -2061,15 +1979,16 @@ fn chase(edit quicklook: Actor, count: Int, seconds: Int, way: Str = "least") ->
     report("imager", "{count}:100")
     quicklook.report()
     process = start_command("watch site")
-    wait(500ms)
-    for second in 1..=seconds {
-      written = 100 * count + 100 + 20 * second
-      write_segment((written - 1) / 100, (written - 1) % 100 + 1)
+    var actuals = List<Actor>()
+    statuses = Telescope { last_full: count, burst: 20 }.play(seconds, (_, written) => {
       report("imager", position_text(written))
       quicklook.act(written)
-      wait(1s)
-      speed = latest_status().readers[1].bytes_per_second
-      glimpses.push(Glimpse { speed, gaps: quicklook.gaps.size, bytes_read: quicklook.bytes_read })
+      actuals.push(quicklook)
+    })
+
+    for index, actual in actuals {
+      speed = statuses[index].readers[1].bytes_per_second
+      glimpses.push(Glimpse { speed, gaps: actual.gaps.size, bytes_read: actual.bytes_read })
     }
 
     stop(process)
@@ -2422,21 +2341,14 @@ test "a skip that follows a line that a crash cut short gets a line of its own" 
 // then given its number. The only reader keeps up. Returns the status after each second.
 fn watch_fill(seconds: Int, period: Int = 1, written: fn(Int)) -> List<Status> {
   sim.set_max_delay(0ms)
-  var seen = List<Status>()
   report("imager", "5:100")
   process = start_command("watch site")
-  wait(500ms)
-  for second in 1..=seconds {
-    if second % period == 0 {
-      number = 5 + second / period
-      write_segment(number)
-      written(number)
-      report("imager", "{number}:100")
-    }
-
-    wait(1s)
-    seen.push(latest_status())
-  }
+  seen = Telescope { burst: 100, period }.play(seconds, (second, place) => {
+    if second % period != 0 { return }
+    number = place / 100 - 1
+    written(number)
+    report("imager", "{number}:100")
+  })
 
   stop(process)
   seen

@@ -19,6 +19,10 @@ pub fn on_disk(newest: Int = 20) -> List<Int> {
   numbers
 }
 
+pub fn bytes_on_disk(newest: Int) -> Int {
+  numbers(0, newest).sum(number => read_file(segment_path(number))?.size else 0)
+}
+
 pub fn numbers(first: Int, last: Int) -> List<Int> {
   List.filled_by(last - first + 1, index => first + index)
 }
