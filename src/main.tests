@@ -21,36 +21,15 @@ import ./scenes/helpers/segment_files {
   write_segment,
 }
 import ./scenes/helpers/sites {
-  at_site, latest_status, link_state_to_nothing, one_reader, order_for, order_number, place_readers,
-  report, roomy, settings_with, start_watcher, stop, tight, with_ten_segments,
+  at_site, both_required, expect_refused, latest_status, link_state_to_nothing, one_reader,
+  order_for, order_number, place_readers, report, roomy, settings_with, start_watcher, stop, tight,
+  two_optional, with_ten_segments,
 }
 import ./scenes/helpers/telescope { Telescope }
 import ./status { Status }
 
 pub fn main_with_marks() -> u8 {
   with FileInfo = MarkedInfo(), Fs = MarkedFs {} { main() }
-}
-
-test "segments are deleted as the slowest reader finishes them" with scenarios {
-  at_site(roomy, () => {
-    report("imager", "3:50")
-    report("quicklook", "2:0")
-    process = start_watcher()
-    expect on_disk() == [2, 3, 4, 5]
-
-    report("quicklook", "5:100")
-    wait(2s)
-    expect on_disk() == [3, 4, 5]
-
-    // The newest segment stays, since more may be added to it.
-    report("imager", "5:100")
-    wait(2s)
-    expect on_disk() == [5]
-    stop(process)
-    expect process.stdout()
-      == "deleted 1 segment, 100 B\ndeleted 1 segment, 100 B\ndeleted 2 segments, 200 B\n"
-    expect process.stderr() == ""
-  })
 }
 
 test "a missing, torn or impossible progress file holds its reader in place" with scenarios {
@@ -205,47 +184,6 @@ test "a reader that has never reported holds everything" with scenarios {
   })
 }
 
-test "a finished segment that's opened again stays until it's closed" with scenarios {
-  at_site("{roomy}, \"trust_settle\": {each(false, true)}", () => {
-    process = start_watcher()
-    main_host().run_function(() => {
-      file = io.open_to_write("site/segments/2.seg") catch e { panic("{e}") }
-      for reader in ["imager", "quicklook"] { report(reader, "5:0") }
-      wait(10s)
-      expect on_disk() == [2, 5]
-      file.close() catch e { panic("{e}") }
-    })
-
-    wait(2s)
-    expect on_disk() == [5]
-    stop(process)
-  })
-}
-
-test "another user's segments stay, since one of them may be open" with scenarios {
-  at_site(one_reader, () => {
-    for number in 4..=5 { remove_file(segment_path(number)) }
-    for number in 1..=3 { set_owner(number, other_user) }
-    report("imager", "3:0")
-    main_host().run_function(() => {
-      _file = io.open_to_write("site/segments/1.seg") catch e { panic("{e}") }
-      process = start_watcher()
-      wait(10s)
-      stop(process)
-      expect on_disk() == [1, 2, 3]
-      expect process.stderr().lines().size == 1 and process.stderr().count("trust_settle") == 1
-    })
-
-    write_file(
-      "site/ahead.json",
-      `{"allowance": "1MB", "required": ["imager"], "trust_settle": true}`,
-    )
-    trusting = start_watcher()
-    stop(trusting)
-    expect on_disk() == [3] and trusting.stderr() == ""
-  })
-}
-
 test "with trust_settle, a reader skips to free another user's segments" with scenarios {
   at_site("{tight}, \"trust_settle\": true", () => {
     for number in 1..=5 { set_owner(number, other_user) }
@@ -256,186 +194,6 @@ test "with trust_settle, a reader skips to free another user's segments" with sc
       and missed_data() == "quicklook 1:0 3:0\n"
       and process.stderr() == ""
   })
-}
-
-test "trust_settle has to be true or false, and spelled right" with scenarios {
-  at_site("{roomy}, \"trust_settle\": {each(true, false)}", () => {
-    expect run_command("missed site") == CommandResult {}
-    write_record([skip_line("quicklook", "2:40", 4)])
-    expect run_command("missed site") == CommandResult { stdout: "quicklook 2:40 4:0\n" }
-  })
-
-  expect_refused("{roomy}, \"trust_settle\": \"yes\"", naming: "trust_settle")
-  expect_refused("{roomy}, \"trust_setle\": true", naming: "ahead.json")
-}
-
-test "if the numbering starts again beside an old segment, the new ones aren't deleted unread"
-    with scenarios {
-  at_site(roomy, () => {
-    for reader in ["imager", "quicklook"] { report(reader, "5:100") }
-    var process = start_watcher()
-    expect on_disk() == [5]
-
-    for number in 1..=3 { write_segment(number) }
-    if each(false, true) {
-      stop(process)
-      process = start_watcher()
-    }
-
-    wait(10s)
-    expect on_disk() == [1, 2, 3, 5]
-    expect process.stderr().count("written after 5.seg") == 1
-
-    // With the old one out of the way, the readers can begin again.
-    remove_file(segment_path(5))
-    wait(2s)
-    expect on_disk() == [1, 2, 3]
-    for reader in ["imager", "quicklook"] { report(reader, "3:0") }
-    wait(2s)
-    stop(process)
-    expect on_disk() == [3]
-  })
-}
-
-test "it goes on freeing space when its output is closed" with scenarios {
-  at_site(roomy, () => {
-    for reader in ["imager", "quicklook"] { report(reader, "2:0") }
-    process = start_watcher()
-    process.close_output()
-    for number in 3..=5 {
-      for reader in ["imager", "quicklook"] { report(reader, "{number}:0") }
-      wait(1s)
-    }
-
-    wait(1s)
-    stop(process)
-    expect on_disk() == [5]
-    expect process.stderr() == "warning: standard output isn't taking lines, so some are lost\n"
-  })
-}
-
-test "a second watcher refuses to start" with scenarios {
-  at_site(roomy, () => {
-    process = start_watcher()
-    expect run_command("watch site")
-      == CommandResult { exit_code: 1, stderr: "ahead: another watcher is running on this site\n" }
-    stop(process)
-  })
-}
-
-const folder_is_taken = "ahead: another watcher is running on this segment folder\n"
-
-test "a second site can't watch the same segment folder" with scenarios {
-  at_site(one_reader, () => {
-    write_segment(6)
-    report("imager", "2:0")
-    process = start_watcher()
-    write_file("rival/ahead.json", `{"allowance": "1MB", "required": ["imager"]}`)
-    write_file("rival/progress/imager", "6:0\n6:0\n")
-    link("/here/site/segments", "rival/segments")
-    rival = start_command("watch rival")
-    wait(10s)
-    expect on_disk() == [2, 3, 4, 5, 6]
-    expect rival.exit_code() == 1 and rival.stderr() == folder_is_taken
-
-    process.signal(:kill)
-    report("imager", "3:0")
-    stop(start_watcher())
-    expect on_disk() == [3, 4, 5, 6]
-  })
-}
-
-type SiteName = site | rival
-type Target = east | west | link_to_east | nowhere
-type Relinks = List<(SiteName, Target)> where it.size <= 6
-
-table path_to(target: Target) -> Path {
-  :east         => "/here/east"
-  :west         => "../west"
-  :link_to_east => "../link_to_east"
-  :nowhere      => "../nowhere"
-}
-
-fn Target.folder(self) -> Target {
-  if self is :link_to_east { :east } else { self }
-}
-
-test "however two sites' folders come and go, a watcher leaves just if its folder is taken" (
-  relinks: Relinks,
-) with scenarios {
-  set_time_limit(120s)
-  settings = `{"allowance": "1", "optional": ["quicklook"], "settle": 0}`
-  files: List<(Str, [u8])> = [("site/ahead.json", settings), ("rival/ahead.json", settings)]
-  scenarios.run(main, autostart: false, files: files, () => {
-    for folder in ["east", "west"] { write_file("{folder}/1.seg", "data") }
-    link("/here/east", "link_to_east")
-    var watchers = SiteName.all.map(name => start_command("watch {name.name}"))
-
-    // The folder that each watcher last saw.
-    var held: List<Target?> = [none, none]
-    for (name, target) in relinks {
-      (own, other) = (Int(name), 1 - Int(name))
-      main_host().run_function(() => io.remove("./{name.name}/segments") catch e { panic("{e}") })
-      link(path_to(target), "./{name.name}/segments")
-      if watchers[own].exit_code() is not none {
-        watchers[own] = start_command("watch {name.name}")
-      }
-
-      // Whoever watches a folder now has a reader to skip, and a segment to delete.
-      for folder in ["east", "west"] {
-        for number in 1..=2 { write_file("{folder}/{number}.seg", "data") }
-      }
-
-      printed = watchers[own].stdout()
-      wait(2s)
-      if held[other] == target.folder() {
-        expect watchers[own].exit_code() == 1 and watchers[own].stdout() == printed
-        expect watchers[own].stderr().ends_with(folder_is_taken)
-        held[own] = none
-      } else {
-        expect watchers[own].exit_code() is none
-        expect read_file("{target.folder().name}/1.seg") is none
-        if target is not :nowhere { held[own] = target.folder() }
-      }
-
-      if held[other] is not none { expect watchers[other].exit_code() is none }
-    }
-  })
-}
-
-test "a site whose state is in its segment folder doesn't keep itself out" with scenarios {
-  at_site(roomy, () => {
-    link("/here/site/segments", "site/state")
-    for reader in ["imager", "quicklook"] { report(reader, "3:0") }
-    stop(start_watcher())
-    expect on_disk() == [3, 4, 5]
-  })
-}
-
-test "bad settings stop it from starting" with scenarios {
-  at_site(`"allowance": "1MB"`, () => {
-    message = "ahead: ahead.json: it lists no readers, so all data would be deleted unread\n"
-    expect run_command("watch site") == CommandResult { exit_code: 2, stderr: message }
-    expect run_command("watch elsewhere").exit_code == 2
-  })
-}
-
-const two_optional =
-  `"allowance": "1MB", "required": ["imager"], "optional": ["pulsar", "quicklook"]`
-
-// Every command that reads these settings refuses them with the same message, and records nothing.
-fn expect_refused(settings: Str, naming: Str) {
-  at_site(settings, () => {
-    result = run_command("watch site")
-    expect result.exit_code == 2 and result.stdout == "" and result.stderr.contains(naming)
-    for command in ["missed site", "stretches site"] { expect run_command(command) == result }
-    expect read_file(record_path) is none
-  })
-}
-
-test "a bad way to skip, or a way for a required reader, stops it from starting" with scenarios {
-  (skip, naming) = each((`{"imager": "live"}`, "imager"), (`{"pulsar": "0B"}`, "skip"))
-  expect_refused("{two_optional}, \"skip\": {skip}", naming)
 }
 
 fn status_lines() -> List<Text> {
@@ -1632,10 +1390,6 @@ test "a size gives a reader at 0.6 of the telescope's speed long stretches" with
   })
 }
 
-test "a bad clear_after stops it from starting" with scenarios {
-  expect_refused("{roomy}, \"clear_after\": {each("0", `"soon"`)}", naming: "clear_after")
-}
-
 test "the other commands accept clear_after, and clear nothing" with scenarios {
   at_site("{roomy}, \"clear_after\": {each("3600", "0.5")}", () => {
     lines = [skip_line("quicklook", "2:40", 4), skip_line("quicklook", "6:10", 7)]
@@ -2102,8 +1856,6 @@ test "a reader's runs count toward its speed in segments that an earlier run del
   })
 }
 
-const both_required = `"allowance": "1MB", "required": ["imager", "quicklook"]`
-
 test "a reader that's made required isn't sent past what's still there" with scenarios {
   at_site(settings_with([("quicklook", "live")], 700), () => {
     for number in 6..=8 { write_segment(number) }
@@ -2141,10 +1893,6 @@ test "missed and stretches go by runs in any order, for a required reader too" w
     write_record([skip, journal_line("quicklook", "consumed", "3:0", "8:0")])
     expect run_command("missed site") == CommandResult { stdout: "quicklook 1:40 3:0\n" }
   })
-}
-
-test "a reader that's made required can't keep its way" with scenarios {
-  expect_refused(both_required + `, "skip": {"quicklook": "live"}`, naming: "quicklook")
 }
 
 type Trouble = nothing | report_is_torn | record_is_lost | folder_is_empty | folder_is_missing

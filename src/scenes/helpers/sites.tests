@@ -3,10 +3,11 @@
 // The readers have README.md's names: imager is required, and pulsar and then quicklook are
 // optional, unless a test's settings say otherwise.
 import json
-import server/scenarios { HostProcess, read_file, start_command, wait, write_file }
+import server/scenarios { HostProcess, read_file, run_command, start_command, wait, write_file }
 import /src/main { main_with_marks }
 import /src/status { Status }
 import ./machine { link }
+import ./record { record_path }
 import ./segment_files { write_segment }
 
 // Runs a scene at a site that has these settings, and segments 1 to 5 of 100 bytes each.
@@ -79,3 +80,18 @@ pub fn latest_status() -> Status {
 
 // Makes state/ a link to a folder that's missing, as when its disk isn't mounted.
 pub fn link_state_to_nothing() { link("/other/ahead", "site/state") }
+
+pub const two_optional =
+  `"allowance": "1MB", "required": ["imager"], "optional": ["pulsar", "quicklook"]`
+
+pub const both_required = `"allowance": "1MB", "required": ["imager", "quicklook"]`
+
+// Every command that reads these settings refuses them with the same message, and records nothing.
+pub fn expect_refused(settings: Str, naming: Str) {
+  at_site(settings, () => {
+    result = run_command("watch site")
+    expect result.exit_code == 2 and result.stdout == "" and result.stderr.contains(naming)
+    for command in ["missed site", "stretches site"] { expect run_command(command) == result }
+    expect read_file(record_path) is none
+  })
+}
