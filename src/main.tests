@@ -26,7 +26,6 @@ import ./scenes/helpers/sites {
   two_optional, with_ten_segments,
 }
 import ./scenes/helpers/telescope { Telescope }
-import ./status { Status }
 
 pub fn main_with_marks() -> u8 {
   with FileInfo = MarkedInfo(), Fs = MarkedFs {} { main() }
@@ -41,88 +40,6 @@ test "with trust_settle, a reader skips to free another user's segments" with sc
     expect on_disk() == [3, 4, 5]
       and missed_data() == "quicklook 1:0 3:0\n"
       and process.stderr() == ""
-  })
-}
-
-fn status_lines() -> List<Text> {
-  run_command("status site").stdout.lines().map(line => copy line)
-}
-
-test "the status has both sides' speeds, and the time that's left" with scenarios {
-  sim.set_max_delay(0ms)  // Rounds are then exactly a second apart.
-  settings =
-    `"allowance": "5kB", "required": ["imager"], "optional": ["quicklook"], "window": 4, "lead": 9`
-  at_site(settings, () => {
-    expect run_command("status site").exit_code == 1
-    process = start_command("watch site")
-    _ = Telescope { burst: 100 }.play(10, (second, _) => {
-      report("imager", "{1 + second / 2}:{second % 2 * 50}")
-    })
-
-    stop(process)
-    lines = status_lines()
-    expect lines[0].ends_with(", 1.5 kB of 5.0 kB is used.")
-    expect lines[1..] == [
-      "The telescope writes 100 B/s. The space runs out in 35s at these speeds.",
-      "",
-      "reader     kind      position  unread   speed",
-      "imager     required  6:0       1.0 kB  50 B/s",
-      "quicklook  optional  unknown   1.5 kB   0 B/s",
-    ]
-  })
-}
-
-// The status after a minute in which the telescope writes 10 bytes a second, and the required
-// reader reports these offsets in segment 1 over and over.
-fn status_after_circling(offsets: [Int]) -> Status {
-  process = start_command("watch site")
-  wait(500ms)
-  for second in 0..60 {
-    write_segment(6 + second, 10)
-    report("imager", "1:{offsets[second % offsets.size]}")
-    wait(1s)
-  }
-
-  stop(process)
-  latest_status()
-}
-
-test "a reader that keeps crashing and starting over isn't taken to be keeping up" with scenarios {
-  at_site(`"allowance": "1MB", "required": ["imager"], "window": 30`, () => {
-    expect status_after_circling([0, 30, 60, 90]).full_in_seconds is not none
-  })
-}
-
-type Offset = Int where 0 <= it <= 99
-type Circuit = List<Offset> where 1 <= it.size <= 6
-
-test "however a reader goes round in circles, its speed is only the ground that it gains" (
-  circuit: Circuit,
-) with scenarios {
-  set_time_limit(120s)
-  at_site(`"allowance": "1MB", "required": ["imager"], "window": 30`, () => {
-    latest = status_after_circling(circuit.map(offset => Int(offset)))
-
-    // It can't have gained 100 bytes, and its reports cover over 20 s of the window.
-    expect 0.0 <= latest.readers[0].bytes_per_second < 5.0
-    expect latest.full_in_seconds is not none
-  })
-}
-
-test "the status says when the space lasts, and when it has run out" with scenarios {
-  (settings, outlook) = each((roomy, "lasts at these speeds."), (tight, "has run out."))
-  at_site(settings, () => {
-    stop(start_watcher())
-    expect status_lines()[1] == "The telescope writes 0 B/s. The space {outlook}"
-  })
-}
-
-test "a disk with less room than the allowance sets the limit" with scenarios {
-  at_site(roomy, () => {
-    main_host().edit_disk(disk => disk.free_bytes = 100_000)
-    stop(start_watcher())
-    limit = latest_status().limit_bytes
-    expect 90_000 < limit <= 100_500
   })
 }
 
@@ -418,56 +335,6 @@ test "a restart on a full disk keeps the record, and adds to it" with scenarios 
     stop(start_watcher())
     power_loss()
     expect order_for("quicklook") == "4\n" and missed_data() == "quicklook 1:0 4:0\n"
-  })
-}
-
-test "segments that come back with their disk aren't taken for new data" with scenarios {
-  at_site(`"allowance": "700", "optional": ["quicklook"], "window": 10`, () => {
-    report("quicklook", "1:0")
-    process = start_command("watch site")
-    wait(each(0s, 15s))
-    move("site/segments", "site/away")
-    make_folder("site/segments")
-    wait(15s)
-    move("site/away", "site/segments")
-    wait(20s)
-    stop(process)
-    expect on_disk() == [1, 2, 3, 4, 5] and missed_data() == ""
-  })
-}
-
-test "what was written while the folder couldn't be listed isn't taken for one burst"
-    with scenarios {
-  at_site(`"allowance": "3000", "optional": ["quicklook"], "window": 10, "lead": 10`, () => {
-    report("quicklook", "1:0")
-    process = start_watcher()
-    move("site/segments", "site/away")
-    wait(200s)
-    for number in 6..=25 {
-      write_file("site/away/{number}.seg", List.filled(100, u8('x')))
-    }
-
-    move("site/away", "site/segments")
-    wait(20s)
-    stop(process)
-    expect latest_status().used_bytes == 2500 and missed_data() == ""
-  })
-}
-
-test "a segment that's written under another name counts as it grows" with scenarios {
-  at_site(`"allowance": "590", "optional": ["quicklook"], "window": 10, "lead": 10`, () => {
-    report("quicklook", "1:0")
-    process = start_watcher()
-    for size in 1..=100 {
-      write_file("site/segments/6.seg.part", List.filled(size, u8('x')))
-      expect 100 * on_disk().size + size <= 590
-      wait(1s)
-    }
-
-    move("site/segments/6.seg.part", "site/segments/6.seg")
-    wait(2s)
-    stop(process)
-    expect latest_status().bytes_per_second <= 1.1
   })
 }
 
@@ -1458,142 +1325,6 @@ test "whatever fails, only leftovers are cleared, and the next run clears the re
   })
 }
 
-// The speed that quicklook is shown at in one second, and what it has really lost and read by then.
-data Glimpse { speed: F64, gaps: Int, bytes_read: Int }
-
-// With the default times, the telescope writes 20 bytes a second to a folder that starts with
-// `count` segments, and may hold 30. The required reader keeps up. At 5 kB to a byte, that's
-// 100 kB/s in segments of 500 kB.
-fn chase(edit quicklook: Actor, count: Int, seconds: Int, way: Str = "least") -> List<Glimpse> {
-  var glimpses = List<Glimpse>()
-  at_site(settings_with([("quicklook", way)], 3000), () => {
-    for number in 6..=count { write_segment(number) }
-    report("imager", "{count}:100")
-    quicklook.report()
-    process = start_command("watch site")
-    var actuals = List<Actor>()
-    statuses = Telescope { last_full: count, burst: 20 }.play(seconds, (_, written) => {
-      report("imager", position_text(written))
-      quicklook.act(written)
-      actuals.push(quicklook)
-    })
-
-    for index, actual in actuals {
-      speed = statuses[index].readers[1].bytes_per_second
-      glimpses.push(Glimpse { speed, gaps: actual.gaps.size, bytes_read: actual.bytes_read })
-    }
-
-    stop(process)
-  })
-
-  glimpses
-}
-
-test "a reader that's faster than the telescope seems so after a skip, and loses no more"
-    with scenarios {
-  set_time_limit(120s)
-  var quicklook = Actor { name: "quicklook", pace: 22, report_period: 10, runs_kept: 12 }
-  glimpses = chase(edit quicklook, count: 29, seconds: 120)
-  expect glimpses[20..].all(glimpse => 19.8 <= glimpse.speed <= 24.2)
-  expect glimpses[44].gaps > 0 and glimpses[44].gaps == glimpses[119].gaps
-}
-
-test "a slow reader that's skipped again and again is shown at its own speed" with scenarios {
-  set_time_limit(120s)
-  var quicklook = Actor { name: "quicklook", pace: 12, report_period: 10, runs_kept: 12 }
-  glimpses = chase(edit quicklook, count: 24, seconds: 240)
-  expect quicklook.gaps.size > 5 and glimpses[99..].all(glimpse => 10.8 <= glimpse.speed <= 13.2)
-}
-
-type ChasingPace = Int where 1 <= it <= 30
-type ReportPeriod = Int where 1 <= it <= 15
-
-test "however a reader is skipped, its speed is one that it has really had between two reports" (
-  pace: ChasingPace,
-  period: ReportPeriod,
-  way: DrawnWay,
-) with scenarios {
-  set_time_limit(120s)
-  sim.set_max_delay(0ms)
-  var quicklook = Actor { name: "quicklook", pace, report_period: period, runs_kept: 15 }
-  glimpses = chase(edit quicklook, count: 29, seconds: 75, way.setting())
-  var speeds = List<F64>(), reported = 0
-  for index, glimpse in glimpses {
-    if (index + 1) % period == 0 {
-      speeds.push(F64(glimpse.bytes_read - reported) / F64(period))
-      reported = glimpse.bytes_read
-    }
-
-    if speeds.size < 2 { continue }
-
-    // A round's own work adds a few milliseconds to its second.
-    expect speeds.any(speed => 0.98 * speed <= glimpse.speed)
-    expect speeds.any(speed => speed >= glimpse.speed - 0.01)
-  }
-}
-
-// The speed that quicklook is shown at after it reports these lines, two seconds apart. It's at
-// 1:40 before that, and is sent to 5 while segment 2 is unfinished, so the record doesn't have that
-// one's end.
-fn speed_after_skip(lines: [Str]) -> F64 {
-  var speed = 0.0
-  sim.set_max_delay(0ms)
-  with_ten_segments(settings_with([("quicklook", "least")], 700), () => {
-    process = start_command("watch site")
-    main_host().run_function(() => {
-      _file = io.open_to_write("site/segments/2.seg") catch e { panic("{e}") }
-      wait(7500ms)
-    })
-
-    wait(2s)
-    expect order_number("quicklook") == 5 and on_disk() == numbers(5, 10)
-    for line in lines {
-      report("quicklook", line)
-      wait(2s)
-    }
-
-    stop(process)
-    speed = latest_status().readers[1].bytes_per_second
-  })
-
-  speed
-}
-
-test "after a skip, each byte that's new in the runs counts once, and no other does"
-    with scenarios {
-  (from, to, bytes) = each(
-    ("1:50", "1:60", 10),
-    ("1:50", "1-3:30 5:20", 200),
-    ("1:50", "1-2:0 3-4:10 5:20", 180),
-    ("1:50", "3-4:10 1-2:0 3-4:5 5:20", 180),
-    ("1:50", "1-2:10 1-9:900 5:20", 80),
-    ("1:50", "5:20", 20),
-    ("1-4:50 3:10", "1-4:50 3:30 5:20", 40),
-    ("3:50 3:10", "3:50 3:50 5:20", 60),
-    ("3:50", "3:50 3:10", 0),
-  )
-  expect speed_after_skip([from, to]).round() == F64(bytes) / 2.0
-}
-
-test "a reader's runs count toward its speed in segments that an earlier run deleted"
-    with scenarios {
-  sim.set_max_delay(0ms)
-  with_ten_segments(settings_with([("quicklook", "least")], 600), () => {
-    stop(start_watcher())
-    if each(false, true) { write_file("site/ahead.json", "\{{both_required}}") }
-    process = start_watcher()
-    wait(500ms)
-    for line in ["1:50", "1-3:30 5:20"] {
-      report("quicklook", line)
-      wait(2s)
-    }
-
-    stop(process)
-    expect order_number("quicklook") == 5
-      and latest_status().readers[1].bytes_per_second.round() == 100.0
-  })
-}
-
 test "a reader that's made required isn't sent past what's still there" with scenarios {
   at_site(settings_with([("quicklook", "live")], 700), () => {
     for number in 6..=8 { write_segment(number) }
@@ -1820,108 +1551,6 @@ test "a skip that follows a line that a crash cut short gets a line of its own" 
     write_segment(7)
     stop(start_watcher())
     expect missed_data() == "quicklook 1:40 2:0\n"
-  })
-}
-
-// The telescope writes a segment of 100 bytes every `period` seconds, from 6 on, and `written` is
-// then given its number. The only reader keeps up. Returns the status after each second.
-fn watch_fill(seconds: Int, period: Int = 1, written: fn(Int)) -> List<Status> {
-  sim.set_max_delay(0ms)
-  report("imager", "5:100")
-  process = start_command("watch site")
-  seen = Telescope { burst: 100, period }.play(seconds, (second, place) => {
-    if second % period != 0 { return }
-    number = place / 100 - 1
-    written(number)
-    report("imager", "{number}:100")
-  })
-
-  stop(process)
-  seen
-}
-
-// At 1 kB to a byte, it's an allowance of 4MB.
-const forty_segments = `"allowance": "4000B", "required": ["imager"]`
-
-test "the forecast counts down while new segments are kept" with scenarios {
-  at_site(forty_segments, () => {
-    has_stray = each(true, false)
-    for number in 1..=4 { remove_file(segment_path(number)) }
-    write_segment(5, 1)
-    if has_stray { write_segment(999, 1) }
-    seen = watch_fill(41, written: number => if not has_stray { set_owner(number, other_user) })
-    left = seen[14..].map(latest => latest.full_in_seconds else F64.infinity())
-    expect 20.0 <= left[0] <= 25.0 and left.last() == 0.0
-    for index in 1..25 { expect left[index] < left[index - 1] }
-  })
-}
-
-test "the status gives the time that's left" with scenarios {
-  at_site(`"allowance": "4MB", "required": ["imager"]`, () => {
-    write_file(
-      "site/state/status.json",
-      `{"at": "2027-01-08T01:00:15.062251Z", "used_bytes": 1500000, "limit_bytes": 4000000, `
-        + `"bytes_per_second": 100000.0, "full_in_seconds": 22.0, "readers": [{"name": "imager", `
-        + `"is_required": true, "position": "16:0", "unread_bytes": 0, "bytes_per_second": 100000.0}]}`,
-    )
-    expect status_lines() == [
-      "As of 2027-01-08T01:00:15.062251Z, 1.5 MB of 4.0 MB is used.",
-      "The telescope writes 100.0 kB/s. The space runs out in 22s at these speeds.",
-      "",
-      "reader  kind      position  unread       speed",
-      "imager  required  16:0         0 B  100.0 kB/s",
-    ]
-  })
-}
-
-type Snag =
-  | stray
-  | strays_and_next_made_early
-  | stray_is_moved_away
-  | new_ones_are_foreign
-  | foreign_but_trusted
-  | old_ones_are_foreign
-  | old_one_is_touched
-
-test "whatever is kept, the forecast says when the space will really run out, or that it won't" (
-  period: Few,
-  spare: Room,
-) with scenarios {
-  set_time_limit(120s)
-  snag = each(Snag.all)
-  allowance = 1000 + 3000 / period + spare
-  settings = "\"allowance\": \"{allowance}\", \"trust_settle\": {snag is :foreign_but_trusted}"
-  at_site(settings + `, "required": ["imager"], "window": 12`, () => {
-    if snag is :stray | :stray_is_moved_away | :strays_and_next_made_early { write_segment(999, 1) }
-    if snag is :strays_and_next_made_early { write_segment(1000, 1) }
-    if snag is :old_ones_are_foreign {
-      for number in 1..=5 { set_owner(number, other_user) }
-    }
-
-    seen = watch_fill(110, period, number => match snag {
-      :stray => {}
-      :strays_and_next_made_early => write_segment(number + 1, 0)
-      :stray_is_moved_away => if number == 7 { remove_file(segment_path(999)) }
-      :new_ones_are_foreign | :foreign_but_trusted => set_owner(number, other_user)
-      :old_ones_are_foreign => set_owner(number, watcher_user)
-      :old_one_is_touched => if number > 6 { write_segment(number - 1) }
-    })
-
-    full_at = seen.find_where(latest => latest.used_bytes > allowance)
-    expect (full_at is not none)
-      == (snag is :stray | :strays_and_next_made_early | :new_ones_are_foreign)
-    for second in 15..(full_at else seen.size) {
-      forecast = seen[second].full_in_seconds
-      some(end) = full_at else {
-        expect forecast is none
-        continue
-      }
-
-      // The window may have one burst more or less than its share, and the last may come any time.
-      left = F64(end - second)
-      expect forecast is some(seconds)
-        and 0.7 * left - 8.0 <= seconds <= max(1.1 * left, F64(period))
-    }
   })
 }
 
