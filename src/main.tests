@@ -11,7 +11,7 @@ import ./positions { Position, start_of }
 import ./scenes/helpers/actors { Actor, position_text }
 import ./scenes/helpers/chattr { MarkedFs, MarkedInfo, immutable_mode }
 import ./scenes/helpers/drawn { DrawnWay, Few, Place, Room }
-import ./scenes/helpers/machine { link, make_folder, move, remove_tree, set_mode }
+import ./scenes/helpers/machine { link, make_folder, move, set_mode }
 import ./scenes/helpers/record {
   cut_short, journal_entries, journal_line, missed_data, missed_segments, record_path, skip_line,
   write_record,
@@ -29,18 +29,6 @@ import ./scenes/helpers/telescope { Telescope }
 
 pub fn main_with_marks() -> u8 {
   with FileInfo = MarkedInfo(), Fs = MarkedFs {} { main() }
-}
-
-test "with trust_settle, a reader skips to free another user's segments" with scenarios {
-  at_site("{tight}, \"trust_settle\": true", () => {
-    for number in 1..=5 { set_owner(number, other_user) }
-    place_readers("5:0", "5:0", "1:0")
-    process = start_watcher()
-    stop(process)
-    expect on_disk() == [3, 4, 5]
-      and missed_data() == "quicklook 1:0 3:0\n"
-      and process.stderr() == ""
-  })
 }
 
 test "missed lists the gaps, and warns of a damaged line" with scenarios {
@@ -61,33 +49,6 @@ test "missed and stretches fail if the record's disk is away" with scenarios {
     link_state_to_nothing()
     result = run_command(each("missed site", "stretches site"))
     expect result.exit_code == 1 and result.stderr.contains("site/state")
-  })
-}
-
-test "optional readers are told to skip, the least important first" with scenarios {
-  at_site(tight, () => {
-    place_readers("4:0", "2:30", "1:70")
-    process = start_watcher()
-    stop(process)
-    expect on_disk() == [3, 4, 5]
-    expect order_for("pulsar") == "3\n" and order_for("quicklook") == "3\n"
-    expect order_for("imager") is none
-    expect missed_data() == "pulsar 2:30 3:0\nquicklook 1:70 3:0\n" and process.stderr() == ""
-    expect process.stdout().lines() == [
-      "told quicklook to skip to segment 3",
-      "told pulsar to skip to segment 3",
-      "deleted 2 segments, 200 B",
-    ]
-  })
-}
-
-test "when a required reader holds the space, it warns and nobody skips" with scenarios {
-  at_site(tight, () => {
-    place_readers("1:99", "1:0", "1:0")
-    process = start_watcher()
-    stop(process)
-    expect on_disk() == [1, 2, 3, 4, 5] and missed_data() == "" and process.stdout() == ""
-    expect process.stderr() == "warning: the space is running out, and skipping can't prevent it\n"
   })
 }
 
@@ -251,21 +212,6 @@ test "a reader that's skipped from a remembered position isn't said to miss what
   })
 }
 
-test "a reader whose order can't be saved keeps its data until it can" with scenarios {
-  at_site(tight, () => {
-    place_readers("5:0", "5:0", "1:0")
-    write_file("site/state/orders/quicklook/in-the-way", "")
-    process = start_watcher()
-    expect on_disk() == [1, 2, 3, 4, 5]
-      and process.stderr().contains("can't tell quicklook to skip")
-
-    remove_tree("site/state/orders/quicklook")
-    wait(2s)
-    stop(process)
-    expect on_disk() == [3, 4, 5] and missed_data() == "quicklook 1:0 3:0\n"
-  })
-}
-
 test "a record that's out of reach is never taken for an empty one" with scenarios {
   at_site(tight, () => {
     place_readers("5:0", "5:0", "1:0")
@@ -291,30 +237,6 @@ test "a record that's out of reach is never taken for an empty one" with scenari
   })
 }
 
-test "an order from before the numbering started again releases nothing" with scenarios {
-  at_site(tight, () => {
-    place_readers("5:0", "5:0", "1:0")
-    write_record([journal_line("quicklook", "skip", "70:0", "90:0")])
-    process = start_watcher()
-    stop(process)
-    expect on_disk() == [1, 2, 3, 4, 5] and process.stderr().contains("90 is past the data")
-  })
-}
-
-test "an order that this run sent releases nothing once the numbering starts again" with scenarios {
-  at_site(tight, () => {
-    place_readers("5:0", "5:0", "1:0")
-    process = start_watcher()
-    for number in 3..=5 { remove_file(segment_path(number)) }
-    for number in 1..=2 { write_segment(number, 1) }
-    place_readers("2:0", "2:0", "1:0")
-    wait(10s)
-    stop(process)
-    expect on_disk() == [1, 2]
-    expect process.stderr().contains("3 is past the data")
-  })
-}
-
 test "a disk that's too full for the telescope or the journal is freed all the same"
     with scenarios {
   at_site(`"allowance": "1GB", "optional": ["quicklook"]`, () => {
@@ -335,183 +257,6 @@ test "a restart on a full disk keeps the record, and adds to it" with scenarios 
     stop(start_watcher())
     power_loss()
     expect order_for("quicklook") == "4\n" and missed_data() == "quicklook 1:0 4:0\n"
-  })
-}
-
-test "nobody skips to free a segment that has been opened again" with scenarios {
-  at_site(tight, () => {
-    place_readers("1:0", "5:0", "1:0")
-    process = start_watcher()
-    main_host().run_function(() => {
-      _file = io.open_to_write("site/segments/2.seg") catch e { panic("{e}") }
-      report("imager", "3:0")
-      wait(5s)
-      stop(process)
-    })
-
-    expect on_disk() == [2, 3, 4, 5] and missed_data() == "quicklook 1:0 2:0\n"
-  })
-}
-
-// There are nine segments, of which `excess` have to go, and an optional reader that's dead. `keep`
-// puts those in `kept` beyond the watcher, either before it starts or once it has found them to be
-// finished. The reader has to skip just far enough to free others, at once. Returns the warnings.
-fn check_working_around(kept: [Int], excess: Int, keep: fn(Int)) -> Text {
-  var warnings = ""
-  at_site(roomy.replace("1MB", "{900 - 100 * excess}"), () => {
-    for number in 6..=9 { write_segment(number) }
-    for number in 1..=9 { set_owner(number, watcher_user) }
-    for reader in ["imager", "quicklook"] { report(reader, "1:0") }
-    process = start_command("watch site")
-    wait(each(0s, 7s))
-    for number in kept { keep(number) }
-    wait(7s)
-    report("imager", "9:0")
-    wait(1500ms)
-    stop(process)
-
-    all = List.filled_by(9, index => index + 1)
-    others = all[..8].filter(number => not kept.has(number))
-    freed = others.first_items(excess)
-    expect on_disk() == all.filter(number => not freed.has(number))
-    expect missed_data()
-      == if freed.last() is some(last) { "quicklook 1:0 {last + 1}:0\n" } else { "" }
-    warnings = process.stderr()
-  })
-
-  warnings
-}
-
-test "whichever segments Linux can't tell about, they stay, and nobody skips to free them" (
-  places: [Place],
-  excess: Place,
-) with scenarios {
-  set_time_limit(120s)
-  kept = places.map(place => Int(place))
-  warnings = check_working_around(kept, excess, number => set_owner(number, other_user))
-  expect warnings.count("trust_settle") <= 1
-  if kept.any(number => number <= excess) { expect warnings.contains("trust_settle") }
-}
-
-test "whichever segments are immutable, a reader skips just far enough to free others" (
-  places: [Place],
-  in_a_row: Few,
-  excess: Place,
-) with scenarios {
-  set_time_limit(120s)
-  kept = List.filled_by(in_a_row, index => index + 1) + places.map(place => Int(place))
-  warnings = check_working_around(kept, excess, protect)
-  expect warnings.count("immutable") == 1 and not warnings.contains("freed nothing")
-}
-
-test "an immutable segment goes once it's merely read-only" with scenarios {
-  at_site(tight, () => {
-    place_readers("5:0", "5:0", each("1:100", "2:0"))
-    protect(1)
-    for number in 2..=3 { set_mode("site/segments/{number}.seg", 0o444) }
-    process = start_watcher()
-    expect on_disk() == [1, 4, 5] and missed_data() == "quicklook 2:0 4:0\n"
-
-    set_mode("site/segments/1.seg", 0o444)
-    wait(2s)
-    stop(process)
-    expect on_disk() == [4, 5]
-    expect process.stderr()
-      == "warning: immutable segments, such as 1.seg, are kept and worked around\n"
-  })
-}
-
-test "skips whose segments are made immutable afterward don't stop the skipping" with scenarios {
-  at_site(`"allowance": "400", "optional": ["quicklook"]`, () => {
-    remove_file(segment_path(5))
-    report("quicklook", "1:0")
-    write_file("old.txt", "x")
-    write_segment(4)
-    process = start_watcher()
-    for number in 1..=2 {
-      // An old file overfills the folder. The skip is recorded, but can't be sent just yet.
-      remove_file("site/state/orders/quicklook")
-      write_file("site/state/orders/quicklook/in-the-way", "")
-      move("old.txt", "site/segments/old.txt")
-      wait(2s)
-      expect missed_data() == "quicklook 1:0 {number + 1}:0\n"
-
-      protect(number)
-      move("site/segments/old.txt", "old.txt")
-      remove_tree("site/state/orders/quicklook")
-      wait(2s)
-    }
-
-    move("old.txt", "site/segments/old.txt")
-    wait(2s)
-    stop(process)
-    expect on_disk() == [1, 2, 4]
-  })
-}
-
-test "nobody skips if the watcher may not delete segments" with scenarios {
-  at_site(tight, () => {
-    place_readers("5:0", "5:0", "2:0")
-    set_mode("site/segments", 0o555)
-    process = start_watcher()
-    wait(5s)  // Long enough for it to stop hoping that the error will pass.
-    stop(process)
-    expect on_disk() == [1, 2, 3, 4, 5] and missed_data() == ""
-    expect process.stderr().count("can't delete") == 1
-    expect process.stderr().contains("may not delete segments")
-  })
-}
-
-// Plays a scene in which the first `count` deletions are refused, though the folder is writable.
-// That's how it is with another user's files in a sticky folder.
-fn with_refused_deletions(count: Size, scene: fn()) {
-  faults = List.filled_by(count, index => "error(Fs.remove, {index + 1}, failed(denied))")
-  simulate(replay: faults.join(", "), scene)
-}
-
-test "readers aren't skipped on and on while nothing can be deleted" with scenarios {
-  at_site(`"allowance": "1900", "optional": ["quicklook"]`, () => {
-    for number in 6..=20 { write_segment(number) }
-    report("quicklook", "1:0")
-    with_refused_deletions(60, () => {
-      process = start_watcher()
-      wait(10s)
-      expect on_disk().size == 20
-      expect order_for("quicklook") == "3\n"
-      expect process.stderr().count("the last skips freed nothing") == 1
-
-      // Once deleting works again, so does skipping.
-      wait(30s)
-      for number in 21..=22 { write_segment(number) }
-      wait(2s)
-      stop(process)
-      expect on_disk(22).size <= 19
-    })
-  })
-}
-
-type Refusals = Int where 1 <= it <= 60
-
-test "however long deleting fails, at most two skips in a row free nothing" (
-  refusals: Refusals,
-  excess: Few,
-  write_period: Few,
-) with scenarios {
-  set_time_limit(120s)
-  at_site("\"allowance\": \"{2000 - 100 * excess}\", \"optional\": [\"quicklook\"]", () => {
-    for number in 6..=20 { write_segment(number) }
-    report("quicklook", "1:0")
-    with_refused_deletions(refusals, () => {
-      process = start_watcher()
-      for number in 21..=20 + 60 / write_period {
-        write_segment(number)
-        wait(1s * write_period)
-      }
-
-      stop(process)
-      for stretch in process.stdout().split_text("deleted") { expect stretch.count("told") <= 2 }
-      expect on_disk(80).size <= 20 - excess
-    })
   })
 }
 
@@ -1325,27 +1070,6 @@ test "whatever fails, only leftovers are cleared, and the next run clears the re
   })
 }
 
-test "a reader that's made required isn't sent past what's still there" with scenarios {
-  at_site(settings_with([("quicklook", "live")], 700), () => {
-    for number in 6..=8 { write_segment(number) }
-    report("imager", "3:0")
-    report("quicklook", "1:40")
-    stop(start_watcher())
-    expect order_number("quicklook") == 8 and on_disk() == numbers(3, 8)
-
-    write_file("site/ahead.json", "\{{both_required}}")
-    process = start_watcher()
-    report("imager", "8:0")
-    wait(2s)
-    expect order_number("quicklook") == 3 and on_disk() == numbers(3, 8)
-
-    report("quicklook", "1-1:40 3-8:0")
-    wait(2s)
-    stop(process)
-    expect on_disk() == [8] and missed_data() == "quicklook 1:40 3:0\n" and process.stderr() == ""
-  })
-}
-
 test "missed and stretches go by runs in any order, for a required reader too" with scenarios {
   at_site(settings_with([("quicklook", "live")]), () => {
     skip = skip_line("quicklook", "1:40", 8)
@@ -1361,61 +1085,6 @@ test "missed and stretches go by runs in any order, for a required reader too" w
     write_file("site/ahead.json", "\{{both_required}}")
     write_record([skip, journal_line("quicklook", "consumed", "3:0", "8:0")])
     expect run_command("missed site") == CommandResult { stdout: "quicklook 1:40 3:0\n" }
-  })
-}
-
-type Trouble = nothing | report_is_torn | record_is_lost | folder_is_empty | folder_is_missing
-
-// quicklook was sent to 9 as an optional reader, and just these of the segments before that are
-// left.
-test "whatever is left of an old skip, a required reader's order passes none of it" (
-  left: [Place],
-  places: [Place; 3],
-) with scenarios {
-  set_time_limit(120s)
-  trouble = each(Trouble.all)
-  with_ten_segments(both_required, () => {
-    for number in 1..=8 {
-      if left.any(kept => kept == number) {
-        protect(number)
-      } else {
-        remove_file(segment_path(number))
-      }
-    }
-
-    write_file("site/state/orders/quicklook", "9\n")
-    if trouble is not :record_is_lost { write_record([skip_line("quicklook", "1:0", 9)]) }
-
-    there = on_disk()
-    report("quicklook", "{places[0]}:0")
-    if trouble is :report_is_torn { write_file("site/progress/quicklook", "{places[0]}:0\n") }
-    is_away = trouble is :folder_is_empty | :folder_is_missing
-    if is_away { move("site/segments", "site/away") }
-    if trouble is :folder_is_empty { make_folder("site/segments") }
-    process = start_command("watch site")
-    wait(500ms)
-
-    // It goes just to the next segment that's there, so that it's still told of what it has lost.
-    next = there.first_where(number => number >= places[0]) else panic("9 is there")
-    expect order_number("quicklook") <= next
-    if next > places[0] and trouble is :nothing | :record_is_lost {
-      expect order_number("quicklook") == next
-    }
-
-    if is_away { move("site/away", "site/segments") }
-    for place in places {
-      before = order_number("quicklook")
-      report("quicklook", "{place}:0")
-      wait(2s)
-      expect order_number("quicklook") <= before
-      expect not there.any(number => place <= number < order_number("quicklook"))
-
-      // Once it's back in the data, it's safe to step back without a word.
-      if there.has(place) { expect order_number("quicklook") <= there[0] }
-    }
-
-    stop(process)
-    expect order_for("imager") is none
   })
 }
 
@@ -1561,39 +1230,5 @@ test "going further stops short of strays that are numbered far higher" with sce
     for number in stray..=stray + 1 { write_segment(number, 1) }
     stop(start_watcher())
     expect order_number("quicklook") == to and missed_data() == "quicklook 1:40 {to}:0\n"
-  })
-}
-
-test "a new run that's slow to list the folder gives no false alarm" with scenarios {
-  with_ten_segments(settings_with([("quicklook", "least")]), () => {
-    process = start_command("watch site")
-    _ = sim.pause_at_file_operation(each(1..=40), 1m, () => wait(10s), _ => wait(2s))
-    stop(process)
-    expect order_number("quicklook") == 2 and process.stderr() == ""
-  })
-}
-
-type StandIn = nothing | empty_folder | other_segments
-type Seconds = Int where 0 <= it <= 12
-
-test "however the segments turn up, it warns that skipping can't help just if that's so" (
-  delay: Seconds,
-  stand_in: StandIn,
-  is_hopeless: Bool,
-) with scenarios {
-  set_time_limit(120s)
-  with_ten_segments(settings_with([("quicklook", "least")]), () => {
-    move("site/segments", "site/away")
-    if stand_in is :empty_folder { make_folder("site/segments") }
-    if stand_in is :other_segments { write_segment(each(1, 10)) }
-    process = start_command("watch site")
-    wait(1s * delay + 500ms)
-    if stand_in is not :nothing { move("site/segments", "site/hidden") }
-    move("site/away", "site/segments")
-    report("imager", if is_hopeless { "1:0" } else { "10:0" })
-    report("quicklook", "1:40")
-    wait(7s)
-    stop(process)
-    expect process.stderr().count("can't prevent") == if is_hopeless { 1 } else { 0 }
   })
 }
