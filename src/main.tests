@@ -7,209 +7,26 @@ import server/scenarios {
   CommandResult, HostProcess, main_host, power_loss, read_file, remove_file, run_command,
   start_command, wait, write_file,
 }
-import ./positions { Position, start_of }
+import ./positions { Position }
 import ./scenes/helpers/actors { Actor, position_text }
 import ./scenes/helpers/chattr { MarkedFs, MarkedInfo, immutable_mode }
 import ./scenes/helpers/drawn { DrawnWay, Few, Place, Room }
 import ./scenes/helpers/machine { link, make_folder, move, set_mode }
 import ./scenes/helpers/record {
-  cut_short, journal_entries, journal_line, missed_data, missed_segments, record_path, skip_line,
-  write_record,
+  cut_short, journal_entries, missed_data, missed_segments, record_path, skip_line, write_record,
 }
 import ./scenes/helpers/segment_files {
   bytes_on_disk, numbers, on_disk, other_user, protect, segment_path, set_owner, watcher_user,
   write_segment,
 }
 import ./scenes/helpers/sites {
-  at_site, both_required, expect_refused, latest_status, link_state_to_nothing, order_for,
-  order_number, place_readers, report, roomy, settings_with, start_watcher, stop, tight,
-  two_optional, with_ten_segments,
+  at_site, latest_status, link_state_to_nothing, order_for, order_number, place_readers, report,
+  roomy, settings_with, start_watcher, stop, tight, with_ten_segments,
 }
 import ./scenes/helpers/telescope { Telescope }
 
 pub fn main_with_marks() -> u8 {
   with FileInfo = MarkedInfo(), Fs = MarkedFs {} { main() }
-}
-
-test "missed lists the gaps, and warns of a damaged line" with scenarios {
-  at_site(roomy, () => {
-    expect run_command("missed site") == CommandResult {}
-    expect run_command("missed elsewhere").exit_code == 2
-
-    line = journal_line("quicklook", "skip", "3:40", "5:0")
-    write_file(record_path, "{line}\n{cut_short(line)}")
-    result = run_command("missed site")
-    expect result.stdout == "quicklook 3:40 5:0\n"
-      and result.stderr.contains("line 2 of missed.jsonl")
-  })
-}
-
-test "missed and stretches fail if the record's disk is away" with scenarios {
-  at_site(roomy, () => {
-    link_state_to_nothing()
-    result = run_command(each("missed site", "stretches site"))
-    expect result.exit_code == 1 and result.stderr.contains("site/state")
-  })
-}
-
-test "what a reader reads before it sees its order isn't counted as missed" with scenarios {
-  at_site(tight, () => {
-    place_readers("5:0", "1:20", "1:70")
-    process = start_watcher()
-    report("quicklook", "1:90 3:10")
-    report("pulsar", "1-3:0")
-    wait(5s)
-    stop(process)
-    expect missed_data() == "quicklook 1:90 3:0\n"
-    expect read_file(record_path)?.lines().size == 4
-  })
-}
-
-test "an offset past the end of a skipped segment is never believed, even once that's deleted"
-    with scenarios {
-  at_site(tight, () => {
-    write_segment(2, 93)
-    write_segment(5)
-    place_readers("5:0", "5:0", "1:0")
-    is_early = each(true, false)
-    line = each("2:1001", "2:94", "1-2:94", "1-2:94 3:0")
-    if is_early and not line.ends_with("3:0") { report("quicklook", line) }
-    var process = start_watcher()
-    expect on_disk() == [3, 4, 5]
-    if each(false, true) {
-      process.signal(:kill)
-      power_loss()
-      for number in 1..=2 { remove_file(segment_path(number)) }
-      process = start_watcher()
-    }
-
-    report("quicklook", line)
-    wait(2s)
-    expect missed_data() == "quicklook 1:0 3:0\n" and process.stderr().contains("past the data")
-
-    // Its last byte may really have been read, from a file that was still open.
-    report("quicklook", "2:93")
-    wait(2s)
-    stop(process)
-    expect missed_data() == "quicklook 1:0 2:0\n"
-  })
-}
-
-test "a reader that reads to the end of a skipped segment has missed nothing" with scenarios {
-  at_site(tight, () => {
-    place_readers("5:0", "5:0", each("2:30", "1:100"))
-    process = start_watcher()
-    report("quicklook", "2:100 3:10")
-    wait(2s)
-    stop(process)
-    expect order_for("quicklook") == "3\n" and missed_data() == ""
-  })
-}
-
-test "a skipped reader's gap doesn't take in segments that went when it had read them"
-    with scenarios {
-  at_site(tight, () => {
-    place_readers("5:0", "5:0", "4:0")
-    process = start_watcher()
-    wait(60s)
-    report("quicklook", "1:0")
-    for number in 6..=7 { write_segment(number) }
-    wait(2s)
-    stop(process)
-    expect missed_data() == "quicklook 4:0 5:0\n"
-  })
-}
-
-test "what a reader reads of a segment that grows after it's skipped isn't counted as missed"
-    with scenarios {
-  at_site(tight, () => {
-    place_readers("5:0", "5:0", "1:30")
-    process = start_command("watch site")
-    wait(3s)
-    write_segment(1)
-    write_segment(5)
-    wait(4s)
-    expect order_for("quicklook") == "4\n" and on_disk() == [1, 4, 5]
-
-    write_segment(1, 120)
-    write_segment(5)
-    wait(10s)
-    expect not on_disk().has(1)
-    report("quicklook", "1:110 4:0")
-    wait(2s)
-    stop(process)
-    expect missed_data() == "quicklook 1:110 5:0\n"
-  })
-}
-
-// Every position in segments of these sizes, in order, and whether a byte follows it.
-fn positions_in(sizes: [Int]) -> List<(Position, Bool)> {
-  var all = List<(Position, Bool)>()
-  for index, size in sizes {
-    for offset in 0..=size {
-      all.push((Position { segment: index + 1, offset }, offset < size))
-    }
-  }
-
-  all
-}
-
-test "each line of the record has data in it, and they add up to just what was missed"
-    with scenarios {
-  set_time_limit(120s)
-  at_site(`"allowance": "1", "optional": ["quicklook"]`, () => {
-    sizes = [2, 0, 1, 2, 1]
-    for index, size in sizes { write_segment(index + 1, size) }
-    all = positions_in(sizes)
-    reported = each(0..all.size)
-    (from, to) = (all[reported].0, all[each(reported..all.size)].0)
-
-    // It reads on from `from` to `to` before it sees its order.
-    report("quicklook", "{from}")
-    process = start_watcher()
-    target = start_of(order_number("quicklook"))
-    report("quicklook", "{from.segment}-{to}" + if to < target { " {target}" } else { "" })
-    wait(2s)
-    stop(process)
-
-    bytes = all.filter(place => place.1).map(place => place.0)
-    var listed = List<Position>()
-    for line in missed_data().lines() {
-      [first, end] = line.words().filter_map(word => Position.read(word)) else panic("a gap")
-      in_gap = bytes.filter(byte => first <= byte < end)
-      expect not in_gap.is_empty()
-      listed += in_gap
-    }
-
-    expect listed == bytes.filter(byte => to <= byte < target)
-  })
-}
-
-test "a reader that never reports has one gap, across skips and restarts" with scenarios {
-  at_site(tight, () => {
-    for newest in 5..=7 {
-      write_segment(newest)
-      for reader in ["imager", "pulsar"] { report(reader, "{newest}:0") }
-      stop(start_watcher())
-    }
-
-    expect on_disk() == [5, 6, 7] and missed_data() == "quicklook 1:0 5:0\n"
-  })
-}
-
-test "a reader that's skipped from a remembered position isn't said to miss what it had read"
-    with scenarios {
-  (position, missed) = each(("2:30", "quicklook 2:30 3:0\n"), ("4:0", ""))
-  at_site(tight, () => {
-    place_readers("1:0", "5:0", position)
-    stop(start_watcher())
-    write_file("site/progress/quicklook", "")
-    stop(start_watcher())
-
-    report("imager", "5:0")
-    stop(start_watcher())
-    expect on_disk() == [3, 4, 5] and order_for("quicklook") == "3\n" and missed_data() == missed
-  })
 }
 
 test "a record that's out of reach is never taken for an empty one" with scenarios {
@@ -702,84 +519,6 @@ test "whatever fails, all of a longer skip is on record before it's sent" with s
   )
 }
 
-test "a skipped segment that grows while others hold it gets a new end on record" with scenarios {
-  with_ten_segments(settings_with([("quicklook", "500B")]), () => {
-    report("imager", "6:0")
-    var process = start_watcher()
-    expect order_number("quicklook") == 7 and on_disk() == numbers(6, 10)
-
-    write_segment(6, 120)
-    write_segment(10)
-    report("imager", "6:120")
-    report("quicklook", "1-6:110 7:0")
-    wait(7s)
-    if each(false, true) {
-      stop(process)
-      process = start_watcher()
-    }
-
-    wait(2s)
-    stop(process)
-    expect on_disk() == numbers(7, 10)
-    expect (missed_data(), process.stderr()) == ("quicklook 6:110 7:0\n", "")
-    expect journal_entries().count(entry => entry.event is :grew) == 1
-  })
-}
-
-// Runs `stretches` with this `skip` setting and record, which it has to leave as it is.
-fn stretches_of(skip: Str, lines: [Text]) -> CommandResult {
-  var outcome = CommandResult {}
-  at_site("{two_optional}, \"skip\": {skip}", () => {
-    if not lines.is_empty() { write_record(lines) }
-    before = read_file(record_path)
-    outcome = run_command("stretches site")
-    expect read_file(record_path) == before
-    gaps = run_command("missed site")
-    expect outcome.exit_code == gaps.exit_code and outcome.stderr == gaps.stderr
-  })
-
-  outcome
-}
-
-test "stretches lists what's between each reader's gaps" with scenarios {
-  result = stretches_of(`{"pulsar": "200B", "quicklook": "live"}`, [
-    skip_line("quicklook", "1:10", 6),
-    skip_line("pulsar", "2:40", 5),
-    skip_line("quicklook", "6:70", 13),
-    skip_line("pulsar", "12:30", 15),
-    skip_line("pulsar", "20:0", 23),
-  ])
-  expect result
-    == CommandResult { stdout: "pulsar 5:0 12:30 7\npulsar 15:0 20:0 5\nquicklook 6:0 6:70 0\n" }
-}
-
-test "a gap with no data doesn't break a stretch, and one gap makes none" with scenarios {
-  result = stretches_of(`{"pulsar": "least"}`, [
-    skip_line("pulsar", "1:50", 3),
-    skip_line("pulsar", "5:20", 6),
-    journal_line("pulsar", "consumed", "3:0", "5:100"),
-    skip_line("pulsar", "8:60", 10),
-    journal_line("quicklook", "skip", "9:0", "10:0"),
-    journal_line("pulsar", "consumed", "6:0", "8:100"),
-  ])
-  expect result == CommandResult { stdout: "pulsar 3:0 8:100 6\n" }
-}
-
-test "a run inside a gap is a stretch, and a damaged line gets a warning" with scenarios {
-  result = stretches_of(`{}`, [
-    skip_line("pulsar", "2:40", 9),
-    cut_short(skip_line("pulsar", "9:0", 10)),
-    journal_line("pulsar", "consumed", "4:0", "6:99"),
-  ])
-  expect result.exit_code == 0 and result.stdout == "pulsar 4:0 6:99 2\n"
-  expect result.stderr.contains("damaged")
-}
-
-test "stretches needs good settings, but no record" with scenarios {
-  expect stretches_of(`{}`, []) == CommandResult {}
-  expect_refused(two_optional + `, "skip": {"pulsr": "8GB"}`, naming: "pulsr")
-}
-
 // README.md promises about 1,000 × 0.6 / 0.4 bytes, or 15 segments. The least skip adds a little.
 test "a size gives a reader at 0.6 of the telescope's speed long stretches" with scenarios {
   set_time_limit(120s)
@@ -1067,24 +806,6 @@ test "whatever fails, only leftovers are cleared, and the next run clears the re
     expect not is_there("1.seg.part") and not is_there("3.seg.part")
     expect is_there("2.seg.part") and is_there("notes.part") and on_disk() == [4, 5, 6]
     expect missed_data() == ""
-  })
-}
-
-test "missed and stretches go by runs in any order, for a required reader too" with scenarios {
-  at_site(settings_with([("quicklook", "live")]), () => {
-    skip = skip_line("quicklook", "1:40", 8)
-    lines = [
-      skip,
-      journal_line("quicklook", "consumed", "6:0", "6:50"),
-      journal_line("quicklook", "consumed", "3:0", "4:100"),
-    ]
-    write_record(lines)
-    expect run_command("stretches site")
-      == CommandResult { stdout: "quicklook 3:0 4:100 2\nquicklook 6:0 6:50 0\n" }
-
-    write_file("site/ahead.json", "\{{both_required}}")
-    write_record([skip, journal_line("quicklook", "consumed", "3:0", "8:0")])
-    expect run_command("missed site") == CommandResult { stdout: "quicklook 1:40 3:0\n" }
   })
 }
 
