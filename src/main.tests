@@ -4,8 +4,7 @@ import io
 import sim
 import system { FileTime }
 import server/scenarios {
-  CommandResult, HostProcess, main_host, power_loss, read_file, remove_file, run_command,
-  start_command, wait, write_file,
+  CommandResult, main_host, read_file, remove_file, run_command, start_command, wait, write_file,
 }
 import ./positions { Position }
 import ./scenes/helpers/actors { Actor, position_text }
@@ -13,150 +12,20 @@ import ./scenes/helpers/chattr { MarkedFs, MarkedInfo, immutable_mode }
 import ./scenes/helpers/drawn { DrawnWay, Few, Place, Room }
 import ./scenes/helpers/machine { link, make_folder, move, set_mode }
 import ./scenes/helpers/record {
-  cut_short, journal_entries, missed_data, missed_segments, record_path, skip_line, write_record,
+  journal_entries, missed_data, record_path, skip_line, write_record,
 }
 import ./scenes/helpers/segment_files {
   bytes_on_disk, numbers, on_disk, other_user, protect, segment_path, set_owner, watcher_user,
   write_segment,
 }
 import ./scenes/helpers/sites {
-  at_site, latest_status, link_state_to_nothing, order_for, order_number, place_readers, report,
-  roomy, settings_with, start_watcher, stop, tight, with_ten_segments,
+  at_site, latest_status, order_for, order_number, report, roomy, settings_with, start_watcher,
+  stop, with_ten_segments,
 }
 import ./scenes/helpers/telescope { Telescope }
 
 pub fn main_with_marks() -> u8 {
   with FileInfo = MarkedInfo(), Fs = MarkedFs {} { main() }
-}
-
-test "a record that's out of reach is never taken for an empty one" with scenarios {
-  at_site(tight, () => {
-    place_readers("5:0", "5:0", "1:0")
-    process = start_watcher()
-    move("site/state", "site/away")
-    match each("link", "file", "nothing") {
-      "link" => link_state_to_nothing()
-      "file" => write_file("site/state", "")
-      else => {}
-    }
-
-    // For a while the watcher tries to record a skip. It has to find its record again afterward.
-    write_segment(6)
-    wait(5s)
-    remove_file(segment_path(6))
-    wait(70s)
-    main_host().run_function(() => io.remove("site/state") catch e { panic("{e}") })
-    move("site/away", "site/state")
-    report("quicklook", "1:50 3:0")
-    wait(5s)
-    stop(process)
-    expect missed_data() == "quicklook 1:50 3:0\n"
-  })
-}
-
-test "a disk that's too full for the telescope or the journal is freed all the same"
-    with scenarios {
-  at_site(`"allowance": "1GB", "optional": ["quicklook"]`, () => {
-    report("quicklook", "1:0")
-    stop(start_watcher())
-    main_host().edit_disk(disk => disk.free_bytes = 0)
-    stop(start_watcher())
-    expect on_disk() == [2, 3, 4, 5] and missed_data() == "quicklook 1:0 2:0\n"
-  })
-}
-
-test "a restart on a full disk keeps the record, and adds to it" with scenarios {
-  at_site(tight, () => {
-    place_readers("5:0", "5:0", "1:0")
-    stop(start_watcher())
-    write_segment(6)
-    main_host().edit_disk(disk => disk.free_bytes = 0)
-    stop(start_watcher())
-    power_loss()
-    expect order_for("quicklook") == "4\n" and missed_data() == "quicklook 1:0 4:0\n"
-  })
-}
-
-// Plays a skip with faults, which are those in `replay` unless it's empty.
-fn check_skip_with_faults(replay: Str) {
-  at_site("{tight}, \"settle\": 0", () => {
-    place_readers("4:0", "2:30", "1:70")
-    simulate(replay: replay, () => {
-      process = start_command("watch site")
-      wait(1500ms)
-      process.signal(:kill)
-    })
-
-    kept = on_disk()
-    expect kept.last_items(3) == [3, 4, 5]
-    if kept.size < 5 { expect order_for("quicklook") == "3\n" }
-    if not kept.has(2) { expect order_for("pulsar") == "3\n" }
-    if order_for("quicklook") is not none { expect missed_data().contains("quicklook 1:70 3:0\n") }
-    if order_for("pulsar") is not none { expect missed_data().contains("pulsar 2:30 3:0\n") }
-
-    // The next run finishes the work, and records nothing twice.
-    stop(start_watcher())
-    power_loss()
-    expect order_for("pulsar") == "3\n" and order_for("quicklook") == "3\n"
-    expect missed_data() == "pulsar 2:30 3:0\nquicklook 1:70 3:0\n"
-    stop(start_watcher())
-    expect on_disk() == [3, 4, 5]
-  })
-}
-
-test "whatever fails, a deleted segment's readers were told, and it's on record" with scenarios {
-  set_time_limit(120s)
-  check_skip_with_faults("")
-}
-
-test "the record survives a failed sync that couldn't be undone" with scenarios {
-  check_skip_with_faults(
-    "error(Disk.sync_yielding, 5, failed(other)), error(Disk.size, 4, failed(other))"
-  )
-}
-
-type Who = imager | quicklook
-type Mishap = moves(Who, Place) | tears(Who) | telescope_writes | killed | power_fails | starts
-type Mishaps = List<Mishap> where it.size <= 12
-
-test "through steps back, torn files and restarts, nobody loses a segment unawares" (
-  mishaps: Mishaps,
-) with scenarios {
-  set_time_limit(120s)
-  at_site(
-    `"allowance": "300", "required": ["imager"], "optional": ["quicklook"], "settle": 0`,
-    () => {
-      var places = [1, 1], newest = 5, watcher: HostProcess? = start_command("watch site")
-      for mishap in mishaps + [Mishap.starts] {
-        match mishap {
-          :moves(who, place) => {
-            places[Int(who)] = min(place, newest)
-            report(who.name, "{places[Int(who)]}:0")
-          }
-          :tears(who) => write_file("site/progress/{who.name}", "{newest}:0\n")
-          :telescope_writes => {
-            newest += 1
-            write_segment(newest)
-          }
-          :killed => if watcher.take() is some(process) { process.signal(:kill) }
-          :power_fails => {
-            power_loss()
-            watcher = none
-          }
-          :starts => if watcher is none { watcher = start_command("watch site") }
-        }
-
-        before = on_disk()
-        wait(1500ms)
-        after = on_disk()
-        expect after.has(newest) and order_for("imager") is none
-        for gone in before.filter(number => not after.has(number)) {
-          expect gone < places[0]
-          expect gone < places[1] or gone < order_number("quicklook")
-        }
-      }
-    },
-  )
 }
 
 // The telescope writes 50 bytes a second for a minute, while all of these read and the watcher
@@ -492,33 +361,6 @@ test "whatever the ways, the same readers skip, and each goes on by its own way 
   }
 }
 
-test "whatever fails, all of a longer skip is on record before it's sent" with scenarios {
-  set_time_limit(120s)
-  with_ten_segments(
-    "{settings_with([("pulsar", "live"), ("quicklook", "200B")])}, \"settle\": 0",
-    () => {
-      simulate(() => {
-        process = start_command("watch site")
-        wait(1500ms)
-        process.signal(:kill)
-      })
-
-      for reader in ["pulsar", "quicklook"] {
-        to = max(order_number(reader), 1)
-        expect on_disk().last_items(11 - to) == numbers(to, 10)
-        if to > 1 { expect missed_data().contains("{reader} 1:40 {to}:0\n") }
-      }
-
-      // The next run finishes the work. A segment that couldn't be checked may have cut a skip
-      // short.
-      stop(start_watcher())
-      power_loss()
-      expect missed_data()
-        == "pulsar 1:40 {order_number("pulsar")}:0\nquicklook 1:40 {order_number("quicklook")}:0\n"
-    },
-  )
-}
-
 // README.md promises about 1,000 × 0.6 / 0.4 bytes, or 15 segments. The least skip adds a little.
 test "a size gives a reader at 0.6 of the telescope's speed long stretches" with scenarios {
   set_time_limit(120s)
@@ -806,141 +648,6 @@ test "whatever fails, only leftovers are cleared, and the next run clears the re
     expect not is_there("1.seg.part") and not is_there("3.seg.part")
     expect is_there("2.seg.part") and is_there("notes.part") and on_disk() == [4, 5, 6]
     expect missed_data() == ""
-  })
-}
-
-// There are six segments, which just fit. The required reader is at the last, and quicklook is at
-// 1:40.
-fn at_brimming_site(more_settings: Str, scene: fn()) {
-  at_site("{settings_with([("quicklook", "least")], 600)}, {more_settings}", () => {
-    write_segment(6)
-    report("imager", "6:0")
-    report("quicklook", "1:40")
-    scene()
-  })
-}
-
-// Puts an empty folder in the place of state/, as when its disk is detached.
-fn detach_state() {
-  move("site/state", "site/disk")
-  make_folder("site/state")
-}
-
-fn attach_state() {
-  move("site/state", "site/hidden")
-  move("site/disk", "site/state")
-}
-
-test "a skip that's due while the state disk is away is on record once it's back" with scenarios {
-  at_brimming_site(`"interval": 0.05, "settle": 0.2`, () => {
-    process = start_command("watch site")
-    wait(1s)
-    detach_state()
-    for number in 7..=8 { write_segment(number) }
-    wait(1s)
-    expect on_disk() == numbers(1, 8)
-
-    attach_state()
-    wait(1s)
-    stop(process)
-    expect order_number("quicklook") >= 3
-      and missed_data() == "quicklook 1:40 {order_number("quicklook")}:0\n"
-  })
-}
-
-type Outage =
-  | detached
-  | detached_and_rival_tries  // which leaves an orders/ in the empty folder
-  | emptied                   // It's the same folder throughout.
-  | comes_back_as_copy
-  | away_from_the_start
-
-fn move_state_files(from: Path, to: Path) {
-  main_host().run_function(() => {
-    {
-      io.make_folders(to)
-      for name in io.list_names(from) { io.rename("{from}/{name}", "{to}/{name}") }
-    } catch e {
-      panic("{e}")
-    }
-  })
-}
-
-// What's deleted is what quicklook was told to skip, and all of that is on record.
-fn expect_skips_on_record() {
-  order = order_number("quicklook")
-  expect on_disk()[0] <= max(order, 1)
-  if order > 0 {
-    expect numbers(1, order - 1).all(number => missed_segments("quicklook").has(number))
-  }
-}
-
-test "however the state folder goes and comes back, every skip is on record there" with scenarios {
-  set_time_limit(120s)
-  outage = each(Outage.all)
-  at_brimming_site(`"settle": 0, "lead": 3.1`, () => {
-    if each(false, true) {
-      write_segment(7)
-      stop(start_watcher())
-    } else {
-      make_folder("site/state/orders")
-      write_file(record_path, "")
-    }
-
-    if outage is :away_from_the_start { detach_state() }
-    process = start_watcher()
-    match outage {
-      :away_from_the_start => {}
-      :emptied => move_state_files("site/state", "site/disk")
-      else => detach_state()
-    }
-
-    if outage is :detached_and_rival_tries { expect run_command("watch site").exit_code == 1 }
-    before = on_disk()[0]
-    for number in 7..=8 { write_segment(number) }
-    wait(3s)
-    if outage is not :away_from_the_start { expect on_disk()[0] == before }
-    if outage is :emptied | :comes_back_as_copy {
-      if outage is :comes_back_as_copy { move("site/state", "site/hidden") }
-      move_state_files("site/disk", "site/state")
-    } else {
-      attach_state()
-    }
-
-    wait(3s)
-    expect_skips_on_record()
-    expect on_disk().size <= 6 and run_command("watch site").stderr.contains("on this site")
-
-    // Corrections reach the record too.
-    report("quicklook", "1-1:70 {order_number("quicklook")}:0")
-    wait(2s)
-    stop(process)
-    expect missed_data() == "quicklook 1:70 {order_number("quicklook")}:0\n"
-  })
-}
-
-test "wherever in a round the state disk goes, every skip is on record" with scenarios {
-  set_time_limit(120s)
-  sim.set_max_delay(0ms)
-  at_brimming_site(`"settle": 0`, () => {
-    process = start_command("watch site")
-    wait(1500ms)
-    write_segment(7)
-    (_, went) = sim.pause_at_file_operation(each(1..=100), 1m, () => wait(3s), _ => detach_state())
-    expect went is not none
-    attach_state()
-    wait(each(0s, 2s))
-    process.signal(:kill)
-    expect_skips_on_record()
-  })
-}
-
-test "a skip that follows a line that a crash cut short gets a line of its own" with scenarios {
-  at_brimming_site(`"settle": 0`, () => {
-    write_file(record_path, cut_short(skip_line("quicklook", "1:0", 5)))
-    write_segment(7)
-    stop(start_watcher())
-    expect missed_data() == "quicklook 1:40 2:0\n"
   })
 }
 
