@@ -122,20 +122,18 @@ test "the allowance is kept whatever a reader's pace, though a run of segments i
 // Starts a watcher when ten segments are there. The telescope adds a whole one every `period`
 // seconds from `first` on. It plays for two minutes, and expects the allowance to be kept.
 fn play_bursts(edit actor: Actor, period: Int, first: Int, allowance: Int, lead: Int = 60) {
-  at_site(
-    `"optional": ["quicklook"], ` + "\"allowance\": \"{allowance}\", \"lead\": {lead}",
-    () => {
-      for number in 6..=10 { write_segment(number) }
-      actor.report()
-      process = start_command("watch site")
-      _ = Telescope { last_full: 10, burst: 100, period, first }.play(120, (_, written) => {
-        expect bytes_on_disk(written / 100) <= allowance
-        actor.act(written)
-      })
+  settings = `"optional": ["quicklook"], ` + "\"allowance\": \"{allowance}\", \"lead\": {lead}"
+  at_site(settings, () => {
+    for number in 6..=10 { write_segment(number) }
+    actor.report()
+    process = start_command("watch site")
+    _ = Telescope { last_full: 10, burst: 100, period, first }.play(120, (_, written) => {
+      expect bytes_on_disk(written / 100) <= allowance
+      actor.act(written)
+    })
 
-      stop(process)
-    },
-  )
+    stop(process)
+  })
 }
 
 test "a reader that keeps pace isn't skipped because a run begins just before a burst"

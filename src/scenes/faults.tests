@@ -48,29 +48,27 @@ test "the record survives a failed sync that couldn't be undone" with scenarios 
 
 test "whatever fails, all of a longer skip is on record before it's sent" with scenarios {
   set_time_limit(120s)
-  with_ten_segments(
-    "{settings_with([("pulsar", "live"), ("quicklook", "200B")])}, \"settle\": 0",
-    () => {
-      simulate(() => {
-        process = start_command("watch site")
-        wait(1500ms)
-        process.signal(:kill)
-      })
+  settings = "{settings_with([("pulsar", "live"), ("quicklook", "200B")])}, \"settle\": 0"
+  with_ten_segments(settings, () => {
+    simulate(() => {
+      process = start_command("watch site")
+      wait(1500ms)
+      process.signal(:kill)
+    })
 
-      for reader in ["pulsar", "quicklook"] {
-        to = max(order_number(reader), 1)
-        expect on_disk().last_items(11 - to) == numbers(to, 10)
-        if to > 1 { expect missed_data().contains("{reader} 1:40 {to}:0\n") }
-      }
+    for reader in ["pulsar", "quicklook"] {
+      to = max(order_number(reader), 1)
+      expect on_disk().last_items(11 - to) == numbers(to, 10)
+      if to > 1 { expect missed_data().contains("{reader} 1:40 {to}:0\n") }
+    }
 
-      // The next run finishes the work. A segment that couldn't be checked may have cut a skip
-      // short.
-      stop(start_watcher())
-      power_loss()
-      expect missed_data()
-        == "pulsar 1:40 {order_number("pulsar")}:0\nquicklook 1:40 {order_number("quicklook")}:0\n"
-    },
-  )
+    // The next run finishes the work. A segment that couldn't be checked may have cut a skip
+    // short.
+    stop(start_watcher())
+    power_loss()
+    expect missed_data()
+      == "pulsar 1:40 {order_number("pulsar")}:0\nquicklook 1:40 {order_number("quicklook")}:0\n"
+  })
 }
 
 test "a disk that's too full for the telescope or the journal is freed all the same"
@@ -104,38 +102,36 @@ test "through steps back, torn files and restarts, nobody loses a segment unawar
   mishaps: Mishaps,
 ) with scenarios {
   set_time_limit(120s)
-  at_site(
-    `"allowance": "300", "required": ["imager"], "optional": ["quicklook"], "settle": 0`,
-    () => {
-      var places = [1, 1], newest = 5, watcher: HostProcess? = start_command("watch site")
-      for mishap in mishaps + [Mishap.starts] {
-        match mishap {
-          :moves(who, place) => {
-            places[Int(who)] = min(place, newest)
-            report(who.name, "{places[Int(who)]}:0")
-          }
-          :tears(who) => write_file("site/progress/{who.name}", "{newest}:0\n")
-          :telescope_writes => {
-            newest += 1
-            write_segment(newest)
-          }
-          :killed => if watcher.take() is some(process) { process.signal(:kill) }
-          :power_fails => {
-            power_loss()
-            watcher = none
-          }
-          :starts => if watcher is none { watcher = start_command("watch site") }
+  settings = `"allowance": "300", "required": ["imager"], "optional": ["quicklook"], "settle": 0`
+  at_site(settings, () => {
+    var places = [1, 1], newest = 5, watcher: HostProcess? = start_command("watch site")
+    for mishap in mishaps + [Mishap.starts] {
+      match mishap {
+        :moves(who, place) => {
+          places[Int(who)] = min(place, newest)
+          report(who.name, "{places[Int(who)]}:0")
         }
-
-        before = on_disk()
-        wait(1500ms)
-        after = on_disk()
-        expect after.has(newest) and order_for("imager") is none
-        for gone in before.filter(number => not after.has(number)) {
-          expect gone < places[0]
-          expect gone < places[1] or gone < order_number("quicklook")
+        :tears(who) => write_file("site/progress/{who.name}", "{newest}:0\n")
+        :telescope_writes => {
+          newest += 1
+          write_segment(newest)
         }
+        :killed => if watcher.take() is some(process) { process.signal(:kill) }
+        :power_fails => {
+          power_loss()
+          watcher = none
+        }
+        :starts => if watcher is none { watcher = start_command("watch site") }
       }
-    },
-  )
+
+      before = on_disk()
+      wait(1500ms)
+      after = on_disk()
+      expect after.has(newest) and order_for("imager") is none
+      for gone in before.filter(number => not after.has(number)) {
+        expect gone < places[0]
+        expect gone < places[1] or gone < order_number("quicklook")
+      }
+    }
+  })
 }
