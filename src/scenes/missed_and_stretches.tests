@@ -97,3 +97,31 @@ test "missed and stretches go by runs in any order, for a required reader too" w
     expect run_command("missed site") == CommandResult { stdout: "quicklook 1:40 3:0\n" }
   })
 }
+
+test "a gap that had no data is listed once its segment has grown" with scenarios {
+  at_site(two_optional, () => {
+    write_record([
+      skip_line("pulsar", "2:40", 3),
+      journal_line("pulsar", "consumed", "2:0", "2:100"),
+      skip_line("pulsar", "5:10", 6),
+      journal_line("pulsar", "consumed", "3:0", "5:100"),
+      journal_line("", "grew", "2:100", "2:120"),
+    ])
+    expect run_command("missed site") == CommandResult { stdout: "pulsar 2:100 3:0\n" }
+  })
+}
+
+test "missed reads on past a damaged line, and lists a reader that has left the settings"
+    with scenarios {
+  at_site(two_optional, () => {
+    write_record([
+      skip_line("quicklook", "1:40", 3),
+      journal_line("quicklook", "skip", "3:0", "9:0").trim_suffix(`:0"}`),
+      journal_line("quicklook", "skip", "1:40", "5:0", `,"ends":["3:100","4:100"]`),
+      journal_line("archive", "skip", "4:70", "5:0"),
+    ])
+    result = run_command("missed site")
+    expect result.exit_code == 0 and result.stdout == "archive 4:70 5:0\nquicklook 1:40 5:0\n"
+    expect result.stderr.contains("line 2")
+  })
+}

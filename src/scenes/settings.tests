@@ -1,7 +1,7 @@
 // Which settings the commands accept. config.tests has the details of each key.
-import server/scenarios { CommandResult, run_command }
+import server/scenarios { CommandResult, remove_file, run_command }
 import ./helpers/record { skip_line, write_record }
-import ./helpers/sites { at_site, both_required, expect_refused, roomy, two_optional }
+import ./helpers/sites { at_site, both_required, expect_refused, one_reader, roomy, two_optional }
 
 test "bad settings stop it from starting" with scenarios {
   at_site(`"allowance": "1MB"`, () => {
@@ -33,4 +33,20 @@ test "a reader that's made required can't keep its way" with scenarios {
 
 test "a bad clear_after stops it from starting" with scenarios {
   expect_refused("{roomy}, \"clear_after\": {each("0", `"soon"`)}", naming: "clear_after")
+}
+
+test "a reader can't be both required and optional" with scenarios {
+  expect_refused(one_reader + `, "optional": ["pulsar", "imager"]`, naming: "twice")
+}
+
+test "lead has to be more than three times interval" with scenarios {
+  expect_refused(two_optional + `, "interval": 2, "lead": 6`, naming: "lead")
+}
+
+test "a folder with no settings isn't taken for a site where nothing was missed" with scenarios {
+  at_site(roomy, () => {
+    remove_file("site/ahead.json")
+    result = run_command("missed site")
+    expect result.exit_code == 2 and result.stdout == "" and result.stderr.contains("ahead.json")
+  })
 }

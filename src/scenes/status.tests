@@ -1,10 +1,14 @@
 // What `status` prints, and the forecast behind it.
 import sim
-import server/scenarios { main_host, remove_file, run_command, start_command, write_file }
+import server/scenarios {
+  CommandResult, main_host, remove_file, run_command, start_command, write_file,
+}
 import /src/status { Status }
 import ./helpers/drawn { Few, Room }
 import ./helpers/segment_files { other_user, segment_path, set_owner, watcher_user, write_segment }
-import ./helpers/sites { at_site, latest_status, report, roomy, start_watcher, stop, tight }
+import ./helpers/sites {
+  at_site, latest_status, one_reader, report, roomy, start_watcher, stop, tight, two_optional,
+}
 import ./helpers/telescope { Telescope }
 
 fn status_lines() -> List<Text> {
@@ -43,21 +47,81 @@ test "the status says when the space lasts, and when it has run out" with scenar
   })
 }
 
+// Runs `status` on what a watcher has saved.
+fn status_from(settings: Str, saved: Str) -> CommandResult {
+  var result = CommandResult {}
+  at_site(settings, () => {
+    write_file("site/state/status.json", saved)
+    result = run_command("status site")
+  })
+
+  result
+}
+
 test "the status gives the time that's left" with scenarios {
-  at_site(`"allowance": "4MB", "required": ["imager"]`, () => {
-    write_file(
-      "site/state/status.json",
-      `{"at": "2027-01-08T01:00:15.062251Z", "used_bytes": 1500000, "limit_bytes": 4000000, `
-        + `"bytes_per_second": 100000.0, "full_in_seconds": 22.0, "readers": [{"name": "imager", `
-        + `"is_required": true, "position": "16:0", "unread_bytes": 0, "bytes_per_second": 100000.0}]}`,
-    )
-    expect status_lines() == [
-      "As of 2027-01-08T01:00:15.062251Z, 1.5 MB of 4.0 MB is used.",
-      "The telescope writes 100.0 kB/s. The space runs out in 22s at these speeds.",
-      "",
-      "reader  kind      position  unread       speed",
-      "imager  required  16:0         0 B  100.0 kB/s",
-    ]
+  saved = """
+    \{"at": "2027-01-08T01:00:15.062251Z", "used_bytes": 1500000, "limit_bytes": 4000000,
+     "bytes_per_second": 100000.0, "full_in_seconds": 22.0, "readers": [
+      \{"name": "imager", "is_required": true, "position": "16:0", "unread_bytes": 0,
+       "bytes_per_second": 100000.0}]}
+    """
+  stdout = """
+    As of 2027-01-08T01:00:15.062251Z, 1.5 MB of 4.0 MB is used.
+    The telescope writes 100.0 kB/s. The space runs out in 22s at these speeds.
+
+    reader  kind      position  unread       speed
+    imager  required  16:0         0 B  100.0 kB/s
+
+    """
+  expect status_from(one_reader, saved) == CommandResult { stdout }
+}
+
+test "the status has a row for each reader, even one whose position is unknown" with scenarios {
+  saved = """
+    \{"at": "2027-01-08T02:00:30.125431Z", "used_bytes": 2000000, "limit_bytes": 3000000,
+     "bytes_per_second": 0.0, "full_in_seconds": null, "readers": [
+      \{"name": "imager", "is_required": true, "position": "5:0", "unread_bytes": 1000000,
+       "bytes_per_second": 0.0},
+      \{"name": "pulsar", "is_required": false, "position": "4:200000", "unread_bytes": 1800000,
+       "bytes_per_second": 2500.0},
+      \{"name": "quicklook", "is_required": false, "position": null, "unread_bytes": 2000000,
+       "bytes_per_second": 0.0}]}
+    """
+  stdout = """
+    As of 2027-01-08T02:00:30.125431Z, 2.0 MB of 3.0 MB is used.
+    The telescope writes 0 B/s. The space lasts at these speeds.
+
+    reader     kind      position  unread     speed
+    imager     required  5:0       1.0 MB     0 B/s
+    pulsar     optional  4:200000  1.8 MB  2.5 kB/s
+    quicklook  optional  unknown   2.0 MB     0 B/s
+
+    """
+  expect status_from(two_optional, saved) == CommandResult { stdout }
+}
+
+test "with less than a second left, the status says that the space has run out" with scenarios {
+  saved = """
+    \{"at": "2027-01-08T02:00:30.125431Z", "used_bytes": 3000000, "limit_bytes": 3000000,
+     "bytes_per_second": 100000.0, "full_in_seconds": 0.5, "readers": [
+      \{"name": "imager", "is_required": true, "position": "1:0", "unread_bytes": 3000000,
+       "bytes_per_second": 0.0}]}
+    """
+  stdout = """
+    As of 2027-01-08T02:00:30.125431Z, 3.0 MB of 3.0 MB is used.
+    The telescope writes 100.0 kB/s. The space has run out.
+
+    reader  kind      position  unread  speed
+    imager  required  1:0       3.0 MB  0 B/s
+
+    """
+  expect status_from(one_reader + `, "optional": []`, saved) == CommandResult { stdout }
+}
+
+test "there's no status until a watcher has run" with scenarios {
+  at_site(two_optional, () => {
+    expect run_command("status site")
+      == CommandResult { exit_code: 1, stderr: "ahead: no watcher has run on this site\n" }
   })
 }
 
