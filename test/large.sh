@@ -7,7 +7,7 @@ mkdir -p site/segments site/progress
 
 # Reader N is at segment 1000 * N, and the less important ones are further behind.
 report() { printf '%s\n%s\n' "$2" "$2" > "site/progress/$1"; }
-report vital 40000:0
+report imager 40000:0
 for n in $(seq 19); do report "r$n" "${n}000:7"; done
 optional=$(seq -f '"r%g"' -s , 19 -1 1)
 
@@ -18,7 +18,7 @@ if [ "$(df --output=avail -B1 . | tail -1)" -lt 5000000000 ]; then
 fi
 
 cat > site/ahead.json <<END
-{"allowance": "190TB", "required": ["vital"], "optional": [$optional], "settle": 0}
+{"allowance": "190TB", "required": ["imager"], "optional": [$optional], "settle": 0}
 END
 
 run_one_round() {
@@ -69,10 +69,10 @@ test $(($(wc -c < site/state/missed.jsonl) - recorded)) -lt $(($(wc -c < site/st
 rm -r site
 mkdir -p site/segments site/progress
 (cd site/segments && seq -f '%g.seg' 50000 | xargs truncate -s 100)
-report r 50000:0
-report q 1:0
+report imager 50000:0
+report quicklook 1:0
 cat > site/ahead.json <<END
-{"allowance": "4900000B", "required": ["r"], "optional": ["q"],
+{"allowance": "4900000B", "required": ["imager"], "optional": ["quicklook"],
  "settle": 0.2, "interval": 0.02, "lead": 1}
 END
 "$PROGRAM" watch site > log 2>&1 &
@@ -83,4 +83,4 @@ for _ in $(seq 500); do
 done
 kill -TERM $watcher
 wait $watcher
-printf 'told q to skip to segment 1001\ndeleted 1,000 segments, 100.0 kB\n' | diff - log
+printf 'told quicklook to skip to segment 1001\ndeleted 1,000 segments, 100.0 kB\n' | diff - log

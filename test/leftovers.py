@@ -1,93 +1,59 @@
 #!/usr/bin/env python3
-# Runs the built program, $PROGRAM, on real .part files: open ones, an immutable one, and 50,000.
-import contextlib, json, os, subprocess, time
-
-PROGRAM = os.environ["PROGRAM"]
-
-
-def make_site(site, old_files):
-    """Segments 4 to 6 just fill the allowance, and q holds the first two."""
-    os.makedirs(f"{site}/segments")
-    os.makedirs(f"{site}/progress")
-    with open(f"{site}/ahead.json", "w") as config:
-        json.dump({"allowance": "300B", "required": ["vital"], "optional": ["q"],
-                   "interval": 0.05, "settle": 0, "clear_after": 3600}, config)
-    for name, position in [("vital", "6:0"), ("q", "4:40")]:
-        with open(f"{site}/progress/{name}", "w") as progress:
-            progress.write(2 * f"{position}\n")
-    for name in [*old_files, "4.seg", "5.seg", "6.seg"]:
-        with open(f"{site}/segments/{name}", "wb") as file:
-            file.truncate(100)
-    for name in old_files:
-        make_old(f"{site}/segments/{name}")
+# Runs the built program on real .part files: open ones, an immutable one, and 50,000.
+import os, time
+from sites import Site, can_mark_files, marking, segments, skip_the_rest
 
 
-def make_old(path):
-    os.utime(path, (time.time() - 7200,) * 2, follow_symlinks=False)
+def crashed_site(name, old_files):
+    """Segments 4 to 6 just fill the allowance, and quicklook holds the first two."""
+    site = Site(name, allowance="300B", optional=["quicklook"], clear_after=3600)
+    site.report("imager", "6:0")
+    site.report("quicklook", "4:40")
+    site.write_files([*old_files, *segments(4, 6)])
+    make_old(site, old_files)
+    return site
 
 
-@contextlib.contextmanager
-def watching(site, stdout=None):
-    with open(f"{site}/out", "w") as out, open(f"{site}/err", "w") as err:
-        watcher = subprocess.Popen([PROGRAM, "watch", site], stdout=stdout or out, stderr=err)
-    try:
-        yield
-    finally:
-        watcher.terminate()
-        assert watcher.wait() == 0, f"{site}: the watcher ended with {watcher.returncode}"
+def make_old(site, names):
+    for name in names:
+        os.utime(site.path(f"segments/{name}"), (time.time() - 7200,) * 2, follow_symlinks=False)
 
 
-def wait_for_files(site, names):
-    deadline = time.monotonic() + 40
-    while sorted(os.listdir(f"{site}/segments")) != names:
-        assert time.monotonic() < deadline, f"{site}: still waiting for just {names}"
-        time.sleep(0.1)
-
-
-def missed(site):
-    return subprocess.check_output([PROGRAM, "missed", site], text=True)
-
-
-make_site("open", ["3.seg.part", "7.seg.part"])
-os.symlink("7.seg.part", "open/segments/1.seg.part")
-os.mkdir("open/segments/2.seg.part")
-os.mkfifo("open/segments/8.seg.part")
-for number in [1, 2, 8]:
-    make_old(f"open/segments/{number}.seg.part")
-with open("open/segments/7.seg.part", "ab") as writer, watching("open"):
-    wait_for_files("open", ["1.seg.part", "2.seg.part", "5.seg", "6.seg", "7.seg.part", "8.seg.part"])
+site = crashed_site("open", ["3.seg.part", "7.seg.part"])
+os.symlink("7.seg.part", site.path("segments/1.seg.part"))
+os.mkdir(site.path("segments/2.seg.part"))
+os.mkfifo(site.path("segments/8.seg.part"))
+make_old(site, ["1.seg.part", "2.seg.part", "8.seg.part"])
+with open(site.path("segments/7.seg.part"), "ab") as writer, site.watching():
+    site.wait_for_files(["1.seg.part", "2.seg.part", "5.seg", "6.seg", "7.seg.part", "8.seg.part"])
     writer.close()
-    wait_for_files("open", ["1.seg.part", "2.seg.part", "5.seg", "6.seg", "8.seg.part"])
-assert open("open/out").read().splitlines() == [
-    "cleared 3.seg.part, 100 B", "told q to skip to segment 5", "deleted 1 segment, 100 B",
+    site.wait_for_files(["1.seg.part", "2.seg.part", "5.seg", "6.seg", "8.seg.part"])
+assert site.read("out").splitlines() == [
+    "cleared 3.seg.part, 100 B", "told quicklook to skip to segment 5", "deleted 1 segment, 100 B",
     "cleared 7.seg.part, 100 B"]
 
 many = [f"{number}.seg.part" for number in range(50_000)]
-make_site("many", many)
-with watching("many"):
-    wait_for_files("many", ["4.seg", "5.seg", "6.seg"])
-assert open("many/out").read().splitlines() == [f"cleared {name}, 100 B" for name in sorted(many)]
-assert missed("many") == "" and open("many/err").read() == ""
+site = crashed_site("many", many)
+with site.watching():
+    site.wait_for_files(segments(4, 6), seconds=40)
+assert site.read("out").splitlines() == [f"cleared {name}, 100 B" for name in sorted(many)]
+assert site.missed() == "" and site.read("err") == ""
 
 # Waiting for each line to be taken would hold up the round for minutes.
-make_site("unread", many[:10_000])
+site = crashed_site("unread", many[:10_000])
 reading, writing = os.pipe()
-with watching("unread", writing):
-    wait_for_files("unread", ["4.seg", "5.seg", "6.seg"])
-assert open("unread/err").read() == "warning: standard output isn't taking lines, so some are lost\n"
+with site.watching(stdout=writing):
+    site.wait_for_files(segments(4, 6), seconds=40)
+assert site.read("err") == "warning: standard output isn't taking lines, so some are lost\n"
 
-make_site("immutable", ["2.seg.part", "3.seg.part"])
-if subprocess.run("chattr +i immutable/segments/2.seg.part", shell=True).returncode != 0:
-    with open(os.environ["SKIP_FILE"], "w") as reason:
-        reason.write("its last case needs root's rights and a disk that has the immutable mark")
-else:
-    try:
-        with watching("immutable"):
-            wait_for_files("immutable", ["2.seg.part", "5.seg", "6.seg"])
-    finally:
-        subprocess.run(["chattr", "-i", "immutable/segments/2.seg.part"], check=True)
-    assert open("immutable/state/orders/q").read() == "5\n" and missed("immutable") == "q 4:40 5:0\n"
+if not can_mark_files():
+    skip_the_rest("its last case needs root's rights and a disk that has the immutable mark")
 
-    # The runtime adds a line of its own about a removal that's denied.
-    warnings = [line for line in open("immutable/err") if line.startswith("warning: ")]
-    assert len(warnings) == 1 and "2.seg.part" in warnings[0], warnings
+site = crashed_site("immutable", ["2.seg.part", "3.seg.part"])
+with marking(site, "i", ["2.seg.part"]), site.watching():
+    site.wait_for_files(["2.seg.part", "5.seg", "6.seg"])
+assert site.read("state/orders/quicklook") == "5\n" and site.missed() == "quicklook 4:40 5:0\n"
+
+# The runtime adds a line of its own about a removal that's denied.
+warnings = [line for line in site.read("err").splitlines() if line.startswith("warning: ")]
+assert len(warnings) == 1 and "2.seg.part" in warnings[0], warnings

@@ -1,13 +1,16 @@
 #!/usr/bin/env python3
-# Runs the built program, $PROGRAM, beside a live telescope and three readers, on real files. What
-# it checks holds however slow the machine is.
-import json, os, subprocess, threading, time
+# Runs the built program beside a live telescope and three readers, on real files. What it checks
+# holds however slow the machine is.
+import os, threading, time
+from sites import Site
 
 SEGMENTS, BLOCK, BLOCKS = 60, 4096, 8
 
+site = Site("site", allowance="600kB", optional=["pulsar", "quicklook"], settle=0.1, window=1, lead=0.5)
+
 
 def segment_path(number):
-    return f"site/segments/{number}.seg"
+    return site.path(f"segments/{number}.seg")
 
 
 def telescope():
@@ -20,14 +23,13 @@ def telescope():
 
 def order_for(name):
     try:
-        with open(f"site/state/orders/{name}") as order:
-            return int(order.read())
+        return int(site.read(f"state/orders/{name}"))
     except FileNotFoundError:
         return 0
 
 
 def reader(name, pause, gaps, start):
-    """Follows README.md, and overwrites its progress file in place, so that it's sometimes torn."""
+    """Follows README.md: it reports runs, and checks its order as it goes."""
     start.wait()
     earlier_runs, first, number, offset, segment = [], 1, 1, 0, None
     while (number, offset) != (SEGMENTS, BLOCK * BLOCKS):
@@ -51,54 +53,33 @@ def reader(name, pause, gaps, start):
             earlier_runs = earlier_runs[-99:] + [f"{first}-{here} "]  # The file mustn't pass 64 KiB.
             first, number, offset, segment = target, target, 0, None
 
-        with open(f"site/progress/{name}", "w") as progress:
-            progress.write(2 * f"{''.join(earlier_runs)}{first}-{number}:{offset}\n")
+        site.report(name, f"{''.join(earlier_runs)}{first}-{number}:{offset}")
         time.sleep(pause)
 
 
-def wait_for(what, condition):
-    deadline = time.monotonic() + 30
-    while not condition():
-        assert time.monotonic() < deadline, f"still waiting for {what}"
-        time.sleep(0.02)
-
-
-def missed():
-    return subprocess.check_output([os.environ["PROGRAM"], "missed", "site"], text=True)
-
-
-os.makedirs("site/segments")
-os.makedirs("site/progress")
-with open("site/ahead.json", "w") as config:
-    json.dump({"allowance": "600kB", "required": ["vital"], "optional": ["slow", "late"],
-               "interval": 0.05, "settle": 0.1, "window": 1, "lead": 0.5}, config)
-
 failures = []
 threading.excepthook = lambda failure: failures.append(failure.exc_value)
-gaps = {"late": [], "slow": [], "vital": []}
+
+# pulsar is slower than the telescope, and quicklook only starts once it has an order.
+gaps = {"imager": [], "pulsar": [], "quicklook": []}
 begun, late_start = threading.Event(), threading.Event()
-threads = [
-    threading.Thread(target=telescope, daemon=True),
-    threading.Thread(target=reader, args=("vital", 0.003, gaps["vital"], begun), daemon=True),
-    threading.Thread(target=reader, args=("slow", 0.025, gaps["slow"], begun), daemon=True),
-    threading.Thread(target=reader, args=("late", 0.003, gaps["late"], late_start), daemon=True),
+threads = [threading.Thread(target=telescope, daemon=True)] + [
+    threading.Thread(target=reader, args=(name, pause, gaps[name], start), daemon=True)
+    for name, pause, start in
+    [("imager", 0.003, begun), ("pulsar", 0.025, begun), ("quicklook", 0.003, late_start)]
 ]
 
-watcher = subprocess.Popen([os.environ["PROGRAM"], "watch", "site"], stdout=subprocess.DEVNULL)
-try:
+with site.watching():
     for thread in threads:
         thread.start()
-    wait_for("the first segment", lambda: os.path.exists(segment_path(1)))
+    site.wait_for("the first segment", lambda: os.path.exists(segment_path(1)))
     begun.set()
-    wait_for("the late reader's order", lambda: order_for("late") > 0)
+    site.wait_for("the late reader's order", lambda: order_for("quicklook") > 0, seconds=30)
     late_start.set()
-    wait_for("everyone to finish", lambda: not any(thread.is_alive() for thread in threads))
+    site.wait_for("everyone to finish", lambda: not any(t.is_alive() for t in threads), seconds=30)
     assert not failures, failures
 
     expected = "".join(f"{name} {a} {b}\n" for name in gaps for a, b in gaps[name])
-    assert gaps["late"] and not gaps["vital"], gaps
-    wait_for("the last deletions", lambda: os.listdir("site/segments") == [f"{SEGMENTS}.seg"])
-    wait_for(f"this record:\n{expected}", lambda: missed() == expected)
-finally:
-    watcher.terminate()
-assert watcher.wait() == 0
+    assert gaps["quicklook"] and not gaps["imager"], gaps
+    site.wait_for_files([f"{SEGMENTS}.seg"])
+    site.wait_for(f"this record:\n{expected}", lambda: site.missed() == expected)

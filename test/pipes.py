@@ -1,6 +1,7 @@
 #!/usr/bin/env python3
-# Runs the built program, $PROGRAM, with its output on pipes that are closed, or full and unread.
-import os, subprocess, time
+# Runs the built program with its output on pipes that are closed, or full and unread.
+import os
+from sites import Site, segments
 
 
 def broken_pipe(how):
@@ -18,35 +19,15 @@ def broken_pipe(how):
 
 
 def check(how, streams):
-    site = "-".join([how, *streams])
-    os.makedirs(f"{site}/segments")
-    os.makedirs(f"{site}/progress")
-    with open(f"{site}/ahead.json", "w") as config:
-        config.write('{"allowance": "1MB", "required": ["vital"], "interval": 0.05, "settle": 0}')
-    for number in range(1, 5):
-        with open(f"{site}/segments/{number}.seg", "w") as segment:
-            segment.write("data")
-
-    def wait_for(what, condition):
-        deadline = time.monotonic() + 20
-        while not condition():
-            assert watcher.poll() is None, f"{site}: the watcher ended with {watcher.returncode}"
-            assert time.monotonic() < deadline, f"{site}: still waiting for {what}"
-            time.sleep(0.02)
-
+    site = Site("-".join([how, *streams]), allowance="1MB")
+    site.write_files(segments(1, 4))
     pipe = broken_pipe(how)
-    outputs = {name: pipe if name in streams else subprocess.DEVNULL for name in ["stdout", "stderr"]}
-    watcher = subprocess.Popen([os.environ["PROGRAM"], "watch", site], **outputs)
-    try:
+    with site.watching(**{stream: pipe for stream in streams}):
         # The first round warns that the reader has no progress file, and each deletion is printed.
-        wait_for("the first round", lambda: os.path.exists(f"{site}/state/status.json"))
-        for number in range(1, 4):
-            with open(f"{site}/progress/vital", "w") as progress:
-                progress.write(2 * f"{number + 1}:0\n")
-            wait_for(f"{number}.seg to go", lambda: not os.path.exists(f"{site}/segments/{number}.seg"))
-    finally:
-        watcher.terminate()
-    assert watcher.wait() == 0, f"{site}: the watcher ended with {watcher.returncode}"
+        site.wait_for_rounds(1)
+        for number in range(2, 5):
+            site.report("imager", f"{number}:0")
+            site.wait_for_files(segments(number, 4))
 
 
 for how in ["closed", "full"]:

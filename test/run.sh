@@ -21,7 +21,8 @@ segments_are() { [ "$(ls site/segments/ | xargs)" = "$1" ]; }
 mkdir -p site/progress array
 ln -s ../array site/segments
 cat > site/ahead.json <<'END'
-{"allowance": "1MB", "required": ["vital"], "optional": ["extra"], "interval": 0.05, "settle": 0.1}
+{"allowance": "1MB", "required": ["imager"], "optional": ["quicklook"],
+ "interval": 0.05, "settle": 0.1}
 END
 for n in 1 2 3 4 5; do head -c 1000 /dev/zero > site/segments/$n.seg; done
 echo keep > site/segments/notes.txt
@@ -31,14 +32,14 @@ watcher=$!
 trap 'kill $watcher 2> /dev/null || true' EXIT
 
 # A named pipe in place of a progress file doesn't hang the watcher.
-mkfifo site/progress/extra
-wait_for grep -q 'extra hasn.t advanced.*a pipe' log
-rm site/progress/extra
+mkfifo site/progress/quicklook
+wait_for grep -q 'quicklook hasn.t advanced.*a pipe' log
+rm site/progress/quicklook
 
 # A segment that's open for writing stays, though everyone has read it.
 exec 3>> site/segments/2.seg
-report vital 4:0
-report extra 4:0
+report imager 4:0
+report quicklook 4:0
 wait_for segments_are '2.seg 4.seg 5.seg notes.txt'
 exec 3>&-
 wait_for segments_are '4.seg 5.seg notes.txt'
@@ -48,8 +49,8 @@ if "$PROGRAM" watch site 2> /dev/null; then echo "a second watcher started"; exi
 # Nor can another site watch the same segments, until the first watcher is dead.
 mkdir -p rival/progress
 ln -s ../site/segments rival/segments
-echo '{"allowance": "1MB", "required": ["vital"], "settle": 0}' > rival/ahead.json
-printf '5:0\n5:0\n' > rival/progress/vital
+echo '{"allowance": "1MB", "required": ["imager"], "settle": 0}' > rival/ahead.json
+printf '5:0\n5:0\n' > rival/progress/imager
 code=0
 timeout 20 "$PROGRAM" watch rival 2> refusal || code=$?
 test $code = 1
