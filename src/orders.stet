@@ -28,12 +28,12 @@ fn Watcher.record(edit self, entries: [Entry]) -> Bool {
 // Reads the journal again if it's in doubt, as it is when the state folder has been away or has
 // become another. Another folder gets all that this run has recorded, and the orders again.
 fn Watcher.recover_journal(edit self) {
-  claim have_moved_fairly(old @readers, @readers)
+  claim have_moved_fairly(old @followers, @followers)
 
   {
     if @site.relock_state(edit @locks) {
       @is_journal_in_doubt = true
-      for edit reader in @readers { reader.skip_to = 0 }
+      for edit follower in @followers { follower.reader.skip_to = 0 }
     }
 
     if @is_journal_in_doubt { @journal = @site.recover_journal(@locks, @recorded) }
@@ -57,11 +57,12 @@ fn Watcher.record_skips(edit self, edit survey: Survey, conditions: Conditions) 
 
   // The plan is settled before any way is looked at, so nothing that's found further on changes it.
   least = skip.through.number + 1
-  skippers = skip.readers.map(index => @readers[index])
+  skippers = skip.readers.map(index => @followers[index].reader)
   @confirm_further(edit survey, least, skippers.map(reader => ways.way_of(reader, @config.skip)))
-  var entries = skippers.map(reader => {
+  var entries = skip.readers.map(index => {
+    reader = @followers[index].reader
     to = start_of(ways.order(ways.way_of(reader, @config.skip), least, survey.segments))
-    from = min(@unread_from(reader, survey), to)
+    from = min(@followers[index].gap_start(survey), to)
     Entry { at: Clock.now(), reader: reader.name, event: :skip, from, to }
   })
 
@@ -84,7 +85,7 @@ fn Watcher.plan_skip(edit self, survey: Survey, conditions: Conditions) -> Skip?
   if @warnings.has_new_fault() { return none }
 
   // A reader whose last order couldn't be sent can't be moved, any more than a required one.
-  var as_planned = @readers.map(reader => Reader {
+  var as_planned = readers_of(@followers).map(reader => Reader {
     ..reader,
     is_required: reader.is_required or @has_unsent_order(reader),
   })
@@ -97,9 +98,9 @@ fn Watcher.plan_skip(edit self, survey: Survey, conditions: Conditions) -> Skip?
   // A skip frees space at once, so it can wait for both sides' speeds to be known. Until then a
   // reader is taken to keep pace, which still has it skip when the room is down to its next
   // segment.
-  for index, meter in @read_meters {
+  for index, follower in @followers {
     edit reader = as_planned[index]
-    if meter.is_warming_up() or not @write_meter.covers_window() {
+    if follower.meter.is_warming_up() or not @write_meter.covers_window() {
       reader.speed = max(reader.speed, conditions.write_speed)
     }
   }
@@ -167,18 +168,6 @@ fn Watcher.lead(self, conditions: Conditions) -> F64 {
   max(@config.lead.float_seconds(), min(conditions.delay, longest_burst))
 }
 
-// Where the reader's gap would begin. A skip doesn't make it miss what's no longer there. One that
-// hasn't reported in this run holds every segment, but hasn't missed what an earlier run saw it
-// read.
-fn Watcher.unread_from(self, reader: Reader, survey: Survey) -> Position {
-  from = max(reader.needs_from(), @last_known_position(reader) else start_of(0))
-  next = survey.segments.first_where(segment => {
-    if segment.is_finished { from < segment.end() } else { from.segment <= segment.number }
-  })
-
-  max(from, start_of(next?.number else 0))
-}
-
 // Records the runs in which a reader has read something that it was told to skip.
 fn Watcher.record_reading(edit self, reader: Str, runs: [Span]) {
   entries = runs
@@ -209,14 +198,14 @@ fn Watcher.has_unsent_order(self, reader: Reader) -> Bool {
 // Sends the orders that are in the journal, to the least important reader first. A new run sends
 // each reader's latest one again, in case the last run stopped between recording and sending it.
 fn Watcher.send_orders(edit self, survey: Survey) {
-  claim have_moved_fairly(old @readers, @readers)
+  claim have_moved_fairly(old @followers, @followers)
   claim before tell(_, reader, _) { not reader.is_required }
   claim before Site.save_order(_, name, _) { (old @config).optional.has(name) }
 
   if @is_journal_in_doubt { return }
-  for index in reverse 0..@readers.size {
-    if not @has_unsent_order(@readers[index]) { continue }
-    edit reader = @readers[index]
+  for index in reverse 0..@followers.size {
+    if not @has_unsent_order(@followers[index].reader) { continue }
+    edit reader = @followers[index].reader
     to = @journal.skip_to(reader.name)
     if not survey.goes_up_to(to) {
       @warnings.add("{reader.name}'s order to skip to {to} is past the data, and is ignored")
@@ -249,7 +238,7 @@ fn Watcher.cut_old_orders(edit self, segments: [Segment]) {
   if segments.is_empty() and @has_checked_orders { return }
   @has_checked_orders = not segments.is_empty()
   for index in 0..@config.required.size {
-    reader = @readers[index]
+    reader = @followers[index].reader
     {
       order = @site.read_order(reader.name) else continue
       to = reader.furthest_order(segments)

@@ -14,18 +14,20 @@ pub fn Version.of(stat: io.Stat) -> Version {
 // A file's versions on either side of a read. What was read may belong to either.
 pub data Versions { before: Version, after: Version }
 
-pub type Refusal { position: Position, version: Version }
+// The positions that were past the data in one version of a file. At first there are none.
+pub type Refusal { positions: Set<Position> = Set(), version: Version? = none }
 
-pub fn Refusal.new(position: Position, versions: Versions) -> Refusal {
-  Refusal { position, version: versions.after }
+pub fn Refusal.empty() -> Refusal { Refusal {} }
+
+pub fn Refusal.new(positions: [Position], versions: Versions) -> Refusal {
+  Refusal { positions: Set.of(positions), version: versions.after }
 }
 
-// Whether this is the report that was refused, with no write before it was read again.
+// Whether this position was refused, with no write before it was read again.
 pub fn Refusal.covers(self, position: Position, versions: Versions) -> Bool {
-  @position == position and @version == versions.before
+  @has(position, versions.before)
 }
 
-// Whether one of these covers the position.
-pub fn any_covers(all: Set<Refusal>, position: Position, versions: Versions) -> Bool {
-  all.has(Refusal { position, version: versions.before })
+pub fn Refusal.has(self, position: Position, version: Version) -> Bool {
+  @version == version and @positions.has(position)
 }

@@ -7,6 +7,8 @@ pub type Meter { window: Duration, samples: Deque<Sample> = Deque() }
 
 pub fn Meter.new(window: Duration) -> Meter { Meter { window } }
 
+pub fn Meter.restart(edit self) { @samples.clear() }
+
 // Call it in every round, even if nothing has moved, so that a stall shows.
 pub fn Meter.add(edit self, time: MonotonicTime, bytes: Int) {
   @samples.push_back(Sample { time, bytes })

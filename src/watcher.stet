@@ -8,13 +8,13 @@ import io
 import printf
 import tasks
 import ./config { Config, Way }
+import ./followers { Follower, Reading }
 import ./forecast { Conditions, Outlook }
 import ./journal { Entry, Journal }
 import ./output { ErrorLog }
 import ./positions { Natural, Position, Span, start_of }
-import ./progress { Report }
+import ./progress
 import ./readers { Reader, may_delete }
-import ./refusals { Refusal, Versions }
 import ./segments { Naming, Segment, Survey, Tracker }
 import ./site { Locks, Site, Taken }
 import ./skipped { Skipped }
@@ -32,13 +32,8 @@ pub type Watcher {
   journal: Journal,
   is_journal_in_doubt: Bool = false,  // after a failed append, or a change of state folder
   recorded: List<Entry> = [],  // in this run
-  readers: List<Reader>,  // the required ones, and then the others from the most important down
-  recalled: Map<Text, Position> = Map(),  // from the last run, or refused since it was believed
-  refused: Map<Text, Refusal> = Map(),  // each reader's latest report that was past the data
-  believed: Map<Text, Report> = Map(),  // its latest believed report, with just the possible runs
-  refused_runs: Map<Text, Set<Refusal>> = Map(),  // the rest of that report's runs
+  followers: List<Follower>,  // the required readers, and then the rest from the most important
   write_meter: Meter,
-  read_meters: List<Meter>,  // one for each reader
   skipped: Skipped,
   immutable: Set<Text> = Set(),         // the segments whose mark has been found
   fruitless_skips: List<Text> = [],     // the last segment of each skip since the latest deletion
@@ -46,10 +41,9 @@ pub type Watcher {
   has_checked_orders: Bool = false,     // against a listing that had segments
   warnings: Warnings,
 }
-  claim are_as_listed(@readers, @config) and is_set_up(@tracker, @config)
+  claim are_as_listed(readers_of(@followers), @config) and is_set_up(@tracker, @config)
 
-// A report, and the versions of the file that it was read from.
-data Reading { report: Report, versions: Versions }
+fn readers_of(all: [Follower]) -> List<Reader> { all.map(follower => follower.reader) }
 
 // Whether these are the required readers of the settings, and then the optional ones, in order.
 pub spec fn are_as_listed(all: [Reader], settings: Config) -> Bool {
@@ -80,11 +74,13 @@ pub spec fn is_told(reader: Reader) -> Bool {
 }
 
 // Whether the readers have only been moved by their own reports and by saved orders.
-spec fn have_moved_fairly(before: [Reader], after: [Reader]) -> Bool {
-  before.size == after.size and every index, reader in after {
-    reader.name == before[index].name
-      and (reader.position == before[index].position or is_report_of(reader.name, reader.position))
-      and (reader.skip_to == before[index].skip_to or is_told(reader))
+spec fn have_moved_fairly(before: [Follower], after: [Follower]) -> Bool {
+  before.size == after.size and every index, follower in after {
+    reader = follower.reader
+    earlier = before[index].reader
+    reader.name == earlier.name
+      and (reader.position == earlier.position or is_report_of(reader.name, reader.position))
+      and (reader.skip_to == earlier.skip_to or is_told(reader))
   }
 }
 
@@ -99,8 +95,8 @@ pub fn Watcher.new(
   settings: Config,
   take record: Journal,
 ) -> Watcher {
-  required = settings.required.map(name => Reader { name, is_required: true })
-  optional = settings.optional.map(name => Reader { name, is_required: false })
+  required = settings.required.map(name => Follower(name, is_required: true, settings.window))
+  optional = settings.optional.map(name => Follower(name, is_required: false, settings.window))
   naming = Naming { prefix: settings.prefix, suffix: settings.suffix }
   Watcher {
     site: place,
@@ -109,9 +105,8 @@ pub fn Watcher.new(
     tracker: Tracker.new(naming, settings.settle),
     skipped: Skipped(record.ends()),
     journal: record,
-    readers: required + optional,
+    followers: required + optional,
     write_meter: Meter(settings.window),
-    read_meters: List.filled(required.size + optional.size, Meter(settings.window)),
     warnings: Warnings(ErrorLog.open()),
   }
 }
@@ -120,11 +115,11 @@ pub fn Watcher.new(
 // telescope doesn't stop for a failed round, so nor does this.
 pub fn Watcher.run(edit self) {
   claim before Site.save_order(_, name, _) { (old @config).optional.has(name) }
-  claim before Site.remove_segment(_, _, all) { all.size == old @readers.size }
+  claim before Site.remove_segment(_, _, all) { all.size == old @followers.size }
 
   @recall_positions()
   loop {
-    invariant have_moved_fairly(old @readers, @readers)
+    invariant have_moved_fairly(old @followers, @followers)
 
     @warnings.begin_round()
     @round() catch e {
@@ -139,8 +134,6 @@ pub fn Watcher.run(edit self) {
   }
 }
 
-// The saved positions may be out of date, since they aren't synced, and a reader can step back
-// while no watcher runs. So they're for the status and the record, and never release a segment.
 fn Watcher.recall_positions(edit self) {
   saved = @site.read_status() catch e {
     return @warnings.add("can't recall the readers' last positions: {e}")
@@ -148,16 +141,14 @@ fn Watcher.recall_positions(edit self) {
 
   some(last) = saved else return
   for reader in last.readers {
-    if reader.position is some(position) { @recalled[reader.name] = position }
+    position = reader.position else continue
+    edit follower = @followers.first_where(each => each.reader.name == reader.name) else continue
+    follower.recall(position)
   }
 }
 
-fn Watcher.last_known_position(self, reader: Reader) -> Position? {
-  reader.position else @recalled.get(reader.name)
-}
-
 fn Watcher.round(edit self) {
-  claim have_moved_fairly(old @readers, @readers)
+  claim have_moved_fairly(old @followers, @followers)
 
   var survey = @observe()
   @cut_old_orders(survey.segments)
@@ -185,17 +176,17 @@ fn Watcher.round(edit self) {
 }
 
 fn Watcher.observe(edit self) -> Survey {
-  claim have_moved_fairly(old @readers, @readers)
+  claim have_moved_fairly(old @followers, @followers)
 
   // Progress is read before the listing, so that an honest reader is never ahead of that.
   var readings = List<Reading?>()
-  for index in 0..@readers.size {
+  for index in 0..@followers.size {
     invariant readings.size == index
     invariant every done, reading in readings {
-      is_report_of(@readers[done].name, reading?.report.position)
+      is_report_of(@followers[done].reader.name, reading?.report.position)
     }
 
-    readings.push(@read_report(@readers[index].name))
+    readings.push(@read_report(@followers[index].reader.name))
   }
 
   listing = @site.list_segments(edit @locks)
@@ -224,10 +215,8 @@ fn Watcher.observe(edit self) -> Survey {
 
   @write_meter.add(now, survey.growth)
 
-  // The stream may have been cut back.
-  if not survey.segments.is_empty() { @recalled.retain((_, position) => survey.reaches(position)) }
   for index, reading in readings {
-    invariant have_moved_fairly(old @readers, @readers)
+    invariant have_moved_fairly(old @followers, @followers)
 
     @follow_reader(index, reading, survey, now)
   }
@@ -274,8 +263,9 @@ fn Watcher.follow_reader(
   survey: Survey,
   now: MonotonicTime,
 ) {
-  claim @readers.size == old @readers.size and every each, reader in @readers {
-    before = (old @readers)[each]
+  claim @followers.size == old @followers.size and every each, follower in @followers {
+    reader = follower.reader
+    before = (old @followers)[each].reader
     reader.name == before.name
       and (reader.skip_to == before.skip_to or reader.skip_to == 0)
       and (reader.position == before.position
@@ -284,104 +274,45 @@ fn Watcher.follow_reader(
   }
 
   // A report that isn't believed is remembered, and isn't the reader's position while that lasts.
-  spec name = (old @readers)[index].name
+  spec earlier = (old @followers)[index].refused_position
   claim match reading {
     some(given) => {
-      is_position = @readers[index].position == given.report.position
-      if (old self).has_refused(name, given) {
-        not is_position and identical(@refused, old @refused)
+      position = given.report.position
+      is_position = @followers[index].reader.position == position
+      refusal = @followers[index].refused_position
+      if earlier.covers(position, given.versions) {
+        not is_position and identical(refusal, earlier)
       } else {
-        is_position or @refused.get(name) == Refusal(given.report.position, given.versions)
+        is_position or refusal.has(position, given.versions.after)
       }
     }
-    none => identical(@refused, old @refused)
+    none => identical(@followers[index].refused_position, earlier)
   }
 
-  is_possible = reading is some(given) and @judge(@readers[index].name, given, survey)
-  edit reader = @readers[index]
-  was_known = reader.position is not none
-  from = reader.needs_from()
-  is_believed = reader.follow(if is_possible { reading?.report } else { none }, survey)
-
-  // A skip has already moved `from`, so the jump doesn't count as speed. Only the runs say what was
-  // read before it.
-  var advance = survey.distance(from, reader.needs_from())
-  if reading is some(given) {
-    if is_believed {
-      _ = @recalled.swap_remove(reader.name)
-      advance += @follow_runs(@readers[index], given, survey)
-    } else {
-      @warnings.add("{reader.name} hasn't advanced: its position is past the data")
-
-      // It may have been believed before its data went away.
-      if reader.position == given.report.position {
-        @recalled[reader.name] = given.report.position
-        reader.position = none
-      }
-    }
+  claim every each, follower in @followers {
+    each == index or identical(follower, (old @followers)[each])
   }
 
-  edit meter = @read_meters[index]
-  if is_believed and not was_known { meter = Meter(@config.window) }
-  meter.add(now, if was_known { advance } else { 0 })
-  @readers[index].speed = meter.reported_speed()
+  before = @followers[index].reader
+  verdict = @followers[index].judge(reading, survey, @journal)
+  @followers[index].move(verdict, survey)
+  match verdict {
+    :no_report => {}
+    :refused(_) => @warnings.add("{before.name} hasn't advanced: its position is past the data")
+    :believed(report, ignored) => @correct_record(before.name, report.runs, ignored)
+  }
+
+  @followers[index].measure_speed(before, verdict, survey, @journal, @skipped, now)
 }
 
-// Takes in the runs of a believed report. Returns how far they advance in what was to be skipped.
-fn Watcher.follow_runs(edit self, reader: Reader, reading: Reading, survey: Survey) -> Int {
-  runs = @judge_runs(reader.name, reading.report.runs, reading.versions, survey)
-  @record_reading(reader.name, runs)
-  after = Report { position: reading.report.position, runs }
-  before = @believed.put(reader.name, after) else return 0
-
-  // An old order that no longer holds the reader still covers the segments that it has freed.
-  freed = min(@journal.skip_to(reader.name), survey.segments.first()?.number else 0)
-  @skipped.advance(before, after, max(reader.skip_to, freed), survey)
-}
-
-// Returns whether the report is possible. If it isn't, it stays refused until it's written again.
-fn Watcher.judge(edit self, reader: Str, reading: Reading, survey: Survey) -> Bool {
-  if @has_refused(reader, reading) { return false }
-  if @was_written(reading.report.position, survey) { return true }
-  @refused[reader] = Refusal(reading.report.position, reading.versions)
-  false
-}
-
-// Returns the runs that are possible. The others stay refused in the same way.
-fn Watcher.judge_runs(
-  edit self,
-  reader: Str,
-  runs: [Span],
-  versions: Versions,
-  survey: Survey,
-) -> List<Span> {
-  earlier = @refused_runs.swap_remove(reader) else Set()
-  var possible = List<Span>(), refused = Set<Refusal>()
-  for run in runs {
-    if @was_written(run.to, survey) and not refusals.any_covers(earlier, run.to, versions) {
-      possible.push(run)
-      continue
-    }
-
-    refused.add(Refusal(run.to, versions))
+fn Watcher.correct_record(edit self, reader: Str, runs: [Span], ignored: [Span]) {
+  for run in ignored {
     if @journal.has_missed(reader, run) {
       @warnings.add("{reader}'s run to {run.to} ends past the data, and is ignored")
     }
   }
 
-  @refused_runs[reader] = refused
-  possible
-}
-
-fn Watcher.has_refused(self, reader: Str, reading: Reading) -> Bool {
-  @refused.get(reader) is some(refusal)
-    and refusal.covers(reading.report.position, reading.versions)
-}
-
-// The disk has the last word on a segment that's still there, since it may have grown.
-fn Watcher.was_written(self, position: Position, survey: Survey) -> Bool {
-  survey.reaches(position)
-    and (survey.has_segment(position.segment) or not @journal.is_past_the_end(position))
+  @record_reading(reader, runs)
 }
 
 fn Watcher.read_report(edit self, name: Str) -> Reading? {
@@ -426,18 +357,19 @@ fn Watcher.check_immutable(edit self, name: Str) -> Bool {
 fn Watcher.sweep(edit self, edit survey: Survey) {
   claim frees_no_more(survey.segments, (old survey).segments)
 
+  all = readers_of(@followers)
   var kept = List<Segment>(), freed = 0, count = 0
   for segment in survey.segments {
     invariant frees_no_more(kept, survey.segments)
 
-    if not may_delete(segment, @readers) {
+    if not may_delete(segment, all) {
       kept.push(segment)
-    } else if @delete(segment) {
+    } else if @delete(segment, all) {
       freed += segment.size
       count += 1
 
       // The record doesn't have the end of every segment that's skipped.
-      if @readers.any(reader => reader.skip_to > segment.number) { @skipped.add(segment.end()) }
+      if all.any(reader => reader.skip_to > segment.number) { @skipped.add(segment.end()) }
     } else if @immutable.has(segment.name) {
       kept.push(Segment { ..segment, is_immutable: true })
     } else {
@@ -456,15 +388,15 @@ fn Watcher.sweep(edit self, edit survey: Survey) {
 }
 
 // Returns whether the segment is gone. A long sweep leaves the survey behind, so it looks again.
-fn Watcher.delete(edit self, segment: Segment) -> Bool {
-  proved require may_delete(segment, @readers)
+fn Watcher.delete(edit self, segment: Segment, all: [Reader]) -> Bool {
+  proved require may_delete(segment, all)
 
   if tasks.is_canceled() { return false }
   {
     has_writer = may_have_writer(@site, segment.name, @config, edit @warnings)
     stat = @site.stat_segment(segment.name) else return true
     if has_writer or not @tracker.is_unchanged(segment.name, stat) { return false }
-    @site.remove_segment(segment, @readers)
+    @site.remove_segment(segment, all)
     true
   } catch e {
     if not @check_immutable(segment.name) { @warnings.add_fault("can't delete {e}") }
@@ -498,7 +430,7 @@ fn Watcher.conditions(self, survey: Survey) -> Conditions {
 }
 
 fn Watcher.publish(self, survey: Survey, conditions: Conditions) {
-  full_in_seconds: F64? = match forecast.predict(survey, @readers, conditions) {
+  full_in_seconds: F64? = match forecast.predict(survey, readers_of(@followers), conditions) {
     :over(_) => 0.0
     // Unless the operator acts, it will run out, so the notice errs on the early side.
     :full_in(seconds) if survey.keeps_new => seconds - min(conditions.delay, seconds / 2.0)
@@ -512,12 +444,15 @@ fn Watcher.publish(self, survey: Survey, conditions: Conditions) {
     limit_bytes: conditions.limit,
     bytes_per_second: conditions.write_speed,
     full_in_seconds,
-    readers: @readers.map(reader => ReaderStatus {
-      name: reader.name,
-      is_required: reader.is_required,
-      position: @last_known_position(reader),
-      unread_bytes: survey.segments.sum(segment => reader.unread_in(segment)),
-      bytes_per_second: reader.speed,
+    readers: @followers.map(follower => {
+      reader = follower.reader
+      ReaderStatus {
+        name: reader.name,
+        is_required: reader.is_required,
+        position: follower.last_known_position(),
+        unread_bytes: survey.segments.sum(segment => reader.unread_in(segment)),
+        bytes_per_second: reader.speed,
+      }
     }),
   })
 }
