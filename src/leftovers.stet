@@ -18,13 +18,14 @@ spec fn was_leftover(file: io.Entry, settings: Config) -> Bool {
 
 // Call it before the tracker takes in this listing. A file that hasn't settled may be a segment
 // that's still being written, whatever its time says.
-fn Watcher.find_leftovers(self, listing: [io.Entry], now: MonotonicTime) -> List<io.Entry> {
+fn Watcher.find_leftovers(self, listing: Listing, now: MonotonicTime) -> List<io.Entry> {
   claim every file in result { was_leftover(file, @config) }
 
   clear_after = @config.clear_after else return []
   time = Clock.now()
-  listing.filter(file => {
-    is_leftover(file, @tracker.naming, clear_after, time) and @tracker.has_settled(file, now)
+  listing.files.filter(file => {
+    is_leftover(file, @tracker.naming, clear_after, time)
+      and @tracker.has_settled(file, listing, now)
   })
 }
 

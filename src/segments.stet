@@ -32,7 +32,12 @@ pub fn Segment.room(self) -> Natural {
 
 pub fn Segment.end(self) -> Position { Position { segment: @number, offset: @size } }
 
-// The folder at one moment.
+pub data Listing {
+  files: List<io.Entry>,
+  folder_number: Int = 0,  // which changes when another folder takes the last one's place
+}
+
+// What a listing means for the segments.
 pub data Survey {
   segments: List<Segment>,  // oldest first
   used: Natural,            // the size of all its files, whether or not they're segments
@@ -119,8 +124,11 @@ pub type Tracker {
   pub readonly naming: Naming,
   pub readonly settle: Duration,
   sightings: Map<Text, Sighting> = Map(),
-  newest: Segment? = none,  // in the last survey
+  folder_number: Int = 0,   // of the last survey's listing
+  newest: Segment? = none,  // in that survey
   other_bytes: Int = 0,     // in its files that weren't segments
+  // when the folder's segments came into sight, or else the folder
+  first_seen: MonotonicTime? = none,
 }
 
 pub fn Tracker.new(naming: Naming, settle: Duration) -> Tracker { Tracker { naming, settle } }
@@ -135,20 +143,21 @@ pub TooLarge is Shown {
 // Takes in a new listing. A segment is finished once a later one has data, it wasn't written after
 // the newest of those, it has stayed the same for the settling time, and nobody has it open for
 // writing. `has_writer` costs several system calls, so it isn't asked again about a closed segment
-// unless that changes.
+// unless that changes. `is_in_doubt` says whether it will be kept because Linux can't tell.
 pub fn Tracker.survey(
   edit self,
-  listing: [io.Entry],
+  listing: Listing,
   now: MonotonicTime,
   has_writer: fn(Str) -> Bool,
+  is_in_doubt: fn(Str) -> Bool,
 ) -> Survey {
   // The segments are just the listing's files that have a segment's name.
   claim if succeeds {
-    every segment in result.segments { is_listed(segment, listing, @naming) }
+    every segment in result.segments { is_listed(segment, listing.files, @naming) }
   }
 
   claim if succeeds {
-    every entry in listing { is_surveyed(entry, result.segments, @naming) }
+    every entry in listing.files { is_surveyed(entry, result.segments, @naming) }
   }
 
   claim if succeeds { is_in_order(result.segments) }
@@ -184,7 +193,7 @@ pub fn Tracker.survey(
       if @sighting(name) is some(seen) {
         earlier = (old self).sighting(name)
         is_same = earlier?.stat == seen.stat
-        (any entry in listing { entry.name == name and entry.stat == seen.stat })
+        (any entry in listing.files { entry.name == name and entry.stat == seen.stat })
           and (if is_same { earlier?.since == seen.since } else { seen.since == now })
           and (if seen.is_closed {
             (is_same and earlier?.is_closed == true) or ask(name: name) returned false
@@ -207,7 +216,8 @@ pub fn Tracker.survey(
 
   claim @naming == old @naming and @settle == old @settle
 
-  var (survey, sightings) = @take_stock(listing, now)
+  var (survey, sightings) = @take_stock(listing.files, now)
+  var is_any_held = false
   survey.growth = @growth_in(listing)
   survey.segments.sort_by_int(segment => segment.number)
   newest = count_superseded(survey.segments)
@@ -219,28 +229,45 @@ pub fn Tracker.survey(
     edit sighting = sightings.get(segment.name) else panic("every segment was just sighted")
     if now - sighting.since < @settle { continue }
     if not sighting.is_closed { sighting.is_closed = not ask(segment.name, has_writer) }
-    if not sighting.is_closed { continue }
-    if sighting.stat.modified > moved_on_at {
+    if not sighting.is_closed {
+      is_any_held = true
+    } else if sighting.stat.modified > moved_on_at {
       survey.overtaken = front
     } else {
       segment.is_finished = true
     }
   }
 
+  has_turned_up = @last_newest(listing) is none and not survey.segments.is_empty()
+  first_seen = if has_turned_up { now } else { @first_seen else now }
+  survey.is_early = now - first_seen < @settle
+
+  @first_seen = first_seen
+  @folder_number = listing.folder_number
   @sightings = sightings
   @newest = survey.segments.last()
   @other_bytes = survey.used - survey.segments.sum(segment => segment.size)
+
+  // One old segment with a writer says nothing of the new ones, unless Linux can't tell about
+  // those.
+  survey.keeps_new = @is_writing_behind(survey.segments)
+    or (is_any_held and is_in_doubt(survey.segments[newest].name))
   survey
+}
+
+// The newest segment of the last survey, unless that was of another folder than this listing.
+fn Tracker.last_newest(self, listing: Listing) -> read Segment? {
+  if listing.folder_number == @folder_number { @newest } else { none }
 }
 
 // The bytes that have been written since the last survey. Other files count too, since a segment
 // may have another name until it's complete. Old data that only turns up now doesn't, and nor does
-// anything in a folder that had no segments, whose disk may just have been mounted.
-fn Tracker.growth_in(self, listing: [io.Entry]) -> Natural {
-  newest = @newest else return 0
+// anything in another folder or one that had no segments, whose disk may just have been mounted.
+fn Tracker.growth_in(self, listing: Listing) -> Natural {
+  newest = @last_newest(listing) else return 0
   front = @sightings.get(newest.name) else panic("every segment was sighted")
   var growth = -@other_bytes
-  for entry in listing {
+  for entry in listing.files {
     if entry.stat.kind is not :file { continue }
     number = @naming.number_in(entry.name)
     last = @sightings.get(entry.name)
@@ -340,7 +367,7 @@ spec fn is_quiet(seen: Sighting, now: MonotonicTime, settle: Duration) -> Bool {
 
 // Whether the telescope is adding segments below a higher one, going by the last survey. A late
 // write to an old segment isn't that, since the next one is already there.
-pub fn Tracker.is_writing_behind(self, segments: [Segment]) -> Bool {
+fn Tracker.is_writing_behind(self, segments: [Segment]) -> Bool {
   latest = segments.max_by(segment => {
     seen = @sightings.get(segment.name) else panic("every segment was sighted")
     (segment.size > 0, seen.stat.modified, segment.number)
@@ -349,12 +376,6 @@ pub fn Tracker.is_writing_behind(self, segments: [Segment]) -> Bool {
   next = segments.first_where(segment => segment.number > latest.number and segment.size > 0)
   next is some(higher) and higher.number - latest.number > 1
 }
-
-// Whether the last survey had any.
-pub fn Tracker.has_segments(self) -> Bool { @newest is not none }
-
-// Call it before a listing of another folder. What that holds is then new, but isn't growth.
-pub fn Tracker.change_folder(edit self) { @newest = none }
 
 // Whether the file is still as it was in the last survey.
 pub fn Tracker.is_unchanged(self, name: Str, stat: io.Stat) -> Bool {
@@ -365,13 +386,13 @@ pub fn Tracker.is_unchanged(self, name: Str, stat: io.Stat) -> Bool {
 
 // Whether a file in a new listing has stayed the same for the settling time. An old one that has
 // just been moved in counts too, since the telescope isn't writing that.
-pub fn Tracker.has_settled(self, entry: io.Entry, now: MonotonicTime) -> Bool {
+pub fn Tracker.has_settled(self, entry: io.Entry, listing: Listing, now: MonotonicTime) -> Bool {
   if @settle <= 0s { return true }
   if @sightings.get(entry.name) is some(seen) {
     return seen.stat == entry.stat and now - seen.since >= @settle
   }
 
-  newest = @newest else return false
+  newest = @last_newest(listing) else return false
   front = @sightings.get(newest.name) else panic("every segment was sighted")
   entry.stat.modified < front.stat.modified
 }

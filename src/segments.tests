@@ -8,7 +8,8 @@ fn file(name: Str, size: Int, modified: Int = 0) -> io.Entry {
 fn new_tracker() -> Tracker { Tracker.new(Naming { prefix: "", suffix: ".seg" }, 5s) }
 
 fn Tracker.look(edit self, listing: [io.Entry], time: Duration, open: Str = "") -> Survey {
-  @survey(listing, MonotonicTime.distant_past() + time, name => name == open)
+  now = MonotonicTime.distant_past() + time
+  @survey(Listing { files: listing }, now, name => name == open, _ => false)
 }
 
 fn Survey.finished(self) -> List<Int> {
@@ -156,4 +157,27 @@ test "positions are measured against what's on the disk" {
   expect survey.bytes_in(Span { from, to: Position { segment: 5, offset: 3 } }) == 113
   expect survey.bytes_in(Span { from, to: Position { segment: 2, offset: 95 } }) == 5
   expect survey.bytes_in(Span { from, to: start_of(1) }) == 0
+}
+
+test "it's early until the segments have had time to settle, from when they came into sight" {
+  var tracker = new_tracker()
+  files = [file("1.seg", 5), file("2.seg", 5)]
+  expect tracker.look([], 0s).is_early and not tracker.look([], 5s).is_early
+  expect tracker.look(files, 6s).is_early and tracker.look(files, 10s).is_early
+  expect not tracker.look(files, 11s).is_early
+
+  // Another folder's segments are new, but aren't growth.
+  other = Listing { files: files + [file("3.seg", 5)], folder_number: 1 }
+  survey = tracker.survey(other, MonotonicTime.distant_past() + 12s, _ => false, _ => false)
+  expect survey.is_early and survey.growth == 0
+}
+
+test "new segments are kept if an old one is held and Linux can't tell about the newest" {
+  (is_held, doubted) = (each(false, true), each("1.seg", "2.seg"))
+  files = [file("1.seg", 5), file("2.seg", 5), file("3.seg", 0)]
+  var tracker = new_tracker()
+  _ = tracker.look(files, 0s)
+  now = MonotonicTime.distant_past() + 1h
+  survey = tracker.survey(Listing { files }, now, _ => is_held, name => name == doubted)
+  expect survey.keeps_new == (is_held and doubted == "2.seg")
 }

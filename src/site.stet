@@ -9,7 +9,7 @@ import ./journal { Entry, Journal }
 import ./positions { Natural, parse_natural }
 import ./readers { Reader }
 import ./refusals { Version, Versions }
-import ./segments { Segment }
+import ./segments { Listing, Segment }
 import ./status { Status }
 
 // A progress file is read in every round, so a runaway one mustn't be read whole.
@@ -37,7 +37,11 @@ pub fn Site.read_config(self) -> Config {
 }
 
 // These keep other watchers out. The system releases them however this process ends.
-pub type Locks { state: FolderLock, segments: FolderLock? = none, has_moved: Bool = false }
+pub type Locks {
+  state: FolderLock,
+  segments: FolderLock? = none,
+  segment_folders: Int = 0,  // how many have been locked in this run
+}
 
 type FolderLock { lock: io.Lock, folder: Metadata }
 
@@ -50,9 +54,6 @@ fn Locks.cover(self, folder: Metadata) -> Bool {
   @state.folder.is_same_file(folder)
     or (@segments is some(held) and held.folder.is_same_file(folder))
 }
-
-// Whether another segment folder has been locked since this was last asked.
-pub fn Locks.take_move(edit self) -> Bool { replace(edit @has_moved, false) }
 
 pub type Taken = site | segment_folder
 
@@ -108,15 +109,16 @@ fn Site.lock_segments(self, edit locks: Locks) -> io.Folder {
   folder = io.Folder.open_to_edit("{@top}/segments")
   if not locks.cover(file_details.metadata_of(folder)) {
     locks.segments = FolderLock(folder, :segment_folder)
-    locks.has_moved = true
+    locks.segment_folders += 1
   }
 
   folder
 }
 
 // It lists the very folder that's locked, so nothing is ever decided about another watcher's files.
-pub fn Site.list_segments(self, edit locks: Locks) -> List<io.Entry> {
-  @lock_segments(edit locks).list()
+pub fn Site.list_segments(self, edit locks: Locks) -> Listing {
+  files = @lock_segments(edit locks).list()
+  Listing { files, folder_number: locks.segment_folders }
 }
 
 // The free space on the segments' disk, or none if it doesn't say.

@@ -2,7 +2,7 @@
 //
 // It polls. Speeds need samples at a steady pace anyway, inotify would report each of the
 // telescope's writes, and it wouldn't see a reader on another machine.
-part leftovers, orders
+part leftovers, orders, reports
 
 import io
 import printf
@@ -15,7 +15,7 @@ import ./output { ErrorLog }
 import ./positions { Natural, Position, Span, start_of }
 import ./progress
 import ./readers { Reader, may_delete }
-import ./segments { Naming, Segment, Survey, Tracker }
+import ./segments { Listing, Naming, Segment, Survey, Tracker }
 import ./site { Locks, Site, Taken }
 import ./skipped { Skipped }
 import ./skips { Skip }
@@ -35,10 +35,9 @@ pub type Watcher {
   followers: List<Follower>,  // the required readers, and then the rest from the most important
   write_meter: Meter,
   skipped: Skipped,
-  immutable: Set<Text> = Set(),         // the segments whose mark has been found
-  fruitless_skips: List<Text> = [],     // the last segment of each skip since the latest deletion
-  first_listed: MonotonicTime? = none,  // when the folder's segments first came into sight
-  has_checked_orders: Bool = false,     // against a listing that had segments
+  immutable: Set<Text> = Set(),      // the segments whose mark has been found
+  fruitless_skips: List<Text> = [],  // the last segment of each skip since the latest deletion
+  has_checked_orders: Bool = false,  // against a listing that had segments
   warnings: Warnings,
 }
   claim are_as_listed(readers_of(@followers), @config) and is_set_up(@tracker, @config)
@@ -150,7 +149,25 @@ fn Watcher.recall_positions(edit self) {
 fn Watcher.round(edit self) {
   claim have_moved_fairly(old @followers, @followers)
 
-  var survey = @observe()
+  // Progress is read before the listing, so that an honest reader is never ahead of that.
+  readings = @read_reports()
+  listing = @site.list_segments(edit @locks)
+  now = Clock.monotonic()
+  leftovers = @find_leftovers(listing, now)
+  var survey = @survey_folder(listing, now)
+  prove every file in leftovers { was_leftover(file, @config) }
+  @clear(leftovers, edit survey)
+  if survey.overtaken is some(name) {
+    @warnings.add("lower-numbered segments were written after {name}, and are kept for now")
+  }
+
+  @write_meter.add(now, survey.growth)
+  for index, reading in readings {
+    invariant have_moved_fairly(old @followers, @followers)
+
+    @follow_reader(index, reading, survey, now)
+  }
+
   @cut_old_orders(survey.segments)
   @recover_journal()
   @recall_immutable(edit survey)
@@ -175,53 +192,13 @@ fn Watcher.round(edit self) {
   if not @is_journal_in_doubt { @site.keep_reserve() }
 }
 
-fn Watcher.observe(edit self) -> Survey {
-  claim have_moved_fairly(old @followers, @followers)
-
-  // Progress is read before the listing, so that an honest reader is never ahead of that.
-  var readings = List<Reading?>()
-  for index in 0..@followers.size {
-    invariant readings.size == index
-    invariant every done, reading in readings {
-      is_report_of(@followers[done].reader.name, reading?.report.position)
-    }
-
-    readings.push(@read_report(@followers[index].reader.name))
-  }
-
-  listing = @site.list_segments(edit @locks)
-  now = Clock.monotonic()
-  if @locks.take_move() { @tracker.change_folder() }
-  had_segments = @tracker.has_segments()
-  leftovers = @find_leftovers(listing, now)
-  var is_any_kept = false
-  var survey = @tracker.survey(listing, now, name => {
-    is_kept = may_have_writer(@site, name, @config, edit @warnings)
-    if is_kept { is_any_kept = true }
-    is_kept
-  })
-
-  since = if @tracker.has_segments() and not had_segments { now } else { @first_listed else now }
-  @first_listed = since
-  survey.is_early = now - since < @config.settle
-  survey.keeps_new =
-    @tracker.is_writing_behind(survey.segments) or (is_any_kept and @doubts_newest(survey))
-
-  prove every file in leftovers { was_leftover(file, @config) }
-  @clear(leftovers, edit survey)
-  if survey.overtaken is some(name) {
-    @warnings.add("lower-numbered segments were written after {name}, and are kept for now")
-  }
-
-  @write_meter.add(now, survey.growth)
-
-  for index, reading in readings {
-    invariant have_moved_fairly(old @followers, @followers)
-
-    @follow_reader(index, reading, survey, now)
-  }
-
-  survey
+fn Watcher.survey_folder(edit self, listing: Listing, now: MonotonicTime) -> Survey {
+  @tracker.survey(
+    listing,
+    now,
+    has_writer: name => may_have_writer(@site, name, @config, edit @warnings),
+    is_in_doubt: name => is_in_doubt(@site, name, @config),
+  )
 }
 
 fn may_have_writer(place: Site, name: Str, settings: Config, edit log: Warnings) -> Bool {
@@ -249,87 +226,10 @@ fn may_have_writer(place: Site, name: Str, settings: Config, edit log: Warnings)
   true
 }
 
-// Whether the newest segment will be kept because Linux can't say if it has a writer. An error says
+// Whether the segment will be kept because Linux can't say if it has a writer. An error says
 // nothing of that, and is reported once the segment is due to be finished.
-fn Watcher.doubts_newest(self, survey: Survey) -> Bool {
-  newest = survey.segments.last_where(segment => segment.size > 0) else return false
-  not @config.trust_settle and (@site.has_writer(newest.name) catch _ { return false }) is none
-}
-
-fn Watcher.follow_reader(
-  edit self,
-  index: Int,
-  reading: Reading?,
-  survey: Survey,
-  now: MonotonicTime,
-) {
-  claim @followers.size == old @followers.size and every each, follower in @followers {
-    reader = follower.reader
-    before = (old @followers)[each].reader
-    reader.name == before.name
-      and (reader.skip_to == before.skip_to or reader.skip_to == 0)
-      and (reader.position == before.position
-        or reader.position is none
-        or (each == index and reader.position == reading?.report.position))
-  }
-
-  // A report that isn't believed is remembered, and isn't the reader's position while that lasts.
-  spec earlier = (old @followers)[index].refused_position
-  claim match reading {
-    some(given) => {
-      position = given.report.position
-      is_position = @followers[index].reader.position == position
-      refusal = @followers[index].refused_position
-      if earlier.covers(position, given.versions) {
-        not is_position and identical(refusal, earlier)
-      } else {
-        is_position or refusal.has(position, given.versions.after)
-      }
-    }
-    none => identical(@followers[index].refused_position, earlier)
-  }
-
-  claim every each, follower in @followers {
-    each == index or identical(follower, (old @followers)[each])
-  }
-
-  before = @followers[index].reader
-  verdict = @followers[index].judge(reading, survey, @journal)
-  @followers[index].move(verdict, survey)
-  match verdict {
-    :no_report => {}
-    :refused(_) => @warnings.add("{before.name} hasn't advanced: its position is past the data")
-    :believed(report, ignored) => @correct_record(before.name, report.runs, ignored)
-  }
-
-  @followers[index].measure_speed(before, verdict, survey, @journal, @skipped, now)
-}
-
-fn Watcher.correct_record(edit self, reader: Str, runs: [Span], ignored: [Span]) {
-  for run in ignored {
-    if @journal.has_missed(reader, run) {
-      @warnings.add("{reader}'s run to {run.to} ends past the data, and is ignored")
-    }
-  }
-
-  @record_reading(reader, runs)
-}
-
-fn Watcher.read_report(edit self, name: Str) -> Reading? {
-  claim is_report_of(name, result?.report.position)
-
-  (contents, versions) = @site.read_progress(name) catch e {
-    message = "{name} hasn't advanced: {e}"
-    if e.reason is :missing { @warnings.add(message) } else { @warnings.add_fault(message) }
-    return none
-  }
-
-  report = progress.parse(contents)
-  if report is none {
-    @warnings.add("{name} hasn't advanced: its progress file is torn")
-  }
-
-  Reading { report: try report, versions }
+fn is_in_doubt(place: Site, name: Str, settings: Config) -> Bool {
+  not settings.trust_settle and (place.has_writer(name) catch _ { return false }) is none
 }
 
 // Asking about every segment would make a round several times slower. So a mark is found when the
