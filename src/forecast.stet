@@ -59,6 +59,17 @@ pub fn predict(survey: Survey, readers: [Reader], conditions: Conditions) -> Out
   if seconds < F64.infinity() { :full_in(seconds) } else { :lasts }
 }
 
+// The time that the operator is told is left, or none if the space lasts.
+pub fn seconds_left(survey: Survey, readers: [Reader], conditions: Conditions) -> F64? {
+  match predict(survey, readers, conditions) {
+    :over(_) => 0.0
+    // Unless the operator acts, it will run out, so the notice errs on the early side.
+    :full_in(seconds) if survey.keeps_new => seconds - min(conditions.delay, seconds / 2.0)
+    :full_in(seconds) => seconds
+    :lasts => none
+  }
+}
+
 // What's left in the folder once everything that may be deleted has been.
 pub spec fn kept_bytes(survey: Survey, readers: [Reader]) -> Int {
   survey.used - survey.segments.sum(each => free_bytes(each, readers))

@@ -54,6 +54,14 @@ test "a segment that isn't finished is never counted on" {
   expect predict(survey, [reader_at(3, 0.0)], conditions) == :full_in(60.0)
 }
 
+test "while new segments are kept, the notice is early by the delay, up to half of what's left" {
+  (limit, keeps_new, left) =
+    each((1000, false, 90.0), (1000, true, 87.0), (140, true, 2.0), (80, true, 0.0))
+  survey = Survey { ..five_segments(), keeps_new }
+  conditions = Conditions { limit, write_speed: 10.0, delay: 3.0 }
+  expect seconds_left(survey, [reader_at(5, 0.0)], conditions) == left
+}
+
 type Start = Int where 1 <= it <= 5
 type Pace = Int where 0 <= it <= 9
 type Limit = Int where 500 <= it <= 2000

@@ -9,7 +9,7 @@ import printf
 import tasks
 import ./config { Config, Way }
 import ./followers { Follower, Reading }
-import ./forecast { Conditions, Outlook }
+import ./forecast { Conditions }
 import ./journal { Entry, Journal }
 import ./output { ErrorLog }
 import ./positions { Natural, Position, Span, start_of }
@@ -330,20 +330,12 @@ fn Watcher.conditions(self, survey: Survey) -> Conditions {
 }
 
 fn Watcher.publish(self, survey: Survey, conditions: Conditions) {
-  full_in_seconds: F64? = match forecast.predict(survey, readers_of(@followers), conditions) {
-    :over(_) => 0.0
-    // Unless the operator acts, it will run out, so the notice errs on the early side.
-    :full_in(seconds) if survey.keeps_new => seconds - min(conditions.delay, seconds / 2.0)
-    :full_in(seconds) => seconds
-    :lasts => none
-  }
-
   @site.save_status(Status {
     at: Clock.now(),
     used_bytes: survey.used,
     limit_bytes: conditions.limit,
     bytes_per_second: conditions.write_speed,
-    full_in_seconds,
+    full_in_seconds: forecast.seconds_left(survey, readers_of(@followers), conditions),
     readers: @followers.map(follower => {
       reader = follower.reader
       ReaderStatus {
