@@ -46,23 +46,18 @@ fn Watcher.clear(edit self, leftovers: [io.Entry], edit survey: Survey) {
 // skips, and then hide the start of a fault that should.
 fn Watcher.delete_leftover(edit self, file: io.Entry) -> Bool {
   {
-    answer = @site.has_writer(file.name)
+    writer = find_writer(@site, file.name, @config)
     if @site.stat_segment(file.name) != file.stat { return false }
-    if answer == true {
-      @warnings.add("{file.name} is kept, since it's still open for writing")
-      return false
-    }
-
-    if answer is none and not @config.trust_settle {
-      @warnings.add(
+    match writer {
+      :absent => @site.remove_leftover(file.name)
+      :present => @warnings.add("{file.name} is kept, since it's still open for writing")
+      :unknown => @warnings.add(
         "some .part files are kept, since Linux can't say whether they're still being written. "
           + "To go by settle alone, set trust_settle"
       )
-      return false
     }
 
-    @site.remove_leftover(file.name)
-    true
+    writer is :absent
   } catch e {
     @warnings.add("can't clear {e}")
     false

@@ -23,6 +23,7 @@ import ./speed { Meter }
 import ./status { ReaderStatus, Status }
 import ./warnings { Warnings }
 import ./ways
+import ./writers { find_writer, is_in_doubt, may_have_writer }
 
 pub type Watcher {
   site: Site,
@@ -199,37 +200,6 @@ fn Watcher.survey_folder(edit self, listing: Listing, now: MonotonicTime) -> Sur
     has_writer: name => may_have_writer(@site, name, @config, edit @warnings),
     is_in_doubt: name => is_in_doubt(@site, name, @config),
   )
-}
-
-fn may_have_writer(place: Site, name: Str, settings: Config, edit log: Warnings) -> Bool {
-  claim if not result {
-    last Site.has_writer(_, name) returned said
-      and (said == false or (said is none and settings.trust_settle))
-  }
-
-  // Doubt keeps a segment only if the operator hasn't set `trust_settle`.
-  claim every Site.has_writer(_, _) returned said {
-    result == (said == true or (said is none and not settings.trust_settle))
-  }
-
-  answer = place.has_writer(name) catch e {
-    log.add_fault("can't tell whether a segment is still being written: {e}")
-    return true
-  }
-
-  if answer is some(has_writer) { return has_writer }
-  if settings.trust_settle { return false }
-  log.add(
-    "some segments are kept, since Linux can't say whether they're still being written, as for "
-      + "another user's files or on a network disk. To go by settle alone, set trust_settle"
-  )
-  true
-}
-
-// Whether the segment will be kept because Linux can't say if it has a writer. An error says
-// nothing of that, and is reported once the segment is due to be finished.
-fn is_in_doubt(place: Site, name: Str, settings: Config) -> Bool {
-  not settings.trust_settle and (place.has_writer(name) catch _ { return false }) is none
 }
 
 // Asking about every segment would make a round several times slower. So a mark is found when the
