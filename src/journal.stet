@@ -63,7 +63,7 @@ pub fn Journal.apply(edit self, entry: Entry) {
 }
 
 // The segment that the reader is to skip to, or 0 if it has never had to.
-pub fn Journal.skip_to(self, reader: Str) -> Int { @by_reader.get(reader)?.skip_to else 0 }
+pub fn Journal.skip_to(self, reader: Str) -> Natural { @by_reader.get(reader)?.skip_to else 0 }
 
 // Where a skipped segment ends, if that's on record.
 pub fn Journal.end_of(self, segment: Natural) -> Position? {

@@ -8,42 +8,6 @@ const max_recorded_ends = 4096
 // One skip that frees nothing may have met a stuck segment. After a second, they may all be stuck.
 const max_fruitless_skips = 2
 
-// Returns whether the entries were saved. Until they are, nothing is done on the strength of them.
-fn Watcher.record(edit self, entries: [Entry]) -> Bool {
-  claim before Journal.apply(_, _) { Site.append_to_journal returned _ }
-
-  // A round that's being stopped has left work undone, which may have made a skip needless.
-  if @is_journal_in_doubt or tasks.is_canceled() { return false }
-  @site.append_to_journal(@locks, entries) catch e {
-    @is_journal_in_doubt = true
-    @warnings.add("can't add to the record, so nobody is told to skip: {e}")
-    return false
-  }
-
-  for entry in entries { @journal.apply(entry) }
-  @recorded.extend(entries)
-  true
-}
-
-// Reads the journal again if it's in doubt, as it is when the state folder has been away or has
-// become another. Another folder gets all that this run has recorded, and the orders again.
-fn Watcher.recover_journal(edit self) {
-  claim have_moved_fairly(old @followers, @followers)
-
-  {
-    if @site.relock_state(edit @locks) {
-      @is_journal_in_doubt = true
-      for edit follower in @followers { follower.reader.skip_to = 0 }
-    }
-
-    if @is_journal_in_doubt { @journal = @site.recover_journal(@locks, @recorded) }
-    @is_journal_in_doubt = false
-  } catch e {
-    @is_journal_in_doubt = true
-    @warnings.add("can't recover the record, so nobody is told to skip: {e}")
-  }
-}
-
 // Decides who has to skip, and records it. Returns whether anyone does.
 fn Watcher.record_skips(edit self, edit survey: Survey, conditions: Conditions) -> Bool {
   claim frees_no_more(survey.segments, (old survey).segments)
@@ -72,7 +36,7 @@ fn Watcher.record_skips(edit self, edit survey: Survey, conditions: Conditions) 
     .filter(each => skippers.any(reader => reader.needs(each)))
     .map(segment => segment.end())
   if edit entries.first() is some(first) { first.ends = copy ends.first_items(max_recorded_ends) }
-  if not @record(entries) { return false }
+  if not @recorder.add(entries, @locks, edit @warnings) { return false }
   @fruitless_skips.push(skip.through.name)
   true
 }
@@ -87,7 +51,7 @@ fn Watcher.plan_skip(edit self, survey: Survey, conditions: Conditions) -> Skip?
   // A reader whose last order couldn't be sent can't be moved, any more than a required one.
   var as_planned = readers_of(@followers).map(reader => Reader {
     ..reader,
-    is_required: reader.is_required or @has_unsent_order(reader),
+    is_required: reader.is_required or @recorder.has_unsent_order(reader),
   })
 
   lead = @lead(conditions)
@@ -168,31 +132,11 @@ fn Watcher.lead(self, conditions: Conditions) -> F64 {
   max(@config.lead.float_seconds(), min(conditions.delay, longest_burst))
 }
 
-// Records the runs in which a reader has read something that it was told to skip.
-fn Watcher.record_reading(edit self, reader: Str, runs: [Span]) {
-  entries = runs
-    .filter(run => @journal.has_missed(reader, run))
-    .map(run => Entry { at: Clock.now(), reader, event: :consumed, from: run.from, to: run.to })
+// Another state folder doesn't have the orders that were sent, so they're all sent again.
+fn Watcher.forget_sent_orders(edit self) {
+  claim have_moved_fairly(old @followers, @followers)
 
-  if not entries.is_empty() { _ = @record(entries) }
-}
-
-// A longer skip passes segments that stay for other readers, and one may be written to again. Once
-// that's deleted, its old end would hide a gap and have true reports refused.
-fn Watcher.record_growth(edit self, survey: Survey) {
-  var entries = List<Entry>()
-  for segment in survey.segments {
-    from = @journal.end_of(segment.number) else continue
-    if segment.is_finished and from < segment.end() {
-      entries.push(Entry { at: Clock.now(), reader: "", event: :grew, from, to: segment.end() })
-    }
-  }
-
-  if not entries.is_empty() { _ = @record(entries) }
-}
-
-fn Watcher.has_unsent_order(self, reader: Reader) -> Bool {
-  not reader.is_required and @journal.skip_to(reader.name) > reader.skip_to
+  for edit follower in @followers { follower.reader.skip_to = 0 }
 }
 
 // Sends the orders that are in the journal, to the least important reader first. A new run sends
@@ -202,11 +146,9 @@ fn Watcher.send_orders(edit self, survey: Survey) {
   claim before tell(_, reader, _) { not reader.is_required }
   claim before Site.save_order(_, name, _) { (old @config).optional.has(name) }
 
-  if @is_journal_in_doubt { return }
   for index in reverse 0..@followers.size {
-    if not @has_unsent_order(@followers[index].reader) { continue }
     edit reader = @followers[index].reader
-    to = @journal.skip_to(reader.name)
+    to = @recorder.order_to_send(reader) else continue
     if not survey.goes_up_to(to) {
       @warnings.add("{reader.name}'s order to skip to {to} is past the data, and is ignored")
       continue

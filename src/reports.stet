@@ -76,23 +76,13 @@ fn Watcher.follow_reader(
   }
 
   before = @followers[index].reader
-  verdict = @followers[index].judge(reading, survey, @journal)
+  verdict = @followers[index].judge(reading, survey, @recorder.journal)
   @followers[index].move(verdict, survey)
   match verdict {
     :no_report => {}
     :refused(_) => @warnings.add("{before.name} hasn't advanced: its position is past the data")
-    :believed(report, ignored) => @correct_record(before.name, report.runs, ignored)
+    :believed(report, ignored) => @record_runs(before.name, report.runs, ignored)
   }
 
-  @followers[index].measure_speed(before, verdict, survey, @journal, @skipped, now)
-}
-
-fn Watcher.correct_record(edit self, reader: Str, runs: [Span], ignored: [Span]) {
-  for run in ignored {
-    if @journal.has_missed(reader, run) {
-      @warnings.add("{reader}'s run to {run.to} ends past the data, and is ignored")
-    }
-  }
-
-  @record_reading(reader, runs)
+  @followers[index].measure_speed(before, verdict, survey, @recorder.journal, @skipped, now)
 }

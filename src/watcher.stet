@@ -2,7 +2,7 @@
 //
 // It polls. Speeds need samples at a steady pace anyway, inotify would report each of the
 // telescope's writes, and it wouldn't see a reader on another machine.
-part leftovers, orders, reports
+part corrections, leftovers, orders, reports
 
 import io
 import printf
@@ -15,6 +15,7 @@ import ./output { ErrorLog }
 import ./positions { Natural, Position, Span, start_of }
 import ./progress
 import ./readers { Reader, may_delete }
+import ./recorder { Recorder }
 import ./segments { Listing, Naming, Segment, Survey, Tracker }
 import ./site { Locks, Site, Taken }
 import ./skipped { Skipped }
@@ -30,9 +31,7 @@ pub type Watcher {
   locks: Locks,
   config: Config,
   tracker: Tracker,
-  journal: Journal,
-  is_journal_in_doubt: Bool = false,  // after a failed append, or a change of state folder
-  recorded: List<Entry> = [],  // in this run
+  recorder: Recorder,
   followers: List<Follower>,  // the required readers, and then the rest from the most important
   write_meter: Meter,
   skipped: Skipped,
@@ -104,7 +103,7 @@ pub fn Watcher.new(
     config: settings,
     tracker: Tracker.new(naming, settings.settle),
     skipped: Skipped(record.ends()),
-    journal: record,
+    recorder: Recorder(place, record),
     followers: required + optional,
     write_meter: Meter(settings.window),
     warnings: Warnings(ErrorLog.open()),
@@ -170,7 +169,7 @@ fn Watcher.round(edit self) {
   }
 
   @cut_old_orders(survey.segments)
-  @recover_journal()
+  if @recorder.recover(edit @locks, edit @warnings) { @forget_sent_orders() }
   @recall_immutable(edit survey)
   @record_growth(survey)
   @send_orders(survey)
@@ -188,9 +187,7 @@ fn Watcher.round(edit self) {
   }
 
   @publish(survey, conditions)
-
-  // A reserve would make an empty folder look like the one that's away.
-  if not @is_journal_in_doubt { @site.keep_reserve() }
+  @recorder.keep_reserve()
 }
 
 fn Watcher.survey_folder(edit self, listing: Listing, now: MonotonicTime) -> Survey {
