@@ -100,15 +100,15 @@ fn Watcher.confirm_segments(edit self, edit survey: Survey, last: Natural) -> Bo
 fn Watcher.confirm_further(edit self, edit survey: Survey, least: Natural, chosen: [Way]) {
   claim frees_no_more(survey.segments, (old survey).segments)
 
-  var room = 0, last: Int = least - 1
+  var walk = Walk(least)
   for edit segment in survey.segments {
-    if chosen.all(way => ways.is_far_enough(way, room)) { break }
     if segment.number < least { continue }
-    if ways.is_too_far(last, segment) { break }
-    if segment.is_finished { _ = @confirm(edit segment) }
-    if not segment.is_finished { break }
-    room += segment.room()
-    last = segment.number
+    if chosen.all(way => walk.stops_at(segment, way)) { break }
+
+    // What this finds may be a reason to stop after all.
+    _ = @confirm(edit segment)
+    if chosen.all(way => walk.stops_at(segment, way)) { break }
+    walk.pass(segment)
   }
 }
 

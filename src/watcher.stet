@@ -23,7 +23,7 @@ import ./skips { Skip }
 import ./speed { Meter }
 import ./status { ReaderStatus, Status }
 import ./warnings { Warnings }
-import ./ways
+import ./ways { Walk }
 import ./writers { find_writer, is_in_doubt, may_have_writer }
 
 pub type Watcher {

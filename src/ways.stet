@@ -16,15 +16,32 @@ pub fn way_of(reader: Reader, chosen: Map<Text, Way>) -> Way {
   chosen.get(reader.name) else :least
 }
 
-// Whether a reader stops once its further segments make this much room.
-pub table is_far_enough(way: Way, room: Int) -> Bool {
+// A segment that's numbered more than this above the last one passed is probably a stray.
+const max_jump = 100
+
+// A reader on its way beyond the least skip.
+pub type Walk {
+  last: Int,      // the number of the last segment that it has passed
+  room: Int = 0,  // what its further segments make
+}
+
+pub fn Walk.new(least: Natural) -> Walk { Walk { last: least - 1 } }
+
+// Every reason to stop belongs here, since the watcher also goes by it to check the segments.
+pub fn Walk.stops_at(self, next: Segment, way: Way) -> Bool {
+  not next.is_finished or is_far_enough(way, @room) or next.number - max_jump > @last
+}
+
+pub fn Walk.pass(edit self, segment: Segment) {
+  @last = segment.number
+  @room += segment.room()
+}
+
+table is_far_enough(way: Way, room: Int) -> Bool {
   :least         | _ => true
   :further(size) | _ => room >= size.bytes
   :live          | _ => false
 }
-
-// Whether a segment is numbered so far above the last one passed that it's probably a stray.
-pub fn is_too_far(last: Int, next: Segment) -> Bool { next.number - 100 > last }
 
 // The order for a reader that has to skip to segment `least` at least.
 pub fn order(way: Way, least: Natural, folder: [Segment]) -> Natural {
@@ -64,14 +81,10 @@ fn count_passed(way: Way, least: Natural, ahead: [Segment]) -> Int {
     not (next.is_finished and is_near(least, ahead, result) and wants_more(way, ahead[..result]))
   }
 
-  var room = 0, last: Int = least - 1
+  var walk = Walk(least)
   for index, segment in ahead {
-    if not segment.is_finished or is_far_enough(way, room) or is_too_far(last, segment) {
-      return index
-    }
-
-    room += segment.room()
-    last = segment.number
+    if walk.stops_at(segment, way) { return index }
+    walk.pass(segment)
   }
 
   ahead.size
