@@ -172,23 +172,3 @@ fn tell(place: Site, edit reader: Reader, to: Natural) {
   place.save_order(reader.name, to)
   reader.skip_to = to
 }
-
-// A reader that has been made required may have an order from when it was optional. It goes by the
-// file, which the record may not match.
-fn Watcher.cut_old_orders(edit self, segments: [Segment]) {
-  // With no segments in sight, any may be there, so an order that's unchecked is cut back to 0.
-  if segments.is_empty() and @has_checked_orders { return }
-  @has_checked_orders = not segments.is_empty()
-  for index in 0..@config.required.size {
-    reader = @followers[index].reader
-    {
-      order = @site.read_order(reader.name) else continue
-      to = reader.furthest_order(segments)
-      if order <= to { continue }
-      @site.cut_order(reader.name, to)
-      _ = @announce("cut {reader.name}'s order back to segment {to}, since it's required")
-    } catch e {
-      @warnings.add("can't make sure that no old order takes {reader.name} too far: {e}")
-    }
-  }
-}

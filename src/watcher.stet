@@ -2,7 +2,7 @@
 //
 // It polls. Speeds need samples at a steady pace anyway, inotify would report each of the
 // telescope's writes, and it wouldn't see a reader on another machine.
-part corrections, leftovers, orders, reports
+part corrections, leftovers, old_orders, orders, reports
 
 import io
 import printf
@@ -37,7 +37,7 @@ pub type Watcher {
   skipped: Skipped,
   immutable: Set<Text> = Set(),      // the segments whose mark has been found
   fruitless_skips: List<Text> = [],  // the last segment of each skip since the latest deletion
-  has_checked_orders: Bool = false,  // against a listing that had segments
+  has_seen_segments: Bool = false,   // in any round of this run
   warnings: Warnings,
 }
   claim are_as_listed(readers_of(@followers), @config) and is_set_up(@tracker, @config)
@@ -125,7 +125,7 @@ pub fn Watcher.run(edit self) {
       if e is Taken(taken) { fail taken }
       if not tasks.is_canceled() {
         @warnings.add("{e}")
-        @cut_old_orders([])
+        @cut_old_orders_blind()
       }
     }
 
@@ -168,7 +168,7 @@ fn Watcher.round(edit self) {
     @follow_reader(index, reading, survey, now)
   }
 
-  @cut_old_orders(survey.segments)
+  @cut_old_orders(survey)
   if @recorder.recover(edit @locks, edit @warnings) { @forget_sent_orders() }
   @recall_immutable(edit survey)
   @record_growth(survey)
