@@ -6,7 +6,7 @@ import ./progress { Report }
 import ./readers { Reader }
 import ./refusals { Refusal, Versions }
 import ./segments { Survey }
-import ./skipped { Skipped }
+import ./late_reading { GoneSegments }
 import ./speed { Meter }
 
 pub type Follower {
@@ -104,7 +104,7 @@ pub fn Follower.measure_speed(
   take verdict: Verdict,
   survey: Survey,
   record: Journal,
-  skipped: Skipped,
+  gone: GoneSegments,
   now: MonotonicTime,
 ) {
   // A skip has already moved where its needs began, so the jump doesn't count as speed. Only the
@@ -112,7 +112,7 @@ pub fn Follower.measure_speed(
   var advance = survey.distance(before.needs_from(), @reader.needs_from())
   if take verdict is :believed(report, _) {
     if @believed is some(last) {
-      advance += skipped.advance(last, report, @skipped_up_to(survey, record), survey)
+      advance += gone.advance(last, report, @skipped_up_to(survey, record), survey)
     }
 
     @believed = report

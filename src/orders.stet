@@ -55,7 +55,7 @@ fn Watcher.plan_skip(edit self, survey: Survey, conditions: Conditions) -> Skip?
   })
 
   lead = @lead(conditions)
-  if skips.is_too_late(survey, as_planned, conditions, lead) {
+  if planner.is_too_late(survey, as_planned, conditions, lead) {
     @warnings.add("the space is running out, and skipping can't prevent it")
   }
 
@@ -69,7 +69,7 @@ fn Watcher.plan_skip(edit self, survey: Survey, conditions: Conditions) -> Skip?
     }
   }
 
-  skip = try skips.plan(survey, as_planned, conditions, lead)
+  skip = try planner.plan(survey, as_planned, conditions, lead)
   if not @site.can_remove_segments() {
     @warnings.add("nobody is told to skip, since the watcher may not delete segments")
     return none

@@ -84,5 +84,5 @@ fn Watcher.follow_reader(
     :believed(report, ignored) => @record_runs(before.name, report.runs, ignored)
   }
 
-  @followers[index].measure_speed(before, verdict, survey, @recorder.journal, @skipped, now)
+  @followers[index].measure_speed(before, verdict, survey, @recorder.journal, @gone, now)
 }

@@ -18,8 +18,8 @@ import ./readers { Reader, may_delete }
 import ./recorder { Recorder }
 import ./segments { Listing, Naming, Segment, Survey, Tracker }
 import ./site { Locks, Site, Taken }
-import ./skipped { Skipped }
-import ./skips { Skip }
+import ./late_reading { GoneSegments }
+import ./planner { Skip }
 import ./speed { Meter }
 import ./status { ReaderStatus, Status }
 import ./warnings { Warnings }
@@ -34,7 +34,7 @@ pub type Watcher {
   recorder: Recorder,
   followers: List<Follower>,  // the required readers, and then the rest from the most important
   write_meter: Meter,
-  skipped: Skipped,
+  gone: GoneSegments,
   immutable: Set<Text> = Set(),      // the segments whose mark has been found
   fruitless_skips: List<Text> = [],  // the last segment of each skip since the latest deletion
   has_seen_segments: Bool = false,   // in any round of this run
@@ -102,7 +102,7 @@ pub fn Watcher.new(
     locks,
     config: settings,
     tracker: Tracker.new(naming, settings.settle),
-    skipped: Skipped(record.ends()),
+    gone: GoneSegments(record.ends()),
     recorder: Recorder(place, record),
     followers: required + optional,
     write_meter: Meter(settings.window),
@@ -236,7 +236,7 @@ fn Watcher.sweep(edit self, edit survey: Survey) {
       count += 1
 
       // The record doesn't have the end of every segment that's skipped.
-      if all.any(reader => reader.skip_to > segment.number) { @skipped.add(segment.end()) }
+      if all.any(reader => reader.skip_to > segment.number) { @gone.add(segment.end()) }
     } else if @immutable.has(segment.name) {
       kept.push(Segment { ..segment, is_immutable: true })
     } else {

@@ -6,19 +6,25 @@ import ./progress { Report }
 import ./segments { Survey }
 
 // The sizes of skipped segments, by number.
-pub type Skipped { sizes: SortedMap<Natural, Natural> }
+pub type GoneSegments { sizes: SortedMap<Natural, Natural> }
 
-pub fn Skipped.new(ends: [Position]) -> Skipped {
-  var skipped = Skipped { sizes: SortedMap() }
+pub fn GoneSegments.new(ends: [Position]) -> GoneSegments {
+  var skipped = GoneSegments { sizes: SortedMap() }
   for end in ends { skipped.add(end) }
   skipped
 }
 
-pub fn Skipped.add(edit self, end: Position) { _ = @sizes.put(end.segment, end.offset) }
+pub fn GoneSegments.add(edit self, end: Position) { _ = @sizes.put(end.segment, end.offset) }
 
 // The bytes that a reader has gained from one report to the next, in the segments before `order`.
 // They're negative for a step back. What it jumped over doesn't count either way.
-pub fn Skipped.advance(self, before: Report, after: Report, order: Natural, survey: Survey) -> Int {
+pub fn GoneSegments.advance(
+  self,
+  before: Report,
+  after: Report,
+  order: Natural,
+  survey: Survey,
+) -> Int {
   (from, to) = (before.position, after.position)
   if from == to or min(from, to) >= start_of(order) { return 0 }
   if from < to {
@@ -44,7 +50,7 @@ fn new_runs(before: Report, after: Report) -> List<Span> {
 }
 
 // How many of the bytes in `span` are in at least one of the runs.
-fn Skipped.bytes_read(self, runs: [Span], span: Span, survey: Survey) -> Int {
+fn GoneSegments.bytes_read(self, runs: [Span], span: Span, survey: Survey) -> Int {
   var total = 0, done = span.from
   for run in runs.sorted_by(each => each.from) {
     part = Span { from: max(run.from, done), to: min(run.to, span.to) }
@@ -57,7 +63,7 @@ fn Skipped.bytes_read(self, runs: [Span], span: Span, survey: Survey) -> Int {
 }
 
 // The number of bytes in `span` that were skipped, and are no longer on the disk.
-fn Skipped.bytes_gone(self, span: Span, survey: Survey) -> Int {
+fn GoneSegments.bytes_gone(self, span: Span, survey: Survey) -> Int {
   var total = 0
   for (segment, size) in @sizes.iter()
       .at_least(span.from.segment)

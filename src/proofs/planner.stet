@@ -1,6 +1,6 @@
 // Shows, in bytes and without the forecast's speeds, that the planner acts when the folder is over
 // its limit.
-part of skips
+part of planner
 
 // If what can't be deleted is over the limit, and skipping could free any of it, there's a skip.
 // Above 2^53 bytes, or 9 PB, the planner's floats can't tell every two sizes apart.
@@ -32,8 +32,8 @@ pub proof fn an_overfull_folder_gets_a_skip(
     prove places.has(gained)
     if places.last() is some(end) {
       prove gained.number <= end.number
-      freeing_more_keeps_less(survey, all, skipped(all, first, end), gained)
-      keeping_less_is_safer(survey, all, skipped(all, first, end), conditions, lead)
+      freeing_more_keeps_less(survey, all, after_skipping(all, first, end), gained)
+      keeping_less_is_safer(survey, all, after_skipping(all, first, end), conditions, lead)
     }
   }
 }

@@ -1,5 +1,5 @@
 // Decides which optional readers have to skip, and how far at least.
-part proofs/skips
+part proofs/planner
 
 import ./forecast { Conditions, free_bytes, kept_bytes }
 import ./readers { Reader, may_delete }
@@ -46,7 +46,7 @@ fn without(all: [Reader], first: Int) -> List<Reader> {
 }
 
 // The readers as they'd be if those same ones skipped `through` and all before it.
-fn skipped(all: [Reader], first: Int, through: Segment) -> List<Reader> {
+fn after_skipping(all: [Reader], first: Int, through: Segment) -> List<Reader> {
   claim result.size == all.size and every index, reader in result {
     skip_to = if index < first {
       all[index].skip_to
@@ -105,22 +105,23 @@ pub fn plan(survey: Survey, all: [Reader], conditions: Conditions, lead: F64) ->
   // There's a skip if the space is short, and both dropping readers and their furthest skip help.
   claim if places.last() is some(end) {
     now = safety(survey, all, conditions, lead)
-    at_end = safety(survey, skipped(all, dropped, end), conditions, lead)
+    at_end = safety(survey, after_skipping(all, dropped, end), conditions, lead)
     if now < lead and now < at_best and now < at_end { result is not none }
   }
 
   // It goes far enough to do as well as one of those two...
   claim if result is some(skip) and places.last() is some(end) {
-    gained = safety(survey, skipped(all, dropped, skip.through), conditions, lead)
-    at_end = safety(survey, skipped(all, dropped, end), conditions, lead)
+    gained = safety(survey, after_skipping(all, dropped, skip.through), conditions, lead)
+    at_end = safety(survey, after_skipping(all, dropped, end), conditions, lead)
     not (gained < at_best and gained < at_end)
   }
 
   // ...and stopping one place sooner would leave the space short, and less safe.
   claim if result is some(skip) {
-    gained = safety(survey, skipped(all, dropped, skip.through), conditions, lead)
+    gained = safety(survey, after_skipping(all, dropped, skip.through), conditions, lead)
     any at in 0..places.size {
-      sooner = safety(survey, skipped(all, dropped, places[max(at - 1, 0)]), conditions, lead)
+      sooner =
+        safety(survey, after_skipping(all, dropped, places[max(at - 1, 0)]), conditions, lead)
       places[at] == skip.through and (at == 0 or (sooner < lead and sooner < gained))
     }
   }
@@ -132,20 +133,20 @@ pub fn plan(survey: Survey, all: [Reader], conditions: Conditions, lead: F64) ->
   furthest = try stops.last()
   goal = min(
     safety(survey, without(all, 0), conditions, lead),
-    safety(survey, skipped(all, first, furthest), conditions, lead),
+    safety(survey, after_skipping(all, first, furthest), conditions, lead),
   )
   if not (present < goal) { return none }
 
   // They go no further than they have to.
   too_near = stops[..stops.size - 1].partition_point(stop => {
-    safety(survey, skipped(all, first, stop), conditions, lead) < goal
+    safety(survey, after_skipping(all, first, stop), conditions, lead) < goal
   })
 
   through = stops[too_near]
 
   // The search ended just past a place that falls short.
   prove too_near == 0
-    or safety(survey, skipped(all, first, stops[too_near - 1]), conditions, lead) < goal
+    or safety(survey, after_skipping(all, first, stops[too_near - 1]), conditions, lead) < goal
   Skip { through, readers: holders(all, first, through) }
 }
 
