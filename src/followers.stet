@@ -112,7 +112,7 @@ pub fn Follower.measure_speed(
   var advance = survey.distance(before.needs_from(), @reader.needs_from())
   if take verdict is :believed(report, _) {
     if @believed is some(last) {
-      advance += gone.advance(last, report, @skipped_up_to(survey, record), survey)
+      advance += late_reading.advance(last, report, @skipped_up_to(survey, record), survey, gone)
     }
 
     @believed = report

@@ -32,7 +32,10 @@ pub fn lacking(entries: [Entry], contents: [u8]) -> List<Entry> {
 
 pub type Journal {
   by_reader: Map<Text, Missed> = Map(),
-  sizes: Map<Natural, Natural> = Map(),  // of skipped segments, by number
+  // The skipped segments' sizes that are in the entries, by number, whether or not they're gone
+  // yet. Reports and gaps are judged by these alone, so that a restart changes no answer. Speeds go
+  // by late_reading's GoneSegments, which also has sizes that never reached the record.
+  recorded_sizes: Map<Natural, Natural> = Map(),
   pub readonly damaged_lines: List<Int> = [],
 }
 
@@ -52,13 +55,13 @@ pub fn Journal.parse(contents: [u8]) -> Journal {
 }
 
 pub fn Journal.apply(edit self, entry: Entry) {
-  for end in entry.ends else [] { @sizes[end.segment] = end.offset }
+  for end in entry.ends else [] { @recorded_sizes[end.segment] = end.offset }
   match entry.event {
     :skip => @by_reader.get_or_insert(entry.reader, Missed()).skip(entry.from, entry.to.segment)
     :consumed => if edit @by_reader.get(entry.reader) is some(record) {
       record.mark_read(Span { from: entry.from, to: entry.to })
     }
-    :grew => @sizes[entry.to.segment] = entry.to.offset
+    :grew => @recorded_sizes[entry.to.segment] = entry.to.offset
   }
 }
 
@@ -67,17 +70,17 @@ pub fn Journal.skip_to(self, reader: Str) -> Natural { @by_reader.get(reader)?.s
 
 // Where a skipped segment ends, if that's on record.
 pub fn Journal.end_of(self, segment: Natural) -> Position? {
-  Position { segment, offset: try @sizes.get(segment) }
+  Position { segment, offset: try @recorded_sizes.get(segment) }
 }
 
 // All the ends that are on record.
 pub fn Journal.ends(self) -> List<Position> {
-  @sizes.map((segment, offset) => Position { segment, offset })
+  @recorded_sizes.map((segment, offset) => Position { segment, offset })
 }
 
 // Whether the position is past its segment's recorded end.
 pub fn Journal.is_past_the_end(self, position: Position) -> Bool {
-  @sizes.get(position.segment) is some(size) and position.offset > size
+  @recorded_sizes.get(position.segment) is some(size) and position.offset > size
 }
 
 // Whether the record says that the reader missed any of `span`.
@@ -90,7 +93,7 @@ pub fn Journal.has_missed(self, reader: Str, span: Span) -> Bool {
 fn Journal.holds_nothing(self, gap: Span) -> Bool {
   var at = gap.from
   while at < gap.to {
-    if not (@sizes.get(at.segment) is some(size) and size <= at.offset) { return false }
+    if not (@recorded_sizes.get(at.segment) is some(size) and size <= at.offset) { return false }
     if at.segment == gap.to.segment { break }
     at = start_of(at.segment + 1)
   }

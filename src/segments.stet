@@ -105,13 +105,11 @@ pub fn Survey.distance(self, from: Position, to: Position) -> Int {
 }
 
 // The number of bytes in `span` that are on the disk.
-fn Survey.bytes_in(self, span: Span) -> Int {
+pub fn Survey.bytes_in(self, span: Span) -> Int {
   var total = 0
   for segment in @segments[@index_from(span.from.segment)..] {
-    from = max(span.from, start_of(segment.number))
-    to = min(span.to, segment.end())
     if segment.number > span.to.segment { break }
-    if from < to { total += to.offset - from.offset }
+    total += span.bytes_of_segment(segment.end())
   }
 
   total
