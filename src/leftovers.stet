@@ -47,7 +47,7 @@ fn Watcher.clear(edit self, leftovers: [io.Entry], edit survey: Survey) {
 fn Watcher.delete_leftover(edit self, file: io.Entry) -> Bool {
   {
     writer = find_writer(@site, file.name, @config)
-    if @site.stat_segment(file.name) != file.stat { return false }
+    if @site.stat_listed_file(file.name) != file.stat { return false }
     match writer {
       :absent => @site.remove_leftover(file.name)
       :present => @warnings.add("{file.name} is kept, since it's still open for writing")

@@ -51,7 +51,7 @@ claim before Site.remove_segment(_, segment, _) {
 
 // Nor had it changed since that survey.
 claim before Site.remove_segment(_, segment, _) {
-  last Site.stat_segment(_, segment.name) returned some(stat)
+  last Site.stat_listed_file(_, segment.name) returned some(stat)
     and last Tracker.is_unchanged(_, segment.name, stat) returned true
 }
 
@@ -93,7 +93,7 @@ claim before Site.remove_leftover(_, name) {
 claim before Site.remove_leftover(_, name) {
   last Site.read_config returned settings
     and settings.clear_after is some(seconds)
-    and last Site.stat_segment(_, name) returned some(stat)
+    and last Site.stat_listed_file(_, name) returned some(stat)
     and stat.kind is :file
     and any Clock.now returned now { (now - stat.modified.moment()).float_seconds() >= seconds }
 }

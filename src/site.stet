@@ -12,8 +12,10 @@ import ./refusals { Version, Versions }
 import ./segments { Listing, Segment }
 import ./status { Status }
 
-// A progress file is read in every round, so a runaway one mustn't be read whole.
+// Progress files and required readers' orders are read in every round, so a runaway one mustn't be
+// read whole.
 const max_progress_bytes = 65_536
+const max_order_bytes = 65_536
 
 // Enough for a journal entry and an order for each of dozens of readers.
 const reserve_bytes = 262_144
@@ -24,7 +26,8 @@ pub type Site { top: Path }
 
 pub fn Site.new(top: Path) -> Site { Site { top } }
 
-fn Site.segment_file(self, name: Str) -> Path { "{@top}/segments/{name}" }
+// A file in the segment folder, such as a segment or a leftover.
+fn Site.listed_file(self, name: Str) -> Path { "{@top}/segments/{name}" }
 
 fn Site.order_file(self, reader: Str) -> Path { "{@top}/state/orders/{reader}" }
 
@@ -137,34 +140,34 @@ pub fn Site.can_remove_segments(self) -> Bool {
 // that's merely read-only it says EACCES.
 pub fn Site.is_immutable(self, name: Str) -> Bool {
   FileInfo.forget_causes()
-  FileInfo.check_access(@segment_file(name), :write) is :failed(reason)
+  FileInfo.check_access(@listed_file(name), :write) is :failed(reason)
     and FileInfo.take_cause(reason)?.name() == "EPERM"
 }
 
-pub fn Site.stat_segment(self, name: Str) -> io.Stat? { io.stat_no_follow(@segment_file(name)) }
+pub fn Site.stat_listed_file(self, name: Str) -> io.Stat? { io.stat_no_follow(@listed_file(name)) }
 
 // Returns none if Linux can't tell, as for another user's file or on a network disk.
 pub fn Site.has_writer(self, name: Str) -> Bool? {
   claim if succeeds {
-    last io.is_open_for_writing(@segment_file(name)) returned answer and answer == result
+    last io.is_open_for_writing(@listed_file(name)) returned answer and answer == result
   }
 
-  io.is_open_for_writing(@segment_file(name))
+  io.is_open_for_writing(@listed_file(name))
 }
 
 // It isn't synced. A segment that comes back after a power cut is just removed again.
 pub fn Site.remove_segment(self, segment: Segment, _readers: [Reader]) {
   proved require readers.may_delete(segment, _readers)
-  claim before io.remove(path, _) { identical(path, @segment_file(segment.name)) }
+  claim before io.remove(path, _) { identical(path, @listed_file(segment.name)) }
 
-  io.remove(@segment_file(segment.name), durable: false)
+  io.remove(@listed_file(segment.name), durable: false)
 }
 
 // Nor is this, for the same reason.
 pub fn Site.remove_leftover(self, name: Str) {
-  claim before io.remove(path, _) { identical(path, @segment_file(name)) }
+  claim before io.remove(path, _) { identical(path, @listed_file(name)) }
 
-  io.remove(@segment_file(name), durable: false)
+  io.remove(@listed_file(name), durable: false)
 }
 
 // It doesn't hang if someone has put a named pipe there.
@@ -234,11 +237,6 @@ pub fn Site.append_to_journal(self, locks: Locks, entries: [Entry]) {
   })
 }
 
-// The reader sees the old order or the new one, and never a part.
-pub fn Site.save_order(self, reader: Str, skip_to: Int) {
-  @with_room(() => io.save(@order_file(reader), "{skip_to}\n"))
-}
-
 // Returns none if the reader has no order. It doesn't hang on a named pipe.
 pub fn Site.read_order(self, reader: Str) -> Natural? {
   path = @order_file(reader)
@@ -246,11 +244,17 @@ pub fn Site.read_order(self, reader: Str) -> Natural? {
     return none
   }
 
-  parse_natural(file.read_all(max_progress_bytes).trim())
+  parse_natural(file.read_all(max_order_bytes).trim())
 }
 
-// Replaces an order with a shorter one, which tells the reader to skip nothing new.
-pub fn Site.cut_order(self, reader: Str, skip_to: Int) {
+// This and `cut_order` write the same file. They're two functions so that main's claims can tell
+// them apart: this one is never for a required reader, and that one only ever shortens an order.
+pub fn Site.save_order(self, reader: Str, skip_to: Int) { @write_order(reader, skip_to) }
+
+pub fn Site.cut_order(self, reader: Str, skip_to: Int) { @write_order(reader, skip_to) }
+
+// The reader sees the old order or the new one, and never a part.
+fn Site.write_order(self, reader: Str, skip_to: Int) {
   @with_room(() => io.save(@order_file(reader), "{skip_to}\n"))
 }
 

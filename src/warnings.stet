@@ -1,6 +1,9 @@
 // Most trouble lasts for many rounds, so it's logged when it begins and not in each of them.
 import ./output { ErrorLog }
 
+// A fault that has lasted for this many rounds is no longer expected to pass by itself.
+const rounds_to_recover = 3
+
 pub type Warnings {
   log: ErrorLog,
   last_round: Set<Text> = Set(),
@@ -23,7 +26,7 @@ pub fn Warnings.add_fault(edit self, message: Str) {
 }
 
 // Whether something has begun to fail so recently that it may yet pass.
-pub fn Warnings.has_new_fault(self) -> Bool { @has_fault and @faulty_rounds < 3 }
+pub fn Warnings.has_new_fault(self) -> Bool { @has_fault and @faulty_rounds < rounds_to_recover }
 
 pub fn Warnings.begin_round(edit self) {
   @last_round = replace(edit @this_round, Set())

@@ -261,7 +261,7 @@ fn Watcher.delete(edit self, segment: Segment, all: [Reader]) -> Bool {
   if tasks.is_canceled() { return false }
   {
     has_writer = may_have_writer(@site, segment.name, @config, edit @warnings)
-    stat = @site.stat_segment(segment.name) else return true
+    stat = @site.stat_listed_file(segment.name) else return true
     if has_writer or not @tracker.is_unchanged(segment.name, stat) { return false }
     @site.remove_segment(segment, all)
     true
