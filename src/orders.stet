@@ -134,7 +134,9 @@ fn Watcher.lead(self, conditions: Conditions) -> F64 {
 
 // Another state folder doesn't have the orders that were sent, so they're all sent again.
 fn Watcher.forget_sent_orders(edit self) {
-  claim have_moved_fairly(old @followers, @followers)
+  claim @followers.size == old @followers.size and every index, follower in @followers {
+    identical(follower.reader, Reader { ..(old @followers)[index].reader, skip_to: 0 })
+  }
 
   for edit follower in @followers { follower.reader.skip_to = 0 }
 }

@@ -35,6 +35,9 @@ fn Site.reserve_file(self) -> Path { "{@top}/state/reserve" }
 
 pub fn Site.read_config(self) -> Config {
   claim if succeeds { result.required.size + result.optional.size > 0 }
+  claim if succeeds {
+    every name in result.optional { not result.required.has(name) }
+  }
 
   config.parse(io.read("{@top}/ahead.json"))
 }

@@ -42,7 +42,13 @@ pub type Watcher {
 }
   claim are_as_listed(readers_of(@followers), @config) and is_set_up(@tracker, @config)
 
-fn readers_of(all: [Follower]) -> List<Reader> { all.map(follower => follower.reader) }
+fn readers_of(all: [Follower]) -> List<Reader> {
+  claim result.size == all.size and every index, reader in result {
+    identical(reader, all[index].reader)
+  }
+
+  all.map(follower => follower.reader)
+}
 
 // Whether these are the required readers of the settings, and then the optional ones, in order.
 pub spec fn are_as_listed(all: [Reader], settings: Config) -> Bool {
@@ -94,6 +100,8 @@ pub fn Watcher.new(
   settings: Config,
   take record: Journal,
 ) -> Watcher {
+  claim identical(result.config, settings)
+
   required = settings.required.map(name => Follower(name, is_required: true, settings.window))
   optional = settings.optional.map(name => Follower(name, is_required: false, settings.window))
   naming = Naming { prefix: settings.prefix, suffix: settings.suffix }

@@ -14,6 +14,11 @@ table judge(answer: Bool?, trust_settle: Bool) -> Writer {
 }
 
 pub fn find_writer(place: Site, name: Str, settings: Config) -> Writer {
+  claim if succeeds and result is :absent {
+    last Site.has_writer(_, name) returned said
+      and (said == false or (said is none and settings.trust_settle))
+  }
+
   judge(place.has_writer(name), settings.trust_settle)
 }
 
