@@ -45,6 +45,13 @@ fn Watcher.clear(edit self, leftovers: [io.Entry], edit survey: Survey) {
 // Returns whether it deleted the file. An error isn't counted as a fault, since that would put off
 // skips, and then hide the start of a fault that should.
 fn Watcher.delete_leftover(edit self, file: io.Entry) -> Bool {
+  // At a last look, it was just as it was listed.
+  claim before Site.remove_leftover(_, name) {
+    name == file.name
+      and last Site.stat_listed_file(_, name) returned some(stat)
+      and stat == file.stat
+  }
+
   {
     writer = find_writer(@site, file.name, @config)
     if @site.stat_listed_file(file.name) != file.stat { return false }

@@ -43,9 +43,8 @@ pub type Watcher {
   claim are_as_listed(readers_of(@followers), @config) and is_set_up(@tracker, @config)
 
 fn readers_of(all: [Follower]) -> List<Reader> {
-  claim result.size == all.size and every index, reader in result {
-    identical(reader, all[index].reader)
-  }
+  claim result.size == all.size
+    and every index, reader in result { identical(reader, all[index].reader) }
 
   all.map(follower => follower.reader)
 }

@@ -81,8 +81,15 @@ fn count_passed(way: Way, least: Natural, ahead: [Segment]) -> Int {
     not (next.is_finished and is_near(least, ahead, result) and wants_more(way, ahead[..result]))
   }
 
+  // So there's no long hole in the numbers that it passes.
+  claim if ahead[..result].last() is some(end) {
+    every number in least..=end.number { is_near_one_of(ahead, number) }
+  }
+
   var walk = Walk(least)
   for index, segment in ahead {
+    invariant every number in least..=walk.last { is_near_one_of(ahead, number) }
+
     if walk.stops_at(segment, way) { return index }
     walk.pass(segment)
   }
@@ -95,6 +102,10 @@ fn count_passed(way: Way, least: Natural, ahead: [Segment]) -> Int {
 spec fn is_near(least: Natural, ahead: [Segment], index: Int) -> Bool {
   ahead.get(index) is some(segment)
     and segment.number <= (ahead.get(index - 1)?.number else (least - 1)) + 100
+}
+
+spec fn is_near_one_of(ahead: [Segment], number: Int) -> Bool {
+  any segment in ahead { number <= segment.number < number + 100 }
 }
 
 spec fn wants_more(way: Way, passed: [Segment]) -> Bool {
