@@ -96,15 +96,38 @@ test/live.py has a reader that does all three.
 
 ## Limits
 
-- **The telescope mustn't fill more than one segment ahead of time,** as with zeros. With several, all but the last look finished, and can be skipped and deleted before they're written.
-- **An order from an earlier numbering comes back unless `state/` is cleared.** It's ignored until the new numbering reaches it, and what it then releases isn't on record.
-- **Deleting a segment is taken to free its size on the disk.** If the disk is the limit and deleting gives it no room, as with sparse segments, optional readers go on skipping until they hold nothing.
-- **A reader without runs seems slower than it is after a skip.** What it read between its last report and seeing its order isn't counted, so it may be skipped again needlessly, and a size that's chosen by that speed is too large. The same goes for a run that's dropped from the line before the watcher has read it. Report runs, or report often.
-- **An order can't take a required reader over a hole beyond a segment that it still needs,** such as an immutable one. If it then goes on without beginning a new run, the record takes it to have read what was in the hole.
-- **A watcher that starts while the `state` disk is away can't tell,** if `state` is then an empty folder. It keeps its record there, and copies it to the disk only if that comes back during the same run. Make `state` a link to a folder on that disk, and the watcher won't start without it.
-- **The forecast gives no notice if the allowance is barely one segment.** It doesn't know how large the next segment will be, or allow for the last one staying until it has settled. So with 3 MB segments in 3.3MB, it says that the space lasts until it has run out. Allow at least two segments, and what's written in `settle` seconds.
-- **Only a jump of more than 100 in the numbering marks a stray.** Going further passes a nearer stray if another is above it, and the reader then gets nothing until the telescope reaches its order. If the telescope's own numbers rise by more than 100 at a time, every way is like `"least"`. The least skip itself goes by no such limit.
-- **`stretches` counts segments by number.** Where the numbering has holes, the missing numbers count as whole segments.
+### The telescope
+
+- **Segments that are filled ahead of time can be deleted before they're written,** since all but the last look finished. Fill one at most.
+- **A skip past a segment that's still a `.part` file leaves it out of the record,** and it's then deleted unread. Rename each segment before the next has data.
+- **A `.part` file can be cleared before the telescope is done with it.** If it's closed between writes, or you set `trust_settle`, set `clear_after` above the longest pause. An old file that's moved in under such a name may go at once, so give it its final name.
+- **A rename during a listing inflates the telescope's speed** for a `window`, so a reader that's keeping up may skip. In a folder of many thousands of files, write segments under their final names.
+- **Restarting the numbering can lose data.** New segments are kept only until a higher number is written. An old order comes back when they reach it, and what it then releases isn't on record. First stop the watcher, move the old segments away, and clear `progress/` and `state/`.
+- **Setting the clock back keeps the older segments** until the newest has a later time, and readers may skip because of it. `touch` the older ones, and then the newest.
+- **Only a jump of more than 100 in the numbering marks a stray.** Going further passes a nearer stray if another is above it, and the reader then waits for the telescope to reach its order. The least skip may pass any. So move strays away, and keep the telescope's own steps to 100, or every way is like `"least"`.
+- **`stretches` counts missing numbers as whole segments,** so only trust its count where the numbering has no holes.
+
+### The space
+
+- **The forecast gives no notice if the allowance is barely one segment.** Allow at least two, and what's written in `settle` seconds.
+- **One outsize segment can make optional readers lose all that they hold,** since the disk counts as full when it has no room for another as large. Keep that much free.
+- **Deleting a sparse segment is taken to free its whole size.** If the disk is the limit, optional readers then skip until they hold nothing. Set an allowance that the disk can hold.
+- **Two append-only segments in a row switch skipping off,** and it stays off if you delete them by hand. Take the marks off and let the watcher delete them, or restart it. To keep a segment, use `chattr +i`.
+- **Segments that are moved away, or replaced by links, are left out of the record** when a reader skips past them, and are deleted unread if they come back. Only move those that everyone has finished.
+
+### The readers
+
+- **A reader that's made required, and later optional again, is sent its old order again** though there's room. Keep it required until it has passed that order.
+- **An order can't take a required reader over a hole beyond a segment that it still needs.** The reader has to begin a new run after the hole, or the record loses that gap.
+- **A reader without runs seems slower than it is after a skip,** so it may be skipped again needlessly. The same goes if it drops a run before the watcher has read it. Report runs, or report often.
+
+### The watcher's own files and output
+
+- **A watcher that starts on an empty mount point can't tell that the `state` disk is away.** Its record only reaches that disk if it returns during the same run. Make `state` a link to a folder on the disk, and the watcher won't start without it.
+- **Progress files, orders and the record can't be links to other folders.** A reader with such a progress file seems never to advance. Link the whole of `progress` or `state`.
+- **If `state/orders` is removed during a run, nobody is told to skip.** Make the folder again.
+- **The watcher won't start if `missed.jsonl` is append-only.** Take the mark off.
+- **Standard error that nobody reads can hold the watcher up.** With a damaged line in the record it never begins, and thousands of leftovers that can't be deleted put off a skip for minutes. Send it to a file.
 
 ## What's proved
 
@@ -151,7 +174,7 @@ The rest is about the planner, which chooses the least skip from the segments, s
 
 That doesn't prove that the record has all that a reader missed. These are only tested: where a skip begins, which runs are believed, saving the record and reading it back, and that `missed` leaves out only empty gaps.
 
-The proofs take the system's answers as true. They can't stop a writer from opening a file, or the folder from being swapped, between the last look and the deletion. REVIEWS.md lists bugs that were found in the parts that aren't proved.
+The proofs take the system's answers as true. They can't stop a writer from opening a file, or the folder from being swapped, between the last look and the deletion.
 
 ## What's only tested
 
