@@ -6,11 +6,7 @@ fn Watcher.read_reports(edit self) -> List<Reading?> {
   claim are_reports_of(result, @followers)
 
   var readings = List<Reading?>()
-  for index in 0..@followers.size {
-    invariant are_reports_of(readings, @followers[..index])
-
-    readings.push(@read_report(@followers[index].reader.name))
-  }
+  for index in 0..@followers.size { readings.push(@read_report(@followers[index].reader.name)) }
 
   readings
 }

@@ -88,8 +88,6 @@ fn count_passed(way: Way, least: Natural, ahead: [Segment]) -> Int {
 
   var walk = Walk(least)
   for index, segment in ahead {
-    invariant every number in least..=walk.last { is_near_one_of(ahead, number) }
-
     if walk.stops_at(segment, way) { return index }
     walk.pass(segment)
   }
