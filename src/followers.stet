@@ -1,12 +1,12 @@
 // All that the watcher remembers of one reader. In each round its report is judged, it's moved by
 // the verdict, and its speed is measured.
 import ./journal { Journal }
+import ./late_reading { GoneSegments }
 import ./positions { Natural, Position, Span, start_of }
 import ./progress { Report }
 import ./readers { Reader }
 import ./refusals { Refusal, Versions }
 import ./segments { Survey }
-import ./late_reading { GoneSegments }
 import ./speed { Meter }
 
 pub type Follower {

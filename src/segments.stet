@@ -1,6 +1,6 @@
 // Follows the segment folder from one listing to the next, and decides which segments are finished.
 import io
-import ./positions { Natural, Position, Span, parse_natural, start_of }
+import ./positions { Natural, Position, Span, parse_natural }
 
 // A segment's name is `prefix`, its number in decimal, and `suffix`.
 pub data Naming { prefix: Text, suffix: Text }
@@ -125,7 +125,7 @@ pub type Tracker {
   folder_number: Int = 0,   // of the last survey's listing
   newest: Segment? = none,  // in that survey
   other_bytes: Int = 0,     // in its files that weren't segments
-  // when the folder's segments came into sight, or else the folder
+  // When the folder's segments last came into sight. Until they do, it's the first listing's time.
   first_seen: MonotonicTime? = none,
 }
 
@@ -246,8 +246,7 @@ pub fn Tracker.survey(
   @newest = survey.segments.last()
   @other_bytes = survey.used - survey.segments.sum(segment => segment.size)
 
-  // One old segment with a writer says nothing of the new ones, unless Linux can't tell about
-  // those.
+  // An old segment that's held says nothing of new ones, unless Linux can't tell about those.
   survey.keeps_new = @is_writing_behind(survey.segments)
     or (is_any_held and is_in_doubt(survey.segments[newest].name))
   survey

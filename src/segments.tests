@@ -1,4 +1,5 @@
 import system
+import ./positions { start_of }
 
 fn file(name: Str, size: Int, modified: Int = 0) -> io.Entry {
   time = system.FileTime.from_seconds(modified)

@@ -11,15 +11,15 @@ import ./config { Config, Way }
 import ./followers { Follower, Reading }
 import ./forecast { Conditions }
 import ./journal { Entry, Journal }
+import ./late_reading { GoneSegments }
 import ./output { ErrorLog }
+import ./planner { Skip }
 import ./positions { Natural, Position, Span, start_of }
 import ./progress
 import ./readers { Reader, may_delete }
 import ./recorder { Recorder }
 import ./segments { Listing, Naming, Segment, Survey, Tracker }
 import ./site { Locks, Site, Taken }
-import ./late_reading { GoneSegments }
-import ./planner { Skip }
 import ./speed { Meter }
 import ./status { ReaderStatus, Status }
 import ./warnings { Warnings }
